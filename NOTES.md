@@ -1,0 +1,15 @@
+# Notes
+
+## Open questions
+- Should a fragment and its reverse complement count as one, or `acgt` and `ACGT`? SPEC.md doesn't
+  say. For now a fragment is any string of bytes, compared exactly, so a caller who wants those
+  counted together has to pass one spelling.
+
+## Rules that must always hold
+1. A fragment's count is never lower than the number of times that I added it.
+2. A count is too high only when another fragment that I added has the same fingerprint.
+3. Resizing a filter doesn't change any fingerprint's count.
+4. Merging two filters gives the same counts as feeding both samples to one.
+5. An insertion, a resize or a merge that's refused leaves my filter exactly as it was.
+6. I'm refused only when it really won't fit, or the filters really are incompatible.
+7. Ten million fragments take seconds, and a few bytes for each distinct one.

@@ -1,0 +1,2 @@
+# fragment_counter
+A counting quotient filter that tallies recurring DNA fragments without storing them.
