@@ -1,0 +1,78 @@
+// The arithmetic of a table: how it splits a fingerprint, and how many slots a count takes.
+
+// A table has at least one block of 64 slots. Above 2^48 slots, its words wouldn't fit in a List.
+pub const min_home_bits = 6
+pub const max_home_bits = 48
+
+pub type HomeBits = Int where min_home_bits <= it <= max_home_bits
+pub type RemainderBits = Int where 1 <= it <= 64 - min_home_bits
+pub type Count = Int where it >= 1
+
+// A fingerprint's high bits choose its home slot, and the rest are its remainder. So tables of any
+// size keep their fingerprints in the same order.
+pub data Shape { home_bits: HomeBits, remainder_bits: RemainderBits }
+  where home_bits + remainder_bits <= 64
+
+// Returns none unless `slots` is a power of two, of at least 64, that leaves a bit for the
+// remainder.
+pub fn Shape.with_slots(slots: Int, fingerprint_bits: Int) -> Shape? {
+  require fingerprint_bits <= 64
+
+  if slots <= 0 or not slots.is_power_of_two() { return none }
+  home_bits = try HomeBits.of(slots.trailing_zeros())
+  Shape { home_bits, remainder_bits: try RemainderBits.of(fingerprint_bits - home_bits) }
+}
+
+// Returns the shape with twice the slots for the same fingerprints, if there is one.
+pub fn Shape.doubled(self) -> Shape? {
+  Shape {
+    home_bits: try HomeBits.of(@home_bits + 1),
+    remainder_bits: try RemainderBits.of(@remainder_bits - 1),
+  }
+}
+
+pub inline fn Shape.fingerprint_bits(self) -> Int { @home_bits + @remainder_bits }
+
+pub inline fn Shape.slots(self) -> Size { 1 << @home_bits }
+
+// How many slots may be used. An insertion shifts everything up to the next empty slot, so a fuller
+// table would be slow, and one with no empty slot wouldn't work.
+pub inline fn Shape.capacity(self) -> Size { @slots() - (@slots() >> 4) }
+
+pub inline fn Shape.home(self, fingerprint: u64) -> Size { Int(fingerprint >> @remainder_bits) }
+
+pub inline fn Shape.remainder(self, fingerprint: u64) -> u64 {
+  fingerprint & ((u64(1) << @remainder_bits) - 1)
+}
+
+pub inline fn Shape.fingerprint(self, home: Size, remainder: u64) -> u64 {
+  (u64(home) << @remainder_bits) | remainder
+}
+
+// A count is stored less one, in digits that are as wide as a remainder. So a fragment that was
+// seen once needs no digits.
+pub inline fn Shape.digits(self, count: Count) -> Size {
+  var digits = 0, rest = count - 1
+  while rest > 0 {
+    rest >>= @remainder_bits
+    digits += 1
+  }
+
+  digits
+}
+
+// Whether a fingerprint is short enough for this shape.
+spec fn Shape.covers(self, fingerprint: u64) -> Bool { (fingerprint >> @remainder_bits) < @slots() }
+
+// A table loses nothing by keeping only a home and a remainder.
+pub proof fn splitting_can_be_undone(shape: Shape, fingerprint: u64) {
+  require shape.covers(fingerprint)
+  claim shape.fingerprint(shape.home(fingerprint), shape.remainder(fingerprint)) == fingerprint
+}
+
+// A table that's read by home, and then by remainder, is read in order of fingerprint.
+pub proof fn splitting_keeps_the_order(shape: Shape, low: u64, high: u64) {
+  require low < high, shape.covers(low), shape.covers(high)
+  claim shape.home(low) < shape.home(high)
+    or (shape.home(low) == shape.home(high) and shape.remainder(low) < shape.remainder(high))
+}
