@@ -1,0 +1,70 @@
+import random
+import ./model { Counts, Spread }
+
+type SmallHomeBits = Int where 6 <= it <= 8
+type Width = Int where 1 <= it <= 56
+
+// Adds to a table until well after it's full, and checks each answer against a Map.
+fn filled_table(shape: Shape, spread: Spread, seed: Int) -> (Table, Counts) {
+  var rng = random.new(seed), table = Table.new(shape), counts = Counts(), used = 0
+  for _ in 0..shape.slots() * 3 / 2 {
+    fingerprint = model.any_fingerprint(edit rng, spread, shape.home_bits, shape.remainder_bits)
+    times = model.any_times(edit rng)
+    before = counts.get(fingerprint) else 0
+    expect table.count(fingerprint) == before
+
+    more_slots = model.slots_for(before + times, shape.remainder_bits)
+      - model.slots_for(before, shape.remainder_bits)
+    if used + more_slots <= model.capacity(shape.slots()) {
+      expect table.add(fingerprint, times) == before + times
+      counts[fingerprint] = before + times
+      used += more_slots
+    } else {
+      expect table.add(fingerprint, times) is none
+    }
+
+    expect table.used_slots == used and table.distinct == counts.size
+  }
+
+  for fingerprint, count in counts { expect table.count(fingerprint) == count }
+  (table, counts)
+}
+
+test "a table agrees with a Map, and refuses just what won't fit" (
+  home_bits: SmallHomeBits,
+  remainder_bits: Width,
+  spread: Spread,
+  seed: Int,
+) {
+  (table, counts) = filled_table(Shape { home_bits, remainder_bits }, spread, seed)
+  expect table.used_slots == model.slots_needed(counts, remainder_bits)
+}
+
+test "the narrowest and the widest remainders work, however their homes are crowded" {
+  shape = Shape { home_bits: 6, remainder_bits: each(1, 2, 3, 57, 58) }
+  (table, counts) = filled_table(shape, each(Spread.all), 1)
+  expect table.distinct == counts.size
+}
+
+test "a fingerprint that was never added has a count of 0" {
+  (table, counts) = filled_table(Shape { home_bits: 7, remainder_bits: 4 }, each(Spread.all), 2)
+  for fingerprint in 0..1 << 11 {
+    expect table.count(u64(fingerprint)) == (counts.get(u64(fingerprint)) else 0)
+  }
+}
+
+test "a count climbs through its digits without disturbing its neighbors" {
+  var table = Table.new(Shape { home_bits: 6, remainder_bits: 2 })
+  for neighbor in [0, 252, 254, 255] { _ = table.add(u64(neighbor), 7) }
+  for count in 1..=300 {
+    expect table.add(253, 1) == count
+    expect [0, 252, 254, 255].all(neighbor => table.count(u64(neighbor)) == 7)
+  }
+}
+
+test "the largest count fits, even when it takes a whole block's worth of slots" {
+  var table = Table.new(Shape { home_bits: 7, remainder_bits: 1 })
+  expect table.add(255, Int.max_value() - 1) == Int.max_value() - 1
+  expect table.add(255, 1) == Int.max_value()
+  expect table.count(255) == Int.max_value() and table.used_slots == 64
+}
