@@ -1,0 +1,51 @@
+// Spells a number in base 4, so that different numbers give different fragments.
+fn fragment(number: Int) -> List<u8> { List.filled_by(12, at => "ACGT"[(number >> (2 * at)) & 3]) }
+
+test "it counts each fragment by itself" {
+  var pond = Filter.new()
+  expect pond.add("GATTACA") == 1 and pond.add("GATTACA") == 2
+  expect pond.add("CCGG", times: 40) == 40 and pond.add("") == 1
+  expect ["GATTACA", "CCGG", "", "gattaca", "TGTAATC"].map(f => pond.count(f)) == [2, 40, 1, 0, 0]
+  expect pond.distinct() == 3 and pond.total == 43 and pond.used_slots() == 5
+}
+
+test "a fingerprint is the leading bits of XXH64" {
+  expect Filter.new(Options { fingerprint_bits: 64 }).fingerprint("abc") == 0x44bc_2cf5_ad77_0999
+  expect Filter.new().fingerprint("abc") == 0x4_4bc2_cf5a
+  expect Filter.new(Options { seed: 1 }).fingerprint("abc") != 0x4_4bc2_cf5a
+}
+
+test "fragments that share a fingerprint share a count" {
+  var pond = Filter.new(Options { fingerprint_bits: 7 })
+  first = fragment(0)
+  twins = List.filled_by(2000, n => fragment(n + 1))
+  twin = try twins.first_where(f => pond.fingerprint(f) == pond.fingerprint(first))
+  _ = pond.add(first, 3)
+  expect pond.add(twin) == 4 and pond.count(first) == 4 and pond.distinct() == 1
+}
+
+test "a size that can't be used is refused" {
+  slots = each(-64, 0, 32, 100, 1 << 36, Int.max_value())
+  expect Filter.new(Options { slots }) fails Refusal.invalid_slots(_)
+}
+
+test "a full filter refuses what needs a slot, and still counts what doesn't" {
+  var pond = Filter.new()
+  _ = pond.add(fragment(0), 2)
+  for n in 1..59 { _ = pond.add(fragment(n)) }
+  expect pond.used_slots() == 60
+
+  before = copy pond
+  expect pond.add(fragment(59)) fails :full
+  expect pond.add(fragment(1)) fails :full
+  expect pond == before
+  expect pond.add(fragment(0)) == 3
+}
+
+test "counts can't overflow" {
+  var pond = Filter.new()
+  expect pond.add("A", Int.max_value()) == Int.max_value()
+  before = copy pond
+  expect pond.add(each("A", "C")) fails :total_too_large
+  expect pond == before
+}
