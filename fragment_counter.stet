@@ -10,6 +10,8 @@ import ./table/runs { Table }
 import ./table/shape { Shape }
 
 pub type Count = shape.Count
+pub type Entry = runs.Entry
+pub type Entries = runs.Entries
 
 // The smallest table has 2^6 slots, and needs one more bit for its remainders.
 pub type FingerprintBits = Int where 7 <= it <= 64
@@ -71,6 +73,9 @@ pub fn Filter.add(edit self, fragment: [u8], times: Count = 1) -> Count fails Re
   @total = total
   count
 }
+
+// Goes through each fingerprint and its count, from the lowest fingerprint to the highest.
+pub fn Filter.entries(self) -> Entries { @table.entries() }
 
 pub fn Filter.fingerprint_bits(self) -> FingerprintBits { @table.shape.fingerprint_bits() }
 

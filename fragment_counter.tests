@@ -49,3 +49,12 @@ test "counts can't overflow" {
   expect pond.add(each("A", "C")) fails :total_too_large
   expect pond == before
 }
+
+test "the fingerprints come back whole and in order" {
+  var pond = Filter.new()
+  expect pond.entries().list().is_empty()
+  for n in 0..20 { _ = pond.add(fragment(n), n + 1) }
+  added =
+    List.filled_by(20, n => Entry { fingerprint: pond.fingerprint(fragment(n)), count: n + 1 })
+  expect pond.entries().list() == added.sorted_by(entry => entry.fingerprint)
+}

@@ -12,6 +12,10 @@ pub fn slots_for(count: Int, remainder_bits: Int) -> Int {
   if count == 0 { 0 } else { 1 + u64(count - 1).bit_width().ceil_div(remainder_bits) }
 }
 
+pub fn in_order(counts: Counts) -> List<(u64, Int)> {
+  counts.map((fingerprint, count) => (fingerprint, count)).sorted()
+}
+
 pub fn capacity(slots: Int) -> Int { slots * 15 / 16 }
 
 // Where made-up fingerprints have their homes. A hash would seldom crowd them like this.

@@ -5,6 +5,8 @@
 // in a block owns the nth run end after the block's offset, which rank and select can find.
 //
 // A fingerprint's entry is the digits of its count, lowest first, and then its remainder.
+part sweeps
+
 import ./bits
 import ./shape { Count, Shape }
 import ./slots { Kind, Slots }

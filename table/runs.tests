@@ -4,6 +4,12 @@ import ./model { Counts, Spread }
 type SmallHomeBits = Int where 6 <= it <= 8
 type Width = Int where 1 <= it <= 56
 
+fn Table.pairs(self) -> List<(u64, Int)> {
+  var pairs = List<(u64, Int)>()
+  for entry in @entries() { pairs.push((entry.fingerprint, entry.count)) }
+  pairs
+}
+
 // Adds to a table until well after it's full, and checks each answer against a Map.
 fn filled_table(shape: Shape, spread: Spread, seed: Int) -> (Table, Counts) {
   var rng = random.new(seed), table = Table.new(shape), counts = Counts(), used = 0
@@ -27,6 +33,7 @@ fn filled_table(shape: Shape, spread: Spread, seed: Int) -> (Table, Counts) {
   }
 
   for fingerprint, count in counts { expect table.count(fingerprint) == count }
+  expect table.pairs() == model.in_order(counts)
   (table, counts)
 }
 
