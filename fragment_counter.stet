@@ -74,6 +74,14 @@ pub fn Filter.add(edit self, fragment: [u8], times: Count = 1) -> Count fails Re
   count
 }
 
+// Moves the counts to a larger or smaller table. The old one is kept until the new one is complete.
+pub fn Filter.resize(edit self, slots: Int) fails Refusal {
+  claim if fails { identical(self, old self) }
+
+  resized = Shape.with_slots(slots, @fingerprint_bits()) else fail :invalid_slots(slots)
+  @table = @table.resized(resized) else fail :full
+}
+
 // Goes through each fingerprint and its count, from the lowest fingerprint to the highest.
 pub fn Filter.entries(self) -> Entries { @table.entries() }
 

@@ -58,3 +58,25 @@ test "the fingerprints come back whole and in order" {
     List.filled_by(20, n => Entry { fingerprint: pond.fingerprint(fragment(n)), count: n + 1 })
   expect pond.entries().list() == added.sorted_by(entry => entry.fingerprint)
 }
+
+test "resizing up and down keeps every count" {
+  var pond = Filter.new()
+  for n in 0..25 { _ = pond.add(fragment(n), 1 + n * n * n) }
+  before = copy pond
+  for slots in [4096, 128, 128, 64] {
+    pond.resize(slots)
+    expect pond.slots() == slots and pond.entries().list() == before.entries().list()
+    for n in 0..25 { expect pond.count(fragment(n)) == 1 + n * n * n }
+  }
+
+  expect pond == before
+}
+
+test "a resize that's too small or isn't a size changes nothing" {
+  var pond = Filter.new(Options { fingerprint_bits: 20, slots: 128 })
+  for n in 0..61 { _ = pond.add(fragment(n)) }
+  before = copy pond
+  expect pond.resize(64) fails :full
+  expect pond.resize(each(0, 32, 200, 1 << 20)) fails :invalid_slots(_)
+  expect pond == before
+}

@@ -75,3 +75,31 @@ test "the largest count fits, even when it takes a whole block's worth of slots"
   expect table.add(255, 1) == Int.max_value()
   expect table.count(255) == Int.max_value() and table.used_slots == 64
 }
+
+// The layout of a table depends only on its counts, so the two ways of making one can be compared
+// word for word. That covers the offsets, which reading the entries back wouldn't.
+fn check_built(built: Table?, shape: Shape, counts: Counts) {
+  if model.slots_needed(counts, shape.remainder_bits) > model.capacity(shape.slots()) {
+    expect built is none
+    return
+  }
+
+  var added = Table.new(shape)
+  for fingerprint, count in counts { _ = added.add(fingerprint, count) }
+  expect built == added
+  expect added.pairs() == model.in_order(counts)
+}
+
+test "resizing gives the table that adding would, or none if the counts don't fit" (
+  remainder_bits: Width,
+  spread: Spread,
+  seed: Int,
+) {
+  (table, counts) = filled_table(Shape { home_bits: 7, remainder_bits }, spread, seed)
+  for slots in [64, 128, 256, 1024] {
+    shape = Shape.with_slots(slots, 7 + remainder_bits) else continue
+    resized = table.resized(shape)
+    check_built(resized, shape, counts)
+    if slots >= 128 { expect resized?.resized(table.shape) == table }
+  }
+}

@@ -41,3 +41,61 @@ pub Entries is Iterator {
     }
   }
 }
+
+// Returns a table with the same counts in another shape, or none if they don't fit there.
+pub fn Table.resized(self, shape: Shape) -> Table? {
+  require shape.fingerprint_bits() == @shape.fingerprint_bits()
+
+  from_sorted(shape, @entries())
+}
+
+// Builds the table that adding these entries would, without shifting anything. Their fingerprints
+// have to rise. If they don't fit, it returns none before it has allocated.
+fn from_sorted<Source: Copy + Iterator of Entry>(shape: Shape, entries: Source) -> Table? {
+  // A rehearsal finds how far the last runs go round the ring, since the first must start behind
+  // them. That can't push the last runs on again, as the ring has an empty slot somewhere.
+  var used_slots = 0, distinct = 0, end = 0
+  for entry in copy entries {
+    size = 1 + shape.digits(entry.count)
+    used_slots += size
+    if used_slots > shape.capacity() { return none }
+    distinct += 1
+    end = max(end, shape.home(entry.fingerprint)) + size
+  }
+
+  var slots = Slots.new(shape), at = max(end - shape.slots(), 0)
+  var last_home = -1, next_block = 0
+  for entry in copy entries {
+    home = shape.home(entry.fingerprint)
+    settle_offsets(edit slots, edit next_block, home >> 6, at)
+    if home == last_home { slots.clear_run_end(at - 1) }
+    slots.add_home(home)
+    last_home = home
+    at = write_entry(edit slots, shape, max(at, home), entry)
+  }
+
+  settle_offsets(edit slots, edit next_block, (shape.slots() >> 6) - 1, at)
+  Table { shape, slots, used_slots, distinct }
+}
+
+// Sets the offsets of the blocks up to `last_block`, once the runs of all earlier homes are known
+// to stop at `end`.
+inline fn settle_offsets(edit slots: Slots, edit next_block: Int, last_block: Int, end: Int) {
+  while next_block <= last_block {
+    slots.set_offset(next_block, max(end - next_block * 64, 0))
+    next_block += 1
+  }
+}
+
+// Writes an entry into empty slots, as the last of its run, and returns the position after it.
+inline fn write_entry(edit slots: Slots, shape: Shape, first: Int, entry: Entry) -> Int {
+  var rest = u64(entry.count - 1), at = first
+  while rest != 0 {
+    slots.fill(at, :digit, shape.remainder(rest))
+    rest >>= shape.remainder_bits
+    at += 1
+  }
+
+  slots.fill(at, :run_end, shape.remainder(entry.fingerprint))
+  at + 1
+}
