@@ -23,8 +23,12 @@ pub data Options {
   // Another seed makes other fragments share fingerprints.
   seed: u64 = 0,
 
-  // The table's size: a power of two from 64 to 2^48, and below 2^fingerprint_bits.
+  // The table's first size: a power of two from 64 to 2^48, and below 2^fingerprint_bits.
   slots: Int = 64,
+
+  // A full table doubles by itself, but not to more slots than this. With 0 it never does. `resize`
+  // isn't bound by it.
+  growth_limit: Int = Int.max_value(),
 }
 
 pub type Refusal = full | total_too_large | invalid_slots(Int)
@@ -44,6 +48,7 @@ Refusal is Shown {
 pub type Filter {
   table: Table,
   pub readonly seed: u64,
+  growth_limit: Int,
 
   // The sum of all the counts. While this fits in an Int, so does each of them.
   pub readonly total: Int where it >= 0,
@@ -53,7 +58,12 @@ pub fn Filter.new(options: Options = Options {}) -> Filter fails Refusal {
   shape = Shape.with_slots(options.slots, options.fingerprint_bits)
     else fail :invalid_slots(options.slots)
 
-  Filter { table: Table.new(shape), seed: options.seed, total: 0 }
+  Filter {
+    table: Table.new(shape),
+    seed: options.seed,
+    growth_limit: options.growth_limit,
+    total: 0,
+  }
 }
 
 // Returns the leading bits of the fragment's XXH64 hash. It doesn't depend on the table's size.
@@ -69,9 +79,32 @@ pub fn Filter.add(edit self, fragment: [u8], times: Count = 1) -> Count fails Re
   claim if fails { identical(self, old self) } else { @total == old @total + times }
 
   total = @total.checked_add(times) else fail :total_too_large
-  count = @table.add(@fingerprint(fragment), times) else fail :full
+  fingerprint = @fingerprint(fragment)
+  count = @table.add(fingerprint, times) else @grow_and_add(fingerprint, times)
   @total = total
   count
+}
+
+// A large count can need more than one doubling, so the old table stays until a new one has taken
+// it.
+fn Filter.grow_and_add(edit self, fingerprint: u64, times: Count) -> Count fails Refusal {
+  var tried = @table.shape
+  loop {
+    tried = @next_shape(tried) else fail :full
+
+    // Digits that are one bit narrower are at most twice as many.
+    var grown = @table.resized(tried) else panic("counts always fit in a larger table")
+    if grown.add(fingerprint, times) is some(count) {
+      @table = grown
+      return count
+    }
+  }
+}
+
+// Returns the shape that the filter may grow to from this one, if there is one.
+fn Filter.next_shape(self, from: Shape) -> Shape? {
+  doubled = try from.doubled()
+  if doubled.slots() <= @growth_limit { doubled } else { none }
 }
 
 // Moves the counts to a larger or smaller table. The old one is kept until the new one is complete.

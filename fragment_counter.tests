@@ -30,7 +30,7 @@ test "a size that can't be used is refused" {
 }
 
 test "a full filter refuses what needs a slot, and still counts what doesn't" {
-  var pond = Filter.new()
+  var pond = Filter.new(Options { growth_limit: 0 })
   _ = pond.add(fragment(0), 2)
   for n in 1..59 { _ = pond.add(fragment(n)) }
   expect pond.used_slots() == 60
@@ -40,6 +40,9 @@ test "a full filter refuses what needs a slot, and still counts what doesn't" {
   expect pond.add(fragment(1)) fails :full
   expect pond == before
   expect pond.add(fragment(0)) == 3
+
+  pond.resize(128)
+  expect pond.add(fragment(59)) == 1
 }
 
 test "counts can't overflow" {
@@ -79,4 +82,34 @@ test "a resize that's too small or isn't a size changes nothing" {
   expect pond.resize(64) fails :full
   expect pond.resize(each(0, 32, 200, 1 << 20)) fails :invalid_slots(_)
   expect pond == before
+}
+
+test "a filter doubles when it's full, as far as its limit" {
+  var pond = Filter.new(Options { growth_limit: 300 })
+  for n in 1..=240 {
+    _ = pond.add(fragment(n))
+    expect pond.slots() == if n <= 60 { 64 } else if n <= 120 { 128 } else { 256 }
+  }
+
+  expect pond.add(fragment(241)) fails :full
+  for n in 1..=240 { expect pond.count(fragment(n)) == 1 }
+}
+
+test "one large count can double a filter twice" {
+  var pond = Filter.new(Options { fingerprint_bits: 9 })
+  for n in 0..100 {
+    if pond.distinct() < 30 and pond.count(fragment(n)) == 0 { _ = pond.add(fragment(n), 8) }
+  }
+
+  // In 128 slots these would take 90, and the new count 32 more.
+  expect pond.slots() == 64 and pond.count("T") == 0
+  expect pond.add("T", 1 << 62) == 1 << 62 and pond.slots() == 256
+}
+
+test "a filter doesn't grow for an insertion that it then refuses" {
+  var pond = Filter.new(Options { fingerprint_bits: 8 })
+  for n in 0..20 { _ = pond.add(fragment(n), 16) }
+  before = copy pond
+  expect pond.add("T", 1 << 62) fails :full
+  expect pond == before and pond.slots() == 64
 }
