@@ -31,13 +31,14 @@ pub data Options {
   growth_limit: Int = Int.max_value(),
 }
 
-pub type Refusal = full | total_too_large | invalid_slots(Int)
+pub type Refusal = full | total_too_large | incompatible | invalid_slots(Int)
 
 Refusal is Shown {
   fn text(self) -> Text {
     match self {
       :full => "the counts don't fit in the slots that the filter may have"
       :total_too_large => "a filter's counts can't add up to more than 2^63 - 1"
+      :incompatible => "filters can't be merged unless they have the same seed and fingerprint_bits"
       :invalid_slots(slots) =>
         "a filter can't have {slots} slots: that isn't a power of two from 64 to 2^48, "
           + "below 2^fingerprint_bits"
@@ -113,6 +114,32 @@ pub fn Filter.resize(edit self, slots: Int) fails Refusal {
 
   resized = Shape.with_slots(slots, @fingerprint_bits()) else fail :invalid_slots(slots)
   @table = @table.resized(resized) else fail :full
+}
+
+// Whether the two filters give each fragment the same fingerprint. Their sizes may differ.
+pub fn Filter.is_compatible(self, other: Filter) -> Bool {
+  @seed == other.seed and @fingerprint_bits() == other.fingerprint_bits()
+}
+
+// Adds all of another filter's counts to this one, which grows as it would for the fragments
+// themselves. It reads both tables from end to end, and builds a new one.
+pub fn Filter.merge(edit self, other: Filter) fails Refusal {
+  claim if fails { identical(self, old self) } else { @total == old @total + other.total }
+  claim (fails Refusal.incompatible)
+    == (old @seed != other.seed or (old self).fingerprint_bits() != other.fingerprint_bits())
+
+  if not @is_compatible(other) { fail :incompatible }
+  total = @total.checked_add(other.total) else fail :total_too_large
+  var tried = @table.shape
+  loop {
+    if @table.merged(other.table, tried) is some(merged) {
+      @table = merged
+      @total = total
+      return
+    }
+
+    tried = @next_shape(tried) else fail :full
+  }
 }
 
 // Goes through each fingerprint and its count, from the lowest fingerprint to the highest.

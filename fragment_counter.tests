@@ -113,3 +113,41 @@ test "a filter doesn't grow for an insertion that it then refuses" {
   expect pond.add("T", 1 << 62) fails :full
   expect pond == before and pond.slots() == 64
 }
+
+fn sample(from: Int, to: Int, options: Options = Options {}) -> Filter {
+  var pond = Filter.new(options)
+  for n in from..to { _ = pond.add(fragment(n)) }
+  pond
+}
+
+test "merging gives the filter that both samples would" {
+  var north = sample(0, each(0, 10, 700)), both = copy north
+  south_size = each(0, 10, 700)
+  north.merge(sample(5, 5 + south_size))
+  for n in 5..5 + south_size { _ = both.add(fragment(n)) }
+  expect north == both
+}
+
+test "a filter merged with itself counts everything twice" {
+  var pond = sample(0, 50)
+  pond.merge(copy pond)
+  expect pond.total == 100 and pond.distinct() == 50
+  for n in 0..50 { expect pond.count(fragment(n)) == 2 }
+}
+
+test "a roomy filter can be merged into a small one that can't grow" {
+  var pond = sample(0, 30, Options { growth_limit: 0 })
+  pond.merge(sample(30, 60, Options { slots: 4096 }))
+  expect pond == sample(0, 60, Options { growth_limit: 0 })
+}
+
+test "a merge that's refused changes nothing" {
+  var pond = sample(0, 50, Options { growth_limit: 128 }), huge = Filter.new()
+  _ = huge.add("A", Int.max_value() - 49)
+  before = copy pond
+  expect pond.merge(sample(0, 5, Options { seed: 1 })) fails :incompatible
+  expect pond.merge(sample(0, 5, Options { fingerprint_bits: 35 })) fails :incompatible
+  expect pond.merge(sample(50, 121)) fails :full
+  expect pond.merge(huge) fails :total_too_large
+  expect pond == before
+}

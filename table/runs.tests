@@ -103,3 +103,21 @@ test "resizing gives the table that adding would, or none if the counts don't fi
     if slots >= 128 { expect resized?.resized(table.shape) == table }
   }
 }
+
+test "merging gives the table that adding both would, or none if the counts don't fit" (
+  remainder_bits: Width,
+  spreads: (Spread, Spread),
+  seeds: (Int, Int),
+) {
+  small_shape = Shape { home_bits: 6, remainder_bits: remainder_bits + 1 }
+  (small, small_counts) = filled_table(small_shape, spreads.0, seeds.0)
+  (large, large_counts) = filled_table(Shape { home_bits: 7, remainder_bits }, spreads.1, seeds.1)
+  var counts = copy small_counts
+  for fingerprint, count in large_counts { counts.get_or_insert(fingerprint, 0) += count }
+
+  for slots in [128, 256, 512] {
+    shape = Shape.with_slots(slots, 7 + remainder_bits) else continue
+    check_built(small.merged(large, shape), shape, counts)
+    expect large.merged(small, shape) == small.merged(large, shape)
+  }
+}

@@ -42,6 +42,37 @@ pub Entries is Iterator {
   }
 }
 
+// Reads two tables as if they were one.
+type Union { ours: Entries, theirs: Entries, our_next: Entry?, their_next: Entry? }
+
+fn Union.new(take ours: Entries, take theirs: Entries) -> Union {
+  our_next = ours.next()
+  their_next = theirs.next()
+  Union { ours, theirs, our_next, their_next }
+}
+
+Union is Iterator {
+  inline fn next(edit self) -> Entry? {
+    ours = @our_next else return replace(edit @their_next, @theirs.next())
+    theirs = @their_next else return replace(edit @our_next, @ours.next())
+    if ours.fingerprint <= theirs.fingerprint { @our_next = @ours.next() }
+    if theirs.fingerprint <= ours.fingerprint { @their_next = @theirs.next() }
+
+    if ours.fingerprint < theirs.fingerprint { return ours }
+    if theirs.fingerprint < ours.fingerprint { return theirs }
+    Entry { fingerprint: ours.fingerprint, count: ours.count + theirs.count }
+  }
+}
+
+// Returns a table of this shape with the sums of both tables' counts, or none if they don't fit
+// there. Each sum has to fit in an Int.
+pub fn Table.merged(self, other: Table, shape: Shape) -> Table? {
+  require shape.fingerprint_bits() == @shape.fingerprint_bits()
+  require shape.fingerprint_bits() == other.shape.fingerprint_bits()
+
+  from_sorted(shape, Union(@entries(), other.entries()))
+}
+
 // Returns a table with the same counts in another shape, or none if they don't fit there.
 pub fn Table.resized(self, shape: Shape) -> Table? {
   require shape.fingerprint_bits() == @shape.fingerprint_bits()
