@@ -1,0 +1,133 @@
+// Runs generated calls on a filter and on a model that keeps every fragment, as a user would see
+// it.
+import random
+import xxh
+import ../fragment_counter { Filter, Options, Refusal }
+import ../table/model { Counts }
+
+// Short fingerprints make fragments share them, and make filters run out of room.
+type Bits = Int where 7 <= it <= 16
+type SizeBits = Int where 5 <= it <= 10
+type SampleSize = Int where 0 <= it <= 80
+data Sample { seed: u8, size: SampleSize }
+type Step = add(Sample) | merge(Sample) | merge_other_seed | resize(SizeBits)
+type Steps = List<Step> where it.size <= 10
+
+data Pond { bits: Int, growth_limit: Int, slots: Int, seen: Map<Text, Int> }
+
+fn Pond.fingerprint(self, fragment: Str) -> u64 { xxh.xxh64(fragment) >> (64 - @bits) }
+
+fn Pond.counts(self) -> Counts {
+  var counts = Counts()
+  for fragment, times in @seen { counts.get_or_insert(@fingerprint(fragment), 0) += times }
+  counts
+}
+
+fn Pond.fits(self, slots: Int) -> Bool {
+  model.slots_needed(@counts(), @bits - slots.trailing_zeros()) <= model.capacity(slots)
+}
+
+// Returns the pond with all of these, at the smallest size that holds them, or none if it can't
+// grow that far.
+fn Pond.after(self, fragments: [(Text, Int)]) -> Pond? {
+  var pond = copy self
+  for (fragment, times) in fragments { pond.seen.get_or_insert(fragment, 0) += times }
+  while not pond.fits(pond.slots) {
+    pond.slots *= 2
+    if pond.slots > @growth_limit or pond.slots >= 1 << @bits { return none }
+  }
+
+  pond
+}
+
+fn Sample.fragments(self) -> List<(Text, Int)> {
+  var rng = random.new(@seed), fragments = List<(Text, Int)>()
+  for _ in 0..@size {
+    var fragment = ""
+    for _ in 0..rng.below(6) { fragment.add(["A", "C", "G", "T"][rng.below(4)]) }
+    fragments.push((fragment, model.any_times(edit rng)))
+  }
+
+  fragments
+}
+
+fn check_add(edit filter: Filter, edit pond: Pond, fragment: Text, times: Int) {
+  before = copy filter
+  if pond.after([(fragment, times)]) is some(after) {
+    expect filter.add(fragment, times) == after.counts()[after.fingerprint(fragment)]
+    pond = after
+  } else {
+    expect filter.add(fragment, times) fails :full
+    expect filter == before
+  }
+}
+
+fn check_merge(edit filter: Filter, edit pond: Pond, sample: Sample) {
+  var other = Filter.new(Options { fingerprint_bits: pond.bits }), taken = List<(Text, Int)>()
+  for (fragment, times) in sample.fragments() {
+    _ = other.add(fragment, times) catch :full { continue }
+    taken.push((fragment, times))
+  }
+
+  before = copy filter
+  if pond.after(taken) is some(after) {
+    filter.merge(other)
+    pond = after
+  } else {
+    expect filter.merge(other) fails :full
+    expect filter == before
+  }
+}
+
+fn check_resize(edit filter: Filter, edit pond: Pond, slots: Int) {
+  before = copy filter
+  if slots < 64 or slots >= 1 << pond.bits {
+    expect filter.resize(slots) fails :invalid_slots(_)
+    expect filter == before
+  } else if pond.fits(slots) {
+    filter.resize(slots)
+    pond.slots = slots
+  } else {
+    expect filter.resize(slots) fails :full
+    expect filter == before
+  }
+}
+
+fn check_counts(filter: Filter, pond: Pond) {
+  counts = pond.counts()
+  for fragment, times in pond.seen {
+    expect filter.count(fragment) >= times
+    expect filter.count(fragment) == counts[pond.fingerprint(fragment)]
+  }
+
+  var entries = List<(u64, Int)>()
+  for entry in filter.entries() { entries.push((entry.fingerprint, entry.count)) }
+  expect entries == model.in_order(counts)
+  expect filter.slots() == pond.slots and filter.distinct() == counts.size
+  expect filter.total == counts.values().sum()
+}
+
+test "a filter agrees with a model that keeps every fragment" (
+  bits: Bits,
+  limit_bits: SizeBits,
+  steps: Steps,
+) {
+  growth_limit = 1 << limit_bits
+  var filter = Filter.new(Options { fingerprint_bits: bits, growth_limit })
+  var pond = Pond { bits, growth_limit, slots: 64, seen: Map() }
+  for step in steps {
+    match step {
+      :add(sample) => for (fragment, times) in sample.fragments() {
+        check_add(edit filter, edit pond, fragment, times)
+      }
+      :merge(sample) => check_merge(edit filter, edit pond, sample)
+      :merge_other_seed => {
+        other = Filter.new(Options { fingerprint_bits: bits, seed: 1 })
+        expect filter.merge(other) fails Refusal.incompatible
+      }
+      :resize(size_bits) => check_resize(edit filter, edit pond, 1 << size_bits)
+    }
+
+    check_counts(filter, pond)
+  }
+}
