@@ -18,7 +18,7 @@ pub type FingerprintBits = Int where 7 <= it <= 64
 
 pub data Options {
   // With n distinct fragments, about n in 2^fingerprint_bits of the counts are too high.
-  fingerprint_bits: FingerprintBits = 36,
+  fingerprint_bits: FingerprintBits = 34,
 
   // Another seed makes other fragments share fingerprints.
   seed: u64 = 0,
@@ -86,20 +86,12 @@ pub fn Filter.add(edit self, fragment: [u8], times: Count = 1) -> Count fails Re
   count
 }
 
-// A large count can need more than one doubling, so the old table stays until a new one has taken
-// it.
+// One doubling is always enough. It makes an entry at most half again as long, which leaves at
+// least 30 slots free, and no entry takes more than 13.
 fn Filter.grow_and_add(edit self, fingerprint: u64, times: Count) -> Count fails Refusal {
-  var tried = @table.shape
-  loop {
-    tried = @next_shape(tried) else fail :full
-
-    // Digits that are one bit narrower are at most twice as many.
-    var grown = @table.resized(tried) else panic("counts always fit in a larger table")
-    if grown.add(fingerprint, times) is some(count) {
-      @table = grown
-      return count
-    }
-  }
+  doubled = @next_shape(@table.shape) else fail :full
+  @table = @table.resized(doubled) else panic("a doubled table has room for the old counts")
+  @table.add(fingerprint, times) else panic("a doubled table has room for another count")
 }
 
 // Returns the shape that the filter may grow to from this one, if there is one.
@@ -152,7 +144,7 @@ pub fn Filter.distinct(self) -> Int { @table.distinct }
 
 pub fn Filter.slots(self) -> Int { @table.shape.slots() }
 
-// A fingerprint takes one slot, and a count above 1 takes more. Up to 15 in 16 may be used.
+// A fingerprint takes one slot, and a count above 16 takes more. Up to 15 in 16 may be used.
 pub fn Filter.used_slots(self) -> Int { @table.used_slots }
 
 // The memory that the table takes.

@@ -6,13 +6,13 @@ test "it counts each fragment by itself" {
   expect pond.add("GATTACA") == 1 and pond.add("GATTACA") == 2
   expect pond.add("CCGG", times: 40) == 40 and pond.add("") == 1
   expect ["GATTACA", "CCGG", "", "gattaca", "TGTAATC"].map(f => pond.count(f)) == [2, 40, 1, 0, 0]
-  expect pond.distinct() == 3 and pond.total == 43 and pond.used_slots() == 5
+  expect pond.distinct() == 3 and pond.total == 43 and pond.used_slots() == 4
 }
 
 test "a fingerprint is the leading bits of XXH64" {
   expect Filter.new(Options { fingerprint_bits: 64 }).fingerprint("abc") == 0x44bc_2cf5_ad77_0999
-  expect Filter.new().fingerprint("abc") == 0x4_4bc2_cf5a
-  expect Filter.new(Options { seed: 1 }).fingerprint("abc") != 0x4_4bc2_cf5a
+  expect Filter.new().fingerprint("abc") == 0x1_12f0_b3d6
+  expect Filter.new(Options { seed: 1 }).fingerprint("abc") != 0x1_12f0_b3d6
 }
 
 test "fragments that share a fingerprint share a count" {
@@ -25,21 +25,21 @@ test "fragments that share a fingerprint share a count" {
 }
 
 test "a size that can't be used is refused" {
-  slots = each(-64, 0, 32, 100, 1 << 36, Int.max_value())
+  slots = each(-64, 0, 32, 100, 1 << 34, Int.max_value())
   expect Filter.new(Options { slots }) fails Refusal.invalid_slots(_)
 }
 
 test "a full filter refuses what needs a slot, and still counts what doesn't" {
   var pond = Filter.new(Options { growth_limit: 0 })
-  _ = pond.add(fragment(0), 2)
-  for n in 1..59 { _ = pond.add(fragment(n)) }
+  _ = pond.add(fragment(0), 17)
+  for n in 1..59 { _ = pond.add(fragment(n), 16) }
   expect pond.used_slots() == 60
 
   before = copy pond
   expect pond.add(fragment(59)) fails :full
   expect pond.add(fragment(1)) fails :full
   expect pond == before
-  expect pond.add(fragment(0)) == 3
+  expect pond.add(fragment(0)) == 18
 
   pond.resize(128)
   expect pond.add(fragment(59)) == 1
@@ -95,22 +95,26 @@ test "a filter doubles when it's full, as far as its limit" {
   for n in 1..=240 { expect pond.count(fragment(n)) == 1 }
 }
 
-test "one large count can double a filter twice" {
-  var pond = Filter.new(Options { fingerprint_bits: 9 })
+test "one doubling takes the largest count, even if it makes every entry longer" {
+  var pond = Filter.new(Options { fingerprint_bits: 8 })
   for n in 0..100 {
-    if pond.distinct() < 30 and pond.count(fragment(n)) == 0 { _ = pond.add(fragment(n), 8) }
+    if pond.distinct() < 30 and pond.count(fragment(n)) == 0 { _ = pond.add(fragment(n), 1024) }
   }
 
-  // In 128 slots these would take 90, and the new count 32 more.
-  expect pond.slots() == 64 and pond.count("T") == 0
-  expect pond.add("T", 1 << 62) == 1 << 62 and pond.slots() == 256
+  expect pond.slots() == 64 and pond.used_slots() == 60 and pond.count("T") == 0
+  largest = Int.max_value() - pond.total
+  expect pond.add("T", largest) == largest
+  expect pond.slots() == 128 and pond.used_slots() == 90 + 13
 }
 
-test "a filter doesn't grow for an insertion that it then refuses" {
-  var pond = Filter.new(Options { fingerprint_bits: 8 })
-  for n in 0..20 { _ = pond.add(fragment(n), 16) }
+test "a filter stops growing when its fingerprints have no bit to spare" {
+  var pond = Filter.new(Options { fingerprint_bits: 7 })
+  for n in 0..100 {
+    if pond.distinct() < 60 and pond.count(fragment(n)) == 0 { _ = pond.add(fragment(n)) }
+  }
+
   before = copy pond
-  expect pond.add("T", 1 << 62) fails :full
+  expect pond.add(fragment(0), 16) fails :full
   expect pond == before and pond.slots() == 64
 }
 
@@ -146,7 +150,7 @@ test "a merge that's refused changes nothing" {
   _ = huge.add("A", Int.max_value() - 49)
   before = copy pond
   expect pond.merge(sample(0, 5, Options { seed: 1 })) fails :incompatible
-  expect pond.merge(sample(0, 5, Options { fingerprint_bits: 35 })) fails :incompatible
+  expect pond.merge(sample(0, 5, Options { fingerprint_bits: 33 })) fails :incompatible
   expect pond.merge(sample(50, 121)) fails :full
   expect pond.merge(huge) fails :total_too_large
   expect pond == before

@@ -3,13 +3,15 @@ import random
 
 pub type Counts = Map<u64, Int>
 
-// One slot for each fingerprint, and one for each digit of its count less one.
+// One slot for each fingerprint and 4 bits of its count less one, and whole slots for the other
+// bits.
 pub fn slots_needed(counts: Counts, remainder_bits: Int) -> Int {
   counts.values().sum(count => slots_for(count, remainder_bits))
 }
 
 pub fn slots_for(count: Int, remainder_bits: Int) -> Int {
-  if count == 0 { 0 } else { 1 + u64(count - 1).bit_width().ceil_div(remainder_bits) }
+  if count == 0 { return 0 }
+  1 + max(u64(count - 1).bit_width() - 4, 0).ceil_div(remainder_bits + 4)
 }
 
 pub fn in_order(counts: Counts) -> List<(u64, Int)> {

@@ -4,11 +4,12 @@
 // their homes, each as near its home as those before it allow, and never below it. So the nth home
 // in a block owns the nth run end after the block's offset, which rank and select can find.
 //
-// A fingerprint's entry is the digits of its count, lowest first, and then its remainder.
+// A fingerprint's entry ends with a slot for its remainder and its count's low bits. If there's
+// more of the count, its digits come before that, lowest first.
 part sweeps
 
 import ./bits
-import ./shape { Count, Shape }
+import ./shape { Count, Shape, count_from, head, high_part, remainder_in }
 import ./slots { Kind, Slots }
 
 pub type Table {
@@ -42,21 +43,23 @@ pub fn Table.add(edit self, fingerprint: u64, times: Count) -> Count? {
   claim if result is none { identical(self, old self) }
 
   home = @shape.home(fingerprint)
+  remainder = @shape.remainder(fingerprint)
   match @find(fingerprint) {
     :found(span) => {
       count = @read_count(span) + times
       if not @has_room(@shape.digits(count) - (span.last - span.first)) { return none }
-      @raise_count(home, span, count)
+      @slots.set_value(span.last, head(remainder, count))
+      @write_digits(home, span, count)
       count
     }
     :missing(at, opening) => {
       if not @has_room(1 + @shape.digits(times)) { return none }
       if opening is :after_run { @slots.clear_run_end(at - 1) }
       kind: Kind = if opening is :inside_run { :remainder } else { :run_end }
-      @insert_slot(home, at, kind, @shape.remainder(fingerprint))
+      @insert_slot(home, at, kind, head(remainder, times))
       @slots.add_home(home)
       @distinct += 1
-      @raise_count(home, Span { first: at, last: at }, times)
+      @write_digits(home, Span { first: at, last: at }, times)
       times
     }
   }
@@ -74,7 +77,7 @@ inline fn Table.find(self, fingerprint: u64) -> Place {
 
   loop {
     last = @next_remainder(first)
-    remainder = @slots.value(last)
+    remainder = remainder_in(@slots.value(last))
     if remainder == wanted { return :found(Span { first, last }) }
     if remainder > wanted { return :missing(first, :inside_run) }
     if @is_run_end(last) { return :missing(last + 1, :after_run) }
@@ -118,21 +121,18 @@ inline fn Table.next_remainder(self, from: Int) -> Int {
 }
 
 inline fn Table.read_count(self, span: Span) -> Count {
-  var rest = 0
-  for at in reverse span.first..span.last {
-    rest = (rest << @shape.remainder_bits) | Int(@slots.value(at))
-  }
-
-  rest + 1
+  var high: u64 = 0
+  for at in reverse span.first..span.last { high = (high << @shape.width()) | @slots.value(at) }
+  count_from(high, @slots.value(span.last))
 }
 
-// Replaces an entry's count with one that's no lower. The table must have room for its digits.
-inline fn Table.raise_count(edit self, home: Size, span: Span, count: Count) {
-  var rest = u64(count - 1), at = span.first
+// Replaces an entry's digits with those of a count that's no lower. The table must have room.
+inline fn Table.write_digits(edit self, home: Size, span: Span, count: Count) {
+  var rest = high_part(count), at = span.first
   while rest != 0 {
-    digit = @shape.remainder(rest)
+    digit = @shape.lowest_digit(rest)
     if at < span.last { @slots.set_value(at, digit) } else { @insert_slot(home, at, :digit, digit) }
-    rest >>= @shape.remainder_bits
+    rest >>= @shape.width()
     at += 1
   }
 }

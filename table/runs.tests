@@ -63,17 +63,17 @@ test "a fingerprint that was never added has a count of 0" {
 test "a count climbs through its digits without disturbing its neighbors" {
   var table = Table.new(Shape { home_bits: 6, remainder_bits: 2 })
   for neighbor in [0, 252, 254, 255] { _ = table.add(u64(neighbor), 7) }
-  for count in 1..=300 {
+  for count in 1..=1100 {
     expect table.add(253, 1) == count
     expect [0, 252, 254, 255].all(neighbor => table.count(u64(neighbor)) == 7)
   }
 }
 
-test "the largest count fits, even when it takes a whole block's worth of slots" {
+test "the largest count fits, even in the narrowest slots" {
   var table = Table.new(Shape { home_bits: 7, remainder_bits: 1 })
   expect table.add(255, Int.max_value() - 1) == Int.max_value() - 1
   expect table.add(255, 1) == Int.max_value()
-  expect table.count(255) == Int.max_value() and table.used_slots == 64
+  expect table.count(255) == Int.max_value() and table.used_slots == 13
 }
 
 // The layout of a table depends only on its counts, so the two ways of making one can be compared

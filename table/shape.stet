@@ -4,8 +4,14 @@
 pub const min_home_bits = 6
 pub const max_home_bits = 48
 
+// Counts up to 16 need no slot of their own. Without these bits, every fragment that recurs would
+// take two slots.
+const low_count_bits = 4
+const low_count_mask: u64 = (1 << low_count_bits) - 1
+
 pub type HomeBits = Int where min_home_bits <= it <= max_home_bits
 pub type RemainderBits = Int where 1 <= it <= 64 - min_home_bits
+pub type Width = Int where 1 + low_count_bits <= it <= 64 - min_home_bits + low_count_bits
 pub type Count = Int where it >= 1
 
 // A fingerprint's high bits choose its home slot, and the rest are its remainder. So tables of any
@@ -49,12 +55,30 @@ pub inline fn Shape.fingerprint(self, home: Size, remainder: u64) -> u64 {
   (u64(home) << @remainder_bits) | remainder
 }
 
-// A count is stored less one, in digits that are as wide as a remainder. So a fragment that was
-// seen once needs no digits.
+// The width of a slot's value, which is a remainder with a count's low bits, or one digit.
+pub inline fn Shape.width(self) -> Width { @remainder_bits + low_count_bits }
+
+// A count is stored less one. Its low bits share the remainder's slot, and this is the rest of it,
+// which goes in digits that take a slot each.
+pub inline fn high_part(count: Count) -> u64 { u64(count - 1) >> low_count_bits }
+
+pub inline fn count_from(high: u64, head: u64) -> Count {
+  Int((high << low_count_bits) | (head & low_count_mask)) + 1
+}
+
+// Returns the value for the slot that holds a remainder.
+pub inline fn head(remainder: u64, count: Count) -> u64 {
+  (remainder << low_count_bits) | (u64(count - 1) & low_count_mask)
+}
+
+pub inline fn remainder_in(head: u64) -> u64 { head >> low_count_bits }
+
+pub inline fn Shape.lowest_digit(self, high: u64) -> u64 { high & ((u64(1) << @width()) - 1) }
+
 pub inline fn Shape.digits(self, count: Count) -> Size {
-  var digits = 0, rest = count - 1
+  var digits = 0, rest = high_part(count)
   while rest > 0 {
-    rest >>= @remainder_bits
+    rest >>= @width()
     digits += 1
   }
 
@@ -75,4 +99,11 @@ pub proof fn splitting_keeps_the_order(shape: Shape, low: u64, high: u64) {
   require low < high, shape.covers(low), shape.covers(high)
   claim shape.home(low) < shape.home(high)
     or (shape.home(low) == shape.home(high) and shape.remainder(low) < shape.remainder(high))
+}
+
+// Neither a remainder nor a count is changed by sharing a slot.
+pub proof fn sharing_a_slot_can_be_undone(remainder: u64, count: Count) {
+  require remainder < 1 << 58
+  claim remainder_in(head(remainder, count)) == remainder
+  claim count_from(high_part(count), head(remainder, count)) == count
 }

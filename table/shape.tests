@@ -20,6 +20,20 @@ test "a fingerprint is split into its high and low bits" {
 
 test "a count takes another digit each time that it passes a power of the base" {
   shape = Shape { home_bits: 6, remainder_bits: 4 }
-  expect [1, 2, 16, 17, 256, 257].map(count => shape.digits(count)) == [0, 1, 1, 2, 2, 3]
-  expect shape.digits(Int.max_value()) == 16
+  expect [1, 2, 16, 17, 4096, 4097].map(count => shape.digits(count)) == [0, 0, 0, 1, 1, 2]
+  expect shape.digits(Int.max_value()) == 8
+}
+
+// A filter relies on this to grow in one step. Only a count's length matters, so these are all the
+// cases.
+test "doubling makes an entry at most half again as long, and none is over 13 slots" {
+  for remainder_bits in 2..=58 {
+    shape = Shape { home_bits: 6, remainder_bits }
+    doubled = try shape.doubled()
+    for length in 0..63 {
+      count = (1 << length) + 1
+      expect 2 * (1 + doubled.digits(count)) <= 3 * (1 + shape.digits(count))
+      expect 1 + doubled.digits(count) <= 13
+    }
+  }
 }

@@ -1,7 +1,7 @@
 // A ring of packed slots, in blocks of 64. A block is one stretch of memory, so that a lookup
 // seldom needs more than two cache lines:
 //
-//     offset | homes | remainders | marks | 64 values, of remainder_bits each
+//     offset | homes | remainders | marks | 64 values, of `width` bits each
 //
 // `remainders` and `marks` have a bit for each slot, and together say what it holds:
 //
@@ -16,7 +16,7 @@
 // A position past the last slot goes round to the first, and so does a block's number. Callers keep
 // counting upward, so they can compare positions without thinking about the ring.
 import ./bits
-import ./shape { RemainderBits, Shape }
+import ./shape { Shape, Width }
 
 const offset_word = 0
 const homes_word = 1
@@ -30,14 +30,14 @@ pub table Kind | is_remainder: Bool | is_marked: Bool {
   run_end      | true               | true
 }
 
-pub type Slots { words: List<u64>, width: RemainderBits, last_block: Size }
+pub type Slots { words: List<u64>, width: Width, last_block: Size }
 
 pub fn Slots.new(shape: Shape) -> Slots {
   blocks = shape.slots() >> 6
 
   // The spare word lets `value` read two words without a branch.
-  words = List.filled(blocks * (header_words + shape.remainder_bits) + 1, u64(0))
-  Slots { words, width: shape.remainder_bits, last_block: blocks - 1 }
+  words = List.filled(blocks * (header_words + shape.width()) + 1, u64(0))
+  Slots { words, width: shape.width(), last_block: blocks - 1 }
 }
 
 pub fn Slots.bytes(self) -> Int { @words.size * 8 }

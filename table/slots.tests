@@ -35,7 +35,7 @@ fn check_insertions(shape: Shape) {
   var slots = Slots.new(shape), ring = List<Filled?>.filled(shape.slots(), none)
   for done in 0..shape.slots() {
     at = rng.below(2 * shape.slots())
-    filled = Filled { kind: Kind.all[rng.below(3)], value: shape.remainder(rng.next()) }
+    filled = Filled { kind: Kind.all[rng.below(3)], value: shape.lowest_digit(rng.next()) }
     expect slots.insert(at, filled.kind, filled.value) == insert_plainly(edit ring, at, filled)
     if done % 8 == 7 { expect slots.unpacked() == ring }
   }
@@ -44,7 +44,7 @@ fn check_insertions(shape: Shape) {
 }
 
 test "a value that crosses two words leaves its neighbors alone" {
-  var slots = Slots.new(Shape { home_bits: 6, remainder_bits: 12 })
+  var slots = Slots.new(Shape { home_bits: 6, remainder_bits: 8 })
   for at in 4..=6 { slots.fill(at, :remainder, 0xfff) }
   slots.set_value(5, 0x123)
   expect [3, 4, 5, 6, 7].map(at => slots.value(at)) == [0, 0xfff, 0x123, 0xfff, 0]

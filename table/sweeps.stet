@@ -36,7 +36,7 @@ pub Entries is Iterator {
     @at = last + 1
     @left -= 1
     Entry {
-      fingerprint: @table.shape.fingerprint(home, @table.slots.value(last)),
+      fingerprint: @table.shape.fingerprint(home, remainder_in(@table.slots.value(last))),
       count: @table.read_count(Span { first, last }),
     }
   }
@@ -120,13 +120,13 @@ inline fn settle_offsets(edit slots: Slots, edit next_block: Int, last_block: In
 
 // Writes an entry into empty slots, as the last of its run, and returns the position after it.
 inline fn write_entry(edit slots: Slots, shape: Shape, first: Int, entry: Entry) -> Int {
-  var rest = u64(entry.count - 1), at = first
+  var rest = high_part(entry.count), at = first
   while rest != 0 {
-    slots.fill(at, :digit, shape.remainder(rest))
-    rest >>= shape.remainder_bits
+    slots.fill(at, :digit, shape.lowest_digit(rest))
+    rest >>= shape.width()
     at += 1
   }
 
-  slots.fill(at, :run_end, shape.remainder(entry.fingerprint))
+  slots.fill(at, :run_end, head(shape.remainder(entry.fingerprint), entry.count))
   at + 1
 }
