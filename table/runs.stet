@@ -72,6 +72,7 @@ inline fn Table.has_room(self, more_slots: Int) -> Bool {
 inline fn Table.find(self, fingerprint: u64) -> Place {
   home = @shape.home(fingerprint)
   wanted = @shape.remainder(fingerprint)
+  @slots.prefetch(home)
   var first = @run_start(home)
   if not bits.is_set(@slots.homes(home >> 6), home & 63) { return :missing(first, :new_run) }
 

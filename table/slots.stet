@@ -75,6 +75,16 @@ inline fn Slots.place(self, at: Int) -> (Size, bits.Position) {
   (@start(at >> 6) + header_words + (bit >> 6), bit & 63)
 }
 
+// Starts loading a home's header and the values at and just after it, so that a search waits for
+// memory once and not twice.
+pub inline fn Slots.prefetch(self, home: Int) {
+  (word, _) = @place(home)
+  @words.prefetch(@start(home >> 6))
+  @words.prefetch(@start(home >> 6) + header_words - 1)
+  @words.prefetch(word)
+  @words.prefetch(word + 8)
+}
+
 pub inline fn Slots.value(self, at: Int) -> u64 {
   (word, bit) = @place(at)
   ((@words[word] >> bit) | ((@words[word + 1] <<% 1) <<% (63 - bit))) & bits.below(@width)
