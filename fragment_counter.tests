@@ -155,3 +155,13 @@ test "a merge that's refused changes nothing" {
   expect pond.merge(huge) fails :total_too_large
   expect pond == before
 }
+
+test "a slot costs its remainder's bits and 8 more" {
+  pond = Filter.new(Options { fingerprint_bits: 20, slots: 1024 })
+  expect pond.bytes() == 1024 * (10 + 8) / 8 + 8
+}
+
+test "a refusal says what was wrong" {
+  expect "{Refusal.invalid_slots(100)}".starts_with("a filter can't have 100 slots")
+  expect "{Refusal.incompatible}".contains("the same seed and fingerprint_bits")
+}
