@@ -13,3 +13,10 @@
 5. An insertion, a resize or a merge that's refused leaves my filter exactly as it was.
 6. I'm refused only when it really won't fit, or the filters really are incompatible.
 7. Ten million fragments take seconds, and a few bytes for each distinct one.
+
+## Other rules
+- A filter never shrinks by itself, and a merge keeps the seed and the growth limit of the filter
+  that it changes.
+- A full filter still counts a fragment that it already has, unless the count needs another slot.
+- `times` below 1, or `fingerprint_bits` outside 7 to 64, is the caller's mistake, and panics. So
+  does asking for more slots than the machine has memory for.
