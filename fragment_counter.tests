@@ -156,9 +156,9 @@ test "a merge that's refused changes nothing" {
   expect pond == before
 }
 
-test "a slot costs its remainder's bits and 8 more" {
+test "a slot costs the bytes for its remainder and 4 bits, and 3.5 bits more" {
   pond = Filter.new(Options { fingerprint_bits: 20, slots: 1024 })
-  expect pond.bytes() == 1024 * (10 + 8) / 8 + 8
+  expect pond.bytes() == (1024 + 64) * (2 * 16 + 7) / 16
 }
 
 test "a refusal says what was wrong" {

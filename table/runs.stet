@@ -1,63 +1,72 @@
-// A table of fingerprints and their counts, of one fixed size.
+// A table of fingerprints and their counts, with a fixed number of homes.
 //
 // The fingerprints that share a home form a run, sorted by remainder. Runs lie in the order of
 // their homes, each as near its home as those before it allow, and never below it. So the nth home
-// in a block owns the nth run end after the block's offset, which rank and select can find.
+// in a group owns the nth run end after those of the group's open runs, which rank and select can
+// find.
 //
 // A fingerprint's entry ends with a slot for its remainder and its count's low bits. If there's
 // more of the count, its digits come before that, lowest first.
+//
+// The last runs may be pushed past the last home, so a table ends with a spare block of 64 slots,
+// and gets more of them if it needs to.
 part sweeps
 
 import ./bits
-import ./shape { Count, Shape, count_from, head, high_part, remainder_in }
-import ./slots { Kind, Slots }
+import ./shape { Count, Planes, Shape, count_from, head, high_part, remainder_in }
+import ./slots { Kinds, Slot }
 
 pub type Table {
   pub readonly shape: Shape,
-  slots: Slots,
+  groups: List<u8>,
   pub readonly used_slots: Size = 0,
   pub readonly distinct: Size = 0,
 }
 
 // The slots of an entry: `first..last` are its digits, and `last` is its remainder.
-data Span { first: Int, last: Int }
+data Span { first: Size, last: Size }
 
 // How a new entry would join the table.
 type Opening = new_run | inside_run | after_run
 
 // Where a fingerprint's entry is, or where it would go.
-type Place = found(Span) | missing(Int, Opening)
+type Place = found(Span) | missing(Size, Opening)
 
-pub fn Table.new(shape: Shape) -> Table { Table { shape, slots: Slots.new(shape) } }
+pub fn Table.new(shape: Shape) -> Table {
+  Table { shape, groups: List.filled(((shape.slots() >> 6) + 1) * block_bytes(shape), u8(0)) }
+}
 
-pub fn Table.bytes(self) -> Int { @slots.bytes() }
+inline fn block_bytes(shape: Shape) -> Size { 4 * slots.group_bytes(shape.planes()) }
 
-pub fn Table.count(self, fingerprint: u64) -> Int {
+pub fn Table.bytes(self) -> Int { @groups.size }
+
+pub simd fn Table.count(self, fingerprint: u64) -> Int {
   :found(span) = @find(fingerprint) else return 0
-  @read_count(span)
+  read_count(@groups, @shape, @shape.planes(), span)
 }
 
 // Adds to a fingerprint's count and returns the sum, which has to fit in an Int. Returns none if
 // that would take more slots than are left.
-pub fn Table.add(edit self, fingerprint: u64, times: Count) -> Count? {
-  claim if result is none { identical(self, old self) }
+pub simd fn Table.add(edit self, fingerprint: u64, times: Count) -> Count? {
+  tested claim if result is none { identical(self, old self) }
 
+  planes = @shape.planes()
   home = @shape.home(fingerprint)
   remainder = @shape.remainder(fingerprint)
   match @find(fingerprint) {
     :found(span) => {
-      count = @read_count(span) + times
+      count = read_count(@groups, @shape, planes, span) + times
       if not @has_room(@shape.digits(count) - (span.last - span.first)) { return none }
-      @slots.set_value(span.last, head(remainder, count))
+      slots.set_value(edit @groups, planes, span.last, head(remainder, count))
       @write_digits(home, span, count)
       count
     }
     :missing(at, opening) => {
       if not @has_room(1 + @shape.digits(times)) { return none }
-      if opening is :after_run { @slots.clear_run_end(at - 1) }
-      kind: Kind = if opening is :inside_run { :remainder } else { :run_end }
-      @insert_slot(home, at, kind, head(remainder, times))
-      @slots.add_home(home)
+      if opening is :after_run { slots.clear_run_end(edit @groups, planes, at - 1) }
+      slots.add_home(edit @groups, planes, home)
+      is_marked = opening is not :inside_run
+      @insert_slot(home, at, Slot { is_remainder: true, is_marked, value: head(remainder, times) })
       @distinct += 1
       @write_digits(home, Span { first: at, last: at }, times)
       times
@@ -70,77 +79,79 @@ inline fn Table.has_room(self, more_slots: Int) -> Bool {
 }
 
 inline fn Table.find(self, fingerprint: u64) -> Place {
+  planes = @shape.planes()
   home = @shape.home(fingerprint)
   wanted = @shape.remainder(fingerprint)
-  @slots.prefetch(home)
   var first = @run_start(home)
-  if not bits.is_set(@slots.homes(home >> 6), home & 63) { return :missing(first, :new_run) }
+  if not bits.is_set(slots.homes(@groups, planes, home >> 4), home & 15) {
+    return :missing(first, :new_run)
+  }
 
+  var at = first
   loop {
-    last = @next_remainder(first)
-    remainder = remainder_in(@slots.value(last))
-    if remainder == wanted { return :found(Span { first, last }) }
-    if remainder > wanted { return :missing(first, :inside_run) }
-    if @is_run_end(last) { return :missing(last + 1, :after_run) }
-    first = last + 1
+    kinds = slots.kinds(@groups, planes, at >> 4)
+    if bits.is_set(kinds.remainders, at & 15) {
+      remainder = remainder_in(slots.value(@groups, planes, at))
+      if remainder == wanted { return :found(Span { first, last: at }) }
+      if remainder > wanted { return :missing(first, :inside_run) }
+      if bits.is_set(kinds.marks, at & 15) { return :missing(at + 1, :after_run) }
+      first = at + 1
+    }
+
+    at += 1
   }
 }
 
 // Returns where a home's run starts, or would start if it had one.
-inline fn Table.run_start(self, home: Size) -> Int {
-  block = home >> 6
-  first_run = block * 64 + @slots.offset(block)
-  runs_before = bits.rank(@slots.homes(block), home & 63)
-  max(home, if runs_before == 0 { first_run } else { @run_end(first_run, runs_before - 1) + 1 })
-}
+inline fn Table.run_start(self, home: Size) -> Size {
+  planes = @shape.planes()
+  var group = home >> 4
+  var runs_before = slots.open_runs(@groups, planes, group)
+    + bits.rank(slots.homes(@groups, planes, group), home & 15)
+  if runs_before == 0 { return home }
 
-// Returns the first run end from a position on, after skipping some.
-inline fn Table.run_end(self, from: Int, skipped: bits.Position) -> Int {
-  var block = from >> 6, left = skipped
-  var ends = @slots.run_ends(block) & ~bits.below(from & 63)
-  while ends.count_ones() <= left {
-    left -= ends.count_ones()
-    block += 1
-    ends = @slots.run_ends(block)
+  loop {
+    ends = slots.kinds(@groups, planes, group).run_ends()
+    if runs_before <= ends.count_ones() {
+      return max(home, 16 * group + bits.select(u32(ends), runs_before - 1) + 1)
+    }
+
+    runs_before -= ends.count_ones()
+    group += 1
   }
-
-  block * 64 + bits.select(ends, left)
 }
 
-inline fn Table.is_run_end(self, at: Int) -> Bool { bits.is_set(@slots.run_ends(at >> 6), at & 63) }
-
-// Returns the first slot, from a position on, that holds a remainder.
-inline fn Table.next_remainder(self, from: Int) -> Int {
-  var block = from >> 6
-  var remainders = @slots.remainders(block) & ~bits.below(from & 63)
-  while remainders == 0 {
-    block += 1
-    remainders = @slots.remainders(block)
-  }
-
-  block * 64 + remainders.trailing_zeros()
-}
-
-inline fn Table.read_count(self, span: Span) -> Count {
+inline fn read_count(groups: [u8], shape: Shape, planes: Planes, span: Span) -> Count {
   var high: u64 = 0
-  for at in reverse span.first..span.last { high = (high << @shape.width()) | @slots.value(at) }
-  count_from(high, @slots.value(span.last))
+  for at in reverse span.first..span.last {
+    high = (high << shape.width()) | slots.value(groups, planes, at)
+  }
+
+  count_from(high, slots.value(groups, planes, span.last))
 }
 
 // Replaces an entry's digits with those of a count that's no lower. The table must have room.
 inline fn Table.write_digits(edit self, home: Size, span: Span, count: Count) {
   var rest = high_part(count), at = span.first
   while rest != 0 {
-    digit = @shape.lowest_digit(rest)
-    if at < span.last { @slots.set_value(at, digit) } else { @insert_slot(home, at, :digit, digit) }
+    value = @shape.lowest_digit(rest)
+    if at < span.last {
+      slots.set_value(edit @groups, @shape.planes(), at, value)
+    } else {
+      @insert_slot(home, at, Slot { is_remainder: false, is_marked: true, value })
+    }
+
     rest >>= @shape.width()
     at += 1
   }
 }
 
 // Makes a home's run one slot longer, which pushes on the runs behind it.
-inline fn Table.insert_slot(edit self, home: Size, at: Int, kind: Kind, value: u64) {
-  filled = @slots.insert(at, kind, value)
-  for block in (home >> 6) + 1..=filled >> 6 { @slots.set_offset(block, @slots.offset(block) + 1) }
+simd fn Table.insert_slot(edit self, home: Size, at: Size, slot: Slot) {
+  if not slots.has_empty_slot(@groups, @shape.planes(), at) {
+    @groups.grow_by(block_bytes(@shape), 0)
+  }
+
+  slots.insert(edit @groups, @shape.planes(), home, at, slot)
   @used_slots += 1
 }

@@ -76,8 +76,25 @@ test "the largest count fits, even in the narrowest slots" {
   expect table.count(255) == Int.max_value() and table.used_slots == 13
 }
 
+test "a table works with more open runs than a group can store, and pushed far past its end" {
+  shape = Shape { home_bits: 11, remainder_bits: 3 }
+  var table = Table.new(shape), counts = Counts()
+  for step in 0..1800 {
+    fingerprint = u64((1 << 14) - 1 - 2 * (step * 7 % 1800))
+    expect table.add(fingerprint, 1 + step % 17) == 1 + step % 17
+    counts[fingerprint] = 1 + step % 17
+  }
+
+  expect slots.open_runs(table.groups, shape.planes(), 127) > 255
+  for fingerprint in 12_000..1 << 14 {
+    expect table.count(u64(fingerprint)) == (counts.get(u64(fingerprint)) else 0)
+  }
+
+  check_built(table.resized(shape), shape, counts)
+}
+
 // The layout of a table depends only on its counts, so the two ways of making one can be compared
-// word for word. That covers the offsets, which reading the entries back wouldn't.
+// byte for byte. That covers the open runs, which reading the entries back wouldn't.
 fn check_built(built: Table?, shape: Shape, counts: Counts) {
   if model.slots_needed(counts, shape.remainder_bits) > model.capacity(shape.slots()) {
     expect built is none

@@ -1,6 +1,6 @@
 // The arithmetic of a table: how it splits a fingerprint, and how many slots a count takes.
 
-// A table has at least one block of 64 slots. Above 2^48 slots, its words wouldn't fit in a List.
+// A table has at least one block of 64 slots. Above 2^48 slots, its bytes wouldn't fit in a List.
 pub const min_home_bits = 6
 pub const max_home_bits = 48
 
@@ -12,6 +12,7 @@ const low_count_mask: u64 = (1 << low_count_bits) - 1
 pub type HomeBits = Int where min_home_bits <= it <= max_home_bits
 pub type RemainderBits = Int where 1 <= it <= 64 - min_home_bits
 pub type Width = Int where 1 + low_count_bits <= it <= 64 - min_home_bits + low_count_bits
+pub type Planes = Int where 1 <= it <= 8
 pub type Count = Int where it >= 1
 
 // A fingerprint's high bits choose its home slot, and the rest are its remainder. So tables of any
@@ -57,6 +58,9 @@ pub inline fn Shape.fingerprint(self, home: Size, remainder: u64) -> u64 {
 
 // The width of a slot's value, which is a remainder with a count's low bits, or one digit.
 pub inline fn Shape.width(self) -> Width { @remainder_bits + low_count_bits }
+
+// How many bytes a value takes.
+pub inline fn Shape.planes(self) -> Planes { (@width() + 7) >> 3 }
 
 // A count is stored less one. Its low bits share the remainder's slot, and this is the rest of it,
 // which goes in digits that take a slot each.

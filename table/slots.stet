@@ -1,7 +1,9 @@
-// A ring of packed slots, in blocks of 64. A block is one stretch of memory, so that a lookup
-// seldom needs more than two cache lines:
+// A row of slots, kept in bytes, in groups of 16. A group is one stretch of memory:
 //
-//     offset | homes | remainders | marks | 64 values, of `width` bits each
+//     remainders | marks | homes | open runs | 16 low bytes | 16 next bytes | …
+//
+// Each stretch of 16 bytes is a plane, which has one byte of each slot's value. So a few vector
+// instructions search or shift a whole group, however wide its values are.
 //
 // `remainders` and `marks` have a bit for each slot, and together say what it holds:
 //
@@ -11,153 +13,220 @@
 //         1       0     a remainder
 //         1       1     a remainder that ends its run
 //
-// The offset and the homes belong to the block's position, and stay put when its slots are shifted.
-//
-// A position past the last slot goes round to the first, and so does a block's number. Callers keep
-// counting upward, so they can compare positions without thinking about the ring.
+// `homes` has a bit for each slot that's the home of some run, and `open runs` counts the runs of
+// earlier groups' homes that don't end before this group. Both stay put when slots are shifted.
 import ./bits
-import ./shape { Shape, Width }
+import ./shape { Planes }
 
-const offset_word = 0
-const homes_word = 1
-const remainders_word = 2
-const marks_word = 3
-const header_words = 4
+const kinds_at = 0
+const homes_at = 4
+const open_runs_at = 6
+const header_bytes = 7
 
-pub table Kind | is_remainder: Bool | is_marked: Bool {
-  digit        | false              | true
-  remainder    | true               | false
-  run_end      | true               | true
+// A group with at least this many open runs stores this number, and the true one is worked out.
+const many_open_runs = 255
+
+// A slot's place in a vector.
+pub type Lane = Int where 0 <= it < 32
+
+pub data Slot { is_remainder: Bool, is_marked: Bool, value: u64 }
+
+// What each slot holds, for one group or several in a row.
+pub data Kinds { remainders: u64, marks: u64 }
+
+pub inline fn Kinds.run_ends(self) -> u64 { @remainders & @marks }
+
+pub inline fn Kinds.digits(self) -> u64 { @marks & ~@remainders }
+
+pub inline fn Kinds.used(self) -> u64 { @remainders | @marks }
+
+pub inline fn Kinds.followed_by(self, next: Kinds, at: bits.Position) -> Kinds {
+  Kinds { remainders: @remainders | (next.remainders << at), marks: @marks | (next.marks << at) }
 }
 
-pub type Slots { words: List<u64>, width: Width, last_block: Size }
-
-pub fn Slots.new(shape: Shape) -> Slots {
-  blocks = shape.slots() >> 6
-
-  // The spare word lets `value` read two words without a branch.
-  words = List.filled(blocks * (header_words + shape.width()) + 1, u64(0))
-  Slots { words, width: shape.width(), last_block: blocks - 1 }
+// Shifts the slots that `changed` covers up by one, and puts a new one in the lowest.
+inline fn Kinds.with_inserted(self, changed: u64, at: Lane, slot: Slot) -> Kinds {
+  Kinds {
+    remainders: with_bit_inserted(@remainders, changed, at, slot.is_remainder),
+    marks: with_bit_inserted(@marks, changed, at, slot.is_marked),
+  }
 }
 
-pub fn Slots.bytes(self) -> Int { @words.size * 8 }
-
-inline fn Slots.start(self, block: Int) -> Size { (block & @last_block) * (header_words + @width) }
-
-// How many slots, from the block's first, are taken by the runs of homes in earlier blocks.
-pub inline fn Slots.offset(self, block: Int) -> Size { Int(@words[@start(block) + offset_word]) }
-
-pub inline fn Slots.set_offset(edit self, block: Int, offset: Size) {
-  @words[@start(block) + offset_word] = u64(offset)
+inline fn with_bit_inserted(word: u64, changed: u64, at: Lane, is_set: Bool) -> u64 {
+  (word & ~changed) | (((word & changed) <<% 1) & changed) | (u64(is_set) << at)
 }
 
-// Has a bit for each slot of the block that's the home of some run.
-pub inline fn Slots.homes(self, block: Int) -> u64 { @words[@start(block) + homes_word] }
+pub inline fn group_bytes(planes: Planes) -> Size { header_bytes + 16 * planes }
 
-pub inline fn Slots.add_home(edit self, home: Int) {
-  @words[@start(home >> 6) + homes_word] |= bits.only(home & 63)
+pub inline fn kinds(bytes: [u8], planes: Planes, group: Size) -> Kinds {
+  both = bytes.load_le32(group * group_bytes(planes) + kinds_at)
+  Kinds { remainders: both & 0xffff, marks: both >> 16 }
 }
 
-pub inline fn Slots.remainders(self, block: Int) -> u64 { @words[@start(block) + remainders_word] }
-
-pub inline fn Slots.run_ends(self, block: Int) -> u64 {
-  @remainders(block) & @words[@start(block) + marks_word]
+pub inline fn set_kinds(edit bytes: [u8], planes: Planes, group: Size, kinds: Kinds) {
+  both = u32(kinds.remainders & 0xffff) | (u32(kinds.marks & 0xffff) << 16)
+  bytes.store_le32(group * group_bytes(planes) + kinds_at, both)
 }
 
 // Turns a run's last remainder into an ordinary one, so that another can follow it.
-pub inline fn Slots.clear_run_end(edit self, at: Int) {
-  @words[@start(at >> 6) + marks_word] &= ~bits.only(at & 63)
-}
-
-// Returns the word in which a slot's value starts, and its first bit there.
-inline fn Slots.place(self, at: Int) -> (Size, bits.Position) {
-  bit = (at & 63) * @width
-  (@start(at >> 6) + header_words + (bit >> 6), bit & 63)
-}
-
-// Starts loading a home's header and the values at and just after it, so that a search waits for
-// memory once and not twice.
-pub inline fn Slots.prefetch(self, home: Int) {
-  (word, _) = @place(home)
-  @words.prefetch(@start(home >> 6))
-  @words.prefetch(@start(home >> 6) + header_words - 1)
-  @words.prefetch(word)
-  @words.prefetch(word + 8)
-}
-
-pub inline fn Slots.value(self, at: Int) -> u64 {
-  (word, bit) = @place(at)
-  ((@words[word] >> bit) | ((@words[word + 1] <<% 1) <<% (63 - bit))) & bits.below(@width)
-}
-
-pub inline fn Slots.set_value(edit self, at: Int, value: u64) {
-  require value <= bits.below(@width)
-
-  (word, bit) = @place(at)
-  change = @value(at) ^ value
-  @words[word] ^= change <<% bit
-  @words[word + 1] ^= (change >> 1) >> (63 - bit)
+pub inline fn clear_run_end(edit bytes: [u8], planes: Planes, at: Size) {
+  before = kinds(bytes, planes, at >> 4)
+  set_kinds(edit bytes, planes, at >> 4, Kinds {
+    ..before,
+    marks: before.marks & ~bits.only(at & 15),
+  })
 }
 
 // Fills a slot that's empty.
-pub inline fn Slots.fill(edit self, at: Int, kind: Kind, value: u64) {
-  start = @start(at >> 6)
-  @words[start + remainders_word] |= u64(kind.is_remainder) << (at & 63)
-  @words[start + marks_word] |= u64(kind.is_marked) << (at & 63)
-  @set_value(at, value)
+pub inline fn fill(edit bytes: [u8], planes: Planes, at: Size, slot: Slot) {
+  before = kinds(bytes, planes, at >> 4)
+  set_kinds(edit bytes, planes, at >> 4, before.with_inserted(0, at & 15, slot))
+  set_value(edit bytes, planes, at, slot.value)
 }
 
-// Puts a value at a position, and shifts what was there up by one, as far as the next empty slot.
-// Returns the position of that slot. The ring must have one.
-pub inline fn Slots.insert(edit self, at: Int, kind: Kind, value: u64) -> Int {
-  var block = at >> 6, first: bits.Position = at & 63
-  var is_remainder = kind.is_remainder, is_marked = kind.is_marked, carried = value
+pub inline fn homes(bytes: [u8], planes: Planes, group: Size) -> u64 {
+  bytes.load_le16(group * group_bytes(planes) + homes_at)
+}
+
+pub inline fn add_home(edit bytes: [u8], planes: Planes, home: Size) {
+  start = (home >> 4) * group_bytes(planes) + homes_at
+  bytes.store_le16(start, bytes.load_le16(start) | (u16(1) << (home & 15)))
+}
+
+// This is only a lower bound if it's 255.
+pub inline fn stored_open_runs(bytes: [u8], planes: Planes, group: Size) -> u8 {
+  bytes[group * group_bytes(planes) + open_runs_at]
+}
+
+pub inline fn set_open_runs(edit bytes: [u8], planes: Planes, group: Size, runs: Size) {
+  bytes[group * group_bytes(planes) + open_runs_at] = u8(min(runs, many_open_runs))
+}
+
+pub inline fn open_runs(bytes: [u8], planes: Planes, group: Size) -> Size {
+  var known = group, opened = 0
+  while stored_open_runs(bytes, planes, known) == many_open_runs {
+    known -= 1
+    opened += runs_opened(bytes, planes, known)
+  }
+
+  Int(stored_open_runs(bytes, planes, known)) + opened
+}
+
+// Sets each group's open runs from the homes and run ends before it.
+pub inline fn count_open_runs(edit bytes: [u8], planes: Planes) {
+  var open = 0
+  for group in 0..bytes.size / group_bytes(planes) {
+    set_open_runs(edit bytes, planes, group, open)
+    open += runs_opened(bytes, planes, group)
+  }
+}
+
+// How many more runs are open after a group than before it.
+pub inline fn runs_opened(bytes: [u8], planes: Planes, group: Size) -> Int {
+  homes(bytes, planes, group).count_ones() - kinds(bytes, planes, group).run_ends().count_ones()
+}
+
+// A block is four groups, which have a word of each kind of bit between them.
+pub inline fn block_kinds(bytes: [u8], planes: Planes, block: Size) -> Kinds {
+  var all = Kinds { remainders: 0, marks: 0 }
+  for group in 0..4 {
+    all = all.followed_by(kinds(bytes, planes, 4 * block + group), 16 * group)
+  }
+
+  all
+}
+
+pub inline fn block_homes(bytes: [u8], planes: Planes, block: Size) -> u64 {
+  var all: u64 = 0
+  for group in 0..4 {
+    all |= homes(bytes, planes, 4 * block + group) << (16 * group)
+  }
+
+  all
+}
+
+// Returns where the low byte of a slot's value is.
+inline fn place(planes: Planes, at: Size) -> Int {
+  (at >> 4) * group_bytes(planes) + header_bytes + (at & 15)
+}
+
+pub inline fn value(bytes: [u8], planes: Planes, at: Size) -> u64 {
+  low = place(planes, at)
+  var value: u64 = 0
+  for plane in 0..planes { value |= u64(bytes[low + 16 * plane]) << (8 * plane) }
+  value
+}
+
+pub inline fn set_value(edit bytes: [u8], planes: Planes, at: Size, value: u64) {
+  low = place(planes, at)
+  for plane in 0..planes { bytes[low + 16 * plane] = byte_of(value, plane) }
+}
+
+inline fn byte_of(value: u64, plane: Int) -> u8 { u8((value >> (8 * plane)) & 0xff) }
+
+// Whether a slot is empty from a position on. It starts at the far end, where one is likeliest.
+pub inline fn has_empty_slot(bytes: [u8], planes: Planes, from: Size) -> Bool {
+  for group in reverse from >> 4..bytes.size / group_bytes(planes) {
+    empty = kinds(bytes, planes, group).used() ^ 0xffff
+    if bits.from(empty, max(from - 16 * group, 0)) != 0 { return true }
+  }
+
+  false
+}
+
+// Makes a home's run one slot longer, by shifting the slots from a position on up by one, as far as
+// the next empty slot, which there must be.
+pub inline fn insert(edit bytes: [u8], planes: Planes, home: Size, at: Size, slot: Slot) {
+  var open = open_runs(bytes, planes, home >> 4)
+  for group in home >> 4..at >> 4 {
+    set_open_runs(edit bytes, planes, group, open)
+    open += runs_opened(bytes, planes, group)
+  }
+
+  var group = at >> 4, first = at & 15, carried = slot
   loop {
-    start = @start(block)
-    remainders = @words[start + remainders_word]
-    marks = @words[start + marks_word]
-    empty = ~(remainders | marks) & ~bits.below(first)
-    last = (empty | bits.only(63)).trailing_zeros()
-    pushed_out = @value(block * 64 + last)
+    edit own = bytes.chunk(group, group_bytes(planes))
+    set_open_runs(edit own, planes, 0, open)
+    before = kinds(own, planes, 0)
+    empty = bits.from(~before.used(), first)
+    pushed_out = Slot {
+      is_remainder: bits.is_set(before.remainders, 15),
+      is_marked: bits.is_set(before.marks, 15),
+      value: value(own, planes, 15),
+    }
 
-    @words[start + remainders_word] = with_bit_inserted(remainders, first, last, is_remainder)
-    @words[start + marks_word] = with_bit_inserted(marks, first, last, is_marked)
-    if first < last { @shift_values(start + header_words, first, last) }
-    @set_value(block * 64 + first, carried)
-    if empty != 0 { return block * 64 + last }
+    changed = bits.from(bits.through_lowest(empty), first)
+    set_kinds(edit own, planes, 0, before.with_inserted(changed, first, carried))
+    last = empty.trailing_zeros()
+    for plane in 0..planes {
+      edit row = own[header_bytes + 16 * plane..header_bytes + 16 * plane + 16]
+      insert_in_row<16>(edit row, first, last, byte_of(carried.value, plane))
+    }
 
-    (is_remainder, is_marked) = (bits.is_set(remainders, 63), bits.is_set(marks, 63))
-    (block, first, carried) = (block + 1, 0, pushed_out)
+    if last < 16 { return }
+    open += runs_opened(own, planes, 0)
+    (group, first, carried) = (group + 1, 0, pushed_out)
   }
 }
 
-// Shifts bits `first..last` up by one, over bit `last`, and puts the new bit at `first`.
-inline fn with_bit_inserted(
-  word: u64,
-  first: bits.Position,
-  last: bits.Position,
-  is_set: Bool,
-) -> u64 {
-  changed = bits.through(last) & ~bits.below(first)
-  (word & ~changed) | (((word & changed) <<% 1) & changed) | (u64(is_set) << first)
-}
+// Shifts bytes `first..last` up by one, and puts a new one at `first`.
+inline fn insert_in_row<n>(edit row: [u8], first: Int, last: Int, byte: u8) {
+  require row.size == n
 
-// Shifts a block's values `first..last` up by one slot, a word at a time, and leaves junk in
-// `first`.
-inline fn Slots.shift_values(edit self, values: Size, first: bits.Position, last: bits.Position) {
-  width = @width
-  low_bit = first * width
-  high_bit = (last + 1) * width - 1
-  edit words = @words[values + (low_bit >> 6)..values + (high_bit >> 6) + 1]
-  lowest = words[0]
-  highest = words[words.size - 1]
-
-  var carry: u64 = 0
-  for edit word in words {
-    (word, carry) = ((word <<% width) | carry, word >> (64 - width))
+  var before = [u8(0); n], shifted = [u8(0); n]
+  (low, high) = (u8(first), u8(last))
+  for k in 0..n { before[k] = row[k] }
+  for k in 0..n {
+    shifted[k] = if k == 0 { 0 } else { before[k - 1] }
   }
 
-  // The words at the two ends also hold slots that weren't meant to move.
-  words[0] ^= (words[0] ^ lowest) & bits.below(low_bit & 63)
-  words[words.size - 1] ^= (words[words.size - 1] ^ highest) & ~bits.through(high_bit & 63)
+  for k in 0..n {
+    shifted[k] = if (u8(k) > low) & (u8(k) <= high) { shifted[k] } else { before[k] }
+  }
+
+  for k in 0..n {
+    shifted[k] = if u8(k) == low { byte } else { shifted[k] }
+  }
+
+  for k in 0..n { row[k] = shifted[k] }
 }

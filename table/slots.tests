@@ -1,51 +1,57 @@
 import random
 
-data Filled { kind: Kind, value: u64 }
-
-fn Slots.unpacked(self) -> List<Filled?> {
-  List.filled_by((@last_block + 1) * 64, at => {
-    is_remainder = bits.is_set(@remainders(at >> 6), at & 63)
-    is_marked = bits.is_set(@words[@start(at >> 6) + marks_word], at & 63)
-    kind =
-      try Kind.all.first_where(k => k.is_remainder == is_remainder and k.is_marked == is_marked)
-    Filled { kind, value: @value(at) }
+fn unpacked(bytes: [u8], planes: Planes) -> List<Slot?> {
+  List.filled_by(bytes.size / group_bytes(planes) * 16, at => {
+    held = kinds(bytes, planes, at >> 4)
+    if not bits.is_set(held.used(), at & 15) { return none }
+    Slot {
+      is_remainder: bits.is_set(held.remainders, at & 15),
+      is_marked: bits.is_set(held.marks, at & 15),
+      value: value(bytes, planes, at),
+    }
   })
 }
 
-fn insert_plainly(edit ring: List<Filled?>, from: Int, filled: Filled) -> Int {
-  var at = from, carried = filled
-  loop {
-    carried = replace(edit ring[at % ring.size], some(carried)) else return at
-    at += 1
+fn insert_plainly(edit row: List<Slot?>, from: Int, slot: Slot) {
+  var carried = slot
+  for at in from..row.size { carried = replace(edit row[at], some(carried)) else return }
+}
+
+fn any_slot(edit rng: random.Rng, planes: Planes) -> Slot {
+  is_remainder = rng.chance(0.7)
+  is_marked = not is_remainder or rng.chance(0.5)
+  Slot { is_remainder, is_marked, value: rng.next() >> (64 - 8 * planes) }
+}
+
+// Fills a row to its last slot.
+test "at every width, inserting shifts the same slots as in a plain row" {
+  (planes, groups) = (each(1..=8), each(4, 8))
+  var rng = random.new(each(0..8))
+  var bytes = List.filled(groups * group_bytes(planes), u8(0))
+  var row = List<Slot?>.filled(16 * groups, none)
+  while row.has(none) {
+    at = rng.below(row.size)
+    expect has_empty_slot(bytes, planes, at) == row[at..].has(none)
+    if not row[at..].has(none) { continue }
+
+    // Each run needs a home, and these all come before any run.
+    slot = any_slot(edit rng, planes)
+    if slot.is_remainder and slot.is_marked { bytes[open_runs_at] += 1 }
+    insert(edit bytes, planes, 0, at, slot)
+    insert_plainly(edit row, at, slot)
+    if at % 8 == 7 { expect unpacked(bytes, planes) == row }
   }
+
+  expect unpacked(bytes, planes) == row
+  for group in 0..groups { expect homes(bytes, planes, group) == 0 }
 }
 
-test "at every width, inserting shifts the same slots as in a plain ring" {
-  shape = Shape { home_bits: each(6, 7), remainder_bits: each(1..58) }
-  check_insertions(shape)
-}
-
-test "the widest slots are shifted properly too" {
-  check_insertions(Shape { home_bits: 6, remainder_bits: 58 })
-}
-
-// Fills a ring to its last slot.
-fn check_insertions(shape: Shape) {
-  var rng = random.new(shape.remainder_bits)
-  var slots = Slots.new(shape), ring = List<Filled?>.filled(shape.slots(), none)
-  for done in 0..shape.slots() {
-    at = rng.below(2 * shape.slots())
-    filled = Filled { kind: Kind.all[rng.below(3)], value: shape.lowest_digit(rng.next()) }
-    expect slots.insert(at, filled.kind, filled.value) == insert_plainly(edit ring, at, filled)
-    if done % 8 == 7 { expect slots.unpacked() == ring }
+test "setting a value leaves its neighbors alone" {
+  var bytes = List.filled(2 * group_bytes(2), u8(0))
+  for at in 14..=16 {
+    fill(edit bytes, 2, at, Slot { is_remainder: true, is_marked: false, value: 0xfff })
   }
 
-  for block in 0..=slots.last_block { expect slots.offset(block) == 0 and slots.homes(block) == 0 }
-}
-
-test "a value that crosses two words leaves its neighbors alone" {
-  var slots = Slots.new(Shape { home_bits: 6, remainder_bits: 8 })
-  for at in 4..=6 { slots.fill(at, :remainder, 0xfff) }
-  slots.set_value(5, 0x123)
-  expect [3, 4, 5, 6, 7].map(at => slots.value(at)) == [0, 0xfff, 0x123, 0xfff, 0]
+  set_value(edit bytes, 2, 15, 0x123)
+  expect [13, 14, 15, 16, 17].map(at => value(bytes, 2, at)) == [0, 0xfff, 0x123, 0xfff, 0]
 }

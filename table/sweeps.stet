@@ -3,41 +3,60 @@ part of runs
 
 pub data Entry { fingerprint: u64, count: Count }
 
-// Reads a table's entries, from the lowest fingerprint to the highest.
+// Reads a table's entries, from the lowest fingerprint to the highest. It takes the bits of 64
+// slots at a time, so that few of its branches depend on them.
 pub type Entries {
-  table: read Table,
-  left: Size,
+  groups: [u8],
+  shape: Shape,
 
   // The block of the run that's being read, and the homes there whose runs haven't been finished.
-  block: Int,
+  home_block: Size,
   homes: u64,
 
-  // The slot after the last entry that was read.
-  at: Int,
+  // The block of the last entry that was read, without that entry and those before it.
+  slot_block: Size,
+  kinds: Kinds,
+
+  // The slot after that entry.
+  at: Size,
 }
 
 pub fn Table.entries(self) -> Entries {
-  // The first slots may hold the last runs, if those went round the ring.
-  Entries { table: self, left: @distinct, block: 0, homes: @slots.homes(0), at: @slots.offset(0) }
+  planes = @shape.planes()
+  Entries {
+    groups: @groups,
+    shape: @shape,
+    home_block: 0,
+    homes: slots.block_homes(@groups, planes, 0),
+    slot_block: 0,
+    kinds: slots.block_kinds(@groups, planes, 0),
+    at: 0,
+  }
 }
 
 pub Entries is Iterator {
   inline fn next(edit self) -> Entry? {
-    if @left == 0 { return none }
+    planes = @shape.planes()
     while @homes == 0 {
-      @block += 1
-      @homes = @table.slots.homes(@block)
+      if 64 * (@home_block + 1) == @shape.slots() { return none }
+      @home_block += 1
+      @homes = slots.block_homes(@groups, planes, @home_block)
     }
 
-    home = @block * 64 + @homes.trailing_zeros()
-    first = max(@at, home)
-    last = @table.next_remainder(first)
-    @homes &= @homes - u64(@table.is_run_end(last))
-    @at = last + 1
-    @left -= 1
+    while @kinds.remainders == 0 {
+      @slot_block += 1
+      @kinds = slots.block_kinds(@groups, planes, @slot_block)
+    }
+
+    home = 64 * @home_block + @homes.trailing_zeros()
+    lane = @kinds.remainders.trailing_zeros()
+    span = Span { first: max(@at, home), last: 64 * @slot_block + lane }
+    @homes &= @homes - ((@kinds.marks >> lane) & 1)
+    @kinds.remainders &= @kinds.remainders - 1
+    @at = span.last + 1
     Entry {
-      fingerprint: @table.shape.fingerprint(home, remainder_in(@table.slots.value(last))),
-      count: @table.read_count(Span { first, last }),
+      fingerprint: @shape.fingerprint(home, remainder_in(slots.value(@groups, planes, span.last))),
+      count: read_count(@groups, @shape, planes, span),
     }
   }
 }
@@ -83,8 +102,7 @@ pub fn Table.resized(self, shape: Shape) -> Table? {
 // Builds the table that adding these entries would, without shifting anything. Their fingerprints
 // have to rise. If they don't fit, it returns none before it has allocated.
 fn from_sorted<Source: Copy + Iterator of Entry>(shape: Shape, entries: Source) -> Table? {
-  // A rehearsal finds how far the last runs go round the ring, since the first must start behind
-  // them. That can't push the last runs on again, as the ring has an empty slot somewhere.
+  // A rehearsal finds where the last run ends.
   var used_slots = 0, distinct = 0, end = 0
   for entry in copy entries {
     size = 1 + shape.digits(entry.count)
@@ -94,39 +112,32 @@ fn from_sorted<Source: Copy + Iterator of Entry>(shape: Shape, entries: Source) 
     end = max(end, shape.home(entry.fingerprint)) + size
   }
 
-  var slots = Slots.new(shape), at = max(end - shape.slots(), 0)
-  var last_home = -1, next_block = 0
+  planes = shape.planes()
+  blocks = max((shape.slots() >> 6) + 1, end.ceil_div(64))
+  var groups = List.filled(blocks * block_bytes(shape), u8(0)), at = 0, last_home = -1
   for entry in copy entries {
     home = shape.home(entry.fingerprint)
-    settle_offsets(edit slots, edit next_block, home >> 6, at)
-    if home == last_home { slots.clear_run_end(at - 1) }
-    slots.add_home(home)
+    if home == last_home { slots.clear_run_end(edit groups, planes, at - 1) }
+    slots.add_home(edit groups, planes, home)
     last_home = home
-    at = write_entry(edit slots, shape, max(at, home), entry)
+    at = write_entry(edit groups, shape, max(at, home), entry)
   }
 
-  settle_offsets(edit slots, edit next_block, (shape.slots() >> 6) - 1, at)
-  Table { shape, slots, used_slots, distinct }
-}
-
-// Sets the offsets of the blocks up to `last_block`, once the runs of all earlier homes are known
-// to stop at `end`.
-inline fn settle_offsets(edit slots: Slots, edit next_block: Int, last_block: Int, end: Int) {
-  while next_block <= last_block {
-    slots.set_offset(next_block, max(end - next_block * 64, 0))
-    next_block += 1
-  }
+  slots.count_open_runs(edit groups, planes)
+  Table { shape, groups, used_slots, distinct }
 }
 
 // Writes an entry into empty slots, as the last of its run, and returns the position after it.
-inline fn write_entry(edit slots: Slots, shape: Shape, first: Int, entry: Entry) -> Int {
+inline fn write_entry(edit groups: [u8], shape: Shape, first: Int, entry: Entry) -> Int {
   var rest = high_part(entry.count), at = first
   while rest != 0 {
-    slots.fill(at, :digit, shape.lowest_digit(rest))
+    digit = Slot { is_remainder: false, is_marked: true, value: shape.lowest_digit(rest) }
+    slots.fill(edit groups, shape.planes(), at, digit)
     rest >>= shape.width()
     at += 1
   }
 
-  slots.fill(at, :run_end, head(shape.remainder(entry.fingerprint), entry.count))
+  value = head(shape.remainder(entry.fingerprint), entry.count)
+  slots.fill(edit groups, shape.planes(), at, Slot { is_remainder: true, is_marked: true, value })
   at + 1
 }
