@@ -14,6 +14,8 @@ pub inline fn from(word: u64, position: Position) -> u64 { word & (u64.max_value
 // Returns a word with the bits set up to this word's lowest set bit, or all of them if it has none.
 pub inline fn through_lowest(word: u64) -> u64 { word ^ (word -% 1) }
 
+pub inline fn all_if(condition: Bool) -> u64 { 0 -% u64(condition) }
+
 pub inline fn is_set(word: u64, position: Position) -> Bool { ((word >> position) & 1) == 1 }
 
 // Counts the set bits below a position.

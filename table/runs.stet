@@ -10,11 +10,14 @@
 //
 // The last runs may be pushed past the last home, so a table ends with a spare block of 64 slots,
 // and gets more of them if it needs to.
-part sweeps
+part near, sweeps
 
+import hint
 import ./bits
-import ./shape { Count, Planes, Shape, count_from, head, high_part, remainder_in }
-import ./slots { Kinds, Slot }
+import ./shape {
+  Count, Planes, Shape, count_from, head, high_part, low_count_mask, remainder_in, unrolled,
+}
+import ./slots { Kinds, Lane, Slot }
 
 pub type Table {
   pub readonly shape: Shape,
@@ -41,6 +44,12 @@ inline fn block_bytes(shape: Shape) -> Size { 4 * slots.group_bytes(shape.planes
 pub fn Table.bytes(self) -> Int { @groups.size }
 
 pub simd fn Table.count(self, fingerprint: u64) -> Int {
+  unrolled(@shape.planes(), planes => @count_near(planes, fingerprint))
+}
+
+simd fn Table.count_anywhere(self, fingerprint: u64) -> Int {
+  hint.no_inline()
+
   :found(span) = @find(fingerprint) else return 0
   read_count(@groups, @shape, @shape.planes(), span)
 }
@@ -49,6 +58,12 @@ pub simd fn Table.count(self, fingerprint: u64) -> Int {
 // that would take more slots than are left.
 pub simd fn Table.add(edit self, fingerprint: u64, times: Count) -> Count? {
   tested claim if result is none { identical(self, old self) }
+
+  unrolled(@shape.planes(), planes => @add_near(planes, fingerprint, times))
+}
+
+simd fn Table.add_anywhere(edit self, fingerprint: u64, times: Count) -> Count? {
+  hint.no_inline()
 
   planes = @shape.planes()
   home = @shape.home(fingerprint)
@@ -148,10 +163,12 @@ inline fn Table.write_digits(edit self, home: Size, span: Span, count: Count) {
 
 // Makes a home's run one slot longer, which pushes on the runs behind it.
 simd fn Table.insert_slot(edit self, home: Size, at: Size, slot: Slot) {
-  if not slots.has_empty_slot(@groups, @shape.planes(), at) {
-    @groups.grow_by(block_bytes(@shape), 0)
-  }
+  hint.no_inline()
 
-  slots.insert(edit @groups, @shape.planes(), home, at, slot)
+  unrolled(@shape.planes(), planes => {
+    if not slots.has_empty_slot(@groups, planes, at) { @groups.grow_by(block_bytes(@shape), 0) }
+    slots.insert(edit @groups, planes, home, at, slot)
+  })
+
   @used_slots += 1
 }

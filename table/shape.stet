@@ -7,7 +7,7 @@ pub const max_home_bits = 48
 // Counts up to 16 need no slot of their own. Without these bits, every fragment that recurs would
 // take two slots.
 const low_count_bits = 4
-const low_count_mask: u64 = (1 << low_count_bits) - 1
+pub const low_count_mask: u64 = (1 << low_count_bits) - 1
 
 pub type HomeBits = Int where min_home_bits <= it <= max_home_bits
 pub type RemainderBits = Int where 1 <= it <= 64 - min_home_bits
@@ -61,6 +61,12 @@ pub inline fn Shape.width(self) -> Width { @remainder_bits + low_count_bits }
 
 // How many bytes a value takes.
 pub inline fn Shape.planes(self) -> Planes { (@width() + 7) >> 3 }
+
+// Gives `work` the number of planes, as a constant if it's one of the two that the default
+// fingerprints have in a table of 2^14 to 2^29 slots. Its loops over planes are then unrolled.
+pub inline fn unrolled<T>(planes: Planes, work: fn(Planes) -> T) -> T {
+  if planes == 2 { work(2) } else if planes == 3 { work(3) } else { work(planes) }
+}
 
 // A count is stored less one. Its low bits share the remainder's slot, and this is the rest of it,
 // which goes in digits that take a slot each.

@@ -15,8 +15,11 @@
 //
 // `homes` has a bit for each slot that's the home of some run, and `open runs` counts the runs of
 // earlier groups' homes that don't end before this group. Both stay put when slots are shifted.
+part pairs
+
+import masks
 import ./bits
-import ./shape { Planes }
+import ./shape { Planes, head, low_count_mask }
 
 const kinds_at = 0
 const homes_at = 4
@@ -160,6 +163,10 @@ pub inline fn value(bytes: [u8], planes: Planes, at: Size) -> u64 {
 pub inline fn set_value(edit bytes: [u8], planes: Planes, at: Size, value: u64) {
   low = place(planes, at)
   for plane in 0..planes { bytes[low + 16 * plane] = byte_of(value, plane) }
+}
+
+pub inline fn add_to_low_byte(edit bytes: [u8], planes: Planes, at: Size, more: u8) {
+  bytes[place(planes, at)] += more
 }
 
 inline fn byte_of(value: u64, plane: Int) -> u8 { u8((value >> (8 * plane)) & 0xff) }

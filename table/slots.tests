@@ -55,3 +55,37 @@ test "setting a value leaves its neighbors alone" {
   set_value(edit bytes, 2, 15, 0x123)
   expect [13, 14, 15, 16, 17].map(at => value(bytes, 2, at)) == [0, 0xfff, 0x123, 0xfff, 0]
 }
+
+test "a pair's lanes are compared as their remainders would be, one by one" (
+  planes: Planes,
+  seed: Int,
+) {
+  // Each value shares some of its high bits with the first, so that every plane gets to decide.
+  var rng = random.new(seed), pair = List.filled(2 * group_bytes(planes), u8(0))
+  first = any_slot(edit rng, planes).value
+  values =
+    List.filled_by(32, _ => first ^ (any_slot(edit rng, planes).value >> rng.below(8 * planes)))
+  for lane, value in values { set_value(edit pair, planes, lane, value) }
+
+  for lane, value in values {
+    expect bits.is_set(lanes_with(pair, planes, first >> 4), lane) == (value >> 4 == first >> 4)
+    expect bits.is_set(lanes_below(pair, planes, first >> 4), lane) == (value >> 4 < first >> 4)
+  }
+}
+
+test "inserting in a pair gives the same bytes as inserting a group at a time" (
+  planes: Planes,
+  seed: Int,
+) {
+  var rng = random.new(seed), pair = List.filled(2 * group_bytes(planes), u8(0))
+  pair[open_runs_at] = 32
+  for _ in 0..40 {
+    (at, slot) = (rng.below(32), any_slot(edit rng, planes))
+    if not has_empty_slot(pair, planes, at) { continue }
+    var expected = copy pair
+    insert(edit expected, planes, 0, at, slot)
+    set_open_runs(edit expected, planes, 1, 32 + runs_opened(expected, planes, 0))
+    insert_in_pair(edit pair, planes, pair_kinds(pair, planes), at, slot)
+    expect pair == expected
+  }
+}

@@ -1,0 +1,114 @@
+// The usual lookups and adds, whose run lies within the pair of groups that starts at its home's.
+// Any others are handed to `count_anywhere` and `add_anywhere`.
+//
+// These mostly wait for memory. They're short, and avoid branching on what they read, so that the
+// processor can start on the caller's next fragment meanwhile.
+part of runs
+
+// What a pair of groups says about a fingerprint.
+data Sighting {
+  kinds: Kinds,
+
+  // Whether the home has a run, and how many run ends come before that.
+  has_run: Bool,
+  runs_before: Size,
+
+  // The entries with the same remainder. They may be in other runs.
+  lookalikes: u64,
+}
+
+inline fn sight(pair: [u8], planes: Planes, home: Size, remainder: u64) -> Sighting {
+  kinds = slots.pair_kinds(pair, planes)
+  homes = slots.homes(pair, planes, 0)
+  Sighting {
+    kinds,
+    has_run: bits.is_set(homes, home & 15),
+    runs_before: Int(slots.stored_open_runs(pair, planes, 0)) + bits.rank(homes, home & 15),
+    lookalikes: bits.from(slots.lanes_with(pair, planes, remainder), home & 15) & kinds.remainders,
+  }
+}
+
+inline fn Sighting.first_lookalike(self) -> Lane { (@lookalikes | bits.only(31)).trailing_zeros() }
+
+// Whether the first lookalike is in the home's run, which takes only rank to tell.
+inline fn Sighting.is_found(self) -> Bool {
+  (@lookalikes != 0) & @has_run & (bits.rank(@kinds.run_ends(), @first_lookalike()) == @runs_before)
+}
+
+inline fn Sighting.has_digits(self) -> Bool { (@lookalikes & (@kinds.digits() << 1)) != 0 }
+
+inline fn Sighting.span(self) -> Span {
+  last = @first_lookalike()
+  Span { first: (~@kinds.digits() & bits.below(last)).bit_width(), last }
+}
+
+// Returns how many of the home's run and those before it go on past the pair.
+inline fn Sighting.runs_left(self) -> Int {
+  @runs_before + Int(@has_run) - @kinds.run_ends().count_ones()
+}
+
+inline fn Table.count_near(self, planes: Planes, fingerprint: u64) -> Int {
+  home = @shape.home(fingerprint)
+  pair = slots.pair_at(@groups, planes, home)
+  seen = sight(pair, planes, home, @shape.remainder(fingerprint))
+  if seen.lookalikes.count_ones() > 1 or seen.runs_left() > 0 {
+    return @count_anywhere(fingerprint)
+  }
+
+  if seen.has_digits() {
+    return Int(seen.is_found()) * read_count(pair, @shape, planes, seen.span())
+  }
+
+  Int(seen.is_found()) * count_from(0, slots.value(pair, planes, seen.first_lookalike()))
+}
+
+inline fn Table.add_near(edit self, planes: Planes, fingerprint: u64, times: Count) -> Count? {
+  home = @shape.home(fingerprint)
+  remainder = @shape.remainder(fingerprint)
+  shape = @shape
+  has_room = @has_room(1)
+  edit pair = slots.pair_at(edit @groups, planes, home)
+  seen = sight(pair, planes, home, remainder)
+  if seen.lookalikes != 0 and seen.is_found() {
+    last = seen.first_lookalike()
+    value = slots.value(pair, planes, last)
+    if u64(times) > (~value & low_count_mask) { return @add_anywhere(fingerprint, times) }
+    count = if seen.has_digits() {
+      read_count(pair, shape, planes, seen.span())
+    } else {
+      count_from(0, value)
+    }
+
+    slots.add_to_low_byte(edit pair, planes, last, u8(times))
+    return count + times
+  }
+
+  // Bit i of this is set if a run could start in lane i.
+  after_ends = u32(((seen.kinds.run_ends() << 1) | 1) & 0xffff_ffff)
+  if after_ends.count_ones() <= seen.runs_before + Int(seen.has_run)
+      or high_part(times) != 0
+      or not has_room {
+    return @add_anywhere(fingerprint, times)
+  }
+
+  first = max(home & 15, bits.select(after_ends, seen.runs_before))
+  run = bits.from(bits.through_lowest(bits.from(seen.kinds.run_ends(), first)), first)
+  entries = run & seen.kinds.remainders & bits.all_if(seen.has_run)
+  if (entries & seen.lookalikes) != 0 { return @add_anywhere(fingerprint, times) }
+
+  at = max(first, (entries & slots.lanes_below(pair, planes, remainder)).bit_width())
+  is_last = (entries >> at) == 0
+  slot = Slot { is_remainder: true, is_marked: is_last, value: head(remainder, times) }
+  kinds = Kinds { ..seen.kinds, marks: seen.kinds.marks & ~(entries & bits.all_if(is_last)) }
+  slots.add_home(edit pair, planes, home & 15)
+  if bits.from(kinds.used() ^ 0xffff_ffff, at) != 0 {
+    slots.insert_in_pair(edit pair, planes, kinds, at, slot)
+    @used_slots += 1
+  } else {
+    slots.set_pair_kinds(edit pair, planes, kinds)
+    @insert_slot(home, (home & ~15) + at, slot)
+  }
+
+  @distinct += 1
+  times
+}
