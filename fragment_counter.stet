@@ -89,15 +89,9 @@ pub fn Filter.add(edit self, fragment: [u8], times: Count = 1) -> Count fails Re
 // One doubling is always enough. It makes an entry at most half again as long, which leaves at
 // least 30 slots free, and no entry takes more than 13.
 fn Filter.grow_and_add(edit self, fingerprint: u64, times: Count) -> Count fails Refusal {
-  doubled = @next_shape(@table.shape) else fail :full
+  doubled = @table.shape.doubled(@growth_limit) else fail :full
   @table = @table.resized(doubled) else panic("a doubled table has room for the old counts")
   @table.add(fingerprint, times) else panic("a doubled table has room for another count")
-}
-
-// Returns the shape that the filter may grow to from this one, if there is one.
-fn Filter.next_shape(self, from: Shape) -> Shape? {
-  doubled = try from.doubled()
-  if doubled.slots() <= @growth_limit { doubled } else { none }
 }
 
 // Moves the counts to a larger or smaller table. The old one is kept until the new one is complete.
@@ -122,16 +116,8 @@ pub fn Filter.merge(edit self, other: Filter) fails Refusal {
 
   if not @is_compatible(other) { fail :incompatible }
   total = @total.checked_add(other.total) else fail :total_too_large
-  var tried = @table.shape
-  loop {
-    if @table.merged(other.table, tried) is some(merged) {
-      @table = merged
-      @total = total
-      return
-    }
-
-    tried = @next_shape(tried) else fail :full
-  }
+  @table = @table.merged(other.table, @growth_limit) else fail :full
+  @total = total
 }
 
 // Goes through each fingerprint and its count, from the lowest fingerprint to the highest.

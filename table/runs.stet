@@ -10,9 +10,11 @@
 //
 // The last runs may be pushed past the last home, so a table ends with a spare block of 64 slots,
 // and gets more of them if it needs to.
-part near, sweeps
+part near, sweeps, rebuilding
 
 import hint
+import masks
+import parallel
 import ./bits
 import ./shape {
   Count, Planes, Shape, count_from, head, high_part, low_count_mask, remainder_in, unrolled,

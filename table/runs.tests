@@ -93,10 +93,14 @@ test "a table works with more open runs than a group can store, and pushed far p
   check_built(table.resized(shape), shape, counts)
 }
 
+fn fits(counts: Counts, shape: Shape) -> Bool {
+  model.slots_needed(counts, shape.remainder_bits) <= model.capacity(shape.slots())
+}
+
 // The layout of a table depends only on its counts, so the two ways of making one can be compared
 // byte for byte. That covers the open runs, which reading the entries back wouldn't.
 fn check_built(built: Table?, shape: Shape, counts: Counts) {
-  if model.slots_needed(counts, shape.remainder_bits) > model.capacity(shape.slots()) {
+  if not fits(counts, shape) {
     expect built is none
     return
   }
@@ -132,9 +136,30 @@ test "merging gives the table that adding both would, or none if the counts don'
   var counts = copy small_counts
   for fingerprint, count in large_counts { counts.get_or_insert(fingerprint, 0) += count }
 
-  for slots in [128, 256, 512] {
-    shape = Shape.with_slots(slots, 7 + remainder_bits) else continue
-    check_built(small.merged(large, shape), shape, counts)
-    expect large.merged(small, shape) == small.merged(large, shape)
+  // The merged table is the smallest that fits, and no smaller than the first of the two.
+  for limit in [128, 256, 512] {
+    var shape = large.shape
+    while not fits(counts, shape) { shape = shape.doubled(limit) else break }
+    check_built(large.merged(small, limit), shape, counts)
+    expect small.merged(large, limit)?.resized(shape) == large.merged(small, limit)
+  }
+}
+
+// With this many buckets the stretches are short, so that runs are often left over, and the first
+// bucket is a poor guide to the size.
+test "a table is the same however many buckets it's built from" (
+  remainder_bits: Width,
+  spread: Spread,
+  seed: Int,
+) {
+  (table, counts) = filled_table(Shape { home_bits: 8, remainder_bits }, spread, seed)
+  smallest = Shape { home_bits: 6, remainder_bits: remainder_bits + 2 }
+  var shape = smallest
+  while not fits(counts, shape) { shape = try shape.doubled() }
+
+  for bucket_bits in [0, 1, 2, 5, 8] {
+    source = Source { bucket_bits, most_entries: 1000 }
+    built = rebuilt(smallest, 1024, source, number => table.bucket(bucket_bits, number))
+    check_built(built, shape, counts)
   }
 }

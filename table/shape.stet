@@ -30,8 +30,10 @@ pub fn Shape.with_slots(slots: Int, fingerprint_bits: Int) -> Shape? {
   Shape { home_bits, remainder_bits: try RemainderBits.of(fingerprint_bits - home_bits) }
 }
 
-// Returns the shape with twice the slots for the same fingerprints, if there is one.
-pub fn Shape.doubled(self) -> Shape? {
+// Returns the shape with twice the slots for the same fingerprints, if there is one within the
+// limit.
+pub fn Shape.doubled(self, slot_limit: Int = Int.max_value()) -> Shape? {
+  if 2 * @slots() > slot_limit { return none }
   Shape {
     home_bits: try HomeBits.of(@home_bits + 1),
     remainder_bits: try RemainderBits.of(@remainder_bits - 1),

@@ -80,13 +80,6 @@ pub inline fn clear_run_end(edit bytes: [u8], planes: Planes, at: Size) {
   })
 }
 
-// Fills a slot that's empty.
-pub inline fn fill(edit bytes: [u8], planes: Planes, at: Size, slot: Slot) {
-  before = kinds(bytes, planes, at >> 4)
-  set_kinds(edit bytes, planes, at >> 4, before.with_inserted(0, at & 15, slot))
-  set_value(edit bytes, planes, at, slot.value)
-}
-
 pub inline fn homes(bytes: [u8], planes: Planes, group: Size) -> u64 {
   bytes.load_le16(group * group_bytes(planes) + homes_at)
 }
@@ -115,13 +108,17 @@ pub inline fn open_runs(bytes: [u8], planes: Planes, group: Size) -> Size {
   Int(stored_open_runs(bytes, planes, known)) + opened
 }
 
-// Sets each group's open runs from the homes and run ends before it.
-pub inline fn count_open_runs(edit bytes: [u8], planes: Planes) {
-  var open = 0
-  for group in 0..bytes.size / group_bytes(planes) {
-    set_open_runs(edit bytes, planes, group, open)
-    open += runs_opened(bytes, planes, group)
-  }
+pub inline fn set_header(
+  edit bytes: [u8],
+  planes: Planes,
+  group: Size,
+  kinds: Kinds,
+  homes: u16,
+  open: Size,
+) {
+  set_kinds(edit bytes, planes, group, kinds)
+  bytes.store_le16(group * group_bytes(planes) + homes_at, homes)
+  set_open_runs(edit bytes, planes, group, open)
 }
 
 // How many more runs are open after a group than before it.

@@ -48,10 +48,7 @@ test "at every width, inserting shifts the same slots as in a plain row" {
 
 test "setting a value leaves its neighbors alone" {
   var bytes = List.filled(2 * group_bytes(2), u8(0))
-  for at in 14..=16 {
-    fill(edit bytes, 2, at, Slot { is_remainder: true, is_marked: false, value: 0xfff })
-  }
-
+  for at in 14..=16 { set_value(edit bytes, 2, at, 0xfff) }
   set_value(edit bytes, 2, 15, 0x123)
   expect [13, 14, 15, 16, 17].map(at => value(bytes, 2, at)) == [0, 0xfff, 0x123, 0xfff, 0]
 }

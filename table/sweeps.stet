@@ -3,11 +3,15 @@ part of runs
 
 pub data Entry { fingerprint: u64, count: Count }
 
+// A bucket holds the fingerprints that share this many leading bits.
+pub type BucketBits = Int where 0 <= it <= 42
+
 // Reads a table's entries, from the lowest fingerprint to the highest. It takes the bits of 64
 // slots at a time, so that few of its branches depend on them.
 pub type Entries {
   groups: [u8],
   shape: Shape,
+  last_block: Size,
 
   // The block of the run that's being read, and the homes there whose runs haven't been finished.
   home_block: Size,
@@ -21,123 +25,101 @@ pub type Entries {
   at: Size,
 }
 
-pub fn Table.entries(self) -> Entries {
+pub fn Table.entries(self) -> Entries { @entries_of_blocks(0, (@shape.slots() >> 6) - 1) }
+
+// Reads the entries whose homes are in these blocks.
+inline fn Table.entries_of_blocks(self, first_block: Size, last_block: Size) -> Entries {
   planes = @shape.planes()
+  at = @run_start(64 * first_block)
+
+  // If the earlier runs take the table's last slot, there's nothing to read.
+  slot_block = min(at >> 6, @groups.size / block_bytes(@shape) - 1)
+  kinds = slots.block_kinds(@groups, planes, slot_block)
   Entries {
     groups: @groups,
     shape: @shape,
-    home_block: 0,
-    homes: slots.block_homes(@groups, planes, 0),
-    slot_block: 0,
-    kinds: slots.block_kinds(@groups, planes, 0),
-    at: 0,
+    last_block,
+    home_block: first_block,
+    homes: slots.block_homes(@groups, planes, first_block),
+    slot_block,
+    kinds: Kinds { ..kinds, remainders: bits.from(kinds.remainders, at & 63) },
+    at,
   }
 }
 
 pub Entries is Iterator {
-  inline fn next(edit self) -> Entry? {
-    planes = @shape.planes()
-    while @homes == 0 {
-      if 64 * (@home_block + 1) == @shape.slots() { return none }
-      @home_block += 1
-      @homes = slots.block_homes(@groups, planes, @home_block)
-    }
+  inline fn next(edit self) -> Entry? { unrolled(@shape.planes(), planes => @next_with(planes)) }
+}
 
-    while @kinds.remainders == 0 {
-      @slot_block += 1
-      @kinds = slots.block_kinds(@groups, planes, @slot_block)
-    }
+inline fn Entries.next_with(edit self, planes: Planes) -> Entry? {
+  while @homes == 0 {
+    if @home_block == @last_block { return none }
+    @home_block += 1
+    @homes = slots.block_homes(@groups, planes, @home_block)
+  }
 
-    home = 64 * @home_block + @homes.trailing_zeros()
-    lane = @kinds.remainders.trailing_zeros()
-    span = Span { first: max(@at, home), last: 64 * @slot_block + lane }
-    @homes &= @homes - ((@kinds.marks >> lane) & 1)
-    @kinds.remainders &= @kinds.remainders - 1
-    @at = span.last + 1
-    Entry {
-      fingerprint: @shape.fingerprint(home, remainder_in(slots.value(@groups, planes, span.last))),
-      count: read_count(@groups, @shape, planes, span),
-    }
+  while @kinds.remainders == 0 {
+    @slot_block += 1
+    @kinds = slots.block_kinds(@groups, planes, @slot_block)
+  }
+
+  home = 64 * @home_block + @homes.trailing_zeros()
+  lane = @kinds.remainders.trailing_zeros()
+  span = Span { first: max(@at, home), last: 64 * @slot_block + lane }
+  @homes &= @homes - ((@kinds.marks >> lane) & 1)
+  @kinds.remainders &= @kinds.remainders - 1
+  @at = span.last + 1
+  Entry {
+    fingerprint: @shape.fingerprint(home, remainder_in(slots.value(@groups, planes, span.last))),
+    count: read_count(@groups, @shape, planes, span),
   }
 }
 
-// Reads two tables as if they were one.
-type Union { ours: Entries, theirs: Entries, our_next: Entry?, their_next: Entry? }
+// Returns the entries in one of 2^bucket_bits equal ranges of fingerprints.
+pub simd fn Table.bucket(self, bucket_bits: BucketBits, number: Size) -> List<Entry> {
+  low_bits = @shape.home_bits - 6 - bucket_bits
+  first_block = if low_bits >= 0 { number << low_bits } else { number >> -low_bits }
+  last_block = first_block + (1 << max(low_bits, 0)) - 1
+  var entries = List<Entry>()
+  entries.reserve(@distinct >> bucket_bits)
+  unrolled(@shape.planes(), planes => {
+    var reader = @entries_of_blocks(first_block, last_block)
+    while reader.next_with(planes) is some(entry) { entries.push(entry) }
+  })
 
-fn Union.new(take ours: Entries, take theirs: Entries) -> Union {
-  our_next = ours.next()
-  their_next = theirs.next()
-  Union { ours, theirs, our_next, their_next }
-}
-
-Union is Iterator {
-  inline fn next(edit self) -> Entry? {
-    ours = @our_next else return replace(edit @their_next, @theirs.next())
-    theirs = @their_next else return replace(edit @our_next, @ours.next())
-    if ours.fingerprint <= theirs.fingerprint { @our_next = @ours.next() }
-    if theirs.fingerprint <= ours.fingerprint { @their_next = @theirs.next() }
-
-    if ours.fingerprint < theirs.fingerprint { return ours }
-    if theirs.fingerprint < ours.fingerprint { return theirs }
-    Entry { fingerprint: ours.fingerprint, count: ours.count + theirs.count }
-  }
-}
-
-// Returns a table of this shape with the sums of both tables' counts, or none if they don't fit
-// there. Each sum has to fit in an Int.
-pub fn Table.merged(self, other: Table, shape: Shape) -> Table? {
-  require shape.fingerprint_bits() == @shape.fingerprint_bits()
-  require shape.fingerprint_bits() == other.shape.fingerprint_bits()
-
-  from_sorted(shape, Union(@entries(), other.entries()))
-}
-
-// Returns a table with the same counts in another shape, or none if they don't fit there.
-pub fn Table.resized(self, shape: Shape) -> Table? {
-  require shape.fingerprint_bits() == @shape.fingerprint_bits()
-
-  from_sorted(shape, @entries())
-}
-
-// Builds the table that adding these entries would, without shifting anything. Their fingerprints
-// have to rise. If they don't fit, it returns none before it has allocated.
-fn from_sorted<Source: Copy + Iterator of Entry>(shape: Shape, entries: Source) -> Table? {
-  // A rehearsal finds where the last run ends.
-  var used_slots = 0, distinct = 0, end = 0
-  for entry in copy entries {
-    size = 1 + shape.digits(entry.count)
-    used_slots += size
-    if used_slots > shape.capacity() { return none }
-    distinct += 1
-    end = max(end, shape.home(entry.fingerprint)) + size
+  // A small table's block spans several buckets.
+  if low_bits < 0 {
+    entries.retain(
+      entry => entry.fingerprint >> (@shape.fingerprint_bits() - bucket_bits) == u64(number)
+    )
   }
 
-  planes = shape.planes()
-  blocks = max((shape.slots() >> 6) + 1, end.ceil_div(64))
-  var groups = List.filled(blocks * block_bytes(shape), u8(0)), at = 0, last_home = -1
-  for entry in copy entries {
-    home = shape.home(entry.fingerprint)
-    if home == last_home { slots.clear_run_end(edit groups, planes, at - 1) }
-    slots.add_home(edit groups, planes, home)
-    last_home = home
-    at = write_entry(edit groups, shape, max(at, home), entry)
-  }
-
-  slots.count_open_runs(edit groups, planes)
-  Table { shape, groups, used_slots, distinct }
+  entries
 }
 
-// Writes an entry into empty slots, as the last of its run, and returns the position after it.
-inline fn write_entry(edit groups: [u8], shape: Shape, first: Int, entry: Entry) -> Int {
-  var rest = high_part(entry.count), at = first
-  while rest != 0 {
-    digit = Slot { is_remainder: false, is_marked: true, value: shape.lowest_digit(rest) }
-    slots.fill(edit groups, shape.planes(), at, digit)
-    rest >>= shape.width()
-    at += 1
+// Merges two lists that are in order of fingerprint. Each sum has to fit in an Int.
+pub fn summed(take ours: List<Entry>, take theirs: List<Entry>) -> List<Entry> {
+  if ours.is_empty() { return theirs }
+  if theirs.is_empty() { return ours }
+
+  var sums = List<Entry>(), our_at = 0, their_at = 0
+  sums.reserve(ours.size + theirs.size)
+
+  // Which list goes next is a coin toss, so this doesn't branch on it.
+  while our_at < ours.size and their_at < theirs.size {
+    (our, their) = (ours[our_at], theirs[their_at])
+    takes_ours = Int(our.fingerprint <= their.fingerprint)
+    takes_theirs = Int(their.fingerprint <= our.fingerprint)
+    sums.push(Entry {
+      fingerprint: min(our.fingerprint, their.fingerprint),
+      count: (our.count & -takes_ours) + (their.count & -takes_theirs),
+    })
+
+    our_at += takes_ours
+    their_at += takes_theirs
   }
 
-  value = head(shape.remainder(entry.fingerprint), entry.count)
-  slots.fill(edit groups, shape.planes(), at, Slot { is_remainder: true, is_marked: true, value })
-  at + 1
+  sums.extend(ours[our_at..])
+  sums.extend(theirs[their_at..])
+  sums
 }

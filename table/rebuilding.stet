@@ -1,0 +1,227 @@
+// Building a table from entries that are in order, on all cores.
+//
+// The entries come a bucket at a time. Each core writes a stretch of the table as if no earlier run
+// reached into it. The few entries that would go past a stretch's end are then added one by one.
+part of runs
+
+// Describes the entries that a table is built from.
+pub data Source { bucket_bits: BucketBits, most_entries: Size }
+
+// Chooses buckets that are small enough to stay in a core's cache.
+pub fn bucket_bits_for(slots: Size) -> BucketBits { (slots >> 14).bit_width() }
+
+// Returns a table with the same counts in another shape, or none if they don't fit there.
+pub fn Table.resized(self, shape: Shape) -> Table? {
+  require shape.fingerprint_bits() == @shape.fingerprint_bits()
+
+  if @distinct > shape.capacity() { return none }
+  bucket_bits = bucket_bits_for(max(@shape.slots(), shape.slots()))
+  drafted(shape, bucket_bits, number => @bucket(bucket_bits, number)).finished()
+}
+
+// Returns a table with the sums of both tables' counts, each of which has to fit in an Int. It has
+// this one's shape, doubled as often as it must be, or is none if that's over the limit.
+pub fn Table.merged(self, other: Table, slot_limit: Int) -> Table? {
+  require other.shape.fingerprint_bits() == @shape.fingerprint_bits()
+
+  if other.distinct > max(slot_limit, @shape.slots()) { return none }
+  bucket_bits = bucket_bits_for(max(@shape.slots(), other.shape.slots()))
+  source = Source { bucket_bits, most_entries: @distinct + other.distinct }
+  rebuilt(@shape, slot_limit, source, number => {
+    summed(@bucket(bucket_bits, number), other.bucket(bucket_bits, number))
+  })
+}
+
+// Builds the smallest table that holds the entries, by doubling `smallest` within the limit.
+//
+// Counting the entries first would take nearly as long as writing them. So this judges the size
+// from the first bucket, and starts again in the rare case that it was wrong.
+pub fn rebuilt(
+  smallest: Shape,
+  slot_limit: Int,
+  source: Source,
+  bucket: pure fn(Size) -> List<Entry>,
+) -> Table? {
+  var sample = Census {}
+  for entry in bucket(0) { sample.include(entry.count) }
+  scale = min(1 << source.bucket_bits, source.most_entries / max(sample.entries, 1))
+  var shape = fitting(smallest, slot_limit, tried => scale * sample.slots(tried))
+  loop {
+    draft = drafted(shape, source.bucket_bits, bucket)
+    needed = fitting(smallest, slot_limit, tried => draft.census.slots(tried))
+    if needed == shape { return draft.finished() }
+    shape = needed
+  }
+}
+
+// Doubles a shape until it has room, or can't be doubled within the limit.
+fn fitting(smallest: Shape, slot_limit: Int, slots_needed: fn(Shape) -> Int) -> Shape {
+  var shape = smallest
+  while slots_needed(shape) > shape.capacity() { shape = shape.doubled(slot_limit) else break }
+  shape
+}
+
+// Enough about some entries to tell how many slots they take in any shape. `lengths[n]` is how many
+// of their counts have a high part of n bits, for n from 1.
+data Census { entries: Size = 0, lengths: [Int; 64] = [0; 64] }
+
+inline fn Census.include(edit self, count: Count) {
+  @entries += 1
+  if high_part(count) != 0 { @lengths[high_part(count).bit_width()] += 1 }
+}
+
+fn Census.include_all(edit self, other: Census) {
+  @entries += other.entries
+  for length, entries in other.lengths { @lengths[length] += entries }
+}
+
+fn Census.slots(self, shape: Shape) -> Size {
+  var slots = @entries
+  for length, entries in @lengths {
+    if entries > 0 { slots += entries * length.ceil_div(shape.width()) }
+  }
+
+  slots
+}
+
+// A table, the entries that have yet to be added to it, and a census of both.
+type Draft { table: Table, left_over: List<Entry>, census: Census }
+
+fn drafted(shape: Shape, bucket_bits: BucketBits, bucket: pure fn(Size) -> List<Entry>) -> Draft {
+  stretch_bits = min(bucket_bits, shape.home_bits - 6)
+  blocks_each = shape.slots() >> (6 + stretch_bits)
+  buckets_each = 1 << (bucket_bits - stretch_bits)
+
+  var table = Table.new(shape)
+  bounds = List.filled_by((1 << stretch_bits) + 1, n => n * blocks_each * block_bytes(shape))
+  stretches = parallel.map_parts(edit table.groups, bounds, (number, edit groups) => {
+    var writer = Writer.new(shape, 64 * number * blocks_each, 64 * blocks_each)
+    for n in number * buckets_each..(number + 1) * buckets_each {
+      writer.write(edit groups, bucket(n))
+    }
+
+    writer.finish(edit groups)
+  })
+
+  var census = Census {}, left_over = List<Entry>()
+  for written in stretches {
+    census.include_all(written.census)
+    left_over.extend(written.left_over)
+  }
+
+  (table.distinct, table.used_slots) = (census.entries, census.slots(shape))
+  for entry in left_over { census.include(entry.count) }
+  Draft { table, left_over, census }
+}
+
+// Returns none if the entries don't fit.
+fn Draft.finished(take self) -> Table? {
+  if @census.slots(@table.shape) > @table.shape.capacity() { return none }
+  var table = take @table
+  for entry in @left_over {
+    _ = table.add(entry.fingerprint, entry.count) else panic("the census found room for these")
+  }
+
+  table
+}
+
+// Writes one stretch. It keeps a byte for each of the groups' bits until it's finished, since a
+// byte can be stored without reading what's there.
+type Writer {
+  shape: Shape,
+  first_home: Size,
+
+  // `kinds[at + 1]` describes slot `at`, so that the first slot has one before it too.
+  kinds: List<u8>,
+  homes: List<u8>,
+
+  // The slot after the last entry, and that entry's home.
+  end: Size = 0,
+  last_home: Int = -1,
+  written: Written = Written {},
+}
+
+// What was written to a stretch, and what wasn't.
+type Written { census: Census = Census {}, left_over: List<Entry> = [] }
+
+const remainder_flag: u8 = 0x80
+const mark_flag: u8 = 0x40
+
+fn Writer.new(shape: Shape, first_home: Size, slots: Size) -> Writer {
+  Writer {
+    shape,
+    first_home,
+    kinds: List.filled(slots + 1, u8(0)),
+    homes: List.filled(slots, u8(0)),
+  }
+}
+
+simd fn Writer.write(edit self, edit groups: [u8], entries: [Entry]) {
+  taken = if @written.left_over.is_empty() {
+    unrolled(@shape.planes(), planes => @write_while_they_fit(edit groups, planes, entries))
+  } else {
+    0
+  }
+
+  @written.census.entries += taken
+  @written.left_over.extend(entries[taken..])
+}
+
+// Returns how many it wrote.
+inline fn Writer.write_while_they_fit(
+  edit self,
+  edit groups: [u8],
+  planes: Planes,
+  entries: [Entry],
+) -> Size {
+  (shape, first_home) = (@shape, @first_home)
+  edit kinds = @kinds[..]
+  edit homes = @homes[..]
+  var end = @end, last_home = @last_home, taken = entries.size
+  for number, entry in entries {
+    home = shape.home(entry.fingerprint) - first_home
+    var at = max(end, home)
+    if at + shape.digits(entry.count) >= homes.size {
+      taken = number
+      break
+    }
+
+    var rest = high_part(entry.count)
+    if rest != 0 { @written.census.lengths[rest.bit_width()] += 1 }
+    while rest != 0 {
+      slots.set_value(edit groups, planes, at, shape.lowest_digit(rest))
+      kinds[at + 1] = mark_flag
+      rest >>= shape.width()
+      at += 1
+    }
+
+    // Only now is it known whether the entry before this one ends its run.
+    kinds[end] = remainder_flag | (mark_flag * u8(home != last_home))
+    homes[home] = 0xff
+    slots.set_value(edit groups, planes, at, head(shape.remainder(entry.fingerprint), entry.count))
+    (end, last_home) = (at + 1, home)
+  }
+
+  (@end, @last_home) = (end, last_home)
+  taken
+}
+
+simd fn Writer.finish(take self, edit groups: [u8]) -> Written {
+  planes = @shape.planes()
+  var kinds = take @kinds, open = 0
+  kinds[@end] = remainder_flag | mark_flag
+  for group in 0..@homes.size >> 4 {
+    own_kinds = kinds[16 * group + 1..16 * group + 17]
+    own_homes = @homes[16 * group..16 * group + 16]
+    packed = Kinds {
+      remainders: masks.bitmask_x16(k => own_kinds[k] >= remainder_flag),
+      marks: masks.bitmask_x16(k => (own_kinds[k] & mark_flag) != 0),
+    }
+
+    homes = masks.bitmask_x16(k => own_homes[k] >= 0x80)
+    slots.set_header(edit groups, planes, group, packed, homes, open)
+    open += homes.count_ones() - packed.run_ends().count_ones()
+  }
+
+  take @written
+}
