@@ -5,13 +5,15 @@
 
 pub module
 
-import xxh
+import parallel
+import ./reads/fragments { Fragments, Hasher }
 import ./table/runs { Table }
 import ./table/shape { Shape }
 
 pub type Count = shape.Count
 pub type Entry = runs.Entry
 pub type Entries = runs.Entries
+pub type FragmentLength = fragments.Length
 
 // The smallest table has 2^6 slots, and needs one more bit for its remainders.
 pub type FingerprintBits = Int where 7 <= it <= 64
@@ -68,9 +70,9 @@ pub fn Filter.new(options: Options = Options {}) -> Filter fails Refusal {
 }
 
 // Returns the leading bits of the fragment's XXH64 hash. It doesn't depend on the table's size.
-pub fn Filter.fingerprint(self, fragment: [u8]) -> u64 {
-  xxh.xxh64(fragment, @seed) >> (64 - @fingerprint_bits())
-}
+pub fn Filter.fingerprint(self, fragment: [u8]) -> u64 { @hasher().fingerprint(fragment) }
+
+inline fn Filter.hasher(self) -> Hasher { Hasher { seed: @seed, bits: @fingerprint_bits() } }
 
 // Returns how often this fragment was added, together with any others that have its fingerprint.
 pub fn Filter.count(self, fragment: [u8]) -> Int { @table.count(@fingerprint(fragment)) }
@@ -92,6 +94,56 @@ fn Filter.grow_and_add(edit self, fingerprint: u64, times: Count) -> Count fails
   doubled = @table.shape.doubled(@growth_limit) else fail :full
   @table = @table.resized(doubled) else panic("a doubled table has room for the old counts")
   @table.add(fingerprint, times) else panic("a doubled table has room for another count")
+}
+
+// How many fragments are hashed at a time. Their fingerprints stay in a core's cache.
+const share_size = 2048
+
+// Returns the count of every overlapping fragment of each read, in order, using all cores. A read
+// that's shorter than a fragment has none.
+pub fn Filter.count_reads(self, reads: [[u8]], fragment_length: FragmentLength) -> List<Int> {
+  all = Fragments.new(reads, fragment_length)
+  shares = all.shares(share_size)
+  var counts = List.filled(all.size, 0)
+  parallel.each_index(shares.size, n => {
+    @table.count_all(shares[n].fingerprints(@hasher()), edit counts.chunk_up_to(n, share_size))
+  })
+
+  counts
+}
+
+// Counts every overlapping fragment of each read, as `add` would, but several times faster. If they
+// don't all fit, none is counted.
+pub fn Filter.add_reads(edit self, reads: [[u8]], fragment_length: FragmentLength) fails Refusal {
+  claim if fails {
+    identical(self, old self)
+  } else {
+    @total == old @total + Fragments.new(reads, fragment_length).size
+  }
+
+  all = Fragments.new(reads, fragment_length)
+  total = @total.checked_add(all.size) else fail :total_too_large
+  if @table.is_sure_to_fit(all.size, @growth_limit) {
+    @add_in_turn(all) catch _ { panic("there was room even if each fragment took a slot") }
+  } else {
+    var trial = copy self
+    trial.add_in_turn(all)
+    self = trial
+  }
+
+  @total = total
+}
+
+// If it fails, some of the fragments may have been counted.
+fn Filter.add_in_turn(edit self, all: Fragments) fails Refusal {
+  for share in all.shares(share_size) {
+    fingerprints = share.fingerprints(@hasher())
+    var added = @table.add_all(fingerprints)
+    while added < fingerprints.size {
+      _ = @grow_and_add(fingerprints[added], 1)
+      added += 1 + @table.add_all(fingerprints[added + 1..])
+    }
+  }
 }
 
 // Moves the counts to a larger or smaller table. The old one is kept until the new one is complete.

@@ -165,3 +165,30 @@ test "a refusal says what was wrong" {
   expect "{Refusal.invalid_slots(100)}".starts_with("a filter can't have 100 slots")
   expect "{Refusal.incompatible}".contains("the same seed and fingerprint_bits")
 }
+
+test "reads are counted as their overlapping fragments" {
+  reads = ["GATTACA", "AT", "", "TTAT"].map(bases => bases.bytes)
+  var pond = Filter.new()
+  pond.add_reads(reads, 3)
+  expect pond.total == 7 and pond.distinct() == 6 and pond.count("TTA") == 2
+  expect pond.count_reads(reads, 3) == [1, 1, 2, 1, 1, 2, 1]
+  expect pond.count_reads(reads, 2) == List.filled(10, 0)
+  expect pond.count_reads([], 3).is_empty()
+}
+
+test "reads that don't all fit aren't counted at all" {
+  var pond = sample(0, 55, Options { growth_limit: 0 })
+  fragments = List.filled_by(61, fragment)
+  reads = fragments.map(bases => bases[..])
+  before = copy pond
+  expect pond.add_reads(reads, 12) fails :full
+  expect pond == before
+
+  pond.add_reads(reads[..60], 12)
+  expect pond.used_slots() == 60 and pond.total == 115
+
+  var huge = Filter.new()
+  _ = huge.add("A", Int.max_value() - 60)
+  expect huge.add_reads(reads, 12) fails :total_too_large
+  expect huge.distinct() == 1
+}

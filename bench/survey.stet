@@ -2,6 +2,8 @@
 // standard error, so that two builds can be compared by their output.
 //
 //     stet build bench/survey.stet -o tmp/survey && tmp/survey
+//
+// With --one-by-one it makes a call for each fragment, and otherwise it passes whole reads.
 import random
 import ../fragment_counter { Filter }
 
@@ -40,21 +42,33 @@ fn compare_ponds(north_sample: [u8], south_sample: [u8]) {
   Console.print("its entries hash to {timed("read in order", () => digest(north)).hex(16)}")
 }
 
+fn is_one_by_one() -> Bool { Env.args().any(arg => arg == "--one-by-one") }
+
 fn tally(sample: [u8]) -> Filter {
+  reads = sample.chunks(read_length).list()
   var pond = Filter.new()
-  for bases in sample.chunks(read_length) {
-    for at in 0..=bases.size - fragment_length { _ = pond.add(bases[at..at + fragment_length]) }
+  if is_one_by_one() {
+    for bases in reads {
+      for at in 0..=bases.size - fragment_length { _ = pond.add(bases[at..at + fragment_length]) }
+    }
+  } else {
+    pond.add_reads(reads, fragment_length)
   }
 
   pond
 }
 
 fn look_up(pond: Filter, sample: [u8]) -> Int {
+  reads = sample.chunks(read_length).list()
   var sum = 0
-  for bases in sample.chunks(read_length) {
-    for at in 0..=bases.size - fragment_length {
-      sum += pond.count(bases[at..at + fragment_length])
+  if is_one_by_one() {
+    for bases in reads {
+      for at in 0..=bases.size - fragment_length {
+        sum += pond.count(bases[at..at + fragment_length])
+      }
     }
+  } else {
+    for batch in reads.chunks(1000) { sum += pond.count_reads(batch, fragment_length).sum() }
   }
 
   sum

@@ -8,6 +8,13 @@ pub inline fn pair_at(bytes: [u8], planes: Planes, home: Size) -> edit [u8] {
   bytes[start..start + 2 * group_bytes(planes)]
 }
 
+// Starts loading that pair into the cache.
+pub inline fn prefetch_pair(bytes: [u8], planes: Planes, home: Size) {
+  start = (home >> 4) * group_bytes(planes)
+  for offset in 0..2 * group_bytes(planes) by 64 { bytes.prefetch(start + offset) }
+  bytes.prefetch(start + 2 * group_bytes(planes) - 1)
+}
+
 pub inline fn pair_kinds(pair: [u8], planes: Planes) -> Kinds {
   kinds(pair, planes, 0).followed_by(kinds(pair, planes, 1), 16)
 }

@@ -9,8 +9,16 @@ import ../table/model { Counts }
 type Bits = Int where 7 <= it <= 16
 type SizeBits = Int where 5 <= it <= 10
 type SampleSize = Int where 0 <= it <= 80
+type FragmentSize = Int where 1 <= it <= 4
 data Sample { seed: u8, size: SampleSize }
-type Step = add(Sample) | merge(Sample) | merge_other_seed | resize(SizeBits)
+
+type Step =
+  | add(Sample)
+  | add_reads(Sample, FragmentSize)
+  | merge(Sample)
+  | merge_other_seed
+  | resize(SizeBits)
+
 type Steps = List<Step> where it.size <= 10
 
 data Pond { bits: Int, growth_limit: Int, slots: Int, seen: Map<Text, Int> }
@@ -60,6 +68,29 @@ fn check_add(edit filter: Filter, edit pond: Pond, fragment: Text, times: Int) {
     expect filter.add(fragment, times) fails :full
     expect filter == before
   }
+}
+
+// Takes the sample's fragments as reads.
+fn check_add_reads(edit filter: Filter, edit pond: Pond, sample: Sample, length: Int) {
+  texts = sample.fragments().map(((text, _)) => text)
+  reads = texts.map(text => text.bytes)
+  var fragments = List<(Text, Int)>()
+  for text in texts {
+    for at in 0..=text.size - length { fragments.push((text[at..at + length], 1)) }
+  }
+
+  before = copy filter
+  if pond.after(fragments) is some(after) {
+    filter.add_reads(reads, length)
+    pond = after
+  } else {
+    expect filter.add_reads(reads, length) fails :full
+    expect filter == before
+  }
+
+  counts = pond.counts()
+  expect filter.count_reads(reads, length)
+    == fragments.map(((fragment, _)) => counts.get(pond.fingerprint(fragment)) else 0)
 }
 
 fn check_merge(edit filter: Filter, edit pond: Pond, sample: Sample) {
@@ -120,6 +151,7 @@ test "a filter agrees with a model that keeps every fragment" (
       :add(sample) => for (fragment, times) in sample.fragments() {
         check_add(edit filter, edit pond, fragment, times)
       }
+      :add_reads(sample, length) => check_add_reads(edit filter, edit pond, sample, length)
       :merge(sample) => check_merge(edit filter, edit pond, sample)
       :merge_other_seed => {
         other = Filter.new(Options { fingerprint_bits: bits, seed: 1 })

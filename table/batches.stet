@@ -1,0 +1,47 @@
+// Looking up or adding many fingerprints. Each one's groups are fetched while earlier ones are
+// being handled, so these seldom wait for memory.
+part of runs
+
+// How many fingerprints ahead to fetch.
+const lead = 16
+
+inline fn Table.prefetch(self, planes: Planes, fingerprint: u64) {
+  slots.prefetch_pair(@groups, planes, @shape.home(fingerprint))
+}
+
+pub simd fn Table.count_all(self, fingerprints: [u64], edit counts: [Int]) {
+  require counts.size == fingerprints.size
+
+  unrolled(@shape.planes(), planes => {
+    for fingerprint in fingerprints.first_items(lead) { @prefetch(planes, fingerprint) }
+    for at, fingerprint in fingerprints {
+      if fingerprints.get(at + lead) is some(later) { @prefetch(planes, later) }
+      counts[at] = @count_near(planes, fingerprint)
+    }
+  })
+}
+
+// Adds one to the count of each fingerprint, until one doesn't fit. Returns how many it added.
+pub simd fn Table.add_all(edit self, fingerprints: [u64]) -> Size {
+  unrolled(@shape.planes(), planes => {
+    for fingerprint in fingerprints.first_items(lead) { @prefetch(planes, fingerprint) }
+    for at, fingerprint in fingerprints {
+      if fingerprints.get(at + lead) is some(later) { @prefetch(planes, later) }
+      if @add_near(planes, fingerprint, 1) is none { return at }
+    }
+
+    fingerprints.size
+  })
+}
+
+// Whether this many more adds of one must fit, whatever they are, once the table has doubled within
+// the limit. Each takes at most a slot, and a doubling makes an entry at most half again as long.
+pub fn Table.is_sure_to_fit(self, adds: Size, slot_limit: Int) -> Bool {
+  var shape = @shape, used_at_most = @used_slots
+  while used_at_most + adds > shape.capacity() {
+    shape = shape.doubled(slot_limit) else return false
+    used_at_most += used_at_most / 2
+  }
+
+  true
+}
