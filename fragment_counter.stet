@@ -6,6 +6,7 @@
 pub module
 
 import parallel
+import ./reads/buckets { Buckets }
 import ./reads/fragments { Fragments, Hasher }
 import ./table/runs { Table }
 import ./table/shape { Shape }
@@ -124,7 +125,7 @@ pub fn Filter.add_reads(edit self, reads: [[u8]], fragment_length: FragmentLengt
   all = Fragments.new(reads, fragment_length)
   total = @total.checked_add(all.size) else fail :total_too_large
   if @table.is_sure_to_fit(all.size, @growth_limit) {
-    @add_in_turn(all) catch _ { panic("there was room even if each fragment took a slot") }
+    for round in all.shares(round_size) { @add_round(round) }
   } else {
     var trial = copy self
     trial.add_in_turn(all)
@@ -132,6 +133,24 @@ pub fn Filter.add_reads(edit self, reads: [[u8]], fragment_length: FragmentLengt
   }
 
   @total = total
+}
+
+// The most fragments that are sorted at a time, which bounds the memory that sorting takes.
+const round_size = 1 << 24
+
+// The fragments have to be sure to fit.
+fn Filter.add_round(edit self, round: Fragments) {
+  // Sorting them into a new table is quicker, unless they're few beside the table's size.
+  if round.size < max(@slots() / 8, 1 << 14) {
+    @add_in_turn(round) catch _ { panic("there was room for each fragment to take a slot") }
+    return
+  }
+
+  bucket_bits = runs.bucket_bits_for(max(round.size, @slots()))
+  buckets = Buckets.new(round, @hasher(), bucket_bits)
+  source = runs.Source { bucket_bits, most_entries: round.size }
+  @table = @table.with_added(source, @growth_limit, number => buckets.entries(number))
+    else panic("there was room for each fragment to take a slot")
 }
 
 // If it fails, some of the fragments may have been counted.

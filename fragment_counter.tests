@@ -1,3 +1,5 @@
+import random
+
 // Spells a number in base 4, so that different numbers give different fragments.
 fn fragment(number: Int) -> List<u8> { List.filled_by(12, at => "ACGT"[(number >> (2 * at)) & 3]) }
 
@@ -191,4 +193,22 @@ test "reads that don't all fit aren't counted at all" {
   _ = huge.add("A", Int.max_value() - 60)
   expect huge.add_reads(reads, 12) fails :total_too_large
   expect huge.distinct() == 1
+}
+
+// These are enough fragments to be sorted, first into an empty filter and then into a used one.
+test "many reads at once give the filter that adding each fragment would" {
+  set_time_limit(120s)
+  (fingerprint_bits, length) = each((34, 31), (64, 9), (17, 6), (20, 2))
+  var rng = random.new(fingerprint_bits)
+  var at_once = Filter.new(Options { fingerprint_bits, seed: 5 }), one_by_one = copy at_once
+  for _ in 0..2 {
+    bases = List.filled_by(21_000, _ => "ACGT"[rng.below(4)])
+    reads = bases.chunks(150).list()
+    at_once.add_reads(reads, length)
+    for own in reads {
+      for at in 0..=own.size - length { _ = one_by_one.add(own[at..at + length]) }
+    }
+
+    expect at_once == one_by_one
+  }
 }

@@ -26,17 +26,31 @@ pub fn Table.merged(self, other: Table, slot_limit: Int) -> Table? {
 
   if other.distinct > max(slot_limit, @shape.slots()) { return none }
   bucket_bits = bucket_bits_for(max(@shape.slots(), other.shape.slots()))
-  source = Source { bucket_bits, most_entries: @distinct + other.distinct }
-  rebuilt(@shape, slot_limit, source, number => {
-    summed(@bucket(bucket_bits, number), other.bucket(bucket_bits, number))
-  })
+  source = Source { bucket_bits, most_entries: other.distinct }
+  @with_added(source, slot_limit, number => other.bucket(bucket_bits, number))
+}
+
+// Like `merged`, for any entries that come in buckets.
+pub fn Table.with_added(
+  self,
+  source: Source,
+  slot_limit: Int,
+  bucket: pure fn(Size) -> List<Entry>,
+) -> Table? {
+  both = Source { ..source, most_entries: @distinct + source.most_entries }
+  rebuilt(
+    @shape,
+    slot_limit,
+    both,
+    number => summed(@bucket(source.bucket_bits, number), bucket(number)),
+  )
 }
 
 // Builds the smallest table that holds the entries, by doubling `smallest` within the limit.
 //
 // Counting the entries first would take nearly as long as writing them. So this judges the size
 // from the first bucket, and starts again in the rare case that it was wrong.
-pub fn rebuilt(
+fn rebuilt(
   smallest: Shape,
   slot_limit: Int,
   source: Source,

@@ -1,0 +1,110 @@
+// Sorts the fingerprints of millions of fragments, on all cores.
+//
+// Each share of the fragments is hashed, and dealt into buckets by its fingerprints' leading bits.
+// A bucket is then small enough to be gathered from all the shares and sorted in a core's cache.
+import parallel
+import sorted/numbers
+import ../table/bits
+import ../table/runs { BucketBits, Entry }
+import ../table/shape { Planes, unrolled }
+import ./fragments { Fragments, Hasher }
+
+// How many of a fingerprint's bits its bucket doesn't tell.
+type LowBits = Int where 0 < it < 64
+
+pub type Buckets { low_bits: LowBits, piles: List<Pile> }
+
+// A share's fingerprints in order of bucket, with only the bytes that hold their low bits.
+// Bucket n is items `starts[n]..starts[n + 1]`.
+type Pile { bytes: List<u8>, starts: List<u32> }
+
+pub fn Buckets.new(fragments: Fragments, hasher: Hasher, bucket_bits: BucketBits) -> Buckets {
+  require 0 < bucket_bits < hasher.bits
+
+  low_bits = hasher.bits - bucket_bits
+  share_size = (fragments.size / 16).clamp(1 << 10, 1 << 16)
+  piles = parallel.map(fragments.shares(share_size), share => {
+    Pile.new(share.fingerprints(hasher), bucket_bits, low_bits)
+  })
+
+  Buckets { low_bits, piles }
+}
+
+inline fn item_bytes(low_bits: LowBits) -> Planes { (low_bits + 7) >> 3 }
+
+simd fn Pile.new(fingerprints: [u64], bucket_bits: BucketBits, low_bits: LowBits) -> Pile {
+  var starts = List.filled((1 << bucket_bits) + 1, u32(0))
+  for fingerprint in fingerprints { starts[Int(fingerprint >> low_bits)] += 1 }
+  for bucket in 1..starts.size { starts[bucket] += starts[bucket - 1] }
+
+  // The spare bytes let each item be read as a whole word.
+  var bytes = List.filled(fingerprints.size * item_bytes(low_bits) + 7, u8(0))
+  unrolled(item_bytes(low_bits), size => {
+    for fingerprint in fingerprints {
+      edit start = starts[Int(fingerprint >> low_bits)]
+      start -= 1
+      edit item = bytes.chunk(Int(start), size)
+      for at in 0..size { item[at] = u8((fingerprint >> (8 * at)) & 0xff) }
+    }
+  })
+
+  Pile { bytes, starts }
+}
+
+// Returns a bucket's fingerprints in order, with how often each turned up.
+pub simd fn Buckets.entries(self, number: Size) -> List<Entry> {
+  high = u64(number) << @low_bits
+
+  // Narrower numbers sort faster.
+  if @low_bits <= 32 {
+    var lows = @gathered(number, low => u32(low))
+    numbers.sort_u32s(edit lows)
+    tallied(lows.size, at => high | lows[at])
+  } else {
+    var lows = @gathered(number, low => low)
+    numbers.sort_u64s(edit lows)
+    tallied(lows.size, at => high | lows[at])
+  }
+}
+
+// Returns the low bits of a bucket's fingerprints.
+inline fn Buckets.gathered<T>(self, number: Size, narrowed: fn(u64) -> T) -> List<T> {
+  size = item_bytes(@low_bits)
+  var total = 0
+  for pile in @piles {
+    (start, end) = pile.bucket(number)
+    total += end - start
+    for at in start * size..end * size by 64 { pile.bytes.prefetch(at) }
+  }
+
+  var lows = List<T>()
+  lows.reserve_exact(total)
+  for pile in @piles {
+    (start, end) = pile.bucket(number)
+    for item in start..end {
+      lows.push(narrowed(pile.bytes.load_le64(item * size) & bits.below(@low_bits)))
+    }
+  }
+
+  lows
+}
+
+inline fn Pile.bucket(self, number: Size) -> (Size, Size) { (@starts[number], @starts[number + 1]) }
+
+// Counts the repeats among fingerprints that are in order. Whether the next is a repeat can't be
+// predicted, so each one writes its entry, and the last to do so leaves the right count.
+inline fn tallied(size: Size, fingerprint_at: fn(Size) -> u64) -> List<Entry> {
+  if size == 0 { return [] }
+
+  var entries = List.filled(size, Entry { fingerprint: fingerprint_at(0), count: 1 })
+  var last = 0, count = 1
+  for at in 1..size {
+    is_repeat = fingerprint_at(at) == fingerprint_at(at - 1)
+    last += Int(not is_repeat)
+    count = (count & -Int(is_repeat)) + 1
+    entries[last] = Entry { fingerprint: fingerprint_at(at), count }
+  }
+
+  entries.truncate(last + 1)
+  entries
+}
