@@ -1,5 +1,6 @@
 // The overlapping fragments of some reads, and their fingerprints.
 import xxh
+import ./windows { Windows, most_windows }
 
 pub type Length = Int where it >= 1
 
@@ -44,11 +45,21 @@ pub fn Fragments.shares(self, size: Size) -> List<Fragments> {
   shares
 }
 
-pub fn Fragments.fingerprints(self, hasher: Hasher) -> List<u64> {
-  var fingerprints = List<u64>(), first = @at
+// With fewer fragments than this, a read is quicker to hash one fragment at a time.
+const fewest_windows = 12
+
+pub simd fn Fragments.fingerprints(self, hasher: Hasher) -> List<u64> {
+  var fingerprints = List<u64>(), first = @at, space = Windows.new()
   fingerprints.reserve_exact(@size)
   for bases in @reads {
     end = min(fragments_in(bases, @length), first + @size - fingerprints.size)
+    while @length < 32 and end - first >= fewest_windows {
+      count = min(end - first, most_windows)
+      spanned = bases[first..first + count + @length - 1]
+      space.hash(spanned, @length, hasher.seed, 64 - hasher.bits, edit fingerprints)
+      first += count
+    }
+
     for at in first..end {
       fingerprints.push(hasher.fingerprint(bases[at..at + @length]))
     }

@@ -1,3 +1,5 @@
+import random
+
 type SmallLength = Int where 1 <= it <= 40
 type ShareSize = Int where 1 <= it <= 100
 
@@ -36,4 +38,14 @@ test "a read that's too short has no fragments" {
   reads = ["", "ACG", "ACGT", "AC", "ACGTA", "A"].map(bases => bases.bytes)
   expect [1, 4, 5, 6, Int.max_value()].map(length => Fragments.new(reads, length).size)
     == [15, 3, 1, 0, 0]
+}
+
+test "a long read's fingerprints are right on both sides of each limit" {
+  (length, count) = (each(1, 31, 32, 33), each(11, 12, 128, 129, 139, 140, 300))
+  var rng = random.new(count)
+  bases = rng.bytes(length + count - 1)
+  reads = [bases[..], bases[1..]]
+  hasher = Hasher { seed: 7, bits: 34 }
+  expect Fragments.new(reads, length).fingerprints(hasher)
+    == plain_fingerprints(reads, length, hasher)
 }
