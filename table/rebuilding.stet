@@ -188,25 +188,23 @@ inline fn Writer.write_while_they_fit(
   planes: Planes,
   entries: [Entry],
 ) -> Size {
-  (shape, first_home) = (@shape, @first_home)
-  edit kinds = @kinds[..]
+  shape = @shape
+  first = shape.fingerprint(@first_home, 0)
+  size = @homes.size
+  edit kinds = @kinds[..size + 1]
   edit homes = @homes[..]
   var end = @end, last_home = @last_home, taken = entries.size
   for number, entry in entries {
-    home = shape.home(entry.fingerprint) - first_home
+    home = shape.home(entry.fingerprint - first)
     var at = max(end, home)
-    if at + shape.digits(entry.count) >= homes.size {
-      taken = number
-      break
+    if high_part(entry.count) != 0 {
+      hint.cold_path()
+      at = write_digits(edit groups, edit kinds, edit @written.census, shape, at, entry.count)
     }
 
-    var rest = high_part(entry.count)
-    if rest != 0 { @written.census.lengths[rest.bit_width()] += 1 }
-    while rest != 0 {
-      slots.set_value(edit groups, planes, at, shape.lowest_digit(rest))
-      kinds[at + 1] = mark_flag
-      rest >>= shape.width()
-      at += 1
+    if at >= size {
+      taken = number
+      break
     }
 
     // Only now is it known whether the entry before this one ends its run.
@@ -218,6 +216,29 @@ inline fn Writer.write_while_they_fit(
 
   (@end, @last_home) = (end, last_home)
   taken
+}
+
+// Returns the slot after a count's digits, and writes them if that's in the stretch.
+inline fn write_digits(
+  edit groups: [u8],
+  edit kinds: [u8],
+  edit census: Census,
+  shape: Shape,
+  first: Size,
+  count: Count,
+) -> Size {
+  last = first + shape.digits(count)
+  if last + 1 >= kinds.size { return last }
+
+  var rest = high_part(count)
+  census.lengths[rest.bit_width()] += 1
+  for at in first..last {
+    slots.set_value(edit groups, shape.planes(), at, shape.lowest_digit(rest))
+    kinds[at + 1] = mark_flag
+    rest >>= shape.width()
+  }
+
+  last
 }
 
 simd fn Writer.finish(take self, edit groups: [u8]) -> Written {

@@ -163,3 +163,15 @@ test "a table is the same however many buckets it's built from" (
     check_built(built, shape, counts)
   }
 }
+
+test "a large table's entries come back in order, past stretches that are empty" {
+  var rng = random.new(1), counts = Counts()
+  var table = Table.new(Shape { home_bits: 19, remainder_bits: 3 })
+  for _ in 0..2000 {
+    fingerprint = u64(rng.below(2) * (3 << 20) + rng.below(1 << rng.below(21)))
+    times = model.any_times(edit rng)
+    counts[fingerprint] = try table.add(fingerprint, times)
+  }
+
+  expect table.pairs() == model.in_order(counts)
+}

@@ -6,95 +6,125 @@ pub data Entry { fingerprint: u64, count: Count }
 // A bucket holds the fingerprints that share this many leading bits.
 pub type BucketBits = Int where 0 <= it <= 42
 
-// Reads a table's entries, from the lowest fingerprint to the highest. It takes the bits of 64
-// slots at a time, so that few of its branches depend on them.
+// Reads a table's entries, from the lowest fingerprint to the highest. It unpacks a few buckets at
+// a time, on all cores.
 pub type Entries {
-  groups: [u8],
-  shape: Shape,
-  last_block: Size,
+  table: read Table,
+  bucket_bits: BucketBits,
+  next_bucket: Size = 0,
 
-  // The block of the run that's being read, and the homes there whose runs haven't been finished.
-  home_block: Size,
-  homes: u64,
-
-  // The block of the last entry that was read, without that entry and those before it.
-  slot_block: Size,
-  kinds: Kinds,
-
-  // The slot after that entry.
-  at: Size,
+  // The buckets that are unpacked and haven't been started, last first.
+  waiting: List<List<Entry>> = [],
+  current: List<Entry> = [],
+  taken: Size = 0,
 }
 
-pub fn Table.entries(self) -> Entries { @entries_of_blocks(0, (@shape.slots() >> 6) - 1) }
-
-// Reads the entries whose homes are in these blocks.
-inline fn Table.entries_of_blocks(self, first_block: Size, last_block: Size) -> Entries {
-  planes = @shape.planes()
-  at = @run_start(64 * first_block)
-
-  // If the earlier runs take the table's last slot, there's nothing to read.
-  slot_block = min(at >> 6, @groups.size / block_bytes(@shape) - 1)
-  kinds = slots.block_kinds(@groups, planes, slot_block)
-  Entries {
-    groups: @groups,
-    shape: @shape,
-    last_block,
-    home_block: first_block,
-    homes: slots.block_homes(@groups, planes, first_block),
-    slot_block,
-    kinds: Kinds { ..kinds, remainders: bits.from(kinds.remainders, at & 63) },
-    at,
-  }
+pub fn Table.entries(self) -> Entries {
+  Entries { table: self, bucket_bits: max(@shape.home_bits - 12, 0) }
 }
 
 pub Entries is Iterator {
-  inline fn next(edit self) -> Entry? { unrolled(@shape.planes(), planes => @next_with(planes)) }
+  inline fn next(edit self) -> Entry? {
+    while @taken >= @current.size {
+      @current = try @take_bucket()
+      @taken = 0
+    }
+
+    @taken += 1
+    @current[@taken - 1]
+  }
 }
 
-inline fn Entries.next_with(edit self, planes: Planes) -> Entry? {
-  while @homes == 0 {
-    if @home_block == @last_block { return none }
-    @home_block += 1
-    @homes = slots.block_homes(@groups, planes, @home_block)
+fn Entries.take_bucket(edit self) -> List<Entry>? {
+  if @waiting.is_empty() {
+    end = min(@next_bucket + 32, 1 << @bucket_bits)
+    @waiting = parallel.filled_by(end - @next_bucket, n => @table.bucket(@bucket_bits, end - 1 - n))
+    @next_bucket = end
   }
 
-  while @kinds.remainders == 0 {
-    @slot_block += 1
-    @kinds = slots.block_kinds(@groups, planes, @slot_block)
-  }
-
-  home = 64 * @home_block + @homes.trailing_zeros()
-  lane = @kinds.remainders.trailing_zeros()
-  span = Span { first: max(@at, home), last: 64 * @slot_block + lane }
-  @homes &= @homes - ((@kinds.marks >> lane) & 1)
-  @kinds.remainders &= @kinds.remainders - 1
-  @at = span.last + 1
-  Entry {
-    fingerprint: @shape.fingerprint(home, remainder_in(slots.value(@groups, planes, span.last))),
-    count: read_count(@groups, @shape, planes, span),
-  }
+  @waiting.pop()
 }
 
 // Returns the entries in one of 2^bucket_bits equal ranges of fingerprints.
 pub simd fn Table.bucket(self, bucket_bits: BucketBits, number: Size) -> List<Entry> {
-  low_bits = @shape.home_bits - 6 - bucket_bits
-  first_block = if low_bits >= 0 { number << low_bits } else { number >> -low_bits }
-  last_block = first_block + (1 << max(low_bits, 0)) - 1
-  var entries = List<Entry>()
-  entries.reserve(@distinct >> bucket_bits)
-  unrolled(@shape.planes(), planes => {
-    var reader = @entries_of_blocks(first_block, last_block)
-    while reader.next_with(planes) is some(entry) { entries.push(entry) }
-  })
+  block_bits = @shape.home_bits - 6 - bucket_bits
+  if block_bits >= 0 {
+    return unrolled(@shape.planes(), planes => {
+      @entries_of_blocks(planes, number << block_bits, (number + 1) << block_bits)
+    })
+  }
 
   // A small table's block spans several buckets.
-  if low_bits < 0 {
-    entries.retain(
-      entry => entry.fingerprint >> (@shape.fingerprint_bits() - bucket_bits) == u64(number)
-    )
+  block = number >> -block_bits
+  low_bits = @shape.fingerprint_bits() - bucket_bits
+  @entries_of_blocks(@shape.planes(), block, block + 1)
+    .into_filtered(entry => entry.fingerprint >> low_bits == u64(number))
+}
+
+// Returns the entries whose homes are in these blocks. It takes the bits of 64 slots at a time, and
+// leaves digits to a loop of their own, so that few of its branches depend on the table.
+inline fn Table.entries_of_blocks(
+  self,
+  planes: Planes,
+  first_block: Size,
+  end_block: Size,
+) -> List<Entry> {
+  // Each run's home, as the high bits of a fingerprint.
+  var runs = List<u64>()
+  runs.reserve_exact(64 * (end_block - first_block))
+  for block in first_block..end_block {
+    var homes = slots.block_homes(@groups, planes, block)
+    while homes != 0 {
+      runs.push(@shape.fingerprint(64 * block + homes.trailing_zeros(), 0))
+      homes &= homes - 1
+    }
+  }
+
+  var entries = List<Entry>(), run = 0, from = @run_start(64 * first_block), follows_digit: u64 = 0
+  entries.reserve(runs.size + runs.size / 2)
+  while run < runs.size {
+    block = from >> 6
+    kinds = slots.block_kinds(@groups, planes, block)
+    own = @groups.chunk(block, 4 * slots.group_bytes(planes))
+    remainders = bits.from(kinds.remainders, from & 63)
+    first_entry = entries.size
+
+    var left = remainders
+    while left != 0 and run < runs.size {
+      lane = left.trailing_zeros()
+      value = slots.value(own, planes, lane)
+      entries.push(Entry {
+        fingerprint: runs[run] | remainder_in(value),
+        count: count_from(0, value),
+      })
+
+      run += Int(bits.is_set(kinds.marks, lane))
+      left &= left - 1
+    }
+
+    var long = remainders & ~left & ((kinds.digits() <<% 1) | follows_digit)
+    while long != 0 {
+      lane = long.trailing_zeros()
+      entries[first_entry + bits.rank(remainders, lane)].count =
+        @count_ending_at(planes, 64 * block + lane)
+      long &= long - 1
+    }
+
+    (from, follows_digit) = (64 * (block + 1), kinds.digits() >> 63)
   }
 
   entries
+}
+
+// Returns the count of the entry whose remainder is in this slot.
+inline fn Table.count_ending_at(self, planes: Planes, last: Size) -> Count {
+  var first = last
+  while first > 0
+      and bits.is_set(slots.kinds(@groups, planes, (first - 1) >> 4).digits(), (first - 1) & 15) {
+    first -= 1
+  }
+
+  read_count(@groups, @shape, planes, Span { first, last })
 }
 
 // Merges two lists that are in order of fingerprint. Each sum has to fit in an Int.
