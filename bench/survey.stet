@@ -17,7 +17,7 @@ const misread_one_in = 200
 fn main() {
   var rng = random.new(1)
   genomes = List.filled_by(genome_count, _ => random_bases(edit rng, genome_length))
-  compare_ponds(pond_sample(edit rng, genomes), pond_sample(edit rng, genomes))
+  compare_ponds(edit rng, genomes)
 
   // In reads that are pure chance, no fragment turns up twice.
   strays = random_bases(edit rng, reads_in_a_sample * read_length)
@@ -26,14 +26,19 @@ fn main() {
   Console.print("its counts add up to {timed("look them up", () => look_up(pond, strays))}")
 }
 
-fn compare_ponds(north_sample: [u8], south_sample: [u8]) {
-  var north = timed("tally north", () => tally(north_sample))
+// Each sample is dropped once it has been used, so that the peak in memory is mostly the package's.
+fn compare_ponds(edit rng: random.Rng, genomes: [List<u8>]) {
+  north_sample = pond_sample(edit rng, genomes)
+  south_sample = pond_sample(edit rng, genomes)
   south = timed("tally south", () => tally(south_sample))
+  drop(take south_sample)
+  var north = timed("tally north", () => tally(north_sample))
   describe("north", north)
   describe("south", south)
 
   shared = timed("look north up in south", () => look_up(south, north_sample))
   Console.print("north's counts in south add up to {shared}")
+  drop(take north_sample)
 
   timed("merge", () => north.merge(south))
   describe("merged", north)

@@ -12,43 +12,56 @@ import ./fragments { Fragments, Hasher }
 // How many of a fingerprint's bits its bucket doesn't tell.
 type LowBits = Int where 0 < it < 64
 
-pub type Buckets { low_bits: LowBits, piles: List<Pile> }
-
-// A share's fingerprints in order of bucket, with only the bytes that hold their low bits.
-// Bucket n is items `starts[n]..starts[n + 1]`.
-type Pile { bytes: List<u8>, starts: List<u32> }
+// Each share has a chunk of `items`, with its fingerprints in order of bucket and only the bytes
+// that hold their low bits. Its chunk of `starts` says where each bucket starts there, and where
+// the last ends. These are two large lists, and not two for each share, so that their memory goes
+// back to the system when they're dropped.
+pub type Buckets {
+  bucket_bits: BucketBits,
+  low_bits: LowBits,
+  shares: Size,
+  share_bytes: Size,
+  items: List<u8>,
+  starts: List<u32>,
+}
 
 pub fn Buckets.new(fragments: Fragments, hasher: Hasher, bucket_bits: BucketBits) -> Buckets {
   require 0 < bucket_bits < hasher.bits
 
   low_bits = hasher.bits - bucket_bits
   share_size = (fragments.size / 16).clamp(1 << 10, 1 << 16)
-  piles = parallel.map(fragments.shares(share_size), share => {
-    Pile.new(share.fingerprints(hasher), bucket_bits, low_bits)
+  shares = fragments.shares(share_size)
+
+  // The spare bytes let each item be read as a whole word.
+  share_bytes = share_size * item_bytes(low_bits) + 7
+  share_starts = (1 << bucket_bits) + 1
+  var items = List.filled(shares.size * share_bytes, u8(0))
+  var starts = List.filled(shares.size * share_starts, u32(0))
+  parallel.each_index(shares.size, n => {
+    deal(
+      shares[n].fingerprints(hasher),
+      low_bits,
+      edit items.chunk(n, share_bytes),
+      edit starts.chunk(n, share_starts),
+    )
   })
 
-  Buckets { low_bits, piles }
+  Buckets { bucket_bits, low_bits, shares: shares.size, share_bytes, items, starts }
 }
 
 inline fn item_bytes(low_bits: LowBits) -> Planes { (low_bits + 7) >> 3 }
 
-simd fn Pile.new(fingerprints: [u64], bucket_bits: BucketBits, low_bits: LowBits) -> Pile {
-  var starts = List.filled((1 << bucket_bits) + 1, u32(0))
+simd fn deal(fingerprints: [u64], low_bits: LowBits, edit items: [u8], edit starts: [u32]) {
   for fingerprint in fingerprints { starts[Int(fingerprint >> low_bits)] += 1 }
   for bucket in 1..starts.size { starts[bucket] += starts[bucket - 1] }
-
-  // The spare bytes let each item be read as a whole word.
-  var bytes = List.filled(fingerprints.size * item_bytes(low_bits) + 7, u8(0))
   unrolled(item_bytes(low_bits), size => {
     for fingerprint in fingerprints {
       edit start = starts[Int(fingerprint >> low_bits)]
       start -= 1
-      edit item = bytes.chunk(Int(start), size)
+      edit item = items.chunk(Int(start), size)
       for at in 0..size { item[at] = u8((fingerprint >> (8 * at)) & 0xff) }
     }
   })
-
-  Pile { bytes, starts }
 }
 
 // Returns a bucket's fingerprints in order, with how often each turned up.
@@ -71,25 +84,33 @@ pub simd fn Buckets.entries(self, number: Size) -> List<Entry> {
 inline fn Buckets.gathered<T>(self, number: Size, narrowed: fn(u64) -> T) -> List<T> {
   size = item_bytes(@low_bits)
   var total = 0
-  for pile in @piles {
-    (start, end) = pile.bucket(number)
+  for share in 0..@shares {
+    (start, end) = @place(share, number)
     total += end - start
-    for at in start * size..end * size by 64 { pile.bytes.prefetch(at) }
+    for at in start..end by 64 { @items.prefetch(at) }
   }
 
   var lows = List<T>()
-  lows.reserve_exact(total)
-  for pile in @piles {
-    (start, end) = pile.bucket(number)
-    for item in start..end {
-      lows.push(narrowed(pile.bytes.load_le64(item * size) & bits.below(@low_bits)))
+  lows.reserve_exact(total / size)
+  for share in 0..@shares {
+    (start, end) = @place(share, number)
+    for at in start..end by size {
+      lows.push(narrowed(@items.load_le64(at) & bits.below(@low_bits)))
     }
   }
 
   lows
 }
 
-inline fn Pile.bucket(self, number: Size) -> (Size, Size) { (@starts[number], @starts[number + 1]) }
+// Returns where a share's items for a bucket start and end.
+inline fn Buckets.place(self, share: Size, number: Size) -> (Size, Size) {
+  starts = @starts.chunk(share, (1 << @bucket_bits) + 1)
+  first = share * @share_bytes
+  (
+    first + starts[number] * item_bytes(@low_bits),
+    first + starts[number + 1] * item_bytes(@low_bits),
+  )
+}
 
 // Counts the repeats among fingerprints that are in order. Whether the next is a repeat can't be
 // predicted, so each one writes its entry, and the last to do so leaves the right count.
