@@ -71,15 +71,15 @@ pub fn Filter.new(options: Options = Options {}) -> Filter fails Refusal {
 }
 
 // Returns the leading bits of the fragment's XXH64 hash. It doesn't depend on the table's size.
-pub fn Filter.fingerprint(self, fragment: [u8]) -> u64 { @hasher().fingerprint(fragment) }
+pub inline fn Filter.fingerprint(self, fragment: [u8]) -> u64 { @hasher().fingerprint(fragment) }
 
 inline fn Filter.hasher(self) -> Hasher { Hasher { seed: @seed, bits: @fingerprint_bits() } }
 
 // Returns how often this fragment was added, together with any others that have its fingerprint.
-pub fn Filter.count(self, fragment: [u8]) -> Int { @table.count(@fingerprint(fragment)) }
+pub inline fn Filter.count(self, fragment: [u8]) -> Int { @table.count(@fingerprint(fragment)) }
 
 // Counts a fragment, and returns its new count.
-pub fn Filter.add(edit self, fragment: [u8], times: Count = 1) -> Count fails Refusal {
+pub inline fn Filter.add(edit self, fragment: [u8], times: Count = 1) -> Count fails Refusal {
   claim if fails { identical(self, old self) } else { @total == old @total + times }
 
   total = @total.checked_add(times) else fail :total_too_large
