@@ -7,7 +7,7 @@ pub module
 
 import parallel
 import ./reads/buckets { Buckets }
-import ./reads/fragments { Fragments, Hasher }
+import ./reads/fragments { Fragments, Hasher, fragments_in }
 import ./table/runs { Table }
 import ./table/shape { Shape }
 
@@ -111,6 +111,31 @@ pub fn Filter.count_reads(self, reads: [[u8]], fragment_length: FragmentLength) 
   })
 
   counts
+}
+
+// Gives each read's counts to `summarize`, and returns its answers in order. This is quicker than
+// `count_reads` for a large sample, and doesn't hold all its counts at once.
+pub fn Filter.summarize_reads<T: Owned>(
+  self,
+  reads: [[u8]],
+  fragment_length: FragmentLength,
+  summarize: pure fn([Int]) -> T,
+) -> List<T> {
+  shares = Fragments.new(reads, fragment_length).size / share_size + 1
+  batches = parallel.map(reads.chunks(reads.size / shares + 1).list(), batch => {
+    counts = @count_reads(batch, fragment_length)
+    var end = 0
+    batch.map(bases => {
+      start = end
+      end += fragments_in(bases, fragment_length)
+      summarize(counts[start..end])
+    })
+  })
+
+  var summaries = List<T>()
+  summaries.reserve_exact(reads.size)
+  for batch in take batches { summaries.append(batch) }
+  summaries
 }
 
 // Counts every overlapping fragment of each read, as `add` would, but several times faster. If they

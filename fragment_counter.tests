@@ -176,6 +176,8 @@ test "reads are counted as their overlapping fragments" {
   expect pond.count_reads(reads, 3) == [1, 1, 2, 1, 1, 2, 1]
   expect pond.count_reads(reads, 2) == List.filled(10, 0)
   expect pond.count_reads([], 3).is_empty()
+  expect pond.summarize_reads(reads, 3, counts => counts.sum()) == [6, 0, 0, 3]
+  expect pond.summarize_reads([], 3, counts => counts.sum()).is_empty()
 }
 
 test "reads that don't all fit aren't counted at all" {
@@ -210,5 +212,11 @@ test "many reads at once give the filter that adding each fragment would" {
     }
 
     expect at_once == one_by_one
+    counts = reads.map(own => {
+      List.filled_by(own.size - length + 1, at => one_by_one.count(own[at..at + length]))
+    })
+
+    expect at_once.count_reads(reads, length) == counts.flatten()
+    expect at_once.summarize_reads(reads, length, own => own.list()) == counts
   }
 }

@@ -73,7 +73,7 @@ fn look_up(pond: Filter, sample: [u8]) -> Int {
       }
     }
   } else {
-    for batch in reads.chunks(1000) { sum += pond.count_reads(batch, fragment_length).sum() }
+    sum = pond.summarize_reads(reads, fragment_length, counts => counts.sum()).sum()
   }
 
   sum

@@ -19,7 +19,7 @@ pub fn Fragments.new(reads: [[u8]], length: Length) -> Fragments {
   Fragments { reads, length, at: 0, size: reads.sum(bases => fragments_in(bases, length)) }
 }
 
-inline fn fragments_in(bases: [u8], length: Length) -> Size { max(bases.size - length + 1, 0) }
+pub inline fn fragments_in(bases: [u8], length: Length) -> Size { max(bases.size - length + 1, 0) }
 
 // Splits the fragments into shares of this size, and a last one with the rest.
 pub fn Fragments.shares(self, size: Size) -> List<Fragments> {
