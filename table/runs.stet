@@ -52,6 +52,8 @@ pub simd fn Table.count(self, fingerprint: u64) -> Int {
 simd fn Table.count_anywhere(self, fingerprint: u64) -> Int {
   hint.no_inline()
 
+  // Where homes are crowded, this saves a long search for where the run would have been.
+  if not @has_run(@shape.home(fingerprint)) { return 0 }
   :found(span) = @find(fingerprint) else return 0
   read_count(@groups, @shape, @shape.planes(), span)
 }
@@ -95,14 +97,16 @@ inline fn Table.has_room(self, more_slots: Int) -> Bool {
   @used_slots + more_slots <= @shape.capacity()
 }
 
+inline fn Table.has_run(self, home: Size) -> Bool {
+  bits.is_set(slots.homes(@groups, @shape.planes(), home >> 4), home & 15)
+}
+
 inline fn Table.find(self, fingerprint: u64) -> Place {
   planes = @shape.planes()
   home = @shape.home(fingerprint)
   wanted = @shape.remainder(fingerprint)
   var first = @run_start(home)
-  if not bits.is_set(slots.homes(@groups, planes, home >> 4), home & 15) {
-    return :missing(first, :new_run)
-  }
+  if not @has_run(home) { return :missing(first, :new_run) }
 
   var at = first
   loop {
