@@ -144,7 +144,7 @@ pub fn Filter.add_reads(edit self, reads: [[u8]], fragment_length: FragmentLengt
   claim if fails {
     identical(self, old self)
   } else {
-    @total == old @total + Fragments.new(reads, fragment_length).size
+    @total == old @total + reads.sum(bases => max(bases.size - fragment_length + 1, 0))
   }
 
   all = Fragments.new(reads, fragment_length)

@@ -61,7 +61,7 @@ simd fn Table.count_anywhere(self, fingerprint: u64) -> Int {
 // Adds to a fingerprint's count and returns the sum, which has to fit in an Int. Returns none if
 // that would take more slots than are left.
 pub simd fn Table.add(edit self, fingerprint: u64, times: Count) -> Count? {
-  tested claim if result is none { identical(self, old self) }
+  claim if result is none { identical(self, old self) }
 
   unrolled(@shape.planes(), planes => @add_near(planes, fingerprint, times))
 }
