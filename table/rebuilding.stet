@@ -198,7 +198,6 @@ inline fn Writer.write_while_they_fit(
     home = shape.home(entry.fingerprint - first)
     var at = max(end, home)
     if high_part(entry.count) != 0 {
-      hint.cold_path()
       at = write_digits(edit groups, edit kinds, edit @written.census, shape, at, entry.count)
     }
 

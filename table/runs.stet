@@ -12,7 +12,6 @@
 // and gets more of them if it needs to.
 part near, batches, sweeps, rebuilding
 
-import hint
 import masks
 import parallel
 import ./bits
@@ -50,8 +49,6 @@ pub simd fn Table.count(self, fingerprint: u64) -> Int {
 }
 
 simd fn Table.count_anywhere(self, fingerprint: u64) -> Int {
-  hint.no_inline()
-
   // Where homes are crowded, this saves a long search for where the run would have been.
   if not @has_run(@shape.home(fingerprint)) { return 0 }
   :found(span) = @find(fingerprint) else return 0
@@ -67,8 +64,6 @@ pub simd fn Table.add(edit self, fingerprint: u64, times: Count) -> Count? {
 }
 
 simd fn Table.add_anywhere(edit self, fingerprint: u64, times: Count) -> Count? {
-  hint.no_inline()
-
   planes = @shape.planes()
   home = @shape.home(fingerprint)
   remainder = @shape.remainder(fingerprint)
@@ -169,8 +164,6 @@ inline fn Table.write_digits(edit self, home: Size, span: Span, count: Count) {
 
 // Makes a home's run one slot longer, which pushes on the runs behind it.
 simd fn Table.insert_slot(edit self, home: Size, at: Size, slot: Slot) {
-  hint.no_inline()
-
   unrolled(@shape.planes(), planes => {
     if not slots.has_empty_slot(@groups, planes, at) { @groups.grow_by(block_bytes(@shape), 0) }
     slots.insert(edit @groups, planes, home, at, slot)
