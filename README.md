@@ -7,15 +7,21 @@ Add it to your program with `stet add DIR pond/fragment_counter`, where DIR is t
 import pond/fragment_counter { Filter }
 
 fn main() {
+  // Tally every overlapping fragment of 7 bases in each read.
+  reads = ["GATTACAGG", "TTGATTACA"].map(bases => bases.bytes)
   var north = Filter.new(), south = Filter.new()
-  _ = north.add("GATTACA")
-  _ = north.add("GATTACA")
+  north.add_reads(reads, 7)
   _ = south.add("GATTACA", times: 5)
+
+  // Look each read's fragments up in the other pond.
+  Console.print("{south.summarize_reads(reads, 7, counts => counts.sum())}")  // [5, 5]
 
   north.merge(south)
   Console.print("{north.count("GATTACA")} and {north.count("CCGG")}")  // 7 and 0
 }
 ```
+
+Pass as many reads at once as you have. On a large sample that's over ten times as fast as a call for each fragment.
 
 A filter can't give fragments back. To learn which ones recur, note each as `add` returns a high count. demo/main.stet does that to compare two made-up ponds: `stet build demo/main.stet -o tmp/demo && tmp/demo`.
 
@@ -25,6 +31,9 @@ A filter can't give fragments back. To learn which ones recur, note each as `add
 | `Filter.new(options)` | Makes an empty filter. The options can be left out. |
 | `add(fragment, times)` | Counts a fragment, which is any text or bytes, and returns its new count. `times` is 1 if it's left out, and can't be lower. |
 | `count(fragment)` | Returns its count, or 0. |
+| `add_reads(reads, fragment_length)` | Counts every overlapping fragment of each read, as `add` would. If they don't all fit, it counts none. A read that's shorter than a fragment has none. |
+| `count_reads(reads, fragment_length)` | Returns the counts of those fragments, in order, in one list. |
+| `summarize_reads(reads, fragment_length, summarize)` | Gives each read's counts to your function, and returns its answer for each read. It doesn't hold all the counts at once. |
 | `merge(other)` | Adds another filter's counts. The two need the same `seed` and `fingerprint_bits`, as `is_compatible(other)` tells, but not the same size. |
 | `resize(slots)` | Moves the counts to a larger or smaller table. |
 | `entries()` | Goes through each fingerprint and its count, in order. `fingerprint(fragment)` gives a fragment's. |
@@ -35,29 +44,41 @@ A filter can't give fragments back. To learn which ones recur, note each as `add
 | `fingerprint_bits` | 34 | From 7 to 64. With n distinct fragments, about n in 2^bits of the counts are too high, which is 1 in 1,700 at ten million. It can't be changed later. |
 | `seed` | 0 | Seeds the hash, XXH64, which is no defense against fragments that were chosen to collide. |
 | `slots` | 64 | The first size: a power of two from 64 to 2^48, and below 2^`fingerprint_bits`. |
-| `growth_limit` | no limit | When 15 in 16 slots are used, `add` and `merge` double the table, but not past this many slots. With 0 they never do. `resize` may go past it. |
+| `growth_limit` | no limit | When 15 in 16 slots are used, `add`, `add_reads` and `merge` double the table, but not past this many slots. With 0 they never do. `resize` may go past it. |
 
-A call that's refused changes nothing, and fails with a `Refusal`: `full`, `incompatible`, `invalid_slots`, or `total_too_large` if the counts would add up to over 2^63 - 1. Growing, resizing and merging read whole tables, and hold the old and the new one in memory together.
+A call that's refused changes nothing, and fails with a `Refusal`: `full`, `incompatible`, `invalid_slots`, or `total_too_large` if the counts would add up to over 2^63 - 1. Growing, resizing and merging read whole tables, and hold the old and the new one in memory together. So does `add_reads` with a large batch, and by default it also holds about 3 bytes for each fragment, for up to 2^24 at a time. If a batch has more fragments than `growth_limit` surely leaves room for, `add_reads` tries them on a copy of the filter, on one core.
+
+On large inputs, the calls for reads, `entries`, and growing, resizing and merging use all cores. `STET_CORES` limits that, and the answers don't depend on it.
 
 ## How it works
-A fingerprint's high bits choose its home slot, and the rest are its remainder. Remainders with the same home sit in a sorted run, which is found by rank over a bit for each home and select over a bit for each run's end. A slot holds a remainder and a count up to 16, and a larger count takes more slots for its digits. Each slot costs its remainder's bits and 8 more. Doubling moves one bit from the remainders to the homes. The code is in table/.
+A fingerprint's high bits choose its home slot, and the rest are its remainder. Remainders with the same home sit in a sorted run, which is found by rank over a bit for each home and select over a bit for each run's end. A lookup usually compares 32 slots at once, and then needs only rank to tell whether a match is in its run. A slot holds a remainder and a count up to 16, and a larger count takes more slots for its digits. Each slot costs its remainder's bits and 4 more, rounded up to whole bytes, and then 3.5 bits. Doubling moves one bit from the remainders to the homes. The code is in table/.
 
-These are for ten million fragments of 32 bases, with the default options, on one core of a shared Xeon. To time your machine, run `stet build test/ten_million.stet -o tmp/ten && tmp/ten`.
+`add_reads` hashes a read's fragments side by side, sorts the fingerprints of a large batch, and builds the new table from them in order. That code is in reads/.
 
-| Sample | Distinct | Bytes for each | Tally | Look up | Merge two halves |
-|-|-:|-:|-:|-:|-:|
-| All different | 10.0 million | 3.8 | 2.4 s | 2.2 s | 0.6 s |
-| Each about four times | 2.5 million | 4.3 | 1.6 s | 1.8 s | 0.2 s |
-| A few common, most rare | 3.3 million | 3.2 | 1.7 s | 1.5 s | 0.2 s |
+## Speed and memory
+bench/survey.stet surveys two made-up ponds, with ten million fragments of 31 bases in each sample and the default options. These are its times on four cores of a shared Xeon with AVX-512, where they drift by a third or more. To time your machine, run `stet build bench/survey.stet -o tmp/survey && tmp/survey`.
 
-The bytes for each are highest just after a doubling, in small tables, whose remainders are longer, and when most counts are over 16. With all three, 250,000 fragments that are each seen 40 times take 12 bytes each.
+| Step | Whole reads | The same on one core | A call for each fragment |
+|-|-:|-:|-:|
+| Tally a pond, with 3.0 million distinct | 55 ms | 150 ms | 700 ms |
+| Look its fragments up in the other | 50 ms | 140 ms | 420 ms |
+| Merge the two | 25 ms | 70 ms | 25 ms |
+| Resize to twice the slots | 20 ms | 55 ms | 20 ms |
+| Read 5.3 million entries in order | 30 ms | 45 ms | 30 ms |
+| Tally ten million that are all different | 65 ms | 200 ms | 1,300 ms |
+| Look those up | 55 ms | 130 ms | 520 ms |
+| The program's peak memory | 93 MB | 91 MB | 85 MB |
+
+A pond's filter takes 3.4 bytes for each distinct fragment, and the last one takes 4.1. That's highest just after a doubling, in small tables, whose remainders are longer, and when most counts are over 16. With all three, 250,000 fragments that are each seen 40 times take 14 bytes each.
+
+Fragments that were chosen by their fingerprints, such as all those in one narrow range, crowd into a few homes, and make adds and lookups far slower.
 
 ## What's proved
 These hold for calls that return. The table's indexes and sums are partly proved safe, and the rest are checked at run time.
-- An insertion, a resize or a merge that's refused leaves the filter exactly as it was.
+- An insertion, a batch of reads, a resize or a merge that's refused leaves the filter exactly as it was.
 - A merge is refused as incompatible exactly when the seeds or the fingerprint lengths differ.
-- An insertion or a merge that succeeds raises `total` by just what was added.
+- An insertion, a batch of reads or a merge that succeeds raises `total` by just what was added.
 - Splitting a fingerprint into a home and a remainder loses nothing and keeps the order. Packing a remainder with a count's low bits loses nothing either.
 
 ## What's only tested
-The table itself isn't proved. So it's only tested that counts are never too low and are too high only for shared fingerprints, that resizing and merging keep them, and that nothing is refused as `full` if it fits. The tests compare generated calls with a plain Map, using short fingerprints, full tables and crowded homes. test/ten_million.stet checks every count in the three samples above, along with their time and memory.
+The table itself isn't proved. So it's only tested that counts are never too low and are too high only for shared fingerprints, that resizing and merging keep them, that the calls for reads agree with `add` and `count`, and that nothing is refused as `full` if it fits. The tests compare generated calls with a plain Map, using short fingerprints, full tables and crowded homes. They compare the side-by-side hash with the library's XXH64. test/ten_million.stet checks every count in three samples of ten million fragments, along with their time and memory, and test/many_reads.stet compares twenty million, added as reads on all cores, with single adds.
