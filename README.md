@@ -71,6 +71,8 @@ bench/survey.stet surveys two made-up ponds, with ten million fragments of 31 ba
 
 A pond's filter takes 3.4 bytes for each distinct fragment, and the last one takes 4.1. That's highest just after a doubling, in small tables, whose remainders are longer, and when most counts are over 16. With all three, 250,000 fragments that are each seen 40 times take 14 bytes each.
 
+Time what `stet build` makes. A development build, as from `stet run`, does vector work a lane at a time, and an add there takes about a microsecond.
+
 Fragments that were chosen by their fingerprints, such as all those in one narrow range, crowd into a few homes, and make adds and lookups far slower.
 
 ## What's proved
@@ -81,4 +83,4 @@ These hold for calls that return. The table's indexes and sums are partly proved
 - Splitting a fingerprint into a home and a remainder loses nothing and keeps the order. Packing a remainder with a count's low bits loses nothing either.
 
 ## What's only tested
-The table itself isn't proved. So it's only tested that counts are never too low and are too high only for shared fingerprints, that resizing and merging keep them, that the calls for reads agree with `add` and `count`, and that nothing is refused as `full` if it fits. The tests compare generated calls with a plain Map, using short fingerprints, full tables and crowded homes. They compare the side-by-side hash with the library's XXH64. test/ten_million.stet checks every count in three samples of ten million fragments, along with their time and memory, and test/many_reads.stet compares twenty million, added as reads on all cores, with single adds.
+The table itself isn't proved. So it's only tested that counts are never too low and are too high only for shared fingerprints, that resizing and merging keep them, that the calls for reads agree with `add` and `count`, and that nothing is refused as `full` if it fits. The tests compare generated calls with a plain Map, using short fingerprints, full tables and crowded homes. They compare the side-by-side hash with the library's XXH64. test/ten_million.sh checks every count in three samples of ten million fragments, along with their time and memory, and test/many_reads.sh compares twenty million, added as reads on all cores, with single adds.
