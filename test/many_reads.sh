@@ -2,5 +2,5 @@
 # A script in Stet would get a development build, which runs vector code a lane at a time. This
 # checks the code that callers ship, and is several times quicker.
 set -e
-stet build test/full_size/many_reads.stet -o tmp/many_reads
+stet build full_size/many_reads.stet -o tmp/many_reads
 tmp/many_reads

@@ -2,5 +2,5 @@
 # A script in Stet would get a development build, which runs vector code a lane at a time. This
 # checks the code that callers ship, and is several times quicker.
 set -e
-stet build test/full_size/ten_million.stet -o tmp/ten_million
+stet build full_size/ten_million.stet -o tmp/ten_million
 tmp/ten_million

@@ -2,7 +2,7 @@
 // That's more than are sorted in one round, and only a built program runs the parallel loops on
 // threads.
 import random
-import ../../fragment_counter { Entry, Filter, Options }
+import ../fragment_counter { Entry, Filter, Options }
 
 const fragment_length = 31
 

@@ -2,7 +2,7 @@
 // count against a sorted list. It prints how long each part took.
 import random
 import splitmix
-import ../../fragment_counter { Filter }
+import ../fragment_counter { Filter }
 
 const sample_size = 10_000_000
 
