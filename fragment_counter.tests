@@ -220,3 +220,55 @@ test "many reads at once give the filter that adding each fragment would" {
     expect at_once.summarize_reads(reads, length, own => own.list()) == counts
   }
 }
+
+// Returns fragments that have different fingerprints in this filter.
+fn Filter.unlike_fragments(self, wanted: Int) -> List<List<u8>> {
+  var found = Map<u64, List<u8>>(), number = 0
+  while found.size < wanted {
+    found[@fingerprint(fragment(number))] = fragment(number)
+    number += 1
+  }
+
+  found.values()
+}
+
+fn Filter.check_takes_just(self, room: Int, fragments: [List<u8>]) {
+  reads = fragments.map(bases => bases[..])
+  for size in 0..=reads.size {
+    var pond = copy self
+    if size <= room {
+      pond.add_reads(reads[..size], 12)
+      expect pond.distinct() == @distinct() + size
+    } else {
+      expect pond.add_reads(reads[..size], 12) fails :full
+      expect pond == self
+    }
+  }
+}
+
+test "a batch may take the last slot that the limit allows, and one more is refused" {
+  (growth_limit, room) = each((0, 60), (127, 60), (128, 120))
+  pond = Filter.new(Options { growth_limit })
+  pond.check_takes_just(room, pond.unlike_fragments(room + 3))
+}
+
+// These counts take 60 slots of 64, and would take 90 of 128.
+test "a batch is refused if it only fits until a doubling makes the old counts longer" {
+  var pond = Filter.new(Options { fingerprint_bits: 8, growth_limit: 128 })
+  fragments = pond.unlike_fragments(30 + 40)
+  for bases in fragments[..30] { _ = pond.add(bases, 1024) }
+  pond.check_takes_just(30, fragments[30..])
+}
+
+// These are enough fragments to be sorted.
+test "a large batch may take the last slot too" {
+  set_time_limit(120s)
+  var pond = Filter.new(Options { growth_limit: 1 << 15 })
+  fragments = pond.unlike_fragments(30_721)
+  reads = fragments.map(bases => bases[..])
+  expect pond.add_reads(reads, 12) fails :full
+  expect pond.total == 0 and pond.distinct() == 0 and pond.slots() == 64
+
+  pond.add_reads(reads[1..], 12)
+  expect pond.used_slots() == 30_720 and pond.slots() == 1 << 15
+}
