@@ -1,0 +1,71 @@
+// Makes each call that uses several cores, and checks its answers against single adds and lookups,
+// which use one. It prints the number of cores, and then what shouldn't depend on that.
+import cores
+import random
+import ../fragment_counter { Entry, Filter, Options }
+
+const fragment_length = 31
+
+data Failed { problem: Text }
+
+Failed is Shown {
+  fn text(self) -> Text { @problem }
+}
+
+fn main() {
+  Console.print("{cores.count()} cores")
+  var rng = random.new(1)
+  genome = List.filled_by(600_000, _ => "ACGT"[rng.below(4)])
+  reads = List.filled_by(15_000, _ => {
+    start = rng.below((genome.size - 300) >> rng.below(8))
+    genome[start..start + rng.below(300)]
+  })
+
+  // Short fingerprints are often shared, and their counts take several slots.
+  for fingerprint_bits in [22, 34, 64] { compare(reads, Options { fingerprint_bits }) }
+}
+
+fn compare(reads: [[u8]], options: Options) {
+  var one_by_one = Filter.new(options)
+  for bases in reads {
+    for own in fragments_of(bases) { _ = one_by_one.add(own) }
+  }
+
+  counts = reads.map(bases => fragments_of(bases).map(own => one_by_one.count(own)))
+  var at_once = Filter.new(options), north = copy at_once, south = copy at_once
+  at_once.add_reads(reads, fragment_length)
+  check(described(at_once) == described(one_by_one), "adding all the reads differs")
+  check(at_once.count_reads(reads, fragment_length) == counts.flatten(), "a count is wrong")
+  summaries = at_once.summarize_reads(reads, fragment_length, own => own.list())
+  check(summaries == counts, "a read's counts are wrong")
+
+  north.add_reads(reads[..reads.size / 3], fragment_length)
+  south.add_reads(reads[reads.size / 3..], fragment_length)
+  north.merge(south)
+  check(described(north) == described(one_by_one), "merging differs")
+
+  north.resize(north.slots() * 2)
+  check(north.count_reads(reads, fragment_length) == counts.flatten(), "resizing changed a count")
+  north.resize(north.slots() / 2)
+  check(described(north) == described(one_by_one), "resizing back differs")
+
+  (sizes, entries) = described(at_once)
+  var digest: u64 = 0
+  for entry in entries {
+    digest = (digest *% 31 +% entry.fingerprint) *% 31 +% u64(entry.count)
+  }
+
+  Console.print("sizes {sizes}, {at_once.bytes()} bytes, entries {digest.hex(16)}")
+}
+
+fn fragments_of(bases: [u8]) -> List<[u8]> {
+  List.filled_by(max(bases.size - fragment_length + 1, 0), at => bases[at..at + fragment_length])
+}
+
+fn described(pond: Filter) -> ([Int; 4], List<Entry>) {
+  ([pond.total, pond.slots(), pond.used_slots(), pond.distinct()], pond.entries().list())
+}
+
+fn check(holds: Bool, problem: Str) {
+  if not holds { fail Failed { problem } }
+}
