@@ -12,6 +12,8 @@ import ./fragments { Fragments, Hasher }
 // How many of a fingerprint's bits its bucket doesn't tell.
 type LowBits = Int where 0 < it < 64
 
+const most_in_a_share = 1 << 16
+
 // Each share has a chunk of `items`, with its fingerprints in order of bucket and only the bytes
 // that hold their low bits. Its chunk of `starts` says where each bucket starts there, and where
 // the last ends. These are two large lists, and not two for each share, so that their memory goes
@@ -29,7 +31,7 @@ pub fn Buckets.new(fragments: Fragments, hasher: Hasher, bucket_bits: BucketBits
   require 0 < bucket_bits < hasher.bits
 
   low_bits = hasher.bits - bucket_bits
-  share_size = (fragments.size / 16).clamp(1 << 10, 1 << 16)
+  share_size = (fragments.size / 16).clamp(1 << 10, most_in_a_share)
   shares = fragments.shares(share_size)
 
   // The spare bytes let each item be read as a whole word.
@@ -65,36 +67,66 @@ simd fn deal(fingerprints: [u64], low_bits: LowBits, edit items: [u8], edit star
 }
 
 // Returns a bucket's fingerprints in order, with how often each turned up.
-pub simd fn Buckets.entries(self, number: Size) -> List<Entry> {
-  high = u64(number) << @low_bits
+//
+// Sorting takes some 20 bytes an item, and all of a fragment's repeats are in one bucket. So a
+// large bucket is sorted in pieces. They grow with the entries, so that summing them takes linear
+// time.
+pub fn Buckets.entries(self, number: Size, piece_size: Size = most_in_a_share) -> List<Entry> {
+  var entries = List<Entry>(), first_share = 0
+  while first_share < @shares {
+    piece = @piece(number, first_share, max(piece_size, entries.size))
+    entries = runs.summed(entries, @entries_in(piece))
+    first_share = piece.end_share
+  }
+
+  entries
+}
+
+// The items that some shares in a row have for one bucket.
+data Piece { number: Size, first_share: Size, end_share: Size, items: Size }
+
+// Takes one share, and then as many more as keep the piece within a size. It starts loading their
+// items into the cache.
+fn Buckets.piece(self, number: Size, first_share: Size, most_items: Size) -> Piece {
+  require first_share < @shares
+  claim first_share < result.end_share <= @shares
+  claim result.items <= most_items or result.end_share == first_share + 1
+
+  size = item_bytes(@low_bits)
+  var end_share = first_share, bytes = 0
+  while end_share < @shares {
+    (start, end) = @place(end_share, number)
+    if end_share > first_share and bytes + (end - start) > most_items * size { break }
+    for at in start..end by 64 { @items.prefetch(at) }
+    bytes += end - start
+    end_share += 1
+  }
+
+  Piece { number, first_share, end_share, items: bytes / size }
+}
+
+simd fn Buckets.entries_in(self, piece: Piece) -> List<Entry> {
+  high = u64(piece.number) << @low_bits
 
   // Narrower numbers sort faster.
   if @low_bits <= 32 {
-    var lows = @gathered(number, low => u32(low))
+    var lows = @gathered(piece, low => u32(low))
     numbers.sort_u32s(edit lows)
     tallied(lows.size, at => high | lows[at])
   } else {
-    var lows = @gathered(number, low => low)
+    var lows = @gathered(piece, low => low)
     numbers.sort_u64s(edit lows)
     tallied(lows.size, at => high | lows[at])
   }
 }
 
-// Returns the low bits of a bucket's fingerprints.
-inline fn Buckets.gathered<T>(self, number: Size, narrowed: fn(u64) -> T) -> List<T> {
-  size = item_bytes(@low_bits)
-  var total = 0
-  for share in 0..@shares {
-    (start, end) = @place(share, number)
-    total += end - start
-    for at in start..end by 64 { @items.prefetch(at) }
-  }
-
+// Returns the low bits of a piece's fingerprints.
+inline fn Buckets.gathered<T>(self, piece: Piece, narrowed: fn(u64) -> T) -> List<T> {
   var lows = List<T>()
-  lows.reserve_exact(total / size)
-  for share in 0..@shares {
-    (start, end) = @place(share, number)
-    for at in start..end by size {
+  lows.reserve_exact(piece.items)
+  for share in piece.first_share..piece.end_share {
+    (start, end) = @place(share, piece.number)
+    for at in start..end by item_bytes(@low_bits) {
       lows.push(narrowed(@items.load_le64(at) & bits.below(@low_bits)))
     }
   }

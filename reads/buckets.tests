@@ -27,7 +27,21 @@ test "the buckets hold what a Map would count, in order" (
       expect entry.fingerprint >> (fingerprint_bits - bucket_bits) == u64(number)
       found.push((entry.fingerprint, entry.count))
     }
+
+    expect buckets.entries(number, piece_size: 1) == buckets.entries(number)
   }
 
   expect found == counts.map((fingerprint, count) => (fingerprint, count)).sorted()
+}
+
+// Sorting them all at once would take some 20 bytes for each.
+test "one fragment's repeats are sorted a piece at a time" {
+  set_time_limit(120s)
+  bases = List.filled(100_000 + 30, u8('G'))
+  hasher = Hasher { seed: 0, bits: 34 }
+  buckets = Buckets.new(Fragments.new([bases[..]], 31), hasher, 3)
+  fingerprint = hasher.fingerprint(bases[..31])
+  number = Int(fingerprint >> 31)
+  expect buckets.piece(number, 0, most_in_a_share).items == 62_500
+  expect buckets.entries(number) == [Entry { fingerprint, count: 100_000 }]
 }
