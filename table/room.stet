@@ -1,0 +1,178 @@
+// How much room some counts take, for claims to use.
+//
+// To a proof, a filter is a list with a count for every fingerprint, nearly all of them 0.
+import ./shape { Shape }
+
+pub spec fn bit_length(number: Int) -> Int {
+  claim result >= 0 and (result == 0) == (number <= 0)
+
+  if number <= 0 { 0 } else { 1 + bit_length(number / 2) }
+}
+
+// How many digits of this width a number of this many bits has.
+pub spec fn digits_for(length: Int, width: Int) -> Int {
+  require width >= 1
+  claim result >= 0 and (result == 0) == (length <= 0)
+
+  if length <= 0 { 0 } else { 1 + digits_for(length - width, width) }
+}
+
+// A slot holds a count up to 16, and the rest of a larger one takes a slot for each digit.
+pub spec fn slots_for(count: Int, shape: Shape) -> Int {
+  if count <= 0 {
+    0
+  } else {
+    1 + digits_for(bit_length((count - 1) / 16), shape.remainder_bits + 4)
+  }
+}
+
+pub spec fn slots_needed(counts: [Int], shape: Shape) -> Int {
+  counts.sum(count => slots_for(count, shape))
+}
+
+// Up to 15 in 16 slots may be used.
+pub spec fn fits(counts: [Int], shape: Shape) -> Bool {
+  16 * slots_needed(counts, shape) <= 15 * (1 << shape.home_bits)
+}
+
+pub spec fn can_double(shape: Shape, slot_limit: Int) -> Bool {
+  2 << shape.home_bits <= slot_limit and shape.home_bits < 48 and shape.remainder_bits > 1
+}
+
+pub spec fn twice(shape: Shape) -> Shape {
+  require shape.home_bits < 48, shape.remainder_bits > 1
+
+  Shape { home_bits: shape.home_bits + 1, remainder_bits: shape.remainder_bits - 1 }
+}
+
+// Doubles a shape until the counts fit, or as far as the limit allows.
+pub spec fn grown(shape: Shape, slot_limit: Int, counts: [Int]) -> Shape {
+  decreases shape.remainder_bits
+  claim result.home_bits + result.remainder_bits == shape.home_bits + shape.remainder_bits
+  claim result == shape
+    or (result.home_bits > shape.home_bits and 1 << result.home_bits <= slot_limit)
+  claim fits(counts, result) or not can_double(result, slot_limit)
+
+  if fits(counts, shape) or not can_double(shape, slot_limit) { return shape }
+  grown(twice(shape), slot_limit, counts)
+}
+
+pub spec fn can_fit(counts: [Int], shape: Shape, slot_limit: Int) -> Bool {
+  fits(counts, grown(shape, slot_limit, counts))
+}
+
+pub spec fn none_higher(counts: [Int], limits: [Int]) -> Bool {
+  counts.size == limits.size and every at in 0..counts.size { 0 <= counts[at] <= limits[at] }
+}
+
+pub proof fn capacity_is_15_in_16(shape: Shape) {
+  claim shape.slots() == 1 << shape.home_bits and 16 * shape.capacity() == 15 * shape.slots()
+  claim shape.capacity() >= 60
+}
+
+proof fn longer_numbers(low: Int, high: Int) {
+  require low <= high
+  claim bit_length(low) <= bit_length(high)
+  claim if high <= low + 1 { bit_length(high) <= bit_length(low) + 1 }
+
+  if high > 0 { longer_numbers(low / 2, high / 2) }
+}
+
+proof fn more_digits(short: Int, long: Int, width: Int) {
+  require short <= long, width >= 1
+  claim digits_for(short, width) <= digits_for(long, width)
+  claim if long <= short + 1 { digits_for(long, width) <= digits_for(short, width) + 1 }
+
+  if long > 0 { more_digits(short - width, long - width, width) }
+}
+
+pub proof fn digits_cover_the_bits(length: Int, width: Int) {
+  require length >= 0, width >= 1
+  claim length <= digits_for(length, width) * width < length + width
+
+  if length > width { digits_cover_the_bits(length - width, width) }
+}
+
+pub proof fn length_is_bit_width(number: u64) {
+  claim bit_length(number) == number.bit_width()
+
+  if number > 0 {
+    length_is_bit_width(number / 2)
+    prove number.bit_width() == (number / 2).bit_width() + 1 by bits
+  }
+}
+
+// Adding to a count never frees a slot, and takes at most one for each that's added.
+pub proof fn higher_counts_take_more(low: Int, high: Int, shape: Shape) {
+  require 0 <= low <= high
+  decreases high - low
+  claim 0 <= slots_for(high, shape) - slots_for(low, shape) <= high - low
+
+  if low < high {
+    higher_counts_take_more(low, high - 1, shape)
+    longer_numbers((high - 2) / 16, (high - 1) / 16)
+    more_digits(bit_length((high - 2) / 16), bit_length((high - 1) / 16), shape.remainder_bits + 4)
+  }
+}
+
+pub proof fn higher_lists_take_more(low: [Int], high: [Int], shape: Shape) {
+  require none_higher(low, high)
+  claim 0 <= slots_needed(high, shape) - slots_needed(low, shape) <= high.sum() - low.sum()
+
+  if low.size > 0 {
+    higher_lists_take_more(low[..low.size - 1], high[..low.size - 1], shape)
+    higher_counts_take_more(low[low.size - 1], high[low.size - 1], shape)
+  }
+}
+
+pub proof fn no_entry_is_over_13_slots(count: Int, shape: Shape) {
+  require 0 <= count <= Int.max_value()
+  claim slots_for(count, shape) <= 13
+
+  if count > 0 {
+    length_is_bit_width(u64((count - 1) / 16))
+    prove bit_length((count - 1) / 16) <= 59
+    digits_cover_the_bits(bit_length((count - 1) / 16), shape.remainder_bits + 4)
+  }
+}
+
+proof fn narrower_digits(length: Int, width: Int) {
+  require length >= 0, width >= 6
+  claim 2 * digits_for(length, width - 1) <= 3 * digits_for(length, width) + 1
+
+  digits_cover_the_bits(length, width)
+  digits_cover_the_bits(length, width - 1)
+}
+
+// A doubling makes the entries at most half again as long.
+pub proof fn doubling_adds_half(counts: [Int], shape: Shape) {
+  require shape.home_bits < 48, shape.remainder_bits > 1
+  claim 2 * slots_needed(counts, twice(shape)) <= 3 * slots_needed(counts, shape)
+
+  if counts.last() is some(last) {
+    doubling_adds_half(counts[..counts.size - 1], shape)
+    narrower_digits(bit_length((last - 1) / 16), shape.remainder_bits + 4)
+  }
+}
+
+// Growing for some of the counts first doesn't change the size that all of them get.
+pub proof fn growing_in_steps(shape: Shape, slot_limit: Int, first: [Int], all: [Int]) {
+  require none_higher(first, all)
+  decreases shape.remainder_bits
+  claim grown(grown(shape, slot_limit, first), slot_limit, all) == grown(shape, slot_limit, all)
+  claim if can_fit(all, shape, slot_limit) { can_fit(first, shape, slot_limit) }
+
+  higher_lists_take_more(first, all, shape)
+  if can_double(shape, slot_limit) { growing_in_steps(twice(shape), slot_limit, first, all) }
+}
+
+// Counts that can't fit don't fit in any size from this one to the limit.
+pub proof fn no_size_is_missed(counts: [Int], shape: Shape, slot_limit: Int, other: Shape) {
+  require other.fingerprint_bits() == shape.fingerprint_bits()
+  require other == shape
+    or (other.home_bits > shape.home_bits and 1 << other.home_bits <= slot_limit)
+  decreases shape.remainder_bits
+  claim if fits(counts, other) { can_fit(counts, shape, slot_limit) }
+
+  if other != shape { no_size_is_missed(counts, twice(shape), slot_limit, other) }
+}
