@@ -1,0 +1,199 @@
+// What a row of slots means, for claims to use. None of this is compiled.
+part proofs/ranks, proofs/digits
+
+import ./room
+import ./shape { Shape }
+import ./slots { Slot }
+
+// A table's slots, and whether each is the home of some run.
+pub spec data Row { slots: List<Slot>, homes: List<Bool> }
+
+pub spec fn is_used(slot: Slot) -> Bool { slot.is_remainder or slot.is_marked }
+
+pub spec fn is_digit(slot: Slot) -> Bool { slot.is_marked and not slot.is_remainder }
+
+pub spec fn is_end(slot: Slot) -> Bool { slot.is_marked and slot.is_remainder }
+
+// How many runs end below a slot. That's the number of the run that the slot is in.
+pub spec fn ends_below(slots: [Slot], at: Int) -> Int {
+  claim result >= 0
+
+  if at <= 0 {
+    0
+  } else {
+    ends_below(slots, at - 1) + Int(at <= slots.size and is_end(slots[at - 1]))
+  }
+}
+
+// How many homes there are below a slot. If it's a home, that's the number of its run.
+pub spec fn homes_below(homes: [Bool], at: Int) -> Int {
+  claim result >= 0
+
+  if at <= 0 {
+    0
+  } else {
+    homes_below(homes, at - 1) + Int(at <= homes.size and homes[at - 1])
+  }
+}
+
+pub spec fn Row.open_runs(self, at: Int) -> Int { homes_below(@homes, at) - ends_below(@slots, at) }
+
+// A slot is used just if a run is waiting for it, and each home's run ends.
+pub spec fn Row.is_packed(self) -> Bool {
+  @homes.size == @slots.size and @open_runs(@slots.size) == 0 and every at in 0..@slots.size {
+    is_used(@slots[at]) == (ends_below(@slots, at) < homes_below(@homes, at + 1))
+  }
+}
+
+pub spec fn remainder_of(slot: Slot) -> Int { Int(slot.value) / 16 }
+
+pub spec fn runs_are_sorted(slots: [Slot]) -> Bool {
+  every high in 0..slots.size {
+    every low in 0..high {
+      if slots[low].is_remainder
+          and slots[high].is_remainder
+          and ends_below(slots, low) == ends_below(slots, high) {
+        remainder_of(slots[low]) < remainder_of(slots[high])
+      }
+    }
+  }
+}
+
+pub spec fn Row.is_laid_out(self) -> Bool { @is_packed() and runs_are_sorted(@slots) }
+
+// Whether a slot holds a remainder of this home's run.
+pub spec fn Row.is_in_run(self, at: Int, home: Int) -> Bool {
+  0 <= at < @slots.size
+    and 0 <= home < @homes.size
+    and @slots[at].is_remainder
+    and @homes[home]
+    and ends_below(@slots, at) == homes_below(@homes, home)
+}
+
+pub spec fn Row.is_entry(self, at: Int, home: Int, remainder: Int) -> Bool {
+  @is_in_run(at, home) and remainder_of(@slots[at]) == remainder
+}
+
+// Searches the slots below `end` for an entry's remainder. It's -1 if that isn't there.
+pub spec fn Row.search(self, home: Int, remainder: Int, end: Int) -> Int {
+  opaque
+
+  claim result == -1 or @is_entry(result, home, remainder)
+  claim every at in result + 1..end { not @is_entry(at, home, remainder) }
+
+  if end <= 0 { return -1 }
+  if @is_entry(end - 1, home, remainder) { end - 1 } else { @search(home, remainder, end - 1) }
+}
+
+// Whether `first..last` are all the digits just before `last`.
+pub spec fn are_digits(slots: [Slot], first: Int, last: Int) -> Bool {
+  0 <= first <= last < slots.size
+    and (first == 0 or not is_digit(slots[first - 1]))
+    and every at in first..last { is_digit(slots[at]) }
+}
+
+pub spec fn first_digit(slots: [Slot], last: Int) -> Int {
+  opaque
+
+  require 0 <= last < slots.size
+  claim are_digits(slots, result, last)
+
+  if last > 0 and is_digit(slots[last - 1]) { first_digit(slots, last - 1) } else { last }
+}
+
+pub spec fn values(slots: [Slot], first: Int, end: Int) -> [Int] {
+  require 0 <= first <= end <= slots.size
+
+  slots[first..end].map(slot => Int(slot.value))
+}
+
+// The values in an entry's slots. There are none if it has no entry.
+pub spec fn Row.entry(self, home: Int, remainder: Int) -> [Int] {
+  opaque
+
+  last = @search(home, remainder, @slots.size)
+  if last < 0 { [] } else { values(@slots, first_digit(@slots, last), last + 1) }
+}
+
+pub spec fn base(shape: Shape) -> Int {
+  opaque
+
+  claim result >= 32
+
+  1 << (shape.remainder_bits + 4)
+}
+
+// A number's digits, lowest first.
+pub spec fn digits(number: Int, shape: Shape) -> [Int] {
+  decreases number
+
+  if number <= 0 { [] } else { [number % base(shape)] + digits(number / base(shape), shape) }
+}
+
+pub spec fn number(digits: [Int], shape: Shape) -> Int {
+  if digits.size == 0 { 0 } else { digits[0] + base(shape) * number(digits[1..], shape) }
+}
+
+pub spec fn encoded(remainder: Int, count: Int, shape: Shape) -> [Int] {
+  if count <= 0 {
+    []
+  } else {
+    digits((count - 1) / 16, shape) + [16 * remainder + (count - 1) % 16]
+  }
+}
+
+pub spec fn decoded(entry: [Int], shape: Shape) -> Int {
+  last = entry.last() else return 0
+  16 * number(entry[..entry.size - 1], shape) + last % 16 + 1
+}
+
+// How many fingerprints have each home.
+pub spec fn per_home(shape: Shape) -> Int {
+  opaque
+
+  claim result >= 2
+
+  1 << shape.remainder_bits
+}
+
+pub spec fn joined(home: Int, remainder: Int, shape: Shape) -> Int {
+  home * per_home(shape) + remainder
+}
+
+pub spec fn count_at(counts: [Int], home: Int, remainder: Int, shape: Shape) -> Int {
+  if 0 <= remainder < per_home(shape) {
+    counts.get(joined(home, remainder, shape)) else 0
+  } else {
+    0
+  }
+}
+
+// Whether a row has an entry for each of these counts, and nothing else.
+pub spec fn Row.stores(self, counts: [Int], shape: Shape) -> Bool {
+  @is_laid_out() and every home in 0..@slots.size {
+    every remainder in 0..1 << 60 {
+      @entry(home, remainder) == encoded(remainder, count_at(counts, home, remainder, shape), shape)
+    }
+  }
+}
+
+// Whether two rows have the same entries, apart from this one.
+pub spec fn Row.has_the_others_of(self, before: Row, home: Int, remainder: Int) -> Bool {
+  every other_home in 0..@slots.size {
+    every other in 0..1 << 60 {
+      (other_home == home and other == remainder)
+        or @entry(other_home, other) == before.entry(other_home, other)
+    }
+  }
+}
+
+// Reads the count of every fingerprint.
+pub spec fn Row.counts(self, shape: Shape) -> [Int] {
+  opaque
+
+  claim result.size == 1 << (shape.home_bits + shape.remainder_bits)
+
+  range_list(0, 1 << (shape.home_bits + shape.remainder_bits)).map(fingerprint => {
+    decoded(@entry(fingerprint / per_home(shape), fingerprint % per_home(shape)), shape)
+  })
+}
