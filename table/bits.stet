@@ -89,3 +89,8 @@ pub proof fn rank_counts_ones(word: u64, position: Int) {
     }
   }
 }
+
+pub proof fn no_high_bits(word: u64, size: Int) {
+  require 0 <= size < 64, every k in 0..64 { k < size or not has_bit(word, k) }
+  claim word >> size == 0 by bits
+}

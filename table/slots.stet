@@ -15,10 +15,11 @@
 //
 // `homes` has a bit for each slot that's the home of some run, and `open runs` counts the runs of
 // earlier groups' homes that don't end before this group. Both stay put when slots are shifted.
-part pairs
+part pairs, views, proofs/bytes
 
 import masks
 import ./bits
+import ./rows { Row }
 import ./shape { Planes, head, low_count_mask }
 
 const kinds_at = 0
@@ -62,45 +63,140 @@ inline fn with_bit_inserted(word: u64, changed: u64, at: Lane, is_set: Bool) -> 
 pub inline fn group_bytes(planes: Planes) -> Size { header_bytes + 16 * planes }
 
 pub inline fn kinds(bytes: [u8], planes: Planes, group: Size) -> Kinds {
+  claim result.describes(view(bytes, planes).row.slots, 16 * group, 16)
+
   both = bytes.load_le32(group * group_bytes(planes) + kinds_at)
+  proof kinds_are(bytes, planes, group, both)
   Kinds { remainders: both & 0xffff, marks: both >> 16 }
 }
 
 pub inline fn set_kinds(edit bytes: [u8], planes: Planes, group: Size, kinds: Kinds) {
+  spec was = view(old bytes, planes)
+  claim view(bytes, planes).has_headers_of(was) and group < was.open_runs.size
+  claim view(bytes, planes).row.slots == with_kinds(was.row.slots, 16 * group, 16, kinds)
+
   both = u32(kinds.remainders & 0xffff) | (u32(kinds.marks & 0xffff) << 16)
   bytes.store_le32(group * group_bytes(planes) + kinds_at, both)
+  proof {
+    header_changes(bytes, old bytes, planes, group, 0, 4)
+    kinds_are(bytes, planes, group, both)
+    prove every k in 0..16 {
+      has_bit(both & 0xffff, k) == has_bit(kinds.remainders, k)
+        and has_bit(both >> 16, k) == has_bit(kinds.marks, k)
+    } by bits
+
+    slots_have_kinds(
+      view(bytes, planes).row.slots,
+      was.row.slots,
+      16 * group,
+      16,
+      Kinds { remainders: both & 0xffff, marks: both >> 16 },
+      kinds,
+    )
+  }
 }
 
 // Turns a run's last remainder into an ordinary one, so that another can follow it.
 pub inline fn clear_run_end(edit bytes: [u8], planes: Planes, at: Size) {
+  spec was = view(old bytes, planes)
+  claim at < was.row.slots.size
+    and view(bytes, planes) == was.with_slot(at, Slot { ..was.row.slots[at], is_marked: false })
+
   before = kinds(bytes, planes, at >> 4)
   set_kinds(edit bytes, planes, at >> 4, Kinds {
     ..before,
     marks: before.marks & ~bits.only(at & 15),
   })
+
+  prove every k in 0..16 {
+    has_bit(before.marks & ~bits.only(at & 15), k) == (has_bit(before.marks, k) and k != at & 15)
+  } by bits
+
+  prove view(bytes, planes).row.slots
+    == was.row.slots.with_item_at(at, Slot { ..was.row.slots[at], is_marked: false })
 }
 
 pub inline fn homes(bytes: [u8], planes: Planes, group: Size) -> u64 {
-  bytes.load_le16(group * group_bytes(planes) + homes_at)
+  claim describes_homes(result, view(bytes, planes).row.homes, 16 * group, 16)
+
+  word = bytes.load_le16(group * group_bytes(planes) + homes_at)
+  proof homes_are(bytes, planes, group, word)
+  word
+}
+
+inline fn set_homes(edit bytes: [u8], planes: Planes, group: Size, homes: u16) {
+  spec was = view(old bytes, planes)
+  claim view(bytes, planes).row.slots == was.row.slots
+    and view(bytes, planes).open_runs == was.open_runs
+    and group < was.open_runs.size
+  claim every at in 0..was.row.homes.size {
+    view(bytes, planes).row.homes[at]
+      == if at / 16 == group { has_bit(homes, at % 16) } else { was.row.homes[at] }
+  }
+
+  bytes.store_le16(group * group_bytes(planes) + homes_at, homes)
+  proof {
+    header_changes(bytes, old bytes, planes, group, 4, 6)
+    homes_are(bytes, planes, group, homes)
+  }
 }
 
 pub inline fn add_home(edit bytes: [u8], planes: Planes, home: Size) {
-  start = (home >> 4) * group_bytes(planes) + homes_at
-  bytes.store_le16(start, bytes.load_le16(start) | (u16(1) << (home & 15)))
+  spec was = view(old bytes, planes)
+  claim home < was.row.homes.size
+    and view(bytes, planes)
+      == View { ..was, row: Row { ..was.row, homes: was.row.homes.with_item_at(home, true) } }
+
+  before = u16.wrap(homes(bytes, planes, home >> 4))
+  set_homes(edit bytes, planes, home >> 4, before | (u16(1) << (home & 15)))
+  prove every k in 0..16 {
+    has_bit(before | (u16(1) << (home & 15)), k)
+      == (has_bit(homes(old bytes, planes, home >> 4), k) or k == home & 15)
+  } by bits
+
+  prove view(bytes, planes).row.homes == was.row.homes.with_item_at(home, true)
 }
 
 // This is only a lower bound if it's 255.
 pub inline fn stored_open_runs(bytes: [u8], planes: Planes, group: Size) -> u8 {
-  bytes[group * group_bytes(planes) + open_runs_at]
+  claim group < view(bytes, planes).open_runs.size
+    and result == view(bytes, planes).open_runs[group]
+
+  stored = bytes[group * group_bytes(planes) + open_runs_at]
+  proof {
+    is_a_group(bytes.size, planes, group)
+    view_reads_the_bytes(bytes, planes)
+  }
+
+  stored
 }
 
 pub inline fn set_open_runs(edit bytes: [u8], planes: Planes, group: Size, runs: Size) {
+  spec was = view(old bytes, planes)
+  claim group < was.open_runs.size
+    and view(bytes, planes)
+      == View { ..was, open_runs: was.open_runs.with_item_at(group, min(runs, 255)) }
+
   bytes[group * group_bytes(planes) + open_runs_at] = u8(min(runs, many_open_runs))
+  proof {
+    is_a_group(bytes.size, planes, group)
+    header_changes(bytes, old bytes, planes, group, 6, 7)
+    view_reads_the_bytes(bytes, planes)
+    prove view(bytes, planes).row.slots == was.row.slots
+      and view(bytes, planes).row.homes == was.row.homes
+    prove view(bytes, planes).open_runs == was.open_runs.with_item_at(group, min(runs, 255))
+  }
 }
 
 pub inline fn open_runs(bytes: [u8], planes: Planes, group: Size) -> Size {
+  spec seen = view(bytes, planes)
+  claim if seen.knows_open_runs(group + 1) { result == seen.row.open_runs(16 * group) }
+
   var known = group, opened = 0
   while stored_open_runs(bytes, planes, known) == many_open_runs {
+    invariant known <= group
+      and opened == seen.row.open_runs(16 * group) - seen.row.open_runs(16 * known)
+
     known -= 1
     opened += runs_opened(bytes, planes, known)
   }
@@ -117,29 +213,60 @@ pub inline fn set_header(
   open: Size,
 ) {
   set_kinds(edit bytes, planes, group, kinds)
-  bytes.store_le16(group * group_bytes(planes) + homes_at, homes)
+  set_homes(edit bytes, planes, group, homes)
   set_open_runs(edit bytes, planes, group, open)
 }
 
 // How many more runs are open after a group than before it.
 pub inline fn runs_opened(bytes: [u8], planes: Planes, group: Size) -> Int {
-  homes(bytes, planes, group).count_ones() - kinds(bytes, planes, group).run_ends().count_ones()
+  spec row = view(bytes, planes).row
+  claim result == row.open_runs(16 * group + 16) - row.open_runs(16 * group)
+
+  (own_homes, own_kinds) = (homes(bytes, planes, group), kinds(bytes, planes, group))
+  proof {
+    homes_in_word(own_homes, row.homes, 16 * group, 16)
+    ends_in_word(own_kinds, row.slots, 16 * group, 16)
+  }
+
+  own_homes.count_ones() - own_kinds.run_ends().count_ones()
 }
 
 // A block is four groups, which have a word of each kind of bit between them.
 pub inline fn block_kinds(bytes: [u8], planes: Planes, block: Size) -> Kinds {
+  spec slots = view(bytes, planes).row.slots
+  claim result.describes(slots, 64 * block, 64)
+
   var all = Kinds { remainders: 0, marks: 0 }
   for group in 0..4 {
-    all = all.followed_by(kinds(bytes, planes, 4 * block + group), 16 * group)
+    invariant if group == 0 {
+      all.remainders == 0 and all.marks == 0
+    } else {
+      all.describes(slots, 64 * block, 16 * group)
+    }
+
+    next = kinds(bytes, planes, 4 * block + group)
+    proof kinds_follow(all, next, slots, 64 * block, 16 * group)
+    all = all.followed_by(next, 16 * group)
   }
 
   all
 }
 
 pub inline fn block_homes(bytes: [u8], planes: Planes, block: Size) -> u64 {
+  spec flags = view(bytes, planes).row.homes
+  claim describes_homes(result, flags, 64 * block, 64)
+
   var all: u64 = 0
   for group in 0..4 {
-    all |= homes(bytes, planes, 4 * block + group) << (16 * group)
+    invariant if group == 0 {
+      all == 0
+    } else {
+      describes_homes(all, flags, 64 * block, 16 * group)
+    }
+
+    next = homes(bytes, planes, 4 * block + group)
+    proof words_follow(all, next, 16 * group)
+    all |= next << (16 * group)
   }
 
   all
@@ -151,19 +278,62 @@ inline fn place(planes: Planes, at: Size) -> Int {
 }
 
 pub inline fn value(bytes: [u8], planes: Planes, at: Size) -> u64 {
+  claim at < view(bytes, planes).row.slots.size
+    and result == view(bytes, planes).row.slots[at].value
+  claim fits_planes(result, planes)
+
   low = place(planes, at)
   var value: u64 = 0
-  for plane in 0..planes { value |= u64(bytes[low + 16 * plane]) << (8 * plane) }
+  for plane in 0..planes {
+    invariant plane == 0 or low < bytes.size
+    invariant every k in 0..8 {
+      byte_in(value, k) == if k < plane { plane_byte(bytes, planes, at, k) } else { 0 }
+    }
+
+    byte = bytes[low + 16 * plane]
+    proof byte_is_added(value, byte, plane)
+    value |= u64(byte) << (8 * plane)
+  }
+
+  proof {
+    is_a_group(bytes.size, planes, at >> 4)
+    same_bytes(value, value_at(bytes, planes, at))
+    value_fits(bytes, planes, at)
+    view_reads_the_bytes(bytes, planes)
+  }
+
   value
 }
 
 pub inline fn set_value(edit bytes: [u8], planes: Planes, at: Size, value: u64) {
+  spec was = view(old bytes, planes)
+  claim at < was.row.slots.size
+  claim if fits_planes(value, planes) {
+    view(bytes, planes) == was.with_slot(at, Slot { ..was.row.slots[at], value })
+  }
+
   low = place(planes, at)
-  for plane in 0..planes { bytes[low + 16 * plane] = byte_of(value, plane) }
+  for plane in 0..planes {
+    invariant plane == 0 or low < bytes.size
+    invariant has_value_written(bytes, old bytes, low, plane, value)
+
+    bytes[low + 16 * plane] = byte_of(value, plane)
+  }
+
+  proof value_is_written(bytes, old bytes, planes, at, planes, value)
 }
 
 pub inline fn add_to_low_byte(edit bytes: [u8], planes: Planes, at: Size, more: u8) {
+  spec was = view(old bytes, planes)
+  claim at < was.row.slots.size
+  claim view(bytes, planes).row.slots[at].value == was.row.slots[at].value + more
+  claim view(bytes, planes) == was.with_slot(at, Slot {
+    ..was.row.slots[at],
+    value: view(bytes, planes).row.slots[at].value,
+  })
+
   bytes[place(planes, at)] += more
+  proof low_byte_is_raised(bytes, old bytes, planes, at, more)
 }
 
 inline fn byte_of(value: u64, plane: Int) -> u8 { u8((value >> (8 * plane)) & 0xff) }
