@@ -187,6 +187,40 @@ pub spec fn Row.has_the_others_of(self, before: Row, home: Int, remainder: Int) 
   }
 }
 
+// Returns the first empty slot from a position on, or the row's size.
+pub spec fn next_empty(slots: [Slot], from: Int) -> Int {
+  opaque
+
+  require from >= 0
+  decreases slots.size - from
+  claim result >= from and (result >= slots.size or not is_used(slots[result]))
+  claim every at in from..result { at < slots.size and is_used(slots[at]) }
+
+  if from < slots.size and is_used(slots[from]) { next_empty(slots, from + 1) } else { from }
+}
+
+// Puts a slot in, and shifts those from there to the next empty one up.
+pub spec fn inserted(slots: [Slot], at: Int, slot: Slot) -> [Slot] {
+  opaque
+
+  require at >= 0
+  claim result.size == slots.size
+  claim every k in 0..slots.size {
+    result[k]
+      == if k == at {
+        slot
+      } else if at < k <= next_empty(slots, at) {
+        slots[k - 1]
+      } else {
+        slots[k]
+      }
+  }
+
+  range_list(0, slots.size).map(k => {
+    if k == at { slot } else if at < k <= next_empty(slots, at) { slots[k - 1] } else { slots[k] }
+  })
+}
+
 // Reads the count of every fingerprint.
 pub spec fn Row.counts(self, shape: Shape) -> [Int] {
   opaque

@@ -15,7 +15,7 @@
 //
 // `homes` has a bit for each slot that's the home of some run, and `open runs` counts the runs of
 // earlier groups' homes that don't end before this group. Both stay put when slots are shifted.
-part pairs, views, proofs/bytes
+part pairs, views, proofs/bytes, proofs/shifting
 
 import masks
 import ./bits
@@ -348,44 +348,118 @@ pub inline fn has_empty_slot(bytes: [u8], planes: Planes, from: Size) -> Bool {
   false
 }
 
+pub spec fn can_insert(bytes: [u8], planes: Planes, home: Int, at: Int, slot: Slot) -> Bool {
+  is_whole(bytes, planes)
+    and 0 <= home <= at <= view(bytes, planes).row.slots.size
+    and fits_planes(slot.value, planes)
+    and view(bytes, planes).knows_open_runs(home / 16 + 1)
+}
+
 // Makes a home's run one slot longer, by shifting the slots from a position on up by one, as far as
 // the next empty slot, which there must be.
 pub inline fn insert(edit bytes: [u8], planes: Planes, home: Size, at: Size, slot: Slot) {
+  spec was = view(old bytes, planes)
+  claim if can_insert(old bytes, planes, home, at, slot) {
+    view(bytes, planes).is_after_insert(was, home, at, slot)
+  }
+
+  spec is_valid = can_insert(bytes, planes, home, at, slot)
+  spec goal = Row { ..was.row, slots: rows.inserted(was.row.slots, at, slot) }
   var open = open_runs(bytes, planes, home >> 4)
   for group in home >> 4..at >> 4 {
+    invariant view(bytes, planes).row == was.row
+    invariant if is_valid {
+      open == was.row.open_runs(16 * group)
+        and view(bytes, planes).has_open_runs_of(goal, home / 16, group, was)
+    }
+
     set_open_runs(edit bytes, planes, group, open)
+    proof rows.same_ends(goal.slots, 0, was.row.slots, 0, 16 * group)
     open += runs_opened(bytes, planes, group)
   }
 
   var group = at >> 4, first = at & 15, carried = slot
+  proof if is_valid { rows.same_ends(goal.slots, 0, was.row.slots, 0, 16 * group) }
   loop {
+    invariant 0 <= first < 16 and group >= 0 and bytes.size == (old bytes).size
+    invariant if is_valid {
+      is_shifting(view(bytes, planes), was, goal, home, at, group, first, carried)
+        and open == goal.open_runs(16 * group)
+        and fits_planes(carried.value, planes)
+    }
+
+    spec before = bytes
     edit own = bytes.chunk(group, group_bytes(planes))
     set_open_runs(edit own, planes, 0, open)
-    before = kinds(own, planes, 0)
-    empty = bits.from(~before.used(), first)
-    pushed_out = Slot {
-      is_remainder: bits.is_set(before.remainders, 15),
-      is_marked: bits.is_set(before.marks, 15),
-      value: value(own, planes, 15),
+    pushed_out = last_slot(own, planes)
+    last = insert_in_group(edit own, planes, first, carried)
+    if last < 16 {
+      proof if is_valid {
+        group_is_shifted(bytes, before, planes, was, home, at, slot, group, first, carried)
+      }
+
+      return
     }
 
-    changed = bits.from(bits.through_lowest(empty), first)
-    set_kinds(edit own, planes, 0, before.with_inserted(changed, first, carried))
-    last = empty.trailing_zeros()
-    for plane in 0..planes {
-      edit row = own[header_bytes + 16 * plane..header_bytes + 16 * plane + 16]
-      insert_in_row<16>(edit row, first, last, byte_of(carried.value, plane))
+    opened = runs_opened(own, planes, 0)
+    proof if is_valid {
+      group_is_shifted(bytes, before, planes, was, home, at, slot, group, first, carried)
     }
 
-    if last < 16 { return }
-    open += runs_opened(own, planes, 0)
+    open += opened
     (group, first, carried) = (group + 1, 0, pushed_out)
   }
+}
+
+inline fn last_slot(group: [u8], planes: Planes) -> Slot {
+  claim view(group, planes).row.slots.get(15) == result and fits_planes(result.value, planes)
+
+  held = kinds(group, planes, 0)
+  Slot {
+    is_remainder: bits.is_set(held.remainders, 15),
+    is_marked: bits.is_set(held.marks, 15),
+    value: value(group, planes, 15),
+  }
+}
+
+// Returns the empty slot that the shifting stopped at, or 16 if a slot was pushed out.
+inline fn insert_in_group(edit own: [u8], planes: Planes, first: Lane, slot: Slot) -> Int {
+  proved require own.size == size_of_group(planes), first < 16
+  spec was = view(old own, planes)
+  claim result == rows.next_empty(was.row.slots, first) and view(own, planes).has_headers_of(was)
+  claim if fits_planes(slot.value, planes) {
+    view(own, planes).row.slots == rows.inserted(was.row.slots, first, slot)
+  }
+
+  before = kinds(own, planes, 0)
+  empty = bits.from(~before.used(), first)
+  after = before.with_inserted(bits.from(bits.through_lowest(empty), first), first, slot)
+  set_kinds(edit own, planes, 0, after)
+  last = empty.trailing_zeros()
+  proof {
+    whole_groups(1, planes)
+    kinds_are_inserted(before, was.row.slots, 16, first, slot)
+  }
+
+  spec unshifted = own
+  for plane in 0..planes {
+    invariant are_planes_shifted(own, unshifted, planes, plane, first, last, slot.value)
+
+    edit row = own[header_bytes + 16 * plane..header_bytes + 16 * plane + 16]
+    insert_in_row<16>(edit row, first, last, byte_of(slot.value, plane))
+  }
+
+  proof values_are_shifted(own, unshifted, planes, 1, first, last, slot.value)
+  last
 }
 
 // Shifts bytes `first..last` up by one, and puts a new one at `first`.
 inline fn insert_in_row<n>(edit row: [u8], first: Int, last: Int, byte: u8) {
   require row.size == n
+  claim every k in 0..n {
+    row[k]
+      == if k == first { byte } else if first < k <= last { (old row)[k - 1] } else { (old row)[k] }
+  }
 
   var before = [u8(0); n], shifted = [u8(0); n]
   (low, high) = (u8(first), u8(last))

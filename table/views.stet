@@ -155,3 +155,24 @@ pub spec fn with_kinds(slots: [Slot], from: Int, size: Int, kinds: Kinds) -> [Sl
     }
   })
 }
+
+// Whether a slot was inserted, and the open runs were brought up to date from a home's group to the
+// last one that changed.
+pub spec fn View.is_after_insert(self, before: View, home: Int, at: Int, slot: Slot) -> Bool {
+  0 <= home <= at
+    and rows.next_empty(before.row.slots, at) < before.row.slots.size
+    and @row == Row { ..before.row, slots: rows.inserted(before.row.slots, at, slot) }
+    and @has_open_runs_of(@row, home / 16, rows.next_empty(before.row.slots, at) / 16 + 1, before)
+}
+
+// Whether the groups `from..to` store a row's open runs, and the others store what they did.
+pub spec fn View.has_open_runs_of(self, row: Row, from: Int, to: Int, before: View) -> Bool {
+  @open_runs.size == before.open_runs.size and every group in 0..@open_runs.size {
+    @open_runs[group]
+      == if from <= group < to {
+        min(row.open_runs(16 * group), 255)
+      } else {
+        before.open_runs[group]
+      }
+  }
+}
