@@ -15,7 +15,7 @@
 //
 // `homes` has a bit for each slot that's the home of some run, and `open runs` counts the runs of
 // earlier groups' homes that don't end before this group. Both stay put when slots are shifted.
-part pairs, views, proofs/bytes, proofs/shifting
+part pairs, views, proofs/bytes, proofs/shifting, proofs/lanes
 
 import masks
 import ./bits
