@@ -1,5 +1,5 @@
 // What a row of slots means, for claims to use. None of this is compiled.
-part proofs/ranks, proofs/digits
+part proofs/ranks, proofs/digits, proofs/edits
 
 import ./room
 import ./shape { Shape }
@@ -219,6 +219,89 @@ pub spec fn inserted(slots: [Slot], at: Int, slot: Slot) -> [Slot] {
   range_list(0, slots.size).map(k => {
     if k == at { slot } else if at < k <= next_empty(slots, at) { slots[k - 1] } else { slots[k] }
   })
+}
+
+// Whether an entry has its digits in `first..last`, and its remainder in `last`.
+pub spec fn Row.has_entry(self, first: Int, last: Int, home: Int, remainder: Int) -> Bool {
+  @is_entry(last, home, remainder) and are_digits(@slots, first, last)
+}
+
+// Whether a home's run starts here, or would if it had one.
+pub spec fn Row.starts_run(self, at: Int, home: Int) -> Bool {
+  0 <= home <= at <= @slots.size
+    and home < @homes.size
+    and ends_below(@slots, at) == homes_below(@homes, home)
+    and (at == home or is_end(@slots[at - 1]))
+}
+
+// Whether a slot that's put here would be in a home's run, and would end it just if `ends`.
+pub spec fn Row.can_take(self, at: Int, home: Int, ends: Bool) -> Bool {
+  if not (0 <= home <= at <= @slots.size and home < @homes.size) { return false }
+  if not @homes[home] { return ends and @starts_run(at, home) }
+  if ends {
+    @is_in_run(at - 1, home) and is_end(@slots[at - 1])
+  } else {
+    ends_below(@slots, at) == homes_below(@homes, home)
+  }
+}
+
+// Whether a new remainder belongs here, between its run's lower and higher ones.
+pub spec fn Row.is_gap_for(self, at: Int, home: Int, remainder: Int) -> Bool {
+  0 <= at <= @slots.size
+    and (at == 0 or not is_digit(@slots[at - 1]))
+    and every k in 0..@slots.size {
+      if @is_in_run(k, home) {
+        if k < at {
+          remainder_of(@slots[k]) < remainder
+        } else {
+          remainder_of(@slots[k]) > remainder
+        }
+      }
+    }
+}
+
+// A remainder may go in its gap, and a digit just before a remainder.
+pub spec fn Row.can_add(self, at: Int, home: Int, slot: Slot) -> Bool {
+  @can_take(at, home, is_end(slot))
+    and if slot.is_remainder {
+      @is_gap_for(at, home, remainder_of(slot))
+    } else {
+      slot.is_marked and @is_in_run(at, home)
+    }
+}
+
+// A run's last remainder loses its mark if another is to follow it.
+pub spec fn Row.slots_before_adding(self, at: Int, home: Int, slot: Slot) -> [Slot] {
+  if is_end(slot) and @homes.get(home) == true and @slots.get(at - 1) is some(last) {
+    @slots.with_item_at(at - 1, Slot { ..last, is_marked: false })
+  } else {
+    @slots
+  }
+}
+
+pub spec fn Row.with_added(self, at: Int, home: Int, slot: Slot) -> Row {
+  require at >= 0, 0 <= home < @homes.size
+
+  Row {
+    slots: inserted(@slots_before_adding(at, home, slot), at, slot),
+    homes: @homes.with_item_at(home, true),
+  }
+}
+
+// Whether the only change is a new entry of one slot, or an entry's new highest digit.
+pub spec fn Row.is_after_adding(self, before: Row, at: Int, home: Int, slot: Slot) -> Bool {
+  if slot.is_remainder {
+    return @has_entry(at, at, home, remainder_of(slot))
+      and @entry(home, remainder_of(slot)) == [Int(slot.value)]
+      and @has_the_others_of(before, home, remainder_of(slot))
+  }
+
+  head = before.slots.get(at) else return false
+  first = first_digit(before.slots, at)
+  @has_entry(first, at + 1, home, remainder_of(head))
+    and @entry(home, remainder_of(head))
+      == values(before.slots, first, at) + [Int(slot.value), Int(head.value)]
+    and @has_the_others_of(before, home, remainder_of(head))
 }
 
 // Reads the count of every fingerprint.
