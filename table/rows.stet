@@ -1,5 +1,5 @@
 // What a row of slots means, for claims to use. None of this is compiled.
-part proofs/ranks, proofs/digits, proofs/edits
+part proofs/ranks, proofs/digits, proofs/edits, proofs/joins
 
 import ./room
 import ./shape { Shape }
@@ -302,6 +302,15 @@ pub spec fn Row.is_after_adding(self, before: Row, at: Int, home: Int, slot: Slo
     and @entry(home, remainder_of(head))
       == values(before.slots, first, at) + [Int(slot.value), Int(head.value)]
     and @has_the_others_of(before, home, remainder_of(head))
+}
+
+pub spec fn Row.is_empty(self) -> Bool {
+  @slots.size == @homes.size
+    and every at in 0..@slots.size { not is_used(@slots[at]) and not @homes[at] }
+}
+
+pub spec fn Row.followed_by(self, next: Row) -> Row {
+  Row { slots: @slots + next.slots, homes: @homes + next.homes }
 }
 
 // Reads the count of every fingerprint.

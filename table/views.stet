@@ -101,10 +101,7 @@ pub spec fn View.part(self, from: Int, to: Int) -> View {
 }
 
 pub spec fn View.followed_by(self, next: View) -> View {
-  View {
-    row: Row { slots: @row.slots + next.row.slots, homes: @row.homes + next.row.homes },
-    open_runs: @open_runs + next.open_runs,
-  }
+  View { row: @row.followed_by(next.row), open_runs: @open_runs + next.open_runs }
 }
 
 // Whether the groups below `end` store how many runs are open there, or 255 if that's less.
