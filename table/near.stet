@@ -18,13 +18,27 @@ data Sighting {
 }
 
 inline fn sight(pair: [u8], planes: Planes, home: Size, remainder: u64) -> Sighting {
+  proved require pair.size == 2 * slots.size_of_group(planes),
+    slots.fits_planes(16 * remainder, planes)
+  claim result.is_of(slots.view(pair, planes), 0, home % 16, remainder)
+
   kinds = slots.pair_kinds(pair, planes)
   homes = slots.homes(pair, planes, 0)
+  alike = slots.lanes_with(pair, planes, remainder)
+  proof {
+    slots.whole_groups(2, planes)
+    slots.homes_in_word(homes, slots.view(pair, planes).row.homes, 0, 16)
+    prove every k in 0..64 {
+      has_bit(bits.from(alike, home & 15) & kinds.remainders, k)
+        == (k >= home & 15 and has_bit(alike, k) and has_bit(kinds.remainders, k))
+    } by bits
+  }
+
   Sighting {
     kinds,
     has_run: bits.is_set(homes, home & 15),
     runs_before: Int(slots.stored_open_runs(pair, planes, 0)) + bits.rank(homes, home & 15),
-    lookalikes: bits.from(slots.lanes_with(pair, planes, remainder), home & 15) & kinds.remainders,
+    lookalikes: bits.from(alike, home & 15) & kinds.remainders,
   }
 }
 
@@ -48,9 +62,19 @@ inline fn Sighting.runs_left(self) -> Int {
 }
 
 inline fn Table.count_near(self, planes: Planes, fingerprint: u64) -> Int {
+  proved require @is_sound(), fingerprint < @counts().size, planes == @shape.planes()
+  claim result == @counts()[Int(fingerprint)]
+
   home = @shape.home(fingerprint)
+  remainder = @shape.remainder(fingerprint)
+  proof {
+    fingerprint_splits(@shape, fingerprint)
+    values_fit(@shape)
+  }
+
   pair = slots.pair_at(@groups, planes, home)
-  seen = sight(pair, planes, home, @shape.remainder(fingerprint))
+  seen = sight(pair, planes, home, remainder)
+  proof @sighting_tells_the_count(seen, pair, fingerprint, home, remainder)
   if seen.lookalikes.count_ones() > 1 or seen.runs_left() > 0 {
     return @count_anywhere(fingerprint)
   }
@@ -100,12 +124,11 @@ inline fn Table.add_near(edit self, planes: Planes, fingerprint: u64, times: Cou
   is_last = (entries >> at) == 0
   slot = Slot { is_remainder: true, is_marked: is_last, value: head(remainder, times) }
   kinds = Kinds { ..seen.kinds, marks: seen.kinds.marks & ~(entries & bits.all_if(is_last)) }
-  slots.add_home(edit pair, planes, home & 15)
   if bits.from(kinds.used() ^ 0xffff_ffff, at) != 0 {
+    slots.add_home(edit pair, planes, home & 15)
     slots.insert_in_pair(edit pair, planes, kinds, at, slot)
     @used_slots += 1
   } else {
-    slots.set_pair_kinds(edit pair, planes, kinds)
     @insert_slot(home, (home & ~15) + at, slot)
   }
 

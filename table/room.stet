@@ -61,6 +61,11 @@ pub spec fn can_fit(counts: [Int], shape: Shape, slot_limit: Int) -> Bool {
   fits(counts, grown(shape, slot_limit, counts))
 }
 
+pub spec fn raised(counts: [Int], fingerprint: Int, times: Int) -> [Int] {
+  count = counts.get(fingerprint) else return counts
+  counts.with_item_at(fingerprint, count + times)
+}
+
 pub spec fn none_higher(counts: [Int], limits: [Int]) -> Bool {
   counts.size == limits.size and every at in 0..counts.size { 0 <= counts[at] <= limits[at] }
 }

@@ -10,15 +10,18 @@
 //
 // The last runs may be pushed past the last home, so a table ends with a spare block of 64 slots,
 // and gets more of them if it needs to.
-part near, batches, sweeps, rebuilding
+part near, batches, sweeps, rebuilding, soundness
+part proofs/entries, proofs/sightings
 
 import masks
 import parallel
 import ./bits
+import ./room
+import ./rows { Row }
 import ./shape {
   Count, Planes, Shape, count_from, head, high_part, low_count_mask, remainder_in, unrolled,
 }
-import ./slots { Kinds, Lane, Slot }
+import ./slots { Kinds, Lane, Slot, View }
 
 pub type Table {
   pub readonly shape: Shape,
@@ -31,7 +34,7 @@ pub type Table {
 data Span { first: Size, last: Size }
 
 // How a new entry would join the table.
-type Opening = new_run | inside_run | after_run
+type Opening = inside_run | ends_run
 
 // Where a fingerprint's entry is, or where it would go.
 type Place = found(Span) | missing(Size, Opening)
@@ -45,13 +48,34 @@ inline fn block_bytes(shape: Shape) -> Size { 4 * slots.group_bytes(shape.planes
 pub fn Table.bytes(self) -> Int { @groups.size }
 
 pub simd fn Table.count(self, fingerprint: u64) -> Int {
+  proved require @is_sound(), fingerprint < @counts().size
+  claim result == @counts()[Int(fingerprint)]
+
   unrolled(@shape.planes(), planes => @count_near(planes, fingerprint))
 }
 
 simd fn Table.count_anywhere(self, fingerprint: u64) -> Int {
+  proved require @is_sound(), fingerprint < @counts().size
+  claim result == @counts()[Int(fingerprint)]
+
   // Where homes are crowded, this saves a long search for where the run would have been.
-  if not @has_run(@shape.home(fingerprint)) { return 0 }
+  if not @has_run(@shape.home(fingerprint)) {
+    proof {
+      fingerprint_splits(@shape, fingerprint)
+      @missing_means_zero(fingerprint, @shape.home(fingerprint), @shape.remainder(fingerprint))
+    }
+
+    return 0
+  }
+
   :found(span) = @find(fingerprint) else return 0
+  proof spelled_counts_are_read(
+    @row().slots,
+    span.first,
+    span.last,
+    @counts()[Int(fingerprint)],
+    @shape,
+  )
   read_count(@groups, @shape, @shape.planes(), span)
 }
 
@@ -77,9 +101,7 @@ simd fn Table.add_anywhere(edit self, fingerprint: u64, times: Count) -> Count? 
     }
     :missing(at, opening) => {
       if not @has_room(1 + @shape.digits(times)) { return none }
-      if opening is :after_run { slots.clear_run_end(edit @groups, planes, at - 1) }
-      slots.add_home(edit @groups, planes, home)
-      is_marked = opening is not :inside_run
+      is_marked = opening is :ends_run
       @insert_slot(home, at, Slot { is_remainder: true, is_marked, value: head(remainder, times) })
       @distinct += 1
       @write_digits(home, Span { first: at, last: at }, times)
@@ -93,24 +115,81 @@ inline fn Table.has_room(self, more_slots: Int) -> Bool {
 }
 
 inline fn Table.has_run(self, home: Size) -> Bool {
+  claim @row().homes.get(home) == result
+
   bits.is_set(slots.homes(@groups, @shape.planes(), home >> 4), home & 15)
 }
 
 inline fn Table.find(self, fingerprint: u64) -> Place {
+  spec row = @row()
+  spec count = @counts()[Int(fingerprint)]
+  spec own_home = fingerprint >> @shape.remainder_bits
+  proved require @is_sound(), fingerprint < @counts().size
+  claim match result {
+    :found(span) => row.has_entry(span.first, span.last, own_home, @shape.remainder(fingerprint))
+      and spell(row.slots, span.first, span.last, count, @shape)
+    :missing(at, opening) => count == 0
+      and row.is_gap_for(at, own_home, @shape.remainder(fingerprint))
+      and row.can_take(at, own_home, opening is :ends_run)
+  }
+
   planes = @shape.planes()
   home = @shape.home(fingerprint)
   wanted = @shape.remainder(fingerprint)
+  proof {
+    fingerprint_splits(@shape, fingerprint)
+    @entry_is_encoded(fingerprint, home, wanted)
+  }
+
   var first = @run_start(home)
-  if not @has_run(home) { return :missing(first, :new_run) }
+  proof rows.nothing_is_before_a_start(row, first, home)
+  if not @has_run(home) {
+    proof @missing_means_zero(fingerprint, home, wanted)
+    return :missing(first, :ends_run)
+  }
 
   var at = first
   loop {
+    invariant home <= first <= at <= row.slots.size
+      and (first == 0 or not rows.is_digit(row.slots[first - 1]))
+    invariant rows.ends_below(row.slots, first)
+      == rows.ends_below(row.slots, at)
+      == rows.homes_below(row.homes, home)
+    invariant every k in first..at { rows.is_digit(row.slots[k]) }
+    invariant every k in 0..first {
+      not row.is_in_run(k, home) or rows.remainder_of(row.slots[k]) < wanted
+    }
+
     kinds = slots.kinds(@groups, planes, at >> 4)
+    proof {
+      kinds.describes_each(row.slots, 16 * (at >> 4), 16)
+      rows.homes_rise(row.homes, home, at + 1)
+    }
+
     if bits.is_set(kinds.remainders, at & 15) {
       remainder = remainder_in(slots.value(@groups, planes, at))
-      if remainder == wanted { return :found(Span { first, last: at }) }
-      if remainder > wanted { return :missing(first, :inside_run) }
-      if bits.is_set(kinds.marks, at & 15) { return :missing(at + 1, :after_run) }
+      prove row.has_entry(first, at, home, remainder)
+      if remainder == wanted {
+        proof @found_means_spelled(fingerprint, home, wanted, first, at)
+        return :found(Span { first, last: at })
+      }
+
+      if remainder > wanted {
+        prove row.is_gap_for(first, home, wanted)
+        proof @missing_means_zero(fingerprint, home, wanted)
+        return :missing(first, :inside_run)
+      }
+
+      if bits.is_set(kinds.marks, at & 15) {
+        prove every k in at + 1..row.slots.size { not row.is_in_run(k, home) } by {
+          rows.ends_rise(row.slots, at, k)
+        }
+
+        prove row.is_gap_for(at + 1, home, wanted)
+        proof @missing_means_zero(fingerprint, home, wanted)
+        return :missing(at + 1, :ends_run)
+      }
+
       first = at + 1
     }
 
@@ -120,16 +199,36 @@ inline fn Table.find(self, fingerprint: u64) -> Place {
 
 // Returns where a home's run starts, or would start if it had one.
 inline fn Table.run_start(self, home: Size) -> Size {
+  spec row = @row()
+  proved require @is_laid_out(), home < row.slots.size
+  claim row.starts_run(result, home)
+
   planes = @shape.planes()
   var group = home >> 4
-  var runs_before = slots.open_runs(@groups, planes, group)
-    + bits.rank(slots.homes(@groups, planes, group), home & 15)
+  homes = slots.homes(@groups, planes, group)
+  var runs_before = slots.open_runs(@groups, planes, group) + bits.rank(homes, home & 15)
+  proof {
+    slots.homes_in_word(homes, row.homes, 16 * group, 16)
+    rows.no_run_ends_early(row, home)
+    rows.ends_rise(row.slots, 16 * group, home)
+  }
+
   if runs_before == 0 { return home }
 
   loop {
-    ends = slots.kinds(@groups, planes, group).run_ends()
+    invariant group >= 0 and runs_before >= 1
+    invariant runs_before
+      == rows.homes_below(row.homes, home) - rows.ends_below(row.slots, 16 * group)
+
+    kinds = slots.kinds(@groups, planes, group)
+    ends = kinds.run_ends()
+    proof slots.ends_in_word(kinds, row.slots, 16 * group, 16)
     if runs_before <= ends.count_ones() {
-      return max(home, 16 * group + bits.select(u32(ends), runs_before - 1) + 1)
+      lane = bits.select(u32(ends), runs_before - 1)
+      prove lane < 16 and rows.is_end(row.slots[16 * group + lane])
+      prove rows.ends_below(row.slots, 16 * group + lane + 1) == rows.homes_below(row.homes, home)
+      proof if 16 * group + lane < home { rows.ends_rise(row.slots, 16 * group + lane + 1, home) }
+      return max(home, 16 * group + lane + 1)
     }
 
     runs_before -= ends.count_ones()
@@ -138,8 +237,21 @@ inline fn Table.run_start(self, home: Size) -> Size {
 }
 
 inline fn read_count(groups: [u8], shape: Shape, planes: Planes, span: Span) -> Count {
+  spec held = slots.view(groups, planes).row.slots
+  spec has_digits = span.first <= span.last < held.size
+    and every at in span.first..span.last { held[at].value < rows.base(shape) }
+  claim if has_digits {
+    result
+      == 16 * rows.number(rows.values(held, span.first, span.last), shape)
+        + Int(held[span.last].value) % 16
+        + 1
+  }
+
   var high: u64 = 0
   for at in reverse span.first..span.last {
+    invariant if has_digits { high == rows.number(rows.values(held, at, span.last), shape) }
+
+    proof if has_digits { digit_is_read(held, at, span.last, high, shape) }
     high = (high << shape.width()) | slots.value(groups, planes, at)
   }
 
@@ -166,6 +278,11 @@ inline fn Table.write_digits(edit self, home: Size, span: Span, count: Count) {
 simd fn Table.insert_slot(edit self, home: Size, at: Size, slot: Slot) {
   unrolled(@shape.planes(), planes => {
     if not slots.has_empty_slot(@groups, planes, at) { @groups.grow_by(block_bytes(@shape), 0) }
+    if slot.is_remainder and slot.is_marked and @has_run(home) {
+      slots.clear_run_end(edit @groups, planes, at - 1)
+    }
+
+    slots.add_home(edit @groups, planes, home)
     slots.insert(edit @groups, planes, home, at, slot)
   })
 

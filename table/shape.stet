@@ -75,11 +75,15 @@ pub inline fn unrolled<T>(planes: Planes, work: fn(Planes) -> T) -> T {
 pub inline fn high_part(count: Count) -> u64 { u64(count - 1) >> low_count_bits }
 
 pub inline fn count_from(high: u64, head: u64) -> Count {
+  claim result == 16 * high + head % 16 + 1
+
   Int((high << low_count_bits) | (head & low_count_mask)) + 1
 }
 
 // Returns the value for the slot that holds a remainder.
 pub inline fn head(remainder: u64, count: Count) -> u64 {
+  claim result == 16 * remainder + (count - 1) % 16
+
   (remainder << low_count_bits) | (u64(count - 1) & low_count_mask)
 }
 
