@@ -47,6 +47,10 @@ pub spec fn Row.is_packed(self) -> Bool {
 
 pub spec fn remainder_of(slot: Slot) -> Int { Int(slot.value) / 16 }
 
+pub spec fn Row.remainder_at(self, at: Int) -> Int {
+  if @slots.get(at) is some(slot) { remainder_of(slot) } else { -1 }
+}
+
 pub spec fn runs_are_sorted(slots: [Slot]) -> Bool {
   every high in 0..slots.size {
     every low in 0..high {

@@ -11,7 +11,7 @@
 // The last runs may be pushed past the last home, so a table ends with a spare block of 64 slots,
 // and gets more of them if it needs to.
 part near, batches, sweeps, rebuilding, soundness
-part proofs/entries, proofs/sightings
+part proofs/entries, proofs/sightings, proofs/adding
 
 import masks
 import parallel
@@ -82,21 +82,45 @@ simd fn Table.count_anywhere(self, fingerprint: u64) -> Int {
 // Adds to a fingerprint's count and returns the sum, which has to fit in an Int. Returns none if
 // that would take more slots than are left.
 pub simd fn Table.add(edit self, fingerprint: u64, times: Count) -> Count? {
+  proved require @is_sound(), fingerprint < @counts().size
   claim if result is none { identical(self, old self) }
+  claim @is_after_add(old self, fingerprint, times, result)
 
   unrolled(@shape.planes(), planes => @add_near(planes, fingerprint, times))
 }
 
 simd fn Table.add_anywhere(edit self, fingerprint: u64, times: Count) -> Count? {
+  proved require @is_sound(), fingerprint < @counts().size
+  claim @is_after_add(old self, fingerprint, times, result)
+
   planes = @shape.planes()
   home = @shape.home(fingerprint)
   remainder = @shape.remainder(fingerprint)
+  spec was = self
+  spec count_was = @counts()[Int(fingerprint)]
+  proof {
+    fingerprint_splits(@shape, fingerprint)
+    values_fit(@shape)
+    @room_for_an_add(fingerprint, home, remainder, times)
+  }
+
   match @find(fingerprint) {
     :found(span) => {
+      proof {
+        spelled_counts_are_read(@row().slots, span.first, span.last, count_was, @shape)
+        @found_means_spelled(fingerprint, home, remainder, span.first, span.last)
+      }
+
       count = read_count(@groups, @shape, planes, span) + times
       if not @has_room(@shape.digits(count) - (span.last - span.first)) { return none }
-      slots.set_value(edit @groups, planes, span.last, head(remainder, count))
+      @set_value(home, span, span.last, head(remainder, count))
+      spec with_head = @row()
       @write_digits(home, span, count)
+      proof {
+        rows.others_stay_twice(was.row(), with_head, @row(), home, remainder)
+        @entry_is_raised(was, fingerprint, home, remainder, times)
+      }
+
       count
     }
     :missing(at, opening) => {
@@ -104,7 +128,15 @@ simd fn Table.add_anywhere(edit self, fingerprint: u64, times: Count) -> Count? 
       is_marked = opening is :ends_run
       @insert_slot(home, at, Slot { is_remainder: true, is_marked, value: head(remainder, times) })
       @distinct += 1
+      spec with_head = @row()
+      proof rows.entry_is_at(with_head, at, at, home, remainder)
+      prove rows.values(with_head.slots, at, at + 1)[0] == with_head.slots[at].value
       @write_digits(home, Span { first: at, last: at }, times)
+      proof {
+        rows.others_stay_twice(was.row(), with_head, @row(), home, remainder)
+        @entry_is_raised(was, fingerprint, home, remainder, times)
+      }
+
       times
     }
   }
@@ -258,33 +290,120 @@ inline fn read_count(groups: [u8], shape: Shape, planes: Planes, span: Span) -> 
   count_from(high, slots.value(groups, planes, span.last))
 }
 
+// Changes one of an entry's slots, but not its remainder.
+inline fn Table.set_value(edit self, home: Size, span: Span, at: Size, value: u64) {
+  spec was = (old self).row()
+  spec remainder = was.remainder_at(span.last)
+  proved require @is_laid_out(), was.has_entry(span.first, span.last, home, remainder)
+  proved require span.first <= at <= span.last,
+    value < rows.base(@shape),
+    at < span.last or value / 16 == remainder
+  claim @is_laid_out() and identical(self, Table { ..old self, groups: @groups })
+  claim @row().has_entry(span.first, span.last, home, remainder)
+    and @row().has_the_others_of(was, home, remainder)
+  claim @row().slots == was.slots.with_item_at(at, Slot { ..was.slots[at], value })
+
+  proof {
+    values_fit(@shape)
+    rows.value_changes(was, span.first, span.last, home, remainder, at, value)
+  }
+
+  slots.set_value(edit @groups, @shape.planes(), at, value)
+}
+
 // Replaces an entry's digits with those of a count that's no lower. The table must have room.
 inline fn Table.write_digits(edit self, home: Size, span: Span, count: Count) {
+  spec was = (old self).row()
+  spec remainder = was.remainder_at(span.last)
+  spec digits = rows.digits((count - 1) / 16, old @shape)
+  proved require @is_laid_out(), was.has_entry(span.first, span.last, home, remainder)
+  proved require span.last - span.first < room.slots_for(count, @shape)
+  claim @is_laid_out()
+    and @shape == old @shape
+    and @distinct == old @distinct
+    and @row().slots.size >= was.slots.size
+  claim @used_slots
+    == old @used_slots + room.slots_for(count, @shape) - (span.last - span.first + 1)
+  claim @row().entry(home, remainder) == digits + [Int(was.slots[span.last].value)]
+  claim @row().has_the_others_of(was, home, remainder)
+
+  proof rows.number_of_digits((count - 1) / 16, @shape)
   var rest = high_part(count), at = span.first
   while rest != 0 {
+    invariant @is_laid_out()
+      and @shape == old @shape
+      and @distinct == old @distinct
+      and @row().slots.size >= was.slots.size
+    invariant span.first <= at <= span.first + digits.size
+      and rows.digits(rest, @shape) == digits[at - span.first..]
+    invariant @used_slots == old @used_slots + max(at - span.last, 0)
+    invariant @row().has_entry(span.first, max(at, span.last), home, remainder)
+    invariant @row().slots[max(at, span.last)].value == was.slots[span.last].value
+    invariant every k in span.first..at { @row().slots[k].value == digits[k - span.first] }
+    invariant @row().has_the_others_of(was, home, remainder)
+
     value = @shape.lowest_digit(rest)
+    spec before = @row()
+    proof digit_comes_off(rest, @shape)
+    prove digits[at - span.first..][0] == value
+      and digits[at - span.first..][1..] == digits[at - span.first + 1..]
     if at < span.last {
-      slots.set_value(edit @groups, @shape.planes(), at, value)
+      @set_value(home, span, at, value)
     } else {
       @insert_slot(home, at, Slot { is_remainder: false, is_marked: true, value })
+      proof digit_is_added(before, @row(), span.first, at, home, remainder, value)
     }
 
+    proof rows.others_stay_twice(was, before, @row(), home, remainder)
     rest >>= @shape.width()
     at += 1
   }
+
+  proof rows.entry_is_at(@row(), span.first, at, home, remainder)
+  prove rows.values(@row().slots, span.first, at + 1) == digits + [Int(was.slots[span.last].value)]
 }
 
 // Makes a home's run one slot longer, which pushes on the runs behind it.
 simd fn Table.insert_slot(edit self, home: Size, at: Size, slot: Slot) {
-  unrolled(@shape.planes(), planes => {
-    if not slots.has_empty_slot(@groups, planes, at) { @groups.grow_by(block_bytes(@shape), 0) }
-    if slot.is_remainder and slot.is_marked and @has_run(home) {
-      slots.clear_run_end(edit @groups, planes, at - 1)
-    }
+  proved require @is_laid_out(), @row().can_add(at, home, slot), slot.value < rows.base(@shape)
+  claim @is_laid_out() and @row().is_after_adding((old self).row(), at, home, slot)
+  claim @row().slots.size >= (old self).row().slots.size
+  claim identical(self, Table { ..old self, groups: @groups, used_slots: old @used_slots + 1 })
 
-    slots.add_home(edit @groups, planes, home)
-    slots.insert(edit @groups, planes, home, at, slot)
-  })
+  spec was = @view()
+  if not unrolled(@shape.planes(), planes => slots.has_empty_slot(@groups, planes, at)) {
+    @groups.grow_by(block_bytes(@shape), 0)
+  }
 
+  spec padding = slots.view(@groups[(old @groups).size..], @shape.planes())
+  proof {
+    values_fit(@shape)
+    slots.zeros_are_appended(@groups, old @groups, @shape.planes())
+    rows.padding_is_harmless(was.row, padding.row, at, home, slot)
+    prove @is_laid_out()
+  }
+
+  unrolled(@shape.planes(), planes => shift_in(edit @groups, planes, home, at, slot))
+  proof rows.adding_after_padding(was.row, padding.row, @row(), at, home, slot)
   @used_slots += 1
+}
+
+// There has to be an empty slot from `at` on.
+inline fn shift_in(edit groups: [u8], planes: Planes, home: Size, at: Size, slot: Slot) {
+  spec was = slots.view(old groups, planes)
+  proved require slots.is_whole(groups, planes), was.is_laid_out(), was.row.can_add(at, home, slot)
+  proved require slots.fits_planes(slot.value, planes)
+  claim slots.view(groups, planes).is_laid_out()
+    and slots.view(groups, planes).row.is_after_adding(was.row, at, home, slot)
+
+  if slot.is_remainder
+      and slot.is_marked
+      and bits.is_set(slots.homes(groups, planes, home >> 4), home & 15) {
+    slots.clear_run_end(edit groups, planes, at - 1)
+  }
+
+  slots.add_home(edit groups, planes, home)
+  proof earlier_groups_stay(slots.view(groups, planes), was, home, at, slot)
+  slots.insert(edit groups, planes, home, at, slot)
+  proof rows.slot_is_added(was.row, at, home, slot)
 }

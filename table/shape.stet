@@ -1,4 +1,6 @@
 // The arithmetic of a table: how it splits a fingerprint, and how many slots a count takes.
+import ./room
+import ./rows
 
 // A table has at least one block of 64 slots. Above 2^48 slots, its bytes wouldn't fit in a List.
 pub const min_home_bits = 6
@@ -92,8 +94,14 @@ pub inline fn remainder_in(head: u64) -> u64 { head >> low_count_bits }
 pub inline fn Shape.lowest_digit(self, high: u64) -> u64 { high & ((u64(1) << @width()) - 1) }
 
 pub inline fn Shape.digits(self, count: Count) -> Size {
+  claim 1 + result == room.slots_for(count, self)
+
   var digits = 0, rest = high_part(count)
+  proof rows.number_of_digits(rest, self)
   while rest > 0 {
+    invariant 1 + digits + rows.digits(rest, self).size == room.slots_for(count, self)
+
+    proof unfold rows.base(self)
     rest >>= @width()
     digits += 1
   }

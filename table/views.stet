@@ -110,6 +110,10 @@ pub spec fn View.knows_open_runs(self, end: Int) -> Bool {
     and every group in 0..end { @open_runs[group] == min(@row.open_runs(16 * group), 255) }
 }
 
+pub spec fn View.is_laid_out(self) -> Bool {
+  @row.is_laid_out() and @knows_open_runs(@open_runs.size)
+}
+
 // Whether only the slots differ.
 pub spec fn View.has_headers_of(self, before: View) -> Bool {
   @row.homes == before.row.homes

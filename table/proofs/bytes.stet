@@ -449,6 +449,26 @@ pub proof fn zeros_are_empty(bytes: [u8], planes: Planes) {
   view_reads_the_bytes(bytes, planes)
 }
 
+pub proof fn zeros_are_appended(after: [u8], before: [u8], planes: Planes) {
+  require is_whole(before, planes),
+    after.size == before.size or after.size == before.size + 4 * size_of_group(planes)
+  require every at in 0..after.size {
+    after[at] == if at < before.size { before[at] } else { 0 }
+  }
+
+  spec padding = view(after[before.size..], planes)
+  claim is_whole(after, planes) and view(after, planes) == view(before, planes).followed_by(padding)
+  claim padding.row.is_empty() and every open in padding.open_runs { open == 0 }
+
+  spec middle = groups_in(before.size, planes)
+  spec end = if after.size == before.size { middle } else { middle + 4 }
+  whole_groups(end, planes)
+  prove after[..before.size] == before
+  view_of_part(after, planes, 0, middle)
+  view_of_part(after, planes, middle, end)
+  zeros_are_empty(after[before.size..], planes)
+}
+
 // Rank on a word of run ends is rank on the row.
 pub proof fn ends_in_word(kinds: Kinds, slots: [Slot], from: Int, size: Int) {
   require 0 <= size < 64, kinds.describes(slots, from, size)
