@@ -11,10 +11,14 @@ inline fn Table.prefetch(self, planes: Planes, fingerprint: u64) {
 
 pub simd fn Table.count_all(self, fingerprints: [u64], edit counts: [Int]) {
   require counts.size == fingerprints.size
+  proved require @is_sound(), @covers(fingerprints)
+  claim every at, fingerprint in fingerprints { counts[at] == @counts()[Int(fingerprint)] }
 
   unrolled(@shape.planes(), planes => {
     for fingerprint in fingerprints.first_items(lead) { @prefetch(planes, fingerprint) }
     for at, fingerprint in fingerprints {
+      invariant every done in 0..at { counts[done] == @counts()[Int(fingerprints[done])] }
+
       if fingerprints.get(at + lead) is some(later) { @prefetch(planes, later) }
       counts[at] = @count_near(planes, fingerprint)
     }
@@ -23,9 +27,21 @@ pub simd fn Table.count_all(self, fingerprints: [u64], edit counts: [Int]) {
 
 // Adds one to the count of each fingerprint, until one doesn't fit. Returns how many it added.
 pub simd fn Table.add_all(edit self, fingerprints: [u64]) -> Size {
+  spec before = (old self).counts()
+  proved require @is_sound(), @covers(fingerprints)
+  claim @is_sound() and @shape == old @shape and result <= fingerprints.size
+  claim @counts() == room.with_each(before, fingerprints[..result])
+  claim result == fingerprints.size
+    or not room.fits(room.with_each(before, fingerprints[..result + 1]), @shape)
+
   unrolled(@shape.planes(), planes => {
     for fingerprint in fingerprints.first_items(lead) { @prefetch(planes, fingerprint) }
     for at, fingerprint in fingerprints {
+      invariant @is_sound()
+        and @shape == old @shape
+        and @counts() == room.with_each(before, fingerprints[..at])
+
+      prove room.with_each(before, fingerprints[..at + 1]) == room.raised(@counts(), fingerprint, 1)
       if fingerprints.get(at + lead) is some(later) { @prefetch(planes, later) }
       if @add_near(planes, fingerprint, 1) is none { return at }
     }
@@ -37,11 +53,22 @@ pub simd fn Table.add_all(edit self, fingerprints: [u64]) -> Size {
 // Whether this many more adds of one must fit, whatever they are, once the table has doubled within
 // the limit. Each takes at most a slot, and a doubling makes an entry at most half again as long.
 pub fn Table.is_sure_to_fit(self, adds: Size, slot_limit: Int) -> Bool {
+  proved require @is_sound()
+  claim if result { room.has_spare_slots(@counts(), adds, @shape, slot_limit) }
+
+  proof @sizes_are_right()
   var shape = @shape, used_at_most = @used_slots
   while used_at_most + adds > shape.capacity() {
+    invariant room.slots_needed(@counts(), shape) <= used_at_most
+    invariant if room.has_spare_slots(@counts(), adds, shape, slot_limit) {
+      room.has_spare_slots(@counts(), adds, @shape, slot_limit)
+    }
+
+    proof if room.can_double(shape, slot_limit) { room.doubling_adds_half(@counts(), shape) }
     shape = shape.doubled(slot_limit) else return false
     used_at_most += used_at_most / 2
   }
 
+  proof room.capacity_is_15_in_16(shape)
   true
 }

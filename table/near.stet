@@ -61,6 +61,20 @@ inline fn Sighting.runs_left(self) -> Int {
   @runs_before + Int(@has_run) - @kinds.run_ends().count_ones()
 }
 
+// Bit i of this is set if a run could start in lane i.
+inline fn Sighting.after_ends(self) -> u32 { u32(((@kinds.run_ends() << 1) | 1) & 0xffff_ffff) }
+
+// Whether the home's run, and a slot after it, are in the pair.
+inline fn Sighting.shows_whole_run(self) -> Bool {
+  @after_ends().count_ones() > @runs_before + Int(@has_run)
+}
+
+// Returns the lanes that hold the remainders of the home's run, which starts at `first`.
+inline fn Sighting.entries(self, first: Lane) -> u64 {
+  run = bits.from(bits.through_lowest(bits.from(@kinds.run_ends(), first)), first)
+  run & @kinds.remainders & bits.all_if(@has_run)
+}
+
 inline fn Table.count_near(self, planes: Planes, fingerprint: u64) -> Int {
   proved require @is_sound(), fingerprint < @counts().size, planes == @shape.planes()
   claim result == @counts()[Int(fingerprint)]
@@ -87,16 +101,33 @@ inline fn Table.count_near(self, planes: Planes, fingerprint: u64) -> Int {
 }
 
 inline fn Table.add_near(edit self, planes: Planes, fingerprint: u64, times: Count) -> Count? {
+  proved require @is_sound(), fingerprint < @counts().size, planes == @shape.planes()
+  claim @is_after_add(old self, fingerprint, times, result)
+
   home = @shape.home(fingerprint)
   remainder = @shape.remainder(fingerprint)
   shape = @shape
   has_room = @has_room(1)
+  spec was = self
+  proof {
+    fingerprint_splits(@shape, fingerprint)
+    values_fit(@shape)
+    @room_for_an_add(fingerprint, home, remainder, times)
+  }
+
   edit pair = slots.pair_at(edit @groups, planes, home)
   seen = sight(pair, planes, home, remainder)
+  spec pair_was = pair
+  proof {
+    was.sighting_is_exact(seen, pair, home, remainder)
+    was.sighting_tells_the_count(seen, pair, fingerprint, home, remainder)
+  }
+
   if seen.lookalikes != 0 and seen.is_found() {
     last = seen.first_lookalike()
     value = slots.value(pair, planes, last)
     if u64(times) > (~value & low_count_mask) { return @add_anywhere(fingerprint, times) }
+    prove value % 16 + times < 16 by bits
     count = if seen.has_digits() {
       read_count(pair, shape, planes, seen.span())
     } else {
@@ -104,34 +135,60 @@ inline fn Table.add_near(edit self, planes: Planes, fingerprint: u64, times: Cou
     }
 
     slots.add_to_low_byte(edit pair, planes, last, u8(times))
+    proof {
+      @pair_is_replaced(was, home)
+      @low_bits_are_raised(
+        was,
+        fingerprint,
+        home,
+        remainder,
+        times,
+        home / 16 * 16 + seen.span().first,
+        home / 16 * 16 + last,
+      )
+    }
+
     return count + times
   }
 
-  // Bit i of this is set if a run could start in lane i.
-  after_ends = u32(((seen.kinds.run_ends() << 1) | 1) & 0xffff_ffff)
-  if after_ends.count_ones() <= seen.runs_before + Int(seen.has_run)
-      or high_part(times) != 0
-      or not has_room {
+  if not seen.shows_whole_run() or high_part(times) != 0 or not has_room {
     return @add_anywhere(fingerprint, times)
   }
 
-  first = max(home & 15, bits.select(after_ends, seen.runs_before))
-  run = bits.from(bits.through_lowest(bits.from(seen.kinds.run_ends(), first)), first)
-  entries = run & seen.kinds.remainders & bits.all_if(seen.has_run)
+  lane = bits.select(seen.after_ends(), seen.runs_before)
+  first = max(home & 15, lane)
+  entries = seen.entries(first)
   if (entries & seen.lookalikes) != 0 { return @add_anywhere(fingerprint, times) }
 
-  at = max(first, (entries & slots.lanes_below(pair, planes, remainder)).bit_width())
+  below = slots.lanes_below(pair, planes, remainder)
+  at = max(first, (entries & below).bit_width())
   is_last = (entries >> at) == 0
   slot = Slot { is_remainder: true, is_marked: is_last, value: head(remainder, times) }
   kinds = Kinds { ..seen.kinds, marks: seen.kinds.marks & ~(entries & bits.all_if(is_last)) }
+  spec place = home / 16 * 16 + at
+  proof {
+    bits.no_high_bits(seen.kinds.remainders, 32)
+    prove seen.kinds.run_ends() >> 32 == 0 by bits
+    seen.run_is_found(was.row(), home, remainder, lane)
+    seen.gap_is_found(was.row(), home, remainder, first, entries, below, slot)
+    was.missing_means_zero(fingerprint, home, remainder)
+  }
+
   if bits.from(kinds.used() ^ 0xffff_ffff, at) != 0 {
+    proof empty_lane(kinds, was.row().slots_before_adding(place, home, slot), home / 16 * 16, at)
     slots.add_home(edit pair, planes, home & 15)
     slots.insert_in_pair(edit pair, planes, kinds, at, slot)
+    proof {
+      @pair_is_replaced(was, home)
+      pair_is_shifted(@view(), was.view(), kinds, home, at, slot)
+    }
+
     @used_slots += 1
   } else {
     @insert_slot(home, (home & ~15) + at, slot)
   }
 
   @distinct += 1
+  proof @entry_is_raised(was, fingerprint, home, remainder, times)
   times
 }

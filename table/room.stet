@@ -66,6 +66,25 @@ pub spec fn raised(counts: [Int], fingerprint: Int, times: Int) -> [Int] {
   counts.with_item_at(fingerprint, count + times)
 }
 
+// Returns the counts after each of these fingerprints has been added once.
+pub spec fn with_each(counts: [Int], fingerprints: [u64]) -> [Int] {
+  claim result.size == counts.size
+  claim every at in 0..counts.size {
+    result[at] == counts[at] + fingerprints.count(own => own == at)
+  }
+
+  last = fingerprints.last() else return counts
+  raised(with_each(counts, fingerprints[..fingerprints.size - 1]), last, 1)
+}
+
+// Whether some size within the limit has a slot to spare for each of these adds.
+pub spec fn has_spare_slots(counts: [Int], adds: Int, shape: Shape, slot_limit: Int) -> Bool {
+  decreases shape.remainder_bits
+
+  16 * (slots_needed(counts, shape) + adds) <= 15 * (1 << shape.home_bits)
+    or (can_double(shape, slot_limit) and has_spare_slots(counts, adds, twice(shape), slot_limit))
+}
+
 pub spec fn none_higher(counts: [Int], limits: [Int]) -> Bool {
   counts.size == limits.size and every at in 0..counts.size { 0 <= counts[at] <= limits[at] }
 }
@@ -180,4 +199,27 @@ pub proof fn no_size_is_missed(counts: [Int], shape: Shape, slot_limit: Int, oth
   claim if fits(counts, other) { can_fit(counts, shape, slot_limit) }
 
   if other != shape { no_size_is_missed(counts, twice(shape), slot_limit, other) }
+}
+
+pub proof fn spare_slots_are_enough(counts: [Int], more: [Int], shape: Shape, slot_limit: Int) {
+  require none_higher(counts, more),
+    has_spare_slots(counts, more.sum() - counts.sum(), shape, slot_limit)
+  decreases shape.remainder_bits
+  claim can_fit(more, shape, slot_limit)
+
+  higher_lists_take_more(counts, more, shape)
+  if not fits(more, shape) {
+    spare_slots_are_enough(counts, more, twice(shape), slot_limit)
+  }
+}
+
+pub proof fn each_adds_one(counts: [Int], fingerprints: [u64]) {
+  require every own in fingerprints { own < counts.size }
+  claim with_each(counts, fingerprints).sum() == counts.sum() + fingerprints.size
+
+  if fingerprints.size > 0 { each_adds_one(counts, fingerprints[..fingerprints.size - 1]) }
+}
+
+pub proof fn adding_in_two_parts(counts: [Int], first: [u64], second: [u64]) {
+  claim with_each(with_each(counts, first), second) == with_each(counts, first + second)
 }
