@@ -16,6 +16,7 @@ part proofs/entries, proofs/sightings, proofs/adding, proofs/near_adds
 import masks
 import parallel
 import ./bits
+import ./listings { are_in_order, lists, lists_bucket, tally }
 import ./room
 import ./rows { Row }
 import ./shape {

@@ -129,6 +129,9 @@ inline fn Table.count_ending_at(self, planes: Planes, last: Size) -> Count {
 
 // Merges two lists that are in order of fingerprint. Each sum has to fit in an Int.
 pub fn summed(take ours: List<Entry>, take theirs: List<Entry>) -> List<Entry> {
+  proved require are_in_order(ours), are_in_order(theirs)
+  claim listings.is_sum(result, ours, theirs)
+
   if ours.is_empty() { return theirs }
   if theirs.is_empty() { return ours }
 
@@ -137,6 +140,14 @@ pub fn summed(take ours: List<Entry>, take theirs: List<Entry>) -> List<Entry> {
 
   // Which list goes next is a coin toss, so this doesn't branch on it.
   while our_at < ours.size and their_at < theirs.size {
+    invariant 0 <= our_at <= ours.size and 0 <= their_at <= theirs.size
+    invariant listings.is_sum(sums, ours[..our_at], theirs[..their_at])
+    invariant every sum in sums {
+      (our_at == ours.size or sum.fingerprint < ours[our_at].fingerprint)
+        and (their_at == theirs.size or sum.fingerprint < theirs[their_at].fingerprint)
+    }
+
+    spec before = sums
     (our, their) = (ours[our_at], theirs[their_at])
     takes_ours = Int(our.fingerprint <= their.fingerprint)
     takes_theirs = Int(their.fingerprint <= our.fingerprint)
@@ -145,10 +156,14 @@ pub fn summed(take ours: List<Entry>, take theirs: List<Entry>) -> List<Entry> {
       count: (our.count & -takes_ours) + (their.count & -takes_theirs),
     })
 
+    prove sums[..before.size] == before
+      and ours[..our_at + 1][..our_at] == ours[..our_at]
+      and theirs[..their_at + 1][..their_at] == theirs[..their_at]
     our_at += takes_ours
     their_at += takes_theirs
   }
 
+  proof listings.rest_is_appended(sums, ours, our_at, theirs, their_at)
   sums.extend(ours[our_at..])
   sums.extend(theirs[their_at..])
   sums

@@ -1,0 +1,198 @@
+// What a list of entries says about the counts, for claims to use. None of this is compiled.
+import ./runs { Entry }
+
+pub spec fn are_in_order(entries: [Entry]) -> Bool {
+  every high in 0..entries.size {
+    every low in 0..high { entries[low].fingerprint < entries[high].fingerprint }
+  }
+}
+
+// Whether these are, in order, all the counts that aren't 0 for the fingerprints `from..to`.
+pub spec fn lists(entries: [Entry], counts: [Int], from: Int, to: Int) -> Bool {
+  0 <= from <= to <= counts.size
+    and are_in_order(entries)
+    and (every entry in entries {
+      from <= entry.fingerprint < to and counts[Int(entry.fingerprint)] == entry.count
+    })
+    and every at in from..to {
+      counts[at] == 0 or any entry in entries { entry.fingerprint == at }
+    }
+}
+
+// Where one of 2^bucket_bits equal ranges of fingerprints starts.
+pub spec fn bucket_start(number: Int, bucket_bits: Int, fingerprint_bits: Int) -> Int {
+  number * (1 << max(fingerprint_bits - bucket_bits, 0))
+}
+
+pub spec fn lists_bucket(
+  entries: [Entry],
+  counts: [Int],
+  number: Int,
+  bucket_bits: Int,
+  fingerprint_bits: Int,
+) -> Bool {
+  lists(
+    entries,
+    counts,
+    bucket_start(number, bucket_bits, fingerprint_bits),
+    bucket_start(number + 1, bucket_bits, fingerprint_bits),
+  )
+}
+
+// What some entries add to a fingerprint's count.
+pub spec fn tally(entries: [Entry], fingerprint: Int) -> Int {
+  claim result >= 0 and (result > 0) == any entry in entries { entry.fingerprint == fingerprint }
+
+  last = entries.last() else return 0
+  tally(entries[..entries.size - 1], fingerprint)
+    + if last.fingerprint == fingerprint { Int(last.count) } else { 0 }
+}
+
+pub proof fn tally_of_both(first: [Entry], second: [Entry], fingerprint: Int) {
+  claim tally(first + second, fingerprint) == tally(first, fingerprint) + tally(second, fingerprint)
+
+  if second.size > 0 { tally_of_both(first, second[..second.size - 1], fingerprint) }
+}
+
+pub proof fn tally_in_order(entries: [Entry], at: Int) {
+  require are_in_order(entries), 0 <= at < entries.size
+  claim tally(entries, entries[at].fingerprint) == entries[at].count
+
+  if at < entries.size - 1 { tally_in_order(entries[..entries.size - 1], at) }
+}
+
+// Whether some entries are in order, and add up to these counts for the fingerprints `from..to`.
+pub spec fn tallies(entries: [Entry], counts: [Int], from: Int, to: Int) -> Bool {
+  0 <= from <= to <= counts.size
+    and are_in_order(entries)
+    and (every entry in entries { from <= entry.fingerprint < to })
+    and every at in from..to { tally(entries, at) == counts[at] }
+}
+
+pub proof fn listing_is_tallying(entries: [Entry], counts: [Int], from: Int, to: Int) {
+  claim lists(entries, counts, from, to) == tallies(entries, counts, from, to)
+
+  if are_in_order(entries) {
+    prove every at in 0..entries.size {
+      tally(entries, entries[at].fingerprint) == entries[at].count
+    } by {
+      tally_in_order(entries, at)
+    }
+
+    if lists(entries, counts, from, to) { prove tallies(entries, counts, from, to) }
+    if tallies(entries, counts, from, to) { prove lists(entries, counts, from, to) }
+  }
+}
+
+pub proof fn listings_join(
+  first: [Entry],
+  second: [Entry],
+  counts: [Int],
+  from: Int,
+  middle: Int,
+  to: Int,
+) {
+  require lists(first, counts, from, middle), lists(second, counts, middle, to)
+  claim lists(first + second, counts, from, to)
+
+  prove every at in from..to { counts[at] == 0 or tally(first + second, at) > 0 } by {
+    tally_of_both(first, second, at)
+  }
+}
+
+// Where the entries from a position on start.
+pub spec fn boundary(entries: [Entry], at: Int, to: Int) -> Int {
+  if entries.get(at) is some(entry) { Int(entry.fingerprint) } else { to }
+}
+
+pub proof fn listings_split(entries: [Entry], counts: [Int], from: Int, to: Int, at: Int) {
+  require lists(entries, counts, from, to), 0 <= at <= entries.size
+
+  spec middle = boundary(entries, at, to)
+  claim lists(entries[..at], counts, from, middle) and lists(entries[at..], counts, middle, to)
+
+  prove entries == entries[..at] + entries[at..]
+  prove every own in from..to {
+    counts[own] == 0 or tally(if own < middle { entries[..at] } else { entries[at..] }, own) > 0
+  } by {
+    tally_of_both(entries[..at], entries[at..], own)
+  }
+}
+
+pub proof fn filtering_narrows(
+  entries: [Entry],
+  counts: [Int],
+  from: Int,
+  to: Int,
+  low: Int,
+  high: Int,
+) {
+  require lists(entries, counts, from, to), from <= low <= high <= to
+  claim lists(entries.filter(entry => low <= entry.fingerprint < high), counts, low, high)
+}
+
+pub spec fn added(ours: [Int], theirs: [Int]) -> [Int] {
+  claim result.size == ours.size
+  claim every at in 0..ours.size { result[at] == ours[at] + (theirs.get(at) else 0) }
+
+  range_list(0, ours.size).map(at => ours[at] + (theirs.get(at) else 0))
+}
+
+// Whether one list is in order, and adds what two others do.
+pub spec fn is_sum(sums: [Entry], ours: [Entry], theirs: [Entry]) -> Bool {
+  are_in_order(sums)
+    and every at in 0..1 << 64 { tally(sums, at) == tally(ours, at) + tally(theirs, at) }
+}
+
+pub proof fn listings_add(
+  sums: [Entry],
+  ours: [Entry],
+  theirs: [Entry],
+  our_counts: [Int],
+  their_counts: [Int],
+  from: Int,
+  to: Int,
+) {
+  require is_sum(sums, ours, theirs),
+    lists(ours, our_counts, from, to),
+    lists(theirs, their_counts, from, to),
+    to <= 1 << 64
+  claim lists(sums, added(our_counts, their_counts), from, to)
+
+  listing_is_tallying(ours, our_counts, from, to)
+  listing_is_tallying(theirs, their_counts, from, to)
+  listing_is_tallying(sums, added(our_counts, their_counts), from, to)
+  prove every entry in sums { from <= entry.fingerprint < to } by {
+    prove tally(sums, entry.fingerprint) > 0
+  }
+}
+
+// Once one of two lists has run out, the rest of the other follows their sums.
+pub proof fn rest_is_appended(
+  sums: [Entry],
+  ours: [Entry],
+  our_at: Int,
+  theirs: [Entry],
+  their_at: Int,
+) {
+  require 0 <= our_at <= ours.size,
+    0 <= their_at <= theirs.size,
+    our_at == ours.size or their_at == theirs.size
+  require are_in_order(ours), are_in_order(theirs), is_sum(sums, ours[..our_at], theirs[..their_at])
+  require every sum in sums {
+    (our_at == ours.size or sum.fingerprint < ours[our_at].fingerprint)
+      and (their_at == theirs.size or sum.fingerprint < theirs[their_at].fingerprint)
+  }
+
+  spec all = sums + ours[our_at..] + theirs[their_at..]
+  claim is_sum(all, ours, theirs)
+
+  prove ours == ours[..our_at] + ours[our_at..]
+    and theirs == theirs[..their_at] + theirs[their_at..]
+  prove every at in 0..1 << 64 { tally(all, at) == tally(ours, at) + tally(theirs, at) } by {
+    tally_of_both(sums, ours[our_at..], at)
+    tally_of_both(sums + ours[our_at..], theirs[their_at..], at)
+    tally_of_both(ours[..our_at], ours[our_at..], at)
+    tally_of_both(theirs[..their_at], theirs[their_at..], at)
+  }
+}
