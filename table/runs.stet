@@ -11,7 +11,7 @@
 // The last runs may be pushed past the last home, so a table ends with a spare block of 64 slots,
 // and gets more of them if it needs to.
 part near, batches, sweeps, rebuilding, soundness
-part proofs/entries, proofs/sightings, proofs/adding, proofs/near_adds
+part proofs/entries, proofs/sightings, proofs/adding, proofs/near_adds, proofs/reading
 
 import masks
 import parallel

@@ -10,6 +10,13 @@ pub proof fn Table.sizes_are_right(self) {
   unfold @is_sound()
 }
 
+proof fn Table.sound_means_laid_out(self) {
+  require @is_sound()
+  claim @is_laid_out()
+
+  unfold @is_sound()
+}
+
 proof fn Table.holding_makes_it_sound(self, counts: [Int]) {
   require @holds(counts)
   claim @is_sound() and @counts() == counts
