@@ -59,39 +59,85 @@ fn rebuilt(
   var sample = Census {}
   for entry in bucket(0) { sample.include(entry.count) }
   scale = min(1 << source.bucket_bits, source.most_entries / max(sample.entries, 1))
-  var shape = fitting(smallest, slot_limit, tried => scale * sample.slots(tried))
+  var shape = fitting(smallest, slot_limit, sample, scale)
   loop {
     draft = drafted(shape, source.bucket_bits, bucket)
-    needed = fitting(smallest, slot_limit, tried => draft.census.slots(tried))
+    needed = fitting(smallest, slot_limit, draft.census, 1)
     if needed == shape { return draft.finished() }
     shape = needed
   }
 }
 
-// Doubles a shape until it has room, or can't be doubled within the limit.
-fn fitting(smallest: Shape, slot_limit: Int, slots_needed: fn(Shape) -> Int) -> Shape {
+// Doubles a shape until it has room for `scale` times what a census found, or can't be doubled
+// within the limit.
+fn fitting(smallest: Shape, slot_limit: Int, census: Census, scale: Int) -> Shape {
+  claim result.fingerprint_bits() == smallest.fingerprint_bits()
+  claim if scale == 1 { result == census.grown(smallest, slot_limit) }
+
   var shape = smallest
-  while slots_needed(shape) > shape.capacity() { shape = shape.doubled(slot_limit) else break }
+  while scale * census.slots(shape) > shape.capacity() {
+    invariant shape.fingerprint_bits() == smallest.fingerprint_bits()
+    invariant if scale == 1 {
+      census.grown(shape, slot_limit) == census.grown(smallest, slot_limit)
+    }
+
+    proof room.capacity_is_15_in_16(shape)
+    shape = shape.doubled(slot_limit) else break
+  }
+
+  proof room.capacity_is_15_in_16(shape)
   shape
 }
 
 // Enough about some entries to tell how many slots they take in any shape. `lengths[n]` is how many
 // of their counts have a high part of n bits, for n from 1.
-data Census { entries: Size = 0, lengths: [Int; 64] = [0; 64] }
+data Census { entries: Size = 0, lengths: [Size; 64] = [0; 64] }
 
 inline fn Census.include(edit self, count: Count) {
+  claim @entries == old @entries + 1 and @has_digits_of(old self, count)
+
   @entries += 1
+  @include_digits(count)
+}
+
+inline fn Census.include_digits(edit self, count: Count) {
+  claim @entries == old @entries and @has_digits_of(old self, count)
+
   if high_part(count) != 0 { @lengths[high_part(count).bit_width()] += 1 }
+  proof one_length_is_counted(self, old self, count)
 }
 
 fn Census.include_all(edit self, other: Census) {
+  claim @entries == old @entries + other.entries
+  claim every shape: Shape {
+    @digits(shape) == (old self).digits(shape) + other.digits(shape)
+  }
+
   @entries += other.entries
-  for length, entries in other.lengths { @lengths[length] += entries }
+  for length, entries in other.lengths {
+    invariant every at in 0..64 {
+      @lengths[at] == (old @lengths)[at] + if at < length { other.lengths[at] } else { 0 }
+    }
+
+    @lengths[length] += entries
+  }
+
+  prove every shape: Shape {
+    @digits(shape) == (old self).digits(shape) + other.digits(shape)
+  } by {
+    censuses_add(self, old self, other, shape, 64)
+  }
 }
 
 fn Census.slots(self, shape: Shape) -> Size {
+  claim result == @entries + @digits(shape)
+
   var slots = @entries
   for length, entries in @lengths {
+    invariant slots == @entries + @digits_below(shape, length)
+
+    proof room.digits_cover_the_bits(length, shape.width())
+    prove length.ceil_div(shape.width()) == room.digits_for(length, shape.width())
     if entries > 0 { slots += entries * length.ceil_div(shape.width()) }
   }
 
@@ -230,7 +276,7 @@ inline fn write_digits(
   if last + 1 >= kinds.size { return last }
 
   var rest = high_part(count)
-  census.lengths[rest.bit_width()] += 1
+  census.include_digits(count)
   for at in first..last {
     slots.set_value(edit groups, shape.planes(), at, shape.lowest_digit(rest))
     kinds[at + 1] = mark_flag

@@ -11,7 +11,12 @@
 // The last runs may be pushed past the last home, so a table ends with a spare block of 64 slots,
 // and gets more of them if it needs to.
 part near, batches, sweeps, rebuilding, soundness
-part proofs/entries, proofs/sightings, proofs/adding, proofs/near_adds, proofs/reading
+part proofs/entries
+part proofs/sightings
+part proofs/adding
+part proofs/near_adds
+part proofs/reading
+part proofs/census
 
 import masks
 import parallel
