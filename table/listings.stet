@@ -1,5 +1,7 @@
 // What a list of entries says about the counts, for claims to use. None of this is compiled.
+import ./room
 import ./runs { Entry }
+import ./shape { Shape }
 
 pub spec fn are_in_order(entries: [Entry]) -> Bool {
   every high in 0..entries.size {
@@ -194,5 +196,45 @@ pub proof fn rest_is_appended(
     tally_of_both(sums + ours[our_at..], theirs[their_at..], at)
     tally_of_both(ours[..our_at], ours[our_at..], at)
     tally_of_both(theirs[..their_at], theirs[their_at..], at)
+  }
+}
+
+// The counts that some entries give to `size` fingerprints in a row.
+pub spec fn spread(entries: [Entry], from: Int, size: Int) -> [Int] {
+  opaque
+
+  require size >= 0
+  claim result.size == size and every at in 0..size { result[at] == tally(entries, from + at) }
+
+  range_list(0, size).map(at => tally(entries, from + at))
+}
+
+pub spec fn slots_taken(entries: [Entry], shape: Shape) -> Int {
+  entries.sum(entry => room.slots_for(entry.count, shape))
+}
+
+pub spec fn are_within(entries: [Entry], from: Int, to: Int) -> Bool {
+  are_in_order(entries) and every entry in entries { from <= entry.fingerprint < to }
+}
+
+pub proof fn last_entry_is_spread(entries: [Entry], from: Int, size: Int) {
+  require size >= 0, entries.size > 0, are_within(entries, from, from + size)
+
+  spec last = entries[entries.size - 1]
+  spec before = spread(entries[..entries.size - 1], from, size)
+  claim before[last.fingerprint - from] == 0
+  claim spread(entries, from, size) == before.with_item_at(last.fingerprint - from, last.count)
+}
+
+pub proof fn spreading_keeps_the_sizes(entries: [Entry], from: Int, size: Int, shape: Shape) {
+  require size >= 0, are_within(entries, from, from + size)
+  claim room.slots_needed(spread(entries, from, size), shape) == slots_taken(entries, shape)
+  claim spread(entries, from, size).count(count => count > 0) == entries.size
+
+  if entries.size > 0 {
+    spreading_keeps_the_sizes(entries[..entries.size - 1], from, size, shape)
+    last_entry_is_spread(entries, from, size)
+  } else {
+    prove every count in spread(entries, from, size) { count == 0 }
   }
 }

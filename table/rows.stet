@@ -1,5 +1,5 @@
 // What a row of slots means, for claims to use. None of this is compiled.
-part proofs/ranks, proofs/digits, proofs/edits, proofs/joins
+part proofs/ranks, proofs/digits, proofs/edits, proofs/joins, proofs/appending
 
 import ./room
 import ./shape { Shape }

@@ -16,7 +16,7 @@ part proofs/sightings
 part proofs/adding
 part proofs/near_adds
 part proofs/reading
-part proofs/census
+part proofs/census, proofs/writing
 
 import masks
 import parallel
