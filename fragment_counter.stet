@@ -173,8 +173,13 @@ fn Filter.add_round(edit self, round: Fragments) {
 
   bucket_bits = runs.bucket_bits_for(max(round.size, @slots()))
   buckets = Buckets.new(round, @hasher(), bucket_bits)
-  source = runs.Source { bucket_bits, most_entries: round.size }
-  @table = @table.with_added(source, @growth_limit, number => buckets.entries(number))
+  source = runs.Source {
+    fingerprint_bits: @fingerprint_bits(),
+    bucket_bits,
+    most_entries: round.size,
+  }
+
+  @table = @table.with_added(source, @growth_limit, buckets)
     else panic("there was room for each fragment to take a slot")
 }
 

@@ -5,7 +5,7 @@
 import parallel
 import sorted/numbers
 import ../table/bits
-import ../table/runs { BucketBits, Entry }
+import ../table/runs { BucketBits, Bucketed, Entry, Source }
 import ../table/shape { Planes, unrolled }
 import ./fragments { Fragments, Hasher }
 
@@ -64,6 +64,14 @@ simd fn deal(fingerprints: [u64], low_bits: LowBits, edit items: [u8], edit star
       for at in 0..size { item[at] = u8((fingerprint >> (8 * at)) & 0xff) }
     }
   })
+}
+
+pub Buckets is Bucketed {
+  spec fn bucketed_counts(self) -> [Int] { [] }
+
+  spec fn has_buckets(self, bucket_bits: Int, fingerprint_bits: Int) -> Bool { false }
+
+  fn entries_of(self, _source: Source, number: Size) -> List<Entry> { @entries(number) }
 }
 
 // Returns a bucket's fingerprints in order, with how often each turned up.

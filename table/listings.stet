@@ -238,3 +238,36 @@ pub proof fn spreading_keeps_the_sizes(entries: [Entry], from: Int, size: Int, s
     prove every count in spread(entries, from, size) { count == 0 }
   }
 }
+
+// Returns the counts after these entries have been added.
+pub spec fn with_entries(counts: [Int], entries: [Entry]) -> [Int] {
+  opaque
+
+  claim result.size == counts.size
+    and every at in 0..counts.size { result[at] == counts[at] + tally(entries, at) }
+
+  range_list(0, counts.size).map(at => counts[at] + tally(entries, at))
+}
+
+// If all the entries fit, so do the first few.
+pub proof fn one_more_entry(counts: [Int], entries: [Entry], done: Int, shape: Shape) {
+  require 0 <= done < entries.size,
+    entries[done].fingerprint < counts.size,
+    every count in counts { count >= 0 }
+
+  spec next = with_entries(counts, entries[..done + 1])
+  claim next == room.raised(
+    with_entries(counts, entries[..done]),
+    entries[done].fingerprint,
+    entries[done].count,
+  )
+  claim room.slots_needed(next, shape) <= room.slots_needed(with_entries(counts, entries), shape)
+
+  prove entries[..done + 1][..done] == entries[..done]
+    and entries == entries[..done + 1] + entries[done + 1..]
+  prove every at in 0..counts.size { 0 <= next[at] <= with_entries(counts, entries)[at] } by {
+    tally_of_both(entries[..done + 1], entries[done + 1..], at)
+  }
+
+  room.higher_lists_take_more(next, with_entries(counts, entries), shape)
+}

@@ -4,65 +4,169 @@
 // reached into it. The few entries that would go past a stretch's end are then added one by one.
 part of runs
 
+// Counts that can be read as entries, a bucket at a time.
+pub trait Bucketed {
+  spec bucketed_counts(self) -> [Int]
+
+  // Whether it has fingerprints of this length, and can give them in 2^bucket_bits buckets.
+  spec has_buckets(self, bucket_bits: Int, fingerprint_bits: Int) -> Bool
+
+  pure entries_of(self, source: Source, number: Size) -> List<Entry>
+    proved require @has_buckets(source.bucket_bits, source.fingerprint_bits),
+      number < 1 << source.bucket_bits
+    claim lists_bucket(
+      result,
+      @bucketed_counts(),
+      number,
+      source.bucket_bits,
+      source.fingerprint_bits,
+    )
+}
+
 // Describes the entries that a table is built from.
-pub data Source { bucket_bits: BucketBits, most_entries: Size }
+pub data Source { fingerprint_bits: Int, bucket_bits: BucketBits, most_entries: Size }
+
+pub spec fn Source.describes<T: Bucketed>(self, counted: T, shape: Shape) -> Bool {
+  @bucket_bits <= @fingerprint_bits == shape.home_bits + shape.remainder_bits
+    and counted.has_buckets(@bucket_bits, @fingerprint_bits)
+    and counted.bucketed_counts().size == 1 << @fingerprint_bits
+}
+
+Table is Bucketed {
+  spec fn bucketed_counts(self) -> [Int] { @counts() }
+
+  spec fn has_buckets(self, bucket_bits: Int, fingerprint_bits: Int) -> Bool {
+    @is_sound() and bucket_bits <= fingerprint_bits == @shape.home_bits + @shape.remainder_bits
+  }
+
+  fn entries_of(self, source: Source, number: Size) -> List<Entry> {
+    @bucket(source.bucket_bits, number)
+  }
+}
+
+// A table's counts, together with some more.
+type Sum<T: Bucketed> { table: read Table, more: read T }
+
+Sum<T: Bucketed> is Bucketed {
+  spec fn bucketed_counts(self) -> [Int] {
+    listings.added(@table.counts(), @more.bucketed_counts())
+  }
+
+  spec fn has_buckets(self, bucket_bits: Int, fingerprint_bits: Int) -> Bool {
+    @table.has_buckets(bucket_bits, fingerprint_bits)
+      and @more.has_buckets(bucket_bits, fingerprint_bits)
+  }
+
+  fn entries_of(self, source: Source, number: Size) -> List<Entry> {
+    (ours, theirs) = (@table.entries_of(source, number), @more.entries_of(source, number))
+    spec (our_entries, their_entries) = (ours, theirs)
+    sums = summed(ours, theirs)
+    proof listings.listings_add(
+      sums,
+      our_entries,
+      their_entries,
+      @table.counts(),
+      @more.bucketed_counts(),
+      listings.bucket_start(number, source.bucket_bits, source.fingerprint_bits),
+      listings.bucket_start(number + 1, source.bucket_bits, source.fingerprint_bits),
+    )
+
+    sums
+  }
+}
 
 // Chooses buckets that are small enough to stay in a core's cache.
-pub fn bucket_bits_for(slots: Size) -> BucketBits { (slots >> 14).bit_width() }
+pub fn bucket_bits_for(slots: Size) -> BucketBits {
+  claim result == 0 or 1 << (result + 13) <= slots
+
+  (slots >> 14).bit_width()
+}
+
+// Whether a table was built with these counts in this shape, or else they don't fit there.
+pub spec fn is_built(built: Table?, counts: [Int], shape: Shape) -> Bool {
+  table = built else return not room.fits(counts, shape)
+  table.is_sound() and table.shape == shape and table.counts() == counts
+}
 
 // Returns a table with the same counts in another shape, or none if they don't fit there.
 pub fn Table.resized(self, shape: Shape) -> Table? {
   require shape.fingerprint_bits() == @shape.fingerprint_bits()
+  proved require @is_sound()
+  claim is_built(result, @counts(), shape)
+
+  proof {
+    @sizes_are_right()
+    room.each_count_takes_a_slot(@counts(), shape)
+    room.capacity_is_15_in_16(shape)
+  }
 
   if @distinct > shape.capacity() { return none }
-  bucket_bits = bucket_bits_for(max(@shape.slots(), shape.slots()))
-  drafted(shape, bucket_bits, number => @bucket(bucket_bits, number)).finished()
+  drafted(shape, @source_for(shape), self).finished()
+}
+
+// Describes a table's entries, for building one that has this shape or a larger one.
+fn Table.source_for(self, shape: Shape) -> Source {
+  proved require @is_sound(), shape.fingerprint_bits() == @shape.fingerprint_bits()
+  claim result.describes(self, shape)
+
+  Source {
+    fingerprint_bits: shape.fingerprint_bits(),
+    bucket_bits: bucket_bits_for(max(@shape.slots(), shape.slots())),
+    most_entries: @distinct,
+  }
 }
 
 // Returns a table with the sums of both tables' counts, each of which has to fit in an Int. It has
 // this one's shape, doubled as often as it must be, or is none if that's over the limit.
 pub fn Table.merged(self, other: Table, slot_limit: Int) -> Table? {
   require other.shape.fingerprint_bits() == @shape.fingerprint_bits()
+  spec sums = listings.added(@counts(), other.counts())
+  proved require @is_sound(), other.is_sound()
+  claim is_built(result, sums, room.grown(@shape, slot_limit, sums))
 
-  if other.distinct > max(slot_limit, @shape.slots()) { return none }
-  bucket_bits = bucket_bits_for(max(@shape.slots(), other.shape.slots()))
-  source = Source { bucket_bits, most_entries: other.distinct }
-  @with_added(source, slot_limit, number => other.bucket(bucket_bits, number))
+  if other.distinct > max(slot_limit, @shape.slots()) {
+    proof {
+      @sizes_are_right()
+      other.sizes_are_right()
+      room.each_count_takes_a_slot(other.counts(), room.grown(@shape, slot_limit, sums))
+      room.higher_lists_take_more(other.counts(), sums, room.grown(@shape, slot_limit, sums))
+    }
+
+    return none
+  }
+
+  @with_added(other.source_for(@shape), slot_limit, other)
 }
 
 // Like `merged`, for any entries that come in buckets.
-pub fn Table.with_added(
-  self,
-  source: Source,
-  slot_limit: Int,
-  bucket: pure fn(Size) -> List<Entry>,
-) -> Table? {
+pub fn Table.with_added<T: Bucketed>(self, source: Source, slot_limit: Int, more: T) -> Table? {
+  spec sums = listings.added(@counts(), more.bucketed_counts())
+  proved require @is_sound(), source.describes(more, @shape)
+  claim is_built(result, sums, room.grown(@shape, slot_limit, sums))
+
   both = Source { ..source, most_entries: @distinct + source.most_entries }
-  rebuilt(
-    @shape,
-    slot_limit,
-    both,
-    number => summed(@bucket(source.bucket_bits, number), bucket(number)),
-  )
+  rebuilt(@shape, slot_limit, both, Sum { table: self, more })
 }
 
 // Builds the smallest table that holds the entries, by doubling `smallest` within the limit.
 //
 // Counting the entries first would take nearly as long as writing them. So this judges the size
 // from the first bucket, and starts again in the rare case that it was wrong.
-fn rebuilt(
-  smallest: Shape,
-  slot_limit: Int,
-  source: Source,
-  bucket: pure fn(Size) -> List<Entry>,
-) -> Table? {
+fn rebuilt<T: Bucketed>(smallest: Shape, slot_limit: Int, source: Source, counted: T) -> Table? {
+  spec counts = counted.bucketed_counts()
+  proved require source.describes(counted, smallest)
+  claim is_built(result, counts, room.grown(smallest, slot_limit, counts))
+
   var sample = Census {}
-  for entry in bucket(0) { sample.include(entry.count) }
+  for entry in counted.entries_of(source, 0) { sample.include(entry.count) }
   scale = min(1 << source.bucket_bits, source.most_entries / max(sample.entries, 1))
   var shape = fitting(smallest, slot_limit, sample, scale)
   loop {
-    draft = drafted(shape, source.bucket_bits, bucket)
+    invariant shape.fingerprint_bits() == smallest.fingerprint_bits()
+
+    draft = drafted(shape, source, counted)
     needed = fitting(smallest, slot_limit, draft.census, 1)
+    proof draft.census.grows_as_the_counts_do(counts, smallest, slot_limit)
     if needed == shape { return draft.finished() }
     shape = needed
   }
@@ -147,39 +251,158 @@ fn Census.slots(self, shape: Shape) -> Size {
 // A table, the entries that have yet to be added to it, and a census of both.
 type Draft { table: Table, left_over: List<Entry>, census: Census }
 
-fn drafted(shape: Shape, bucket_bits: BucketBits, bucket: pure fn(Size) -> List<Entry>) -> Draft {
-  stretch_bits = min(bucket_bits, shape.home_bits - 6)
-  blocks_each = shape.slots() >> (6 + stretch_bits)
-  buckets_each = 1 << (bucket_bits - stretch_bits)
+fn drafted<T: Bucketed>(shape: Shape, source: Source, counted: T) -> Draft {
+  spec counts = counted.bucketed_counts()
+  proved require source.describes(counted, shape)
+  claim result.table.shape == shape and result.is_sound() and result.counts() == counts
 
-  var table = Table.new(shape)
-  bounds = List.filled_by((1 << stretch_bits) + 1, n => n * blocks_each * block_bytes(shape))
-  stretches = parallel.map_parts(edit table.groups, bounds, (number, edit groups) => {
-    var writer = Writer.new(shape, 64 * number * blocks_each, 64 * blocks_each)
-    for n in number * buckets_each..(number + 1) * buckets_each {
-      writer.write(edit groups, bucket(n))
+  stretch_bits = min(source.bucket_bits, shape.home_bits - 6)
+  blocks_each = shape.slots() >> (6 + stretch_bits)
+  buckets_each = 1 << (source.bucket_bits - stretch_bits)
+  bytes_each = blocks_each * block_bytes(shape)
+  proof stretches_cover_the_table(shape, source.bucket_bits, stretch_bits)
+
+  var groups = blank_groups(shape), stretches = List.filled(1 << stretch_bits, Written {})
+  spec size = groups.size
+  parallel.each_index(stretches.size, number => {
+    invariant groups.size == size and stretches.size == 1 << stretch_bits
+    invariant every at in (1 << stretch_bits) * bytes_each..size { groups[at] == 0 }
+    invariant every done in 0..number {
+      stretches[done].is_stretch(
+        groups[done * bytes_each..(done + 1) * bytes_each],
+        counts,
+        done,
+        64 * blocks_each,
+        shape,
+      )
     }
 
-    writer.finish(edit groups)
+    stretches[number] = write_stretch(
+      edit groups.chunk(number, bytes_each),
+      shape,
+      number,
+      64 * blocks_each,
+      buckets_each,
+      source,
+      counted,
+    )
   })
 
   var census = Census {}, left_over = List<Entry>()
-  for written in stretches {
+  spec var held = counts[..0]
+  proof nothing_is_joined(groups, counts, shape)
+  for number, written in stretches {
+    invariant are_joined(
+      groups[..number * bytes_each],
+      number * 64 * blocks_each,
+      held,
+      census,
+      left_over,
+      counts,
+      shape,
+    )
+
+    spec before = census
     census.include_all(written.census)
+    proof stretch_is_joined(
+      groups, number, blocks_each, held, before, left_over, written, census, counts, shape,
+    )
+    spec held = held + written.counts(number, 64 * blocks_each, shape)
     left_over.extend(written.left_over)
   }
 
-  (table.distinct, table.used_slots) = (census.entries, census.slots(shape))
-  for entry in left_over { census.include(entry.count) }
-  Draft { table, left_over, census }
+  table = Table { shape, groups, distinct: census.entries, used_slots: census.slots(shape) }
+  proof table.stretches_make_a_table(held, census, left_over, counts)
+  for number, entry in left_over {
+    invariant every any_shape: Shape {
+      census.entries + census.digits(any_shape)
+        == room.slots_needed(held, any_shape) + listings.slots_taken(left_over[..number], any_shape)
+    }
+
+    census.include(entry.count)
+  }
+
+  draft = Draft { table, left_over, census }
+  prove draft.counts() == counts
+  draft
+}
+
+// Writes the entries of some buckets in a row, as far as they fit in a stretch of slots.
+fn write_stretch<T: Bucketed>(
+  edit groups: [u8],
+  shape: Shape,
+  number: Size,
+  size: Size,
+  buckets: Size,
+  source: Source,
+  counted: T,
+) -> Written {
+  spec counts = counted.bucketed_counts()
+  spec bucket_size = 1 << (source.fingerprint_bits - source.bucket_bits)
+  proved require source.describes(counted, shape),
+    buckets >= 1,
+    (number + 1) * buckets <= 1 << source.bucket_bits
+  proved require size % 16 == 0, groups.size == size / 16 * slots.size_of_group(shape.planes())
+  proved require (number + 1) * size <= 1 << shape.home_bits,
+    size * rows.per_home(shape) == buckets * bucket_size
+  claim result.is_stretch(groups, counts, number, size, shape)
+
+  var writer = Writer.new(shape, number * size, size)
+  spec from = writer.from()
+  proof {
+    slots.whole_groups(size / 16, shape.planes())
+    writer.starts_sound(groups)
+    rows.fingerprints_by_home(shape)
+    prove from == number * buckets * bucket_size
+      and writer.to() == (number + 1) * buckets * bucket_size
+    prove 0 <= from <= writer.to() <= counts.size
+  }
+
+  spec first = writer
+  for bucket in number * buckets..(number + 1) * buckets {
+    invariant writer.is_sound(groups) and writer.has_the_stretch_of(first)
+    invariant lists(writer.written.all(), counts, from, bucket * bucket_size)
+
+    entries = counted.entries_of(source, bucket)
+    proof listings.listings_join(
+      writer.written.all(),
+      entries,
+      counts,
+      from,
+      bucket * bucket_size,
+      (bucket + 1) * bucket_size,
+    )
+    prove (bucket + 1) * bucket_size <= writer.to()
+    writer.write(edit groups, entries)
+  }
+
+  writer.finish(edit groups)
 }
 
 // Returns none if the entries don't fit.
 fn Draft.finished(take self) -> Table? {
+  spec counts = (old self).counts()
+  proved require @is_sound()
+  claim is_built(result, counts, old @table.shape)
+
+  spec shape = @table.shape
+  spec held = @table.counts()
+  spec left_over = @left_over
+  proof room.capacity_is_15_in_16(shape)
   if @census.slots(@table.shape) > @table.shape.capacity() { return none }
   var table = take @table
-  for entry in @left_over {
-    _ = table.add(entry.fingerprint, entry.count) else panic("the census found room for these")
+  proof {
+    room.higher_lists_take_more(held, counts, shape)
+    table.holding_makes_it_sound(held)
+  }
+
+  for number, entry in @left_over {
+    invariant table.is_sound()
+      and table.shape == shape
+      and table.counts() == listings.with_entries(held, left_over[..number])
+
+    proof listings.one_more_entry(held, left_over, number, shape)
+    _ = table.add(entry.fingerprint, entry.count) else impossible("the census found room for these")
   }
 
   table

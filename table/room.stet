@@ -223,3 +223,7 @@ pub proof fn each_adds_one(counts: [Int], fingerprints: [u64]) {
 pub proof fn adding_in_two_parts(counts: [Int], first: [u64], second: [u64]) {
   claim with_each(with_each(counts, first), second) == with_each(counts, first + second)
 }
+
+pub proof fn each_count_takes_a_slot(counts: [Int], shape: Shape) {
+  claim counts.count(count => count > 0) <= slots_needed(counts, shape)
+}

@@ -16,7 +16,7 @@ part proofs/sightings
 part proofs/adding
 part proofs/near_adds
 part proofs/reading
-part proofs/census, proofs/writing
+part proofs/census, proofs/writing, proofs/drafts
 
 import masks
 import parallel
@@ -46,7 +46,20 @@ type Opening = inside_run | ends_run
 type Place = found(Span) | missing(Size, Opening)
 
 pub fn Table.new(shape: Shape) -> Table {
-  Table { shape, groups: List.filled(((shape.slots() >> 6) + 1) * block_bytes(shape), u8(0)) }
+  claim result.shape == shape
+    and result.is_sound()
+    and every count in result.counts() { count == 0 }
+
+  table = Table { shape, groups: blank_groups(shape) }
+  proof table.zeros_are_sound()
+  table
+}
+
+// Returns a table's groups, with the spare block.
+fn blank_groups(shape: Shape) -> List<u8> {
+  claim is_blank(result, (1 << shape.home_bits) + 64, shape)
+
+  List.filled(((shape.slots() >> 6) + 1) * block_bytes(shape), u8(0))
 }
 
 inline fn block_bytes(shape: Shape) -> Size { 4 * slots.group_bytes(shape.planes()) }
@@ -412,4 +425,11 @@ inline fn shift_in(edit groups: [u8], planes: Planes, home: Size, at: Size, slot
   proof earlier_groups_stay(slots.view(groups, planes), was, home, at, slot)
   slots.insert(edit groups, planes, home, at, slot)
   proof rows.slot_is_added(was.row, at, home, slot)
+}
+
+// Marks a place that no call can reach. Unlike a plain panic, that has to be proved.
+pub fn impossible(because: Literal) -> never {
+  proved require false
+
+  panic(because)
 }

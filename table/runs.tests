@@ -158,8 +158,8 @@ test "a table is the same however many buckets it's built from" (
   while not fits(counts, shape) { shape = try shape.doubled() }
 
   for bucket_bits in [0, 1, 2, 5, 8] {
-    source = Source { bucket_bits, most_entries: 1000 }
-    built = rebuilt(smallest, 1024, source, number => table.bucket(bucket_bits, number))
+    source = Source { fingerprint_bits: 8 + remainder_bits, bucket_bits, most_entries: 1000 }
+    built = rebuilt(smallest, 1024, source, table)
     check_built(built, shape, counts)
   }
 }

@@ -19,15 +19,17 @@ spec fn Table.is_laid_out(self) -> Bool {
     and @view().knows_open_runs(@view().open_runs.size)
 }
 
-spec fn Table.holds(self, counts: [Int]) -> Bool {
+// Whether the slots hold these counts, and the table knows their sizes.
+spec fn Table.stores(self, counts: [Int]) -> Bool {
   @is_laid_out()
     and @row().stores(counts, @shape)
     and counts.size == 1 << (@shape.home_bits + @shape.remainder_bits)
     and (every count in counts { count >= 0 })
     and @used_slots == room.slots_needed(counts, @shape)
     and @distinct == counts.count(count => count > 0)
-    and room.fits(counts, @shape)
 }
+
+spec fn Table.holds(self, counts: [Int]) -> Bool { @stores(counts) and room.fits(counts, @shape) }
 
 // Whether the table is laid out as the top of runs.stet says, and its sizes are right.
 pub spec fn Table.is_sound(self) -> Bool {
