@@ -6,8 +6,10 @@
 pub module
 
 import parallel
-import ./reads/buckets { Buckets }
 import ./reads/fragments { Fragments, Hasher, fragments_in }
+import ./reads/tallying { share_size }
+import ./table/listings
+import ./table/room
 import ./table/runs { Table }
 import ./table/shape { Shape }
 
@@ -57,8 +59,53 @@ pub type Filter {
   // The sum of all the counts. While this fits in an Int, so does each of them.
   pub readonly total: Int where it >= 0,
 }
+  claim @table.is_sound() and @total == @table.counts().sum()
+  claim every pub method {
+    @seed == old @seed
+      and @growth_limit == old @growth_limit
+      and @fingerprint_bits() == (old self).fingerprint_bits()
+  }
+
+// The count of every fingerprint, from the lowest to the highest. Only claims can use this.
+pub spec fn Filter.counts(self) -> [Int] { @table.counts() }
+
+pub spec fn Filter.fingerprint_of(self, fragment: [u8]) -> u64 {
+  claim result < @counts().size
+
+  @hasher().of(fragment)
+}
+
+// The fingerprint of every overlapping fragment of each read.
+pub spec fn Filter.fingerprints_in(self, reads: [[u8]], fragment_length: FragmentLength) -> [u64] {
+  @hasher().of_reads(reads, fragment_length)
+}
+
+// Whether these counts fit in the filter, or in one that it may double to.
+pub spec fn Filter.has_room_for(self, counts: [Int]) -> Bool {
+  room.can_fit(counts, @table.shape, @growth_limit)
+}
+
+// Whether the filter has these counts, and has doubled just as often as they needed.
+pub spec fn Filter.has_grown_for(self, counts: [Int], before: Filter) -> Bool {
+  @counts() == counts
+    and @table.shape == room.grown(before.table.shape, before.growth_limit, counts)
+}
+
+// Whether a number is a power of two from 64 to 2^48, below 2^fingerprint_bits.
+pub spec fn is_a_size(slots: Int, fingerprint_bits: Int) -> Bool {
+  any power in 6..49 { slots == 1 << power and power < fingerprint_bits }
+}
 
 pub fn Filter.new(options: Options = Options {}) -> Filter fails Refusal {
+  claim succeeds == is_a_size(options.slots, options.fingerprint_bits)
+  claim if succeeds {
+    (every count in result.counts() { count == 0 })
+      and result.slots() == options.slots
+      and result.seed == options.seed
+      and result.fingerprint_bits() == options.fingerprint_bits
+      and result.growth_limit == options.growth_limit
+  }
+
   shape = Shape.with_slots(options.slots, options.fingerprint_bits)
     else fail :invalid_slots(options.slots)
 
@@ -71,42 +118,61 @@ pub fn Filter.new(options: Options = Options {}) -> Filter fails Refusal {
 }
 
 // Returns the leading bits of the fragment's XXH64 hash. It doesn't depend on the table's size.
-pub inline fn Filter.fingerprint(self, fragment: [u8]) -> u64 { @hasher().fingerprint(fragment) }
+pub inline fn Filter.fingerprint(self, fragment: [u8]) -> u64 {
+  claim result == @fingerprint_of(fragment)
+
+  @hasher().fingerprint(fragment)
+}
 
 inline fn Filter.hasher(self) -> Hasher { Hasher { seed: @seed, bits: @fingerprint_bits() } }
 
 // Returns how often this fragment was added, together with any others that have its fingerprint.
-pub inline fn Filter.count(self, fragment: [u8]) -> Int { @table.count(@fingerprint(fragment)) }
+pub inline fn Filter.count(self, fragment: [u8]) -> Int {
+  claim result == @counts()[Int(@fingerprint_of(fragment))]
+
+  @table.count(@fingerprint(fragment))
+}
 
 // Counts a fragment, and returns its new count.
 pub inline fn Filter.add(edit self, fragment: [u8], times: Count = 1) -> Count fails Refusal {
+  spec before = old self
+  spec wanted = room.raised(before.counts(), before.fingerprint_of(fragment), times)
+  spec overflows = before.total + times > Int.max_value()
   claim if fails { identical(self, old self) } else { @total == old @total + times }
+  claim if succeeds {
+    @has_grown_for(wanted, before) and result == wanted[Int(before.fingerprint_of(fragment))]
+  }
+
+  claim succeeds == (not overflows and before.has_room_for(wanted))
+  claim if fails refusal {
+    refusal == if overflows { Refusal.total_too_large } else { Refusal.full }
+  }
 
   total = @total.checked_add(times) else fail :total_too_large
   fingerprint = @fingerprint(fragment)
-  count = @table.add(fingerprint, times) else @grow_and_add(fingerprint, times)
+  count = @table.add(fingerprint, times)
+    else @table.grow_and_add(fingerprint, times, @growth_limit)
+    else fail :full
   @total = total
   count
 }
 
-// One doubling is always enough. It makes an entry at most half again as long, which leaves at
-// least 30 slots free, and no entry takes more than 13.
-fn Filter.grow_and_add(edit self, fingerprint: u64, times: Count) -> Count fails Refusal {
-  doubled = @table.shape.doubled(@growth_limit) else fail :full
-  @table = @table.resized(doubled) else panic("a doubled table has room for the old counts")
-  @table.add(fingerprint, times) else panic("a doubled table has room for another count")
-}
-
-// How many fragments are hashed at a time. Their fingerprints stay in a core's cache.
-const share_size = 2048
-
 // Returns the count of every overlapping fragment of each read, in order, using all cores. A read
 // that's shorter than a fragment has none.
 pub fn Filter.count_reads(self, reads: [[u8]], fragment_length: FragmentLength) -> List<Int> {
+  spec fingerprints = @fingerprints_in(reads, fragment_length)
+  claim result.size == fingerprints.size
+  claim every at, fingerprint in fingerprints { result[at] == @counts()[Int(fingerprint)] }
+
   all = Fragments.new(reads, fragment_length)
   shares = all.shares(share_size)
   var counts = List.filled(all.size, 0)
   parallel.each_index(shares.size, n => {
+    invariant counts.size == fingerprints.size
+    invariant every at in 0..min(n * share_size, counts.size) {
+      counts[at] == @counts()[Int(fingerprints[at])]
+    }
+
     @table.count_all(shares[n].fingerprints(@hasher()), edit counts.chunk_up_to(n, share_size))
   })
 
@@ -141,63 +207,41 @@ pub fn Filter.summarize_reads<T: Owned>(
 // Counts every overlapping fragment of each read, as `add` would, but several times faster. If they
 // don't all fit, none is counted.
 pub fn Filter.add_reads(edit self, reads: [[u8]], fragment_length: FragmentLength) fails Refusal {
-  claim if fails {
-    identical(self, old self)
-  } else {
-    @total == old @total + reads.sum(bases => max(bases.size - fragment_length + 1, 0))
+  spec before = old self
+  spec added = reads.sum(bases => max(bases.size - fragment_length + 1, 0))
+  spec wanted = room.with_each(before.counts(), before.fingerprints_in(reads, fragment_length))
+  spec overflows = before.total + added > Int.max_value()
+  claim if fails { identical(self, old self) } else { @total == old @total + added }
+  claim if succeeds { @has_grown_for(wanted, before) }
+  claim succeeds == (not overflows and before.has_room_for(wanted))
+  claim if fails refusal {
+    refusal == if overflows { Refusal.total_too_large } else { Refusal.full }
   }
 
   all = Fragments.new(reads, fragment_length)
   total = @total.checked_add(all.size) else fail :total_too_large
-  if @table.is_sure_to_fit(all.size, @growth_limit) {
-    for round in all.shares(round_size) { @add_round(round) }
-  } else {
-    var trial = copy self
-    trial.add_in_turn(all)
-    self = trial
-  }
-
+  hasher = @hasher()
+  proof room.each_adds_one(@counts(), all.hashed(hasher))
+  if not tallying.add_fragments(edit @table, all, hasher, @growth_limit) { fail :full }
   @total = total
-}
-
-// The most fragments that are sorted at a time, which bounds the memory that sorting takes.
-const round_size = 1 << 24
-
-// The fragments have to be sure to fit.
-fn Filter.add_round(edit self, round: Fragments) {
-  // Sorting them into a new table is quicker, unless they're few beside the table's size.
-  if round.size < max(@slots() / 8, 1 << 14) {
-    @add_in_turn(round) catch _ { panic("there was room for each fragment to take a slot") }
-    return
-  }
-
-  bucket_bits = runs.bucket_bits_for(max(round.size, @slots()))
-  buckets = Buckets.new(round, @hasher(), bucket_bits)
-  source = runs.Source {
-    fingerprint_bits: @fingerprint_bits(),
-    bucket_bits,
-    most_entries: round.size,
-  }
-
-  @table = @table.with_added(source, @growth_limit, buckets)
-    else panic("there was room for each fragment to take a slot")
-}
-
-// If it fails, some of the fragments may have been counted.
-fn Filter.add_in_turn(edit self, all: Fragments) fails Refusal {
-  for share in all.shares(share_size) {
-    fingerprints = share.fingerprints(@hasher())
-    var added = @table.add_all(fingerprints)
-    while added < fingerprints.size {
-      _ = @grow_and_add(fingerprints[added], 1)
-      added += 1 + @table.add_all(fingerprints[added + 1..])
-    }
-  }
 }
 
 // Moves the counts to a larger or smaller table. The old one is kept until the new one is complete.
 pub fn Filter.resize(edit self, slots: Int) fails Refusal {
-  claim if fails { identical(self, old self) }
+  spec before = old self
+  spec is_valid = is_a_size(slots, before.fingerprint_bits())
+  claim if fails {
+    identical(self, old self)
+  } else {
+    @counts() == before.counts() and @slots() == slots
+  }
+
+  claim succeeds
+    == (is_valid
+      and room.fits(before.counts(), Shape.with_slots(slots, before.fingerprint_bits()) else never))
+  claim if fails refusal {
+    refusal == if is_valid { Refusal.full } else { Refusal.invalid_slots(slots) }
+  }
 
   resized = Shape.with_slots(slots, @fingerprint_bits()) else fail :invalid_slots(slots)
   @table = @table.resized(resized) else fail :full
@@ -211,12 +255,23 @@ pub fn Filter.is_compatible(self, other: Filter) -> Bool {
 // Adds all of another filter's counts to this one, which grows as it would for the fragments
 // themselves. It reads both tables from end to end, and builds a new one.
 pub fn Filter.merge(edit self, other: Filter) fails Refusal {
+  spec before = old self
+  spec wanted = listings.added(before.counts(), other.counts())
+  spec overflows = before.total + other.total > Int.max_value()
   claim if fails { identical(self, old self) } else { @total == old @total + other.total }
   claim (fails Refusal.incompatible)
     == (old @seed != other.seed or (old self).fingerprint_bits() != other.fingerprint_bits())
+  claim if succeeds { @has_grown_for(wanted, before) }
+  claim if before.is_compatible(other) {
+    succeeds == (not overflows and before.has_room_for(wanted))
+      and if fails refusal {
+        refusal == if overflows { Refusal.total_too_large } else { Refusal.full }
+      }
+  }
 
   if not @is_compatible(other) { fail :incompatible }
   total = @total.checked_add(other.total) else fail :total_too_large
+  proof listings.sums_add(@counts(), other.counts())
   @table = @table.merged(other.table, @growth_limit) else fail :full
   @total = total
 }
@@ -227,12 +282,22 @@ pub fn Filter.entries(self) -> Entries { @table.entries() }
 pub fn Filter.fingerprint_bits(self) -> FingerprintBits { @table.shape.fingerprint_bits() }
 
 // How many different fingerprints have been counted.
-pub fn Filter.distinct(self) -> Int { @table.distinct }
+pub fn Filter.distinct(self) -> Int {
+  claim result == @counts().count(count => count > 0)
+
+  proof @table.sizes_are_right()
+  @table.distinct
+}
 
 pub fn Filter.slots(self) -> Int { @table.shape.slots() }
 
 // A fingerprint takes one slot, and a count above 16 takes more. Up to 15 in 16 may be used.
-pub fn Filter.used_slots(self) -> Int { @table.used_slots }
+pub fn Filter.used_slots(self) -> Int {
+  claim result == room.slots_needed(@counts(), @table.shape) and 16 * result <= 15 * @slots()
+
+  proof @table.sizes_are_right()
+  @table.used_slots
+}
 
 // The memory that the table takes.
 pub fn Filter.bytes(self) -> Int { @table.bytes() }

@@ -271,3 +271,14 @@ pub proof fn one_more_entry(counts: [Int], entries: [Entry], done: Int, shape: S
 
   room.higher_lists_take_more(next, with_entries(counts, entries), shape)
 }
+
+pub proof fn sums_add(ours: [Int], theirs: [Int]) {
+  require ours.size == theirs.size
+  claim added(ours, theirs).sum() == ours.sum() + theirs.sum()
+
+  if ours.size > 0 {
+    sums_add(ours[..ours.size - 1], theirs[..ours.size - 1])
+    prove added(ours, theirs)[..ours.size - 1]
+      == added(ours[..ours.size - 1], theirs[..ours.size - 1])
+  }
+}

@@ -227,3 +227,16 @@ pub proof fn adding_in_two_parts(counts: [Int], first: [u64], second: [u64]) {
 pub proof fn each_count_takes_a_slot(counts: [Int], shape: Shape) {
   claim counts.count(count => count > 0) <= slots_needed(counts, shape)
 }
+
+pub proof fn one_doubling_is_enough(counts: [Int], fingerprint: Int, times: Int, shape: Shape) {
+  require fits(counts, shape),
+    shape.home_bits < 48,
+    shape.remainder_bits > 1,
+    every count in counts { count >= 0 }
+  require 0 <= fingerprint < counts.size, times >= 0, counts.sum() + times <= Int.max_value()
+  claim fits(counts, twice(shape)) and fits(raised(counts, fingerprint, times), twice(shape))
+
+  doubling_adds_half(counts, shape)
+  prove counts[fingerprint] <= counts.sum()
+  no_entry_is_over_13_slots(counts[fingerprint] + times, twice(shape))
+}

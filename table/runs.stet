@@ -10,7 +10,7 @@
 //
 // The last runs may be pushed past the last home, so a table ends with a spare block of 64 slots,
 // and gets more of them if it needs to.
-part near, batches, sweeps, rebuilding, soundness
+part near, batches, growing, sweeps, rebuilding, soundness
 part proofs/entries
 part proofs/sightings
 part proofs/adding

@@ -26,6 +26,11 @@ pub data Shape { home_bits: HomeBits, remainder_bits: RemainderBits }
 // remainder.
 pub fn Shape.with_slots(slots: Int, fingerprint_bits: Int) -> Shape? {
   require fingerprint_bits <= 64
+  claim (result is not none)
+    == any power in 6..49 { slots == 1 << power and power < fingerprint_bits }
+  claim if result is some(shape) {
+    shape.slots() == slots and shape.fingerprint_bits() == fingerprint_bits
+  }
 
   if slots <= 0 or not slots.is_power_of_two() { return none }
   home_bits = try HomeBits.of(slots.trailing_zeros())

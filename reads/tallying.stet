@@ -1,0 +1,130 @@
+// Adds a batch of fragments to a table, which grows as it would for one at a time.
+import ../table/listings
+import ../table/room
+import ../table/runs { Source, Table, impossible }
+import ./buckets { Buckets }
+import ./fragments { Fragments, Hasher, share_start }
+
+// How many fragments are hashed at a time. Their fingerprints stay in a core's cache.
+pub const share_size = 2048
+
+// The most fragments that are sorted at a time, which bounds the memory that sorting takes.
+const round_size = 1 << 24
+
+// Whether a table can be asked to count these fragments.
+pub spec fn can_ask(table: Table, all: Fragments, hasher: Hasher) -> Bool {
+  table.can_count(all.hashed(hasher))
+    and hasher.bits == table.shape.home_bits + table.shape.remainder_bits
+}
+
+// Returns false, and changes nothing, if they don't all fit.
+pub fn add_fragments(edit table: Table, all: Fragments, hasher: Hasher, slot_limit: Int) -> Bool {
+  spec wanted = room.with_each((old table).counts(), all.hashed(hasher))
+  proved require can_ask(table, all, hasher)
+  claim result == room.can_fit(wanted, old table.shape, slot_limit)
+  claim if result {
+    table.has_grown_for(wanted, old table.shape, slot_limit)
+  } else {
+    identical(table, old table)
+  }
+
+  if table.is_sure_to_fit(all.size, slot_limit) {
+    proof {
+      table.sizes_are_right()
+      room.each_adds_one(table.counts(), all.hashed(hasher))
+      room.spare_slots_are_enough(table.counts(), wanted, table.shape, slot_limit)
+    }
+
+    add_in_rounds(edit table, all, hasher, slot_limit)
+    return true
+  }
+
+  var trial = copy table
+  if not add_in_turn(edit trial, all, hasher, slot_limit) { return false }
+  table = trial
+  true
+}
+
+fn add_in_rounds(edit table: Table, all: Fragments, hasher: Hasher, slot_limit: Int) {
+  spec before = old table
+  spec hashed = all.hashed(hasher)
+  spec wanted = room.with_each(before.counts(), hashed)
+  proved require can_ask(table, all, hasher), room.can_fit(wanted, table.shape, slot_limit)
+  claim table.has_grown_for(wanted, before.shape, slot_limit)
+
+  proof table.sizes_are_right()
+  for number, round in all.shares(round_size) {
+    invariant table.has_counted_first(
+      before,
+      hashed,
+      share_start(number, round_size, all.size),
+      slot_limit,
+    )
+
+    proof table.counts_the_next(
+      before,
+      hashed,
+      share_start(number, round_size, all.size),
+      share_start(number + 1, round_size, all.size),
+      slot_limit,
+    )
+    add_round(edit table, round, hasher, slot_limit)
+  }
+
+  prove hashed[..all.size] == hashed
+}
+
+fn add_round(edit table: Table, round: Fragments, hasher: Hasher, slot_limit: Int) {
+  spec wanted = room.with_each((old table).counts(), round.hashed(hasher))
+  proved require can_ask(table, round, hasher), room.can_fit(wanted, table.shape, slot_limit)
+  claim table.has_grown_for(wanted, old table.shape, slot_limit)
+
+  // Sorting them into a new table is quicker, unless they're few beside the table's size.
+  if round.size < max(table.shape.slots() / 8, 1 << 14) {
+    if not add_in_turn(edit table, round, hasher, slot_limit) {
+      impossible("there was room for each fragment to take a slot")
+    }
+
+    return
+  }
+
+  bucket_bits = runs.bucket_bits_for(max(round.size, table.shape.slots()))
+  sorted = Buckets.new(round, hasher, bucket_bits)
+  source = Source { fingerprint_bits: hasher.bits, bucket_bits, most_entries: round.size }
+  prove listings.added(table.counts(), sorted.counts()) == wanted
+  table = table.with_added(source, slot_limit, sorted)
+    else impossible("there was room for each fragment to take a slot")
+}
+
+// If it returns false, some of the fragments may have been counted.
+fn add_in_turn(edit table: Table, all: Fragments, hasher: Hasher, slot_limit: Int) -> Bool {
+  spec before = old table
+  spec hashed = all.hashed(hasher)
+  spec wanted = room.with_each(before.counts(), hashed)
+  proved require can_ask(table, all, hasher)
+  claim result == room.can_fit(wanted, before.shape, slot_limit)
+  claim if result { table.has_grown_for(wanted, before.shape, slot_limit) }
+
+  proof table.sizes_are_right()
+  for number, share in all.shares(share_size) {
+    invariant table.has_counted_first(
+      before,
+      hashed,
+      share_start(number, share_size, all.size),
+      slot_limit,
+    )
+
+    proof table.counts_the_next(
+      before,
+      hashed,
+      share_start(number, share_size, all.size),
+      share_start(number + 1, share_size, all.size),
+      slot_limit,
+    )
+    if not table.add_all_growing(share.fingerprints(hasher), slot_limit) { return false }
+  }
+
+  prove hashed[..all.size] == hashed
+  proof table.sizes_are_right()
+  true
+}

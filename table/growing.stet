@@ -1,0 +1,129 @@
+// Adds that double a full table, as far as a limit on its slots.
+part of runs
+
+// Whether the table holds these counts, and has doubled from a shape just as often as they need.
+pub spec fn Table.has_grown_for(self, counts: [Int], from: Shape, slot_limit: Int) -> Bool {
+  @is_sound() and @counts() == counts and @shape == room.grown(from, slot_limit, counts)
+}
+
+// Whether these fingerprints have the table's length, and no count could overflow.
+pub spec fn Table.can_count(self, fingerprints: [u64]) -> Bool {
+  @is_sound() and @covers(fingerprints) and @counts().sum() + fingerprints.size <= Int.max_value()
+}
+
+// Adds what didn't fit, and returns the new count. Returns none if the table can't be doubled.
+//
+// One doubling is always enough. It makes an entry at most half again as long, which leaves at
+// least 30 slots free, and no entry takes more than 13.
+pub fn Table.grow_and_add(edit self, fingerprint: u64, times: Count, slot_limit: Int) -> Count? {
+  spec wanted = room.raised((old self).counts(), fingerprint, times)
+  proved require @is_sound(),
+    fingerprint < @counts().size,
+    @counts().sum() + times <= Int.max_value()
+  proved require not room.fits(wanted, @shape)
+  claim (result is not none) == room.can_fit(wanted, old @shape, slot_limit)
+  claim if result is some(count) {
+    @has_grown_for(wanted, old @shape, slot_limit) and count == wanted[Int(fingerprint)]
+  } else {
+    identical(self, old self)
+  }
+
+  doubled = try @shape.doubled(slot_limit)
+  proof {
+    @sizes_are_right()
+    room.one_doubling_is_enough(@counts(), fingerprint, times, @shape)
+  }
+
+  self = @resized(doubled) else impossible("a doubled table has room for the old counts")
+  count = @add(fingerprint, times) else impossible("a doubled table has room for another count")
+  count
+}
+
+// Adds one to the count of each fingerprint. If it returns false, only some of them fitted.
+pub fn Table.add_all_growing(edit self, fingerprints: [u64], slot_limit: Int) -> Bool {
+  spec before = old self
+  spec wanted = room.with_each(before.counts(), fingerprints)
+  proved require @can_count(fingerprints)
+  claim result == room.can_fit(wanted, before.shape, slot_limit)
+  claim if result { @has_grown_for(wanted, before.shape, slot_limit) }
+
+  proof @sizes_are_right()
+  var added = 0
+  loop {
+    invariant @has_counted_first(before, fingerprints, added, slot_limit)
+
+    spec (earlier, start) = (self, added)
+    proof @counts_the_next(before, fingerprints, added, fingerprints.size, slot_limit)
+    added += @add_all(fingerprints[added..])
+    proof {
+      @sizes_are_right()
+      prove fingerprints[start..][..added - start] == fingerprints[start..added]
+      earlier.counts_the_next(before, fingerprints, start, added, slot_limit)
+      prove fingerprints[..fingerprints.size] == fingerprints
+    }
+
+    if added == fingerprints.size { return true }
+    proof {
+      @counts_the_next(before, fingerprints, added, added + 1, slot_limit)
+      prove room.with_each(@counts(), fingerprints[added..added + 1])
+        == room.raised(@counts(), fingerprints[added], 1)
+      prove room.with_each(earlier.counts(), fingerprints[start..][..added - start + 1])
+        == room.raised(@counts(), fingerprints[added], 1)
+    }
+
+    _ = @grow_and_add(fingerprints[added], 1, slot_limit) else return false
+    added += 1
+  }
+}
+
+// Whether the table is what an earlier one grew to for the first few of these fingerprints.
+pub spec fn Table.has_counted_first(
+  self,
+  before: Table,
+  fingerprints: [u64],
+  done: Int,
+  slot_limit: Int,
+) -> Bool {
+  0 <= done <= fingerprints.size
+    and @has_grown_for(
+      room.with_each(before.counts(), fingerprints[..done]),
+      before.shape,
+      slot_limit,
+    )
+}
+
+// Counting fingerprints in parts comes to the same as counting them all at once.
+pub proof fn Table.counts_the_next(
+  self,
+  before: Table,
+  fingerprints: [u64],
+  done: Int,
+  end: Int,
+  slot_limit: Int,
+) {
+  require before.can_count(fingerprints),
+    @has_counted_first(before, fingerprints, done, slot_limit),
+    done <= end <= fingerprints.size
+
+  spec next = room.with_each(@counts(), fingerprints[done..end])
+  claim @can_count(fingerprints[done..end])
+    and next == room.with_each(before.counts(), fingerprints[..end])
+  claim room.grown(@shape, slot_limit, next) == room.grown(before.shape, slot_limit, next)
+  claim if room.can_fit(room.with_each(before.counts(), fingerprints), before.shape, slot_limit) {
+    room.can_fit(next, @shape, slot_limit)
+  }
+
+  before.sizes_are_right()
+  room.each_adds_one(before.counts(), fingerprints[..done])
+  room.adding_in_two_parts(before.counts(), fingerprints[..done], fingerprints[done..end])
+  room.adding_in_two_parts(before.counts(), fingerprints[..end], fingerprints[end..])
+  prove fingerprints[..done] + fingerprints[done..end] == fingerprints[..end]
+    and fingerprints[..end] + fingerprints[end..] == fingerprints
+  room.growing_in_steps(before.shape, slot_limit, @counts(), next)
+  room.growing_in_steps(
+    before.shape,
+    slot_limit,
+    next,
+    room.with_each(before.counts(), fingerprints),
+  )
+}
