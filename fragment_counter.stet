@@ -5,6 +5,8 @@
 
 pub module
 
+part growth
+
 import parallel
 import ./reads/fragments { Fragments, Hasher, fragments_in }
 import ./reads/tallying { share_size }

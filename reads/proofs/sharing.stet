@@ -12,7 +12,7 @@ proof fn Hasher.reads_split(self, reads: [[u8]], length: Length, at: Int) {
   }
 }
 
-proof fn Hasher.read_is_within(self, reads: [[u8]], length: Length, number: Int) {
+pub proof fn Hasher.read_is_within(self, reads: [[u8]], length: Length, number: Int) {
   require 0 <= number < reads.size
 
   spec start = fragments_in_all(reads[..number], length)

@@ -1,0 +1,83 @@
+// How a filter grows over several adds, which proved.stet relies on. None of this is compiled.
+part of fragment_counter
+
+internal spec fn Filter.can_add_each(self, fingerprints: [u64]) -> Bool {
+  @total + fingerprints.size <= Int.max_value()
+    and @has_room_for(room.with_each(@counts(), fingerprints))
+}
+
+internal spec fn Filter.has_added_each(self, fingerprints: [u64], before: Filter) -> Bool {
+  @has_grown_for(room.with_each(before.counts(), fingerprints), before)
+    and @total == before.total + fingerprints.size
+    and @seed == before.seed
+    and @growth_limit == before.growth_limit
+}
+
+internal proof fn Filter.nothing_is_added_yet(self) {
+  claim @has_added_each([], self)
+
+  @table.sizes_are_right()
+}
+
+internal proof fn Filter.what_was_added_fits(self, before: Filter, fingerprints: [u64]) {
+  require @has_added_each(fingerprints, before)
+  claim before.can_add_each(fingerprints)
+
+  @table.sizes_are_right()
+}
+
+internal proof fn Filter.one_more_is_added(self, before: Filter, all: [u64], done: Int) {
+  require 0 <= done < all.size, @has_added_each(all[..done], before)
+
+  spec next = room.raised(@counts(), all[done], 1)
+  claim next == room.with_each(before.counts(), all[..done + 1])
+  claim room.grown(@table.shape, @growth_limit, next)
+    == room.grown(before.table.shape, @growth_limit, next)
+  claim if before.can_add_each(all) { @has_room_for(next) }
+
+  before.table.sizes_are_right()
+  prove all[..done + 1][..done] == all[..done] and all[..done + 1] + all[done + 1..] == all
+  prove next == room.with_each(before.counts(), all[..done + 1])
+  room.adding_in_two_parts(before.counts(), all[..done + 1], all[done + 1..])
+  room.growing_in_steps(before.table.shape, @growth_limit, @counts(), next)
+  room.growing_in_steps(
+    before.table.shape,
+    @growth_limit,
+    next,
+    room.with_each(before.counts(), all),
+  )
+}
+
+internal proof fn Filter.read_comes_next(self, reads: [[u8]], length: FragmentLength, number: Int) {
+  require 0 <= number < reads.size
+
+  spec all = @fingerprints_in(reads, length)
+  spec start = @fingerprints_in(reads[..number], length).size
+  spec size = max(reads[number].size - length + 1, 0)
+  claim start + size == @fingerprints_in(reads[..number + 1], length).size
+    and start + size <= all.size
+  claim every at in 0..size {
+    all[start + at] == @fingerprint_of(reads[number][at..at + length])
+  } by {
+    prove all[start..start + size][at] == all[start + at]
+  }
+
+  @hasher().read_is_within(reads, length, number)
+}
+
+// Rule 6, without the definition of fitting: an add is refused as full only if the table is within
+// one entry of 15 in 16 slots, and has no larger size that it may take.
+pub proof fn Filter.full_means_full(self, fragment: [u8], times: Count) {
+  require @total + times <= Int.max_value(),
+    not @has_room_for(room.raised(@counts(), @fingerprint_of(fragment), times))
+  claim 16 * (@table.used_slots + 13) > 15 * @slots()
+  claim 2 * @slots() > min(@growth_limit, 1 << 48) or 2 * @slots() >= 1 << @fingerprint_bits()
+
+  spec own = Int(@fingerprint_of(fragment))
+  @table.sizes_are_right()
+  prove @counts()[own] <= @counts().sum()
+  room.no_entry_is_over_13_slots(@counts()[own] + times, @table.shape)
+  if room.can_double(@table.shape, @growth_limit) {
+    room.one_doubling_is_enough(@counts(), own, times, @table.shape)
+  }
+}

@@ -1,0 +1,151 @@
+// The rules in NOTES.md that are about several calls. Each function makes those calls as a user
+// would, and its claims are proved for all arguments. Nothing calls them.
+import ./fragment_counter { Count, Filter, FragmentLength, Options, Refusal }
+
+pub data Sighting { fragment: List<u8>, times: Count }
+
+spec fn times_seen(sample: [Sighting], fragment: [u8]) -> Int {
+  sample.sum(seen => if seen.fragment == fragment { Int(seen.times) } else { 0 })
+}
+
+spec fn times_hashed_to(pond: Filter, sample: [Sighting], fingerprint: Int) -> Int {
+  sample.sum(seen => if pond.fingerprint_of(seen.fragment) == fingerprint {
+    Int(seen.times)
+  } else {
+    0
+  })
+}
+
+fn feed(edit pond: Filter, sample: [Sighting]) fails Refusal {
+  spec before = old pond
+  claim pond.seed == before.seed and pond.fingerprint_bits() == before.fingerprint_bits()
+  claim if succeeds {
+    every at in 0..pond.counts().size {
+      pond.counts()[at] == before.counts()[at] + times_hashed_to(before, sample, at)
+    }
+  }
+
+  for done, seen in sample {
+    invariant pond.seed == before.seed and pond.fingerprint_bits() == before.fingerprint_bits()
+    invariant every at in 0..pond.counts().size {
+      pond.counts()[at] == before.counts()[at] + times_hashed_to(before, sample[..done], at)
+    }
+
+    _ = pond.add(seen.fragment, seen.times)
+  }
+}
+
+// Rule 1: a fragment's count is never lower than the number of times that it was added.
+pub fn count_after(options: Options, sample: [Sighting], fragment: [u8]) -> Int fails Refusal {
+  claim if succeeds { result >= times_seen(sample, fragment) }
+
+  var pond = Filter.new(options)
+  spec empty = pond
+  feed(edit pond, sample)
+  prove times_hashed_to(empty, sample, empty.fingerprint_of(fragment))
+    >= times_seen(sample, fragment)
+  pond.count(fragment)
+}
+
+// Rule 2: it's too high only if another fragment that was added has the same fingerprint.
+pub fn is_exact_unless_shared(
+  options: Options,
+  sample: [Sighting],
+  fragment: [u8],
+) -> ProofOnly<Bool> fails Refusal {
+  claim if succeeds { result }
+
+  var pond = Filter.new(options)
+  spec empty = pond
+  feed(edit pond, sample)
+  count = pond.count(fragment)
+  proof_only(
+    count == times_seen(sample, fragment) or any seen in sample {
+      seen.fragment != fragment
+        and empty.fingerprint_of(seen.fragment) == empty.fingerprint_of(fragment)
+    }
+  )
+}
+
+// Rule 3: resizing doesn't change a count, whether or not it's refused.
+pub fn resizing_keeps_the_count(take pond: Filter, slots: Int, fragment: [u8]) -> Bool {
+  claim result
+
+  before = pond.count(fragment)
+  pond.resize(slots) catch _ {}
+  pond.count(fragment) == before
+}
+
+// Rule 4: merging gives the same counts as feeding both samples to one filter. The two filters may
+// have had any sizes.
+pub fn merging_is_feeding_both(
+  take north: Filter,
+  south_options: Options,
+  south_sample: [Sighting],
+  fragment: [u8],
+) -> Bool fails Refusal {
+  claim if succeeds { result }
+
+  var south = Filter.new(south_options), both = copy north
+  spec (empty, first) = (south, north)
+  feed(edit south, south_sample)
+  north.merge(south)
+  feed(edit both, south_sample)
+  prove every seen in south_sample {
+    empty.fingerprint_of(seen.fragment) == first.fingerprint_of(seen.fragment)
+  }
+
+  prove times_hashed_to(empty, south_sample, first.fingerprint_of(fragment))
+    == times_hashed_to(first, south_sample, first.fingerprint_of(fragment))
+  north.count(fragment) == both.count(fragment)
+}
+
+// Rule 8: a batch of reads is refused just if adding its fragments in turn would be, and otherwise
+// gives the same counts and size.
+pub fn a_batch_is_its_fragments(
+  take pond: Filter,
+  reads: [[u8]],
+  length: FragmentLength,
+  fragment: [u8],
+) -> Bool {
+  claim result
+
+  var one_by_one = copy pond
+  is_counted = add_each_fragment(edit one_by_one, reads, length)
+  pond.add_reads(reads, length) catch _ { return not is_counted }
+  is_counted
+    and pond.count(fragment) == one_by_one.count(fragment)
+    and pond.slots() == one_by_one.slots()
+    and pond.used_slots() == one_by_one.used_slots()
+    and pond.total == one_by_one.total
+}
+
+fn add_each_fragment(edit pond: Filter, reads: [[u8]], length: FragmentLength) -> Bool {
+  spec before = old pond
+  spec all = before.fingerprints_in(reads, length)
+  claim result == before.can_add_each(all)
+  claim if result { pond.has_added_each(all, before) }
+
+  spec var done = 0
+  proof before.nothing_is_added_yet()
+  for number, bases in reads {
+    invariant done == before.fingerprints_in(reads[..number], length).size
+      and done <= all.size
+      and pond.has_added_each(all[..done], before)
+
+    proof before.read_comes_next(reads, length, number)
+    for at in 0..max(bases.size - length + 1, 0) {
+      invariant done == before.fingerprints_in(reads[..number], length).size + at
+        and pond.has_added_each(all[..done], before)
+
+      prove all[done] == before.fingerprint_of(bases[at..at + length])
+      proof pond.one_more_is_added(before, all, done)
+      _ = pond.add(bases[at..at + length]) catch _ { return false }
+      spec done += 1
+    }
+  }
+
+  prove reads[..reads.size] == reads and all[..done] == all
+  proof pond.what_was_added_fits(before, all)
+  true
+}
