@@ -63,6 +63,7 @@ pub spec fn times_in(fingerprints: [u64], wanted: Int) -> Int {
 
 pub fn Buckets.new(fragments: Fragments, hasher: Hasher, bucket_bits: BucketBits) -> Buckets {
   require 0 < bucket_bits < hasher.bits
+  proved require 0 < bucket_bits < hasher.bits
   claim result.has_buckets(bucket_bits, hasher.bits)
     and result.counts() == occurrences(fragments.hashed(hasher), hasher.bits)
 

@@ -32,6 +32,7 @@ pub fn add_fragments(edit table: Table, all: Fragments, hasher: Hasher, slot_lim
     proof {
       table.sizes_are_right()
       room.each_adds_one(table.counts(), all.hashed(hasher))
+      room.spare_slots_are_few(table.counts(), all.size, table.shape, slot_limit)
       room.spare_slots_are_enough(table.counts(), wanted, table.shape, slot_limit)
     }
 
@@ -50,6 +51,7 @@ fn add_in_rounds(edit table: Table, all: Fragments, hasher: Hasher, slot_limit: 
   spec hashed = all.hashed(hasher)
   spec wanted = room.with_each(before.counts(), hashed)
   proved require can_ask(table, all, hasher), room.can_fit(wanted, table.shape, slot_limit)
+  proved require all.size < 1 << hasher.bits
   claim table.has_grown_for(wanted, before.shape, slot_limit)
 
   proof table.sizes_are_right()
@@ -77,6 +79,7 @@ fn add_in_rounds(edit table: Table, all: Fragments, hasher: Hasher, slot_limit: 
 fn add_round(edit table: Table, round: Fragments, hasher: Hasher, slot_limit: Int) {
   spec wanted = room.with_each((old table).counts(), round.hashed(hasher))
   proved require can_ask(table, round, hasher), room.can_fit(wanted, table.shape, slot_limit)
+  proved require round.size < 1 << hasher.bits
   claim table.has_grown_for(wanted, old table.shape, slot_limit)
 
   // Sorting them into a new table is quicker, unless they're few beside the table's size.

@@ -77,7 +77,7 @@ Sum<T: Bucketed> is Bucketed {
 
 // Chooses buckets that are small enough to stay in a core's cache.
 pub fn bucket_bits_for(slots: Size) -> BucketBits {
-  claim result == 0 or 1 << (result + 13) <= slots
+  claim if slots < 1 << 14 { result == 0 } else { result > 0 and 1 << (result + 13) <= slots }
 
   (slots >> 14).bit_width()
 }

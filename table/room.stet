@@ -240,3 +240,14 @@ pub proof fn one_doubling_is_enough(counts: [Int], fingerprint: Int, times: Int,
   prove counts[fingerprint] <= counts.sum()
   no_entry_is_over_13_slots(counts[fingerprint] + times, twice(shape))
 }
+
+pub proof fn spare_slots_are_few(counts: [Int], adds: Int, shape: Shape, slot_limit: Int) {
+  require has_spare_slots(counts, adds, shape, slot_limit)
+  decreases shape.remainder_bits
+  claim adds < 1 << shape.fingerprint_bits()
+
+  each_count_takes_a_slot(counts, shape)
+  if can_double(shape, slot_limit) and has_spare_slots(counts, adds, twice(shape), slot_limit) {
+    spare_slots_are_few(counts, adds, twice(shape), slot_limit)
+  }
+}
