@@ -170,7 +170,6 @@ pub fn Filter.count_reads(self, reads: [[u8]], fragment_length: FragmentLength) 
   shares = all.shares(share_size)
   var counts = List.filled(all.size, 0)
   parallel.each_index(shares.size, n => {
-    invariant counts.size == fingerprints.size
     invariant every at in 0..min(n * share_size, counts.size) {
       counts[at] == @counts()[Int(fingerprints[at])]
     }
@@ -273,7 +272,6 @@ pub fn Filter.merge(edit self, other: Filter) fails Refusal {
 
   if not @is_compatible(other) { fail :incompatible }
   total = @total.checked_add(other.total) else fail :total_too_large
-  proof listings.sums_add(@counts(), other.counts())
   @table = @table.merged(other.table, @growth_limit) else fail :full
   @total = total
 }
@@ -287,7 +285,6 @@ pub fn Filter.fingerprint_bits(self) -> FingerprintBits { @table.shape.fingerpri
 pub fn Filter.distinct(self) -> Int {
   claim result == @counts().count(count => count > 0)
 
-  proof @table.sizes_are_right()
   @table.distinct
 }
 
@@ -297,7 +294,6 @@ pub fn Filter.slots(self) -> Int { @table.shape.slots() }
 pub fn Filter.used_slots(self) -> Int {
   claim result == room.slots_needed(@counts(), @table.shape) and 16 * result <= 15 * @slots()
 
-  proof @table.sizes_are_right()
   @table.used_slots
 }
 

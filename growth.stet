@@ -13,19 +13,6 @@ internal spec fn Filter.has_added_each(self, fingerprints: [u64], before: Filter
     and @growth_limit == before.growth_limit
 }
 
-internal proof fn Filter.nothing_is_added_yet(self) {
-  claim @has_added_each([], self)
-
-  @table.sizes_are_right()
-}
-
-internal proof fn Filter.what_was_added_fits(self, before: Filter, fingerprints: [u64]) {
-  require @has_added_each(fingerprints, before)
-  claim before.can_add_each(fingerprints)
-
-  @table.sizes_are_right()
-}
-
 internal proof fn Filter.one_more_is_added(self, before: Filter, all: [u64], done: Int) {
   require 0 <= done < all.size, @has_added_each(all[..done], before)
 
@@ -36,9 +23,7 @@ internal proof fn Filter.one_more_is_added(self, before: Filter, all: [u64], don
   claim if before.can_add_each(all) { @has_room_for(next) }
 
   before.table.sizes_are_right()
-  prove all[..done + 1][..done] == all[..done] and all[..done + 1] + all[done + 1..] == all
   prove next == room.with_each(before.counts(), all[..done + 1])
-  room.adding_in_two_parts(before.counts(), all[..done + 1], all[done + 1..])
   room.growing_in_steps(before.table.shape, @growth_limit, @counts(), next)
   room.growing_in_steps(
     before.table.shape,
@@ -75,7 +60,6 @@ pub proof fn Filter.full_means_full(self, fragment: [u8], times: Count) {
 
   spec own = Int(@fingerprint_of(fragment))
   @table.sizes_are_right()
-  prove @counts()[own] <= @counts().sum()
   room.no_entry_is_over_13_slots(@counts()[own] + times, @table.shape)
   if room.can_double(@table.shape, @growth_limit) {
     room.one_doubling_is_enough(@counts(), own, times, @table.shape)

@@ -26,7 +26,6 @@ fn feed(edit pond: Filter, sample: [Sighting]) fails Refusal {
   }
 
   for done, seen in sample {
-    invariant pond.seed == before.seed and pond.fingerprint_bits() == before.fingerprint_bits()
     invariant every at in 0..pond.counts().size {
       pond.counts()[at] == before.counts()[at] + times_hashed_to(before, sample[..done], at)
     }
@@ -40,10 +39,7 @@ pub fn count_after(options: Options, sample: [Sighting], fragment: [u8]) -> Int 
   claim if succeeds { result >= times_seen(sample, fragment) }
 
   var pond = Filter.new(options)
-  spec empty = pond
   feed(edit pond, sample)
-  prove times_hashed_to(empty, sample, empty.fingerprint_of(fragment))
-    >= times_seen(sample, fragment)
   pond.count(fragment)
 }
 
@@ -91,9 +87,6 @@ pub fn merging_is_feeding_both(
   feed(edit south, south_sample)
   north.merge(south)
   feed(edit both, south_sample)
-  prove every seen in south_sample {
-    empty.fingerprint_of(seen.fragment) == first.fingerprint_of(seen.fragment)
-  }
 
   prove times_hashed_to(empty, south_sample, first.fingerprint_of(fragment))
     == times_hashed_to(first, south_sample, first.fingerprint_of(fragment))
@@ -127,7 +120,6 @@ fn add_each_fragment(edit pond: Filter, reads: [[u8]], length: FragmentLength) -
   claim if result { pond.has_added_each(all, before) }
 
   spec var done = 0
-  proof before.nothing_is_added_yet()
   for number, bases in reads {
     invariant done == before.fingerprints_in(reads[..number], length).size
       and done <= all.size
@@ -145,7 +137,5 @@ fn add_each_fragment(edit pond: Filter, reads: [[u8]], length: FragmentLength) -
     }
   }
 
-  prove reads[..reads.size] == reads and all[..done] == all
-  proof pond.what_was_added_fits(before, all)
   true
 }

@@ -78,7 +78,6 @@ pub fn Buckets.new(fragments: Fragments, hasher: Hasher, bucket_bits: BucketBits
   var items = List.filled(shares.size * share_bytes, u8(0))
   var starts = List.filled(shares.size * share_starts, u32(0))
   deal_shares(shares, hasher, low_bits, edit items, share_bytes, edit starts, share_starts)
-  prove every n in 0..shares.size { shares[n].hashed(hasher) == share_of(all, n, share_size) }
   Buckets {
     bucket_bits,
     low_bits,
@@ -105,43 +104,12 @@ inline fn deal_shares(
   }
 
   parallel.each_index(shares.size, n => {
-    invariant every done in 0..n {
-      is_share_dealt(
-        items,
-        starts,
-        done,
-        share_bytes,
-        share_starts,
-        shares[done].hashed(hasher),
-        low_bits,
-      )
-    }
-
-    spec (items_before, starts_before) = (items, starts)
     deal(
       shares[n].fingerprints(hasher),
       low_bits,
       edit items.chunk(n, share_bytes),
       edit starts.chunk(n, share_starts),
     )
-    prove every done in 0..n {
-      is_share_dealt(
-        items,
-        starts,
-        done,
-        share_bytes,
-        share_starts,
-        shares[done].hashed(hasher),
-        low_bits,
-      )
-    } by {
-      prove (done + 1) * share_bytes <= n * share_bytes
-        and (done + 1) * share_starts <= n * share_starts
-      prove items[done * share_bytes..(done + 1) * share_bytes]
-        == items_before[done * share_bytes..(done + 1) * share_bytes]
-      prove starts[done * share_starts..(done + 1) * share_starts]
-        == starts_before[done * share_starts..(done + 1) * share_starts]
-    }
   })
 }
 
@@ -151,14 +119,7 @@ simd fn deal(fingerprints: [u64], low_bits: LowBits, edit items: [u8], edit star
   claim is_dealt(items, starts, fingerprints, low_bits)
 
   starts.fill(0)
-  for done, fingerprint in fingerprints {
-    invariant every bucket in 0..starts.size {
-      starts[bucket] == in_bucket(fingerprints[..done], low_bits, bucket).size
-    }
-
-    prove fingerprints[..done + 1][..done] == fingerprints[..done]
-    starts[Int(fingerprint >> low_bits)] += 1
-  }
+  for fingerprint in fingerprints { starts[Int(fingerprint >> low_bits)] += 1 }
 
   for bucket in 1..starts.size {
     invariant every other in 0..starts.size {
@@ -174,7 +135,6 @@ simd fn deal(fingerprints: [u64], low_bits: LowBits, edit items: [u8], edit star
     item_bytes(low_bits),
     size => place_items(fingerprints, low_bits, size, edit items, edit starts),
   )
-  proof unfold is_dealt(items, starts, fingerprints, low_bits)
 }
 
 // Fills each bucket from its end, which `starts` has at first.
@@ -189,8 +149,6 @@ inline fn place_items(
   claim are_placed(items, starts, fingerprints, fingerprints.size, low_bits, size)
 
   for done, fingerprint in fingerprints {
-    invariant are_placed(items, starts, fingerprints, done, low_bits, size)
-
     spec (items_before, starts_before) = (items, starts)
     edit start = starts[Int(fingerprint >> low_bits)]
     start -= 1
@@ -275,16 +233,13 @@ simd fn Buckets.entries_in(self, piece: Piece) -> List<Entry> {
     spec sorted = lows.map(low => high | low)
     prove every low in lows { low < 1 << @low_bits }
     proof high_bits_keep_the_order(lows.map(low => u64(low)), piece.number, @low_bits)
-    prove every at in 0..1 << 64 { times_in(sorted, at) == times_in(own, at) }
     tallied(lows.size, at => high | lows[at], proof_only(sorted))
   } else {
     var lows = @gathered(piece, low => low)
     prove lows.map(low => high | low) == own
     numbers.sort_u64s(edit lows)
     spec sorted = lows.map(low => high | low)
-    prove every low in lows { low < 1 << @low_bits }
     proof high_bits_keep_the_order(lows, piece.number, @low_bits)
-    prove every at in 0..1 << 64 { times_in(sorted, at) == times_in(own, at) }
     tallied(lows.size, at => high | lows[at], proof_only(sorted))
   }
 }
@@ -309,7 +264,6 @@ inline fn Buckets.gathered<T: Plain>(self, piece: Piece, narrowed: fn(u64) -> T)
     (start, size) = @place(share, piece.number)
     spec so_far = @in_shares(piece.number, piece.first_share, share + 1)
     spec before = lows.size
-    proof @share_is_dealt(share, piece.number)
     for item in 0..size {
       invariant lows.size == before + item and every at in 0..lows.size {
         identical(lows[at], narrowed(so_far[at] & bits.below(@low_bits)))

@@ -81,8 +81,6 @@ pub fn Fragments.shares(self, size: Size) -> List<Fragments> {
 
   var shares = List<Fragments>(), first_read = 0, at = @at
   while shares.size * size < @size {
-    invariant every number, share in shares { share.is_share(self, number, size) }
-    invariant at >= 0 and 0 <= first_read <= @reads.size
     invariant fragments_in_all(@reads[..first_read], @length) + at == @at + shares.size * size
 
     start = shares.size * size
@@ -95,7 +93,6 @@ pub fn Fragments.shares(self, size: Size) -> List<Fragments> {
       first_read += 1
     }
 
-    prove @reads == @reads[..first_read] + @reads[first_read..]
     share = Fragments {
       reads: @reads[first_read..],
       length: @length,
@@ -127,7 +124,6 @@ pub simd fn Fragments.fingerprints(self, hasher: Hasher) -> List<u64> {
   fingerprints.reserve_exact(@size)
   for number, bases in @reads {
     invariant fingerprints.size <= @size and fingerprints == all[@at..@at + fingerprints.size]
-    invariant first == if number == 0 { @at } else { 0 }
     invariant fragments_in_all(@reads[..number], @length) + first == @at + fingerprints.size
 
     end = min(fragments_in(bases, @length), first + @size - fingerprints.size)
@@ -151,7 +147,6 @@ pub simd fn Fragments.fingerprints(self, hasher: Hasher) -> List<u64> {
     }
 
     proof hasher.read_is_within(@reads, @length, number)
-    prove fingerprints == all[@at..@at + fingerprints.size]
     if fingerprints.size == @size { break }
     first = 0
   }

@@ -30,7 +30,6 @@ pub fn add_fragments(edit table: Table, all: Fragments, hasher: Hasher, slot_lim
 
   if table.is_sure_to_fit(all.size, slot_limit) {
     proof {
-      table.sizes_are_right()
       room.each_adds_one(table.counts(), all.hashed(hasher))
       room.spare_slots_are_few(table.counts(), all.size, table.shape, slot_limit)
       room.spare_slots_are_enough(table.counts(), wanted, table.shape, slot_limit)
@@ -72,8 +71,6 @@ fn add_in_rounds(edit table: Table, all: Fragments, hasher: Hasher, slot_limit: 
     )
     add_round(edit table, round, hasher, slot_limit)
   }
-
-  prove hashed[..all.size] == hashed
 }
 
 fn add_round(edit table: Table, round: Fragments, hasher: Hasher, slot_limit: Int) {
@@ -108,7 +105,6 @@ fn add_in_turn(edit table: Table, all: Fragments, hasher: Hasher, slot_limit: In
   claim result == room.can_fit(wanted, before.shape, slot_limit)
   claim if result { table.has_grown_for(wanted, before.shape, slot_limit) }
 
-  proof table.sizes_are_right()
   for number, share in all.shares(share_size) {
     invariant table.has_counted_first(
       before,
@@ -127,7 +123,5 @@ fn add_in_turn(edit table: Table, all: Fragments, hasher: Hasher, slot_limit: In
     if not table.add_all_growing(share.fingerprints(hasher), slot_limit) { return false }
   }
 
-  prove hashed[..all.size] == hashed
-  proof table.sizes_are_right()
   true
 }

@@ -51,13 +51,11 @@ pub inline fn Windows.hash(
   for at in 0..bytes.size {
     invariant every done in 0..at { is_word(@words[done], bytes, done) }
 
-    proof loads_are_words(@bytes, bytes, at, at)
     @words[at] = @bytes.load_le64(at)
   }
 
   @hashes.fill(seed +% prime_5 +% u64(length))
   combine(edit @scrambled, @words, bytes.size - 7, (_, word) => scrambled_word(word))
-  prove every at in 0..bytes.size - 7 { @scrambled[at] == scrambled_word(word_at(bytes, at)) }
   for word in 0..length >> 3 {
     invariant every at in 0..count {
       @hashes[at] == after_words(bytes, at, word, first_state(seed, length))
@@ -78,7 +76,6 @@ pub inline fn Windows.hash(
     )
   }
 
-  prove every at in 0..count { @hashes[at] == before_bytes(bytes, at, length, seed) }
   combine(
     edit @scrambled,
     @words[length & 28..],
@@ -137,12 +134,6 @@ inline fn combine(edit items: [u64], others: [u64], count: Int, step: fn(u64, u6
   }
 
   for vector in 0..(count + 7) >> 3 {
-    invariant every at in 0..8 * vector {
-      at < items.size and at < others.size and items[at] == step((old items)[at], others[at])
-    }
-
-    invariant every at in 8 * vector..items.size { items[at] == (old items)[at] }
-
     start = 8 * vector
     edit own = items[start..start + 8]
     other = others[start..start + 8]

@@ -41,7 +41,6 @@ pub simd fn Table.add_all(edit self, fingerprints: [u64]) -> Size {
         and @shape == old @shape
         and @counts() == room.with_each(before, fingerprints[..at])
 
-      prove room.with_each(before, fingerprints[..at + 1]) == room.raised(@counts(), fingerprint, 1)
       if fingerprints.get(at + lead) is some(later) { @prefetch(planes, later) }
       if @add_near(planes, fingerprint, 1) is none { return at }
     }
@@ -56,7 +55,6 @@ pub fn Table.is_sure_to_fit(self, adds: Size, slot_limit: Int) -> Bool {
   proved require @is_sound()
   claim if result { room.has_spare_slots(@counts(), adds, @shape, slot_limit) }
 
-  proof @sizes_are_right()
   var shape = @shape, used_at_most = @used_slots
   while used_at_most + adds > shape.capacity() {
     invariant room.slots_needed(@counts(), shape) <= used_at_most

@@ -41,7 +41,6 @@ inline fn select_in_byte(byte: u32, skipped: Size) -> Int {
   proved require byte < 256, skipped < byte.count_ones()
   claim 0 <= result < 8 and is_set(byte, result) and rank(byte, result) == skipped
 
-  prove is_answer(skipped, byte, answers.positions[skipped * 256 + Int(byte)])
   Int(answers.positions[skipped * 256 + Int(byte)])
 }
 
@@ -84,9 +83,7 @@ pub proof fn rank_counts_ones(word: u64, position: Int) {
 
   if position > 0 {
     rank_counts_ones(word, position - 1)
-    prove rank(word, position) == rank(word, position - 1) + Int(has_bit(word, position - 1)) by {
-      cases position
-    }
+    prove rank(word, position) == rank(word, position - 1) + Int(has_bit(word, position - 1))
   }
 }
 

@@ -30,7 +30,6 @@ pub fn Table.grow_and_add(edit self, fingerprint: u64, times: Count, slot_limit:
 
   doubled = try @shape.doubled(slot_limit)
   proof {
-    @sizes_are_right()
     room.one_doubling_is_enough(@counts(), fingerprint, times, @shape)
   }
 
@@ -47,28 +46,20 @@ pub fn Table.add_all_growing(edit self, fingerprints: [u64], slot_limit: Int) ->
   claim result == room.can_fit(wanted, before.shape, slot_limit)
   claim if result { @has_grown_for(wanted, before.shape, slot_limit) }
 
-  proof @sizes_are_right()
   var added = 0
   loop {
     invariant @has_counted_first(before, fingerprints, added, slot_limit)
 
     spec (earlier, start) = (self, added)
-    proof @counts_the_next(before, fingerprints, added, fingerprints.size, slot_limit)
     added += @add_all(fingerprints[added..])
     proof {
       @sizes_are_right()
-      prove fingerprints[start..][..added - start] == fingerprints[start..added]
       earlier.counts_the_next(before, fingerprints, start, added, slot_limit)
-      prove fingerprints[..fingerprints.size] == fingerprints
     }
 
     if added == fingerprints.size { return true }
     proof {
       @counts_the_next(before, fingerprints, added, added + 1, slot_limit)
-      prove room.with_each(@counts(), fingerprints[added..added + 1])
-        == room.raised(@counts(), fingerprints[added], 1)
-      prove room.with_each(earlier.counts(), fingerprints[start..][..added - start + 1])
-        == room.raised(@counts(), fingerprints[added], 1)
     }
 
     _ = @grow_and_add(fingerprints[added], 1, slot_limit) else return false

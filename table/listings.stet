@@ -73,17 +73,6 @@ pub spec fn tallies(entries: [Entry], counts: [Int], from: Int, to: Int) -> Bool
 
 pub proof fn listing_is_tallying(entries: [Entry], counts: [Int], from: Int, to: Int) {
   claim lists(entries, counts, from, to) == tallies(entries, counts, from, to)
-
-  if are_in_order(entries) {
-    prove every at in 0..entries.size {
-      tally(entries, entries[at].fingerprint) == entries[at].count
-    } by {
-      tally_in_order(entries, at)
-    }
-
-    if lists(entries, counts, from, to) { prove tallies(entries, counts, from, to) }
-    if tallies(entries, counts, from, to) { prove lists(entries, counts, from, to) }
-  }
 }
 
 pub proof fn listings_join(
@@ -96,10 +85,6 @@ pub proof fn listings_join(
 ) {
   require lists(first, counts, from, middle), lists(second, counts, middle, to)
   claim lists(first + second, counts, from, to)
-
-  prove every at in from..to { counts[at] == 0 or tally(first + second, at) > 0 } by {
-    tally_of_both(first, second, at)
-  }
 }
 
 // Where the entries from a position on start.
@@ -112,25 +97,6 @@ pub proof fn listings_split(entries: [Entry], counts: [Int], from: Int, to: Int,
 
   spec middle = boundary(entries, at, to)
   claim lists(entries[..at], counts, from, middle) and lists(entries[at..], counts, middle, to)
-
-  prove entries == entries[..at] + entries[at..]
-  prove every own in from..to {
-    counts[own] == 0 or tally(if own < middle { entries[..at] } else { entries[at..] }, own) > 0
-  } by {
-    tally_of_both(entries[..at], entries[at..], own)
-  }
-}
-
-pub proof fn filtering_narrows(
-  entries: [Entry],
-  counts: [Int],
-  from: Int,
-  to: Int,
-  low: Int,
-  high: Int,
-) {
-  require lists(entries, counts, from, to), from <= low <= high <= to
-  claim lists(entries.filter(entry => low <= entry.fingerprint < high), counts, low, high)
 }
 
 pub spec fn added(ours: [Int], theirs: [Int]) -> [Int] {
@@ -163,7 +129,6 @@ pub proof fn listings_add(
 
   listing_is_tallying(ours, our_counts, from, to)
   listing_is_tallying(theirs, their_counts, from, to)
-  listing_is_tallying(sums, added(our_counts, their_counts), from, to)
   prove every entry in sums { from <= entry.fingerprint < to } by {
     prove tally(sums, entry.fingerprint) > 0
   }
@@ -195,7 +160,6 @@ pub proof fn rest_is_appended(
     tally_of_both(sums, ours[our_at..], at)
     tally_of_both(sums + ours[our_at..], theirs[their_at..], at)
     tally_of_both(ours[..our_at], ours[our_at..], at)
-    tally_of_both(theirs[..their_at], theirs[their_at..], at)
   }
 }
 
@@ -234,8 +198,6 @@ pub proof fn spreading_keeps_the_sizes(entries: [Entry], from: Int, size: Int, s
   if entries.size > 0 {
     spreading_keeps_the_sizes(entries[..entries.size - 1], from, size, shape)
     last_entry_is_spread(entries, from, size)
-  } else {
-    prove every count in spread(entries, from, size) { count == 0 }
   }
 }
 
@@ -263,12 +225,6 @@ pub proof fn one_more_entry(counts: [Int], entries: [Entry], done: Int, shape: S
   )
   claim room.slots_needed(next, shape) <= room.slots_needed(with_entries(counts, entries), shape)
 
-  prove entries[..done + 1][..done] == entries[..done]
-    and entries == entries[..done + 1] + entries[done + 1..]
-  prove every at in 0..counts.size { 0 <= next[at] <= with_entries(counts, entries)[at] } by {
-    tally_of_both(entries[..done + 1], entries[done + 1..], at)
-  }
-
   room.higher_lists_take_more(next, with_entries(counts, entries), shape)
 }
 
@@ -276,9 +232,5 @@ pub proof fn sums_add(ours: [Int], theirs: [Int]) {
   require ours.size == theirs.size
   claim added(ours, theirs).sum() == ours.sum() + theirs.sum()
 
-  if ours.size > 0 {
-    sums_add(ours[..ours.size - 1], theirs[..ours.size - 1])
-    prove added(ours, theirs)[..ours.size - 1]
-      == added(ours[..ours.size - 1], theirs[..ours.size - 1])
-  }
+  if ours.size > 0 { sums_add(ours[..ours.size - 1], theirs[..ours.size - 1]) }
 }

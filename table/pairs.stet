@@ -19,7 +19,6 @@ pub inline fn pair_kinds(pair: [u8], planes: Planes) -> Kinds {
   claim result.describes(view(pair, planes).row.slots, 0, 32)
 
   (low, high) = (kinds(pair, planes, 0), kinds(pair, planes, 1))
-  proof kinds_follow(low, high, view(pair, planes).row.slots, 0, 16)
   low.followed_by(high, 16)
 }
 
@@ -95,16 +94,9 @@ pub inline fn lanes_with(pair: [u8], planes: Planes, remainder: u64) -> u64 {
     row = load_plane(pair, planes, plane)
     wanted = byte_of(least, plane)
     compared = byte_of(~low_count_mask, plane)
-    spec before = same
     for k in 0..32 {
-      invariant every lane in 0..32 {
-        same[lane] == if lane >= k or (row[lane] & compared) == wanted { before[lane] } else { 0 }
-      }
-
       same[k] = if (row[k] & compared) == wanted { same[k] } else { 0 }
     }
-
-    prove every k in 0..32 { row[k] == byte_in(value_at(pair, planes, k), plane) }
   }
 
   proof if fits_planes(16 * remainder, planes) { lanes_are_compared(pair, planes, remainder) }
@@ -131,11 +123,6 @@ pub inline fn lanes_below(pair: [u8], planes: Planes, remainder: u64) -> u64 {
     wanted = byte_of(least, plane)
     (no_lower, equal) =
       (masks.bitmask_x32(k => row[k] >= wanted), masks.bitmask_x32(k => row[k] == wanted))
-    prove every k in 0..32 { row[k] == byte_in(value_at(pair, planes, k), plane) }
-    prove every k in 0..32 {
-      has_bit(no_lower & (at_least | ~equal), k)
-        == (has_bit(no_lower, k) and (has_bit(at_least, k) or not has_bit(equal, k)))
-    } by bits
 
     at_least = no_lower & (at_least | ~equal)
   }
@@ -161,7 +148,6 @@ pub inline fn insert_in_pair(edit pair: [u8], planes: Planes, before: Kinds, at:
       == [was.open_runs[0], min(was.open_runs[0] + goal.open_runs(16), 255)]
 
   proof {
-    whole_groups(2, planes)
     kinds_describe_themselves(was.row.slots, before)
     kinds_are_inserted(before, with_kinds(was.row.slots, 0, 32, before), 32, at, slot)
   }
@@ -170,7 +156,6 @@ pub inline fn insert_in_pair(edit pair: [u8], planes: Planes, before: Kinds, at:
   after = before.with_inserted(bits.from(bits.through_lowest(empty), at), at, slot)
   set_pair_kinds(edit pair, planes, after)
   open = Int(stored_open_runs(pair, planes, 0)) + runs_opened(pair, planes, 0)
-  proof rows.same_ends(view(pair, planes).row.slots, 0, goal.slots, 0, 16)
   set_open_runs(edit pair, planes, 1, open)
   last = empty.trailing_zeros()
   spec unshifted = pair
@@ -183,5 +168,4 @@ pub inline fn insert_in_pair(edit pair: [u8], planes: Planes, before: Kinds, at:
   }
 
   proof values_are_shifted(pair, unshifted, planes, 2, at, last, slot.value)
-  prove view(pair, planes).row.slots == goal.slots
 }

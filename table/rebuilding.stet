@@ -94,12 +94,6 @@ pub fn Table.resized(self, shape: Shape) -> Table? {
   proved require @is_sound()
   claim is_built(result, @counts(), shape)
 
-  proof {
-    @sizes_are_right()
-    room.each_count_takes_a_slot(@counts(), shape)
-    room.capacity_is_15_in_16(shape)
-  }
-
   if @distinct > shape.capacity() { return none }
   drafted(shape, @source_for(shape), self).finished()
 }
@@ -126,7 +120,6 @@ pub fn Table.merged(self, other: Table, slot_limit: Int) -> Table? {
 
   if other.distinct > max(slot_limit, @shape.slots()) {
     proof {
-      @sizes_are_right()
       other.sizes_are_right()
       room.each_count_takes_a_slot(other.counts(), room.grown(@shape, slot_limit, sums))
       room.higher_lists_take_more(other.counts(), sums, room.grown(@shape, slot_limit, sums))
@@ -162,8 +155,6 @@ fn rebuilt<T: Bucketed>(smallest: Shape, slot_limit: Int, source: Source, counte
   scale = min(1 << source.bucket_bits, source.most_entries / max(sample.entries, 1))
   var shape = fitting(smallest, slot_limit, sample, scale)
   loop {
-    invariant shape.fingerprint_bits() == smallest.fingerprint_bits()
-
     draft = drafted(shape, source, counted)
     needed = fitting(smallest, slot_limit, draft.census, 1)
     proof draft.census.grows_as_the_counts_do(counts, smallest, slot_limit)
@@ -180,12 +171,10 @@ fn fitting(smallest: Shape, slot_limit: Int, census: Census, scale: Int) -> Shap
 
   var shape = smallest
   while scale * census.slots(shape) > shape.capacity() {
-    invariant shape.fingerprint_bits() == smallest.fingerprint_bits()
     invariant if scale == 1 {
       census.grown(shape, slot_limit) == census.grown(smallest, slot_limit)
     }
 
-    proof room.capacity_is_15_in_16(shape)
     shape = shape.doubled(slot_limit) else break
   }
 
@@ -218,13 +207,7 @@ fn Census.include_all(edit self, other: Census) {
   }
 
   @entries += other.entries
-  for length, entries in other.lengths {
-    invariant every at in 0..64 {
-      @lengths[at] == (old @lengths)[at] + if at < length { other.lengths[at] } else { 0 }
-    }
-
-    @lengths[length] += entries
-  }
+  for length, entries in other.lengths { @lengths[length] += entries }
 
   prove every shape: Shape {
     @digits(shape) == (old self).digits(shape) + other.digits(shape)
@@ -238,10 +221,7 @@ fn Census.slots(self, shape: Shape) -> Size {
 
   var slots = @entries
   for length, entries in @lengths {
-    invariant slots == @entries + @digits_below(shape, length)
-
     proof room.digits_cover_the_bits(length, shape.width())
-    prove length.ceil_div(shape.width()) == room.digits_for(length, shape.width())
     if entries > 0 { slots += entries * length.ceil_div(shape.width()) }
   }
 
@@ -350,7 +330,6 @@ fn write_stretch<T: Bucketed>(
   var writer = Writer.new(shape, number * size, size)
   spec from = writer.from()
   proof {
-    slots.whole_groups(size / 16, shape.planes())
     writer.starts_sound(groups)
     rows.fingerprints_by_home(shape)
     prove from == number * buckets * bucket_size
@@ -361,7 +340,6 @@ fn write_stretch<T: Bucketed>(
   spec first = writer
   for bucket in number * buckets..(number + 1) * buckets {
     invariant writer.is_sound(groups) and writer.has_the_stretch_of(first)
-    invariant lists(writer.written.all(), counts, from, bucket * bucket_size)
 
     entries = counted.entries_of(source, bucket)
     proof listings.listings_join(
@@ -391,10 +369,7 @@ fn Draft.finished(take self) -> Table? {
   proof room.capacity_is_15_in_16(shape)
   if @census.slots(@table.shape) > @table.shape.capacity() { return none }
   var table = take @table
-  proof {
-    room.higher_lists_take_more(held, counts, shape)
-    table.holding_makes_it_sound(held)
-  }
+  proof room.higher_lists_take_more(held, counts, shape)
 
   for number, entry in @left_over {
     invariant table.is_sound()
@@ -448,7 +423,6 @@ simd fn Writer.write(edit self, edit groups: [u8], entries: [Entry]) {
   proved require @is_sound(groups), listings.are_within(all, @from(), @to())
   claim @is_sound(groups) and @has_the_stretch_of(old self) and @written.all() == all
 
-  prove @written.left_over.size > 0 or all == @written.entries + entries
   taken = if @written.left_over.is_empty() {
     unrolled(@shape.planes(), planes => @write_while_they_fit(edit groups, planes, entries))
   } else {
@@ -456,7 +430,6 @@ simd fn Writer.write(edit self, edit groups: [u8], entries: [Entry]) {
   }
 
   @written.left_over.extend(entries[taken..])
-  prove entries == entries[..taken] + entries[taken..]
 }
 
 // Returns how many it wrote.
@@ -574,7 +547,6 @@ inline fn write_digits(
 
   var rest = high_part(count)
   census.include_digits(count)
-  proof values_fit(shape)
   for at in first..last {
     invariant rows.digits(rest, shape) == digits[at - first..]
     invariant are_digits_drawn(
@@ -587,8 +559,6 @@ inline fn write_digits(
     )
 
     proof digit_comes_off(rest, shape)
-    prove digits[at - first..][0] == shape.lowest_digit(rest)
-      and digits[at - first..][1..] == digits[at - first + 1..]
     slots.set_value(edit groups, shape.planes(), at, shape.lowest_digit(rest))
     kinds[at + 1] = mark_flag
     rest >>= shape.width()
@@ -604,7 +574,6 @@ simd fn Writer.finish(take self, edit groups: [u8]) -> Written {
   claim slots.view(groups, old @shape.planes()).is_laid_out()
 
   planes = @shape.planes()
-  proof unfold holds_entries(row, @written.entries, @from(), @shape)
   var kinds = take @kinds, open = 0
   kinds[@end] = remainder_flag | mark_flag
   for group in 0..@homes.size >> 4 {
@@ -620,8 +589,6 @@ simd fn Writer.finish(take self, edit groups: [u8]) -> Written {
 
     homes = masks.bitmask_x16(k => own_homes[k] >= 0x80)
     proof {
-      prove packed.describes(row.slots, 16 * group, 16)
-      prove slots.describes_homes(homes, row.homes, 16 * group, 16)
       packed.describes_each(row.slots, 16 * group, 16)
       slots.ends_in_word(packed, row.slots, 16 * group, 16)
       slots.homes_in_word(homes, row.homes, 16 * group, 16)
@@ -631,7 +598,5 @@ simd fn Writer.finish(take self, edit groups: [u8]) -> Written {
     open += homes.count_ones() - packed.run_ends().count_ones()
   }
 
-  prove slots.view(groups, planes).row.slots == row.slots
-    and slots.view(groups, planes).row.homes == row.homes
   take @written
 }

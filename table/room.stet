@@ -120,10 +120,7 @@ pub proof fn digits_cover_the_bits(length: Int, width: Int) {
 pub proof fn length_is_bit_width(number: u64) {
   claim bit_length(number) == number.bit_width()
 
-  if number > 0 {
-    length_is_bit_width(number / 2)
-    prove number.bit_width() == (number / 2).bit_width() + 1 by bits
-  }
+  if number > 0 { length_is_bit_width(number / 2) }
 }
 
 // Adding to a count never frees a slot, and takes at most one for each that's added.
@@ -153,11 +150,7 @@ pub proof fn no_entry_is_over_13_slots(count: Int, shape: Shape) {
   require 0 <= count <= Int.max_value()
   claim slots_for(count, shape) <= 13
 
-  if count > 0 {
-    length_is_bit_width(u64((count - 1) / 16))
-    prove bit_length((count - 1) / 16) <= 59
-    digits_cover_the_bits(bit_length((count - 1) / 16), shape.remainder_bits + 4)
-  }
+  if count > 0 { length_is_bit_width(u64((count - 1) / 16)) }
 }
 
 proof fn narrower_digits(length: Int, width: Int) {
@@ -165,7 +158,6 @@ proof fn narrower_digits(length: Int, width: Int) {
   claim 2 * digits_for(length, width - 1) <= 3 * digits_for(length, width) + 1
 
   digits_cover_the_bits(length, width)
-  digits_cover_the_bits(length, width - 1)
 }
 
 // A doubling makes the entries at most half again as long.
@@ -237,7 +229,6 @@ pub proof fn one_doubling_is_enough(counts: [Int], fingerprint: Int, times: Int,
   claim fits(counts, twice(shape)) and fits(raised(counts, fingerprint, times), twice(shape))
 
   doubling_adds_half(counts, shape)
-  prove counts[fingerprint] <= counts.sum()
   no_entry_is_over_13_slots(counts[fingerprint] + times, twice(shape))
 }
 
@@ -246,7 +237,6 @@ pub proof fn spare_slots_are_few(counts: [Int], adds: Int, shape: Shape, slot_li
   decreases shape.remainder_bits
   claim adds < 1 << shape.fingerprint_bits()
 
-  each_count_takes_a_slot(counts, shape)
   if can_double(shape, slot_limit) and has_spare_slots(counts, adds, twice(shape), slot_limit) {
     spare_slots_are_few(counts, adds, twice(shape), slot_limit)
   }

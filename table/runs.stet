@@ -267,7 +267,6 @@ inline fn Table.run_start(self, home: Size) -> Size {
   if runs_before == 0 { return home }
 
   loop {
-    invariant group >= 0 and runs_before >= 1
     invariant runs_before
       == rows.homes_below(row.homes, home) - rows.ends_below(row.slots, 16 * group)
 
@@ -359,13 +358,10 @@ inline fn Table.write_digits(edit self, home: Size, span: Span, count: Count) {
     invariant @row().has_entry(span.first, max(at, span.last), home, remainder)
     invariant @row().slots[max(at, span.last)].value == was.slots[span.last].value
     invariant every k in span.first..at { @row().slots[k].value == digits[k - span.first] }
-    invariant @row().has_the_others_of(was, home, remainder)
 
     value = @shape.lowest_digit(rest)
     spec before = @row()
     proof digit_comes_off(rest, @shape)
-    prove digits[at - span.first..][0] == value
-      and digits[at - span.first..][1..] == digits[at - span.first + 1..]
     if at < span.last {
       @set_value(home, span, at, value)
     } else {
@@ -379,7 +375,6 @@ inline fn Table.write_digits(edit self, home: Size, span: Span, count: Count) {
   }
 
   proof rows.entry_is_at(@row(), span.first, at, home, remainder)
-  prove rows.values(@row().slots, span.first, at + 1) == digits + [Int(was.slots[span.last].value)]
 }
 
 // Makes a home's run one slot longer, which pushes on the runs behind it.

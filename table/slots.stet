@@ -80,19 +80,6 @@ pub inline fn set_kinds(edit bytes: [u8], planes: Planes, group: Size, kinds: Ki
   proof {
     header_changes(bytes, old bytes, planes, group, 0, 4)
     kinds_are(bytes, planes, group, both)
-    prove every k in 0..16 {
-      has_bit(both & 0xffff, k) == has_bit(kinds.remainders, k)
-        and has_bit(both >> 16, k) == has_bit(kinds.marks, k)
-    } by bits
-
-    slots_have_kinds(
-      view(bytes, planes).row.slots,
-      was.row.slots,
-      16 * group,
-      16,
-      Kinds { remainders: both & 0xffff, marks: both >> 16 },
-      kinds,
-    )
   }
 }
 
@@ -107,13 +94,6 @@ pub inline fn clear_run_end(edit bytes: [u8], planes: Planes, at: Size) {
     ..before,
     marks: before.marks & ~bits.only(at & 15),
   })
-
-  prove every k in 0..16 {
-    has_bit(before.marks & ~bits.only(at & 15), k) == (has_bit(before.marks, k) and k != at & 15)
-  } by bits
-
-  prove view(bytes, planes).row.slots
-    == was.row.slots.with_item_at(at, Slot { ..was.row.slots[at], is_marked: false })
 }
 
 pub inline fn homes(bytes: [u8], planes: Planes, group: Size) -> u64 {
@@ -149,12 +129,6 @@ pub inline fn add_home(edit bytes: [u8], planes: Planes, home: Size) {
 
   before = u16.wrap(homes(bytes, planes, home >> 4))
   set_homes(edit bytes, planes, home >> 4, before | (u16(1) << (home & 15)))
-  prove every k in 0..16 {
-    has_bit(before | (u16(1) << (home & 15)), k)
-      == (has_bit(homes(old bytes, planes, home >> 4), k) or k == home & 15)
-  } by bits
-
-  prove view(bytes, planes).row.homes == was.row.homes.with_item_at(home, true)
 }
 
 // This is only a lower bound if it's 255.
@@ -163,10 +137,6 @@ pub inline fn stored_open_runs(bytes: [u8], planes: Planes, group: Size) -> u8 {
     and result == view(bytes, planes).open_runs[group]
 
   stored = bytes[group * group_bytes(planes) + open_runs_at]
-  proof {
-    is_a_group(bytes.size, planes, group)
-    view_reads_the_bytes(bytes, planes)
-  }
 
   stored
 }
@@ -178,14 +148,7 @@ pub inline fn set_open_runs(edit bytes: [u8], planes: Planes, group: Size, runs:
       == View { ..was, open_runs: was.open_runs.with_item_at(group, min(runs, 255)) }
 
   bytes[group * group_bytes(planes) + open_runs_at] = u8(min(runs, many_open_runs))
-  proof {
-    is_a_group(bytes.size, planes, group)
-    header_changes(bytes, old bytes, planes, group, 6, 7)
-    view_reads_the_bytes(bytes, planes)
-    prove view(bytes, planes).row.slots == was.row.slots
-      and view(bytes, planes).row.homes == was.row.homes
-    prove view(bytes, planes).open_runs == was.open_runs.with_item_at(group, min(runs, 255))
-  }
+  proof header_changes(bytes, old bytes, planes, group, 6, 7)
 }
 
 pub inline fn open_runs(bytes: [u8], planes: Planes, group: Size) -> Size {
@@ -265,7 +228,6 @@ pub inline fn block_homes(bytes: [u8], planes: Planes, block: Size) -> u64 {
     }
 
     next = homes(bytes, planes, 4 * block + group)
-    proof words_follow(all, next, 16 * group)
     all |= next << (16 * group)
   }
 
@@ -298,7 +260,6 @@ pub inline fn value(bytes: [u8], planes: Planes, at: Size) -> u64 {
   proof {
     is_a_group(bytes.size, planes, at >> 4)
     same_bytes(value, value_at(bytes, planes, at))
-    value_fits(bytes, planes, at)
     view_reads_the_bytes(bytes, planes)
   }
 
@@ -313,12 +274,7 @@ pub inline fn set_value(edit bytes: [u8], planes: Planes, at: Size, value: u64) 
   }
 
   low = place(planes, at)
-  for plane in 0..planes {
-    invariant plane == 0 or low < bytes.size
-    invariant has_value_written(bytes, old bytes, low, plane, value)
-
-    bytes[low + 16 * plane] = byte_of(value, plane)
-  }
+  for plane in 0..planes { bytes[low + 16 * plane] = byte_of(value, plane) }
 
   proof value_is_written(bytes, old bytes, planes, at, planes, value)
 }

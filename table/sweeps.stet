@@ -66,14 +66,6 @@ pub simd fn Table.bucket(self, bucket_bits: BucketBits, number: Size) -> List<En
   low_bits = @shape.fingerprint_bits() - bucket_bits
   proof bucket_is_in_block(@shape, bucket_bits, number)
   entries = @entries_of_blocks(@shape.planes(), block, block + 1)
-  proof bucket_is_filtered(
-    entries,
-    @counts(),
-    block_start(block, @shape),
-    block_start(block + 1, @shape),
-    low_bits,
-    number,
-  )
   entries.into_filtered(entry => entry.fingerprint >> low_bits == u64(number))
 }
 
@@ -115,8 +107,6 @@ inline fn Table.runs_of_blocks(
       homes &= homes - 1
       spec next = home + 1
     }
-
-    proof homes_are_skipped(flags, block, homes, next, 64 * block + 64)
   }
 
   runs
@@ -137,12 +127,10 @@ inline fn Table.entries_of_blocks(
   claim lists(result, @counts(), block_start(first_block, @shape), block_start(end_block, @shape))
 
   spec row = @row()
-  proof @sound_means_laid_out()
   runs = @runs_of_blocks(planes, first_block, end_block)
   var entries = List<Entry>(), run = 0, from = @run_start(64 * first_block), follows_digit: u64 = 0
   spec sweep = Sweep { first_home: 64 * first_block, end_home: 64 * end_block, start: from, runs }
   spec var next = from
-  proof rows.nothing_is_before_a_start(row, from, 64 * first_block)
   entries.reserve(runs.size + runs.size / 2)
   while run < runs.size {
     invariant @has_swept(sweep, next, run, entries) and @has_counted(sweep, next, next, entries)
@@ -159,13 +147,11 @@ inline fn Table.entries_of_blocks(
     first_entry = entries.size
     proof {
       slots.view_of_part(@groups, planes, 4 * block, 4 * block + 4)
-      bits_from(kinds.remainders, from & 63)
     }
 
     var left = remainders
     while left != 0 and run < runs.size {
       invariant from <= next <= 64 * block + 64 and are_left(left, row.slots, block, next)
-      invariant @has_swept(sweep, next, run, entries) and @has_counted(sweep, next, from, entries)
 
       lane = left.trailing_zeros()
       value = slots.value(own, planes, lane)
@@ -183,7 +169,6 @@ inline fn Table.entries_of_blocks(
     }
 
     var long = remainders & ~left & ((kinds.digits() <<% 1) | follows_digit)
-    proof long_entries(long, remainders, left, kinds, follows_digit, row.slots, from, next)
     spec var counted = from
     while long != 0 {
       invariant from <= counted <= next and are_long(long, row.slots, block, counted, next)
@@ -221,10 +206,6 @@ inline fn Table.entries_of_blocks(
     }
 
     spec next = if run < runs.size { 64 * block + 64 } else { next }
-    prove has_bit(kinds.marks, 63) and not has_bit(kinds.remainders, 63)
-      or kinds.digits() >> 63 == 0 by bits
-    prove not (has_bit(kinds.marks, 63) and not has_bit(kinds.remainders, 63))
-      or kinds.digits() >> 63 == 1 by bits
     (from, follows_digit) = (64 * (block + 1), kinds.digits() >> 63)
   }
 
@@ -239,11 +220,7 @@ inline fn Table.count_ending_at(self, planes: Planes, last: Size) -> Count {
   claim result == @counts()[@fingerprint_at(last)]
 
   var first = last
-  while first > 0 and @is_digit(planes, first - 1) {
-    invariant first <= last and every at in first..last { rows.is_digit(held[at]) }
-
-    first -= 1
-  }
+  while first > 0 and @is_digit(planes, first - 1) { first -= 1 }
 
   proof {
     @entry_is_spelled(first, last)
@@ -258,8 +235,6 @@ inline fn Table.is_digit(self, planes: Planes, at: Size) -> Bool {
   claim at < held.size and result == rows.is_digit(held[at])
 
   kinds = slots.kinds(@groups, planes, at >> 4)
-  prove has_bit(kinds.digits(), at & 15)
-    == (has_bit(kinds.marks, at & 15) and not has_bit(kinds.remainders, at & 15)) by bits
   bits.is_set(kinds.digits(), at & 15)
 }
 
@@ -276,7 +251,6 @@ pub fn summed(take ours: List<Entry>, take theirs: List<Entry>) -> List<Entry> {
 
   // Which list goes next is a coin toss, so this doesn't branch on it.
   while our_at < ours.size and their_at < theirs.size {
-    invariant 0 <= our_at <= ours.size and 0 <= their_at <= theirs.size
     invariant listings.is_sum(sums, ours[..our_at], theirs[..their_at])
     invariant every sum in sums {
       (our_at == ours.size or sum.fingerprint < ours[our_at].fingerprint)

@@ -82,7 +82,6 @@ proof fn buckets_only_grow(fingerprints: [u64], done: Int, low_bits: LowBits, bu
 
   if done < fingerprints.size {
     buckets_only_grow(fingerprints[..fingerprints.size - 1], done, low_bits, bucket)
-    prove fingerprints[..fingerprints.size - 1][..done] == fingerprints[..done]
   }
 }
 
@@ -107,7 +106,7 @@ proof fn other_item_stays(
     changed * size <= at < (changed + 1) * size or items[at] == before[at]
   }
 
-  claim is_item(items, place, size, fingerprint) by { cases size }
+  claim is_item(items, place, size, fingerprint)
 }
 
 proof fn item_is_placed(
@@ -137,7 +136,6 @@ proof fn item_is_placed(
 
   claim are_placed(items, starts, fingerprints, done + 1, low_bits, size)
 
-  prove fingerprints[..done + 1][..done] == fingerprints[..done]
   buckets_only_grow(fingerprints, done + 1, low_bits, own)
   prove every bucket in 0..starts.size {
     every at in 0..in_bucket(fingerprints[..done], low_bits, bucket).size {
@@ -149,7 +147,6 @@ proof fn item_is_placed(
       )
     }
   } by {
-    buckets_only_grow(fingerprints, done, low_bits, bucket)
     if bucket != own {
       buckets_are_in_order(fingerprints, low_bits, min(bucket, own) + 1, max(bucket, own))
     }
@@ -184,35 +181,6 @@ spec fn Buckets.start_of(self, share: Int, number: Int) -> Int {
   Int(@starts.get(share * ((1 << @bucket_bits) + 1) + number) else 0)
 }
 
-proof fn Buckets.share_is_dealt(self, share: Int, number: Int) {
-  require 0 <= share < @shares, 0 <= number < 1 << @bucket_bits
-
-  spec own = @in_share(number, share)
-  claim @start_of(share, number + 1) - @start_of(share, number) == own.size
-  claim 0 <= share * @share_bytes <= (share + 1) * @share_bytes <= @items.size
-  claim every at in 0..own.size {
-    is_item(
-      @items[share * @share_bytes..(share + 1) * @share_bytes],
-      @start_of(share, number) + at,
-      item_bytes(@low_bits),
-      own[at],
-    )
-  }
-
-  spec size = (1 << @bucket_bits) + 1
-  spec starts = @starts[share * size..(share + 1) * size]
-  spec dealt = share_of(@fingerprints, share, @share_size)
-  unfold is_dealt(
-    @items[share * @share_bytes..(share + 1) * @share_bytes],
-    starts,
-    dealt,
-    @low_bits,
-  )
-  prove dealt[..dealt.size] == dealt
-  prove starts[number] == @start_of(share, number)
-    and starts[number + 1] == @start_of(share, number + 1)
-}
-
 proof fn low_bytes_agree(word: u64, fingerprint: u64, low_bits: LowBits) {
   require every at in 0..8 {
     8 * at >= low_bits or (word >> (8 * at)) & 0xff == (fingerprint >> (8 * at)) & 0xff
@@ -234,31 +202,7 @@ proof fn Buckets.item_is_loaded(self, share: Int, number: Int, item: Int) {
   spec fingerprint = @in_share(number, share)[item]
   claim @items.load_le64(start) & bits.below(@low_bits) == fingerprint & bits.below(@low_bits)
 
-  spec own = @items[share * @share_bytes..(share + 1) * @share_bytes]
-  @share_is_dealt(share, number)
-  prove is_item(own, @start_of(share, number) + item, size, fingerprint)
-  prove every at in 0..size { @items[start + at] == (fingerprint >> (8 * at)) & 0xff } by {
-    prove own[(@start_of(share, number) + item) * size + at] == @items[start + at]
-  }
-
-  loads_bytes(@items, start)
   low_bytes_agree(@items.load_le64(start), fingerprint, @low_bits)
-}
-
-proof fn loads_bytes(bytes: [u8], start: Int) {
-  require 0 <= start <= bytes.size - 8
-  claim every at in 0..8 {
-    (bytes.load_le64(start) >> (8 * at)) & 0xff == bytes[start + at]
-  } by {
-    cases at
-  }
-}
-
-proof fn halves_rejoin(fingerprint: u64, low_bits: LowBits) {
-  claim ((fingerprint >> low_bits) <<% low_bits) | (fingerprint & bits.below(low_bits))
-    == fingerprint by bits
-  claim fingerprint & bits.below(low_bits) < 1 << low_bits by bits
-  claim (fingerprint >> low_bits) <<% low_bits == (fingerprint >> low_bits) << low_bits by bits
 }
 
 proof fn low_bits_are_enough(fingerprints: [u64], number: Int, low_bits: LowBits) {
@@ -268,14 +212,12 @@ proof fn low_bits_are_enough(fingerprints: [u64], number: Int, low_bits: LowBits
   claim every own in fingerprints {
     u64(number << low_bits) | (own & bits.below(low_bits)) == own
       and own & bits.below(low_bits) < 1 << low_bits
-  } by {
-    halves_rejoin(own, low_bits)
   }
 }
 
 proof fn high_bits_add(low: u64, number: Int, low_bits: LowBits) {
   require number >= 0, number << low_bits <= u64.max_value(), low < 1 << low_bits
-  claim u64(number << low_bits) | low == (number << low_bits) + low by { cases low_bits }
+  claim u64(number << low_bits) | low == (number << low_bits) + low
 }
 
 proof fn high_bits_keep_the_order(lows: [u64], number: Int, low_bits: LowBits) {
@@ -308,10 +250,6 @@ proof fn one_more_is_tallied(after: [Entry], before: [Entry], sorted: [u64], at:
   require after[after.size - 1].count == if is_repeat { last.count + 1 } else { 1 }
 
   claim are_tallied(after, sorted[..at + 1])
-
-  prove sorted[..at + 1] == sorted[..at] + [sorted[at]] and before[..before.size] == before
-  prove every k in 0..after.size - 1 { after[k] == after[..after.size - 1][k] }
-  prove are_in_order(after)
 }
 
 proof fn Buckets.shares_join(self, number: Int, middle: Int, end: Int) {
@@ -355,8 +293,6 @@ proof fn Buckets.bucket_is_listed(self, entries: [Entry], number: Int) {
   spec from = number * (1 << @low_bits)
   spec to = (number + 1) * (1 << @low_bits)
   shift_of_sum(@bucket_bits, @low_bits)
-  prove 0 <= from <= to <= @counts().size and @counts().size <= 1 << 64
-  prove @fingerprints[..share_start(@shares, @share_size, @fingerprints.size)] == @fingerprints
   prove every at in 0..1 << 64 {
     tally(entries, at) == if from <= at < to { times_in(@fingerprints, at) } else { 0 }
   } by {

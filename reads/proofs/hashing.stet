@@ -166,9 +166,7 @@ proof fn words_come_first(bytes: [u8], start: Int, length: Int, seed: u64, words
   claim xxh.xxh64(bytes[start..start + length], seed)
     == xxh.xxh64(bytes[start + 8 * words..start + length], seed_for(state, length - 8 * words))
 
-  if words == 0 {
-    prove seed_for(state, length) == seed
-  } else {
+  if words > 0 {
     spec rest = bytes[start + 8 * words - 8..start + length]
     words_come_first(bytes, start, length, seed, words - 1)
     loads_are_words(rest, bytes, 0, start + 8 * words - 8)
@@ -177,7 +175,6 @@ proof fn words_come_first(bytes: [u8], start: Int, length: Int, seed: u64, words
       seed_for(after_words(bytes, start, words - 1, first_state(seed, length)), rest.size),
       seed_for(state, length - 8 * words),
     )
-    prove rest[8..] == bytes[start + 8 * words..start + length]
   }
 }
 
@@ -198,7 +195,6 @@ proof fn short_hash_is_xxh64(bytes: [u8], start: Int, length: Int, seed: u64) {
     )
   }
 
-  prove xxh.xxh64(bytes[start..start + length], seed) == xxh.xxh64(last, seed_for(state, last.size))
   single_bytes_come_last(last, seed_for(state, last.size))
   prove every count in 0..last.size + 1 {
     after_bytes(last, 0, count, state) == after_bytes(bytes, start + length / 4 * 4, count, state)

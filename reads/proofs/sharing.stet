@@ -6,10 +6,7 @@ proof fn Hasher.reads_split(self, reads: [[u8]], length: Length, at: Int) {
   decreases at
   claim @of_reads(reads, length) == @of_reads(reads[..at], length) + @of_reads(reads[at..], length)
 
-  if at > 0 {
-    @reads_split(reads[1..], length, at - 1)
-    prove reads[1..][..at - 1] == reads[..at][1..] and reads[1..][at - 1..] == reads[at..]
-  }
+  if at > 0 { @reads_split(reads[1..], length, at - 1) }
 }
 
 pub proof fn Hasher.read_is_within(self, reads: [[u8]], length: Length, number: Int) {
@@ -19,8 +16,6 @@ pub proof fn Hasher.read_is_within(self, reads: [[u8]], length: Length, number: 
   spec own = @of_read(reads[number], length)
   claim 0 <= start and start + own.size <= fragments_in_all(reads, length)
   claim @of_reads(reads, length)[start..start + own.size] == own
-
-  @reads_split(reads, length, number)
 }
 
 proof fn Hasher.windows_are_fragments(
@@ -42,14 +37,4 @@ proof fn Hasher.windows_are_fragments(
   }
 
   claim after == before + @of_read(bases, length)[first..first + count]
-
-  prove every at in before.size..after.size {
-    after[at] == @of_read(bases, length)[first + at - before.size]
-  } by {
-    spec own = at - before.size
-    prove after[before.size + own]
-      == xxh.xxh64_spec(spanned[own..own + length], @seed) >> (64 - @bits)
-    prove spanned[own..own + length] == bases[first + own..first + own + length]
-    unfold @of(bases[first + own..first + own + length])
-  }
 }

@@ -10,7 +10,6 @@ proof fn Table.room_for_an_add(self, fingerprint: Int, home: Int, remainder: Int
   claim room.fits(room.raised(@counts(), fingerprint, times), @shape)
     == (@used_slots + more <= @shape.capacity())
 
-  unfold @is_sound()
   room.capacity_is_15_in_16(@shape)
   room.higher_counts_take_more(count, count + times, @shape)
 }
@@ -56,10 +55,6 @@ proof fn digit_comes_off(number: u64, shape: Shape) {
   claim rows.digits(number, shape)
     == [Int(shape.lowest_digit(number))] + rows.digits(number >> shape.width(), shape)
   claim shape.lowest_digit(number) < rows.base(shape)
-
-  values_fit(shape)
-  prove shape.lowest_digit(number) == number % (1 << shape.width())
-  prove number >> shape.width() == number / (1 << shape.width())
 }
 
 proof fn digit_is_added(
@@ -81,16 +76,7 @@ proof fn digit_is_added(
   claim after.has_entry(first, at + 1, home, remainder)
     and after.has_the_others_of(before, home, remainder)
   claim after.slots[at].value == value and after.slots[at + 1].value == before.slots[at].value
-  claim every k in first..at { after.slots[k].value == before.slots[k].value } by {
-    prove rows.values(after.slots, first, at + 2)[k - first]
-      == rows.values(before.slots, first, at)[k - first]
-  }
-
-  prove rows.first_digit(before.slots, at) == first
-
-  rows.entry_is_at(after, first, at + 1, home, remainder)
-  prove rows.values(after.slots, first, at + 2)[at - first] == value
-  prove rows.values(after.slots, first, at + 2)[at - first + 1] == before.slots[at].value
+  claim every k in first..at { after.slots[k].value == before.slots[k].value }
 }
 
 // Marking a home and unmarking its run's end don't change the open runs up to its group.
@@ -108,12 +94,5 @@ proof fn earlier_groups_stay(now: View, was: View, home: Int, at: Int, slot: Slo
 
   claim now.knows_open_runs(home / 16 + 1)
 
-  if was.row.homes[home] and rows.is_end(slot) {
-    rows.runs_follow_their_homes(was.row, at - 1, home)
-  }
-
-  prove every k in 0..home + 1 { now.row.open_runs(k) == was.row.open_runs(k) } by {
-    rows.same_ends(now.row.slots, 0, was.row.slots, 0, k)
-    rows.same_homes(now.row.homes, 0, was.row.homes, 0, k)
-  }
+  prove every k in 0..home + 1 { now.row.open_runs(k) == was.row.open_runs(k) }
 }

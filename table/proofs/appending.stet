@@ -86,23 +86,7 @@ proof fn ranks_after_appending(
   spec last = max(end, home) + entry.size - 1
   claim has_appended_ranks(after, before, end, last_home, home, last)
 
-  spec size = before.slots.size
-  spec runs = ends_below(before.slots, end)
-  spec is_new = Int(home != last_home)
-  prove every at in last_home + 1..size + 1 { homes_below(before.homes, at) == runs }
-  prove every at in 0..size + 1 {
-    homes_below(after.homes, at)
-      == homes_below(before.homes, at) + if at > home { is_new } else { 0 }
-  }
-
   prove every at in 0..end { ends_below(after.slots, at) == ends_below(before.slots, at) }
-  prove every at in 0..end { ends_below(before.slots, at) < runs } by {
-    ends_rise(before.slots, at, end - 1)
-  }
-
-  prove every at in end..size + 1 {
-    ends_below(after.slots, at) == runs + is_new - Int(at <= last)
-  }
 }
 
 proof fn appending_keeps_the_layout(
@@ -127,13 +111,6 @@ proof fn appending_keeps_the_layout(
   claim after.has_entry(max(end, home), last, home, entry[entry.size - 1] / 16)
 
   if end > 0 { runs_follow_their_homes(before, end - 1, last_home) }
-  prove every at in 0..after.slots.size {
-    is_used(after.slots[at]) == (ends_below(after.slots, at) < homes_below(after.homes, at + 1))
-  } by {
-    cases at < end, at < home, at <= last
-  }
-
-  prove runs_are_sorted(after.slots)
 }
 
 proof fn appending_keeps_an_entry(
@@ -163,14 +140,7 @@ proof fn appending_keeps_an_entry(
   spec was_at = before.search(other_home, other, before.slots.size)
   if was_at < 0 {
     spec found = after.search(other_home, other, after.slots.size)
-    if found == last {
-      runs_are_in_order(after, last, home, last, other_home)
-      runs_are_in_order(after, last, other_home, last, home)
-    }
-
-    prove found == -1
-    entry_is_missing(before, other_home, other)
-    entry_is_missing(after, other_home, other)
+    if found == last { runs_are_in_order(after, last, home, last, other_home) }
   } else {
     entry_moves(
       before,
@@ -209,8 +179,6 @@ pub proof fn entry_is_appended(
 
   ranks_after_appending(after, before, end, last_home, home, entry)
   appending_keeps_the_layout(after, before, end, last_home, home, entry)
-  entry_is_at(after, max(end, home), last, home, remainder)
-  prove values(after.slots, max(end, home), last + 1) == entry
   prove every other_home in 0..after.slots.size {
     every other in 0..1 << 60 {
       (other_home == home and other == remainder)
@@ -224,6 +192,4 @@ pub proof fn entry_is_appended(
 pub proof fn empty_rows_store_zeros(row: Row, counts: [Int], shape: Shape) {
   require row.is_empty(), every count in counts { count == 0 }
   claim row.stores(counts, shape)
-
-  empty_rows_have_no_entries(row)
 }

@@ -8,18 +8,11 @@ proof fn view_reads_the_bytes(bytes: [u8], planes: Planes) {
   claim every group in 0..seen.open_runs.size {
     seen.open_runs[group] == cell(bytes, planes, group, 6)
   }
-
-  unfold view(bytes, planes)
 }
 
 proof fn same_bytes(ours: u64, theirs: u64) {
   require every plane in 0..8 { byte_in(ours, plane) == byte_in(theirs, plane) }
   claim ours == theirs by bits
-}
-
-proof fn high_bytes_are_zero(value: u64, planes: Planes) {
-  require fits_planes(value, planes)
-  claim every plane in planes..8 { byte_in(value, plane) == 0 } by { cases planes }
 }
 
 proof fn value_is(bytes: [u8], planes: Planes, at: Int, value: u64) {
@@ -29,22 +22,6 @@ proof fn value_is(bytes: [u8], planes: Planes, at: Int, value: u64) {
   }
 
   claim value_at(bytes, planes, at) == value
-
-  high_bytes_are_zero(value, planes)
-  same_bytes(value_at(bytes, planes, at), value)
-}
-
-proof fn value_fits(bytes: [u8], planes: Planes, at: Int) {
-  claim fits_planes(value_at(bytes, planes, at), planes)
-
-  prove every plane in planes..8 { byte_in(value_at(bytes, planes, at), plane) == 0 }
-
-  low_bytes_fit(value_at(bytes, planes, at), planes)
-}
-
-proof fn low_bytes_fit(value: u64, planes: Planes) {
-  require every plane in 0..8 { plane < planes or byte_in(value, plane) == 0 }
-  claim fits_planes(value, planes) by { cases planes }
 }
 
 proof fn same_values(ours: [u8], at: Int, theirs: [u8], their_at: Int, planes: Planes) {
@@ -53,8 +30,6 @@ proof fn same_values(ours: [u8], at: Int, theirs: [u8], their_at: Int, planes: P
   }
 
   claim value_at(ours, planes, at) == value_at(theirs, planes, their_at)
-
-  same_bytes(value_at(ours, planes, at), value_at(theirs, planes, their_at))
 }
 
 pub proof fn whole_groups(groups: Int, planes: Planes) {
@@ -96,8 +71,6 @@ proof fn other_cells_stay(
       (other == group and from <= offset < to)
         or cell(ours, planes, other, offset) == cell(theirs, planes, other, offset)
     }
-  } by {
-    cases other < group, other > group
   }
 }
 
@@ -123,11 +96,6 @@ proof fn header_changes(after: [u8], before: [u8], planes: Planes, group: Int, f
   other_cells_stay(after, before, planes, group, from, to)
   view_reads_the_bytes(after, planes)
   view_reads_the_bytes(before, planes)
-  prove every at in 0..now.row.slots.size {
-    value_at(after, planes, at) == value_at(before, planes, at)
-  } by {
-    same_values(after, at, before, at, planes)
-  }
 }
 
 // A write to a group's planes changes only its values.
@@ -149,18 +117,6 @@ proof fn planes_change(after: [u8], before: [u8], planes: Planes, group: Int) {
   other_cells_stay(after, before, planes, group, 7, size_of_group(planes))
   view_reads_the_bytes(after, planes)
   view_reads_the_bytes(before, planes)
-  prove every at in 0..now.row.slots.size {
-    at / 16 == group or value_at(after, planes, at) == value_at(before, planes, at)
-  } by {
-    same_values(after, at, before, at, planes)
-  }
-}
-
-proof fn bits_of_two_bytes(word: u64, low: u8, high: u8) {
-  require word == u64(low) + 256 * u64(high)
-  claim every k in 0..64 {
-    has_bit(word, k) == (k < 16 and has_bit(if k < 8 { low } else { high }, k % 8))
-  } by bits
 }
 
 // The 16 bits at an offset in a header have a flag for each slot.
@@ -175,12 +131,6 @@ proof fn flags_are(bytes: [u8], planes: Planes, group: Int, offset: Int, word: u
   claim every at in 16 * group..16 * group + 16 {
     flag(bytes, planes, offset, at) == has_bit(word, at - 16 * group)
   }
-
-  bits_of_two_bytes(
-    word,
-    cell(bytes, planes, group, offset),
-    cell(bytes, planes, group, offset + 1),
-  )
 }
 
 proof fn kinds_are(bytes: [u8], planes: Planes, group: Int, both: u32) {
@@ -194,7 +144,6 @@ proof fn kinds_are(bytes: [u8], planes: Planes, group: Int, both: u32) {
     16,
   )
 
-  is_a_group(bytes.size, planes, group)
   view_reads_the_bytes(bytes, planes)
   flags_are(bytes, planes, group, 0, both & 0xffff)
   flags_are(bytes, planes, group, 2, both >> 16)
@@ -210,32 +159,7 @@ proof fn homes_are(bytes: [u8], planes: Planes, group: Int, word: u16) {
     view(bytes, planes).row.homes[at] == has_bit(word, at - 16 * group)
   }
 
-  is_a_group(bytes.size, planes, group)
   view_reads_the_bytes(bytes, planes)
-  flags_are(bytes, planes, group, 4, word)
-}
-
-proof fn slots_have_kinds(
-  now: [Slot],
-  was: [Slot],
-  from: Int,
-  size: Int,
-  read_back: Kinds,
-  kinds: Kinds,
-) {
-  require now.size == was.size, 0 <= size <= 64, read_back.describes(now, from, size)
-  require every k in 0..size {
-    has_bit(read_back.remainders, k) == has_bit(kinds.remainders, k)
-      and has_bit(read_back.marks, k) == has_bit(kinds.marks, k)
-  }
-
-  require every at in 0..now.size {
-    now[at].value == was[at].value and (from <= at < from + size or now[at] == was[at])
-  }
-
-  claim now == with_kinds(was, from, size, kinds)
-
-  read_back.describes_each(now, from, size)
 }
 
 pub proof fn Kinds.describes_each(self, slots: [Slot], from: Int, size: Int) {
@@ -243,15 +167,6 @@ pub proof fn Kinds.describes_each(self, slots: [Slot], from: Int, size: Int) {
   claim every at in from..from + size {
     slots[at].is_remainder == has_bit(@remainders, at - from)
       and slots[at].is_marked == has_bit(@marks, at - from)
-  }
-}
-
-proof fn words_follow(low: u64, high: u64, at: Int) {
-  require 0 <= at <= 48
-  claim every k in 0..64 {
-    has_bit(low | (high <<% at), k) == (has_bit(low, k) or has_bit(high, k - at))
-  } by {
-    cases at
   }
 }
 
@@ -267,9 +182,6 @@ proof fn kinds_follow(low: Kinds, high: Kinds, slots: [Slot], from: Int, size: I
     remainders: low.remainders | (high.remainders <<% size),
     marks: low.marks | (high.marks <<% size),
   }.describes(slots, from, size + 16)
-
-  words_follow(low.remainders, high.remainders, size)
-  words_follow(low.marks, high.marks, size)
 }
 
 proof fn byte_is_added(value: u64, byte: u8, plane: Int) {
@@ -328,22 +240,10 @@ proof fn value_is_written(
   prove every other in at / 16 * 16..at / 16 * 16 + 16 {
     other == at or value_at(after, planes, other) == value_at(before, planes, other)
   } by {
-    prove other / 16 == at / 16
     same_values(after, other, before, other, planes)
   }
 
-  if fits_planes(value, planes) {
-    value_is(after, planes, at, value)
-    prove view(after, planes).row.slots
-      == was.row.slots.with_item_at(at, Slot { ..was.row.slots[at], value })
-  }
-}
-
-proof fn adding_without_a_carry(value: u64, more: u8, planes: Planes) {
-  require Int(byte_in(value, 0)) + more < 256, fits_planes(value, planes)
-  claim value + more <= u64.max_value() and fits_planes(value + more, planes) by { cases planes }
-  claim byte_in(value + more, 0) == byte_in(value, 0) + more
-  claim every plane in 1..8 { byte_in(value + more, plane) == byte_in(value, plane) } by bits
+  if fits_planes(value, planes) { value_is(after, planes, at, value) }
 }
 
 proof fn low_byte_is_raised(after: [u8], before: [u8], planes: Planes, at: Int, more: u8) {
@@ -360,9 +260,6 @@ proof fn low_byte_is_raised(after: [u8], before: [u8], planes: Planes, at: Int, 
     == was.with_slot(at, Slot { ..was.row.slots[at], value: was.row.slots[at].value + more })
 
   spec value = value_at(before, planes, at)
-  prove byte_in(value, 0) == before[low]
-  value_fits(before, planes, at)
-  adding_without_a_carry(value, more, planes)
   value_is_written(after, before, planes, at, 1, value + more)
   view_reads_the_bytes(before, planes)
 }
@@ -375,25 +272,17 @@ pub proof fn view_of_part(bytes: [u8], planes: Planes, from: Int, to: Int) {
   claim view(own, planes) == view(bytes, planes).part(from, to)
 
   whole_groups(to - from, planes)
-  prove to <= groups_in(bytes.size, planes)
   prove every group in 0..to - from {
     every offset in 0..size_of_group(planes) {
       cell(own, planes, group, offset) == cell(bytes, planes, from + group, offset)
     }
-  } by {
-    cases planes
   }
 
   view_reads_the_bytes(own, planes)
   view_reads_the_bytes(bytes, planes)
   prove every at in 0..16 * (to - from) {
     slot_at(own, planes, at) == slot_at(bytes, planes, 16 * from + at)
-  } by {
-    same_values(own, at, bytes, 16 * from + at, planes)
   }
-
-  prove view(own, planes).row.slots == view(bytes, planes).row.slots[16 * from..16 * to]
-  prove view(own, planes).row.homes == view(bytes, planes).row.homes[16 * from..16 * to]
 }
 
 pub spec fn is_whole(bytes: [u8], planes: Planes) -> Bool {
@@ -433,9 +322,6 @@ pub proof fn part_changes(after: [u8], before: [u8], planes: Planes, from: Int, 
   view_of_part(before, planes, 0, from)
   view_of_part(after, planes, to, groups)
   view_of_part(before, planes, to, groups)
-  prove after[..start] == before[..start] and after[end..] == before[end..]
-  prove now.part(0, from) == was.part(0, from)
-  prove now.part(to, groups) == was.part(to, groups)
 }
 
 pub proof fn zeros_are_empty(bytes: [u8], planes: Planes) {
@@ -445,8 +331,6 @@ pub proof fn zeros_are_empty(bytes: [u8], planes: Planes) {
   claim every at in 0..seen.row.slots.size { not rows.is_used(seen.row.slots[at]) }
   claim every at in 0..seen.row.homes.size { not seen.row.homes[at] }
   claim every group in 0..seen.open_runs.size { seen.open_runs[group] == 0 }
-
-  view_reads_the_bytes(bytes, planes)
 }
 
 pub proof fn zeros_are_appended(after: [u8], before: [u8], planes: Planes) {
@@ -462,8 +346,6 @@ pub proof fn zeros_are_appended(after: [u8], before: [u8], planes: Planes) {
 
   spec middle = groups_in(before.size, planes)
   spec end = if after.size == before.size { middle } else { middle + 4 }
-  whole_groups(end, planes)
-  prove after[..before.size] == before
   view_of_part(after, planes, 0, middle)
   view_of_part(after, planes, middle, end)
   zeros_are_empty(after[before.size..], planes)
@@ -483,10 +365,6 @@ pub proof fn ends_in_word(kinds: Kinds, slots: [Slot], from: Int, size: Int) {
   }
 
   claim ends.count_ones() == rows.ends_below(slots, from + size) - rows.ends_below(slots, from)
-
-  prove every k in 0..64 {
-    has_bit(ends, k) == (k < size and rows.is_end(slots[from + k]))
-  }
 
   prove every k in 0..size + 1 {
     bits.ones_below(ends, k) == rows.ends_below(slots, from + k) - rows.ends_below(slots, from)

@@ -57,12 +57,6 @@ proof fn censuses_add(both: Census, ours: Census, theirs: Census, shape: Shape, 
   if length > 0 { censuses_add(both, ours, theirs, shape, length - 1) }
 }
 
-proof fn an_empty_census_has_no_digits() {
-  claim every shape: Shape { Census {}.digits(shape) == 0 } by {
-    censuses_add(Census {}, Census {}, Census {}, shape, 64)
-  }
-}
-
 proof fn one_length_differs(after: Census, before: Census, own: Int, shape: Shape, length: Int) {
   require length <= 64,
     own >= 0,
@@ -83,7 +77,6 @@ proof fn one_length_is_counted(after: Census, before: Census, count: Count) {
   claim after.has_digits_of(before, count)
 
   room.length_is_bit_width(high_part(count))
-  prove own < 64 and high_part(count) == (count - 1) / 16
   prove every shape: Shape {
     after.digits(shape) == before.digits(shape) + room.slots_for(count, shape) - 1
   } by {

@@ -17,7 +17,6 @@ proof fn shifting_shortens(value: Int, shift: Int) {
   if shift > 0 {
     shifting_shortens(value / 2, shift - 1)
     prove 1 << shift == 2 * (1 << (shift - 1))
-    prove value / (1 << shift) == value / 2 / (1 << (shift - 1))
   }
 }
 
@@ -29,7 +28,6 @@ pub proof fn number_of_digits(value: Int, shape: Shape) {
 
   if value > 0 {
     number_of_digits(value / base(shape), shape)
-    unfold base(shape)
     shifting_shortens(value, shape.remainder_bits + 4)
   }
 }
@@ -45,27 +43,9 @@ pub proof fn counts_read_back(remainder: Int, count: Int, shape: Shape) {
   }
 }
 
-pub proof fn joining_keeps_the_order(
-  home: Int,
-  remainder: Int,
-  other_home: Int,
-  other: Int,
-  shape: Shape,
-) {
-  require 0 <= remainder < per_home(shape), 0 <= other < per_home(shape)
-  claim (joined(home, remainder, shape) < joined(other_home, other, shape))
-    == (home < other_home or (home == other_home and remainder < other))
-  claim (joined(home, remainder, shape) == joined(other_home, other, shape))
-    == (home == other_home and remainder == other)
-}
-
 pub proof fn fingerprints_by_home(shape: Shape) {
   claim 1 << (shape.home_bits + shape.remainder_bits) == (1 << shape.home_bits) * per_home(shape)
   claim per_home(shape) <= 1 << 58 and base(shape) == 16 * per_home(shape)
-
-  unfold per_home(shape)
-  unfold base(shape)
-  shift_of_sum(shape.home_bits, shape.remainder_bits)
 }
 
 pub proof fn stored_counts_are_read(row: Row, counts: [Int], shape: Shape) {
@@ -80,8 +60,6 @@ pub proof fn stored_counts_are_read(row: Row, counts: [Int], shape: Shape) {
     spec home = at / per_home(shape)
     spec remainder = at % per_home(shape)
     prove 0 <= home < 1 << shape.home_bits
-    prove count_at(counts, home, remainder, shape) == counts[at]
-    prove row.entry(home, remainder) == encoded(remainder, counts[at], shape)
     counts_read_back(remainder, counts[at], shape)
   }
 }
@@ -103,18 +81,4 @@ pub proof fn one_count_changes(
   require 0 <= remainder < per_home(shape), 0 <= joined(home, remainder, shape) < counts.size
   require after.entry(home, remainder) == encoded(remainder, count, shape)
   claim after.stores(counts.with_item_at(joined(home, remainder, shape), count), shape)
-
-  spec changed = counts.with_item_at(joined(home, remainder, shape), count)
-  prove every other_home in 0..after.slots.size {
-    every other in 0..1 << 60 {
-      after.entry(other_home, other)
-        == encoded(other, count_at(changed, other_home, other, shape), shape)
-    }
-  } by {
-    if other < per_home(shape) {
-      joining_keeps_the_order(home, remainder, other_home, other, shape)
-    }
-
-    if other_home >= before.slots.size { entry_is_missing(before, other_home, other) }
-  }
 }

@@ -14,7 +14,6 @@ proof fn Table.zeros_are_sound(self) {
   slots.whole_groups(((1 << @shape.home_bits) + 64) / 16, @shape.planes())
   slots.zeros_are_empty(@groups, @shape.planes())
   rows.empty_rows_have_no_entries(@row())
-  rows.empty_rows_store_zeros(@row(), zeros, @shape)
   listings.spreading_keeps_the_sizes([], 0, zeros.size, @shape)
   @holding_makes_it_sound(zeros)
 }
@@ -38,14 +37,7 @@ proof fn stretches_cover_the_table(shape: Shape, bucket_bits: Int, stretch_bits:
   claim 64 * blocks * rows.per_home(shape)
     == buckets * (1 << (shape.home_bits + shape.remainder_bits - bucket_bits))
 
-  values_fit(shape)
-  shift_of_sum(6 + stretch_bits, shape.home_bits - 6 - stretch_bits)
   prove blocks == 1 << (shape.home_bits - 6 - stretch_bits)
-  prove 64 * blocks == 1 << (shape.home_bits - stretch_bits)
-  shift_of_sum(stretch_bits, shape.home_bits - stretch_bits)
-  shift_of_sum(stretch_bits, bucket_bits - stretch_bits)
-  shift_of_sum(shape.home_bits - stretch_bits, shape.remainder_bits)
-  shift_of_sum(bucket_bits - stretch_bits, shape.home_bits + shape.remainder_bits - bucket_bits)
 }
 
 // The counts in a stretch's slots.
@@ -112,11 +104,6 @@ spec fn adds_up(held: [Int], census: Census, left_over: [Entry], counts: [Int]) 
 
 proof fn nothing_is_joined(groups: [u8], counts: [Int], shape: Shape) {
   claim are_joined(groups[..0], 0, counts[..0], Census {}, [], counts, shape)
-
-  slots.whole_groups(0, shape.planes())
-  an_empty_census_has_no_digits()
-  rows.empty_rows_store_zeros(slots.view(groups[..0], shape.planes()).row, counts[..0], shape)
-  unfold are_joined(groups[..0], 0, counts[..0], Census {}, [], counts, shape)
 }
 
 proof fn joined_groups_are_laid_out(groups: [u8], planes: Planes, middle: Int, end: Int) {
@@ -139,8 +126,6 @@ proof fn joined_groups_are_laid_out(groups: [u8], planes: Planes, middle: Int, e
   rows.joined_rows_are_laid_out(low.row, high.row)
   prove every group in 0..end {
     both.open_runs[group] == min(both.row.open_runs(16 * group), 255)
-  } by {
-    cases group < middle
   }
 }
 
@@ -249,23 +234,6 @@ proof fn stretch_is_joined(
 
   spec low = slots.view(groups[..number * bytes], shape.planes()).row
   spec high = slots.view(groups[number * bytes..(number + 1) * bytes], shape.planes()).row
-  unfold are_joined(
-    groups[..number * bytes],
-    number * 64 * blocks,
-    held,
-    before,
-    left_over,
-    counts,
-    shape,
-  )
-  unfold written.is_stretch(
-    groups[number * bytes..(number + 1) * bytes],
-    counts,
-    number,
-    64 * blocks,
-    shape,
-  )
-  unfold holds_entries(high, written.entries, number * (64 * blocks) * rows.per_home(shape), shape)
   joined_groups_are_laid_out(groups, shape.planes(), 4 * number * blocks, 4 * (number + 1) * blocks)
   rows.joined_rows_store_both(low, high, held, own, shape)
   stretch_adds_up(
@@ -276,15 +244,6 @@ proof fn stretch_is_joined(
     after,
     counts,
     64 * blocks * rows.per_home(shape),
-  )
-  unfold are_joined(
-    groups[..(number + 1) * bytes],
-    (number + 1) * 64 * blocks,
-    held + own,
-    after,
-    left_over + written.left_over,
-    counts,
-    shape,
   )
 }
 
@@ -328,7 +287,6 @@ proof fn Table.stretches_make_a_table(
   slots.whole_groups(groups + 4, @shape.planes())
   slots.zeros_are_empty(@groups[bytes..], @shape.planes())
   rows.empty_rows_have_no_entries(spare.row)
-  rows.empty_rows_store_zeros(spare.row, [], @shape)
   joined_groups_are_laid_out(@groups, @shape.planes(), groups, groups + 4)
   rows.joined_rows_store_both(
     slots.view(@groups[..bytes], @shape.planes()).row,

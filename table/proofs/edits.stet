@@ -17,11 +17,6 @@ proof fn entry_moves(
   require after.has_entry(first + by_slots, last + by_slots, new_home, remainder)
   require every at in first..last + 1 { after.slots[at + by_slots].value == before.slots[at].value }
   claim after.entry(new_home, remainder) == before.entry(home, remainder)
-
-  entry_is_at(before, first, last, home, remainder)
-  entry_is_at(after, first + by_slots, last + by_slots, new_home, remainder)
-  prove values(after.slots, first + by_slots, last + by_slots + 1)
-    == values(before.slots, first, last + 1)
 }
 
 pub proof fn others_stay_twice(first: Row, second: Row, third: Row, home: Int, remainder: Int) {
@@ -29,15 +24,6 @@ pub proof fn others_stay_twice(first: Row, second: Row, third: Row, home: Int, r
     third.has_the_others_of(second, home, remainder)
   require first.homes.size <= second.slots.size, second.homes.size <= second.slots.size
   claim third.has_the_others_of(first, home, remainder)
-
-  prove every other_home in second.slots.size..third.slots.size {
-    every other in 0..1 << 60 {
-      second.entry(other_home, other) == first.entry(other_home, other)
-    }
-  } by {
-    entry_is_missing(first, other_home, other)
-    entry_is_missing(second, other_home, other)
-  }
 }
 
 pub proof fn value_changes(
@@ -67,11 +53,8 @@ pub proof fn value_changes(
     ends_below(after.slots, k) == ends_below(before.slots, k)
   }
 
-  prove after.is_laid_out()
   entry_is_at(before, first, last, home, remainder)
   entry_is_at(after, first, last, home, remainder)
-  prove values(after.slots, first, last + 1)
-    == values(before.slots, first, last + 1).with_item_at(at - first, value)
   prove every other_home in 0..after.slots.size {
     every other in 0..1 << 60 {
       (other_home == home and other == remainder)
@@ -79,25 +62,11 @@ pub proof fn value_changes(
     }
   } by {
     spec found = before.search(other_home, other, before.slots.size)
-    if found < 0 {
-      entry_is_missing(before, other_home, other)
-      entry_is_missing(after, other_home, other)
-    } else {
+    if found >= 0 {
       if found == last {
         runs_are_in_order(before, found, other_home, last, home)
         runs_are_in_order(before, last, home, found, other_home)
       }
-
-      entry_moves(
-        before,
-        after,
-        first_digit(before.slots, found),
-        found,
-        0,
-        other_home,
-        other_home,
-        other,
-      )
     }
   }
 }
@@ -105,10 +74,7 @@ pub proof fn value_changes(
 pub proof fn nothing_is_before_a_start(row: Row, at: Int, home: Int) {
   require row.is_packed(), row.starts_run(at, home)
   claim at == 0 or not is_digit(row.slots[at - 1])
-  claim every k in 0..at { not row.is_in_run(k, home) } by {
-    runs_follow_their_homes(row, k, home)
-    ends_rise(row.slots, k, at - 1)
-  }
+  claim every k in 0..at { not row.is_in_run(k, home) }
 }
 
 // Where a slot is once another has been added at `at`, and `empty` has been filled.
@@ -160,20 +126,7 @@ proof fn ranks_are_shifted(before: Row, at: Int, home: Int, slot: Slot) {
   spec empty = next_empty(before.slots_before_adding(at, home, slot), at)
   claim is_shifted(after, before, at, empty, home, slot)
 
-  spec is_new = Int(not before.homes[home])
-  prove every k in 0..before.slots.size + 1 {
-    homes_below(after.homes, k) == homes_below(before.homes, k) + if k > home { is_new } else { 0 }
-  }
-
   prove every k in 0..at { ends_below(after.slots, k) == ends_below(before.slots, k) }
-  prove ends_below(after.slots, at) == homes_below(before.homes, home)
-  prove every k in at + 1..empty + 2 {
-    ends_below(after.slots, k) == ends_below(before.slots, k - 1) + is_new
-  }
-
-  prove every k in empty + 1..before.slots.size + 1 {
-    ends_below(after.slots, k) == ends_below(before.slots, k) + is_new
-  }
 }
 
 proof fn shifting_keeps_it_packed(
@@ -191,13 +144,11 @@ proof fn shifting_keeps_it_packed(
     home < k <= empty or after.open_runs(k) == before.open_runs(k)
   }
 
-  if before.homes[home] and is_end(slot) { runs_follow_their_homes(before, at - 1, home) }
   prove every k in 0..after.slots.size {
     is_used(after.slots[k]) == (ends_below(after.slots, k) < homes_below(after.homes, k + 1))
   } by {
     if home <= k <= at { homes_rise(before.homes, home, k + 1) }
     if home <= k < at { ends_rise(before.slots, k, at - 1) }
-    cases k < home, k < at, k == at, k <= empty
   }
 }
 
@@ -272,12 +223,6 @@ proof fn shifting_keeps_it_sorted(
       ends_rise(after.slots, low, at)
       ends_rise(after.slots, at, high)
     }
-
-    if low != at and high != at {
-      prove ends_below(before.slots, old_low) == ends_below(before.slots, old_high)
-    }
-
-    cases low == at, high == at
   }
 }
 
@@ -300,7 +245,6 @@ proof fn other_entry_stays(
   claim after.entry(other_home, other) == before.entry(other_home, other)
 
   spec last = before.search(other_home, other, before.slots.size)
-  prove after.is_in_run(at, home) or not slot.is_remainder
   if last < 0 {
     spec found = after.search(other_home, other, after.slots.size)
     if found == at {
@@ -318,10 +262,6 @@ proof fn other_entry_stays(
         other_home,
       )
     }
-
-    prove found == -1
-    entry_is_missing(before, other_home, other)
-    entry_is_missing(after, other_home, other)
   } else {
     spec first = first_digit(before.slots, last)
     if last == at and not slot.is_remainder {
@@ -330,7 +270,6 @@ proof fn other_entry_stays(
     }
 
     runs_keep_their_remainders(after, before, at, empty, home, slot, last, other_home)
-    prove last < at or at <= first <= last < empty or empty < first
     entry_moves(
       before,
       after,
@@ -380,12 +319,8 @@ proof fn others_are_shifted(after: Row, before: Row, at: Int, empty: Int, home: 
     other_entry_stays(after, before, at, empty, home, slot, other_home, other)
   }
 
-  if slot.is_remainder {
-    entry_is_at(after, at, at, home, remainder)
-  } else {
+  if not slot.is_remainder {
     spec first = first_digit(before.slots, at)
     entry_is_at(after, first, at + 1, home, remainder)
-    prove values(after.slots, first, at + 2)
-      == values(before.slots, first, at) + [Int(slot.value), Int(before.slots[at].value)]
   }
 }

@@ -6,15 +6,11 @@ pub proof fn Table.sizes_are_right(self) {
   claim every count in @counts() { count >= 0 }
   claim @used_slots == room.slots_needed(@counts(), @shape) and room.fits(@counts(), @shape)
   claim @distinct == @counts().count(count => count > 0)
-
-  unfold @is_sound()
 }
 
 proof fn Table.sound_means_laid_out(self) {
   require @is_sound()
   claim @is_laid_out()
-
-  unfold @is_sound()
 }
 
 proof fn Table.holding_makes_it_sound(self, counts: [Int]) {
@@ -22,7 +18,6 @@ proof fn Table.holding_makes_it_sound(self, counts: [Int]) {
   claim @is_sound() and @counts() == counts
 
   rows.stored_counts_are_read(@row(), counts, @shape)
-  unfold @is_sound()
 }
 
 proof fn values_fit(shape: Shape) {
@@ -30,9 +25,6 @@ proof fn values_fit(shape: Shape) {
   claim rows.base(shape) == 16 * rows.per_home(shape)
     and rows.base(shape) <= 1 << (8 * shape.planes())
   claim rows.per_home(shape) <= 1 << 58
-
-  unfold rows.base(shape)
-  unfold rows.per_home(shape)
 }
 
 proof fn fingerprint_splits(shape: Shape, fingerprint: u64) {
@@ -41,11 +33,6 @@ proof fn fingerprint_splits(shape: Shape, fingerprint: u64) {
   claim shape.remainder(fingerprint) < rows.per_home(shape)
   claim rows.joined(fingerprint >> shape.remainder_bits, shape.remainder(fingerprint), shape)
     == fingerprint
-
-  values_fit(shape)
-  rows.fingerprints_by_home(shape)
-  prove shape.remainder(fingerprint) == fingerprint % (1 << shape.remainder_bits)
-  prove fingerprint >> shape.remainder_bits == fingerprint / (1 << shape.remainder_bits)
 }
 
 // Whether this is a fingerprint that the table could have, and these are its home and remainder.
@@ -61,9 +48,7 @@ proof fn Table.entry_is_encoded(self, fingerprint: Int, home: Int, remainder: In
   claim @is_laid_out() and @counts()[fingerprint] >= 0
   claim @row().entry(home, remainder) == rows.encoded(remainder, @counts()[fingerprint], @shape)
 
-  unfold @is_sound()
   values_fit(@shape)
-  prove rows.count_at(@counts(), home, remainder, @shape) == @counts()[fingerprint]
 }
 
 proof fn Table.missing_means_zero(self, fingerprint: Int, home: Int, remainder: Int) {
@@ -72,7 +57,6 @@ proof fn Table.missing_means_zero(self, fingerprint: Int, home: Int, remainder: 
   claim @counts()[fingerprint] == 0
 
   @entry_is_encoded(fingerprint, home, remainder)
-  rows.entry_is_missing(@row(), home, remainder)
 }
 
 proof fn digits_are_small(number: Int, shape: Shape) {
@@ -110,12 +94,6 @@ proof fn Table.found_means_spelled(
   @entry_is_encoded(fingerprint, home, remainder)
   rows.entry_is_at(@row(), first, last, home, remainder)
   rows.counts_read_back(remainder, count, @shape)
-  prove rows.values(@row().slots, first, last + 1)
-    == rows.values(@row().slots, first, last) + [Int(@row().slots[last].value)]
-  prove rows.values(@row().slots, first, last + 1)[..last - first]
-    == rows.digits((count - 1) / 16, @shape)
-  prove rows.values(@row().slots, first, last + 1)[last - first]
-    == 16 * remainder + (count - 1) % 16
 }
 
 // Reading digits from the highest down.
@@ -127,8 +105,8 @@ proof fn digit_is_read(slots: [Slot], at: Int, last: Int, high: u64, shape: Shap
       == rows.number(rows.values(slots, at, last), shape)
   }
 
-  values_fit(shape)
   prove rows.values(slots, at, last)[1..] == rows.values(slots, at + 1, last)
+
   if high << shape.width() <= u64.max_value() {
     bits_side_by_side(high, slots[at].value, shape.width())
   }
@@ -141,9 +119,7 @@ proof fn bits_side_by_side(high: u64, low: u64, shift: Int) {
 
 proof fn spelled_counts_are_read(slots: [Slot], first: Int, last: Int, count: Int, shape: Shape) {
   require spell(slots, first, last, count, shape)
-  claim every at in first..last { slots[at].value < rows.base(shape) } by {
-    prove rows.values(slots, first, last)[at - first] == slots[at].value
-  }
+  claim every at in first..last { slots[at].value < rows.base(shape) }
 
   claim rows.number(rows.values(slots, first, last), shape) == (count - 1) / 16
 

@@ -6,12 +6,6 @@ pub proof fn empty_rows_have_no_entries(row: Row) {
   claim row.is_laid_out() and every at in 0..row.slots.size + 1 { row.open_runs(at) == 0 }
   claim every home in 0..row.slots.size {
     every remainder in 0..1 << 60 { row.entry(home, remainder) == [] }
-  } by {
-    entry_is_missing(row, home, remainder)
-  }
-
-  prove every at in 0..row.slots.size + 1 {
-    ends_below(row.slots, at) == 0 and homes_below(row.homes, at) == 0
   }
 }
 
@@ -48,8 +42,6 @@ proof fn runs_end_in_their_row(row: Row, at: Int) {
   }
 
   claim at + 1 < row.slots.size or not is_digit(row.slots[at])
-
-  homes_rise(row.homes, at + 1, row.slots.size)
 }
 
 pub proof fn joined_rows_are_laid_out(low: Row, high: Row) {
@@ -66,13 +58,6 @@ pub proof fn joined_rows_are_laid_out(low: Row, high: Row) {
       } else {
         ends_below(low.slots, size) + ends_below(high.slots, at - size)
       }
-  } by {
-    if at <= size {
-      same_ends(both.slots, 0, low.slots, 0, at)
-    } else {
-      same_ends(both.slots, 0, low.slots, 0, size)
-      same_ends(both.slots, size, high.slots, 0, at - size)
-    }
   }
 
   prove every at in 0..both.slots.size + 1 {
@@ -82,16 +67,8 @@ pub proof fn joined_rows_are_laid_out(low: Row, high: Row) {
       } else {
         homes_below(low.homes, size) + homes_below(high.homes, at - size)
       }
-  } by {
-    if at <= size {
-      same_homes(both.homes, 0, low.homes, 0, at)
-    } else {
-      same_homes(both.homes, 0, low.homes, 0, size)
-      same_homes(both.homes, size, high.homes, 0, at - size)
-    }
   }
 
-  prove both.is_packed()
   prove every upper in 0..both.slots.size {
     every lower in 0..upper {
       if both.slots[lower].is_remainder
@@ -102,7 +79,6 @@ pub proof fn joined_rows_are_laid_out(low: Row, high: Row) {
     }
   } by {
     if lower < size { runs_end_in_their_row(low, lower) }
-    cases lower < size, upper < size
   }
 }
 
@@ -112,9 +88,6 @@ pub proof fn runs_stay_in_their_row(both: Row, low: Row, high: Row, at: Int, hom
   spec size = low.slots.size
   claim both.is_in_run(at, home)
     == (low.is_in_run(at, home) or high.is_in_run(at - size, home - size))
-
-  if 0 <= at < size { runs_end_in_their_row(low, at) }
-  if 0 <= home < size { runs_end_in_their_row(low, home) }
 }
 
 pub proof fn joined_rows_keep_their_entries(low: Row, high: Row, home: Int, remainder: Int) {
@@ -132,12 +105,7 @@ pub proof fn joined_rows_keep_their_entries(low: Row, high: Row, home: Int, rema
   if last < 0 {
     spec found = both.search(home, remainder, both.slots.size)
     runs_stay_in_their_row(both, low, high, found, home)
-    prove found == -1
-    entry_is_missing(own, home - start, remainder)
-    entry_is_missing(both, home, remainder)
   } else {
-    runs_stay_in_their_row(both, low, high, start + last, home)
-    if size > 0 { runs_end_in_their_row(low, size - 1) }
     entry_moves(own, both, first_digit(own.slots, last), last, start, home - start, home, remainder)
   }
 }
@@ -152,16 +120,12 @@ pub proof fn padding_is_harmless(row: Row, padding: Row, at: Int, home: Int, slo
     both.open_runs(k) == if k <= row.slots.size { row.open_runs(k) } else { 0 }
   }
 
-  empty_rows_have_no_entries(padding)
   joined_rows_are_laid_out(row, padding)
   prove every k in 0..both.slots.size { both.is_in_run(k, home) == row.is_in_run(k, home) }
   prove every other_home in 0..both.slots.size {
     every other in 0..1 << 60 {
       both.entry(other_home, other) == row.entry(other_home, other)
     }
-  } by {
-    joined_rows_keep_their_entries(row, padding, other_home, other)
-    if other_home >= row.slots.size { entry_is_missing(row, other_home, other) }
   }
 }
 
@@ -182,11 +146,6 @@ pub proof fn adding_after_padding(
   claim after.is_after_adding(row, at, home, slot)
 
   padding_is_harmless(row, padding, at, home, slot)
-  if not slot.is_remainder {
-    spec first = first_digit(row.slots, at)
-    prove first_digit(both.slots, at) == first
-    prove values(both.slots, first, at) == values(row.slots, first, at)
-  }
 }
 
 pub proof fn joined_rows_store_both(
@@ -209,9 +168,6 @@ pub proof fn joined_rows_store_both(
     }
   } by {
     joined_rows_keep_their_entries(low, high, home, remainder)
-    if remainder < per_home(shape) {
-      joining_keeps_the_order(home, remainder, low.slots.size, 0, shape)
-    }
 
     prove count_at(low_counts + high_counts, home, remainder, shape)
       == if home < low.slots.size {

@@ -58,13 +58,10 @@ proof fn remainders_are_compared(value: u64, remainder: u64, planes: Planes) {
   claim match_below(value, 16 * remainder, planes) == (Int(value) / 16 == remainder)
   claim at_least_below(value, 16 * remainder, planes) == (Int(value) / 16 >= remainder)
 
-  prove 16 * remainder <= u64.max_value() by { cases planes }
-
   bytes_are_compared(value, 16 * remainder, planes)
-  prove (value & ~u64(15)) == value / 16 * 16 by bits
-  prove low_bytes(value, planes) == value by { cases planes }
-  prove low_bytes(value & ~u64(15), planes) == (value & ~u64(15)) by { cases planes }
-  prove low_bytes(16 * remainder, planes) == 16 * remainder by { cases planes }
+  prove low_bytes(value, planes) == value
+  prove low_bytes(value & ~u64(15), planes) == (value & ~u64(15))
+  prove low_bytes(16 * remainder, planes) == 16 * remainder
 }
 
 proof fn lanes_are_compared(pair: [u8], planes: Planes, remainder: u64) {
@@ -78,19 +75,11 @@ proof fn lanes_are_compared(pair: [u8], planes: Planes, remainder: u64) {
       and at_least_below(value_at(pair, planes, k), 16 * remainder, planes)
         == (rows.remainder_of(slots[k]) >= remainder)
   } by {
-    value_fits(pair, planes, k)
     remainders_are_compared(value_at(pair, planes, k), remainder, planes)
   }
-
-  view_reads_the_bytes(pair, planes)
-  remainders_are_compared(0, remainder, planes)
 }
 
 proof fn kinds_describe_themselves(slots: [Slot], kinds: Kinds) {
   require slots.size == 32, kinds.remainders >> 32 == 0, kinds.marks >> 32 == 0
   claim kinds.describes(with_kinds(slots, 0, 32, kinds), 0, 32)
-
-  prove every k in 32..64 {
-    not has_bit(kinds.remainders, k) and not has_bit(kinds.marks, k)
-  } by bits
 }

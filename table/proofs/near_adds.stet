@@ -34,23 +34,12 @@ proof fn Table.pair_is_replaced(self, before: Table, home: Int) {
   claim @view().part(home / 16, home / 16 + 2) == slots.view(@groups[start..end], planes)
 
   slots.part_changes(@groups, before.groups, planes, home / 16, home / 16 + 2)
-  slots.view_of_part(@groups, planes, home / 16, home / 16 + 2)
 }
 
 proof fn one_slot_in_pair_changes(now: View, was: View, group: Int, at: Int, slot: Slot) {
   require differ_in_pair(now, was, group), 16 * group <= at < 16 * group + 32
   require now.part(group, group + 2) == was.part(group, group + 2).with_slot(at - 16 * group, slot)
   claim now == was.with_slot(at, slot)
-
-  spec pair = now.part(group, group + 2)
-  prove every k in 16 * group..16 * group + 32 {
-    now.row.slots[k] == pair.row.slots[k - 16 * group]
-      and now.row.homes[k] == pair.row.homes[k - 16 * group]
-  }
-
-  prove now.open_runs[group] == pair.open_runs[0] and now.open_runs[group + 1] == pair.open_runs[1]
-  prove now.row.slots == was.row.slots.with_item_at(at, slot)
-  prove now.row.homes == was.row.homes and now.open_runs == was.open_runs
 }
 
 proof fn Table.low_bits_are_raised(
@@ -99,7 +88,7 @@ proof fn after_ends_by_bits(ends: u64, lane: Int) {
   spec after = ((ends <<% 1) | 1) & 0xffff_ffff
   claim after.count_ones() == 1 + bits.rank(ends, 31) by bits
   claim bits.is_set(after, lane) == (lane == 0 or has_bit(ends, lane - 1)) by bits
-  claim lane == 0 or bits.rank(after, lane) == 1 + bits.rank(ends, lane - 1) by { cases lane }
+  claim lane == 0 or bits.rank(after, lane) == 1 + bits.rank(ends, lane - 1)
 }
 
 proof fn entries_by_bits(ends: u64, remainders: u64, first: Lane) {
@@ -136,13 +125,11 @@ proof fn Sighting.run_is_found(self, row: Row, home: Int, remainder: Int, lane: 
 
   spec ends = @kinds.run_ends()
   spec run = rows.homes_below(row.homes, home)
-  prove lane < 32
   after_ends_by_bits(ends, lane)
   slots.ends_in_word(@kinds, row.slots, start, 32)
   prove rows.ends_below(row.slots, start + lane) == run
   rows.no_run_ends_early(row, home)
   if start + lane < home { rows.ends_rise(row.slots, start + lane, home) }
-  prove row.starts_run(start + first, home)
   if @has_run {
     entries_by_bits(ends, @kinds.remainders, first)
     prove @entries(first)
@@ -156,19 +143,11 @@ proof fn Sighting.run_is_found(self, row: Row, home: Int, remainder: Int, lane: 
 
     prove bits.rank(ends, 31) > @runs_before
     prove rows.ends_below(row.slots, start + 31) > run
-    prove last < 31 and has_bit(ends, last)
     prove rows.is_end(row.slots[start + last]) and row.is_in_run(start + last, home)
     rows.nothing_is_before_a_start(row, start + first, home)
     prove every at in start + last + 1..row.slots.size { not row.is_in_run(at, home) } by {
       rows.ends_rise(row.slots, start + last, at)
     }
-
-    prove every k in 0..64 {
-      has_bit(@entries(first), k) == (k < 31 and row.is_in_run(start + k, home))
-    }
-  } else {
-    prove @entries(first) == 0
-    zero_has_no_bits()
   }
 }
 
@@ -216,7 +195,6 @@ proof fn Sighting.gap_is_found(
   claim kinds.remainders >> 32 == 0 and kinds.marks >> 32 == 0
 
   highest_bit(entries & below)
-  gap_by_bits(entries, below, @lookalikes, 0)
   prove at < 32
     and (at == first or (row.is_in_run(start + at - 1, home) and has_bit(below, at - 1)))
   gap_by_bits(entries, below, @lookalikes, at)
@@ -229,9 +207,6 @@ proof fn Sighting.gap_is_found(
         rows.remainder_of(row.slots[k]) > remainder
       }
     }
-  } by {
-    rows.runs_follow_their_homes(row, k, home)
-    prove has_bit(entries, k - start) and not has_bit(@lookalikes, k - start)
   }
 
   prove row.is_gap_for(start + at, home, remainder)
@@ -242,32 +217,22 @@ proof fn Sighting.gap_is_found(
 
   if not slot.is_marked {
     spec later = start + entries.bit_width() - 1
-    prove row.is_in_run(later, home)
     if at > first { rows.ends_rise(row.slots, start + at - 1, later) }
   } else if row.homes[home] {
     prove every k in start..start + 31 {
       if row.is_in_run(k, home) and rows.is_end(row.slots[k]) { k == start + at - 1 }
     } by {
-      prove has_bit(entries, k - start) and k < start + at and at > first
       rows.ends_rise(row.slots, k, start + at - 1)
     }
   }
 
-  prove kinds.describes(row.slots_before_adding(start + at, home, slot), start, 32)
   bits.no_high_bits(kinds.remainders, 32)
-  bits.no_high_bits(kinds.marks, 32)
 }
 
 proof fn empty_lane(kinds: Kinds, held: [Slot], start: Int, at: Lane) {
   require kinds.describes(held, start, 32), kinds.remainders >> 32 == 0, kinds.marks >> 32 == 0
   require bits.from(kinds.used() ^ 0xffff_ffff, at) != 0
   claim rows.next_empty(held, start + at) < start + 32
-
-  spec lane = bits.from(kinds.used() ^ 0xffff_ffff, at).trailing_zeros()
-  prove at <= lane < 32
-    and not has_bit(kinds.remainders, lane)
-    and not has_bit(kinds.marks, lane) by bits
-  prove not rows.is_used(held[start + lane])
 }
 
 proof fn pair_is_shifted(now: View, was: View, kinds: Kinds, home: Int, at: Lane, slot: Slot) {
@@ -295,20 +260,11 @@ proof fn pair_is_shifted(now: View, was: View, kinds: Kinds, home: Int, at: Lane
   claim now.is_laid_out() and now.row.is_after_adding(was.row, start + at, home, slot)
 
   spec own = prepared[start..start + 32]
-  spec empty = rows.next_empty(prepared, start + at)
   if was.row.homes[home] and rows.is_end(slot) {
     rows.runs_follow_their_homes(was.row, start + at - 1, home)
   }
 
   prove slots.with_kinds(pair_was.row.slots, 0, 32, kinds) == own
-  prove rows.next_empty(own, at) == empty - start by {
-    prove not rows.is_used(own[empty - start])
-    prove not rows.is_used(prepared[start + rows.next_empty(own, at)])
-  }
-
-  prove every k in start..start + 32 {
-    now.row.slots[k] == pair.row.slots[k - start] and now.row.homes[k] == pair.row.homes[k - start]
-  }
 
   prove now.row.slots == rows.inserted(prepared, start + at, slot)
   prove now.row.homes == was.row.homes.with_item_at(home, true)

@@ -58,39 +58,15 @@ pub proof fn no_run_ends_early(row: Row, at: Int) {
 pub proof fn runs_follow_their_homes(row: Row, at: Int, home: Int) {
   require row.is_packed(), row.is_in_run(at, home)
   claim home <= at
-
-  if at < home { homes_rise(row.homes, at + 1, home) }
 }
 
 pub proof fn runs_are_in_order(row: Row, low: Int, low_home: Int, high: Int, high_home: Int) {
   require row.is_in_run(low, low_home), row.is_in_run(high, high_home), low <= high
   claim low_home <= high_home
-
-  ends_rise(row.slots, low, high)
-  if high_home < low_home { homes_rise(row.homes, high_home, low_home) }
-}
-
-pub proof fn digits_are_in_their_run(slots: [Slot], first: Int, last: Int) {
-  require are_digits(slots, first, last)
-  claim every at in first..last + 1 { ends_below(slots, at) == ends_below(slots, first) }
 }
 
 pub proof fn entry_is_at(row: Row, first: Int, last: Int, home: Int, remainder: Int) {
   require runs_are_sorted(row.slots), row.is_entry(last, home, remainder)
   require are_digits(row.slots, first, last)
   claim row.entry(home, remainder) == values(row.slots, first, last + 1)
-
-  prove row.search(home, remainder, row.slots.size) == last
-  prove first_digit(row.slots, last) == first
-
-  unfold row.entry(home, remainder)
-}
-
-pub proof fn entry_is_missing(row: Row, home: Int, remainder: Int) {
-  require every at in 0..row.slots.size { not row.is_entry(at, home, remainder) }
-  claim row.entry(home, remainder) == []
-
-  prove row.search(home, remainder, row.slots.size) == -1
-
-  unfold row.entry(home, remainder)
 }

@@ -16,9 +16,7 @@ proof fn bucket_is_blocks(shape: Shape, bucket_bits: Int, number: Int) {
   claim block_start((number + 1) << block_bits, shape)
     == listings.bucket_start(number + 1, bucket_bits, shape.fingerprint_bits())
 
-  values_fit(shape)
   shift_of_sum(bucket_bits, block_bits + 6)
-  shift_of_sum(block_bits, 6)
   shift_of_sum(block_bits + 6, shape.remainder_bits)
 }
 
@@ -36,41 +34,9 @@ proof fn bucket_is_in_block(shape: Shape, bucket_bits: Int, number: Int) {
   claim block_start(block, shape) <= number * size
     and (number + 1) * size <= block_start(block + 1, shape)
 
-  values_fit(shape)
   shift_of_sum(shape.home_bits - 6, extra_bits)
-  shift_of_sum(shape.home_bits - 6, 6)
   shift_of_sum(extra_bits, shape.fingerprint_bits() - bucket_bits)
-  shift_of_sum(6, shape.remainder_bits)
-  prove 64 * rows.per_home(shape) == (1 << extra_bits) * size
   prove block * (1 << extra_bits) <= number and number + 1 <= (block + 1) * (1 << extra_bits)
-  prove block * (1 << extra_bits) * size <= number * size
-  prove (number + 1) * size <= (block + 1) * (1 << extra_bits) * size
-}
-
-proof fn bucket_is_filtered(
-  entries: [Entry],
-  counts: [Int],
-  from: Int,
-  to: Int,
-  low_bits: Int,
-  number: Int,
-) {
-  require 0 <= low_bits < 64, number >= 0, lists(entries, counts, from, to)
-
-  spec low = number * (1 << low_bits)
-  spec high = (number + 1) * (1 << low_bits)
-
-  require from <= low, high <= to
-
-  claim lists(entries.filter(entry => entry.fingerprint >> low_bits == number), counts, low, high)
-
-  prove every entry in entries {
-    (entry.fingerprint >> low_bits == number) == (low <= entry.fingerprint < high)
-  }
-
-  listings.filtering_narrows(entries, counts, from, to, low, high)
-  prove entries.filter(entry => entry.fingerprint >> low_bits == number)
-    == entries.filter(entry => low <= entry.fingerprint < high)
 }
 
 proof fn lowest_is_cleared(word: u64) {
@@ -81,12 +47,6 @@ proof fn lowest_is_cleared(word: u64) {
   claim every k in 0..64 { k >= lowest or not has_bit(word, k) } by bits
   claim every k in 0..64 {
     has_bit(word & (word - 1), k) == (k > lowest and has_bit(word, k))
-  } by bits
-}
-
-proof fn bits_from(word: u64, position: bits.Position) {
-  claim every k in 0..64 {
-    has_bit(bits.from(word, position), k) == (k >= position and has_bit(word, k))
   } by bits
 }
 
@@ -105,10 +65,6 @@ spec fn home_of_run(homes: [Bool], run: Int, end: Int) -> Int {
 proof fn home_is_of_its_run(homes: [Bool], home: Int) {
   require 0 <= home < homes.size, homes[home]
   claim home_of_run(homes, rows.homes_below(homes, home), homes.size) == home
-
-  spec found = home_of_run(homes, rows.homes_below(homes, home), homes.size)
-  rows.homes_rise(homes, home, homes.size)
-  rows.homes_rise(homes, min(home, found), max(home, found))
 }
 
 // Whether these are the homes in `from..to`, each as the high bits of a fingerprint.
@@ -131,12 +87,6 @@ proof fn homes_are_skipped(flags: [Bool], block: Int, word: u64, from: Int, to: 
 
   require word == 0 or every k in 0..to - 64 * block { not has_bit(word, k) }
   claim rows.homes_below(flags, to) == rows.homes_below(flags, from)
-
-  prove every at in from..to + 1 {
-    rows.homes_below(flags, at) == rows.homes_below(flags, from)
-  } by {
-    prove at == from or not has_bit(word, at - 1 - 64 * block)
-  }
 }
 
 proof fn home_is_listed(
@@ -208,7 +158,6 @@ proof fn Table.remainders_have_fingerprints(self, at: Int) {
   spec row = @row()
   spec home = @home_at(at)
   spec remainder = row.remainder_at(at)
-  unfold @is_sound()
   unfold @fingerprint_at(at)
   rows.homes_rise(row.homes, at + 1, row.homes.size)
   prove row.is_entry(at, home, remainder)
@@ -217,7 +166,6 @@ proof fn Table.remainders_have_fingerprints(self, at: Int) {
     == rows.encoded(remainder, rows.count_at(@counts(), home, remainder, @shape), @shape)
   prove rows.count_at(@counts(), home, remainder, @shape) > 0
   rows.fingerprints_by_home(@shape)
-  rows.joining_keeps_the_order(home, remainder, 1 << @shape.home_bits, 0, @shape)
 }
 
 proof fn Table.entry_is_spelled(self, first: Int, last: Int) {
@@ -302,9 +250,6 @@ proof fn Table.slots_are_skipped(
   claim @has_counted(sweep, to, counted, entries)
 
   spec held = @row().slots
-  prove every at in next..to { not held[at].is_remainder } by {
-    prove not has_bit(left, at - 64 * block)
-  }
 
   prove every at in next..to + 1 {
     places(held, sweep.start, at) == places(held, sweep.start, next)
@@ -338,49 +283,7 @@ proof fn Table.entry_is_swept(
   values_fit(@shape)
   prove sweep.runs[run] == @home_at(at) << @shape.remainder_bits
   bits_side_by_side(u64(@home_at(at)), remainder_in(slot.value), @shape.remainder_bits)
-  prove entry.fingerprint == @fingerprint_at(at)
   if at == 0 or not rows.is_digit(@row().slots[at - 1]) { @entry_is_spelled(at, at) }
-  prove places(@row().slots, sweep.start, at + 1) == places(@row().slots, sweep.start, at) + [at]
-}
-
-proof fn long_entries(
-  long: u64,
-  remainders: u64,
-  left: u64,
-  kinds: Kinds,
-  follows_digit: u64,
-  held: [Slot],
-  from: Int,
-  next: Int,
-) {
-  spec block = from / 64
-
-  require 0 <= from <= next <= 64 * block + 64, kinds.describes(held, 64 * block, 64)
-  require are_left(remainders, held, block, from), are_left(left, held, block, next)
-  require from == 0 or not rows.is_digit(held[from - 1]) or (from % 64 == 0 and follows_digit == 1)
-  require long == remainders & ~left & ((kinds.digits() <<% 1) | follows_digit)
-
-  claim are_long(long, held, block, from, next)
-
-  prove every k in 0..64 {
-    has_bit(long, k)
-      == (has_bit(remainders, k)
-        and not has_bit(left, k)
-        and ((has_bit(kinds.marks, k - 1) and not has_bit(kinds.remainders, k - 1))
-          or has_bit(follows_digit, k)))
-  } by bits
-
-  prove every at in from..next {
-    if held[at].is_remainder and at > 0 and rows.is_digit(held[at - 1]) {
-      has_bit(long, at - 64 * block)
-    }
-  } by {
-    prove has_bit(remainders, at - 64 * block) and not has_bit(left, at - 64 * block)
-    if at > 64 * block {
-      prove has_bit(kinds.marks, at - 64 * block - 1)
-        and not has_bit(kinds.remainders, at - 64 * block - 1)
-    }
-  }
 }
 
 proof fn rank_is_the_entry(remainders: u64, held: [Slot], start: Int, from: Int, lane: Int) {
@@ -455,13 +358,6 @@ proof fn Table.fingerprints_are_in_order(self, low: Int, high: Int) {
   claim @fingerprint_at(low) < @fingerprint_at(high)
 
   rows.runs_are_in_order(@row(), low, @home_at(low), high, @home_at(high))
-  rows.joining_keeps_the_order(
-    @home_at(low),
-    @row().remainder_at(low),
-    @home_at(high),
-    @row().remainder_at(high),
-    @shape,
-  )
 }
 
 // A remainder is in a sweep's runs just if its fingerprint is in the sweep's range.
@@ -469,9 +365,6 @@ proof fn Table.runs_are_a_range(self, at: Int, home: Int) {
   require @has_fingerprint_at(at), home >= 0
   claim (@fingerprint_at(at) < home * rows.per_home(@shape))
     == (rows.ends_below(@row().slots, at) < rows.homes_below(@row().homes, home))
-
-  rows.homes_rise(@row().homes, min(home, @home_at(at)), max(home, @home_at(at)))
-  rows.joining_keeps_the_order(@home_at(at), @row().remainder_at(at), home, 0, @shape)
 }
 
 // Returns the slot with a fingerprint's remainder.
@@ -494,7 +387,6 @@ proof fn Table.counted_fingerprints_have_a_place(self, fingerprint: Int) {
   prove @splits(fingerprint, home, remainder)
   if @place_of(fingerprint) < 0 { @missing_means_zero(fingerprint, home, remainder) }
   home_is_of_its_run(@row().homes, home)
-  @remainders_have_fingerprints(@place_of(fingerprint))
 }
 
 proof fn Table.sweep_lists_the_counts(self, sweep: Sweep, next: Int, entries: [Entry]) {
@@ -510,7 +402,6 @@ proof fn Table.sweep_lists_the_counts(self, sweep: Sweep, next: Int, entries: [E
   spec own = places(row.slots, sweep.start, next)
   @sound_means_laid_out()
   rows.fingerprints_by_home(@shape)
-  prove 0 <= from <= to <= @counts().size
   prove every at in 0..own.size {
     @has_fingerprint_at(own[at]) and from <= entries[at].fingerprint < to
   } by {

@@ -21,13 +21,6 @@ proof fn bit_is_inserted(word: u64, changed: u64, at: Lane, last: Int, is_set: B
         has_bit(word, k)
       }
   }
-
-  prove every k in 0..64 {
-    has_bit(with_bit_inserted(word, changed, at, is_set), k)
-      == ((has_bit(word, k) and not has_bit(changed, k))
-        or (has_bit(word, k - 1) and has_bit(changed, k - 1) and has_bit(changed, k))
-        or (k == at and is_set))
-  } by bits
 }
 
 proof fn kinds_are_inserted(before: Kinds, slots: [Slot], size: Int, at: Lane, slot: Slot) {
@@ -50,10 +43,6 @@ proof fn kinds_are_inserted(before: Kinds, slots: [Slot], size: Int, at: Lane, s
 
   lowest_bit(empty)
   prove last <= size and has_bit(empty, last)
-  prove empty.trailing_zeros() == last
-  prove every k in 0..64 {
-    has_bit(changed, k) == (k >= at and has_bit(bits.through_lowest(empty), k))
-  } by bits
 
   bit_is_inserted(before.remainders, changed, at, last, slot.is_remainder)
   bit_is_inserted(before.marks, changed, at, last, slot.is_marked)
@@ -129,8 +118,6 @@ proof fn values_are_shifted(
     at == first
       or value_at(after, planes, at)
         == value_at(before, planes, if first < at <= last { at - 1 } else { at })
-  } by {
-    same_values(after, at, before, if first < at <= last { at - 1 } else { at }, planes)
   }
 
   if first < 16 * groups and fits_planes(value, planes) { value_is(after, planes, first, value) }
@@ -204,10 +191,7 @@ proof fn group_is_shifted(
   part_changes(after, before, planes, group, group + 1)
   view_of_part(before, planes, group, group + 1)
   prove every k in first..16 { own_was.row.slots[k] == was.row.slots[16 * group + k] }
-  prove own_last == min(last - 16 * group, 16) by {
-    prove last >= 16 * group + 16 or not rows.is_used(own_was.row.slots[last - 16 * group])
-    prove own_last >= 16 or not rows.is_used(was.row.slots[16 * group + own_last])
-  }
+  prove own_last == min(last - 16 * group, 16)
 
   prove every k in 16 * group..16 * group + 16 { own.row.slots[k - 16 * group] == goal.slots[k] }
   prove now.row.homes == was.row.homes

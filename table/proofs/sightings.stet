@@ -58,7 +58,6 @@ proof fn Table.sighting_is_exact(self, seen: Sighting, pair: [u8], home: Int, re
   spec start = home / 16 * 16
   slots.view_of_part(@groups, @shape.planes(), home / 16, home / 16 + 2)
   rows.same_homes(@row().homes, start, slots.view(pair, @shape.planes()).row.homes, 0, home % 16)
-  prove seen.kinds.describes(@row().slots, start, 32)
 }
 
 proof fn Sighting.lookalikes_by_bits(self) {
@@ -88,26 +87,6 @@ proof fn Sighting.span_by_bits(self) {
   claim if has_bit(@lookalikes, span.last) and not @has_digits() { span.first == span.last }
 
   highest_bit(~@kinds.digits() & bits.below(span.last))
-  prove every k in 0..64 {
-    has_bit(~@kinds.digits() & bits.below(span.last), k)
-      == (k < span.last and not has_bit(@kinds.digits(), k))
-  } by {
-    bits_not_below(@kinds.digits(), span.last)
-  }
-
-  digit_before(@lookalikes, @kinds.digits(), span.last)
-}
-
-proof fn bits_not_below(word: u64, end: Lane) {
-  claim every k in 0..64 {
-    has_bit(~word & bits.below(end), k) == (k < end and not has_bit(word, k))
-  } by bits
-}
-
-proof fn digit_before(lookalikes: u64, digits: u64, lane: Lane) {
-  claim if has_bit(lookalikes, lane) and has_bit(digits, lane - 1) {
-    (lookalikes & (digits <<% 1)) != 0
-  } by bits
 }
 
 proof fn highest_bit(word: u64) {
@@ -124,18 +103,11 @@ proof fn Sighting.found_is_the_entry(self, row: Row, home: Int, remainder: Int) 
 
   spec span = @span()
   @lookalikes_by_bits()
-  bits.no_high_bits(@kinds.marks, 32)
   @span_by_bits()
   slots.ends_in_word(@kinds, row.slots, start, 32)
-  @kinds.describes_each(row.slots, start, 32)
   prove row.is_entry(start + span.last, home, remainder)
-  prove every k in 0..64 {
-    has_bit(@kinds.digits(), k) == (has_bit(@kinds.marks, k) and not has_bit(@kinds.remainders, k))
-  } by bits
 
-  prove every at in start + span.first..start + span.last { rows.is_digit(row.slots[at]) } by {
-    prove has_bit(@kinds.digits(), at - start)
-  }
+  prove every at in start + span.first..start + span.last { rows.is_digit(row.slots[at]) }
 
   // An entry's digits can't start before its home.
   if span.first == 0 and start > 0 {
@@ -158,7 +130,6 @@ proof fn Sighting.not_found_is_missing(self, row: Row, home: Int, remainder: Int
     slots.ends_in_word(@kinds, row.slots, start, 32)
     rows.runs_follow_their_homes(row, at, home)
     if at >= start + 32 { rows.ends_rise(row.slots, start + 32, at) }
-    prove has_bit(@lookalikes, at - start)
   }
 }
 

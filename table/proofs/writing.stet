@@ -101,13 +101,11 @@ proof fn Writer.starts_sound(self, groups: [u8]) {
   claim @is_sound(groups)
 
   spec row = @row(groups)
-  an_empty_census_has_no_digits()
   rows.empty_rows_store_zeros(
     row,
     listings.spread([], @from(), row.slots.size * rows.per_home(@shape)),
     @shape,
   )
-  unfold holds_entries(row, @written.entries, @from(), @shape)
 }
 
 proof fn entry_splits(entries: [Entry], at: Int, first_home: Int, size: Int, shape: Shape) {
@@ -155,14 +153,6 @@ proof fn entry_is_written(
 
   claim is_written(after, done + [entry], max(end, home) + own.size, home, from, shape)
 
-  unfold holds_entries(before, done, from, shape)
-  unfold holds_entries(after, done + [entry], from, shape)
-  if done.size > 0 {
-    prove (done + [entry])[done.size - 1].fingerprint < (done + [entry])[done.size].fingerprint
-    rows.joining_keeps_the_order(last_home, before.remainder_at(end - 1), home, remainder, shape)
-  }
-
-  prove own[own.size - 1] / 16 == remainder and (done + [entry])[..done.size] == done
   rows.entry_is_appended(after, before, end, last_home, home, own)
   listings.last_entry_is_spread(done + [entry], from, size)
   rows.one_count_changes(
