@@ -8,6 +8,7 @@ pub module
 part growth
 
 import parallel
+import xxh
 import ./reads/fragments { Fragments, Hasher, fragments_in }
 import ./reads/tallying { share_size }
 import ./table/listings
@@ -122,6 +123,7 @@ pub fn Filter.new(options: Options = Options {}) -> Filter fails Refusal {
 // Returns the leading bits of the fragment's XXH64 hash. It doesn't depend on the table's size.
 pub inline fn Filter.fingerprint(self, fragment: [u8]) -> u64 {
   claim result == @fingerprint_of(fragment)
+  claim result == xxh.xxh64_spec(fragment, @seed) >> (64 - @fingerprint_bits())
 
   @hasher().fingerprint(fragment)
 }
