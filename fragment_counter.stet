@@ -10,10 +10,10 @@ part growth
 import parallel
 import xxh
 import ./reads/fragments { Fragments, Hasher, fragments_in }
-import ./reads/tallying { share_size }
+import ./tallying { share_size }
 import ./table/listings
 import ./table/room
-import ./table/runs { Table }
+import ./runs { Table }
 import ./table/shape { Shape }
 
 pub type Count = shape.Count

@@ -8,7 +8,7 @@ import parallel
 import sorted/numbers
 import ../table/bits
 import ../table/listings { are_in_order, tally }
-import ../table/runs { BucketBits, Bucketed, Entry, Source }
+import ../runs { BucketBits, Bucketed, Entry, Source }
 import ../table/shape { Planes, unrolled }
 import ./fragments { Fragments, Hasher, share_start }
 
@@ -63,7 +63,6 @@ pub spec fn times_in(fingerprints: [u64], wanted: Int) -> Int {
 
 pub fn Buckets.new(fragments: Fragments, hasher: Hasher, bucket_bits: BucketBits) -> Buckets {
   require 0 < bucket_bits < hasher.bits
-  proved require 0 < bucket_bits < hasher.bits
   claim result.has_buckets(bucket_bits, hasher.bits)
     and result.counts() == occurrences(fragments.hashed(hasher), hasher.bits)
 
@@ -175,7 +174,7 @@ pub Buckets is Bucketed {
 // Sorting takes some 20 bytes an item, and all of a fragment's repeats are in one bucket. So a
 // large bucket is sorted in pieces. They grow with the entries, so that summing them takes linear
 // time.
-pub fn Buckets.entries(self, number: Size, piece_size: Size = most_in_a_share) -> List<Entry> {
+fn Buckets.entries(self, number: Size, piece_size: Size = most_in_a_share) -> List<Entry> {
   proved require number < 1 << @bucket_bits
   claim listings.lists_bucket(result, @counts(), number, @bucket_bits, @bucket_bits + @low_bits)
 

@@ -9,7 +9,7 @@ inline fn Table.prefetch(self, planes: Planes, fingerprint: u64) {
   slots.prefetch_pair(@groups, planes, @shape.home(fingerprint))
 }
 
-pub simd fn Table.count_all(self, fingerprints: [u64], edit counts: [Int]) {
+internal simd fn Table.count_all(self, fingerprints: [u64], edit counts: [Int]) {
   require counts.size == fingerprints.size
   proved require @is_sound(), @covers(fingerprints)
   claim every at, fingerprint in fingerprints { counts[at] == @counts()[Int(fingerprint)] }
@@ -26,7 +26,7 @@ pub simd fn Table.count_all(self, fingerprints: [u64], edit counts: [Int]) {
 }
 
 // Adds one to the count of each fingerprint, until one doesn't fit. Returns how many it added.
-pub simd fn Table.add_all(edit self, fingerprints: [u64]) -> Size {
+internal simd fn Table.add_all(edit self, fingerprints: [u64]) -> Size {
   spec before = (old self).counts()
   proved require @is_sound(), @covers(fingerprints)
   claim @is_sound() and @shape == old @shape and result <= fingerprints.size
@@ -51,7 +51,7 @@ pub simd fn Table.add_all(edit self, fingerprints: [u64]) -> Size {
 
 // Whether this many more adds of one must fit, whatever they are, once the table has doubled within
 // the limit. Each takes at most a slot, and a doubling makes an entry at most half again as long.
-pub fn Table.is_sure_to_fit(self, adds: Size, slot_limit: Int) -> Bool {
+internal fn Table.is_sure_to_fit(self, adds: Size, slot_limit: Int) -> Bool {
   proved require @is_sound()
   claim if result { room.has_spare_slots(@counts(), adds, @shape, slot_limit) }
 

@@ -15,7 +15,12 @@ pub spec fn Table.can_count(self, fingerprints: [u64]) -> Bool {
 //
 // One doubling is always enough. It makes an entry at most half again as long, which leaves at
 // least 30 slots free, and no entry takes more than 13.
-pub fn Table.grow_and_add(edit self, fingerprint: u64, times: Count, slot_limit: Int) -> Count? {
+internal fn Table.grow_and_add(
+  edit self,
+  fingerprint: u64,
+  times: Count,
+  slot_limit: Int,
+) -> Count? {
   spec wanted = room.raised((old self).counts(), fingerprint, times)
   proved require @is_sound(),
     fingerprint < @counts().size,
@@ -39,7 +44,7 @@ pub fn Table.grow_and_add(edit self, fingerprint: u64, times: Count, slot_limit:
 }
 
 // Adds one to the count of each fingerprint. If it returns false, only some of them fitted.
-pub fn Table.add_all_growing(edit self, fingerprints: [u64], slot_limit: Int) -> Bool {
+internal fn Table.add_all_growing(edit self, fingerprints: [u64], slot_limit: Int) -> Bool {
   spec before = old self
   spec wanted = room.with_each(before.counts(), fingerprints)
   proved require @can_count(fingerprints)

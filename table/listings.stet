@@ -1,6 +1,6 @@
 // What a list of entries says about the counts, for claims to use. None of this is compiled.
 import ./room
-import ./runs { Entry }
+import ../runs { Entry }
 import ./shape { Shape }
 
 pub spec fn are_in_order(entries: [Entry]) -> Bool {

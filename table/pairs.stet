@@ -140,14 +140,18 @@ pub inline fn insert_in_pair(edit pair: [u8], planes: Planes, before: Kinds, at:
     slots: rows.inserted(with_kinds(was.row.slots, 0, 32, before), at, slot),
   }
 
-  proved require pair.size == 2 * size_of_group(planes), fits_planes(slot.value, planes)
-  proved require before.remainders >> 32 == 0, before.marks >> 32 == 0
-  claim pair.size == (old pair).size and view(pair, planes).row == goal
-  claim was.open_runs.size == 2
-    and view(pair, planes).open_runs
-      == [was.open_runs[0], min(was.open_runs[0] + goal.open_runs(16), 255)]
+  spec is_valid = (old pair).size == 2 * size_of_group(planes)
+    and fits_planes(slot.value, planes)
+    and before.remainders >> 32 == 0
+    and before.marks >> 32 == 0
+  claim if is_valid {
+    view(pair, planes).row == goal
+      and was.open_runs.size == 2
+      and view(pair, planes).open_runs
+        == [was.open_runs[0], min(was.open_runs[0] + goal.open_runs(16), 255)]
+  }
 
-  proof {
+  proof if is_valid {
     kinds_describe_themselves(was.row.slots, before)
     kinds_are_inserted(before, with_kinds(was.row.slots, 0, 32, before), 32, at, slot)
   }
@@ -160,12 +164,16 @@ pub inline fn insert_in_pair(edit pair: [u8], planes: Planes, before: Kinds, at:
   last = empty.trailing_zeros()
   spec unshifted = pair
   for plane in 0..planes {
-    invariant are_planes_shifted(pair, unshifted, planes, plane, at, last, slot.value)
+    invariant if is_valid {
+      are_planes_shifted(pair, unshifted, planes, plane, at, last, slot.value)
+    }
 
     var row = load_plane(pair, planes, plane)
     insert_in_row<32>(edit row, at, last, byte_of(slot.value, plane))
     store_plane(edit pair, planes, plane, row)
   }
 
-  proof values_are_shifted(pair, unshifted, planes, 2, at, last, slot.value)
+  proof if is_valid {
+    values_are_shifted(pair, unshifted, planes, 2, at, last, slot.value)
+  }
 }

@@ -5,7 +5,7 @@
 part of runs
 
 // Counts that can be read as entries, a bucket at a time.
-pub trait Bucketed {
+internal trait Bucketed {
   spec bucketed_counts(self) -> [Int]
 
   // Whether it has fingerprints of this length, and can give them in 2^bucket_bits buckets.
@@ -89,7 +89,7 @@ pub spec fn is_built(built: Table?, counts: [Int], shape: Shape) -> Bool {
 }
 
 // Returns a table with the same counts in another shape, or none if they don't fit there.
-pub fn Table.resized(self, shape: Shape) -> Table? {
+internal fn Table.resized(self, shape: Shape) -> Table? {
   require shape.fingerprint_bits() == @shape.fingerprint_bits()
   proved require @is_sound()
   claim is_built(result, @counts(), shape)
@@ -112,7 +112,7 @@ fn Table.source_for(self, shape: Shape) -> Source {
 
 // Returns a table with the sums of both tables' counts, each of which has to fit in an Int. It has
 // this one's shape, doubled as often as it must be, or is none if that's over the limit.
-pub fn Table.merged(self, other: Table, slot_limit: Int) -> Table? {
+internal fn Table.merged(self, other: Table, slot_limit: Int) -> Table? {
   require other.shape.fingerprint_bits() == @shape.fingerprint_bits()
   spec sums = listings.added(@counts(), other.counts())
   proved require @is_sound(), other.is_sound()
@@ -132,7 +132,12 @@ pub fn Table.merged(self, other: Table, slot_limit: Int) -> Table? {
 }
 
 // Like `merged`, for any entries that come in buckets.
-pub fn Table.with_added<T: Bucketed>(self, source: Source, slot_limit: Int, more: T) -> Table? {
+internal fn Table.with_added<T: Bucketed>(
+  self,
+  source: Source,
+  slot_limit: Int,
+  more: T,
+) -> Table? {
   spec sums = listings.added(@counts(), more.bucketed_counts())
   proved require @is_sound(), source.describes(more, @shape)
   claim is_built(result, sums, room.grown(@shape, slot_limit, sums))

@@ -20,7 +20,7 @@ pub type Entries {
 }
   claim @table.is_sound() and @bucket_bits <= @table.shape.home_bits
 
-pub fn Table.entries(self) -> Entries {
+internal fn Table.entries(self) -> Entries {
   proved require @is_sound()
 
   Entries { table: self, bucket_bits: max(@shape.home_bits - 12, 0) }
@@ -49,7 +49,7 @@ fn Entries.take_bucket(edit self) -> List<Entry>? {
 }
 
 // Returns the entries in one of 2^bucket_bits equal ranges of fingerprints.
-pub simd fn Table.bucket(self, bucket_bits: BucketBits, number: Size) -> List<Entry> {
+internal simd fn Table.bucket(self, bucket_bits: BucketBits, number: Size) -> List<Entry> {
   proved require @is_sound(), bucket_bits <= @shape.fingerprint_bits(), number < 1 << bucket_bits
   claim lists_bucket(result, @counts(), number, bucket_bits, @shape.fingerprint_bits())
 
@@ -239,7 +239,7 @@ inline fn Table.is_digit(self, planes: Planes, at: Size) -> Bool {
 }
 
 // Merges two lists that are in order of fingerprint. Each sum has to fit in an Int.
-pub fn summed(take ours: List<Entry>, take theirs: List<Entry>) -> List<Entry> {
+internal fn summed(take ours: List<Entry>, take theirs: List<Entry>) -> List<Entry> {
   proved require are_in_order(ours), are_in_order(theirs)
   claim listings.is_sum(result, ours, theirs)
 

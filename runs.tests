@@ -1,5 +1,5 @@
 import random
-import ./model { Counts, Spread }
+import ./table/model { Counts, Spread }
 
 type SmallHomeBits = Int where 6 <= it <= 8
 type Width = Int where 1 <= it <= 56

@@ -1,9 +1,9 @@
 // Adds a batch of fragments to a table, which grows as it would for one at a time.
-import ../table/listings
-import ../table/room
-import ../table/runs { Source, Table, impossible }
-import ./buckets { Buckets }
-import ./fragments { Fragments, Hasher, share_start }
+import ./table/listings
+import ./table/room
+import ./runs { Source, Table, impossible }
+import ./reads/buckets { Buckets }
+import ./reads/fragments { Fragments, Hasher, share_start }
 
 // How many fragments are hashed at a time. Their fingerprints stay in a core's cache.
 pub const share_size = 2048
@@ -18,7 +18,12 @@ pub spec fn can_ask(table: Table, all: Fragments, hasher: Hasher) -> Bool {
 }
 
 // Returns false, and changes nothing, if they don't all fit.
-pub fn add_fragments(edit table: Table, all: Fragments, hasher: Hasher, slot_limit: Int) -> Bool {
+internal fn add_fragments(
+  edit table: Table,
+  all: Fragments,
+  hasher: Hasher,
+  slot_limit: Int,
+) -> Bool {
   spec wanted = room.with_each((old table).counts(), all.hashed(hasher))
   proved require can_ask(table, all, hasher)
   claim result == room.can_fit(wanted, old table.shape, slot_limit)
@@ -89,6 +94,9 @@ fn add_round(edit table: Table, round: Fragments, hasher: Hasher, slot_limit: In
   }
 
   bucket_bits = runs.bucket_bits_for(max(round.size, table.shape.slots()))
+
+  // This is what `Buckets.new` requires, so it won't panic.
+  prove 0 < bucket_bits < hasher.bits
   sorted = Buckets.new(round, hasher, bucket_bits)
   source = Source { fingerprint_bits: hasher.bits, bucket_bits, most_entries: round.size }
   prove listings.added(table.counts(), sorted.counts()) == wanted

@@ -10,24 +10,23 @@
 //
 // The last runs may be pushed past the last home, so a table ends with a spare block of 64 slots,
 // and gets more of them if it needs to.
-part near, batches, growing, sweeps, rebuilding, soundness
-part proofs/entries
-part proofs/sightings
-part proofs/adding
-part proofs/near_adds
-part proofs/reading
-part proofs/census, proofs/writing, proofs/drafts
+//
+// A function with a `proved require` is `internal` and not `pub`, or else each program that imports
+// the package would have to run all of its proofs. That's why this file is in the top folder.
+part table/near, table/batches, table/growing, table/sweeps, table/rebuilding, table/soundness
+part table/proofs/entries, table/proofs/sightings, table/proofs/adding, table/proofs/near_adds
+part table/proofs/reading, table/proofs/census, table/proofs/writing, table/proofs/drafts
 
 import masks
 import parallel
-import ./bits
-import ./listings { are_in_order, lists, lists_bucket, tally }
-import ./room
-import ./rows { Row }
-import ./shape {
+import ./table/bits
+import ./table/listings { are_in_order, lists, lists_bucket, tally }
+import ./table/room
+import ./table/rows { Row }
+import ./table/shape {
   Count, Planes, Shape, count_from, head, high_part, low_count_mask, remainder_in, unrolled,
 }
-import ./slots { Kinds, Lane, Slot, View }
+import ./table/slots { Kinds, Lane, Slot, View }
 
 pub type Table {
   pub readonly shape: Shape,
@@ -66,7 +65,7 @@ inline fn block_bytes(shape: Shape) -> Size { 4 * slots.group_bytes(shape.planes
 
 pub fn Table.bytes(self) -> Int { @groups.size }
 
-pub simd fn Table.count(self, fingerprint: u64) -> Int {
+internal simd fn Table.count(self, fingerprint: u64) -> Int {
   proved require @is_sound(), fingerprint < @counts().size
   claim result == @counts()[Int(fingerprint)]
 
@@ -100,7 +99,7 @@ simd fn Table.count_anywhere(self, fingerprint: u64) -> Int {
 
 // Adds to a fingerprint's count and returns the sum, which has to fit in an Int. Returns none if
 // that would take more slots than are left.
-pub simd fn Table.add(edit self, fingerprint: u64, times: Count) -> Count? {
+internal simd fn Table.add(edit self, fingerprint: u64, times: Count) -> Count? {
   proved require @is_sound(), fingerprint < @counts().size
   claim if result is none { identical(self, old self) }
   claim @is_after_add(old self, fingerprint, times, result)
@@ -423,8 +422,8 @@ inline fn shift_in(edit groups: [u8], planes: Planes, home: Size, at: Size, slot
 }
 
 // Marks a place that no call can reach. Unlike a plain panic, that has to be proved.
-pub fn impossible(because: Literal) -> never {
+internal fn impossible(because: Str) -> never {
   proved require false
 
-  panic(because)
+  panic("{because}")
 }
