@@ -51,9 +51,9 @@ A call that's refused changes nothing, and fails with a `Refusal`: `full`, `inco
 On large inputs, the calls for reads, `entries`, and growing, resizing and merging use all cores. `STET_CORES` limits that, and the answers don't depend on it.
 
 ## How it works
-A fingerprint's high bits choose its home slot, and the rest are its remainder. Remainders with the same home sit in a sorted run, which is found by rank over a bit for each home and select over a bit for each run's end. A lookup usually compares 32 slots at once, and then needs only rank to tell whether a match is in its run. A slot holds a remainder and a count up to 16, and a larger count takes more slots for its digits. Each slot costs its remainder's bits and 4 more, rounded up to whole bytes, and then 3.5 bits. Doubling moves one bit from the remainders to the homes. The code is in table/.
+A fingerprint's high bits choose its home slot, and the rest are its remainder. Remainders with the same home sit in a sorted run, which is found by rank over a bit for each home and select over a bit for each run's end. A lookup usually compares 32 slots at once, and then needs only rank to tell whether a match is in its run. A slot holds a remainder and a count up to 16, and a larger count takes more slots for its digits. Each slot costs its remainder's bits and 4 more, rounded up to whole bytes, and then 3.5 bits. Doubling moves one bit from the remainders to the homes. The code is in runs.stet and table/.
 
-`add_reads` hashes a read's fragments side by side, sorts the fingerprints of a large batch, and builds the new table from them in order. That code is in reads/.
+`add_reads` hashes a read's fragments side by side, sorts the fingerprints of a large batch, and builds the new table from them in order. That code is in tallying.stet and reads/.
 
 ## Speed and memory
 bench/survey.stet surveys two made-up ponds, with ten million fragments of 31 bases in each sample and the default options. These are its times on four cores of a shared Xeon with AVX-512, where they drift by a third or more. To time your machine, run `stet build bench/survey.stet -o tmp/survey && tmp/survey`.
@@ -76,11 +76,28 @@ Time what `stet build` makes. A development build, as from `stet run`, does vect
 Fragments that were chosen by their fingerprints, such as all those in one narrow range, crowd into a few homes, and make adds and lookups far slower.
 
 ## What's proved
-These hold for calls that return. The table's indexes and sums are partly proved safe, and the rest are checked at run time.
+These are proved of the real code, vectors and parallel loops included, for every filter and any arguments. The claims are on each call in fragment_counter.stet, and those about several calls are in proved.stet.
+- A fragment's count is never lower than the number of times that it was added. It's exactly that unless another fragment that was added has the same fingerprint, which is the leading bits of its XXH64 hash.
+- `add` raises that one fingerprint's count by `times` and returns the sum, which is what `count` then returns.
+- Resizing changes no count. Merging adds each fingerprint's two counts, which gives the same counts as feeding both samples to one filter.
+- `add_reads` gives the same counts, `slots()` and `used_slots()` as an `add` for each fragment, and is refused just if one of those would be. `count_reads` returns what `count` would for each fragment, in order.
 - An insertion, a batch of reads, a resize or a merge that's refused leaves the filter exactly as it was.
-- A merge is refused as incompatible exactly when the seeds or the fingerprint lengths differ.
-- An insertion, a batch of reads or a merge that succeeds raises `total` by just what was added.
-- Splitting a fingerprint into a home and a remainder loses nothing and keeps the order. Packing a remainder with a count's low bits loses nothing either.
+- A call is refused as `full` just if the counts would need over 15 in 16 slots at every size that it may use. A filter doubles only as often as its counts need. The other refusals come exactly when the Calls section says.
+- `total` is the sum of the counts, `distinct()` is how many aren't 0, and `used_slots()` is the slots that they need.
+- The code never finds that it's out of room after it has judged that there's enough. So one doubling is always enough for an `add`, a batch that's sure to fit does fit, and so does what's left over when a table is rebuilt.
+
+### Where the proofs stop
+- Apart from that last one, they're about calls that return. Some 100 indexes, sums and conversions are checked at run time, and would panic if they were wrong. It isn't proved that those never fail, or that each loop ends.
+- They take on trust the claims of Stet's own libraries, such as XXH64 and the sorts, and that a parallel loop gives a plain loop's result on any number of cores.
+- They say nothing about time or memory.
+
+To a proof, a filter is a list with a count for every fingerprint. table/views.stet says what the bytes mean, table/rows.stet what the slots mean, table/room.stet what fits, and table/soundness.stet what every table keeps true. The lemmas are in table/proofs/ and reads/proofs/. `stet prove --thorough` checks it all in a few minutes. A program that imports the package doesn't have to.
 
 ## What's only tested
-The table itself isn't proved. So it's only tested that counts are never too low and are too high only for shared fingerprints, that resizing and merging keep them, that the calls for reads agree with `add` and `count`, and that nothing is refused as `full` if it fits. The tests compare generated calls with a plain Map, using short fingerprints, full tables and crowded homes. They compare the side-by-side hash with the library's XXH64. test/ten_million.sh checks every count in three samples of ten million fragments, along with their time and memory, and test/many_reads.sh compares twenty million, added as reads on all cores, with single adds.
+- That no call panics or runs forever. The tests compare generated calls with a plain Map, using short fingerprints, full tables and crowded homes, and try batches on both sides of a filter's last slot.
+- That `summarize_reads` gives each read its own counts, and that `entries()` hands out its buckets in order. The lookups and the buckets that they use are proved.
+- That the number of cores makes no difference. test/any_cores.sh runs each call that uses cores on 1, 2, 3, 7 and 16. test/many_reads.sh compares twenty million fragments, added as reads, with single adds.
+- Speed and size. test/ten_million.sh checks every count in three samples of ten million fragments, along with their time and `bytes()`.
+- That a program can add the package without trusting it, and run the example above, in test/as_a_package.sh.
+
+Peak memory is only measured by hand. Tallying ten million copies of one fragment (bench/repeats.stet) peaks at 48 MB, of which the reads take 14.
