@@ -101,6 +101,7 @@ pub spec fn is_a_size(slots: Int, fingerprint_bits: Int) -> Bool {
 
 pub fn Filter.new(options: Options = Options {}) -> Filter fails Refusal {
   claim succeeds == is_a_size(options.slots, options.fingerprint_bits)
+  claim if fails refusal { refusal == Refusal.invalid_slots(options.slots) }
   claim if succeeds {
     (every count in result.counts() { count == 0 })
       and result.slots() == options.slots
