@@ -91,7 +91,7 @@ These are proved of the real code, vectors and parallel loops included, for ever
 - They take on trust the claims of Stet's own libraries, such as XXH64 and the sorts, and that a parallel loop gives a plain loop's result on any number of cores.
 - They say nothing about time or memory.
 
-To a proof, a filter is a list with a count for every fingerprint. table/views.stet says what the bytes mean, table/rows.stet what the slots mean, table/room.stet what fits, and table/soundness.stet what every table keeps true. The lemmas are in table/proofs/ and reads/proofs/. `stet prove --thorough` checks it all in a few minutes. A program that imports the package doesn't have to.
+To a proof, a filter is a list with a count for every fingerprint. table/views.stet says what the bytes mean, table/rows.stet what the slots mean, table/room.stet what fits, and table/soundness.stet what every table keeps true. The lemmas are in table/proofs/ and reads/proofs/. `stet prove --thorough` checks it all in a few minutes. A program that imports the package doesn't have to. Run it here and not there, since four lemmas about XXH64 need the proofs that are saved in proofs/found/, which `stet add` doesn't copy.
 
 ## What's only tested
 - That no call panics or runs forever. The tests compare generated calls with a plain Map, using short fingerprints, full tables and crowded homes, and try batches on both sides of a filter's last slot.

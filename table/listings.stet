@@ -56,13 +56,6 @@ pub proof fn tally_of_both(first: [Entry], second: [Entry], fingerprint: Int) {
   if second.size > 0 { tally_of_both(first, second[..second.size - 1], fingerprint) }
 }
 
-pub proof fn tally_in_order(entries: [Entry], at: Int) {
-  require are_in_order(entries), 0 <= at < entries.size
-  claim tally(entries, entries[at].fingerprint) == entries[at].count
-
-  if at < entries.size - 1 { tally_in_order(entries[..entries.size - 1], at) }
-}
-
 // Whether some entries are in order, and add up to these counts for the fingerprints `from..to`.
 pub spec fn tallies(entries: [Entry], counts: [Int], from: Int, to: Int) -> Bool {
   0 <= from <= to <= counts.size
@@ -226,11 +219,4 @@ pub proof fn one_more_entry(counts: [Int], entries: [Entry], done: Int, shape: S
   claim room.slots_needed(next, shape) <= room.slots_needed(with_entries(counts, entries), shape)
 
   room.higher_lists_take_more(next, with_entries(counts, entries), shape)
-}
-
-pub proof fn sums_add(ours: [Int], theirs: [Int]) {
-  require ours.size == theirs.size
-  claim added(ours, theirs).sum() == ours.sum() + theirs.sum()
-
-  if ours.size > 0 { sums_add(ours[..ours.size - 1], theirs[..ours.size - 1]) }
 }
