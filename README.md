@@ -46,7 +46,7 @@ A filter can't give fragments back. To learn which ones recur, note each as `add
 | `slots` | 64 | The first size: a power of two from 64 to 2^48, and below 2^`fingerprint_bits`. |
 | `growth_limit` | no limit | When 15 in 16 slots are used, `add`, `add_reads` and `merge` double the table, but not past this many slots. With 0 they never do. `resize` may go past it. |
 
-A call that's refused changes nothing, and fails with a `Refusal`: `full`, `incompatible`, `invalid_slots`, or `total_too_large` if the counts would add up to over 2^63 - 1. Growing, resizing and merging read whole tables, and hold the old and the new one in memory together. So does `add_reads` with a large batch, and by default it also holds about 3 bytes for each fragment, for up to 2^24 at a time, however often they repeat. If a batch has more fragments than `growth_limit` surely leaves room for, `add_reads` tries them on a copy of the filter, on one core.
+A call that's refused changes nothing, and fails with a `Refusal`: `full`, `incompatible`, `invalid_slots`, or `total_too_large` if the counts would add up to over 2^63 - 1. Growing, resizing and merging read whole tables, and hold the old and the new one in memory together. So does `add_reads` with a large batch, and by default it also holds about 3 bytes for each fragment, for up to 2^24 at a time, however often they repeat. If a batch has more fragments than the filter surely has room to grow for, `add_reads` uses one core, and unless the batch is small beside the filter, tries it on a copy.
 
 On large inputs, the calls for reads, `entries`, and growing, resizing and merging use all cores. `STET_CORES` limits that, and the answers don't depend on it.
 

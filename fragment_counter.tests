@@ -272,3 +272,17 @@ test "a large batch may take the last slot too" {
   pond.add_reads(reads[1..], 12)
   expect pond.used_slots() == 30_720 and pond.slots() == 1 << 15
 }
+
+test "a few reads for a large filter may take its last slots, and needn't take any" {
+  var pond = Filter.new(Options { growth_limit: 1024 })
+  fragments = pond.unlike_fragments(960 + 3)
+  for bases in fragments[..950] { _ = pond.add(bases) }
+  pond.check_takes_just(10, fragments[950..])
+
+  for bases in fragments[950..960] { _ = pond.add(bases) }
+  before = copy pond
+  expect pond.add_reads(List.filled(16, fragments[0][..]), 12) fails :full
+  expect pond == before
+  pond.add_reads(List.filled(15, fragments[0][..]), 12)
+  expect pond.count(fragments[0]) == 16 and pond.used_slots() == 960
+}

@@ -13,7 +13,8 @@
 //
 // A function with a `proved require` is `internal` and not `pub`, or else each program that imports
 // the package would have to run all of its proofs. That's why this file is in the top folder.
-part table/near, table/batches, table/growing, table/sweeps, table/rebuilding, table/soundness
+part table/near, table/batches, table/growing, table/few_entries, table/sweeps
+part table/rebuilding, table/soundness
 part table/proofs/entries, table/proofs/sightings, table/proofs/adding, table/proofs/near_adds
 part table/proofs/reading, table/proofs/census, table/proofs/writing, table/proofs/drafts
 

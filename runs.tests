@@ -175,3 +175,35 @@ test "a large table's entries come back in order, past stretches that are empty"
 
   expect table.pairs() == model.in_order(counts)
 }
+
+// The table is full, so these need a doubling unless they only raise counts that have room.
+test "adding a few entries gives the table that adding each would, or changes nothing" (
+  remainder_bits: Width,
+  spread: Spread,
+  seed: Int,
+) {
+  (table, counts) = filled_table(Shape { home_bits: 8, remainder_bits }, spread, seed)
+  var rng = random.new(seed), more = Counts(), sums = copy counts
+  for _ in 0..rng.below(9) {
+    fingerprint = if rng.below(4) == 0 {
+      model.any_fingerprint(edit rng, spread, 8, remainder_bits)
+    } else {
+      counts.keys()[rng.below(counts.size)]
+    }
+
+    times = model.any_times(edit rng)
+    more.get_or_insert(fingerprint, 0) += times
+    sums.get_or_insert(fingerprint, 0) += times
+  }
+
+  entries = model.in_order(more).map(((fingerprint, count)) => Entry { fingerprint, count })
+  for limit in [0, 512] {
+    var shape = table.shape, added = copy table
+    while not fits(sums, shape) { shape = shape.doubled(limit) else break }
+    if added.add_few(entries, limit) {
+      check_built(added, shape, sums)
+    } else {
+      expect added == table and not fits(sums, shape)
+    }
+  }
+}

@@ -44,6 +44,18 @@ internal fn add_fragments(
     return true
   }
 
+  if table.dwarfs(all.size) {
+    entries = buckets.entries_from(all.fingerprints(hasher))
+    proof room.each_adds_one(table.counts(), all.hashed(hasher))
+    prove every entry in entries { entry.fingerprint < table.counts().size } by {
+      prove listings.tally(entries, entry.fingerprint) > 0
+    }
+
+    prove listings.with_entries(table.counts(), entries) == wanted
+    return table.add_few(entries, slot_limit)
+  }
+
+  // Beside a batch this large, a copy costs little.
   var trial = copy table
   if not add_in_turn(edit trial, all, hasher, slot_limit) { return false }
   table = trial

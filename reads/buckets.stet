@@ -286,6 +286,14 @@ inline fn Buckets.place(self, share: Size, number: Size) -> (Size, Size) {
   )
 }
 
+// Returns a few fingerprints in order, with how often each turned up. It needs no buckets.
+pub fn entries_from(take fingerprints: List<u64>) -> List<Entry> {
+  claim are_tallied(result, old fingerprints) and result.size <= (old fingerprints).size
+
+  numbers.sort_u64s(edit fingerprints)
+  tallied(fingerprints.size, at => fingerprints[at], proof_only(fingerprints))
+}
+
 // Counts the repeats among fingerprints that are in order. Whether the next is a repeat can't be
 // predicted, so each one writes its entry, and the last to do so leaves the right count.
 inline fn tallied(
@@ -296,7 +304,7 @@ inline fn tallied(
   spec are_sorted = sorted.size == size
     and (every at in 0..size { fingerprint_at(at) == sorted[at] })
     and every at in 1..size { sorted[at - 1] <= sorted[at] }
-  claim if are_sorted { are_tallied(result, sorted) }
+  claim result.size <= size and if are_sorted { are_tallied(result, sorted) }
 
   if size == 0 { return [] }
 

@@ -220,3 +220,21 @@ pub proof fn one_more_entry(counts: [Int], entries: [Entry], done: Int, shape: S
 
   room.higher_lists_take_more(next, with_entries(counts, entries), shape)
 }
+
+pub proof fn entries_take_13_at_most(counts: [Int], entries: [Entry], shape: Shape) {
+  spec after = with_entries(counts, entries)
+
+  require every count in counts { count >= 0 }
+  require every entry in entries { entry.fingerprint < counts.size }
+  require every count in after { count <= Int.max_value() }
+
+  claim room.slots_needed(after, shape) <= room.slots_needed(counts, shape) + 13 * entries.size
+
+  if entries.last() is some(last) {
+    entries_take_13_at_most(counts, entries[..entries.size - 1], shape)
+    one_more_entry(counts, entries, entries.size - 1, shape)
+    room.no_entry_is_over_13_slots(after[Int(last.fingerprint)], shape)
+  } else {
+    prove after == counts
+  }
+}

@@ -370,21 +370,11 @@ fn Draft.finished(take self) -> Table? {
 
   spec shape = @table.shape
   spec held = @table.counts()
-  spec left_over = @left_over
   proof room.capacity_is_15_in_16(shape)
   if @census.slots(@table.shape) > @table.shape.capacity() { return none }
   var table = take @table
   proof room.higher_lists_take_more(held, counts, shape)
-
-  for number, entry in @left_over {
-    invariant table.is_sound()
-      and table.shape == shape
-      and table.counts() == listings.with_entries(held, left_over[..number])
-
-    proof listings.one_more_entry(held, left_over, number, shape)
-    _ = table.add(entry.fingerprint, entry.count) else impossible("the census found room for these")
-  }
-
+  table.add_entries(@left_over)
   table
 }
 

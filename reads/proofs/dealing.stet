@@ -230,7 +230,7 @@ proof fn high_bits_keep_the_order(lows: [u64], number: Int, low_bits: LowBits) {
 }
 
 // Whether some entries are in order, and say how often each of these fingerprints turns up.
-spec fn are_tallied(entries: [Entry], fingerprints: [u64]) -> Bool {
+pub spec fn are_tallied(entries: [Entry], fingerprints: [u64]) -> Bool {
   are_in_order(entries)
     and every at in 0..1 << 64 { tally(entries, at) == times_in(fingerprints, at) }
 }
