@@ -81,6 +81,7 @@ These are proved of the real code, vectors and parallel loops included, for ever
 - `add` raises that one fingerprint's count by `times` and returns the sum, which is what `count` then returns.
 - Resizing changes no count. Merging adds each fingerprint's two counts, which gives the same counts as feeding both samples to one filter.
 - `add_reads` gives the same counts, `slots()` and `used_slots()` as an `add` for each fragment, and is refused just if one of those would be. `count_reads` returns what `count` would for each fragment, in order.
+- `entries()` gives each fingerprint whose count isn't 0, once and in order, with that count.
 - An insertion, a batch of reads, a resize or a merge that's refused leaves the filter exactly as it was.
 - A call is refused as `full` just if the counts would need over 15 in 16 slots at every size that it may use. A filter doubles only as often as its counts need. The other refusals come exactly when the Calls section says.
 - `total` is the sum of the counts, `distinct()` is how many aren't 0, and `used_slots()` is the slots that they need.
@@ -95,7 +96,7 @@ To a proof, a filter is a list with a count for every fingerprint. table/views.s
 
 ## What's only tested
 - That no call panics or runs forever. The tests compare generated calls with a plain Map, using short fingerprints, full tables and crowded homes, and try batches on both sides of a filter's last slot.
-- That `summarize_reads` gives each read its own counts, and that `entries()` hands out its buckets in order. The lookups and the buckets that they use are proved.
+- That `summarize_reads` gives each read its own counts. The lookups that it uses are proved.
 - That the number of cores makes no difference. test/any_cores.sh runs each call that uses cores on 1, 2, 3, 7 and 16. test/many_reads.sh compares twenty million fragments, added as reads, with single adds.
 - Speed and size. test/ten_million.sh checks every count in three samples of ten million fragments, along with their time and `bytes()`.
 - That a program can add the package without trusting it, and run the example above, in test/as_a_package.sh.

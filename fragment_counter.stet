@@ -280,7 +280,16 @@ pub fn Filter.merge(edit self, other: Filter) fails Refusal {
 }
 
 // Goes through each fingerprint and its count, from the lowest fingerprint to the highest.
-pub fn Filter.entries(self) -> Entries { @table.entries() }
+pub fn Filter.entries(self) -> Entries {
+  claim listings.lists(result.remaining(), @counts(), 0, @counts().size)
+
+  proof {
+    @table.sizes_are_right()
+    listings.listed_lists_them(@counts(), 0, @counts().size)
+  }
+
+  @table.entries()
+}
 
 pub fn Filter.fingerprint_bits(self) -> FingerprintBits { @table.shape.fingerprint_bits() }
 

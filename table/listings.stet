@@ -21,6 +21,49 @@ pub spec fn lists(entries: [Entry], counts: [Int], from: Int, to: Int) -> Bool {
     }
 }
 
+// The entries that list those counts.
+pub spec fn listed(counts: [Int], from: Int, to: Int) -> [Entry] {
+  decreases to - from
+
+  if to <= from { return [] }
+  count = counts.get(to - 1) else 0
+  if not (0 < count <= Int.max_value() and 0 < to <= 1 << 64) {
+    return listed(counts, from, to - 1)
+  }
+
+  listed(counts, from, to - 1) + [Entry { fingerprint: u64(to - 1), count }]
+}
+
+pub proof fn listed_lists_them(counts: [Int], from: Int, to: Int) {
+  require 0 <= from <= to <= counts.size <= 1 << 64
+  require every count in counts { 0 <= count <= Int.max_value() }
+  decreases to - from
+  claim lists(listed(counts, from, to), counts, from, to)
+
+  if from < to { listed_lists_them(counts, from, to - 1) }
+}
+
+pub proof fn only_one_listing(entries: [Entry], counts: [Int], from: Int, to: Int) {
+  require lists(entries, counts, from, to)
+  decreases to - from
+  claim entries == listed(counts, from, to)
+
+  if from == to { return }
+  if entries.last() is some(last) and last.fingerprint == to - 1 {
+    only_one_listing(entries[..entries.size - 1], counts, from, to - 1)
+  } else {
+    only_one_listing(entries, counts, from, to - 1)
+  }
+}
+
+pub proof fn listed_in_two_parts(counts: [Int], from: Int, middle: Int, to: Int) {
+  require from <= middle <= to
+  decreases to - middle
+  claim listed(counts, from, to) == listed(counts, from, middle) + listed(counts, middle, to)
+
+  if middle < to { listed_in_two_parts(counts, from, middle, to - 1) }
+}
+
 // Where one of 2^bucket_bits equal ranges of fingerprints starts.
 pub spec fn bucket_start(number: Int, bucket_bits: Int, fingerprint_bits: Int) -> Int {
   number * (1 << max(fingerprint_bits - bucket_bits, 0))

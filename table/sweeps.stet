@@ -19,18 +19,42 @@ pub type Entries {
   taken: Size = 0,
 }
   claim @table.is_sound() and @bucket_bits <= @table.shape.home_bits
+  claim @waiting.size <= @next_bucket <= 1 << @bucket_bits and @taken <= @current.size
+  claim every n, own in @waiting {
+    lists_bucket(
+      own,
+      @table.counts(),
+      @next_bucket - 1 - n,
+      @bucket_bits,
+      @table.shape.fingerprint_bits(),
+    )
+  }
+
+// The entries that are still to come, in order.
+pub spec fn Entries.remaining(self) -> [Entry] {
+  @current[@taken..] + listings.listed(@table.counts(), @unstarted(), @table.counts().size)
+}
+
+// The first fingerprint after the current bucket.
+spec fn Entries.unstarted(self) -> Int {
+  listings.bucket_start(@next_bucket - @waiting.size, @bucket_bits, @table.shape.fingerprint_bits())
+}
 
 internal fn Table.entries(self) -> Entries {
   proved require @is_sound()
+  claim result.remaining() == listings.listed(@counts(), 0, @counts().size)
 
   Entries { table: self, bucket_bits: max(@shape.home_bits - 12, 0) }
 }
 
 pub Entries is Iterator {
   inline fn next(edit self) -> Entry? {
+    claim (old self).remaining() == if result is some(entry) { [entry] + @remaining() } else { [] }
+
     while @taken >= @current.size {
-      @current = try @take_bucket()
-      @taken = 0
+      invariant @remaining() == (old self).remaining()
+
+      if not @start_next_bucket() { return none }
     }
 
     @taken += 1
@@ -38,14 +62,27 @@ pub Entries is Iterator {
   }
 }
 
-fn Entries.take_bucket(edit self) -> List<Entry>? {
+// Returns false if there's none left.
+fn Entries.start_next_bucket(edit self) -> Bool {
+  proved require @taken == @current.size
+  claim @remaining() == (old self).remaining() and (result or @remaining().size == 0)
+
   if @waiting.is_empty() {
     end = min(@next_bucket + 32, 1 << @bucket_bits)
     @waiting = parallel.filled_by(end - @next_bucket, n => @table.bucket(@bucket_bits, end - 1 - n))
     @next_bucket = end
   }
 
-  @waiting.pop()
+  spec from = (old self).unstarted()
+  proof shift_of_sum(@bucket_bits, @table.shape.fingerprint_bits() - @bucket_bits)
+  @current = @waiting.pop() else return false
+  @taken = 0
+  proof {
+    listings.only_one_listing(@current, @table.counts(), from, @unstarted())
+    listings.listed_in_two_parts(@table.counts(), from, @unstarted(), @table.counts().size)
+  }
+
+  true
 }
 
 // Returns the entries in one of 2^bucket_bits equal ranges of fingerprints.
