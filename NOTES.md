@@ -13,7 +13,8 @@
 5. An insertion, a batch of reads, a resize or a merge that's refused leaves my filter exactly as it
    was.
 6. I'm refused only when it really won't fit, or the filters really are incompatible.
-7. Ten million fragments take seconds, and a few bytes for each distinct one.
+7. Ten million fragments take seconds, however I split them among batches and merges, and a few
+   bytes for each distinct one.
 8. Adding or looking up whole reads gives the same counts and size as a call for each fragment, on
    any number of cores.
 

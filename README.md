@@ -46,7 +46,7 @@ A filter can't give fragments back. To learn which ones recur, note each as `add
 | `slots` | 64 | The first size: a power of two from 64 to 2^48, and below 2^`fingerprint_bits`. |
 | `growth_limit` | no limit | When 15 in 16 slots are used, `add`, `add_reads` and `merge` double the table, but not past this many slots. With 0 they never do. `resize` may go past it. |
 
-A call that's refused changes nothing, and fails with a `Refusal`: `full`, `incompatible`, `invalid_slots`, or `total_too_large` if the counts would add up to over 2^63 - 1. Growing, resizing and merging read whole tables, and hold the old and the new one in memory together. So does `add_reads` with a large batch, and by default it also holds about 3 bytes for each fragment, for up to 2^24 at a time, however often they repeat. If a batch has more fragments than the filter surely has room to grow for, `add_reads` uses one core, and unless the batch is small beside the filter, tries it on a copy.
+A call that's refused changes nothing, and fails with a `Refusal`: `full`, `incompatible`, `invalid_slots`, or `total_too_large` if the counts would add up to over 2^63 - 1. Growing and resizing read the whole table, and hold the old and the new one in memory together. So do `merge` and `add_reads`, unless what they add is small beside the filter. With a large batch and the default options, `add_reads` also holds about 3 bytes for each fragment, for up to 2^24 at a time, however often they repeat. If a batch has more fragments than the filter surely has room to grow for, `add_reads` uses one core, and unless the batch is small beside the filter, tries it on a copy.
 
 On large inputs, the calls for reads, `entries`, and growing, resizing and merging use all cores. `STET_CORES` limits that, and the answers don't depend on it.
 
@@ -98,7 +98,7 @@ To a proof, a filter is a list with a count for every fingerprint. table/views.s
 - That no call panics or runs forever. The tests compare generated calls with a plain Map, using short fingerprints, full tables and crowded homes, and try batches on both sides of a filter's last slot.
 - That `summarize_reads` gives each read its own counts. The lookups that it uses are proved.
 - That the number of cores makes no difference. test/any_cores.sh runs each call that uses cores on 1, 2, 3, 7 and 16. test/many_reads.sh compares twenty million fragments, added as reads, with single adds.
-- Speed and size. test/ten_million.sh checks every count in three samples of ten million fragments, along with their time and `bytes()`.
+- Speed and size. test/ten_million.sh checks every count in three samples of ten million fragments, along with their time and `bytes()`. test/small_calls.sh tallies ten million through small batches and merges, and test/call_costs.sh checks that no small call slows down with the filter's size.
 - That a program can add the package without trusting it, and run the example above, in test/as_a_package.sh.
 
 Peak memory is only measured by hand. Tallying ten million copies of one fragment (bench/repeats.stet) peaks at 48 MB, of which the reads take 14.

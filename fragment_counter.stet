@@ -257,7 +257,8 @@ pub fn Filter.is_compatible(self, other: Filter) -> Bool {
 }
 
 // Adds all of another filter's counts to this one, which grows as it would for the fragments
-// themselves. It reads both tables from end to end, and builds a new one.
+// themselves. It reads the other's table from end to end, and rebuilds this one unless the other
+// has few counts beside its size.
 pub fn Filter.merge(edit self, other: Filter) fails Refusal {
   spec before = old self
   spec wanted = listings.added(before.counts(), other.counts())
@@ -275,7 +276,7 @@ pub fn Filter.merge(edit self, other: Filter) fails Refusal {
 
   if not @is_compatible(other) { fail :incompatible }
   total = @total.checked_add(other.total) else fail :total_too_large
-  @table = @table.merged(other.table, @growth_limit) else fail :full
+  if not @table.merge(other.table, @growth_limit) { fail :full }
   @total = total
 }
 

@@ -147,6 +147,35 @@ test "a roomy filter can be merged into a small one that can't grow" {
   expect pond == sample(0, 60, Options { growth_limit: 0 })
 }
 
+// The large filter has 10 slots to spare, and adds a sample of up to 32 without being rebuilt.
+test "a small sample is merged as its fragments would be, or not at all" {
+  (growth_limit, size) = (each(1024, 2048), each(0, 15, 16, 32, 33))
+  var lake = sample(0, 950, Options { growth_limit }), both = copy lake
+  small = sample(945, 945 + size, Options { slots: each(64, 1 << 14) })
+  if growth_limit == 1024 and size > 15 {
+    expect lake.merge(small) fails :full
+  } else {
+    lake.merge(small)
+    for n in 945..945 + size { _ = both.add(fragment(n)) }
+  }
+
+  expect lake == both
+}
+
+test "one doubling takes a small sample whose counts are as long as they can be" {
+  var lake = Filter.new(Options { fingerprint_bits: 12, slots: 1024 })
+  var small = Filter.new(Options { fingerprint_bits: 12 })
+  fragments = lake.unlike_fragments(480 + 32)
+  for bases in fragments[..480] { _ = lake.add(bases, 1024) }
+  for bases in fragments[480..] { _ = small.add(bases, 1 << 57) }
+  expect lake.used_slots() == 960
+
+  lake.merge(small)
+  expect lake.slots() == 2048 and lake.used_slots() == 3 * 480 + 12 * 32
+  expect fragments.map(bases => lake.count(bases))
+    == List.filled(480, 1024) + List.filled(32, 1 << 57)
+}
+
 test "a merge that's refused changes nothing" {
   var pond = sample(0, 50, Options { growth_limit: 128 }), huge = Filter.new()
   _ = huge.add("A", Int.max_value() - 49)

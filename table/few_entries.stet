@@ -13,7 +13,8 @@ internal fn Table.add_few(edit self, entries: [Entry], slot_limit: Int) -> Bool 
   spec before = old self
   spec wanted = listings.with_entries(before.counts(), entries)
   proved require @is_sound(), listings.are_within(entries, 0, @counts().size)
-  proved require 32 * entries.size <= @shape.slots(), wanted.sum() <= Int.max_value()
+  proved require 32 * entries.size <= @shape.slots(),
+    every count in wanted { count <= Int.max_value() }
   claim result == room.can_fit(wanted, before.shape, slot_limit)
   claim if result {
     @has_grown_for(wanted, before.shape, slot_limit)
@@ -52,6 +53,7 @@ fn Table.more_slots_for(self, entries: [Entry]) -> Int {
       == room.slots_needed(listings.with_entries(counts, entries[..number]), @shape)
 
     proof listings.one_more_entry(counts, entries, number, @shape)
+    if entries.get(number + lead) is some(later) { @prefetch(@shape.planes(), later.fingerprint) }
     count = @count(entry.fingerprint)
     more += @shape.digits(count + entry.count) + if count == 0 { 1 } else { -@shape.digits(count) }
   }

@@ -1,4 +1,4 @@
-// Adds that double a full table, as far as a limit on its slots.
+// Adds and merges that double a full table, as far as a limit on its slots.
 part of runs
 
 // Whether the table holds these counts, and has doubled from a shape just as often as they need.
@@ -70,6 +70,40 @@ internal fn Table.add_all_growing(edit self, fingerprints: [u64], slot_limit: In
     _ = @grow_and_add(fingerprints[added], 1, slot_limit) else return false
     added += 1
   }
+}
+
+// Adds another table's counts. Returns false, and changes nothing, if they don't all fit.
+internal fn Table.merge(edit self, other: Table, slot_limit: Int) -> Bool {
+  require other.shape.fingerprint_bits() == @shape.fingerprint_bits()
+  spec before = old self
+  spec sums = listings.added(before.counts(), other.counts())
+  proved require @is_sound(),
+    other.is_sound(),
+    @counts().sum() + other.counts().sum() <= Int.max_value()
+  claim result == room.can_fit(sums, before.shape, slot_limit)
+  claim if result {
+    @has_grown_for(sums, before.shape, slot_limit)
+  } else {
+    identical(self, before)
+  }
+
+  if @dwarfs(other.distinct) {
+    entries = other.entries().list()
+    proof {
+      @sizes_are_right()
+      other.sizes_are_right()
+      listings.listed_lists_them(other.counts(), 0, other.counts().size)
+      listings.listing_is_tallying(entries, other.counts(), 0, other.counts().size)
+      listings.spreading_keeps_the_sizes(entries, 0, other.counts().size, @shape)
+    }
+
+    prove listings.spread(entries, 0, other.counts().size) == other.counts()
+    prove listings.with_entries(@counts(), entries) == sums
+    return @add_few(entries, slot_limit)
+  }
+
+  self = @merged(other, slot_limit) else return false
+  true
 }
 
 // Whether the table is what an earlier one grew to for the first few of these fingerprints.

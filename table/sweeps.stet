@@ -49,7 +49,11 @@ internal fn Table.entries(self) -> Entries {
 
 pub Entries is Iterator {
   inline fn next(edit self) -> Entry? {
-    claim (old self).remaining() == if result is some(entry) { [entry] + @remaining() } else { [] }
+    claim if result is some(entry) {
+      (old self).remaining() == [entry] + @remaining()
+    } else {
+      (old self).remaining().size == 0 and @remaining().size == 0
+    }
 
     while @taken >= @current.size {
       invariant @remaining() == (old self).remaining()
