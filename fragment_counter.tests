@@ -1,4 +1,5 @@
 import random
+import tasks
 
 // Spells a number in base 4, so that different numbers give different fragments.
 fn fragment(number: Int) -> List<u8> { List.filled_by(12, at => "ACGT"[(number >> (2 * at)) & 3]) }
@@ -207,6 +208,20 @@ test "reads are counted as their overlapping fragments" {
   expect pond.count_reads([], 3).is_empty()
   expect pond.summarize_reads(reads, 3, counts => counts.sum()) == [6, 0, 0, 3]
   expect pond.summarize_reads([], 3, counts => counts.sum()).is_empty()
+}
+
+// All the long reads' counts would take 8 MB, and one's take 40 KB.
+test "summarizing long reads among many short ones doesn't hold all their counts" {
+  set_time_limit(120s)
+  bases = List.filled(5000, u8('G'))
+  reads = List.filled(200, bases[..]) + List.filled(100_000, bases[..20])
+  var pond = Filter.new()
+  _ = pond.add(bases[..31])
+  found = tasks.isolated(limits: tasks.Limits { memory: 2 << 20 }, () => {
+    pond.summarize_reads(reads, 31, counts => counts.has(1))
+  })
+
+  expect found == List.filled(200, true) + List.filled(100_000, false)
 }
 
 test "reads that don't all fit aren't counted at all" {
