@@ -193,19 +193,31 @@ pub fn Filter.summarize_reads<T: Owned>(
 ) -> List<T> {
   shares = Fragments.new(reads, fragment_length).size / share_size + 1
   batches = parallel.map(reads.chunks(reads.size / shares + 1).list(), batch => {
-    counts = @count_reads(batch, fragment_length)
-    var end = 0
-    batch.map(bases => {
-      start = end
-      end += fragments_in(bases, fragment_length)
-      summarize(counts[start..end])
-    })
+    @summarize_batch(batch, fragment_length, summarize)
   })
 
   var summaries = List<T>()
   summaries.reserve_exact(reads.size)
   for batch in take batches { summaries.append(batch) }
   summaries
+}
+
+// This holds all of a batch's counts, so it only takes one read, or a few short ones.
+fn Filter.summarize_batch<T: Owned>(
+  self,
+  batch: [[u8]],
+  fragment_length: FragmentLength,
+  summarize: pure fn([Int]) -> T,
+) -> List<T> {
+  proved require batch.size == 1 or @fingerprints_in(batch, fragment_length).size <= share_size
+
+  counts = @count_reads(batch, fragment_length)
+  var end = 0
+  batch.map(bases => {
+    start = end
+    end += fragments_in(bases, fragment_length)
+    summarize(counts[start..end])
+  })
 }
 
 // Counts every overlapping fragment of each read, as `add` would, but several times faster. If they
