@@ -33,7 +33,7 @@ A filter can't give fragments back. To learn which ones recur, note each as `add
 | `count(fragment)` | Returns its count, or 0. |
 | `add_reads(reads, fragment_length)` | Counts every overlapping fragment of each read, as `add` would. If they don't all fit, it counts none. A read that's shorter than a fragment has none. |
 | `count_reads(reads, fragment_length)` | Returns the counts of those fragments, in order, in one list. |
-| `summarize_reads(reads, fragment_length, summarize)` | Gives each read's counts to your function, and returns its answer for each read. It doesn't hold all the counts at once. |
+| `summarize_reads(reads, fragment_length, summarize)` | Gives each read's counts to your function, and returns its answer for each read. Each core holds the counts of just one long read, or a few short ones. |
 | `merge(other)` | Adds another filter's counts. The two need the same `seed` and `fingerprint_bits`, as `is_compatible(other)` tells, but not the same size. |
 | `resize(slots)` | Moves the counts to a larger or smaller table. |
 | `entries()` | Goes through each fingerprint and its count, in order. `fingerprint(fragment)` gives a fragment's. |

@@ -191,8 +191,7 @@ pub fn Filter.summarize_reads<T: Owned>(
   fragment_length: FragmentLength,
   summarize: pure fn([Int]) -> T,
 ) -> List<T> {
-  shares = Fragments.new(reads, fragment_length).size / share_size + 1
-  batches = parallel.map(reads.chunks(reads.size / shares + 1).list(), batch => {
+  batches = parallel.map(fragments.batches(reads, fragment_length, share_size), batch => {
     @summarize_batch(batch, fragment_length, summarize)
   })
 

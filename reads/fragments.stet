@@ -60,6 +60,25 @@ pub fn Fragments.new(reads: [[u8]], length: Length) -> Fragments {
 
 pub inline fn fragments_in(bases: [u8], length: Length) -> Size { max(bases.size - length + 1, 0) }
 
+// Splits reads into batches of up to `size` fragments. A read with more is a batch by itself.
+pub fn batches(reads: [[u8]], length: Length, size: Size) -> List<[[u8]]> {
+  claim every batch in result { batch.size == 1 or fragments_in_all(batch, length) <= size }
+
+  var found = List<[[u8]]>(), first = 0
+  while first < reads.size {
+    var end = first + 1, held = fragments_in(reads[first], length)
+    while end < reads.size and held + fragments_in(reads[end], length) <= size {
+      held += fragments_in(reads[end], length)
+      end += 1
+    }
+
+    found.push(reads[first..end])
+    first = end
+  }
+
+  found
+}
+
 // Where a share starts, if `total` fragments are split into shares of this size.
 pub spec fn share_start(number: Int, size: Int, total: Int) -> Int {
   max(min(number * size, total), 0)

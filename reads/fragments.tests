@@ -34,6 +34,23 @@ test "shares, and shares of shares, have each fragment's fingerprint once and in
   expect found == expected
 }
 
+test "batches have each read once and in order, and as many as fit" (
+  owned: List<List<u8>>,
+  length: SmallLength,
+  size: ShareSize,
+) {
+  reads = owned.map(bases => bases[..])
+  var done = 0
+  for batch in batches(reads, length, size) {
+    expect batch.size > 0 and batch == reads[done..done + batch.size]
+    with_next = reads[done..].first_items(batch.size + 1)
+    expect with_next == batch or Fragments.new(with_next, length).size > size
+    done += batch.size
+  }
+
+  expect done == reads.size
+}
+
 test "a read that's too short has no fragments" {
   reads = ["", "ACG", "ACGT", "AC", "ACGTA", "A"].map(bases => bases.bytes)
   expect [1, 4, 5, 6, Int.max_value()].map(length => Fragments.new(reads, length).size)
