@@ -80,7 +80,7 @@ These are proved of the real code, vectors and parallel loops included, for ever
 - A fragment's count is never lower than the number of times that it was added. It's exactly that unless another fragment that was added has the same fingerprint, which is the leading bits of its XXH64 hash.
 - `add` raises that one fingerprint's count by `times` and returns the sum, which is what `count` then returns.
 - Resizing changes no count. Merging adds each fingerprint's two counts, which gives the same counts as feeding both samples to one filter.
-- `add_reads` gives the same counts, `slots()` and `used_slots()` as an `add` for each fragment, and is refused just if one of those would be. `count_reads` returns what `count` would for each fragment, in order.
+- `add_reads` gives the same counts, `slots()` and `used_slots()` as an `add` for each fragment, and is refused just if one of those would be. `count_reads` returns what `count` would for each fragment, in order, and `summarize_reads` gives your function just each read's.
 - `entries()` gives each fingerprint whose count isn't 0, once and in order, with that count.
 - An insertion, a batch of reads, a resize or a merge that's refused leaves the filter exactly as it was.
 - A call is refused as `full` just if the counts would need over 15 in 16 slots at every size that it may use. A filter doubles only as often as its counts need. The other refusals come exactly when the Calls section says.
@@ -90,13 +90,13 @@ These are proved of the real code, vectors and parallel loops included, for ever
 ### Where the proofs stop
 - Apart from that last one, they're about calls that return. Some 100 indexes, sums and conversions are checked at run time, and would panic if they were wrong. It isn't proved that those never fail, or that each loop ends.
 - They take on trust the claims of Stet's own libraries, such as XXH64 and the sorts, and that a parallel loop gives a plain loop's result on any number of cores.
-- They say nothing about time or memory.
+- The one about `summarize_reads` is proved for the functions that this project passes it. One of those returns the counts as they came.
+- They say nothing about time, and of memory only that `summarize_reads` looks up one read, or at most 2,048 fragments, at a time on each core.
 
 To a proof, a filter is a list with a count for every fingerprint. table/views.stet says what the bytes mean, table/rows.stet what the slots mean, table/room.stet what fits, and table/soundness.stet what every table keeps true. The lemmas are in table/proofs/ and reads/proofs/. `stet prove --thorough` checks it all in a few minutes. A program that imports the package doesn't have to. Run it here and not there, since four lemmas about XXH64 need the proofs that are saved in proofs/found/, which `stet add` doesn't copy.
 
 ## What's only tested
 - That no call panics or runs forever. The tests compare generated calls with a plain Map, using short fingerprints, full tables and crowded homes, and try batches on both sides of a filter's last slot.
-- That `summarize_reads` gives each read its own counts. The lookups that it uses are proved.
 - That the number of cores makes no difference. test/any_cores.sh runs each call that uses cores on 1, 2, 3, 7 and 16. test/many_reads.sh compares twenty million fragments, added as reads, with single adds.
 - Speed and size. test/ten_million.sh checks every count in three samples of ten million fragments, along with their time and `bytes()`. test/small_calls.sh tallies ten million through small batches and merges, and test/call_costs.sh checks that no small call slows down with the filter's size.
 - That a program can add the package without trusting it, and run the example above, in test/as_a_package.sh.

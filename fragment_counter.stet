@@ -83,6 +83,16 @@ pub spec fn Filter.fingerprints_in(self, reads: [[u8]], fragment_length: Fragmen
   @hasher().of_reads(reads, fragment_length)
 }
 
+// The count of each overlapping fragment of a read.
+pub spec fn Filter.counts_in(self, bases: [u8], fragment_length: FragmentLength) -> [Int] {
+  claim result.size == fragments_in(bases, fragment_length)
+  claim every count in result { 0 <= count <= @total }
+
+  proof @table.sizes_are_right()
+
+  @hasher().of_read(bases, fragment_length).map(fingerprint => @counts().get(fingerprint) else 0)
+}
+
 // Whether these counts fit in the filter, or in one that it may double to.
 pub spec fn Filter.has_room_for(self, counts: [Int]) -> Bool {
   room.can_fit(counts, @table.shape, @growth_limit)
@@ -191,13 +201,25 @@ pub fn Filter.summarize_reads<T: Owned>(
   fragment_length: FragmentLength,
   summarize: pure fn([Int]) -> T,
 ) -> List<T> {
-  batches = parallel.map(fragments.batches(reads, fragment_length, share_size), batch => {
-    @summarize_batch(batch, fragment_length, summarize)
-  })
+  claim result.size == reads.size and every at, bases in reads {
+    identical(result[at], summarize(@counts_in(bases, fragment_length)))
+  }
+
+  batches = fragments.batches(reads, fragment_length, share_size)
+  answers = parallel.map(batches, batch => @summarize_batch(batch, fragment_length, summarize))
 
   var summaries = List<T>()
   summaries.reserve_exact(reads.size)
-  for batch in take batches { summaries.append(batch) }
+  for number, own in take answers {
+    spec done = fragments.joined(batches[..number])
+
+    invariant summaries.size == done.size and every at, bases in done {
+      identical(summaries[at], summarize(@counts_in(bases, fragment_length)))
+    }
+
+    summaries.append(own)
+  }
+
   summaries
 }
 
@@ -209,14 +231,27 @@ fn Filter.summarize_batch<T: Owned>(
   summarize: pure fn([Int]) -> T,
 ) -> List<T> {
   proved require batch.size == 1 or @fingerprints_in(batch, fragment_length).size <= share_size
+  claim result.size == batch.size and every at, bases in batch {
+    identical(result[at], summarize(@counts_in(bases, fragment_length)))
+  }
 
   counts = @count_reads(batch, fragment_length)
-  var end = 0
-  batch.map(bases => {
+  var summaries = List<T>(), start = 0
+  summaries.reserve_exact(batch.size)
+  for number, bases in batch {
+    invariant start == @fingerprints_in(batch[..number], fragment_length).size
+    invariant summaries.size == number and every at in 0..number {
+      identical(summaries[at], summarize(@counts_in(batch[at], fragment_length)))
+    }
+
+    end = start + fragments_in(bases, fragment_length)
+    proof @hasher().read_is_within(batch, fragment_length, number)
+    prove counts[start..end] == @counts_in(bases, fragment_length)
+    summaries.push(summarize(counts[start..end]))
     start = end
-    end += fragments_in(bases, fragment_length)
-    summarize(counts[start..end])
-  })
+  }
+
+  summaries
 }
 
 // Counts every overlapping fragment of each read, as `add` would, but several times faster. If they

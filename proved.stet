@@ -1,5 +1,5 @@
-// The rules in NOTES.md that are about several calls. Each function makes those calls as a user
-// would, and its claims are proved for all arguments. Nothing calls them.
+// The rules that are about several calls, or about a caller's function. Each function here makes
+// the calls as a user would, and its claims are proved for all arguments. Nothing calls them.
 import ./fragment_counter { Count, Filter, FragmentLength, Options, Refusal }
 
 pub data Sighting { fragment: List<u8>, times: Count }
@@ -138,4 +138,20 @@ fn add_each_fragment(edit pond: Filter, reads: [[u8]], length: FragmentLength) -
   }
 
   true
+}
+
+// A claim about a function that's passed in is proved just for those that this project passes. This
+// one shows all that it's given, so `summarize_reads` gives any function the same.
+pub fn each_read_gets_its_counts(
+  pond: Filter,
+  reads: [[u8]],
+  length: FragmentLength,
+) -> List<List<Int>> {
+  claim result.size == reads.size and every number, bases in reads {
+    result[number].size == max(bases.size - length + 1, 0) and every at, count in result[number] {
+      count == pond.counts()[Int(pond.fingerprint_of(bases[at..at + length]))]
+    }
+  }
+
+  pond.summarize_reads(reads, length, counts => copy counts)
 }

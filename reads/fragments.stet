@@ -60,12 +60,20 @@ pub fn Fragments.new(reads: [[u8]], length: Length) -> Fragments {
 
 pub inline fn fragments_in(bases: [u8], length: Length) -> Size { max(bases.size - length + 1, 0) }
 
+pub spec fn joined(batches: [[[u8]]]) -> [[u8]] {
+  last = batches.last() else return []
+  joined(batches[..batches.size - 1]) + last
+}
+
 // Splits reads into batches of up to `size` fragments. A read with more is a batch by itself.
 pub fn batches(reads: [[u8]], length: Length, size: Size) -> List<[[u8]]> {
+  claim joined(result) == reads
   claim every batch in result { batch.size == 1 or fragments_in_all(batch, length) <= size }
 
   var found = List<[[u8]]>(), first = 0
   while first < reads.size {
+    invariant 0 <= first <= reads.size and joined(found) == reads[..first]
+
     var end = first + 1, held = fragments_in(reads[first], length)
     while end < reads.size and held + fragments_in(reads[end], length) <= size {
       held += fragments_in(reads[end], length)
