@@ -46,7 +46,6 @@ internal fn add_fragments(
 
   if table.dwarfs(all.size) {
     entries = buckets.entries_from(all.fingerprints(hasher))
-    proof room.each_adds_one(table.counts(), all.hashed(hasher))
     prove every entry in entries { entry.fingerprint < table.counts().size } by {
       prove listings.tally(entries, entry.fingerprint) > 0
     }

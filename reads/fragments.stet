@@ -72,6 +72,7 @@ pub fn batches(reads: [[u8]], length: Length, size: Size) -> List<[[u8]]> {
 
   var found = List<[[u8]]>(), first = 0
   while first < reads.size {
+    // The batches so far are just the reads before `first`.
     invariant 0 <= first <= reads.size and joined(found) == reads[..first]
 
     var end = first + 1, held = fragments_in(reads[first], length)

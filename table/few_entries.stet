@@ -22,11 +22,7 @@ internal fn Table.add_few(edit self, entries: [Entry], slot_limit: Int) -> Bool 
     identical(self, before)
   }
 
-  proof {
-    @sizes_are_right()
-    room.capacity_is_15_in_16(@shape)
-  }
-
+  proof room.capacity_is_15_in_16(@shape)
   if not @has_room(@more_slots_for(entries)) {
     doubled = @shape.doubled(slot_limit) else return false
     proof {
@@ -68,7 +64,6 @@ fn Table.add_entries(edit self, entries: [Entry]) {
   proved require room.fits(listings.with_entries(held, entries), @shape)
   claim @is_sound() and @shape == old @shape and @counts() == listings.with_entries(held, entries)
 
-  proof @sizes_are_right()
   for number, entry in entries {
     invariant @is_sound()
       and @shape == old @shape

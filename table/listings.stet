@@ -277,7 +277,5 @@ pub proof fn entries_take_13_at_most(counts: [Int], entries: [Entry], shape: Sha
     entries_take_13_at_most(counts, entries[..entries.size - 1], shape)
     one_more_entry(counts, entries, entries.size - 1, shape)
     room.no_entry_is_over_13_slots(after[Int(last.fingerprint)], shape)
-  } else {
-    prove after == counts
   }
 }
