@@ -3,7 +3,17 @@
 ## Open questions
 - Should a fragment and its reverse complement count as one, or `acgt` and `ACGT`? SPEC.md doesn't
   say. For now a fragment is any string of bytes, compared exactly, so a caller who wants those
-  counted together has to pass one spelling.
+  counted together has to pass one spelling. Fragments with an `N` are counted like any others.
+- Is 14 bytes still "a few" for each distinct fragment? That's what ten million fragments take when
+  each is seen 20 to 80 times, since a count over 16 takes a second slot. More bits for the count
+  in every slot would halve it, and would cost up to a byte a slot for samples of rare fragments.
+- Will anyone keep only the fragments with the lowest fingerprints, as a MinHash sketch does? Their
+  time grows with the square of their number: 320,000 from the lowest eighth take 36 s to add, and
+  14 s to merge. For now such a caller has to choose them by another seed, which takes 36 ms.
+  Scrambling the homes would cure it, but `entries()` would no longer come in order.
+- Should a size that memory can't hold be refused as one that "won't fit"? For now the program
+  stops, whether `Filter.new`, `resize` or a doubling asked for it. Only `growth_limit` turns that
+  into a refusal, and only for doublings.
 
 ## Rules that must always hold
 1. A fragment's count is never lower than the number of times that I added it.
@@ -23,6 +33,6 @@
   that it changes.
 - A full filter still counts a fragment that it already has, unless the count needs another slot.
 - `times` or `fragment_length` below 1, or `fingerprint_bits` outside 7 to 64, is the caller's
-  mistake, and panics. So does asking for more slots than the machine has memory for.
+  mistake, and panics.
 - `bytes()` includes 64 spare slots after the last home, and more if the last runs need them.
   `slots()` doesn't.

@@ -46,14 +46,16 @@ A filter can't give fragments back. To learn which ones recur, note each as `add
 | `slots` | 64 | The first size: a power of two from 64 to 2^48, and below 2^`fingerprint_bits`. |
 | `growth_limit` | no limit | When 15 in 16 slots are used, `add`, `add_reads` and `merge` double the table, but not past this many slots. With 0 they never do. `resize` may go past it. |
 
-A call that's refused changes nothing, and fails with a `Refusal`: `full`, `incompatible`, `invalid_slots`, or `total_too_large` if the counts would add up to over 2^63 - 1. Growing and resizing read the whole table, and hold the old and the new one in memory together. So do `merge` and `add_reads`, unless what they add is small beside the filter. With a large batch and the default options, `add_reads` also holds about 3 bytes for each fragment, for up to 2^24 at a time, however often they repeat. If a batch has more fragments than the filter surely has room to grow for, `add_reads` uses one core, and unless the batch is small beside the filter, tries it on a copy.
+A call that's refused changes nothing, and fails with a `Refusal`: `full`, `incompatible`, `invalid_slots`, or `total_too_large` if the counts would add up to over 2^63 - 1. Running out of memory isn't a refusal, and stops the program.
+
+Growing and resizing read the whole table, and hold the old and the new one in memory together. So do `merge` and `add_reads`, unless what they add is small beside the filter. With a large batch and the default options, `add_reads` also holds about 3 bytes for each fragment, for up to 2^24 at a time, however often they repeat. If a batch has more fragments than the filter surely has room to grow for, `add_reads` uses one core, and unless the batch is small beside the filter, tries it on a copy.
 
 On large inputs, the calls for reads, `entries`, and growing, resizing and merging use all cores. `STET_CORES` limits that, and the answers don't depend on it.
 
 ## How it works
 A fingerprint's high bits choose its home slot, and the rest are its remainder. Remainders with the same home sit in a sorted run, which is found by rank over a bit for each home and select over a bit for each run's end. A lookup usually compares 32 slots at once, and then needs only rank to tell whether a match is in its run. A slot holds a remainder and a count up to 16, and a larger count takes more slots for its digits. Each slot costs its remainder's bits and 4 more, rounded up to whole bytes, and then 3.5 bits. Doubling moves one bit from the remainders to the homes. The code is in runs.stet and table/.
 
-`add_reads` hashes a read's fragments side by side, sorts the fingerprints of a large batch, and builds the new table from them in order. That code is in tallying.stet and reads/.
+`add_reads` hashes a read's fragments side by side, sorts the fingerprints of a large batch, and builds the new table from them in order. That code is in tallying.stet and reads/. A filter with at least 32 slots for each count that's merged into it isn't rebuilt: the slots that the counts need are worked out first, and then they're added in place. A few reads go into a nearly full filter in the same way. That's in table/few_entries.stet.
 
 ## Speed and memory
 bench/survey.stet surveys two made-up ponds, with ten million fragments of 31 bases in each sample and the default options. These are its times on four cores of a shared Xeon with AVX-512, where they drift by a third or more. To time your machine, run `stet build bench/survey.stet -o tmp/survey && tmp/survey`.
@@ -73,7 +75,7 @@ A pond's filter takes 3.4 bytes for each distinct fragment, and the last one tak
 
 Time what `stet build` makes. A development build, as from `stet run`, does vector work a lane at a time, and an add there takes about a microsecond.
 
-Fragments that were chosen by their fingerprints, such as all those in one narrow range, crowd into a few homes, and make adds and lookups far slower.
+Fragments that were chosen by their fingerprints, such as all those in one narrow range, crowd into a few homes, and then the time to add, look up, resize or merge them grows with the square of their number. To keep a fraction of the fragments, choose them by the fingerprints of a filter with another `seed`.
 
 ## What's proved
 These are proved of the real code, vectors and parallel loops included, for every filter and any arguments. The claims are on each call in fragment_counter.stet, and those about several calls are in proved.stet.
@@ -93,7 +95,7 @@ These are proved of the real code, vectors and parallel loops included, for ever
 - The one about `summarize_reads` is proved for the functions that this project passes it. One of those returns the counts as they came.
 - They say nothing about time, and of memory only that `summarize_reads` looks up one read, or at most 2,048 fragments, at a time on each core.
 
-To a proof, a filter is a list with a count for every fingerprint. table/views.stet says what the bytes mean, table/rows.stet what the slots mean, table/room.stet what fits, and table/soundness.stet what every table keeps true. The lemmas are in table/proofs/ and reads/proofs/. `stet prove --thorough` checks it all in a few minutes. A program that imports the package doesn't have to. Run it here and not there, since four lemmas about XXH64 need the proofs that are saved in proofs/found/, which `stet add` doesn't copy.
+To a proof, a filter is a list with a count for every fingerprint. table/views.stet says what the bytes mean, table/rows.stet what the slots mean, table/room.stet what fits, and table/soundness.stet what every table keeps true. The lemmas are in table/proofs/ and reads/proofs/. `stet prove --thorough` checks it all in a few minutes. A program that imports the package doesn't have to. Run it here and not there, since four lemmas about XXH64 may fail without the proofs that are saved in proofs/found/, which `stet add` doesn't copy.
 
 ## What's only tested
 - That no call panics or runs forever. The tests compare generated calls with a plain Map, using short fingerprints, full tables and crowded homes, and try batches on both sides of a filter's last slot.
@@ -101,4 +103,4 @@ To a proof, a filter is a list with a count for every fingerprint. table/views.s
 - Speed and size. test/ten_million.sh checks every count in three samples of ten million fragments, along with their time and `bytes()`. test/small_calls.sh tallies ten million through small batches and merges, and test/call_costs.sh checks that no small call slows down with the filter's size.
 - That a program can add the package without trusting it, and run the example above, in test/as_a_package.sh.
 
-Peak memory is only measured by hand. Tallying ten million copies of one fragment (bench/repeats.stet) peaks at 48 MB, of which the reads take 14.
+Peak memory is only measured by hand, apart from one test of `summarize_reads`. Tallying ten million copies of one fragment (bench/repeats.stet) peaks at 48 MB, of which the reads take 14.
