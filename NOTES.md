@@ -6,7 +6,7 @@
   counted together has to pass one spelling. Fragments with an `N` are counted like any others.
 - Is 14 bytes still "a few" for each distinct fragment? That's what ten million fragments take when
   each is seen 20 to 80 times, since a count over 16 takes a second slot. More bits for the count
-  in every slot would halve it, and would cost up to a byte a slot for samples of rare fragments.
+  in every slot would about halve it, and cost up to a byte a slot for samples of rare fragments.
 - Will anyone keep only the fragments with the lowest fingerprints, as a MinHash sketch does? Their
   time grows with the square of their number: 320,000 from the lowest eighth take 36 s to add, and
   14 s to merge. For now such a caller has to choose them by another seed, which takes 36 ms.
