@@ -1,32 +1,30 @@
 # Notes
 
 ## Open questions
-- Should a fragment and its reverse complement count as one, or `acgt` and `ACGT`? SPEC.md doesn't
-  say. For now a fragment is any string of bytes, compared exactly, so a caller who wants those
-  counted together has to pass one spelling. Fragments with an `N` are counted like any others.
-- Is 14 bytes still "a few" for each distinct fragment? That's what ten million fragments take when
-  each is seen 20 to 80 times, since a count over 16 takes a second slot. More bits for the count
-  in every slot would about halve it, and cost up to a byte a slot for samples of rare fragments.
-- Will anyone keep only the fragments with the lowest fingerprints, as a MinHash sketch does? Their
-  time grows with the square of their number: 320,000 from the lowest eighth take 36 s to add, and
-  14 s to merge. For now such a caller has to choose them by another seed, which takes 36 ms.
-  Scrambling the homes would cure it, but `entries()` would no longer come in order.
-- Should a size that memory can't hold be refused as one that "won't fit"? For now the program
-  stops, whether `Filter.new`, `resize` or a doubling asked for it. Only `growth_limit` turns that
-  into a refusal, and only for doublings.
+None.
 
 ## Rules that must always hold
-1. A fragment's count is never lower than the number of times that I added it.
+1. A clear fragment's count is never lower than the number of times that I added it, in any
+   spelling. To an exact filter, every fragment is clear and has one spelling.
 2. A count is too high only when another fragment that I added has the same fingerprint.
 3. Resizing a filter doesn't change any fingerprint's count.
 4. Merging two filters gives the same counts as feeding both samples to one.
 5. An insertion, a batch of reads, a resize or a merge that's refused leaves my filter exactly as it
    was.
-6. I'm refused only when it really won't fit, or the filters really are incompatible.
+6. I'm refused only when it really won't fit, the filters really are incompatible, or the one
+   fragment that I'm adding is unclear. Skipped fragments take no room.
 7. Ten million fragments take seconds, however I split them among batches and merges, and a few
    bytes for each distinct one.
 8. Adding or looking up whole reads gives the same counts and size as a call for each fragment, on
-   any number of cores.
+   any number of cores. Where that call would be refused as unclear, the fragment is skipped.
+9. With one strand or either, I get the counts and size of an exact filter that was given the
+   standard spelling of each clear fragment, however I add them. An unclear fragment counts 0.
+10. With either strand, reverse-complementing any of my reads, or changing the case of any letter,
+    changes no count.
+11. Each fragment of an accepted batch is either counted or skipped, exactly once.
+12. On ten million fragments of 31 bases, adding or looking up whole reads with one strand or either
+    takes at most three times as long as in an exact filter, with or without Ns, and holds no second
+    copy of the sample.
 
 ## Other rules
 - A filter never shrinks by itself, and a merge keeps the seed and the growth limit of the filter
@@ -36,3 +34,5 @@
   mistake, and panics.
 - `bytes()` includes 64 spare slots after the last home, and more if the last runs need them.
   `slots()` doesn't.
+- An unclear fragment that's refused by `add` isn't among the skipped ones.
+- A batch or a merge that would both skip too many and not fit is refused as `total_too_large`.
