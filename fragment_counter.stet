@@ -80,7 +80,7 @@ pub spec fn Filter.fingerprint_of(self, fragment: [u8]) -> u64 {
 
 // The fingerprint of every overlapping fragment of each read.
 pub spec fn Filter.fingerprints_in(self, reads: [[u8]], fragment_length: FragmentLength) -> [u64] {
-  @hasher().of_reads(reads, fragment_length)
+  @hasher().of_clear(fragments.of_reads(reads, fragment_length))
 }
 
 // The count of each overlapping fragment of a read.
@@ -90,7 +90,7 @@ pub spec fn Filter.counts_in(self, bases: [u8], fragment_length: FragmentLength)
 
   proof @table.sizes_are_right()
 
-  @hasher().of_read(bases, fragment_length).map(fingerprint => @counts().get(fingerprint) else 0)
+  fragments.of_read(bases, fragment_length).map(own => @counts()[Int(@fingerprint_of(own))])
 }
 
 // Whether these counts fit in the filter, or in one that it may double to.
@@ -245,7 +245,7 @@ fn Filter.summarize_batch<T: Owned>(
     }
 
     end = start + fragments_in(bases, fragment_length)
-    proof @hasher().read_is_within(batch, fragment_length, number)
+    proof fragments.read_is_within(batch, fragment_length, number)
     prove counts[start..end] == @counts_in(bases, fragment_length)
     summaries.push(summarize(counts[start..end]))
     start = end

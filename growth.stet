@@ -47,7 +47,7 @@ internal proof fn Filter.read_comes_next(self, reads: [[u8]], length: FragmentLe
     prove all[start..start + size][at] == all[start + at]
   }
 
-  @hasher().read_is_within(reads, length, number)
+  fragments.read_is_within(reads, length, number)
 }
 
 // Rule 6, without the definition of fitting: an add is refused as full only if the table is within

@@ -45,7 +45,7 @@ internal fn add_fragments(
   }
 
   if table.dwarfs(all.size) {
-    entries = buckets.entries_from(all.fingerprints(hasher))
+    entries = buckets.entries_from(all.clear_fingerprints(hasher))
     prove every entry in entries { entry.fingerprint < table.counts().size } by {
       prove listings.tally(entries, entry.fingerprint) > 0
     }
@@ -139,7 +139,7 @@ fn add_in_turn(edit table: Table, all: Fragments, hasher: Hasher, slot_limit: In
       share_start(number + 1, share_size, all.size),
       slot_limit,
     )
-    if not table.add_all_growing(share.fingerprints(hasher), slot_limit) { return false }
+    if not table.add_all_growing(share.clear_fingerprints(hasher), slot_limit) { return false }
   }
 
   true

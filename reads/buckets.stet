@@ -104,7 +104,7 @@ inline fn deal_shares(
 
   parallel.each_index(shares.size, n => {
     deal(
-      shares[n].fingerprints(hasher),
+      shares[n].clear_fingerprints(hasher),
       low_bits,
       edit items.chunk(n, share_bytes),
       edit starts.chunk(n, share_starts),

@@ -1,18 +1,29 @@
 // The overlapping fragments of some reads, and their fingerprints.
 part proofs/sharing
 
+import parallel
 import xxh
+import ./spelling { Reading }
 import ./windows { Windows, most_windows }
 
 pub type Length = Int where it >= 1
 
-// What a filter makes of a fragment: the leading bits of its XXH64 hash.
-pub data Hasher { seed: u64, bits: Int where 1 <= it <= 64 }
+// What a filter makes of a fragment: the leading bits of its standard spelling's XXH64 hash. An
+// unclear fragment is hashed as it is.
+pub data Hasher { seed: u64, bits: Int where 1 <= it <= 64, reading: Reading = :exact }
 
 pub inline fn Hasher.fingerprint(self, fragment: [u8]) -> u64 {
   claim result == @of(fragment)
 
-  xxh.xxh64(fragment, @seed) >> (64 - @bits)
+  if @reading is :exact { @hash(fragment) } else { @hash_spelling(fragment) }
+}
+
+inline fn Hasher.hash(self, bytes: [u8]) -> u64 { xxh.xxh64(bytes, @seed) >> (64 - @bits) }
+
+fn Hasher.hash_spelling(self, fragment: [u8]) -> u64 {
+  claim result == @of(fragment)
+
+  if @reading.standard_spelling(fragment) is some(own) { @hash(own) } else { @hash(fragment) }
 }
 
 pub spec fn Hasher.of(self, fragment: [u8]) -> u64 {
@@ -20,19 +31,28 @@ pub spec fn Hasher.of(self, fragment: [u8]) -> u64 {
 
   claim result < 1 << @bits
 
-  xxh.xxh64_spec(fragment, @seed) >> (64 - @bits)
+  xxh.xxh64_spec(@reading.spelled(fragment), @seed) >> (64 - @bits)
 }
 
-// The fingerprint of each overlapping fragment of a read.
-pub spec fn Hasher.of_read(self, bases: [u8], length: Length) -> [u64] {
-  range_list(0, max(bases.size - length + 1, 0)).map(at => @of(bases[at..at + length]))
-}
-
-pub spec fn Hasher.of_reads(self, reads: [[u8]], length: Length) -> [u64] {
-  claim result.size == fragments_in_all(reads, length)
+// The fingerprints of those fragments that are clear.
+pub spec fn Hasher.of_clear(self, fragments: [[u8]]) -> [u64] {
+  claim result.size == fragments.count(fragment => @reading.is_clear(fragment))
   claim every fingerprint in result { fingerprint < 1 << @bits }
 
-  if reads.size == 0 { [] } else { @of_read(reads[0], length) + @of_reads(reads[1..], length) }
+  last = fragments.last() else return []
+  before = @of_clear(fragments[..fragments.size - 1])
+  if @reading.is_clear(last) { before + [@of(last)] } else { before }
+}
+
+// Each overlapping fragment of a read.
+pub spec fn of_read(bases: [u8], length: Length) -> [[u8]] {
+  range_list(0, max(bases.size - length + 1, 0)).map(at => bases[at..at + length])
+}
+
+pub spec fn of_reads(reads: [[u8]], length: Length) -> [[u8]] {
+  claim result.size == fragments_in_all(reads, length)
+
+  if reads.size == 0 { [] } else { of_read(reads[0], length) + of_reads(reads[1..], length) }
 }
 
 spec fn fragments_in_all(reads: [[u8]], length: Length) -> Int {
@@ -45,14 +65,20 @@ pub type Fragments { reads: [[u8]], length: Length, at: Size, pub readonly size:
   claim @at + @size <= fragments_in_all(@reads, @length)
   claim @at == 0 or (@reads.size > 0 and @at <= @reads[0].size - @length)
 
-pub spec fn Fragments.hashed(self, hasher: Hasher) -> [u64] {
-  claim result.size == @size and every fingerprint in result { fingerprint < 1 << hasher.bits }
+pub spec fn Fragments.listed(self) -> [[u8]] {
+  claim result.size == @size
 
-  hasher.of_reads(@reads, @length)[@at..@at + @size]
+  of_reads(@reads, @length)[@at..@at + @size]
+}
+
+pub spec fn Fragments.hashed(self, hasher: Hasher) -> [u64] {
+  claim result.size <= @size and every fingerprint in result { fingerprint < 1 << hasher.bits }
+
+  hasher.of_clear(@listed())
 }
 
 pub fn Fragments.new(reads: [[u8]], length: Length) -> Fragments {
-  claim every hasher: Hasher { result.hashed(hasher) == hasher.of_reads(reads, length) }
+  claim result.listed() == of_reads(reads, length)
   claim result.size == reads.sum(bases => max(bases.size - length + 1, 0))
 
   Fragments { reads, length, at: 0, size: reads.sum(bases => fragments_in(bases, length)) }
@@ -96,9 +122,7 @@ pub spec fn share_start(number: Int, size: Int, total: Int) -> Int {
 pub spec fn Fragments.is_share(self, all: Fragments, number: Int, size: Int) -> Bool {
   start = share_start(number, size, all.size)
   end = share_start(number + 1, size, all.size)
-  start < end
-    and @size == end - start
-    and every hasher: Hasher { @hashed(hasher) == all.hashed(hasher)[start..end] }
+  start < end and @listed() == all.listed()[start..end]
 }
 
 // Splits the fragments into shares of this size, and a last one with the rest.
@@ -128,10 +152,8 @@ pub fn Fragments.shares(self, size: Size) -> List<Fragments> {
       size: min(size, @size - start),
     }
 
-    prove every hasher: Hasher {
-      share.hashed(hasher) == @hashed(hasher)[start..start + share.size]
-    } by {
-      hasher.reads_split(@reads, @length, first_read)
+    prove share.listed() == @listed()[start..start + share.size] by {
+      reads_split(@reads, @length, first_read)
     }
 
     shares.push(share)
@@ -144,40 +166,92 @@ pub fn Fragments.shares(self, size: Size) -> List<Fragments> {
 // With fewer fragments than this, a read is quicker to hash one fragment at a time.
 const fewest_windows = 12
 
-pub simd fn Fragments.fingerprints(self, hasher: Hasher) -> List<u64> {
-  claim result == @hashed(hasher)
+// Whether each clear fragment has its fingerprint, and each unclear one has some number that's as
+// short.
+pub spec fn Hasher.has_hashed(self, fingerprints: [u64], fragments: [[u8]]) -> Bool {
+  fingerprints.size == fragments.size and every at, fragment in fragments {
+    fingerprints[at] < 1 << @bits
+      and if @reading.is_clear(fragment) { fingerprints[at] == @of(fragment) }
+  }
+}
 
-  spec all = hasher.of_reads(@reads, @length)
+// Returns a number for each fragment. An unclear one's means nothing.
+pub simd fn Fragments.fingerprints(self, hasher: Hasher) -> List<u64> {
+  claim hasher.has_hashed(result, @listed())
+
   var fingerprints = List<u64>(), first = @at, space = Windows.new()
   fingerprints.reserve_exact(@size)
-  for number, bases in @reads {
-    invariant fingerprints.size <= @size and fingerprints == all[@at..@at + fingerprints.size]
-    invariant fragments_in_all(@reads[..number], @length) + first == @at + fingerprints.size
-
+  for bases in @reads {
     end = min(fragments_in(bases, @length), first + @size - fingerprints.size)
-    spec own = hasher.of_read(bases, @length)
-    spec (before, start) = (fingerprints, first)
-    while @length < 32 and end - first >= fewest_windows {
-      invariant start <= first <= end and fingerprints == before + own[start..first]
-
+    while hasher.reading is :exact and @length < 32 and end - first >= fewest_windows {
       count = min(end - first, most_windows)
       spanned = bases[first..first + count + @length - 1]
-      spec shorter = fingerprints
       space.hash(spanned, @length, hasher.seed, 64 - hasher.bits, edit fingerprints)
-      proof hasher.windows_are_fragments(fingerprints, shorter, bases, @length, first, count)
       first += count
     }
 
     for at in first..end {
-      invariant fingerprints == before + own[start..at]
-
       fingerprints.push(hasher.fingerprint(bases[at..at + @length]))
     }
 
-    proof hasher.read_is_within(@reads, @length, number)
     if fingerprints.size == @size { break }
     first = 0
   }
 
   fingerprints
+}
+
+// Returns whether each fragment is clear.
+pub simd fn Fragments.are_clear(self, reading: Reading) -> List<Bool> {
+  claim result == @listed().map(fragment => reading.is_clear(fragment))
+
+  var flags = List.filled(@size, true), done = 0, first = @at
+  for bases in @reads {
+    count = min(fragments_in(bases, @length) - first, @size - done)
+    if count > 0 {
+      spanned = bases[first..first + count + @length - 1]
+      mark_unclear(reading, spanned, @length, edit flags[done..done + count])
+      done += count
+    }
+
+    if done == @size { break }
+    first = 0
+  }
+
+  flags
+}
+
+// Clears the flag of each of a read's fragments that has an unclear byte.
+inline fn mark_unclear(reading: Reading, bases: [u8], length: Length, edit flags: [Bool]) {
+  var first = 0
+  while first < flags.size {
+    unclear = reading.clear_until(bases, first)
+    if unclear == bases.size { return }
+    flags[max(first, unclear - length + 1)..min(unclear + 1, flags.size)].fill(false)
+    first = unclear + 1
+  }
+}
+
+// Returns the fingerprints of just the clear fragments.
+pub fn Fragments.clear_fingerprints(self, hasher: Hasher) -> List<u64> {
+  claim result == @hashed(hasher)
+
+  var fingerprints = @fingerprints(hasher), kept = 0
+  if hasher.reading is :exact { return fingerprints }
+  for at, is_clear in @are_clear(hasher.reading) {
+    fingerprints[kept] = fingerprints[at]
+    kept += Int(is_clear)
+  }
+
+  fingerprints.truncate(kept)
+  fingerprints
+}
+
+// Counts the clear fragments on all cores, in shares of this size.
+pub fn Fragments.count_clear(self, reading: Reading, share_size: Size) -> Size {
+  require share_size > 0
+  claim result == @listed().count(fragment => reading.is_clear(fragment))
+
+  if reading is :exact { return @size }
+  parallel.map(@shares(share_size), share => share.are_clear(reading).count(flag => flag)).sum()
 }

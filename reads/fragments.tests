@@ -3,15 +3,43 @@ import random
 type SmallLength = Int where 1 <= it <= 40
 type ShareSize = Int where 1 <= it <= 100
 
-fn plain_fingerprints(reads: [[u8]], length: Length, hasher: Hasher) -> List<u64> {
-  var fingerprints = List<u64>()
+// Returns each fragment's fingerprint, or none if it's unclear.
+fn plain_fingerprints(reads: [[u8]], length: Length, hasher: Hasher) -> List<u64?> {
+  var fingerprints = List<u64?>()
   for bases in reads {
     for at in 0..=bases.size - length {
-      fingerprints.push(xxh.xxh64(bases[at..at + length], hasher.seed) >> (64 - hasher.bits))
+      spelling = hasher.reading.standard_spelling(bases[at..at + length])
+      fingerprints.push(spelling.map(own => xxh.xxh64(own, hasher.seed) >> (64 - hasher.bits)))
     }
   }
 
   fingerprints
+}
+
+fn Fragments.check(self, hasher: Hasher, expected: [u64?]) {
+  (found, flags) = (@fingerprints(hasher), @are_clear(hasher.reading))
+  expect @size == expected.size and found.size == @size and flags.size == @size
+  expect List.filled_by(@size, at => if flags[at] { some(found[at]) } else { none }) == expected
+
+  clear = expected.filter_map(own => own)
+  expect @clear_fingerprints(hasher) == clear and @count_clear(hasher.reading, 7) == clear.size
+}
+
+fn check_shares(reads: [[u8]], length: Length, hasher: Hasher, sizes: (ShareSize, ShareSize)) {
+  fragments = Fragments.new(reads, length)
+  expected = plain_fingerprints(reads, length, hasher)
+  fragments.check(hasher, expected)
+
+  var done = 0
+  for share in fragments.shares(sizes.0) {
+    expect done % sizes.0 == 0
+    for piece in share.shares(sizes.1) {
+      piece.check(hasher, expected[done..done + piece.size])
+      done += piece.size
+    }
+  }
+
+  expect done == expected.size
 }
 
 test "shares, and shares of shares, have each fragment's fingerprint once and in order" (
@@ -20,18 +48,25 @@ test "shares, and shares of shares, have each fragment's fingerprint once and in
   hasher: Hasher,
   sizes: (ShareSize, ShareSize),
 ) {
-  reads = owned.map(bases => bases[..])
-  fragments = Fragments.new(reads, length)
-  expected = plain_fingerprints(reads, length, hasher)
-  expect fragments.size == expected.size and fragments.fingerprints(hasher) == expected
+  check_shares(owned.map(bases => bases[..]), length, hasher, sizes)
+}
 
-  var found = List<u64>()
-  for share in fragments.shares(sizes.0) {
-    expect found.size % sizes.0 == 0
-    for piece in share.shares(sizes.1) { found.append(piece.fingerprints(hasher)) }
-  }
+// Generated bytes are seldom bases. These reads have anything from no Ns to nothing else.
+test "shares of DNA have each clear fragment's fingerprint once and in order" (
+  seed: u64,
+  length: SmallLength,
+  hasher: Hasher,
+  sizes: (ShareSize, ShareSize),
+) {
+  var rng = random.new(seed)
+  owned = List.filled_by(rng.below(6), _ => {
+    (rarity, letters) = (1 << rng.below(9), ["ACGTacgt", "ATat"][rng.below(2)])
+    List.filled_by(rng.below(4 << rng.below(7)), _ => {
+      if rng.below(rarity) == 0 { u8('N') } else { letters[rng.below(letters.size)] }
+    })
+  })
 
-  expect found == expected
+  check_shares(owned.map(bases => bases[..]), length, hasher, sizes)
 }
 
 test "batches have each read once and in order, and as many as fit" (
@@ -60,9 +95,10 @@ test "a read that's too short has no fragments" {
 test "a long read's fingerprints are right on both sides of each limit" {
   (length, count) = (each(1, 31, 32, 33), each(11, 12, 128, 129, 139, 140, 300))
   var rng = random.new(count)
-  bases = rng.bytes(length + count - 1)
+  reading = each(Reading.all)
+  bytes = rng.bytes(length + count - 1)
+  bases = if reading is :exact { bytes } else { bytes.map(byte => "ACGTacgt"[byte & 7]) }
   reads = [bases[..], bases[1..]]
-  hasher = Hasher { seed: 7, bits: 34 }
-  expect Fragments.new(reads, length).fingerprints(hasher)
-    == plain_fingerprints(reads, length, hasher)
+  hasher = Hasher { seed: 7, bits: 34, reading }
+  Fragments.new(reads, length).check(hasher, plain_fingerprints(reads, length, hasher))
 }
