@@ -10,6 +10,7 @@ part growth
 import parallel
 import xxh
 import ./reads/fragments { Fragments, Hasher, fragments_in }
+import ./reads/spelling
 import ./tallying { share_size }
 import ./table/listings
 import ./table/room
@@ -20,6 +21,7 @@ pub type Count = shape.Count
 pub type Entry = runs.Entry
 pub type Entries = runs.Entries
 pub type FragmentLength = fragments.Length
+pub type Reading = spelling.Reading
 
 // The smallest table has 2^6 slots, and needs one more bit for its remainders.
 pub type FingerprintBits = Int where 7 <= it <= 64
@@ -37,19 +39,27 @@ pub data Options {
   // A full table doubles by itself, but not to more slots than this. With 0 it never does. `resize`
   // isn't bound by it.
   growth_limit: Int = Int.max_value(),
+
+  // `:exact` compares bytes. `:one_strand` takes A, C, G and T in either case, and a fragment with
+  // any other byte is unclear. `:either_strand` also counts a reverse complement as the same.
+  reading: Reading = :exact,
 }
 
-pub type Refusal = full | total_too_large | incompatible | invalid_slots(Int)
+pub type Refusal = full | total_too_large | incompatible | invalid_slots(Int) | unclear
 
 Refusal is Shown {
   fn text(self) -> Text {
     match self {
       :full => "the counts don't fit in the slots that the filter may have"
-      :total_too_large => "a filter's counts can't add up to more than 2^63 - 1"
-      :incompatible => "filters can't be merged unless they have the same seed and fingerprint_bits"
+      :total_too_large =>
+        "a filter's counts can't add up to more than 2^63 - 1, and nor can its skipped fragments"
+      :incompatible =>
+        "filters can't be merged unless they have the same seed and fingerprint_bits, "
+          + "and the same reading"
       :invalid_slots(slots) =>
         "a filter can't have {slots} slots: that isn't a power of two from 64 to 2^48, "
           + "below 2^fingerprint_bits"
+      :unclear => "the fragment is unclear: it has a byte that isn't A, C, G or T, in either case"
     }
   }
 }
@@ -57,14 +67,19 @@ Refusal is Shown {
 pub type Filter {
   table: Table,
   pub readonly seed: u64,
+  pub readonly reading: Reading,
   growth_limit: Int,
 
   // The sum of all the counts. While this fits in an Int, so does each of them.
   pub readonly total: Int where it >= 0,
+
+  // How many unclear fragments `add_reads` has left out, here or in a filter that was merged in.
+  pub readonly skipped: Int where it >= 0,
 }
   claim @table.is_sound() and @total == @table.counts().sum()
   claim every pub method {
     @seed == old @seed
+      and @reading == old @reading
       and @growth_limit == old @growth_limit
       and @fingerprint_bits() == (old self).fingerprint_bits()
   }
@@ -78,7 +93,12 @@ pub spec fn Filter.fingerprint_of(self, fragment: [u8]) -> u64 {
   @hasher().of(fragment)
 }
 
-// The fingerprint of every overlapping fragment of each read.
+// An unclear fragment counts 0, whatever has its fingerprint.
+pub spec fn Filter.count_of(self, fragment: [u8]) -> Int {
+  if @reading.is_clear(fragment) { @counts()[Int(@fingerprint_of(fragment))] } else { 0 }
+}
+
+// The fingerprint of every overlapping fragment of each read, apart from the unclear ones.
 pub spec fn Filter.fingerprints_in(self, reads: [[u8]], fragment_length: FragmentLength) -> [u64] {
   @hasher().of_clear(fragments.of_reads(reads, fragment_length))
 }
@@ -90,7 +110,7 @@ pub spec fn Filter.counts_in(self, bases: [u8], fragment_length: FragmentLength)
 
   proof @table.sizes_are_right()
 
-  fragments.of_read(bases, fragment_length).map(own => @counts()[Int(@fingerprint_of(own))])
+  fragments.of_read(bases, fragment_length).map(own => @count_of(own))
 }
 
 // Whether these counts fit in the filter, or in one that it may double to.
@@ -115,7 +135,9 @@ pub fn Filter.new(options: Options = Options {}) -> Filter fails Refusal {
   claim if succeeds {
     (every count in result.counts() { count == 0 })
       and result.slots() == options.slots
+      and result.skipped == 0
       and result.seed == options.seed
+      and result.reading == options.reading
       and result.fingerprint_bits() == options.fingerprint_bits
       and result.growth_limit == options.growth_limit
   }
@@ -126,43 +148,69 @@ pub fn Filter.new(options: Options = Options {}) -> Filter fails Refusal {
   Filter {
     table: Table.new(shape),
     seed: options.seed,
+    reading: options.reading,
     growth_limit: options.growth_limit,
     total: 0,
+    skipped: 0,
   }
 }
 
-// Returns the leading bits of the fragment's XXH64 hash. It doesn't depend on the table's size.
+// Returns the one spelling that the fragment is counted under, or none if it's unclear. An exact
+// filter gives the fragment back.
+pub fn Filter.standard_spelling(self, fragment: [u8]) -> List<u8>? {
+  claim (result is not none) == @reading.is_clear(fragment)
+  claim if result is some(own) { own == @reading.spelled(fragment) }
+
+  @reading.standard_spelling(fragment)
+}
+
+// Returns the leading bits of the XXH64 hash of the fragment's standard spelling, or of the
+// fragment itself if it has none. It doesn't depend on the table's size.
 pub inline fn Filter.fingerprint(self, fragment: [u8]) -> u64 {
   claim result == @fingerprint_of(fragment)
-  claim result == xxh.xxh64_spec(fragment, @seed) >> (64 - @fingerprint_bits())
+  claim result == xxh.xxh64_spec(@reading.spelled(fragment), @seed) >> (64 - @fingerprint_bits())
 
   @hasher().fingerprint(fragment)
 }
 
-inline fn Filter.hasher(self) -> Hasher { Hasher { seed: @seed, bits: @fingerprint_bits() } }
+inline fn Filter.hasher(self) -> Hasher {
+  Hasher { seed: @seed, bits: @fingerprint_bits(), reading: @reading }
+}
 
 // Returns how often this fragment was added, together with any others that have its fingerprint.
+// That's 0 if it's unclear.
 pub inline fn Filter.count(self, fragment: [u8]) -> Int {
-  claim result == @counts()[Int(@fingerprint_of(fragment))]
+  claim result == @count_of(fragment)
 
+  if not @reading.accepts(fragment) { return 0 }
   @table.count(@fingerprint(fragment))
 }
 
-// Counts a fragment, and returns its new count.
+// Counts a fragment, and returns its new count. An unclear one is refused.
 pub inline fn Filter.add(edit self, fragment: [u8], times: Count = 1) -> Count fails Refusal {
   spec before = old self
   spec wanted = room.raised(before.counts(), before.fingerprint_of(fragment), times)
   spec overflows = before.total + times > Int.max_value()
+  spec is_clear = before.reading.is_clear(fragment)
   claim if fails { identical(self, old self) } else { @total == old @total + times }
+  claim @skipped == old @skipped
   claim if succeeds {
     @has_grown_for(wanted, before) and result == wanted[Int(before.fingerprint_of(fragment))]
   }
 
-  claim succeeds == (not overflows and before.has_room_for(wanted))
+  claim succeeds == (is_clear and not overflows and before.has_room_for(wanted))
   claim if fails refusal {
-    refusal == if overflows { Refusal.total_too_large } else { Refusal.full }
+    refusal
+      == if not is_clear {
+        Refusal.unclear
+      } else if overflows {
+        Refusal.total_too_large
+      } else {
+        Refusal.full
+      }
   }
 
+  if not @reading.accepts(fragment) { fail :unclear }
   total = @total.checked_add(times) else fail :total_too_large
   fingerprint = @fingerprint(fragment)
   count = @table.add(fingerprint, times)
@@ -173,24 +221,35 @@ pub inline fn Filter.add(edit self, fragment: [u8], times: Count = 1) -> Count f
 }
 
 // Returns the count of every overlapping fragment of each read, in order, using all cores. A read
-// that's shorter than a fragment has none.
+// that's shorter than a fragment has none, and an unclear fragment has a 0 in its place.
 pub fn Filter.count_reads(self, reads: [[u8]], fragment_length: FragmentLength) -> List<Int> {
-  spec fingerprints = @fingerprints_in(reads, fragment_length)
-  claim result.size == fingerprints.size
-  claim every at, fingerprint in fingerprints { result[at] == @counts()[Int(fingerprint)] }
+  spec listed = fragments.of_reads(reads, fragment_length)
+  claim result.size == listed.size
+  claim every at, fragment in listed { result[at] == @count_of(fragment) }
 
   all = Fragments.new(reads, fragment_length)
   shares = all.shares(share_size)
   var counts = List.filled(all.size, 0)
   parallel.each_index(shares.size, n => {
     invariant every at in 0..min(n * share_size, counts.size) {
-      counts[at] == @counts()[Int(fingerprints[at])]
+      counts[at] == @count_of(listed[at])
     }
 
-    @table.count_all(shares[n].fingerprints(@hasher()), edit counts.chunk_up_to(n, share_size))
+    @count_share(shares[n], edit counts.chunk_up_to(n, share_size))
   })
 
   counts
+}
+
+inline fn Filter.count_share(self, share: Fragments, edit counts: [Int]) {
+  claim counts.size == share.size
+  claim every at, fragment in share.listed() { counts[at] == @count_of(fragment) }
+
+  @table.count_all(share.fingerprints(@hasher()), edit counts)
+  if @reading is :exact { return }
+  for at, is_clear in share.are_clear(@reading) {
+    counts[at] = if is_clear { counts[at] } else { 0 }
+  }
 }
 
 // Gives each read's counts to `summarize`, and returns its answers in order. This is quicker than
@@ -230,7 +289,7 @@ fn Filter.summarize_batch<T: Owned>(
   fragment_length: FragmentLength,
   summarize: pure fn([Int]) -> T,
 ) -> List<T> {
-  proved require batch.size == 1 or @fingerprints_in(batch, fragment_length).size <= share_size
+  proved require batch.size == 1 or fragments.of_reads(batch, fragment_length).size <= share_size
   claim result.size == batch.size and every at, bases in batch {
     identical(result[at], summarize(@counts_in(bases, fragment_length)))
   }
@@ -239,7 +298,7 @@ fn Filter.summarize_batch<T: Owned>(
   var summaries = List<T>(), start = 0
   summaries.reserve_exact(batch.size)
   for number, bases in batch {
-    invariant start == @fingerprints_in(batch[..number], fragment_length).size
+    invariant start == fragments.of_reads(batch[..number], fragment_length).size
     invariant summaries.size == number and every at in 0..number {
       identical(summaries[at], summarize(@counts_in(batch[at], fragment_length)))
     }
@@ -255,13 +314,19 @@ fn Filter.summarize_batch<T: Owned>(
 }
 
 // Counts every overlapping fragment of each read, as `add` would, but several times faster. If they
-// don't all fit, none is counted.
+// don't all fit, none is counted. Unclear fragments are skipped.
 pub fn Filter.add_reads(edit self, reads: [[u8]], fragment_length: FragmentLength) fails Refusal {
   spec before = old self
-  spec added = reads.sum(bases => max(bases.size - fragment_length + 1, 0))
+  spec added = before.fingerprints_in(reads, fragment_length).size
+  spec unclear = reads.sum(bases => max(bases.size - fragment_length + 1, 0)) - added
   spec wanted = room.with_each(before.counts(), before.fingerprints_in(reads, fragment_length))
-  spec overflows = before.total + added > Int.max_value()
-  claim if fails { identical(self, old self) } else { @total == old @total + added }
+  spec overflows = max(before.total + added, before.skipped + unclear) > Int.max_value()
+  claim if fails {
+    identical(self, old self)
+  } else {
+    @total == old @total + added and @skipped == old @skipped + unclear
+  }
+
   claim if succeeds { @has_grown_for(wanted, before) }
   claim succeeds == (not overflows and before.has_room_for(wanted))
   claim if fails refusal {
@@ -269,11 +334,14 @@ pub fn Filter.add_reads(edit self, reads: [[u8]], fragment_length: FragmentLengt
   }
 
   all = Fragments.new(reads, fragment_length)
-  total = @total.checked_add(all.size) else fail :total_too_large
+  clear = all.count_clear(@reading, share_size)
+  total = @total.checked_add(clear) else fail :total_too_large
+  skipped = @skipped.checked_add(all.size - clear) else fail :total_too_large
   hasher = @hasher()
   proof room.each_adds_one(@counts(), all.hashed(hasher))
   if not tallying.add_fragments(edit @table, all, hasher, @growth_limit) { fail :full }
   @total = total
+  @skipped = skipped
 }
 
 // Moves the counts to a larger or smaller table. The old one is kept until the new one is complete.
@@ -283,7 +351,7 @@ pub fn Filter.resize(edit self, slots: Int) fails Refusal {
   claim if fails {
     identical(self, old self)
   } else {
-    @counts() == before.counts() and @slots() == slots
+    @counts() == before.counts() and @slots() == slots and @skipped == before.skipped
   }
 
   claim succeeds
@@ -297,9 +365,12 @@ pub fn Filter.resize(edit self, slots: Int) fails Refusal {
   @table = @table.resized(resized) else fail :full
 }
 
-// Whether the two filters give each fragment the same fingerprint. Their sizes may differ.
+// Whether the two filters read and fingerprint each fragment in the same way. Their sizes may
+// differ.
 pub fn Filter.is_compatible(self, other: Filter) -> Bool {
-  @seed == other.seed and @fingerprint_bits() == other.fingerprint_bits()
+  @seed == other.seed
+    and @fingerprint_bits() == other.fingerprint_bits()
+    and @reading == other.reading
 }
 
 // Adds all of another filter's counts to this one, which grows as it would for the fragments
@@ -308,10 +379,17 @@ pub fn Filter.is_compatible(self, other: Filter) -> Bool {
 pub fn Filter.merge(edit self, other: Filter) fails Refusal {
   spec before = old self
   spec wanted = listings.added(before.counts(), other.counts())
-  spec overflows = before.total + other.total > Int.max_value()
-  claim if fails { identical(self, old self) } else { @total == old @total + other.total }
+  spec overflows = max(before.total + other.total, before.skipped + other.skipped) > Int.max_value()
+  claim if fails {
+    identical(self, old self)
+  } else {
+    @total == old @total + other.total and @skipped == old @skipped + other.skipped
+  }
+
   claim (fails Refusal.incompatible)
-    == (old @seed != other.seed or (old self).fingerprint_bits() != other.fingerprint_bits())
+    == (old @seed != other.seed
+      or (old self).fingerprint_bits() != other.fingerprint_bits()
+      or old @reading != other.reading)
   claim if succeeds { @has_grown_for(wanted, before) }
   claim if before.is_compatible(other) {
     succeeds == (not overflows and before.has_room_for(wanted))
@@ -322,8 +400,10 @@ pub fn Filter.merge(edit self, other: Filter) fails Refusal {
 
   if not @is_compatible(other) { fail :incompatible }
   total = @total.checked_add(other.total) else fail :total_too_large
+  skipped = @skipped.checked_add(other.skipped) else fail :total_too_large
   if not @table.merge(other.table, @growth_limit) { fail :full }
   @total = total
+  @skipped = skipped
 }
 
 // Goes through each fingerprint and its count, from the lowest fingerprint to the highest.

@@ -1,4 +1,6 @@
-// Adds a batch of fragments to a table, which grows as it would for one at a time.
+// Adds a batch's clear fragments to a table, which grows as it would for one at a time.
+//
+// The way to add a batch is chosen by its whole size, which is at least how many it adds.
 import ./table/listings
 import ./table/room
 import ./runs { Source, Table, impossible }
