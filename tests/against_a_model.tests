@@ -2,8 +2,9 @@
 // it.
 import random
 import xxh
-import ../fragment_counter { Filter, Options, Refusal }
+import ../fragment_counter { Filter, Options, Reading, Refusal }
 import ../table/model { Counts }
+import ./dna
 
 // Short fingerprints make fragments share them, and make filters run out of room.
 type Bits = Int where 7 <= it <= 16
@@ -21,9 +22,22 @@ type Step =
 
 type Steps = List<Step> where it.size <= 10
 
-data Pond { bits: Int, growth_limit: Int, slots: Int, seen: Map<Text, Int> }
+data Pond {
+  bits: Int,
+  growth_limit: Int,
+  reading: Reading,
+  slots: Int,
+  seen: Map<Text, Int>,
+  skipped: Int = 0,
+}
 
-fn Pond.fingerprint(self, fragment: Str) -> u64 { xxh.xxh64(fragment) >> (64 - @bits) }
+fn Pond.is_clear(self, fragment: Str) -> Bool {
+  dna.standard_spelling(@reading, fragment) is not none
+}
+
+fn Pond.fingerprint(self, fragment: Str) -> u64 {
+  xxh.xxh64(dna.standard_spelling(@reading, fragment) else panic("it's clear")) >> (64 - @bits)
+}
 
 fn Pond.counts(self) -> Counts {
   var counts = Counts()
@@ -39,7 +53,14 @@ fn Pond.fits(self, slots: Int) -> Bool {
 // grow that far.
 fn Pond.after(self, fragments: [(Text, Int)]) -> Pond? {
   var pond = copy self
-  for (fragment, times) in fragments { pond.seen.get_or_insert(fragment, 0) += times }
+  for (fragment, times) in fragments {
+    if @is_clear(fragment) {
+      pond.seen.get_or_insert(fragment, 0) += times
+    } else {
+      pond.skipped += times
+    }
+  }
+
   while not pond.fits(pond.slots) {
     pond.slots *= 2
     if pond.slots > @growth_limit or pond.slots >= 1 << @bits { return none }
@@ -48,11 +69,12 @@ fn Pond.after(self, fragments: [(Text, Int)]) -> Pond? {
   pond
 }
 
-fn Sample.fragments(self) -> List<(Text, Int)> {
+fn Sample.fragments(self, reading: Reading) -> List<(Text, Int)> {
+  letters = if reading is :exact { "ACGT" } else { "ACGTacgtN" }
   var rng = random.new(@seed), fragments = List<(Text, Int)>()
   for _ in 0..@size {
     var fragment = ""
-    for _ in 0..rng.below(6) { fragment.add(["A", "C", "G", "T"][rng.below(4)]) }
+    for _ in 0..rng.below(6) { fragment.push_char(Char(letters[rng.below(letters.size)])) }
     fragments.push((fragment, model.any_times(edit rng)))
   }
 
@@ -61,7 +83,10 @@ fn Sample.fragments(self) -> List<(Text, Int)> {
 
 fn check_add(edit filter: Filter, edit pond: Pond, fragment: Text, times: Int) {
   before = copy filter
-  if pond.after([(fragment, times)]) is some(after) {
+  if not pond.is_clear(fragment) {
+    expect filter.add(fragment, times) fails :unclear
+    expect filter == before and filter.count(fragment) == 0
+  } else if pond.after([(fragment, times)]) is some(after) {
     expect filter.add(fragment, times) == after.counts()[after.fingerprint(fragment)]
     pond = after
   } else {
@@ -72,7 +97,7 @@ fn check_add(edit filter: Filter, edit pond: Pond, fragment: Text, times: Int) {
 
 // Takes the sample's fragments as reads.
 fn check_add_reads(edit filter: Filter, edit pond: Pond, sample: Sample, length: Int) {
-  texts = sample.fragments().map(((text, _)) => text)
+  texts = sample.fragments(pond.reading).map(((text, _)) => text)
   reads = texts.map(text => text.bytes)
   var fragments = List<(Text, Int)>()
   for text in texts {
@@ -90,12 +115,23 @@ fn check_add_reads(edit filter: Filter, edit pond: Pond, sample: Sample, length:
 
   counts = pond.counts()
   expect filter.count_reads(reads, length)
-    == fragments.map(((fragment, _)) => counts.get(pond.fingerprint(fragment)) else 0)
+    == fragments.map(((fragment, _)) => if pond.is_clear(fragment) {
+      counts.get(pond.fingerprint(fragment)) else 0
+    } else {
+      0
+    })
 }
 
 fn check_merge(edit filter: Filter, edit pond: Pond, sample: Sample) {
-  var other = Filter.new(Options { fingerprint_bits: pond.bits }), taken = List<(Text, Int)>()
-  for (fragment, times) in sample.fragments() {
+  var other = Filter.new(Options { fingerprint_bits: pond.bits, reading: pond.reading })
+  var taken = List<(Text, Int)>()
+  for (fragment, times) in sample.fragments(pond.reading) {
+    if not pond.is_clear(fragment) {
+      other.add_reads([fragment.bytes], fragment.size)
+      taken.push((fragment, 1))
+      continue
+    }
+
     _ = other.add(fragment, times) catch :full { continue }
     taken.push((fragment, times))
   }
@@ -135,26 +171,22 @@ fn check_counts(filter: Filter, pond: Pond) {
   for entry in filter.entries() { entries.push((entry.fingerprint, entry.count)) }
   expect entries == model.in_order(counts)
   expect filter.slots() == pond.slots and filter.distinct() == counts.size
-  expect filter.total == counts.values().sum()
+  expect filter.total == counts.values().sum() and filter.skipped == pond.skipped
 }
 
-test "a filter agrees with a model that keeps every fragment" (
-  bits: Bits,
-  limit_bits: SizeBits,
-  steps: Steps,
-) {
+fn check_steps(reading: Reading, bits: Bits, limit_bits: SizeBits, steps: Steps) {
   growth_limit = 1 << limit_bits
-  var filter = Filter.new(Options { fingerprint_bits: bits, growth_limit })
-  var pond = Pond { bits, growth_limit, slots: 64, seen: Map() }
+  var filter = Filter.new(Options { fingerprint_bits: bits, growth_limit, reading })
+  var pond = Pond { bits, growth_limit, reading, slots: 64, seen: Map() }
   for step in steps {
     match step {
-      :add(sample) => for (fragment, times) in sample.fragments() {
+      :add(sample) => for (fragment, times) in sample.fragments(pond.reading) {
         check_add(edit filter, edit pond, fragment, times)
       }
       :add_reads(sample, length) => check_add_reads(edit filter, edit pond, sample, length)
       :merge(sample) => check_merge(edit filter, edit pond, sample)
       :merge_other_seed => {
-        other = Filter.new(Options { fingerprint_bits: bits, seed: 1 })
+        other = Filter.new(Options { fingerprint_bits: bits, seed: 1, reading })
         expect filter.merge(other) fails Refusal.incompatible
       }
       :resize(size_bits) => check_resize(edit filter, edit pond, 1 << size_bits)
@@ -162,4 +194,21 @@ test "a filter agrees with a model that keeps every fragment" (
 
     check_counts(filter, pond)
   }
+}
+
+test "a filter agrees with a model that keeps every fragment" (
+  bits: Bits,
+  limit_bits: SizeBits,
+  steps: Steps,
+) {
+  check_steps(:exact, bits, limit_bits, steps)
+}
+
+test "so does a filter that reads one strand or either" (
+  is_either: Bool,
+  bits: Bits,
+  limit_bits: SizeBits,
+  steps: Steps,
+) {
+  check_steps(if is_either { :either_strand } else { :one_strand }, bits, limit_bits, steps)
 }

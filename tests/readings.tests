@@ -1,5 +1,9 @@
 // Counting DNA as it's read: either strand, either case, and unclear bases.
+import random
 import ../fragment_counter { Filter, Options, Reading, Refusal }
+import ./dna
+
+type SmallLength = Int where 1 <= it <= 40
 
 fn empty(reading: Reading = :either_strand) -> Filter { Filter.new(Options { reading }) }
 
@@ -133,4 +137,56 @@ test "an unclear fragment counts 0 even if it shares a fingerprint" {
   expect pond.fingerprint("CAAT") == 69 and pond.fingerprint("ACGN") == 69
   expect pond.count("ATTG") == 1 and pond.count("ACGN") == 0
   expect pond.count_reads(as_reads(["ACGN"]), 4) == [0]
+}
+
+// Reads of a few letters have many fragments that start as their other strands do.
+fn made_up_reads(edit rng: random.Rng, count: Int) -> List<List<u8>> {
+  List.filled_by(count, _ => {
+    letters = ["ACGTacgt", "ATat"][rng.below(2)]
+    List.filled_by(rng.below(250), _ => {
+      if rng.below(60) == 0 { u8('N') } else { letters[rng.below(letters.size)] }
+    })
+  })
+}
+
+test "with either strand, turning reads over or changing their case changes no count" (
+  seed: u64,
+  length: SmallLength,
+) {
+  var rng = random.new(seed), pond = empty(), other = empty()
+  reads = made_up_reads(edit rng, 3)
+  changed = reads.map(bases => {
+    strand = if rng.below(2) == 0 { dna.reverse_complement(bases) } else { copy bases }
+    strand.map(base => if rng.below(2) == 0 { base.upper_ascii() } else { base.lower_ascii() })
+  })
+
+  pond.add_reads(reads.map(bases => bases[..]), length)
+  other.add_reads(changed.map(bases => bases[..]), length)
+  expect pond == other
+  for bases in reads {
+    expect pond.count_reads([dna.reverse_complement(bases)], length)
+      == pond.count_reads([bases], length).reversed()
+  }
+}
+
+// These are enough fragments to be sorted.
+test "many reads give what an exact filter gets from their standard spellings" {
+  set_time_limit(120s)
+  (reading, length) = (each(Reading.one_strand, Reading.either_strand), each(5, 31, 32))
+  var rng = random.new(length), pond = empty(reading), exact = empty(:exact)
+  owned = made_up_reads(edit rng, 200)
+  reads = owned.map(bases => bases[..])
+  spellings = reads.flat_map(bases => {
+    List.filled_by(max(bases.size - length + 1, 0), at => {
+      dna.standard_spelling(reading, bases[at..at + length])
+    })
+  })
+
+  for own in spellings.filter_map(own => own) { _ = exact.add(own) }
+  pond.add_reads(reads, length)
+  expect spellings.size > 1 << 14 and pond.total + pond.skipped == spellings.size
+  expect pond.entries().list() == exact.entries().list()
+  expect pond.slots() == exact.slots() and pond.used_slots() == exact.used_slots()
+  expect pond.count_reads(reads, length)
+    == spellings.map(found => found.map(own => exact.count(own)) else 0)
 }
