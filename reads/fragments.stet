@@ -3,7 +3,7 @@ part proofs/sharing
 
 import parallel
 import xxh
-import ./spelling { Reading }
+import ./spelling { Reading, Strands }
 import ./windows { Windows, most_windows }
 
 pub type Length = Int where it >= 1
@@ -179,19 +179,17 @@ pub spec fn Hasher.has_hashed(self, fingerprints: [u64], fragments: [[u8]]) -> B
 pub simd fn Fragments.fingerprints(self, hasher: Hasher) -> List<u64> {
   claim hasher.has_hashed(result, @listed())
 
-  var fingerprints = List<u64>(), first = @at, space = Windows.new()
+  var fingerprints = List<u64>(), first = @at, space = Windows.new(), strands = Strands.new()
   fingerprints.reserve_exact(@size)
   for bases in @reads {
-    end = min(fragments_in(bases, @length), first + @size - fingerprints.size)
-    while hasher.reading is :exact and @length < 32 and end - first >= fewest_windows {
-      count = min(end - first, most_windows)
+    count = min(fragments_in(bases, @length) - first, @size - fingerprints.size)
+    if count > 0 {
       spanned = bases[first..first + count + @length - 1]
-      space.hash(spanned, @length, hasher.seed, 64 - hasher.bits, edit fingerprints)
-      first += count
-    }
-
-    for at in first..end {
-      fingerprints.push(hasher.fingerprint(bases[at..at + @length]))
+      if hasher.reading is :exact {
+        hasher.hash_each(spanned, @length, edit space, edit fingerprints)
+      } else {
+        hasher.hash_spellings(spanned, @length, edit space, edit strands, edit fingerprints)
+      }
     }
 
     if fingerprints.size == @size { break }
@@ -199,6 +197,60 @@ pub simd fn Fragments.fingerprints(self, hasher: Hasher) -> List<u64> {
   }
 
   fingerprints
+}
+
+// Adds the hash of each of a read's fragments, just as it's spelled there.
+inline fn Hasher.hash_each(
+  self,
+  bases: [u8],
+  length: Length,
+  edit space: Windows,
+  edit out: List<u64>,
+) {
+  end = fragments_in(bases, length)
+  var first = 0
+  while length < 32 and end - first >= fewest_windows {
+    count = min(end - first, most_windows)
+    space.hash(bases[first..first + count + length - 1], length, @seed, 64 - @bits, edit out)
+    first += count
+  }
+
+  for at in first..end { out.push(@hash(bases[at..at + length])) }
+}
+
+// Adds the hash of each fragment's standard spelling, and some number for each that has none.
+simd fn Hasher.hash_spellings(
+  self,
+  bases: [u8],
+  length: Length,
+  edit space: Windows,
+  edit strands: Strands,
+  edit out: List<u64>,
+) {
+  strands.load(bases, @reading)
+  (start, count) = (out.size, fragments_in(bases, length))
+  if @reading is :one_strand {
+    @hash_each(strands.own, length, edit space, edit out)
+  } else if length < 32 and count >= fewest_windows {
+    // Side by side, it's quickest to hash both strands and then choose.
+    @hash_each(strands.own, length, edit space, edit out)
+    @hash_each(strands.other, length, edit space, edit out)
+    choose(strands, length, edit out[start..start + count], out[start + count..])
+    out.truncate(start + count)
+  } else {
+    for at in 0..count {
+      (own, other) = (strands.own[at..at + length], strands.facing(at, length))
+      out.push(@hash(if strands.is_other_first(at, length) { other } else { own }))
+    }
+  }
+}
+
+// Keeps the hash of whichever strand comes first. The other strand's are in the opposite order.
+fn choose(strands: Strands, length: Length, edit own: [u64], other: [u64]) {
+  for at in 0..own.size {
+    (kept, facing) = (own[at], other[other.size - 1 - at])
+    own[at] = if strands.is_other_first(at, length) { facing } else { kept }
+  }
 }
 
 // Returns whether each fragment is clear.
@@ -223,6 +275,7 @@ pub simd fn Fragments.are_clear(self, reading: Reading) -> List<Bool> {
 
 // Clears the flag of each of a read's fragments that has an unclear byte.
 inline fn mark_unclear(reading: Reading, bases: [u8], length: Length, edit flags: [Bool]) {
+  if reading.accepts(bases) { return }
   var first = 0
   while first < flags.size {
     unclear = reading.clear_until(bases, first)

@@ -1,4 +1,5 @@
 // The ways to read a fragment, and the one spelling that it's counted under.
+import masks
 
 pub type Reading = exact | one_strand | either_strand
 
@@ -45,7 +46,7 @@ pub inline fn Reading.clear_until(self, bytes: [u8], from: Size) -> Size {
 pub inline fn Reading.accepts(self, fragment: [u8]) -> Bool {
   claim result == @is_clear(fragment)
 
-  @clear_until(fragment, 0) == fragment.size
+  self is :exact or are_bases(fragment)
 }
 
 // Returns none if the fragment is unclear.
@@ -55,10 +56,69 @@ pub fn Reading.standard_spelling(self, fragment: [u8]) -> List<u8>? {
 
   if not @accepts(fragment) { return none }
   if self is :exact { return copy fragment }
-  own = fragment.map(base => capital(base))
-  if self is :one_strand { return own }
-  other = List.filled_by(own.size, at => complement(own[own.size - 1 - at]))
-  if other < own { other } else { own }
+  var strands = Strands.new()
+  strands.load(fragment, self)
+  if self is :either_strand and strands.other < strands.own { strands.other } else { strands.own }
+}
+
+// Some bases in upper case, and their reverse complement. An unclear byte becomes any other. This
+// is working space, which is worth keeping from one read to the next.
+pub type Strands { pub readonly own: List<u8> = [], pub readonly other: List<u8> = [] }
+
+pub inline fn Strands.new() -> Strands { Strands {} }
+
+// It only works out the other strand for a reading that needs it.
+pub inline fn Strands.load(edit self, bases: [u8], reading: Reading) {
+  refill(edit @own, bases.size, at => capital(bases[at]))
+  if reading is :either_strand {
+    refill(edit @other, bases.size, at => complement(capital(bases[bases.size - 1 - at])))
+  }
+}
+
+// Whether the fragment at this position comes after its reverse complement in the alphabet.
+pub inline fn Strands.is_other_first(self, at: Size, length: Size) -> Bool {
+  (own, other) = (@own[at..at + length], @facing(at, length))
+  if length >= 8 and own.load_be64(0) != other.load_be64(0) {
+    other.load_be64(0) < own.load_be64(0)
+  } else {
+    other < own
+  }
+}
+
+// The reverse complement of the fragment at this position.
+pub inline fn Strands.facing(self, at: Size, length: Size) -> [u8] {
+  @other[@other.size - at - length..@other.size - at]
+}
+
+// A short read is mostly what a vector loop would leave over, and do a byte at a time. So bytes are
+// taken in rows, of which the last overlaps the one before.
+const row_size = 16
+
+inline fn refill(edit bytes: List<u8>, size: Size, byte_at: fn(Int) -> u8) {
+  bytes.truncate(size)
+  bytes.grow_to(size, 0)
+  if size < row_size {
+    for at in 0..size { bytes[at] = byte_at(at) }
+    return
+  }
+
+  for number in 0..size.ceil_div(row_size) {
+    start = min(number * row_size, size - row_size)
+    var row = [u8(0); row_size]
+    for k in 0..row_size { row[k] = byte_at(start + k) }
+    for k in 0..row_size { bytes[start + k] = row[k] }
+  }
+}
+
+inline fn are_bases(bytes: [u8]) -> Bool {
+  if bytes.size < row_size { return bytes.all(byte => base_letters.has(byte)) }
+  for number in 0..bytes.size.ceil_div(row_size) {
+    start = min(number * row_size, bytes.size - row_size)
+    row = bytes[start..start + row_size]
+    if masks.bitmask_x16(k => capital(row[k]) is not ('A' | 'C' | 'G' | 'T')) != 0 { return false }
+  }
+
+  true
 }
 
 // This is only right for a letter, whose two cases differ in one bit.
