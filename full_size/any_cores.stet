@@ -2,7 +2,7 @@
 // which use one. It prints the number of cores, and then what shouldn't depend on that.
 import cores
 import random
-import ../fragment_counter { Entry, Filter, Options }
+import ../fragment_counter { Entry, Filter, Options, Reading }
 
 const fragment_length = 31
 
@@ -23,12 +23,19 @@ fn main() {
 
   // Short fingerprints are often shared, and their counts take several slots.
   for fingerprint_bits in [22, 34, 64] { compare(reads, Options { fingerprint_bits }) }
+
+  blurred = reads.map(bases => bases.map(base => if rng.below(200) == 0 { u8('N') } else { base }))
+  for reading in [Reading.one_strand, Reading.either_strand] {
+    compare(blurred.map(bases => bases[..]), Options { reading })
+  }
 }
 
 fn compare(reads: [[u8]], options: Options) {
   var one_by_one = Filter.new(options)
   for bases in reads {
-    for own in fragments_of(bases) { _ = one_by_one.add(own) }
+    for own in fragments_of(bases) {
+      _ = one_by_one.add(own) catch :unclear { continue }
+    }
   }
 
   counts = reads.map(bases => fragments_of(bases).map(own => one_by_one.count(own)))
@@ -43,6 +50,7 @@ fn compare(reads: [[u8]], options: Options) {
   south.add_reads(reads[reads.size / 3..], fragment_length)
   north.merge(south)
   check(described(north) == described(one_by_one), "merging differs")
+  check(north.total + north.skipped == counts.sum(own => own.size), "a fragment was lost")
 
   north.resize(north.slots() * 2)
   check(north.count_reads(reads, fragment_length) == counts.flatten(), "resizing changed a count")
@@ -55,7 +63,9 @@ fn compare(reads: [[u8]], options: Options) {
     digest = (digest *% 31 +% entry.fingerprint) *% 31 +% u64(entry.count)
   }
 
-  Console.print("sizes {sizes}, {at_once.bytes()} bytes, entries {digest.hex(16)}")
+  Console.print(
+    "sizes {sizes}, {at_once.skipped} skipped, {at_once.bytes()} bytes, entries {digest.hex(16)}"
+  )
 }
 
 fn fragments_of(bases: [u8]) -> List<[u8]> {
