@@ -1,21 +1,26 @@
 // Compares two made-up ponds. Each sample is short reads from the creatures that live there, mixed
-// with stray DNA that never turns up twice.
+// with stray DNA that never turns up twice. They come from both strands, and have some Ns.
 import random
-import ../fragment_counter { Filter }
+import ../fragment_counter { Filter, Options }
 
 const fragment_length = 21
 const read_length = 60
 const genome_length = 300
+const unclear_one_in = 200
 
 // A filter can't give its fragments back, so a survey notes each one as its count gets this high.
+// It notes the standard spelling, which is the same from either strand.
 const recurring = 10
 
-type Survey { counts: Filter, recurring: Set<Text> = Set() }
+type Survey { counts: Filter, recurring: Set<List<u8>> = Set() }
 
-fn Survey.add_read(edit self, bases: Str) {
-  for at in 0..=bases.size - fragment_length {
-    fragment = bases[at..at + fragment_length]
-    if @counts.add(fragment) >= recurring { _ = @recurring.add(fragment) }
+fn Survey.add_read(edit self, bases: [u8]) {
+  @counts.add_reads([bases], fragment_length)
+  for at, count in @counts.count_reads([bases], fragment_length) {
+    if count < recurring { continue }
+    spelling = @counts.standard_spelling(bases[at..at + fragment_length])
+      else panic("an unclear fragment counts 0")
+    _ = @recurring.add(spelling)
   }
 }
 
@@ -25,14 +30,25 @@ fn random_bases(edit rng: random.Rng, length: Int) -> Text {
   bases
 }
 
+// Reads one strand or the other, and now and then can't make a base out.
+fn as_read(edit rng: random.Rng, bases: Str) -> List<u8> {
+  strand = if rng.below(2) == 0 { copy bases.bytes } else { bases.bytes.reversed().map(partner) }
+  strand.map(base => if rng.below(unclear_one_in) == 0 { u8('N') } else { base })
+}
+
+fn partner(base: u8) -> u8 { "TGCA"["ACGT".find_or_end(base)] }
+
 // Each creature is its genome, and how many of the sample's reads come from it.
 fn survey_pond(edit rng: random.Rng, name: Str, creatures: [(Str, Int)]) -> Survey {
-  var survey = Survey { counts: Filter.new() }
-  for _ in 0..2500 { survey.add_read(random_bases(edit rng, read_length)) }
+  var survey = Survey { counts: Filter.new(Options { reading: :either_strand }) }
+  for _ in 0..2500 {
+    survey.add_read(as_read(edit rng, random_bases(edit rng, read_length)))
+  }
+
   for (genome, reads) in creatures {
     for _ in 0..reads {
       at = rng.between(0, genome.size - read_length)
-      survey.add_read(genome[at..at + read_length])
+      survey.add_read(as_read(edit rng, genome[at..at + read_length]))
     }
   }
 
@@ -42,7 +58,7 @@ fn survey_pond(edit rng: random.Rng, name: Str, creatures: [(Str, Int)]) -> Surv
 
 fn summary(counts: Filter) -> Text {
   "{counts.total.with_commas()} fragments, {counts.distinct().with_commas()} distinct"
-    + ", in {counts.bytes() / 1024} KiB"
+    + ", {counts.skipped.with_commas()} skipped, in {counts.bytes() / 1024} KiB"
 }
 
 fn main() {
@@ -66,6 +82,6 @@ fn main() {
     commonest = fragments.keys().max_by(fragment => both.count(fragment)) else continue
     counts = [north.counts.count(commonest), south.counts.count(commonest), both.count(commonest)]
     columns = counts.map(count => "{count}".pad_start(6)).join("")
-    Console.print("{place.pad_end(11)}{commonest}{columns}")
+    Console.print("{place.pad_end(11)}{commonest.utf8_lossy()}{columns}")
   }
 }
