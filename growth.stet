@@ -10,6 +10,7 @@ internal spec fn Filter.has_added_each(self, fingerprints: [u64], before: Filter
   @has_grown_for(room.with_each(before.counts(), fingerprints), before)
     and @total == before.total + fingerprints.size
     and @seed == before.seed
+    and @reading == before.reading
     and @growth_limit == before.growth_limit
 }
 
@@ -33,21 +34,21 @@ internal proof fn Filter.one_more_is_added(self, before: Filter, all: [u64], don
   )
 }
 
-internal proof fn Filter.read_comes_next(self, reads: [[u8]], length: FragmentLength, number: Int) {
-  require 0 <= number < reads.size
+internal spec fn Filter.fingerprints_of(self, listed: [[u8]]) -> [u64] {
+  @hasher().of_clear(listed)
+}
 
-  spec all = @fingerprints_in(reads, length)
-  spec start = @fingerprints_in(reads[..number], length).size
-  spec size = max(reads[number].size - length + 1, 0)
-  claim start + size == @fingerprints_in(reads[..number + 1], length).size
-    and start + size <= all.size
-  claim every at in 0..size {
-    all[start + at] == @fingerprint_of(reads[number][at..at + length])
-  } by {
-    prove all[start..start + size][at] == all[start + at]
-  }
+internal proof fn Filter.fragment_comes_next(self, listed: [[u8]], at: Int) {
+  require 0 <= at < listed.size
 
-  fragments.read_is_within(reads, length, number)
+  spec all = @fingerprints_of(listed)
+  spec done = @fingerprints_of(listed[..at]).size
+  spec is_clear = @reading.is_clear(listed[at])
+  claim @fingerprints_of(listed[..at + 1]).size == done + Int(is_clear) <= all.size
+  claim if is_clear { all[done] == @fingerprint_of(listed[at]) }
+
+  @hasher().clear_ones_join(listed[..at + 1], listed[at + 1..])
+  prove listed[..at + 1] + listed[at + 1..] == listed
 }
 
 // Rule 6, without the definition of fitting: an add is refused as full only if the table is within

@@ -1,11 +1,17 @@
 // The rules that are about several calls, or about a caller's function. Each function here makes
 // the calls as a user would, and its claims are proved for all arguments. Nothing calls them.
-import ./fragment_counter { Count, Filter, FragmentLength, Options, Refusal }
+import ./fragment_counter { Count, Filter, FragmentLength, Options, Reading, Refusal }
+import ./reads/fragments
 
 pub data Sighting { fragment: List<u8>, times: Count }
 
-spec fn times_seen(sample: [Sighting], fragment: [u8]) -> Int {
-  sample.sum(seen => if seen.fragment == fragment { Int(seen.times) } else { 0 })
+// How often a fragment was seen, in any spelling that this reading takes as the same.
+spec fn times_seen(reading: Reading, sample: [Sighting], fragment: [u8]) -> Int {
+  sample.sum(seen => if reading.spelled(seen.fragment) == reading.spelled(fragment) {
+    Int(seen.times)
+  } else {
+    0
+  })
 }
 
 spec fn times_hashed_to(pond: Filter, sample: [Sighting], fingerprint: Int) -> Int {
@@ -19,6 +25,11 @@ spec fn times_hashed_to(pond: Filter, sample: [Sighting], fingerprint: Int) -> I
 fn feed(edit pond: Filter, sample: [Sighting]) fails Refusal {
   spec before = old pond
   claim pond.seed == before.seed and pond.fingerprint_bits() == before.fingerprint_bits()
+  claim pond.reading == before.reading
+  claim if succeeds {
+    every seen in sample { before.reading.is_clear(seen.fragment) }
+  }
+
   claim if succeeds {
     every at in 0..pond.counts().size {
       pond.counts()[at] == before.counts()[at] + times_hashed_to(before, sample, at)
@@ -26,6 +37,7 @@ fn feed(edit pond: Filter, sample: [Sighting]) fails Refusal {
   }
 
   for done, seen in sample {
+    invariant every earlier in sample[..done] { before.reading.is_clear(earlier.fragment) }
     invariant every at in 0..pond.counts().size {
       pond.counts()[at] == before.counts()[at] + times_hashed_to(before, sample[..done], at)
     }
@@ -34,12 +46,20 @@ fn feed(edit pond: Filter, sample: [Sighting]) fails Refusal {
   }
 }
 
+proof fn unclear_is_never_seen(reading: Reading, sample: [Sighting], fragment: [u8]) {
+  require every seen in sample { reading.is_clear(seen.fragment) }
+  claim reading.is_clear(fragment) or times_seen(reading, sample, fragment) == 0
+
+  prove every seen in sample { reading.is_clear(reading.spelled(seen.fragment)) }
+}
+
 // Rule 1: a fragment's count is never lower than the number of times that it was added.
 pub fn count_after(options: Options, sample: [Sighting], fragment: [u8]) -> Int fails Refusal {
-  claim if succeeds { result >= times_seen(sample, fragment) }
+  claim if succeeds { result >= times_seen(options.reading, sample, fragment) }
 
   var pond = Filter.new(options)
   feed(edit pond, sample)
+  proof unclear_is_never_seen(options.reading, sample, fragment)
   pond.count(fragment)
 }
 
@@ -55,9 +75,10 @@ pub fn is_exact_unless_shared(
   spec empty = pond
   feed(edit pond, sample)
   count = pond.count(fragment)
+  proof unclear_is_never_seen(options.reading, sample, fragment)
   proof_only(
-    count == times_seen(sample, fragment) or any seen in sample {
-      seen.fragment != fragment
+    count == times_seen(options.reading, sample, fragment) or any seen in sample {
+      options.reading.spelled(seen.fragment) != options.reading.spelled(fragment)
         and empty.fingerprint_of(seen.fragment) == empty.fingerprint_of(fragment)
     }
   )
@@ -93,8 +114,9 @@ pub fn merging_is_feeding_both(
   north.count(fragment) == both.count(fragment)
 }
 
-// Rule 8: a batch of reads is refused just if adding its fragments in turn would be, and otherwise
-// gives the same counts and size.
+// Rules 8 and 11: a batch of reads skips just the fragments that `add` refuses as unclear. It's
+// refused just if another of them would be, or it would skip too many, and otherwise gives the same
+// counts and size.
 pub fn a_batch_is_its_fragments(
   take pond: Filter,
   reads: [[u8]],
@@ -104,40 +126,63 @@ pub fn a_batch_is_its_fragments(
   claim result
 
   var one_by_one = copy pond
-  is_counted = add_each_fragment(edit one_by_one, reads, length)
-  pond.add_reads(reads, length) catch _ { return not is_counted }
-  is_counted
+  unclear = add_each_fragment(edit one_by_one, reads, length)
+  skipped = unclear?.checked_add(pond.skipped)
+  pond.add_reads(reads, length) catch _ { return skipped is none }
+  skipped == Int(pond.skipped)
     and pond.count(fragment) == one_by_one.count(fragment)
     and pond.slots() == one_by_one.slots()
     and pond.used_slots() == one_by_one.used_slots()
     and pond.total == one_by_one.total
 }
 
-fn add_each_fragment(edit pond: Filter, reads: [[u8]], length: FragmentLength) -> Bool {
+// Returns how many were refused as unclear, or none if one was refused for another reason.
+fn add_each_fragment(edit pond: Filter, reads: [[u8]], length: FragmentLength) -> Int? {
   spec before = old pond
+  spec listed = fragments.of_reads(reads, length)
   spec all = before.fingerprints_in(reads, length)
-  claim result == before.can_add_each(all)
-  claim if result { pond.has_added_each(all, before) }
+  claim (result is not none) == before.can_add_each(all)
+  claim if result is some(unclear) {
+    pond.has_added_each(all, before) and unclear == listed.size - all.size
+  }
 
+  var unclear = 0
   spec var done = 0
   for number, bases in reads {
-    invariant done == before.fingerprints_in(reads[..number], length).size
+    invariant done + unclear == fragments.of_reads(reads[..number], length).size <= listed.size
+    invariant done + unclear >= 0
+      and done == before.fingerprints_of(listed[..done + unclear]).size
       and done <= all.size
       and pond.has_added_each(all[..done], before)
 
-    proof before.read_comes_next(reads, length, number)
+    proof fragments.read_is_within(reads, length, number)
+    spec start = done + unclear
     for at in 0..max(bases.size - length + 1, 0) {
-      invariant done == before.fingerprints_in(reads[..number], length).size + at
+      invariant done + unclear == start + at
+        and done == before.fingerprints_of(listed[..start + at]).size
+        and done <= all.size
         and pond.has_added_each(all[..done], before)
 
-      prove all[done] == before.fingerprint_of(bases[at..at + length])
-      proof pond.one_more_is_added(before, all, done)
-      _ = pond.add(bases[at..at + length]) catch _ { return false }
+      prove listed[start + at] == bases[at..at + length] by {
+        prove listed[start..start + fragments.fragments_in(bases, length)][at] == listed[start + at]
+      }
+
+      proof before.fragment_comes_next(listed, start + at)
+      proof if before.reading.is_clear(listed[start + at]) {
+        pond.one_more_is_added(before, all, done)
+      }
+
+      _ = pond.add(bases[at..at + length]) catch refusal {
+        if refusal is not :unclear { return none }
+        unclear += 1
+        continue
+      }
+
       spec done += 1
     }
   }
 
-  true
+  unclear
 }
 
 // A claim about a function that's passed in is proved just for those that this project passes. This
@@ -148,9 +193,8 @@ pub fn each_read_gets_its_counts(
   length: FragmentLength,
 ) -> List<List<Int>> {
   claim result.size == reads.size and every number, bases in reads {
-    result[number].size == max(bases.size - length + 1, 0) and every at, count in result[number] {
-      count == pond.counts()[Int(pond.fingerprint_of(bases[at..at + length]))]
-    }
+    result[number].size == max(bases.size - length + 1, 0)
+      and every at, count in result[number] { count == pond.count_of(bases[at..at + length]) }
   }
 
   pond.summarize_reads(reads, length, counts => copy counts)

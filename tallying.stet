@@ -5,7 +5,7 @@ import ./table/listings
 import ./table/room
 import ./runs { Source, Table, impossible }
 import ./reads/buckets { Buckets }
-import ./reads/fragments { Fragments, Hasher, share_start }
+import ./reads/fragments { Fragments, Hasher }
 
 // How many fragments are hashed at a time. Their fingerprints stay in a core's cache.
 pub const share_size = 2048
@@ -39,6 +39,13 @@ internal fn add_fragments(
     proof {
       room.each_adds_one(table.counts(), all.hashed(hasher))
       room.spare_slots_are_few(table.counts(), all.size, table.shape, slot_limit)
+      room.fewer_adds_have_room(
+        table.counts(),
+        all.size,
+        all.hashed(hasher).size,
+        table.shape,
+        slot_limit,
+      )
       room.spare_slots_are_enough(table.counts(), wanted, table.shape, slot_limit)
     }
 
@@ -76,15 +83,16 @@ fn add_in_rounds(edit table: Table, all: Fragments, hasher: Hasher, slot_limit: 
     invariant table.has_counted_first(
       before,
       hashed,
-      share_start(number, round_size, all.size),
+      all.clear_before(hasher.reading, number, round_size),
       slot_limit,
     )
 
+    proof all.share_is_within(round, hasher, number, round_size)
     proof table.counts_the_next(
       before,
       hashed,
-      share_start(number, round_size, all.size),
-      share_start(number + 1, round_size, all.size),
+      all.clear_before(hasher.reading, number, round_size),
+      all.clear_before(hasher.reading, number + 1, round_size),
       slot_limit,
     )
     add_round(edit table, round, hasher, slot_limit)
@@ -130,15 +138,16 @@ fn add_in_turn(edit table: Table, all: Fragments, hasher: Hasher, slot_limit: In
     invariant table.has_counted_first(
       before,
       hashed,
-      share_start(number, share_size, all.size),
+      all.clear_before(hasher.reading, number, share_size),
       slot_limit,
     )
 
+    proof all.share_is_within(share, hasher, number, share_size)
     proof table.counts_the_next(
       before,
       hashed,
-      share_start(number, share_size, all.size),
-      share_start(number + 1, share_size, all.size),
+      all.clear_before(hasher.reading, number, share_size),
+      all.clear_before(hasher.reading, number + 1, share_size),
       slot_limit,
     )
     if not table.add_all_growing(share.clear_fingerprints(hasher), slot_limit) { return false }

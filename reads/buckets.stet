@@ -10,7 +10,7 @@ import ../table/bits
 import ../table/listings { are_in_order, tally }
 import ../runs { BucketBits, Bucketed, Entry, Source }
 import ../table/shape { Planes, unrolled }
-import ./fragments { Fragments, Hasher, share_start }
+import ./fragments { Fragments, Hasher }
 
 // How many of a fingerprint's bits its bucket doesn't tell.
 type LowBits = Int where 0 < it < 64
@@ -28,10 +28,10 @@ pub type Buckets {
   share_bytes: Size,
   items: List<u8>,
   starts: List<u32>,
-  share_size: ProofOnly<Size>,
+  bounds: ProofOnly<List<Int>>,
   fingerprints: ProofOnly<List<u64>>,
 }
-  claim @shares * @share_size >= @fingerprints.size and @bucket_bits + @low_bits <= 64
+  claim are_bounds(@bounds, @shares, @fingerprints.size) and @bucket_bits + @low_bits <= 64
   claim every share in 0..@shares {
     is_share_dealt(
       @items,
@@ -39,7 +39,7 @@ pub type Buckets {
       share,
       @share_bytes,
       (1 << @bucket_bits) + 1,
-      share_of(@fingerprints, share, @share_size),
+      share_of(@fingerprints, share, @bounds),
       @low_bits,
     )
   }
@@ -77,6 +77,16 @@ pub fn Buckets.new(fragments: Fragments, hasher: Hasher, bucket_bits: BucketBits
   var items = List.filled(shares.size * share_bytes, u8(0))
   var starts = List.filled(shares.size * share_starts, u32(0))
   deal_shares(shares, hasher, low_bits, edit items, share_bytes, edit starts, share_starts)
+
+  spec bounds =
+    range_list(0, shares.size + 1).map(n => fragments.clear_before(hasher.reading, n, share_size))
+  prove every n in 0..shares.size {
+    0 <= bounds[n] <= bounds[n + 1] <= all.size
+      and shares[n].hashed(hasher) == share_of(all, n, bounds)
+  } by {
+    fragments.share_is_within(shares[n], hasher, n, share_size)
+  }
+
   Buckets {
     bucket_bits,
     low_bits,
@@ -84,7 +94,7 @@ pub fn Buckets.new(fragments: Fragments, hasher: Hasher, bucket_bits: BucketBits
     share_bytes,
     items,
     starts,
-    share_size: proof_only(share_size),
+    bounds: proof_only(bounds),
     fingerprints: proof_only(all),
   }
 }

@@ -18,7 +18,11 @@ pub inline fn Hasher.fingerprint(self, fragment: [u8]) -> u64 {
   if @reading is :exact { @hash(fragment) } else { @hash_spelling(fragment) }
 }
 
-inline fn Hasher.hash(self, bytes: [u8]) -> u64 { xxh.xxh64(bytes, @seed) >> (64 - @bits) }
+inline fn Hasher.hash(self, bytes: [u8]) -> u64 {
+  claim result == @of_bytes(bytes)
+
+  xxh.xxh64(bytes, @seed) >> (64 - @bits)
+}
 
 fn Hasher.hash_spelling(self, fragment: [u8]) -> u64 {
   claim result == @of(fragment)
@@ -26,12 +30,14 @@ fn Hasher.hash_spelling(self, fragment: [u8]) -> u64 {
   if @reading.standard_spelling(fragment) is some(own) { @hash(own) } else { @hash(fragment) }
 }
 
-pub spec fn Hasher.of(self, fragment: [u8]) -> u64 {
+pub spec fn Hasher.of(self, fragment: [u8]) -> u64 { @of_bytes(@reading.spelled(fragment)) }
+
+pub spec fn Hasher.of_bytes(self, bytes: [u8]) -> u64 {
   opaque
 
   claim result < 1 << @bits
 
-  xxh.xxh64_spec(@reading.spelled(fragment), @seed) >> (64 - @bits)
+  xxh.xxh64_spec(bytes, @seed) >> (64 - @bits)
 }
 
 // The fingerprints of those fragments that are clear.
@@ -125,6 +131,11 @@ pub spec fn Fragments.is_share(self, all: Fragments, number: Int, size: Int) -> 
   start < end and @listed() == all.listed()[start..end]
 }
 
+// How many clear fragments are in the shares before this one.
+pub spec fn Fragments.clear_before(self, reading: Reading, number: Int, size: Int) -> Int {
+  @listed()[..share_start(number, size, @size)].count(fragment => reading.is_clear(fragment))
+}
+
 // Splits the fragments into shares of this size, and a last one with the rest.
 pub fn Fragments.shares(self, size: Size) -> List<Fragments> {
   require size > 0
@@ -181,15 +192,23 @@ pub simd fn Fragments.fingerprints(self, hasher: Hasher) -> List<u64> {
 
   var fingerprints = List<u64>(), first = @at, space = Windows.new(), strands = Strands.new()
   fingerprints.reserve_exact(@size)
-  for bases in @reads {
+  for number, bases in @reads {
+    invariant @has_reached(number, first, fingerprints.size)
+    invariant hasher.has_hashed(fingerprints, @listed()[..fingerprints.size])
+
     count = min(fragments_in(bases, @length) - first, @size - fingerprints.size)
+    proof @next_are_in_read(number, first, fingerprints.size)
     if count > 0 {
       spanned = bases[first..first + count + @length - 1]
+      spec before = fingerprints
       if hasher.reading is :exact {
         hasher.hash_each(spanned, @length, edit space, edit fingerprints)
       } else {
         hasher.hash_spellings(spanned, @length, edit space, edit strands, edit fingerprints)
       }
+
+      prove hasher.has_hashed(fingerprints[before.size..], of_read(spanned, @length))
+      proof hasher.more_are_hashed(fingerprints, before, @listed())
     }
 
     if fingerprints.size == @size { break }
@@ -207,15 +226,26 @@ inline fn Hasher.hash_each(
   edit space: Windows,
   edit out: List<u64>,
 ) {
+  spec own = range_list(0, fragments_in(bases, length)).map(at => @of_bytes(bases[at..at + length]))
+  claim out == old out + own
+
   end = fragments_in(bases, length)
   var first = 0
   while length < 32 and end - first >= fewest_windows {
+    invariant 0 <= first <= end and out == old out + own[..first]
+
+    spec shorter = out
     count = min(end - first, most_windows)
     space.hash(bases[first..first + count + length - 1], length, @seed, 64 - @bits, edit out)
+    proof @windows_are_fragments(out, shorter, bases, length, first, count)
     first += count
   }
 
-  for at in first..end { out.push(@hash(bases[at..at + length])) }
+  for at in first..end {
+    invariant out == old out + own[..at]
+
+    out.push(@hash(bases[at..at + length]))
+  }
 }
 
 // Adds the hash of each fragment's standard spelling, and some number for each that has none.
@@ -227,6 +257,10 @@ simd fn Hasher.hash_spellings(
   edit strands: Strands,
   edit out: List<u64>,
 ) {
+  spec before = old out
+  proved require @reading is not :exact
+  claim before.is_prefix_of(out) and @has_hashed(out[before.size..], of_read(bases, length))
+
   strands.load(bases, @reading)
   (start, count) = (out.size, fragments_in(bases, length))
   if @reading is :one_strand {
@@ -235,19 +269,57 @@ simd fn Hasher.hash_spellings(
     // Side by side, it's quickest to hash both strands and then choose.
     @hash_each(strands.own, length, edit space, edit out)
     @hash_each(strands.other, length, edit space, edit out)
+    prove out.size == start + 2 * count and out[..start] == before
+    prove every at in 0..count { out[start + at] == @of_bytes(strands.own[at..at + length]) }
+    prove every at in 0..count {
+      out[start + count..][count - 1 - at]
+        == @of_bytes(strands.other[bases.size - at - length..bases.size - at])
+    }
+
     choose(strands, length, edit out[start..start + count], out[start + count..])
     out.truncate(start + count)
   } else {
     for at in 0..count {
+      invariant out.size == start + at and out[..start] == before
+      invariant every done in 0..at {
+        out[start + done] == @of_bytes(strands.spelled(@reading, done, length))
+      }
+
       (own, other) = (strands.own[at..at + length], strands.facing(at, length))
       out.push(@hash(if strands.is_other_first(at, length) { other } else { own }))
     }
+  }
+
+  prove out.size == start + count and every at in 0..count {
+    out[start + at] == @of_bytes(strands.spelled(@reading, at, length))
+  }
+
+  prove every at in 0..count {
+    if @reading.is_clear(bases[at..at + length]) { out[start + at] == @of(bases[at..at + length]) }
+  } by {
+    strands.spell_it(bases, @reading, at, length)
   }
 }
 
 // Keeps the hash of whichever strand comes first. The other strand's are in the opposite order.
 fn choose(strands: Strands, length: Length, edit own: [u64], other: [u64]) {
+  proved require own.size == other.size == fragments_in(strands.own, length),
+    strands.other.size == strands.own.size
+  spec before = old own
+  claim every at in 0..own.size {
+    own[at] == if strands.turns(at, length) { other[other.size - 1 - at] } else { before[at] }
+  }
+
   for at in 0..own.size {
+    invariant every done in 0..own.size {
+      own[done]
+        == if done < at and strands.turns(done, length) {
+          other[other.size - 1 - done]
+        } else {
+          before[done]
+        }
+    }
+
     (kept, facing) = (own[at], other[other.size - 1 - at])
     own[at] = if strands.is_other_first(at, length) { facing } else { kept }
   }
@@ -258,8 +330,12 @@ pub simd fn Fragments.are_clear(self, reading: Reading) -> List<Bool> {
   claim result == @listed().map(fragment => reading.is_clear(fragment))
 
   var flags = List.filled(@size, true), done = 0, first = @at
-  for bases in @reads {
+  for number, bases in @reads {
+    invariant @has_reached(number, first, done) and flags.size == @size
+    invariant every at in 0..@size { flags[at] == (at >= done or reading.is_clear(@listed()[at])) }
+
     count = min(fragments_in(bases, @length) - first, @size - done)
+    proof @next_are_in_read(number, first, done)
     if count > 0 {
       spanned = bases[first..first + count + @length - 1]
       mark_unclear(reading, spanned, @length, edit flags[done..done + count])
@@ -275,9 +351,16 @@ pub simd fn Fragments.are_clear(self, reading: Reading) -> List<Bool> {
 
 // Clears the flag of each of a read's fragments that has an unclear byte.
 inline fn mark_unclear(reading: Reading, bases: [u8], length: Length, edit flags: [Bool]) {
+  proved require flags.size == fragments_in(bases, length), every flag in flags { flag }
+  claim every at, flag in flags { flag == reading.is_clear(bases[at..at + length]) }
+
   if reading.accepts(bases) { return }
   var first = 0
   while first < flags.size {
+    invariant first >= 0 and every at, flag in flags {
+      flag == (at >= first or reading.is_clear(bases[at..at + length]))
+    }
+
     unclear = reading.clear_until(bases, first)
     if unclear == bases.size { return }
     flags[max(first, unclear - length + 1)..min(unclear + 1, flags.size)].fill(false)
@@ -290,8 +373,13 @@ pub fn Fragments.clear_fingerprints(self, hasher: Hasher) -> List<u64> {
   claim result == @hashed(hasher)
 
   var fingerprints = @fingerprints(hasher), kept = 0
+  proof hasher.none_is_left_out(@listed())
   if hasher.reading is :exact { return fingerprints }
+  spec all = fingerprints
   for at, is_clear in @are_clear(hasher.reading) {
+    invariant 0 <= kept <= at and fingerprints.size == all.size and fingerprints[at..] == all[at..]
+    invariant fingerprints[..kept] == hasher.of_clear(@listed()[..at])
+
     fingerprints[kept] = fingerprints[at]
     kept += Int(is_clear)
   }
@@ -306,5 +394,15 @@ pub fn Fragments.count_clear(self, reading: Reading, share_size: Size) -> Size {
   claim result == @listed().count(fragment => reading.is_clear(fragment))
 
   if reading is :exact { return @size }
-  parallel.map(@shares(share_size), share => share.are_clear(reading).count(flag => flag)).sum()
+  shares = @shares(share_size)
+  counts = parallel.map(shares, share => share.are_clear(reading).count(flag => flag))
+  var clear = 0
+  for number, count in counts {
+    invariant clear == @clear_before(reading, number, share_size)
+
+    proof @share_comes_next(shares[number], reading, number, share_size)
+    clear += count
+  }
+
+  clear
 }

@@ -1,4 +1,6 @@
 // The ways to read a fragment, and the one spelling that it's counted under.
+part proofs/strands
+
 import masks
 
 pub type Reading = exact | one_strand | either_strand
@@ -58,6 +60,7 @@ pub fn Reading.standard_spelling(self, fragment: [u8]) -> List<u8>? {
   if self is :exact { return copy fragment }
   var strands = Strands.new()
   strands.load(fragment, self)
+  proof strands.spell_it(fragment, self, 0, fragment.size)
   if self is :either_strand and strands.other < strands.own { strands.other } else { strands.own }
 }
 
@@ -69,6 +72,8 @@ pub inline fn Strands.new() -> Strands { Strands {} }
 
 // It only works out the other strand for a reading that needs it.
 pub inline fn Strands.load(edit self, bases: [u8], reading: Reading) {
+  claim @are_loaded(bases, reading)
+
   refill(edit @own, bases.size, at => capital(bases[at]))
   if reading is :either_strand {
     refill(edit @other, bases.size, at => complement(capital(bases[bases.size - 1 - at])))
@@ -77,7 +82,10 @@ pub inline fn Strands.load(edit self, bases: [u8], reading: Reading) {
 
 // Whether the fragment at this position comes after its reverse complement in the alphabet.
 pub inline fn Strands.is_other_first(self, at: Size, length: Size) -> Bool {
+  claim result == @turns(at, length)
+
   (own, other) = (@own[at..at + length], @facing(at, length))
+  proof if length >= 8 { first_words_decide(other, own) }
   if length >= 8 and own.load_be64(0) != other.load_be64(0) {
     other.load_be64(0) < own.load_be64(0)
   } else {
@@ -95,6 +103,8 @@ pub inline fn Strands.facing(self, at: Size, length: Size) -> [u8] {
 const row_size = 16
 
 inline fn refill(edit bytes: List<u8>, size: Size, byte_at: fn(Int) -> u8) {
+  claim bytes.size == size and every at in 0..size { bytes[at] == byte_at(at) }
+
   bytes.truncate(size)
   bytes.grow_to(size, 0)
   if size < row_size {
@@ -103,6 +113,9 @@ inline fn refill(edit bytes: List<u8>, size: Size, byte_at: fn(Int) -> u8) {
   }
 
   for number in 0..size.ceil_div(row_size) {
+    invariant bytes.size == size
+      and every at in 0..min(number * row_size, size) { bytes[at] == byte_at(at) }
+
     start = min(number * row_size, size - row_size)
     var row = [u8(0); row_size]
     for k in 0..row_size { row[k] = byte_at(start + k) }
@@ -111,8 +124,12 @@ inline fn refill(edit bytes: List<u8>, size: Size, byte_at: fn(Int) -> u8) {
 }
 
 inline fn are_bases(bytes: [u8]) -> Bool {
+  claim result == every byte in bytes { is_base(byte) }
+
   if bytes.size < row_size { return bytes.all(byte => base_letters.has(byte)) }
   for number in 0..bytes.size.ceil_div(row_size) {
+    invariant every at in 0..min(number * row_size, bytes.size) { is_base(bytes[at]) }
+
     start = min(number * row_size, bytes.size - row_size)
     row = bytes[start..start + row_size]
     if masks.bitmask_x16(k => capital(row[k]) is not ('A' | 'C' | 'G' | 'T')) != 0 { return false }
@@ -122,7 +139,12 @@ inline fn are_bases(bytes: [u8]) -> Bool {
 }
 
 // This is only right for a letter, whose two cases differ in one bit.
-inline fn capital(base: u8) -> u8 { base & 0xdf }
+inline fn capital(base: u8) -> u8 {
+  claim is_base(base) == (result is 'A' | 'C' | 'G' | 'T')
+  claim if is_base(base) { result == base.upper_ascii() }
+
+  base & 0xdf
+}
 
 // This is only right for A, C, G and T. Just C and G have their second bit set.
 inline fn complement(base: u8) -> u8 {

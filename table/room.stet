@@ -241,3 +241,19 @@ pub proof fn spare_slots_are_few(counts: [Int], adds: Int, shape: Shape, slot_li
     spare_slots_are_few(counts, adds, twice(shape), slot_limit)
   }
 }
+
+pub proof fn fewer_adds_have_room(
+  counts: [Int],
+  adds: Int,
+  fewer: Int,
+  shape: Shape,
+  slot_limit: Int,
+) {
+  require has_spare_slots(counts, adds, shape, slot_limit), fewer <= adds
+  decreases shape.remainder_bits
+  claim has_spare_slots(counts, fewer, shape, slot_limit)
+
+  if can_double(shape, slot_limit) and has_spare_slots(counts, adds, twice(shape), slot_limit) {
+    fewer_adds_have_room(counts, adds, fewer, twice(shape), slot_limit)
+  }
+}

@@ -1,9 +1,17 @@
 // Each fingerprint is dealt to its bucket, and gathered from there, just once.
 part of buckets
 
-spec fn share_of(fingerprints: [u64], share: Int, size: Int) -> [u64] {
-  start = share_start(share, size, fingerprints.size)
-  fingerprints[start..max(start, share_start(share + 1, size, fingerprints.size))]
+// Whether these are where each share's fingerprints start, and where the last one's end.
+spec fn are_bounds(bounds: [Int], shares: Int, size: Int) -> Bool {
+  shares >= 0
+    and bounds.size == shares + 1
+    and bounds[0] == 0
+    and bounds[shares] == size
+    and every share in 0..shares { 0 <= bounds[share] <= bounds[share + 1] <= size }
+}
+
+spec fn share_of(fingerprints: [u64], share: Int, bounds: [Int]) -> [u64] {
+  fingerprints.slice(bounds.get(share) else 0, bounds.get(share + 1) else 0) else []
 }
 
 // A bucket's fingerprints, last first.
@@ -163,7 +171,7 @@ proof fn item_is_placed(
 }
 
 spec fn Buckets.in_share(self, number: Int, share: Int) -> [u64] {
-  in_bucket(share_of(@fingerprints, share, @share_size), @low_bits, number)
+  in_bucket(share_of(@fingerprints, share, @bounds), @low_bits, number)
 }
 
 spec fn Buckets.in_shares(self, number: Int, first: Int, end: Int) -> [u64] {
@@ -271,18 +279,18 @@ proof fn bucket_has_its_own(fingerprints: [u64], low_bits: LowBits, number: Int,
 }
 
 proof fn Buckets.shares_have_them_all(self, number: Int, end: Int, wanted: Int) {
-  require end >= 0
+  require 0 <= end <= @shares
   decreases end
 
-  spec all = @fingerprints[..share_start(end, @share_size, @fingerprints.size)]
+  spec all = @fingerprints[..@bounds[end]]
   claim times_in(@in_shares(number, 0, end), wanted)
     == if wanted >> @low_bits == number { times_in(all, wanted) } else { 0 }
 
   if end > 0 {
-    spec own = share_of(@fingerprints, end - 1, @share_size)
+    spec own = share_of(@fingerprints, end - 1, @bounds)
     @shares_have_them_all(number, end - 1, wanted)
     bucket_has_its_own(own, @low_bits, number, wanted)
-    prove all == @fingerprints[..share_start(end - 1, @share_size, @fingerprints.size)] + own
+    prove all == @fingerprints[..@bounds[end - 1]] + own
   }
 }
 
