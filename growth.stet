@@ -51,6 +51,30 @@ internal proof fn Filter.fragment_comes_next(self, listed: [[u8]], at: Int) {
   prove listed[..at + 1] + listed[at + 1..] == listed
 }
 
+internal proof fn Filter.same_fingerprints_add_the_same(self, own: [u64], others: [u64]) {
+  require @table.covers(own), @table.covers(others)
+  require every at in 0..@counts().size {
+    own.count(one => one == at) == others.count(one => one == at)
+  }
+
+  claim room.with_each(@counts(), own) == room.with_each(@counts(), others)
+    and own.size == others.size
+
+  prove room.with_each(@counts(), own) == room.with_each(@counts(), others)
+
+  room.each_adds_one(@counts(), own)
+  room.each_adds_one(@counts(), others)
+}
+
+// Whether an exact filter has this one's counts, size and other options.
+internal spec fn Filter.is_mirrored_by(self, exact: Filter) -> Bool {
+  exact.reading is :exact
+    and @counts() == exact.counts()
+    and @table.shape == exact.table.shape
+    and @seed == exact.seed
+    and @growth_limit == exact.growth_limit
+}
+
 // Rule 6, without the definition of fitting: an add is refused as full only if the table is within
 // one entry of 15 in 16 slots, and has no larger size that it may take.
 pub proof fn Filter.full_means_full(self, fragment: [u8], times: Count) {

@@ -1,7 +1,8 @@
 // The rules that are about several calls, or about a caller's function. Each function here makes
 // the calls as a user would, and its claims are proved for all arguments. Nothing calls them.
 import ./fragment_counter { Count, Filter, FragmentLength, Options, Reading, Refusal }
-import ./reads/fragments
+import ./reads/fragments { Hasher }
+import ./reads/proofs/turning { is_same_dna }
 
 pub data Sighting { fragment: List<u8>, times: Count }
 
@@ -183,6 +184,71 @@ fn add_each_fragment(edit pond: Filter, reads: [[u8]], length: FragmentLength) -
   }
 
   unclear
+}
+
+// Rule 9: a filter starts as an exact one does, and adding a clear fragment keeps it like an exact
+// one that's given the standard spelling. Rules 4 and 8 carry that over to merges and batches.
+pub fn a_new_filter_is_like_an_exact_one(options: Options) -> ProofOnly<Bool> fails Refusal {
+  claim if succeeds { result }
+
+  (pond, exact) = (Filter.new(options), Filter.new(Options { ..options, reading: :exact }))
+  proof_only(pond.is_mirrored_by(exact))
+}
+
+pub fn adding_is_adding_the_spelling(
+  edit pond: Filter,
+  edit exact: Filter,
+  seen: Sighting,
+) -> Bool {
+  proved require pond.is_mirrored_by(exact)
+  claim result and pond.is_mirrored_by(exact)
+  claim pond.slots() == exact.slots() and pond.used_slots() == exact.used_slots()
+
+  spelling = pond.standard_spelling(seen.fragment) else return pond.count(seen.fragment) == 0
+  count = pond.add(seen.fragment, seen.times) catch _ { 0 }
+  expected = exact.add(spelling, seen.times) catch _ { 0 }
+  count == expected and pond.count(seen.fragment) == exact.count(spelling)
+}
+
+// Rule 10: with either strand, it changes no count to reverse-complement any of the reads, or to
+// change the case of any letter, whether in what's added or in what's looked up.
+pub fn strand_and_case_change_no_count(
+  take pond: Filter,
+  reads: [[u8]],
+  changed_reads: [[u8]],
+  length: FragmentLength,
+  fragment: [u8],
+  changed_fragment: [u8],
+) -> Bool {
+  proved require pond.reading is :either_strand, is_same_dna(fragment, changed_fragment)
+  proved require reads.size == changed_reads.size,
+    every at, bases in reads { is_same_dna(bases, changed_reads[at]) }
+  claim result
+
+  spec hasher = Hasher { seed: pond.seed, bits: pond.fingerprint_bits(), reading: pond.reading }
+  spec own = pond.fingerprints_in(reads, length)
+  spec others = pond.fingerprints_in(changed_reads, length)
+  prove every at in 0..pond.counts().size {
+    own.count(one => one == at) == others.count(one => one == at)
+  } by {
+    turning.reads_add_the_same(hasher, reads, changed_reads, length, at)
+  }
+
+  proof pond.same_fingerprints_add_the_same(own, others)
+  proof turning.same_dna_is_spelled_alike(fragment, changed_fragment)
+  prove reads.map(bases => max(bases.size - length + 1, 0))
+    == changed_reads.map(bases => max(bases.size - length + 1, 0))
+
+  var other = copy pond
+  is_added = was_added(edit pond, reads, length)
+  is_added == was_added(edit other, changed_reads, length)
+    and pond.count(fragment) == other.count(changed_fragment)
+    and pond.skipped == other.skipped
+}
+
+fn was_added(edit pond: Filter, reads: [[u8]], length: FragmentLength) -> Bool {
+  pond.add_reads(reads, length) catch _ { return false }
+  true
 }
 
 // A claim about a function that's passed in is proved just for those that this project passes. This

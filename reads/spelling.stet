@@ -5,10 +5,10 @@ import masks
 
 pub type Reading = exact | one_strand | either_strand
 
-spec fn is_base(byte: u8) -> Bool { byte is 'A' | 'C' | 'G' | 'T' | 'a' | 'c' | 'g' | 't' }
+pub spec fn is_base(byte: u8) -> Bool { byte is 'A' | 'C' | 'G' | 'T' | 'a' | 'c' | 'g' | 't' }
 
 // The base that pairs with this one, in upper case.
-spec fn partner(base: u8) -> u8 {
+pub spec fn partner(base: u8) -> u8 {
   match base.upper_ascii() {
     'A' => 'T'
     'C' => 'G'
