@@ -23,7 +23,6 @@ internal proof fn Filter.one_more_is_added(self, before: Filter, all: [u64], don
     == room.grown(before.table.shape, @growth_limit, next)
   claim if before.can_add_each(all) { @has_room_for(next) }
 
-  before.table.sizes_are_right()
   prove next == room.with_each(before.counts(), all[..done + 1])
   room.growing_in_steps(before.table.shape, @growth_limit, @counts(), next)
   room.growing_in_steps(
@@ -48,7 +47,6 @@ internal proof fn Filter.fragment_comes_next(self, listed: [[u8]], at: Int) {
   claim if is_clear { all[done] == @fingerprint_of(listed[at]) }
 
   @hasher().clear_ones_join(listed[..at + 1], listed[at + 1..])
-  prove listed[..at + 1] + listed[at + 1..] == listed
 }
 
 internal proof fn Filter.same_fingerprints_add_the_same(self, own: [u64], others: [u64]) {
@@ -59,8 +57,6 @@ internal proof fn Filter.same_fingerprints_add_the_same(self, own: [u64], others
 
   claim room.with_each(@counts(), own) == room.with_each(@counts(), others)
     and own.size == others.size
-
-  prove room.with_each(@counts(), own) == room.with_each(@counts(), others)
 
   room.each_adds_one(@counts(), own)
   room.each_adds_one(@counts(), others)

@@ -50,8 +50,6 @@ fn feed(edit pond: Filter, sample: [Sighting]) fails Refusal {
 proof fn unclear_is_never_seen(reading: Reading, sample: [Sighting], fragment: [u8]) {
   require every seen in sample { reading.is_clear(seen.fragment) }
   claim reading.is_clear(fragment) or times_seen(reading, sample, fragment) == 0
-
-  prove every seen in sample { reading.is_clear(reading.spelled(seen.fragment)) }
 }
 
 // Rule 1: a fragment's count is never lower than the number of times that it was added.
@@ -164,9 +162,7 @@ fn add_each_fragment(edit pond: Filter, reads: [[u8]], length: FragmentLength) -
         and done <= all.size
         and pond.has_added_each(all[..done], before)
 
-      prove listed[start + at] == bases[at..at + length] by {
-        prove listed[start..start + fragments.fragments_in(bases, length)][at] == listed[start + at]
-      }
+      prove listed[start + at] == bases[at..at + length]
 
       proof before.fragment_comes_next(listed, start + at)
       proof if before.reading.is_clear(listed[start + at]) {

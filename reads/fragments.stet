@@ -193,6 +193,7 @@ pub simd fn Fragments.fingerprints(self, hasher: Hasher) -> List<u64> {
   var fingerprints = List<u64>(), first = @at, space = Windows.new(), strands = Strands.new()
   fingerprints.reserve_exact(@size)
   for number, bases in @reads {
+    // The next fragment starts `first` bases into this read.
     invariant @has_reached(number, first, fingerprints.size)
     invariant hasher.has_hashed(fingerprints, @listed()[..fingerprints.size])
 
@@ -200,15 +201,11 @@ pub simd fn Fragments.fingerprints(self, hasher: Hasher) -> List<u64> {
     proof @next_are_in_read(number, first, fingerprints.size)
     if count > 0 {
       spanned = bases[first..first + count + @length - 1]
-      spec before = fingerprints
       if hasher.reading is :exact {
         hasher.hash_each(spanned, @length, edit space, edit fingerprints)
       } else {
         hasher.hash_spellings(spanned, @length, edit space, edit strands, edit fingerprints)
       }
-
-      prove hasher.has_hashed(fingerprints[before.size..], of_read(spanned, @length))
-      proof hasher.more_are_hashed(fingerprints, before, @listed())
     }
 
     if fingerprints.size == @size { break }
@@ -269,18 +266,10 @@ simd fn Hasher.hash_spellings(
     // Side by side, it's quickest to hash both strands and then choose.
     @hash_each(strands.own, length, edit space, edit out)
     @hash_each(strands.other, length, edit space, edit out)
-    prove out.size == start + 2 * count and out[..start] == before
-    prove every at in 0..count { out[start + at] == @of_bytes(strands.own[at..at + length]) }
-    prove every at in 0..count {
-      out[start + count..][count - 1 - at]
-        == @of_bytes(strands.other[bases.size - at - length..bases.size - at])
-    }
-
     choose(strands, length, edit out[start..start + count], out[start + count..])
     out.truncate(start + count)
   } else {
     for at in 0..count {
-      invariant out.size == start + at and out[..start] == before
       invariant every done in 0..at {
         out[start + done] == @of_bytes(strands.spelled(@reading, done, length))
       }
@@ -288,10 +277,6 @@ simd fn Hasher.hash_spellings(
       (own, other) = (strands.own[at..at + length], strands.facing(at, length))
       out.push(@hash(if strands.is_other_first(at, length) { other } else { own }))
     }
-  }
-
-  prove out.size == start + count and every at in 0..count {
-    out[start + at] == @of_bytes(strands.spelled(@reading, at, length))
   }
 
   prove every at in 0..count {
@@ -311,15 +296,6 @@ fn choose(strands: Strands, length: Length, edit own: [u64], other: [u64]) {
   }
 
   for at in 0..own.size {
-    invariant every done in 0..own.size {
-      own[done]
-        == if done < at and strands.turns(done, length) {
-          other[other.size - 1 - done]
-        } else {
-          before[done]
-        }
-    }
-
     (kept, facing) = (own[at], other[other.size - 1 - at])
     own[at] = if strands.is_other_first(at, length) { facing } else { kept }
   }
@@ -331,7 +307,6 @@ pub simd fn Fragments.are_clear(self, reading: Reading) -> List<Bool> {
 
   var flags = List.filled(@size, true), done = 0, first = @at
   for number, bases in @reads {
-    invariant @has_reached(number, first, done) and flags.size == @size
     invariant every at in 0..@size { flags[at] == (at >= done or reading.is_clear(@listed()[at])) }
 
     count = min(fragments_in(bases, @length) - first, @size - done)

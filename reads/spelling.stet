@@ -60,7 +60,6 @@ pub fn Reading.standard_spelling(self, fragment: [u8]) -> List<u8>? {
   if self is :exact { return copy fragment }
   var strands = Strands.new()
   strands.load(fragment, self)
-  proof strands.spell_it(fragment, self, 0, fragment.size)
   if self is :either_strand and strands.other < strands.own { strands.other } else { strands.own }
 }
 
@@ -85,7 +84,6 @@ pub inline fn Strands.is_other_first(self, at: Size, length: Size) -> Bool {
   claim result == @turns(at, length)
 
   (own, other) = (@own[at..at + length], @facing(at, length))
-  proof if length >= 8 { first_words_decide(other, own) }
   if length >= 8 and own.load_be64(0) != other.load_be64(0) {
     other.load_be64(0) < own.load_be64(0)
   } else {

@@ -37,14 +37,6 @@ proof fn Fragments.next_are_in_read(self, number: Int, first: Int, done: Int) {
   }
 
   read_is_within(@reads, @length, number)
-  prove @listed()[done..done + count] == of_read(bases, @length)[first..first + count]
-}
-
-proof fn Hasher.more_are_hashed(self, after: [u64], before: [u64], fragments: [[u8]]) {
-  require before.is_prefix_of(after), after.size <= fragments.size
-  require @has_hashed(before, fragments[..before.size]),
-    @has_hashed(after[before.size..], fragments[before.size..after.size])
-  claim @has_hashed(after, fragments[..after.size])
 }
 
 proof fn Hasher.windows_are_fragments(
@@ -109,6 +101,4 @@ pub proof fn Fragments.share_is_within(
   spec (from, to) = (share_start(number, size, @size), share_start(number + 1, size, @size))
   hasher.clear_ones_join(@listed()[..from], share.listed())
   hasher.clear_ones_join(@listed()[..to], @listed()[to..])
-  prove @listed()[..from] + share.listed() == @listed()[..to]
-    and @listed()[..to] + @listed()[to..] == @listed()
 }

@@ -36,21 +36,4 @@ pub proof fn Strands.spell_it(self, bases: [u8], reading: Reading, at: Int, leng
 
   spec fragment = bases[at..at + length]
   claim if reading.is_clear(fragment) { reading.spelled(fragment) == @spelled(reading, at, length) }
-
-  prove if reading.is_clear(fragment) { @own[at..at + length] == upper_case(fragment) }
-  prove if reading.is_clear(fragment) and reading is :either_strand {
-    @other[bases.size - at - length..bases.size - at] == other_strand(fragment)
-  }
-}
-
-proof fn first_words_decide(one: [u8], other: [u8]) {
-  require one.size >= 8, other.size >= 8
-  claim if one.load_be64(0) != other.load_be64(0) {
-    one.less(other) == (one.load_be64(0) < other.load_be64(0))
-  }
-
-  loads_64(one, 0)
-  loads_64(other, 0)
-  big_endian_order(one[..8], other[..8])
-  if one[..8] != other[..8] { less_before(one, other, 8) }
 }

@@ -28,14 +28,7 @@ pub proof fn same_dna_is_spelled_alike(one: [u8], other: [u8]) {
   claim reading.is_clear(one) == reading.is_clear(other)
   claim if reading.is_clear(one) { reading.spelled(one) == reading.spelled(other) }
 
-  if is_recased(one, other) {
-    prove reading.is_clear(one) == reading.is_clear(other)
-    prove if reading.is_clear(one) {
-      upper_case(one) == upper_case(other) and other_strand(one) == other_strand(other)
-    }
-  } else {
-    prove every at in 0..one.size { is_base(one[at]) == is_base(other[one.size - 1 - at]) }
-    prove reading.is_clear(one) == reading.is_clear(other)
+  if not is_recased(one, other) {
     prove if reading.is_clear(one) { other_strand(one) == upper_case(other) }
     prove if reading.is_clear(one) { upper_case(one) == other_strand(other) }
   }
@@ -68,15 +61,11 @@ proof fn a_read_adds_the_same(hasher: Hasher, one: [u8], other: [u8], length: Le
   spec others = of_read(other, length).map(fragment => is_counted_as(hasher, fragment, wanted))
   if is_recased(one, other) {
     prove every at in 0..size { own[at] == others[at] } by {
-      prove is_recased(one[at..at + length], other[at..at + length])
       same_dna_is_spelled_alike(one[at..at + length], other[at..at + length])
     }
-
-    prove own == others
   } else {
     prove every at in 0..size { own[size - 1 - at] == others[at] } by {
       spec facing = one[size - 1 - at..size - 1 - at + length]
-      prove is_turned(facing, other[at..at + length])
       same_dna_is_spelled_alike(facing, other[at..at + length])
     }
 
