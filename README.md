@@ -4,7 +4,7 @@ A counting quotient filter that tallies recurring DNA fragments without storing 
 Add it to your program with `stet add DIR pond/fragment_counter`, where DIR is this folder.
 
 ```stet
-import pond/fragment_counter { Filter }
+import pond/fragment_counter { Filter, Options }
 
 fn main() {
   // Tally every overlapping fragment of 7 bases in each read.
@@ -18,26 +18,33 @@ fn main() {
 
   north.merge(south)
   Console.print("{north.count("GATTACA")} and {north.count("CCGG")}")  // 7 and 0
+
+  // Real reads come from both strands, in mixed case, with an N where a base is unclear.
+  var pond = Filter.new(Options { reading: :either_strand })
+  pond.add_reads(["GATTACANN", "tgtaatc"].map(bases => bases.bytes), 7)
+  Console.print("{pond.count("GATTACA")}, and {pond.skipped} skipped")  // 2, and 2 skipped
 }
 ```
 
 Pass as many reads at once as you have. On a large sample that's over ten times as fast as a call for each fragment.
 
-A filter can't give fragments back. To learn which ones recur, note each as `add` returns a high count. demo/main.stet does that to compare two made-up ponds: `stet build demo/main.stet -o tmp/demo && tmp/demo`.
+A filter can't give fragments back. To learn which ones recur, note the `standard_spelling` of each as its count gets high. demo/main.stet does that to compare two made-up ponds, which are read from both strands: `stet build demo/main.stet -o tmp/demo && tmp/demo`.
 
 ## Calls
 | Call | What it does |
 |-|-|
 | `Filter.new(options)` | Makes an empty filter. The options can be left out. |
-| `add(fragment, times)` | Counts a fragment, which is any text or bytes, and returns its new count. `times` is 1 if it's left out, and can't be lower. |
-| `count(fragment)` | Returns its count, or 0. |
-| `add_reads(reads, fragment_length)` | Counts every overlapping fragment of each read, as `add` would. If they don't all fit, it counts none. A read that's shorter than a fragment has none. |
-| `count_reads(reads, fragment_length)` | Returns the counts of those fragments, in order, in one list. |
+| `add(fragment, times)` | Counts a fragment, which is any text or bytes, and returns its new count. `times` is 1 if it's left out, and can't be lower. An unclear fragment is refused. |
+| `count(fragment)` | Returns its count, or 0. An unclear fragment's is always 0. |
+| `standard_spelling(fragment)` | Returns the bytes that it's counted under, or none if it's unclear. |
+| `add_reads(reads, fragment_length)` | Counts every overlapping fragment of each read, as `add` would, and skips the unclear ones. If they don't all fit, it counts none. A read that's shorter than a fragment has none. |
+| `count_reads(reads, fragment_length)` | Returns the counts of those fragments, in order, in one list. An unclear one has a 0 in its place. |
 | `summarize_reads(reads, fragment_length, summarize)` | Gives each read's counts to your function, and returns its answer for each read. Each core holds the counts of just one long read, or a few short ones. |
-| `merge(other)` | Adds another filter's counts. The two need the same `seed` and `fingerprint_bits`, as `is_compatible(other)` tells, but not the same size. |
+| `merge(other)` | Adds another filter's counts, and its number skipped. The two need the same `seed`, `fingerprint_bits` and `reading`, as `is_compatible(other)` tells, but not the same size. |
 | `resize(slots)` | Moves the counts to a larger or smaller table. |
 | `entries()` | Goes through each fingerprint and its count, in order. `fingerprint(fragment)` gives a fragment's. |
 | `total`, `distinct()`, `slots()`, `used_slots()`, `bytes()` | The sum of the counts, the number of fingerprints, and the table's size. |
+| `reading`, `skipped` | The filter's reading, and how many unclear fragments `add_reads` has skipped. |
 
 | Option | Default | Meaning |
 |-|-|-|
@@ -45,17 +52,29 @@ A filter can't give fragments back. To learn which ones recur, note each as `add
 | `seed` | 0 | Seeds the hash, XXH64, which is no defense against fragments that were chosen to collide. |
 | `slots` | 64 | The first size: a power of two from 64 to 2^48, and below 2^`fingerprint_bits`. |
 | `growth_limit` | no limit | When 15 in 16 slots are used, `add`, `add_reads` and `merge` double the table, but not past this many slots. With 0 they never do. `resize` may go past it. |
+| `reading` | `:exact` | Which fragments count as one, as below. It can't be changed later. |
 
-A call that's refused changes nothing, and fails with a `Refusal`: `full`, `incompatible`, `invalid_slots`, or `total_too_large` if the counts would add up to over 2^63 - 1. Running out of memory isn't a refusal, and stops the program.
+A call that's refused changes nothing, and fails with a `Refusal`: `full`, `incompatible`, `invalid_slots`, `unclear`, or `total_too_large` if `total` or `skipped` would be over 2^63 - 1. `unclear` comes before the others. Running out of memory isn't a refusal, and stops the program.
 
-Growing and resizing read the whole table, and hold the old and the new one in memory together. So do `merge` and `add_reads`, unless what they add is small beside the filter. With a large batch and the default options, `add_reads` also holds about 3 bytes for each fragment, for up to 2^24 at a time, however often they repeat. If a batch has more fragments than the filter surely has room to grow for, `add_reads` uses one core, and unless the batch is small beside the filter, tries it on a copy.
+Growing and resizing read the whole table, and hold the old and the new one in memory together. So do `merge` and `add_reads`, unless what they add is small beside the filter. With a large batch and the default options, `add_reads` also holds about 3 bytes for each fragment, for up to 2^24 at a time, however often they repeat. If a batch has more fragments than the filter surely has room to grow for, `add_reads` uses one core, and unless the batch is small beside the filter, tries it on a copy. Unclear fragments count toward a batch's size in those choices, but never toward whether it fits.
 
 On large inputs, the calls for reads, `entries`, and growing, resizing and merging use all cores. `STET_CORES` limits that, and the answers don't depend on it.
+
+## Readings
+| Reading | Takes as one | Standard spelling |
+|-|-|-|
+| `:exact` | The same bytes | The fragment itself |
+| `:one_strand` | The same bases, in either case | Its upper case |
+| `:either_strand` | Those, and their reverse complement | The upper case of whichever of the two comes first in the alphabet |
+
+A fragment has the fingerprint that an exact filter gives its standard spelling. One that's its own reverse complement counts once for each sighting.
+
+With one strand or either, a fragment that holds any byte but A, C, G or T, in either case, is unclear, and has no standard spelling. `add_reads` skips just those fragments, and never joins the bases on either side of a bad byte. They take no room, and aren't in `total`. `fingerprint` gives for one what an exact filter would.
 
 ## How it works
 A fingerprint's high bits choose its home slot, and the rest are its remainder. Remainders with the same home sit in a sorted run, which is found by rank over a bit for each home and select over a bit for each run's end. A lookup usually compares 32 slots at once, and then needs only rank to tell whether a match is in its run. A slot holds a remainder and a count up to 16, and a larger count takes more slots for its digits. Each slot costs its remainder's bits and 4 more, rounded up to whole bytes, and then 3.5 bits. Doubling moves one bit from the remainders to the homes. The code is in runs.stet and table/.
 
-`add_reads` hashes a read's fragments side by side, sorts the fingerprints of a large batch, and builds the new table from them in order. That code is in tallying.stet and reads/. A filter with at least 32 slots for each count that's merged into it isn't rebuilt: the slots that the counts need are worked out first, and then they're added in place. A few reads go into a nearly full filter in the same way. That's in table/few_entries.stet.
+`add_reads` hashes a read's fragments side by side, sorts the fingerprints of a large batch, and builds the new table from them in order. With one strand or either, it first puts a stretch of the read in upper case, and for either it works out the other strand too. That code is in tallying.stet and reads/. A filter with at least 32 slots for each count that's merged into it isn't rebuilt: the slots that the counts need are worked out first, and then they're added in place. A few reads go into a nearly full filter in the same way. That's in table/few_entries.stet.
 
 ## Speed and memory
 bench/survey.stet surveys two made-up ponds, with ten million fragments of 31 bases in each sample and the default options. These are its times on four cores of a shared Xeon with AVX-512, where they drift by a third or more. To time your machine, run `stet build bench/survey.stet -o tmp/survey && tmp/survey`.
@@ -71,6 +90,8 @@ bench/survey.stet surveys two made-up ponds, with ten million fragments of 31 ba
 | Look those up | 55 ms | 130 ms | 520 ms |
 | The program's peak memory | 93 MB | 91 MB | 85 MB |
 
+Those filters are exact. On reads of 150 bases, with or without Ns, adding or looking up whole reads takes about as long with one strand, and about half as long again with either. At worst, as with reads of just 31 bases or a tiny genome, it's about twice as long. Peak memory is the same to within a few MB.
+
 A pond's filter takes 3.4 bytes for each distinct fragment, and the last one takes 4.1. That's highest just after a doubling, in small tables, whose remainders are longer, and when most counts are over 16. With all three, 250,000 fragments that are each seen 40 times take 14 bytes each.
 
 Time what `stet build` makes. A development build, as from `stet run`, does vector work a lane at a time, and an add there takes about a microsecond.
@@ -78,11 +99,14 @@ Time what `stet build` makes. A development build, as from `stet run`, does vect
 Fragments that were chosen by their fingerprints, such as all those in one narrow range, crowd into a few homes, and then the time to add, look up, resize or merge them grows with the square of their number. To keep a fraction of the fragments, choose them by the fingerprints of a filter with another `seed`.
 
 ## What's proved
-These are proved of the real code, vectors and parallel loops included, for every filter and any arguments. The claims are on each call in fragment_counter.stet, and those about several calls are in proved.stet.
-- A fragment's count is never lower than the number of times that it was added. It's exactly that unless another fragment that was added has the same fingerprint, which is the leading bits of its XXH64 hash.
+These are proved of the real code, vectors and parallel loops included, for every filter, in any reading, and any arguments. The claims are on each call in fragment_counter.stet, and those about several calls are in proved.stet.
+- A fragment's count is never lower than the number of times that it was added, in any spelling that the reading takes as the same. It's exactly that unless another fragment that was added has the same fingerprint, which is the leading bits of its standard spelling's XXH64 hash.
+- A fragment is unclear, and has its standard spelling, just as the Readings section says. An unclear one counts 0.
+- Adding a clear fragment gives the counts and size that adding its standard spelling gives an exact filter.
+- With either strand, reverse-complementing any reads of a batch, or changing the case of any letter, changes no count, nor whether the batch is refused. Nor does doing so to a fragment that's looked up.
 - `add` raises that one fingerprint's count by `times` and returns the sum, which is what `count` then returns.
 - Resizing changes no count. Merging adds each fingerprint's two counts, which gives the same counts as feeding both samples to one filter.
-- `add_reads` gives the same counts, `slots()` and `used_slots()` as an `add` for each fragment, and is refused just if one of those would be. `count_reads` returns what `count` would for each fragment, in order, and `summarize_reads` gives your function just each read's.
+- `add_reads` gives the same counts, `slots()` and `used_slots()` as an `add` for each clear fragment, and is refused just if one of those would be, or `skipped` would overflow. It raises `total` by the number of clear fragments, and `skipped` by the number of others. Merging adds the two `skipped`, and `add` and `resize` leave it. `count_reads` returns what `count` would for each fragment, in order, and `summarize_reads` gives your function just each read's.
 - `entries()` gives each fingerprint whose count isn't 0, once and in order, with that count.
 - An insertion, a batch of reads, a resize or a merge that's refused leaves the filter exactly as it was.
 - A call is refused as `full` just if the counts would need over 15 in 16 slots at every size that it may use. A filter doubles only as often as its counts need. The other refusals come exactly when the Calls section says.
@@ -95,12 +119,12 @@ These are proved of the real code, vectors and parallel loops included, for ever
 - The one about `summarize_reads` is proved for the functions that this project passes it. One of those returns the counts as they came.
 - They say nothing about time, and of memory only that `summarize_reads` looks up one read, or at most 2,048 fragments, at a time on each core.
 
-To a proof, a filter is a list with a count for every fingerprint. table/views.stet says what the bytes mean, table/rows.stet what the slots mean, table/room.stet what fits, and table/soundness.stet what every table keeps true. The lemmas are in table/proofs/ and reads/proofs/. `stet prove --thorough` checks it all in a few minutes. A program that imports the package doesn't have to. Run it here and not there, since four lemmas about XXH64 may fail without the proofs that are saved in proofs/found/, which `stet add` doesn't copy.
+To a proof, a filter is a list with a count for every fingerprint. reads/spelling.stet says how a fragment is spelled, table/views.stet what the bytes mean, table/rows.stet what the slots mean, table/room.stet what fits, and table/soundness.stet what every table keeps true. The lemmas are in table/proofs/ and reads/proofs/. `stet prove --thorough` checks it all in a few minutes. A program that imports the package doesn't have to. Run it here and not there, since four lemmas about XXH64 may fail without the proofs that are saved in proofs/found/, which `stet add` doesn't copy.
 
 ## What's only tested
 - That no call panics or runs forever. The tests compare generated calls with a plain Map, using short fingerprints, full tables and crowded homes, and try batches on both sides of a filter's last slot.
-- That the number of cores makes no difference. test/any_cores.sh runs each call that uses cores on 1, 2, 3, 7 and 16. test/many_reads.sh compares twenty million fragments, added as reads, with single adds.
-- Speed and size. test/ten_million.sh checks every count in three samples of ten million fragments, along with their time and `bytes()`. test/small_calls.sh tallies ten million through small batches and merges, and test/call_costs.sh checks that no small call slows down with the filter's size.
+- That the number of cores makes no difference. test/any_cores.sh runs each call that uses cores on 1, 2, 3, 7 and 16. test/many_reads.sh compares twenty million fragments, added as reads, with single adds. test/both_strands.sh compares ten million from both strands, with Ns, with an exact filter that's given their standard spellings.
+- Speed and size. test/ten_million.sh checks every count in three samples of ten million fragments, along with their time and `bytes()`. test/small_calls.sh tallies ten million through small batches and merges, and test/call_costs.sh checks that no small call slows down with the filter's size. test/reading_costs.sh checks that whole reads take at most three times as long with one strand or either as in an exact filter.
 - That a program can add the package without trusting it, and run the example above, in test/as_a_package.sh.
 
 Peak memory is only measured by hand, apart from one test of `summarize_reads`. Tallying ten million copies of one fragment (bench/repeats.stet) peaks at 48 MB, of which the reads take 14.

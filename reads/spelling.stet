@@ -37,7 +37,7 @@ pub spec fn Reading.spelled(self, fragment: [u8]) -> [u8] {
 const base_letters = ascii_set("ACGTacgt")
 
 // Returns where the first unclear byte is, from a position on, or else where the bytes end.
-pub inline fn Reading.clear_until(self, bytes: [u8], from: Size) -> Size {
+internal inline fn Reading.clear_until(self, bytes: [u8], from: Size) -> Size {
   require from <= bytes.size
   claim from <= result <= bytes.size and @is_clear(bytes[from..result])
   claim result == bytes.size or not @is_clear([bytes[result]])

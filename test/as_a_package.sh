@@ -11,7 +11,7 @@ stet add "$package" pond/fragment_counter
 rm -f src/main.tests
 sed -n '/^```stet$/,/^```$/p' "$package/README.md" | grep -v '^```' > src/main.stet
 stet run src/main.stet > printed
-printf '[5, 5]\n7 and 0\n' | diff - printed
+printf '[5, 5]\n7 and 0\n2, and 2 skipped\n' | diff - printed
 
 # The program has no claims, so it shouldn't have to wait minutes for the package's proofs.
 stet prove --time-limit 60 > proved 2>&1 || { cat proved; exit 1; }
