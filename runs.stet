@@ -14,7 +14,7 @@
 // A function with a `proved require` is `internal` and not `pub`, or else each program that imports
 // the package would have to run all of its proofs. That's why this file is in the top folder.
 part table/near, table/batches, table/growing, table/few_entries, table/sweeps
-part table/rebuilding, table/soundness
+part table/rebuilding, table/shortening, table/soundness
 part table/proofs/entries, table/proofs/sightings, table/proofs/adding, table/proofs/near_adds
 part table/proofs/reading, table/proofs/census, table/proofs/writing, table/proofs/drafts
 
@@ -22,6 +22,7 @@ import masks
 import parallel
 import ./table/bits
 import ./table/listings { are_in_order, lists, lists_bucket, tally }
+import ./table/pooling
 import ./table/room
 import ./table/rows { Row }
 import ./table/shape {

@@ -207,3 +207,32 @@ test "adding a few entries gives the table that adding each would, or changes no
     }
   }
 }
+
+// Returns the counts that both give, once the second's fingerprints have lost their low bits.
+fn with_shortened(take counts: Counts, longer: Counts, dropped_bits: Int) -> Counts {
+  for fingerprint, count in longer {
+    counts.get_or_insert(fingerprint >> dropped_bits, 0) += count
+  }
+
+  counts
+}
+
+test "a table can be rebuilt with shorter fingerprints, down to one for each bucket" (
+  remainder_bits: Width,
+  spread: Spread,
+  seed: Int,
+) {
+  (table, counts) = filled_table(Shape { home_bits: 7, remainder_bits }, spread, seed)
+  for dropped_bits in [0, 1, remainder_bits / 2, remainder_bits] {
+    fingerprint_bits = 7 + remainder_bits - dropped_bits
+    sums = with_shortened(Counts(), counts, dropped_bits)
+    smallest = try Shape.with_slots(64, fingerprint_bits)
+    var shape = smallest
+    while not fits(sums, shape) { shape = shape.doubled() else break }
+
+    for bucket_bits in [0, 2, 7] {
+      source = Source { fingerprint_bits, bucket_bits, most_entries: table.distinct }
+      check_built(rebuilt(smallest, 1024, source, Shortened { table, dropped_bits }), shape, sums)
+    }
+  }
+}

@@ -1,0 +1,40 @@
+// Reading a table as if its fingerprints were shorter.
+//
+// A fingerprint is a hash's leading bits, so dropping its low bits gives a shorter one. Entries
+// keep their order and their buckets, and those that come to share a fingerprint are neighbors.
+part of runs
+
+// Drops the low bits of fingerprints that are in order, and adds up the counts that land on one.
+// Each sum has to fit in an Int.
+fn shortened(take entries: List<Entry>, dropped_bits: bits.Position) -> List<Entry> {
+  if dropped_bits == 0 { return entries }
+
+  var sums = List<Entry>()
+  sums.reserve(entries.size)
+  for entry in entries {
+    fingerprint = entry.fingerprint >> dropped_bits
+    if sums.last()?.fingerprint == fingerprint {
+      sums[sums.size - 1].count += entry.count
+    } else {
+      sums.push(Entry { fingerprint, count: entry.count })
+    }
+  }
+
+  sums
+}
+
+// A table's counts, without the low bits of their fingerprints.
+type Shortened { table: read Table, dropped_bits: bits.Position }
+
+Shortened is Bucketed {
+  spec fn bucketed_counts(self) -> [Int] { pooling.pooled(@table.counts(), @dropped_bits) }
+
+  spec fn has_buckets(self, bucket_bits: Int, fingerprint_bits: Int) -> Bool {
+    bucket_bits <= fingerprint_bits
+      and @table.has_buckets(bucket_bits, fingerprint_bits + @dropped_bits)
+  }
+
+  fn entries_of(self, source: Source, number: Size) -> List<Entry> {
+    shortened(@table.bucket(source.bucket_bits, number), @dropped_bits)
+  }
+}
