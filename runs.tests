@@ -236,3 +236,46 @@ test "a table can be rebuilt with shorter fingerprints, down to one for each buc
     }
   }
 }
+
+fn check_merge(table: Table, longer: Table, limit: Int, sums: Counts) {
+  var shape = table.shape, merged = copy table
+  while not fits(sums, shape) { shape = shape.doubled(limit) else break }
+  if merged.merge(longer, limit) {
+    check_built(merged, shape, sums)
+  } else {
+    expect merged == table and not fits(sums, shape)
+  }
+}
+
+// With 4,096 slots, the table dwarfs the other, and isn't rebuilt.
+test "merging longer fingerprints gives the table that adding them cut short would" (
+  remainder_bits: Width,
+  spreads: (Spread, Spread),
+  seeds: (Int, Int),
+) {
+  (table, counts) = filled_table(Shape { home_bits: 6, remainder_bits }, spreads.0, seeds.0)
+  for dropped_bits in [1, 58 - remainder_bits] {
+    longer_shape = Shape { home_bits: 7, remainder_bits: remainder_bits + dropped_bits - 1 }
+    (longer, longer_counts) = filled_table(longer_shape, spreads.1, seeds.1)
+    sums = with_shortened(counts, longer_counts, dropped_bits)
+    for limit in [0, 128, 512] { check_merge(table, longer, limit, sums) }
+
+    roomy = Shape.with_slots(4096, 6 + remainder_bits) else continue
+    check_merge(try table.resized(roomy), longer, 0, sums)
+  }
+}
+
+// A table of 2^22 slots is usually read in 512 buckets, and 7 bits make only 128 fingerprints.
+test "a large table's many entries fit in the smallest, if they land on few enough fingerprints" {
+  var longer = Table.new(Shape { home_bits: 22, remainder_bits: 2 }), sums = Counts()
+  for number in 0..each(60, 61, 64, 65) {
+    fingerprint = u64(127 - number)
+    for low_bits in [0, 1, 1 << 16, (1 << 17) - 1] {
+      _ = longer.add((fingerprint << 17) | u64(low_bits), 4)
+    }
+
+    sums[fingerprint] = 16
+  }
+
+  check_merge(Table.new(Shape { home_bits: 6, remainder_bits: 1 }), longer, each(0, 1024), sums)
+}

@@ -72,11 +72,12 @@ internal fn Table.add_all_growing(edit self, fingerprints: [u64], slot_limit: In
   }
 }
 
-// Adds another table's counts. Returns false, and changes nothing, if they don't all fit.
+// Adds another table's counts, with their fingerprints cut to this one's length. Returns false, and
+// changes nothing, if they don't all fit.
 internal fn Table.merge(edit self, other: Table, slot_limit: Int) -> Bool {
-  require other.shape.fingerprint_bits() == @shape.fingerprint_bits()
+  require other.shape.fingerprint_bits() >= @shape.fingerprint_bits()
   spec before = old self
-  spec sums = listings.added(before.counts(), other.counts())
+  spec sums = listings.added(before.counts(), other.counts_for(before.shape))
   proved require @is_sound(),
     other.is_sound(),
     @counts().sum() + other.counts().sum() <= Int.max_value()
@@ -88,7 +89,7 @@ internal fn Table.merge(edit self, other: Table, slot_limit: Int) -> Bool {
   }
 
   if @dwarfs(other.distinct) {
-    entries = other.entries().list()
+    entries = other.shortened_for(@shape).entries()
     proof {
       @sizes_are_right()
       other.sizes_are_right()

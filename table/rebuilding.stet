@@ -98,14 +98,16 @@ internal fn Table.resized(self, shape: Shape) -> Table? {
   drafted(shape, @source_for(shape), self).finished()
 }
 
-// Describes a table's entries, for building one that has this shape or a larger one.
+// Describes a table's entries, for building one that has this shape or a larger one. A bucket can't
+// be narrower than one of that shape's fingerprints.
 fn Table.source_for(self, shape: Shape) -> Source {
-  proved require @is_sound(), shape.fingerprint_bits() == @shape.fingerprint_bits()
-  claim result.describes(self, shape)
+  proved require @is_sound(), shape.fingerprint_bits() <= @shape.fingerprint_bits()
+  claim result.describes(@shortened_for(shape), shape)
+  claim if shape.fingerprint_bits() == @shape.fingerprint_bits() { result.describes(self, shape) }
 
   Source {
     fingerprint_bits: shape.fingerprint_bits(),
-    bucket_bits: bucket_bits_for(max(@shape.slots(), shape.slots())),
+    bucket_bits: min(bucket_bits_for(max(@shape.slots(), shape.slots())), shape.fingerprint_bits()),
     most_entries: @distinct,
   }
 }
@@ -113,22 +115,29 @@ fn Table.source_for(self, shape: Shape) -> Source {
 // Returns a table with the sums of both tables' counts, each of which has to fit in an Int. It has
 // this one's shape, doubled as often as it must be, or is none if that's over the limit.
 internal fn Table.merged(self, other: Table, slot_limit: Int) -> Table? {
-  require other.shape.fingerprint_bits() == @shape.fingerprint_bits()
-  spec sums = listings.added(@counts(), other.counts())
+  require other.shape.fingerprint_bits() >= @shape.fingerprint_bits()
+  spec sums = listings.added(@counts(), other.counts_for(@shape))
   proved require @is_sound(), other.is_sound()
   claim is_built(result, sums, room.grown(@shape, slot_limit, sums))
 
-  if other.distinct > max(slot_limit, @shape.slots()) {
+  (source, more) = (other.source_for(@shape), other.shortened_for(@shape))
+
+  // A draft would hold all the entries that don't fit, at many times their size in a table.
+  if more.has_more_entries_than(source, max(slot_limit, @shape.slots())) {
     proof {
       other.sizes_are_right()
-      room.each_count_takes_a_slot(other.counts(), room.grown(@shape, slot_limit, sums))
-      room.higher_lists_take_more(other.counts(), sums, room.grown(@shape, slot_limit, sums))
+      room.each_count_takes_a_slot(more.bucketed_counts(), room.grown(@shape, slot_limit, sums))
+      room.higher_lists_take_more(
+        more.bucketed_counts(),
+        sums,
+        room.grown(@shape, slot_limit, sums),
+      )
     }
 
     return none
   }
 
-  @with_added(other.source_for(@shape), slot_limit, other)
+  @with_added(source, slot_limit, more)
 }
 
 // Like `merged`, for any entries that come in buckets.

@@ -38,3 +38,30 @@ Shortened is Bucketed {
     shortened(@table.bucket(source.bucket_bits, number), @dropped_bits)
   }
 }
+
+fn Table.shortened_for(self, shape: Shape) -> Shortened {
+  require shape.fingerprint_bits() <= @shape.fingerprint_bits()
+
+  Shortened { table: self, dropped_bits: @shape.fingerprint_bits() - shape.fingerprint_bits() }
+}
+
+// A table's counts, with their fingerprints cut to a shape's length if they're longer.
+pub spec fn Table.counts_for(self, shape: Shape) -> [Int] {
+  pooling.pooled(@counts(), max(@shape.fingerprint_bits() - shape.fingerprint_bits(), 0))
+}
+
+fn Shortened.entries(self) -> List<Entry> { shortened(@table.entries().list(), @dropped_bits) }
+
+// If the table's own number doesn't settle it, this counts them, and stops once there are too many.
+fn Shortened.has_more_entries_than(self, source: Source, most: Int) -> Bool {
+  if @table.distinct <= most { return false }
+  if @dropped_bits == 0 { return true }
+
+  var found = 0
+  for number in 0..1 << source.bucket_bits {
+    found += @entries_of(source, number).size
+    if found > most { return true }
+  }
+
+  false
+}
