@@ -53,9 +53,8 @@ Refusal is Shown {
       :full => "the counts don't fit in the slots that the filter may have"
       :total_too_large =>
         "a filter's counts can't add up to more than 2^63 - 1, and nor can its skipped fragments"
-      :incompatible =>
-        "filters can't be merged unless they have the same seed and fingerprint_bits, "
-          + "and the same reading"
+      :incompatible => "a filter can't be merged in unless it has the same seed and reading, "
+        + "and either at least as many fingerprint_bits or no counts"
       :invalid_slots(slots) =>
         "a filter can't have {slots} slots: that isn't a power of two from 64 to 2^48, "
           + "below 2^fingerprint_bits"
@@ -86,6 +85,9 @@ pub type Filter {
 
 // The count of every fingerprint, from the lowest to the highest. Only claims can use this.
 pub spec fn Filter.counts(self) -> [Int] { @table.counts() }
+
+// The same, with each fingerprint cut to another filter's length if it's longer.
+pub spec fn Filter.counts_for(self, other: Filter) -> [Int] { @table.counts_for(other.table.shape) }
 
 pub spec fn Filter.fingerprint_of(self, fragment: [u8]) -> u64 {
   claim result < @counts().size
@@ -365,20 +367,21 @@ pub fn Filter.resize(edit self, slots: Int) fails Refusal {
   @table = @table.resized(resized) else fail :full
 }
 
-// Whether the two filters read and fingerprint each fragment in the same way. Their sizes may
-// differ.
+// Whether the other filter can be merged into this one, given room. It needs the same seed and
+// reading. If it has any counts, its fingerprints can't be shorter, since nothing would tell which
+// of this filter's each count belongs to.
 pub fn Filter.is_compatible(self, other: Filter) -> Bool {
   @seed == other.seed
-    and @fingerprint_bits() == other.fingerprint_bits()
     and @reading == other.reading
+    and (other.fingerprint_bits() >= @fingerprint_bits() or other.total == 0)
 }
 
 // Adds all of another filter's counts to this one, which grows as it would for the fragments
-// themselves. It reads the other's table from end to end, and rebuilds this one unless the other
-// has few counts beside its size.
+// themselves, and keeps its own fingerprint length. It reads the other's table from end to end, and
+// rebuilds this one unless the other has few counts beside its size.
 pub fn Filter.merge(edit self, other: Filter) fails Refusal {
   spec before = old self
-  spec wanted = listings.added(before.counts(), other.counts())
+  spec wanted = listings.added(before.counts(), other.counts_for(before))
   spec overflows = max(before.total + other.total, before.skipped + other.skipped) > Int.max_value()
   claim if fails {
     identical(self, old self)
@@ -386,9 +389,11 @@ pub fn Filter.merge(edit self, other: Filter) fails Refusal {
     @total == old @total + other.total and @skipped == old @skipped + other.skipped
   }
 
+  claim every fragment: List<u8> { @fingerprint_of(fragment) == before.fingerprint_of(fragment) }
+  claim (fails Refusal.incompatible) == not before.is_compatible(other)
   claim (fails Refusal.incompatible)
     == (old @seed != other.seed
-      or (old self).fingerprint_bits() != other.fingerprint_bits()
+      or (before.fingerprint_bits() > other.fingerprint_bits() and other.total > 0)
       or old @reading != other.reading)
   claim if succeeds { @has_grown_for(wanted, before) }
   claim if before.is_compatible(other) {
@@ -401,7 +406,7 @@ pub fn Filter.merge(edit self, other: Filter) fails Refusal {
   if not @is_compatible(other) { fail :incompatible }
   total = @total.checked_add(other.total) else fail :total_too_large
   skipped = @skipped.checked_add(other.skipped) else fail :total_too_large
-  if not @table.merge(other.table, @growth_limit) { fail :full }
+  if other.total > 0 and not @table.merge(other.table, @growth_limit) { fail :full }
   @total = total
   @skipped = skipped
 }

@@ -195,7 +195,9 @@ test "a slot costs the bytes for its remainder and 4 bits, and 3.5 bits more" {
 
 test "a refusal says what was wrong" {
   expect "{Refusal.invalid_slots(100)}".starts_with("a filter can't have 100 slots")
-  expect "{Refusal.incompatible}".contains("the same seed and fingerprint_bits")
+  expect "{Refusal.incompatible}".ends_with(
+    "the same seed and reading, and either at least as many fingerprint_bits or no counts"
+  )
 }
 
 test "reads are counted as their overlapping fragments" {

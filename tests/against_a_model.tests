@@ -2,7 +2,7 @@
 // it.
 import random
 import xxh
-import ../fragment_counter { Filter, Options, Reading, Refusal }
+import ../fragment_counter { Filter, FingerprintBits, Options, Reading, Refusal }
 import ../table/model { Counts }
 import ./dna
 
@@ -17,6 +17,7 @@ type Step =
   | add(Sample)
   | add_reads(Sample, FragmentSize)
   | merge(Sample)
+  | merge_other_length(Sample, FingerprintBits)
   | merge_other_seed
   | resize(SizeBits)
 
@@ -122,8 +123,8 @@ fn check_add_reads(edit filter: Filter, edit pond: Pond, sample: Sample, length:
     })
 }
 
-fn check_merge(edit filter: Filter, edit pond: Pond, sample: Sample) {
-  var other = Filter.new(Options { fingerprint_bits: pond.bits, reading: pond.reading })
+fn check_merge(edit filter: Filter, edit pond: Pond, sample: Sample, bits: Int) {
+  var other = Filter.new(Options { fingerprint_bits: bits, reading: pond.reading })
   var taken = List<(Text, Int)>()
   for (fragment, times) in sample.fragments(pond.reading) {
     if not pond.is_clear(fragment) {
@@ -137,7 +138,12 @@ fn check_merge(edit filter: Filter, edit pond: Pond, sample: Sample) {
   }
 
   before = copy filter
-  if pond.after(taken) is some(after) {
+  is_compatible = bits >= pond.bits or not taken.any(((fragment, _)) => pond.is_clear(fragment))
+  expect filter.is_compatible(other) == is_compatible
+  if not is_compatible {
+    expect filter.merge(other) fails :incompatible
+    expect filter == before
+  } else if pond.after(taken) is some(after) {
     filter.merge(other)
     pond = after
   } else {
@@ -184,7 +190,8 @@ fn check_steps(reading: Reading, bits: Bits, limit_bits: SizeBits, steps: Steps)
         check_add(edit filter, edit pond, fragment, times)
       }
       :add_reads(sample, length) => check_add_reads(edit filter, edit pond, sample, length)
-      :merge(sample) => check_merge(edit filter, edit pond, sample)
+      :merge(sample) => check_merge(edit filter, edit pond, sample, bits)
+      :merge_other_length(sample, length) => check_merge(edit filter, edit pond, sample, length)
       :merge_other_seed => {
         other = Filter.new(Options { fingerprint_bits: bits, seed: 1, reading })
         expect filter.merge(other) fails Refusal.incompatible
