@@ -48,6 +48,11 @@ fn compare(reads: [[u8]], options: Options) {
 
   north.add_reads(reads[..reads.size / 3], fragment_length)
   south.add_reads(reads[reads.size / 3..], fragment_length)
+  var mixed = copy north, longer = Filter.new(Options { ..options, fingerprint_bits: 64 })
+  longer.add_reads(reads[reads.size / 3..], fragment_length)
+  mixed.merge(longer)
+  check(described(mixed) == described(one_by_one), "merging longer fingerprints differs")
+
   north.merge(south)
   check(described(north) == described(one_by_one), "merging differs")
   check(north.total + north.skipped == counts.sum(own => own.size), "a fragment was lost")

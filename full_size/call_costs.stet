@@ -13,7 +13,7 @@ const most_slowdown = 15
 // What keeps a filter from doubling.
 type Bound = no_bound | growth_limit | fingerprint_bits
 type Fullness = roomy | nearly_full | full
-type Call = add | count | add_reads | count_reads | summarize_reads | merge
+type Call = add | count | add_reads | count_reads | summarize_reads | merge | merge_longer
 type Input = known | unknown
 
 // A filter, and the bases whose fragments it has counted.
@@ -78,7 +78,8 @@ fn usual_time(edit rng: random.Rng, pond: Pond, call: Call, input: Input) -> Dur
       :unknown => random_bases(edit rng, size)
     }
 
-    var sample = Filter.new(pond.options)
+    fingerprint_bits = if call is :merge_longer { 64 } else { pond.options.fingerprint_bits }
+    var sample = Filter.new(Options { ..pond.options, fingerprint_bits })
     sample.add_reads([bases], fragment_length)
     start = Clock.monotonic()
     answer = make_call(edit filter, call, bases, sample) catch :full { filter.total }
@@ -101,7 +102,7 @@ fn make_call(edit filter: Filter, call: Call, bases: [u8], sample: Filter) -> In
     :summarize_reads => return filter.summarize_reads([bases], fragment_length, own => own.sum())[0]
     :add => _ = filter.add(bases[..fragment_length])
     :add_reads => filter.add_reads([bases], fragment_length)
-    :merge => filter.merge(sample)
+    :merge | :merge_longer => filter.merge(sample)
   }
 
   filter.total
