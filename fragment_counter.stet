@@ -12,6 +12,7 @@ import xxh
 import ./reads/fragments { Fragments, Hasher, fragments_in }
 import ./reads/spelling
 import ./tallying { share_size }
+import ./table/bits
 import ./table/listings
 import ./table/room
 import ./runs { Table }
@@ -87,7 +88,18 @@ pub type Filter {
 pub spec fn Filter.counts(self) -> [Int] { @table.counts() }
 
 // The same, with each fingerprint cut to another filter's length if it's longer.
-pub spec fn Filter.counts_for(self, other: Filter) -> [Int] { @table.counts_for(other.table.shape) }
+pub spec fn Filter.counts_for(self, other: Filter) -> [Int] {
+  claim result.sum() == @total and every count in result { count >= 0 }
+  claim if @fingerprint_bits() <= other.fingerprint_bits() {
+    result == @counts()
+  } else {
+    result.size == other.counts().size
+  }
+
+  proof @table.cutting_keeps_the_total(other.table.shape)
+
+  @table.counts_for(other.table.shape)
+}
 
 pub spec fn Filter.fingerprint_of(self, fragment: [u8]) -> u64 {
   claim result < @counts().size
@@ -396,6 +408,10 @@ pub fn Filter.merge(edit self, other: Filter) fails Refusal {
       or (before.fingerprint_bits() > other.fingerprint_bits() and other.total > 0)
       or old @reading != other.reading)
   claim if succeeds { @has_grown_for(wanted, before) }
+  claim if succeeds and other.fingerprint_bits() == before.fingerprint_bits() {
+    @counts() == listings.added(before.counts(), other.counts())
+  }
+
   claim if before.is_compatible(other) {
     succeeds == (not overflows and before.has_room_for(wanted))
       and if fails refusal {
@@ -406,6 +422,12 @@ pub fn Filter.merge(edit self, other: Filter) fails Refusal {
   if not @is_compatible(other) { fail :incompatible }
   total = @total.checked_add(other.total) else fail :total_too_large
   skipped = @skipped.checked_add(other.skipped) else fail :total_too_large
+  proof {
+    @table.sizes_are_right()
+    other.table.cutting_keeps_the_total(@table.shape)
+    prove if other.total == 0 { wanted == @counts() }
+  }
+
   if other.total > 0 and not @table.merge(other.table, @growth_limit) { fail :full }
   @total = total
   @skipped = skipped

@@ -1,4 +1,5 @@
-// How a filter grows over several adds, which proved.stet relies on. None of this is compiled.
+// How a filter grows over several adds or a merge, which proved.stet relies on. None of this is
+// compiled.
 part of fragment_counter
 
 internal spec fn Filter.can_add_each(self, fingerprints: [u64]) -> Bool {
@@ -60,6 +61,20 @@ internal proof fn Filter.same_fingerprints_add_the_same(self, own: [u64], others
 
   room.each_adds_one(@counts(), own)
   room.each_adds_one(@counts(), others)
+}
+
+// A fragment's fingerprint is the leading bits of a longer one.
+internal proof fn Filter.fingerprint_is_a_prefix(self, other: Filter, fragment: [u8]) {
+  spec dropped_bits = other.fingerprint_bits() - @fingerprint_bits()
+
+  require dropped_bits >= 0, @is_compatible(other)
+
+  claim @fingerprint_of(fragment) == other.fingerprint_of(fragment) >> dropped_bits
+
+  spec hash = xxh.xxh64_spec(@reading.spelled(fragment), @seed)
+  prove @fingerprint_of(fragment) == hash >> (64 - @fingerprint_bits())
+  prove other.fingerprint_of(fragment) == hash >> (64 - other.fingerprint_bits())
+  bits.two_shifts_are_one(hash, 64 - other.fingerprint_bits(), dropped_bits)
 }
 
 // Whether an exact filter has this one's counts, size and other options.

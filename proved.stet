@@ -3,6 +3,8 @@
 import ./fragment_counter { Count, Filter, FragmentLength, Options, Reading, Refusal }
 import ./reads/fragments { Hasher }
 import ./reads/proofs/turning { is_same_dna }
+import ./table/pooling
+import ./table/room
 
 pub data Sighting { fragment: List<u8>, times: Count }
 
@@ -27,6 +29,7 @@ fn feed(edit pond: Filter, sample: [Sighting]) fails Refusal {
   spec before = old pond
   claim pond.seed == before.seed and pond.fingerprint_bits() == before.fingerprint_bits()
   claim pond.reading == before.reading
+  claim if succeeds { pond.total >= before.total + sample.size }
   claim if succeeds {
     every seen in sample { before.reading.is_clear(seen.fragment) }
   }
@@ -38,6 +41,7 @@ fn feed(edit pond: Filter, sample: [Sighting]) fails Refusal {
   }
 
   for done, seen in sample {
+    invariant pond.total >= before.total + done
     invariant every earlier in sample[..done] { before.reading.is_clear(earlier.fragment) }
     invariant every at in 0..pond.counts().size {
       pond.counts()[at] == before.counts()[at] + times_hashed_to(before, sample[..done], at)
@@ -92,8 +96,39 @@ pub fn resizing_keeps_the_count(take pond: Filter, slots: Int, fragment: [u8]) -
   pond.count(fragment) == before
 }
 
+// A sample's counts under longer fingerprints pool into its counts under shorter ones.
+proof fn sample_is_pooled(
+  mine: Filter,
+  other: Filter,
+  sample: [Sighting],
+  counts: [Int],
+  fingerprint: Int,
+) {
+  spec dropped_bits = other.fingerprint_bits() - mine.fingerprint_bits()
+
+  require dropped_bits >= 0, mine.is_compatible(other), counts.size == other.counts().size
+  require every at in 0..counts.size { counts[at] == times_hashed_to(other, sample, at) }
+  decreases sample.size
+
+  claim pooling.pool(counts, dropped_bits, fingerprint, counts.size)
+    == times_hashed_to(mine, sample, fingerprint)
+
+  if sample.last() is some(last) {
+    spec longer = Int(other.fingerprint_of(last.fragment))
+    mine.fingerprint_is_a_prefix(other, last.fragment)
+    sample_is_pooled(
+      mine,
+      other,
+      sample[..sample.size - 1],
+      room.raised(counts, longer, -last.times),
+      fingerprint,
+    )
+    pooling.one_pool_is_raised(counts, longer, -last.times, dropped_bits, fingerprint, counts.size)
+  }
+}
+
 // Rule 4: merging gives the same counts as feeding both samples to one filter. The two filters may
-// have had any sizes.
+// have had any sizes, and any fingerprint lengths.
 pub fn merging_is_feeding_both(
   take north: Filter,
   south_options: Options,
@@ -108,8 +143,10 @@ pub fn merging_is_feeding_both(
   north.merge(south)
   feed(edit both, south_sample)
 
-  prove times_hashed_to(empty, south_sample, first.fingerprint_of(fragment))
-    == times_hashed_to(first, south_sample, first.fingerprint_of(fragment))
+  proof if south.fingerprint_bits() >= first.fingerprint_bits() {
+    sample_is_pooled(first, empty, south_sample, south.counts(), first.fingerprint_of(fragment))
+  }
+
   north.count(fragment) == both.count(fragment)
 }
 

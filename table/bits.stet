@@ -91,3 +91,8 @@ pub proof fn no_high_bits(word: u64, size: Int) {
   require 0 <= size < 64, every k in 0..64 { k < size or not has_bit(word, k) }
   claim word >> size == 0 by bits
 }
+
+pub proof fn two_shifts_are_one(word: u64, first: Position, second: Position) {
+  require first + second < 64
+  claim (word >> first) >> second == word >> (first + second) by bits
+}

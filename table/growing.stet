@@ -88,17 +88,14 @@ internal fn Table.merge(edit self, other: Table, slot_limit: Int) -> Bool {
     identical(self, before)
   }
 
+  proof other.cutting_keeps_the_total(@shape)
   if @dwarfs(other.distinct) {
     entries = other.shortened_for(@shape).entries()
     proof {
       @sizes_are_right()
-      other.sizes_are_right()
-      listings.listed_lists_them(other.counts(), 0, other.counts().size)
-      listings.listing_is_tallying(entries, other.counts(), 0, other.counts().size)
-      listings.spreading_keeps_the_sizes(entries, 0, other.counts().size, @shape)
+      listings.listing_is_tallying(entries, other.counts_for(@shape), 0, @counts().size)
     }
 
-    prove listings.spread(entries, 0, other.counts().size) == other.counts()
     prove listings.with_entries(@counts(), entries) == sums
     return @add_few(entries, slot_limit)
   }

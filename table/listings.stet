@@ -64,6 +64,16 @@ pub proof fn listed_in_two_parts(counts: [Int], from: Int, middle: Int, to: Int)
   if middle < to { listed_in_two_parts(counts, from, middle, to - 1) }
 }
 
+pub proof fn each_entry_has_a_count(counts: [Int], from: Int, to: Int) {
+  require 0 <= from <= to <= counts.size
+  decreases to - from
+  claim counts[..from].count(count => count > 0) + listed(counts, from, to).size
+    <= counts[..to].count(count => count > 0)
+    <= counts.count(count => count > 0)
+
+  if from < to { each_entry_has_a_count(counts, from, to - 1) }
+}
+
 // Where one of 2^bucket_bits equal ranges of fingerprints starts.
 pub spec fn bucket_start(number: Int, bucket_bits: Int, fingerprint_bits: Int) -> Int {
   number * (1 << max(fingerprint_bits - bucket_bits, 0))

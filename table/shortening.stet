@@ -7,17 +7,32 @@ part of runs
 // Drops the low bits of fingerprints that are in order, and adds up the counts that land on one.
 // Each sum has to fit in an Int.
 fn shortened(take entries: List<Entry>, dropped_bits: bits.Position) -> List<Entry> {
+  proved require are_in_order(entries)
+  claim pooling.is_pooled(result, entries, dropped_bits) and result.size <= entries.size
+
   if dropped_bits == 0 { return entries }
 
   var sums = List<Entry>()
   sums.reserve(entries.size)
-  for entry in entries {
+  for number, entry in entries {
+    invariant pooling.is_pooled(sums, entries[..number], dropped_bits) and sums.size <= number
+    invariant every sum in sums {
+      number > 0 and sum.fingerprint <= entries[number - 1].fingerprint >> dropped_bits
+    }
+
+    spec before = sums
     fingerprint = entry.fingerprint >> dropped_bits
     if sums.last()?.fingerprint == fingerprint {
       sums[sums.size - 1].count += entry.count
     } else {
       sums.push(Entry { fingerprint, count: entry.count })
     }
+
+    prove every at in 0..1 << 64 {
+      tally(sums, at) == tally(before, at) + if at == fingerprint { Int(entry.count) } else { 0 }
+    }
+
+    prove entries[..number + 1][..number] == entries[..number]
   }
 
   sums
@@ -35,7 +50,29 @@ Shortened is Bucketed {
   }
 
   fn entries_of(self, source: Source, number: Size) -> List<Entry> {
-    shortened(@table.bucket(source.bucket_bits, number), @dropped_bits)
+    entries = @table.bucket(source.bucket_bits, number)
+    spec longer = entries
+    sums = shortened(entries, @dropped_bits)
+    proof {
+      @keeps_the_total()
+      pooling.buckets_line_up(number, source.bucket_bits, source.fingerprint_bits, @dropped_bits)
+      pooling.buckets_line_up(
+        number + 1,
+        source.bucket_bits,
+        source.fingerprint_bits,
+        @dropped_bits,
+      )
+      pooling.listing_is_pooled(
+        sums,
+        longer,
+        @table.counts(),
+        @dropped_bits,
+        listings.bucket_start(number, source.bucket_bits, source.fingerprint_bits),
+        listings.bucket_start(number + 1, source.bucket_bits, source.fingerprint_bits),
+      )
+    }
+
+    sums
   }
 }
 
@@ -50,16 +87,88 @@ pub spec fn Table.counts_for(self, shape: Shape) -> [Int] {
   pooling.pooled(@counts(), max(@shape.fingerprint_bits() - shape.fingerprint_bits(), 0))
 }
 
-fn Shortened.entries(self) -> List<Entry> { shortened(@table.entries().list(), @dropped_bits) }
+spec fn Shortened.is_sound(self) -> Bool {
+  @table.is_sound() and @dropped_bits <= @table.shape.fingerprint_bits()
+}
+
+proof fn Shortened.keeps_the_total(self) {
+  require @is_sound()
+
+  spec counts = @bucketed_counts()
+  claim counts.size == 1 << (@table.shape.fingerprint_bits() - @dropped_bits)
+  claim counts.size * (1 << @dropped_bits) == @table.counts().size
+  claim counts.sum() == @table.counts().sum() and every count in counts { count >= 0 }
+
+  @table.sizes_are_right()
+  shift_of_sum(@table.shape.fingerprint_bits() - @dropped_bits, @dropped_bits)
+  pooling.no_count_is_lost(@table.counts(), @dropped_bits, @table.counts().size)
+}
+
+pub proof fn Table.cutting_keeps_the_total(self, shape: Shape) {
+  require @is_sound()
+  claim @counts_for(shape).sum() == @counts().sum()
+  claim every count in @counts_for(shape) { count >= 0 }
+  claim if @shape.fingerprint_bits() <= shape.fingerprint_bits() {
+    @counts_for(shape) == @counts()
+  } else {
+    @counts_for(shape).size == 1 << shape.fingerprint_bits()
+  }
+
+  @sizes_are_right()
+  pooling.no_bits_are_dropped(@counts())
+  if shape.fingerprint_bits() < @shape.fingerprint_bits() {
+    @shortened_for(shape).keeps_the_total()
+  }
+}
+
+fn Shortened.entries(self) -> List<Entry> {
+  spec counts = @bucketed_counts()
+  proved require @is_sound(), @table.counts().sum() <= Int.max_value()
+  claim lists(result, counts, 0, counts.size) and result.size <= @table.distinct
+
+  entries = @table.entries().list()
+  spec (longer, held) = (entries, @table.counts())
+  proof {
+    @table.sizes_are_right()
+    @keeps_the_total()
+    listings.listed_lists_them(held, 0, held.size)
+    listings.each_entry_has_a_count(held, 0, held.size)
+  }
+
+  sums = shortened(entries, @dropped_bits)
+  proof pooling.listing_is_pooled(sums, longer, held, @dropped_bits, 0, counts.size)
+  sums
+}
 
 // If the table's own number doesn't settle it, this counts them, and stops once there are too many.
 fn Shortened.has_more_entries_than(self, source: Source, most: Int) -> Bool {
+  spec counts = @bucketed_counts()
+  proved require @has_buckets(source.bucket_bits, source.fingerprint_bits)
+  claim if result { counts.count(count => count > 0) > most }
+
+  proof {
+    @table.sizes_are_right()
+    @keeps_the_total()
+    pooling.no_bits_are_dropped(@table.counts())
+  }
+
   if @table.distinct <= most { return false }
   if @dropped_bits == 0 { return true }
 
   var found = 0
   for number in 0..1 << source.bucket_bits {
-    found += @entries_of(source, number).size
+    spec from = listings.bucket_start(number, source.bucket_bits, source.fingerprint_bits)
+
+    invariant 0 <= from <= counts.size and found <= counts[..from].count(count => count > 0)
+
+    spec to = listings.bucket_start(number + 1, source.bucket_bits, source.fingerprint_bits)
+    entries = @entries_of(source, number)
+    proof {
+      listings.only_one_listing(entries, counts, from, to)
+      listings.each_entry_has_a_count(counts, from, to)
+    }
+
+    found += entries.size
     if found > most { return true }
   }
 
