@@ -72,8 +72,6 @@ internal proof fn Filter.fingerprint_is_a_prefix(self, other: Filter, fragment: 
   claim @fingerprint_of(fragment) == other.fingerprint_of(fragment) >> dropped_bits
 
   spec hash = xxh.xxh64_spec(@reading.spelled(fragment), @seed)
-  prove @fingerprint_of(fragment) == hash >> (64 - @fingerprint_bits())
-  prove other.fingerprint_of(fragment) == hash >> (64 - other.fingerprint_bits())
   bits.two_shifts_are_one(hash, 64 - other.fingerprint_bits(), dropped_bits)
 }
 

@@ -41,7 +41,6 @@ fn feed(edit pond: Filter, sample: [Sighting]) fails Refusal {
   }
 
   for done, seen in sample {
-    invariant pond.total >= before.total + done
     invariant every earlier in sample[..done] { before.reading.is_clear(earlier.fragment) }
     invariant every at in 0..pond.counts().size {
       pond.counts()[at] == before.counts()[at] + times_hashed_to(before, sample[..done], at)

@@ -69,14 +69,7 @@ proof fn others_add_nothing(
 }
 
 // Between equal lengths, pooling changes nothing.
-pub proof fn no_bits_are_dropped(counts: [Int]) {
-  claim pooled(counts, 0) == counts
-
-  prove every at in 0..counts.size { pool(counts, 0, at, counts.size) == counts[at] } by {
-    others_add_nothing(counts, 0, at, 0, at)
-    others_add_nothing(counts, 0, at, at + 1, counts.size)
-  }
-}
+pub proof fn no_bits_are_dropped(counts: [Int]) { claim pooled(counts, 0) == counts }
 
 pub proof fn no_count_is_lost(counts: [Int], dropped_bits: Int, end: Int) {
   require 0 <= dropped_bits < 64, 0 <= end <= counts.size, every count in counts { count >= 0 }
@@ -87,14 +80,11 @@ pub proof fn no_count_is_lost(counts: [Int], dropped_bits: Int, end: Int) {
 
   if end > 0 {
     no_count_is_lost(counts, dropped_bits, end - 1)
-    prove (end - 1) >> dropped_bits < counts.size >> dropped_bits
     prove pools(counts, dropped_bits, end) == room.raised(
       pools(counts, dropped_bits, end - 1),
       (end - 1) >> dropped_bits,
       counts[end - 1],
     )
-  } else {
-    prove every count in pools(counts, dropped_bits, end) { count == 0 }
   }
 }
 
@@ -165,8 +155,6 @@ pub proof fn listing_is_pooled(
     tally(sums, at) == if from <= at < to { pool(counts, dropped_bits, at, counts.size) } else { 0 }
   } by {
     entries_fill_the_pool(entries, counts, dropped_bits, at, start, end)
-    others_add_nothing(counts, dropped_bits, at, 0, start)
-    others_add_nothing(counts, dropped_bits, at, start, end)
     others_add_nothing(counts, dropped_bits, at, end, counts.size)
   }
 
@@ -190,7 +178,4 @@ pub proof fn buckets_line_up(
   claim 0 <= start <= 1 << fingerprint_bits
   claim start * (1 << dropped_bits)
     == listings.bucket_start(number, bucket_bits, fingerprint_bits + dropped_bits)
-
-  shift_of_sum(bucket_bits, fingerprint_bits - bucket_bits)
-  shift_of_sum(fingerprint_bits - bucket_bits, dropped_bits)
 }

@@ -125,7 +125,6 @@ internal fn Table.merged(self, other: Table, slot_limit: Int) -> Table? {
   // A draft would hold all the entries that don't fit, at many times their size in a table.
   if more.has_more_entries_than(source, max(slot_limit, @shape.slots())) {
     proof {
-      @sizes_are_right()
       more.keeps_the_total()
       room.each_count_takes_a_slot(more.bucketed_counts(), room.grown(@shape, slot_limit, sums))
       room.higher_lists_take_more(

@@ -28,11 +28,10 @@ fn shortened(take entries: List<Entry>, dropped_bits: bits.Position) -> List<Ent
       sums.push(Entry { fingerprint, count: entry.count })
     }
 
+    // Either way, just this fingerprint's sum has risen, by the entry's count.
     prove every at in 0..1 << 64 {
       tally(sums, at) == tally(before, at) + if at == fingerprint { Int(entry.count) } else { 0 }
     }
-
-    prove entries[..number + 1][..number] == entries[..number]
   }
 
   sums
@@ -99,7 +98,6 @@ proof fn Shortened.keeps_the_total(self) {
   claim counts.size * (1 << @dropped_bits) == @table.counts().size
   claim counts.sum() == @table.counts().sum() and every count in counts { count >= 0 }
 
-  @table.sizes_are_right()
   shift_of_sum(@table.shape.fingerprint_bits() - @dropped_bits, @dropped_bits)
   pooling.no_count_is_lost(@table.counts(), @dropped_bits, @table.counts().size)
 }
@@ -114,7 +112,6 @@ pub proof fn Table.cutting_keeps_the_total(self, shape: Shape) {
     @counts_for(shape).size == 1 << shape.fingerprint_bits()
   }
 
-  @sizes_are_right()
   pooling.no_bits_are_dropped(@counts())
   if shape.fingerprint_bits() < @shape.fingerprint_bits() {
     @shortened_for(shape).keeps_the_total()
@@ -129,8 +126,6 @@ fn Shortened.entries(self) -> List<Entry> {
   entries = @table.entries().list()
   spec (longer, held) = (entries, @table.counts())
   proof {
-    @table.sizes_are_right()
-    @keeps_the_total()
     listings.listed_lists_them(held, 0, held.size)
     listings.each_entry_has_a_count(held, 0, held.size)
   }
@@ -146,12 +141,7 @@ fn Shortened.has_more_entries_than(self, source: Source, most: Int) -> Bool {
   proved require @has_buckets(source.bucket_bits, source.fingerprint_bits)
   claim if result { counts.count(count => count > 0) > most }
 
-  proof {
-    @table.sizes_are_right()
-    @keeps_the_total()
-    pooling.no_bits_are_dropped(@table.counts())
-  }
-
+  proof pooling.no_bits_are_dropped(@table.counts())
   if @table.distinct <= most { return false }
   if @dropped_bits == 0 { return true }
 
