@@ -40,7 +40,8 @@ A filter can't give fragments back. To learn which ones recur, note the `standar
 | `add_reads(reads, fragment_length)` | Counts every overlapping fragment of each read, as `add` would, and skips the unclear ones. If they don't all fit, it counts none. A read that's shorter than a fragment has none. |
 | `count_reads(reads, fragment_length)` | Returns the counts of those fragments, in order, in one list. An unclear one has a 0 in its place. |
 | `summarize_reads(reads, fragment_length, summarize)` | Gives each read's counts to your function, and returns its answer for each read. Each core holds the counts of just one long read, or a few short ones. |
-| `merge(other)` | Adds another filter's counts, and its number skipped. The two need the same `seed`, `fingerprint_bits` and `reading`, as `is_compatible(other)` tells, but not the same size. |
+| `merge(other)` | Adds another filter's counts, and its number skipped. The other needs the same `seed` and `reading`, and either at least as many `fingerprint_bits` or no counts. Its size doesn't matter. |
+| `is_compatible(other)` | Tells whether the other filter has what `merge` needs. With different fingerprint lengths, the answer can depend on which of the two you ask. |
 | `resize(slots)` | Moves the counts to a larger or smaller table. |
 | `entries()` | Goes through each fingerprint and its count, in order. `fingerprint(fragment)` gives a fragment's. |
 | `total`, `distinct()`, `slots()`, `used_slots()`, `bytes()` | The sum of the counts, the number of fingerprints, and the table's size. |
@@ -71,10 +72,15 @@ A fragment has the fingerprint that an exact filter gives its standard spelling.
 
 With one strand or either, a fragment that holds any byte but A, C, G or T, in either case, is unclear, and has no standard spelling. `add_reads` skips just those fragments, and never joins the bases on either side of a bad byte. They take no room, and aren't in `total`. `fingerprint` gives for one what an exact filter would.
 
+## Merging different fingerprint lengths
+A filter keeps its own fingerprint length and other options in a merge, and the other filter isn't changed. Longer fingerprints are cut to its length, so each count goes to the fingerprint that its fragments have there. Counts that land on one fingerprint add up, and are one distinct fingerprint. The filter grows only as far as those sums need.
+
+Counts with shorter fingerprints are refused as `incompatible`. The missing bits are gone, so any place for such a count could leave one fragment too low, or another too high. So give a running tally the shortest length that any of your ponds has. To shorten one that you already have, merge it into a new filter of that length, with the same `seed` and `reading`. More of its fragments may then share fingerprints, just as if they'd been tallied at that length.
+
 ## How it works
 A fingerprint's high bits choose its home slot, and the rest are its remainder. Remainders with the same home sit in a sorted run, which is found by rank over a bit for each home and select over a bit for each run's end. A lookup usually compares 32 slots at once, and then needs only rank to tell whether a match is in its run. A slot holds a remainder and a count up to 16, and a larger count takes more slots for its digits. Each slot costs its remainder's bits and 4 more, rounded up to whole bytes, and then 3.5 bits. Doubling moves one bit from the remainders to the homes. The code is in runs.stet and table/.
 
-`add_reads` hashes a read's fragments side by side, sorts the fingerprints of a large batch, and builds the new table from them in order. With one strand or either, it first puts a stretch of the read in upper case, and for either it works out the other strand too. That code is in tallying.stet and reads/. A filter with at least 32 slots for each count that's merged into it isn't rebuilt: the slots that the counts need are worked out first, and then they're added in place. A few reads go into a nearly full filter in the same way. That's in table/few_entries.stet.
+`add_reads` hashes a read's fragments side by side, sorts the fingerprints of a large batch, and builds the new table from them in order. With one strand or either, it first puts a stretch of the read in upper case, and for either it works out the other strand too. That code is in tallying.stet and reads/. A filter with at least 32 slots for each count that's merged into it isn't rebuilt: the slots that the counts need are worked out first, and then they're added in place. A few reads go into a nearly full filter in the same way. That's in table/few_entries.stet. Cutting fingerprints short keeps them in order, so a merge does it as it reads the other table, in table/shortening.stet.
 
 ## Speed and memory
 bench/survey.stet surveys two made-up ponds, with ten million fragments of 31 bases in each sample and the default options. These are its times on four cores of a shared Xeon with AVX-512, where they drift by a third or more. To time your machine, run `stet build bench/survey.stet -o tmp/survey && tmp/survey`.
@@ -92,6 +98,8 @@ bench/survey.stet surveys two made-up ponds, with ten million fragments of 31 ba
 
 Those filters are exact. On reads of 150 bases, with or without Ns, adding or looking up whole reads takes about as long with one strand, and about half as long again with either. At worst, as with reads of just 31 bases or a tiny genome, it's about twice as long. Peak memory is the same to within a few MB.
 
+Merging in three million distinct fragments with longer fingerprints takes about as long as with equal ones: 20 to 25 ms into a tally of the same size, and 200 ms into a filter of 2^27 slots, where they're added one by one.
+
 A pond's filter takes 3.4 bytes for each distinct fragment, and the last one takes 4.1. That's highest just after a doubling, in small tables, whose remainders are longer, and when most counts are over 16. With all three, 250,000 fragments that are each seen 40 times take 14 bytes each.
 
 Time what `stet build` makes. A development build, as from `stet run`, does vector work a lane at a time, and an add there takes about a microsecond.
@@ -105,7 +113,8 @@ These are proved of the real code, vectors and parallel loops included, for ever
 - Adding a clear fragment gives the counts and size that adding its standard spelling gives an exact filter.
 - With either strand, reverse-complementing any reads of a batch, or changing the case of any letter, changes no count, nor whether the batch is refused. Nor does doing so to a fragment that's looked up.
 - `add` raises that one fingerprint's count by `times` and returns the sum, which is what `count` then returns.
-- Resizing changes no count. Merging adds each fingerprint's two counts, which gives the same counts as feeding both samples to one filter.
+- Resizing changes no count. A merge that's accepted adds to each fingerprint's count all the other filter's counts whose fingerprints begin with it. That gives the same counts as feeding it the other's sample, whatever the other's fingerprint length.
+- A merge never changes the fingerprint that the filter gives a fragment, and one that's accepted adds the two totals. `is_compatible` says no exactly when the merge would be refused as `incompatible`.
 - `add_reads` gives the same counts, `slots()` and `used_slots()` as an `add` for each clear fragment, and is refused just if one of those would be, or `skipped` would overflow. It raises `total` by the number of clear fragments, and `skipped` by the number of others. Merging adds the two `skipped`, and `add` and `resize` leave it. `count_reads` returns what `count` would for each fragment, in order, and `summarize_reads` gives your function just each read's.
 - `entries()` gives each fingerprint whose count isn't 0, once and in order, with that count.
 - An insertion, a batch of reads, a resize or a merge that's refused leaves the filter exactly as it was.
@@ -119,12 +128,12 @@ These are proved of the real code, vectors and parallel loops included, for ever
 - The one about `summarize_reads` is proved for the functions that this project passes it. One of those returns the counts as they came.
 - They say nothing about time, and of memory only that `summarize_reads` looks up one read, or at most 2,048 fragments, at a time on each core.
 
-To a proof, a filter is a list with a count for every fingerprint. reads/spelling.stet says how a fragment is spelled, table/views.stet what the bytes mean, table/rows.stet what the slots mean, table/room.stet what fits, and table/soundness.stet what every table keeps true. The lemmas are in table/proofs/ and reads/proofs/. `stet prove --thorough` checks it all in a few minutes. A program that imports the package doesn't have to. Run it here and not there, since four lemmas about XXH64 may fail without the proofs that are saved in proofs/found/, which `stet add` doesn't copy.
+To a proof, a filter is a list with a count for every fingerprint. reads/spelling.stet says how a fragment is spelled, table/views.stet what the bytes mean, table/rows.stet what the slots mean, table/room.stet what fits, table/pooling.stet what becomes of counts whose fingerprints are cut short, and table/soundness.stet what every table keeps true. The lemmas are in table/proofs/ and reads/proofs/. `stet prove --thorough` checks it all in a few minutes. A program that imports the package doesn't have to. Run it here and not there, since four lemmas about XXH64 may fail without the proofs that are saved in proofs/found/, which `stet add` doesn't copy.
 
 ## What's only tested
 - That no call panics or runs forever. The tests compare generated calls with a plain Map, using short fingerprints, full tables and crowded homes, and try batches on both sides of a filter's last slot.
 - That the number of cores makes no difference. test/any_cores.sh runs each call that uses cores on 1, 2, 3, 7 and 16. test/many_reads.sh compares twenty million fragments, added as reads, with single adds. test/both_strands.sh compares ten million from both strands, with Ns, with an exact filter that's given their standard spellings.
-- Speed and size. test/ten_million.sh checks every count in three samples of ten million fragments, along with their time and `bytes()`. test/small_calls.sh tallies ten million through small batches and merges, and test/call_costs.sh checks that no small call slows down with the filter's size. test/reading_costs.sh checks that whole reads take at most three times as long with one strand or either as in an exact filter.
+- Speed and size. test/ten_million.sh checks every count in three samples of ten million fragments, along with their time and `bytes()`. test/small_calls.sh tallies ten million through small batches and merges, and test/call_costs.sh checks that no small call slows down with the filter's size. test/reading_costs.sh checks that whole reads take at most three times as long with one strand or either as in an exact filter. test/longer_merges.sh checks that merging in three million distinct fragments with longer fingerprints ends as adding their reads would, in under a second.
 - That a program can add the package without trusting it, and run the example above, in test/as_a_package.sh.
 
 Peak memory is only measured by hand, apart from one test of `summarize_reads`. Tallying ten million copies of one fragment (bench/repeats.stet) peaks at 48 MB, of which the reads take 14.
