@@ -109,24 +109,27 @@ Fragments that were chosen by their fingerprints, such as all those in one narro
 ## What's proved
 These are proved of the real code, vectors and parallel loops included, for every filter, in any reading, and any arguments. The claims are on each call in fragment_counter.stet, and those about several calls are in proved.stet.
 - A fragment's count is never lower than the number of times that it was added, in any spelling that the reading takes as the same. It's exactly that unless another fragment that was added has the same fingerprint, which is the leading bits of its standard spelling's XXH64 hash.
-- A fragment is unclear, and has its standard spelling, just as the Readings section says. An unclear one counts 0.
-- Adding a clear fragment gives the counts and size that adding its standard spelling gives an exact filter.
+- Which fragments are unclear, and the standard spelling of the others, are just as the Readings section says. An unclear fragment counts 0.
+- Adding a clear fragment gives the same counts, `slots()` and `used_slots()` as adding its standard spelling to an exact filter.
 - With either strand, reverse-complementing any reads of a batch, or changing the case of any letter, changes no count, nor whether the batch is refused. Nor does doing so to a fragment that's looked up.
 - `add` raises that one fingerprint's count by `times` and returns the sum, which is what `count` then returns.
-- Resizing changes no count. A merge that's accepted adds to each fingerprint's count all the other filter's counts whose fingerprints begin with it. That gives the same counts as feeding it the other's sample, whatever the other's fingerprint length.
-- A merge never changes the fingerprint that the filter gives a fragment, and one that's accepted adds the two totals. `is_compatible` says no exactly when the merge would be refused as `incompatible`.
-- `add_reads` gives the same counts, `slots()` and `used_slots()` as an `add` for each clear fragment, and is refused just if one of those would be, or `skipped` would overflow. It raises `total` by the number of clear fragments, and `skipped` by the number of others. Merging adds the two `skipped`, and `add` and `resize` leave it. `count_reads` returns what `count` would for each fragment, in order, and `summarize_reads` gives your function just each read's.
+- `add_reads` gives the same counts, `slots()` and `used_slots()` as an `add` for each clear fragment. It's refused exactly when one of those would be, or `skipped` would overflow. It raises `total` by the number of clear fragments, and `skipped` by the number of others.
+- `count_reads` returns what `count` would for each fragment, in order. `summarize_reads` gives your function those counts, one read at a time.
 - `entries()` gives each fingerprint whose count isn't 0, once and in order, with that count.
+- Resizing changes no count. Neither `resize` nor `add` changes `skipped`.
+- A merge that's accepted gives the same counts as adding the other filter's sample would, even if the other's fingerprints are longer. It adds the two totals, and the two `skipped`. It never changes the fingerprint that your filter gives a fragment.
+- A merge is refused as `incompatible` exactly when the seeds or readings differ, or the other filter has counts and shorter fingerprints. `is_compatible` says no in just those cases.
 - An insertion, a batch of reads, a resize or a merge that's refused leaves the filter exactly as it was.
-- A call is refused as `full` just if the counts would need over 15 in 16 slots at every size that it may use. A filter doubles only as often as its counts need. The other refusals come exactly when the Calls section says.
+- A call is refused as `full` only if the counts would need over 15 in 16 slots at every size that it may use. Even with no `growth_limit`, that's at most 2^(`fingerprint_bits` - 1) slots. The other refusals come exactly when the Calls section says.
+- A filter doubles only as often as its counts need.
 - `total` is the sum of the counts, `distinct()` is how many aren't 0, and `used_slots()` is the slots that they need.
-- The code never finds that it's out of room after it has judged that there's enough. So one doubling is always enough for an `add`, a batch that's sure to fit does fit, and so does what's left over when a table is rebuilt.
+- A call that has judged that its counts will fit never runs out of slots partway through.
 
 ### Where the proofs stop
 - Apart from that last one, they're about calls that return. Some 100 indexes, sums and conversions are checked at run time, and would panic if they were wrong. It isn't proved that those never fail, or that each loop ends.
 - They take on trust the claims of Stet's own libraries, such as XXH64 and the sorts, and that a parallel loop gives a plain loop's result on any number of cores.
 - The one about `summarize_reads` is proved for the functions that this project passes it. One of those returns the counts as they came.
-- They say nothing about time, and of memory only that `summarize_reads` looks up one read, or at most 2,048 fragments, at a time on each core.
+- They say nothing about time or `bytes()`, and of memory only that `summarize_reads` looks up one read, or at most 2,048 fragments, at a time on each core.
 
 To a proof, a filter is a list with a count for every fingerprint. reads/spelling.stet says how a fragment is spelled, table/views.stet what the bytes mean, table/rows.stet what the slots mean, table/room.stet what fits, table/pooling.stet what becomes of counts whose fingerprints are cut short, and table/soundness.stet what every table keeps true. The lemmas are in table/proofs/ and reads/proofs/. `stet prove --thorough` checks it all in a few minutes. A program that imports the package doesn't have to. Run it here and not there, since four lemmas about XXH64 may fail without the proofs that are saved in proofs/found/, which `stet add` doesn't copy.
 
