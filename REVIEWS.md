@@ -31,7 +31,7 @@ programs, on four cores unless it says otherwise.
 4. **Rule 12, three times an exact filter's time, has no margin on reads of just 31 bases with many
    Ns.** With 1 base in 32 or 1 in 20 an N, `add_reads` with either strand usually took 2.5 to 2.8
    times as long, and 3.0 to 3.1 on one core. README.md says about twice at worst, and its test of
-   such reads has 1 in 200. Reads of 32 bases and over stayed under twice.
+   such reads has 1 in 200. On four cores, reads of 32 or 36 bases stayed under twice.
 5. **An allowed size can stop the caller's program,** as README.md says of running out of memory.
    `Filter.new` with 64-bit fingerprints and 2^48 slots did. Should that be a refusal?
 
