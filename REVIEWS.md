@@ -1,5 +1,50 @@
 # Reviews
 
+## 2027-01-07, a second look, at f01d71f
+One more bug, in memory. No wrong count or wrong refusal turned up. The code is the same as in the
+review below, so its bug and its questions are still open.
+
+### Bug: a merge that's refused as `full` takes five times the memory that README.md says
+- **Input:** make two filters with `growth_limit: 1 << 24` and the other options at their defaults.
+  Give each its own 15 million random fragments of 31 bases, so that each takes 41 MB. Merge one
+  into the other.
+- **Right answer:** the refusal `full`, with a peak of about 125 MB. README.md says that a merge
+  holds the old table and the new one together, and the limit keeps a new one to 41 MB. SPEC.md
+  says that what won't fit is refused with nothing changed.
+- **What it did:** it refused, but peaked at 596 MB, on one core or four. With no `growth_limit`,
+  the same merge is accepted and peaks at 175 MB. So the option that caps a filter's size more than
+  tripled the program's memory. Under `ulimit -d 500000`, the merge with no limit still succeeds,
+  but the limited one stops the program (`stopped: Memory`, exit code 102), and both tallies are
+  lost.
+- **At other sizes:** with ten million fragments each, the peak is 240 MB. With 120 million each and
+  a limit of 2^27, it's 4.7 GB for two filters of 327 MB, against 1.3 GB with no limit.
+- **A refused `resize` does it too.** Add 15 million fragments 40 times each to a filter of 2^25
+  slots, which takes 82 MB, and resize it to 2^24. That's refused, and peaks at 356 MB, where the
+  two tables come to 123 MB.
+
+### For the owner to decide
+1. **Rule 7, seconds however a sample is split, fails if each part starts as large as the tally.**
+   That happens when one `Options` with `slots: 1 << 24` is used for both. Ten million fragments in
+   parts of 1,000 then took 48 s, of which the merges took 20. With the default `slots` they took
+   2 s. The comment on `merge` says that it reads the other's whole table, but README.md says only
+   "Its size doesn't matter", and that adding little avoids a whole read. Should it warn of this?
+
+### What I tried
+The callers were separate programs that got the package by `stet add`.
+- Comparing entries, lookups, totals and `skipped` with a Python model that has its own XXH64, after
+  a batch and a merge. That covered each reading, 25 fragment lengths from 1 to 2,049, and 17, 34
+  and 64 bits, on reads with palindromes, mixed case and stray bytes. Plain, `--dev`, `--min`,
+  `--no-avx512` and release builds all agreed with it, on one core and four.
+- Sizes past 32 bits: 4.4 billion fragments in one batch, and resizing, adding, merging and looking
+  up in tables of 6 GB, with up to 2^32 slots.
+- Building filters inside the caller's own parallel loop, and calling filters from inside
+  `summarize_reads`, with texts and lists as its answers.
+- Timing tandem repeats with 22 periods from 1 to 100,000, ten million adds of up to 2^39 each into
+  tables that fill up, and rule 12 without AVX-512. None was slow.
+- README.md's advice on keeping a fraction by another seed, which works, and its rate of shared
+  fingerprints, which holds for all the fragments of 8, 10, 11 or 12 bases.
+- Negative, odd and extreme values of `slots` and `growth_limit`, README.md's example and the demo.
+
 ## 2027-01-07, at 39ee598
 One bug, in speed. No wrong count, wrong refusal or panic turned up. Times are of `stet build`
 programs, on four cores unless it says otherwise.
