@@ -1,5 +1,6 @@
 // A call that's refused as full may take one new table of the largest size allowed, and a little
 // room to work. This makes each call under that limit on its memory.
+import random
 import tasks
 import ../fragment_counter { Filter, FingerprintBits, Options, Refusal }
 import ./checks { check, nth_fragment }
@@ -7,10 +8,29 @@ import ./checks { check, nth_fragment }
 const million = 1_000_000
 const room_to_work = 3 * million
 
+// The largest size allowed in the drawn cases.
+const largest_slots = 1 << 22
+
 fn main() {
   merge_at_a_growth_limit()
   merge_into_short_fingerprints()
   resize_long_counts()
+
+  var rng = random.new(1)
+  bases = List.filled_by(20 * million, _ => "ACGT"[rng.below(4)])
+  for times in [1, 40] {
+    for percent_needed in [101, 107, 150, 300] {
+      case = Case {
+        fingerprint_bits: [30, 34, 64][rng.below(3)],
+        percent_used: [0, 10, 45, 90][rng.below(4)],
+        times,
+        percent_needed,
+        lacks_the_lowest: rng.below(2) == 0,
+      }
+
+      for call in Call.all { refuse(call, case, bases) }
+    }
+  }
 }
 
 fn merge_at_a_growth_limit() {
@@ -59,6 +79,62 @@ fn resize_long_counts() {
     },
     "resizing gave {refused}",
   )
+}
+
+type Call = merge | resize | add_reads
+
+data Case {
+  fingerprint_bits: FingerprintBits,
+
+  // The share of the largest table that my filter has used.
+  percent_used: Int,
+
+  // How often each fragment is seen. Counts of 40 take two slots.
+  times: Int,
+
+  // The slots that all the fragments need, as a share of those that the largest table has room for.
+  percent_needed: Int,
+
+  // Without the lowest fingerprints, the first few say nothing about the rest.
+  lacks_the_lowest: Bool,
+}
+
+fn refuse(call: Call, case: Case, bases: [u8]) {
+  Console.print("{call}: {case}")
+  options = Options { fingerprint_bits: case.fingerprint_bits, growth_limit: largest_slots }
+  one_percent = largest_slots / 16 * 15 / 100 / if case.times == 1 { 1 } else { 2 }
+  (own_end, end) = (case.percent_used * one_percent, case.percent_needed * one_percent)
+  mine = case.tally(bases, 0, own_end, options)
+  largest = table_bytes(case.fingerprint_bits, largest_slots)
+  ended = match call {
+    :merge => {
+      other = case.tally(bases, own_end, end, Options { fingerprint_bits: case.fingerprint_bits })
+      outcome(mine, largest, pond => pond.merge(other))
+    }
+    :resize => {
+      all = case.tally(bases, 0, end, Options { fingerprint_bits: case.fingerprint_bits })
+      outcome(all, largest, pond => pond.resize(largest_slots))
+    }
+    :add_reads => {
+      reads =
+        bases[own_end..own_end + case.percent_needed * largest_slots / 100].chunks(10_000).list()
+      outcome(mine, largest, pond => pond.add_reads(reads, 31))
+    }
+  }
+
+  check(ended.is_refused, "it was accepted")
+}
+
+// Counts the fragments of 31 bases that start in a range.
+fn Case.tally(self, bases: [u8], from: Int, to: Int, options: Options) -> Filter {
+  var pond = Filter.new(options)
+  for at in from..to {
+    fragment = bases[at..at + 31]
+    is_low = pond.fingerprint(fragment) >> (@fingerprint_bits - 8) == 0
+    if not (is_low and @lacks_the_lowest) { _ = pond.add(fragment, @times) }
+  }
+
+  pond
 }
 
 // Counts some of the thirteen-base fragments.
