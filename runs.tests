@@ -279,3 +279,16 @@ test "a large table's many entries fit in the smallest, if they land on few enou
 
   check_merge(Table.new(Shape { home_bits: 6, remainder_bits: 1 }), longer, each(0, 1024), sums)
 }
+
+// The first bucket is empty, so the first draft is far too small, and leaves most entries over.
+test "entries are counted once too many are left over, and are refused just if they don't fit" {
+  var table = Table.new(Shape { home_bits: 11, remainder_bits: 3 }), counts = Counts()
+  for number in 0..each(480, 481) {
+    counts[u64(4096 + 25 * number)] = try table.add(u64(4096 + 25 * number), 17)
+  }
+
+  source = Source { fingerprint_bits: 14, bucket_bits: 2, most_entries: table.distinct }
+  smallest = Shape { home_bits: 6, remainder_bits: 8 }
+  expect drafted(smallest, Source { ..source, bucket_bits: 0 }, table, false) is none
+  check_built(rebuilt(smallest, 1024, source, table), smallest.largest(1024), counts)
+}

@@ -6,7 +6,6 @@ import ../fragment_counter { Filter, FingerprintBits, Options, Refusal }
 import ./checks { check, nth_fragment }
 
 const million = 1_000_000
-const room_to_work = 3 * million
 
 // The largest size allowed in the drawn cases.
 const largest_slots = 1 << 22
@@ -37,7 +36,7 @@ fn merge_at_a_growth_limit() {
   limited = Options { growth_limit: 1 << 24 }
   mine = tally(0, 15 * million, limited)
   other = tally(15 * million, 30 * million, limited)
-  refused = outcome(mine, mine.bytes(), pond => pond.merge(other))
+  refused = outcome(mine, allowance(mine.bytes(), other), pond => pond.merge(other))
   check(
     refused == Outcome {
       is_refused: true,
@@ -49,7 +48,7 @@ fn merge_at_a_growth_limit() {
     "merging other fragments gave {refused}",
   )
 
-  accepted = outcome(mine, mine.bytes(), pond => pond.merge(mine))
+  accepted = outcome(mine, allowance(mine.bytes(), mine), pond => pond.merge(mine))
   check(
     accepted == Outcome { ..refused, is_refused: false, total: 30 * million },
     "merging the same fragments gave {accepted}",
@@ -59,7 +58,7 @@ fn merge_at_a_growth_limit() {
 fn merge_into_short_fingerprints() {
   mine = Filter.new(Options { fingerprint_bits: 24 })
   other = tally(0, 30 * million, Options {})
-  refused = outcome(mine, table_bytes(24, 1 << 23), pond => pond.merge(other))
+  refused = outcome(mine, allowance(table_bytes(24, 1 << 23), other), pond => pond.merge(other))
   check(
     refused == Outcome { is_refused: true, total: 0, distinct: 0, used_slots: 0, slots: 64 },
     "merging into 24 bits gave {refused}",
@@ -68,7 +67,7 @@ fn merge_into_short_fingerprints() {
 
 fn resize_long_counts() {
   mine = tally(0, 15 * million, Options {}, times: 40)
-  refused = outcome(mine, table_bytes(34, 1 << 24), pond => pond.resize(1 << 24))
+  refused = outcome(mine, allowance(table_bytes(34, 1 << 24), mine), pond => pond.resize(1 << 24))
   check(
     refused == Outcome {
       is_refused: true,
@@ -109,16 +108,16 @@ fn refuse(call: Call, case: Case, bases: [u8]) {
   ended = match call {
     :merge => {
       other = case.tally(bases, own_end, end, Options { fingerprint_bits: case.fingerprint_bits })
-      outcome(mine, largest, pond => pond.merge(other))
+      outcome(mine, allowance(largest, other), pond => pond.merge(other))
     }
     :resize => {
       all = case.tally(bases, 0, end, Options { fingerprint_bits: case.fingerprint_bits })
-      outcome(all, largest, pond => pond.resize(largest_slots))
+      outcome(all, allowance(largest, all), pond => pond.resize(largest_slots))
     }
     :add_reads => {
       reads =
         bases[own_end..own_end + case.percent_needed * largest_slots / 100].chunks(10_000).list()
-      outcome(mine, largest, pond => pond.add_reads(reads, 31))
+      outcome(mine, allowance(largest, mine), pond => pond.add_reads(reads, 31))
     }
   }
 
@@ -148,23 +147,26 @@ fn table_bytes(fingerprint_bits: FingerprintBits, slots: Int) -> Size {
   Filter.new(Options { fingerprint_bits, slots }).bytes()
 }
 
+// As README.md says, the room to work is a MB, and a tenth of the largest table that's read or
+// made.
+fn allowance(new_table: Size, given: Filter) -> Size {
+  new_table + million + max(new_table, given.bytes()) / 10
+}
+
 // How a call ended, and the filter's sizes after it.
 data Outcome { is_refused: Bool, total: Int, distinct: Int, used_slots: Int, slots: Int }
 
 // Makes a call on a copy of a filter, and fails if it runs out of memory.
-fn outcome(mine: Filter, largest_table: Size, call: fn(edit Filter) fails Refusal) -> Outcome {
-  tasks.isolated(
-    limits: tasks.Limits { memory: mine.bytes() + largest_table + room_to_work },
-    () => {
-      var pond = copy mine, is_refused = false
-      call(edit pond) catch :full { is_refused = true }
-      Outcome {
-        is_refused,
-        total: pond.total,
-        distinct: pond.distinct(),
-        used_slots: pond.used_slots(),
-        slots: pond.slots(),
-      }
-    },
-  )
+fn outcome(mine: Filter, allowed: Size, call: fn(edit Filter) fails Refusal) -> Outcome {
+  tasks.isolated(limits: tasks.Limits { memory: mine.bytes() + allowed }, () => {
+    var pond = copy mine, is_refused = false
+    call(edit pond) catch :full { is_refused = true }
+    Outcome {
+      is_refused,
+      total: pond.total,
+      distinct: pond.distinct(),
+      used_slots: pond.used_slots(),
+      slots: pond.slots(),
+    }
+  })
 }

@@ -95,7 +95,7 @@ internal fn Table.resized(self, shape: Shape) -> Table? {
   claim is_built(result, @counts(), shape)
 
   if @distinct > shape.capacity() { return none }
-  drafted(shape, @source_for(shape), self).finished()
+  built(shape, shape, 0, @source_for(shape), self)
 }
 
 // Describes a table's entries, for building one that has this shape or a larger one. A bucket can't
@@ -120,24 +120,19 @@ internal fn Table.merged(self, other: Table, slot_limit: Int) -> Table? {
   proved require @is_sound(), other.is_sound()
   claim is_built(result, sums, room.grown(@shape, slot_limit, sums))
 
-  (source, more) = (other.source_for(@shape), other.shortened_for(@shape))
-
-  // A draft would hold all the entries that don't fit, at many times their size in a table.
-  if more.has_more_entries_than(source, max(slot_limit, @shape.slots())) {
+  // Longer fingerprints may land on far fewer, but equal ones settle it.
+  if other.shape.fingerprint_bits() == @shape.fingerprint_bits()
+      and other.distinct > max(slot_limit, @shape.slots()) {
     proof {
-      more.keeps_the_total()
-      room.each_count_takes_a_slot(more.bucketed_counts(), room.grown(@shape, slot_limit, sums))
-      room.higher_lists_take_more(
-        more.bucketed_counts(),
-        sums,
-        room.grown(@shape, slot_limit, sums),
-      )
+      other.cutting_keeps_the_total(@shape)
+      room.each_count_takes_a_slot(other.counts(), room.grown(@shape, slot_limit, sums))
+      room.higher_lists_take_more(other.counts(), sums, room.grown(@shape, slot_limit, sums))
     }
 
     return none
   }
 
-  @with_added(source, slot_limit, more)
+  @with_added(other.source_for(@shape), slot_limit, other.shortened_for(@shape))
 }
 
 // Like `merged`, for any entries that come in buckets.
@@ -165,16 +160,75 @@ fn rebuilt<T: Bucketed>(smallest: Shape, slot_limit: Int, source: Source, counte
   claim is_built(result, counts, room.grown(smallest, slot_limit, counts))
 
   var sample = Census {}
-  for entry in counted.entries_of(source, 0) { sample.include(entry.count) }
+  sample.include_each(counted.entries_of(source, 0))
   scale = min(1 << source.bucket_bits, source.most_entries / max(sample.entries, 1))
-  var shape = fitting(smallest, slot_limit, sample, scale)
+  built(fitting(smallest, slot_limit, sample, scale), smallest, slot_limit, source, counted)
+}
+
+// Like `rebuilt`, with a guess at the shape.
+fn built<T: Bucketed>(
+  guess: Shape,
+  smallest: Shape,
+  slot_limit: Int,
+  source: Source,
+  counted: T,
+) -> Table? {
+  spec counts = counted.bucketed_counts()
+  proved require source.describes(counted, smallest), source.describes(counted, guess)
+  claim is_built(result, counts, room.grown(smallest, slot_limit, counts))
+
+  var shape = guess, is_sure_to_fit = false
   loop {
-    draft = drafted(shape, source, counted)
+    invariant source.describes(counted, shape)
+
+    draft = drafted(shape, source, counted, is_sure_to_fit) else {
+      shape = try shape_for(smallest, slot_limit, source, counted)
+      is_sure_to_fit = true
+      continue
+    }
+
     needed = fitting(smallest, slot_limit, draft.census, 1)
     proof draft.census.grows_as_the_counts_do(counts, smallest, slot_limit)
     if needed == shape { return draft.finished() }
     shape = needed
   }
+}
+
+// Returns the shape that the entries need, or none if they don't fit within the limit. It holds one
+// bucket at a time, and stops once there are too many.
+fn shape_for<T: Bucketed>(smallest: Shape, slot_limit: Int, source: Source, counted: T) -> Shape? {
+  spec counts = counted.bucketed_counts()
+  proved require source.describes(counted, smallest)
+  claim (result is not none) == room.can_fit(counts, smallest, slot_limit)
+  claim if result is some(shape) { shape == room.grown(smallest, slot_limit, counts) }
+
+  largest = smallest.largest(slot_limit)
+  proof {
+    room.largest_holds_the_most(counts, smallest, slot_limit)
+    room.capacity_is_15_in_16(largest)
+  }
+
+  var census = Census {}
+  for number in 0..1 << source.bucket_bits {
+    spec from = listings.bucket_start(number, source.bucket_bits, source.fingerprint_bits)
+
+    invariant 0 <= from <= counts.size and census.measures(counts[..from])
+    invariant room.fits(counts[..from], largest)
+
+    spec to = listings.bucket_start(number + 1, source.bucket_bits, source.fingerprint_bits)
+    spec before = census
+    entries = counted.entries_of(source, number)
+    census.include_each(entries)
+    proof census.measures_the_next(before, entries, counts, from, to, largest)
+    if census.slots(largest) > largest.capacity() { return none }
+  }
+
+  proof {
+    prove counts[..counts.size] == counts
+    census.grows_as_the_counts_do(counts, smallest, slot_limit)
+  }
+
+  fitting(smallest, slot_limit, census, 1)
 }
 
 // Doubles a shape until it has room for `scale` times what a census found, or can't be doubled
@@ -214,6 +268,16 @@ inline fn Census.include_digits(edit self, count: Count) {
   proof one_length_is_counted(self, old self, count)
 }
 
+fn Census.include_each(edit self, entries: [Entry]) {
+  claim @has_taken_in(old self, entries)
+
+  for number, entry in entries {
+    invariant @has_taken_in(old self, entries[..number])
+
+    @include(entry.count)
+  }
+}
+
 fn Census.include_all(edit self, other: Census) {
   claim @entries == old @entries + other.entries
   claim every shape: Shape {
@@ -245,10 +309,18 @@ fn Census.slots(self, shape: Shape) -> Size {
 // A table, the entries that have yet to be added to it, and a census of both.
 type Draft { table: Table, left_over: List<Entry>, census: Census }
 
-fn drafted<T: Bucketed>(shape: Shape, source: Source, counted: T) -> Draft {
+// An entry that's left over takes many times its size in a table, so a draft of entries that may
+// not fit keeps only this many from each stretch. Those that fit and are evenly spread hardly ever
+// leave more.
+const most_left_over = 128
+
+// Returns none if a stretch has more than that left over, unless the entries are sure to fit.
+fn drafted<T: Bucketed>(shape: Shape, source: Source, counted: T, is_sure_to_fit: Bool) -> Draft? {
   spec counts = counted.bucketed_counts()
   proved require source.describes(counted, shape)
-  claim result.table.shape == shape and result.is_sound() and result.counts() == counts
+  claim if result is some(draft) {
+    draft.table.shape == shape and draft.is_sound() and draft.counts() == counts
+  }
 
   stretch_bits = min(source.bucket_bits, shape.home_bits - 6)
   blocks_each = shape.slots() >> (6 + stretch_bits)
@@ -256,19 +328,21 @@ fn drafted<T: Bucketed>(shape: Shape, source: Source, counted: T) -> Draft {
   bytes_each = blocks_each * block_bytes(shape)
   proof stretches_cover_the_table(shape, source.bucket_bits, stretch_bits)
 
-  var groups = blank_groups(shape), stretches = List.filled(1 << stretch_bits, Written {})
+  var groups = blank_groups(shape), stretches = List<Written?>.filled(1 << stretch_bits, none)
   spec size = groups.size
   parallel.each_index(stretches.size, number => {
     invariant groups.size == size and stretches.size == 1 << stretch_bits
     invariant every at in (1 << stretch_bits) * bytes_each..size { groups[at] == 0 }
     invariant every done in 0..number {
-      stretches[done].is_stretch(
-        groups[done * bytes_each..(done + 1) * bytes_each],
-        counts,
-        done,
-        64 * blocks_each,
-        shape,
-      )
+      if stretches[done] is some(written) {
+        written.is_stretch(
+          groups[done * bytes_each..(done + 1) * bytes_each],
+          counts,
+          done,
+          64 * blocks_each,
+          shape,
+        )
+      }
     }
 
     stretches[number] = write_stretch(
@@ -279,13 +353,15 @@ fn drafted<T: Bucketed>(shape: Shape, source: Source, counted: T) -> Draft {
       buckets_each,
       source,
       counted,
+      is_sure_to_fit,
     )
   })
 
   var census = Census {}, left_over = List<Entry>()
+  left_over.reserve_exact(stretches.sum(stretch => stretch?.left_over.size else 0))
   spec var held = counts[..0]
   proof nothing_is_joined(groups, counts, shape)
-  for number, written in stretches {
+  for number, stretch in stretches {
     invariant are_joined(
       groups[..number * bytes_each],
       number * 64 * blocks_each,
@@ -296,6 +372,7 @@ fn drafted<T: Bucketed>(shape: Shape, source: Source, counted: T) -> Draft {
       shape,
     )
 
+    written = try stretch
     spec before = census
     census.include_all(written.census)
     proof stretch_is_joined(
@@ -307,14 +384,7 @@ fn drafted<T: Bucketed>(shape: Shape, source: Source, counted: T) -> Draft {
 
   table = Table { shape, groups, distinct: census.entries, used_slots: census.slots(shape) }
   proof table.stretches_make_a_table(held, census, left_over, counts)
-  for number, entry in left_over {
-    invariant every any_shape: Shape {
-      census.entries + census.digits(any_shape)
-        == room.slots_needed(held, any_shape) + listings.slots_taken(left_over[..number], any_shape)
-    }
-
-    census.include(entry.count)
-  }
+  census.include_each(left_over)
 
   draft = Draft { table, left_over, census }
   prove draft.counts() == counts
@@ -330,7 +400,8 @@ fn write_stretch<T: Bucketed>(
   buckets: Size,
   source: Source,
   counted: T,
-) -> Written {
+  is_sure_to_fit: Bool,
+) -> Written? {
   spec counts = counted.bucketed_counts()
   spec bucket_size = 1 << (source.fingerprint_bits - source.bucket_bits)
   proved require source.describes(counted, shape),
@@ -339,7 +410,7 @@ fn write_stretch<T: Bucketed>(
   proved require size % 16 == 0, groups.size == size / 16 * slots.size_of_group(shape.planes())
   proved require (number + 1) * size <= 1 << shape.home_bits,
     size * rows.per_home(shape) == buckets * bucket_size
-  claim result.is_stretch(groups, counts, number, size, shape)
+  claim if result is some(written) { written.is_stretch(groups, counts, number, size, shape) }
 
   var writer = Writer.new(shape, number * size, size)
   spec from = writer.from()
@@ -366,6 +437,7 @@ fn write_stretch<T: Bucketed>(
     )
     prove (bucket + 1) * bucket_size <= writer.to()
     writer.write(edit groups, entries)
+    if writer.written.left_over.size > most_left_over and not is_sure_to_fit { return none }
   }
 
   writer.finish(edit groups)

@@ -57,6 +57,15 @@ pub spec fn grown(shape: Shape, slot_limit: Int, counts: [Int]) -> Shape {
   grown(twice(shape), slot_limit, counts)
 }
 
+pub spec fn largest(shape: Shape, slot_limit: Int) -> Shape {
+  decreases shape.remainder_bits
+  claim result.home_bits + result.remainder_bits == shape.home_bits + shape.remainder_bits
+  claim result.home_bits >= shape.home_bits and not can_double(result, slot_limit)
+  claim result == shape or 1 << result.home_bits <= slot_limit
+
+  if can_double(shape, slot_limit) { largest(twice(shape), slot_limit) } else { shape }
+}
+
 pub spec fn can_fit(counts: [Int], shape: Shape, slot_limit: Int) -> Bool {
   fits(counts, grown(shape, slot_limit, counts))
 }
@@ -180,6 +189,17 @@ pub proof fn growing_in_steps(shape: Shape, slot_limit: Int, first: [Int], all: 
 
   higher_lists_take_more(first, all, shape)
   if can_double(shape, slot_limit) { growing_in_steps(twice(shape), slot_limit, first, all) }
+}
+
+// Counts that fit at any size within the limit fit at the largest.
+pub proof fn largest_holds_the_most(counts: [Int], shape: Shape, slot_limit: Int) {
+  decreases shape.remainder_bits
+  claim can_fit(counts, shape, slot_limit) == fits(counts, largest(shape, slot_limit))
+
+  if can_double(shape, slot_limit) {
+    doubling_adds_half(counts, shape)
+    largest_holds_the_most(counts, twice(shape), slot_limit)
+  }
 }
 
 // Counts that can't fit don't fit in any size from this one to the limit.

@@ -47,6 +47,18 @@ pub fn Shape.doubled(self, slot_limit: Int = Int.max_value()) -> Shape? {
   }
 }
 
+// Returns the shape that this one becomes, if it's doubled as often as it can be within the limit.
+pub fn Shape.largest(self, slot_limit: Int) -> Shape {
+  claim result == room.largest(self, slot_limit)
+
+  var shape = self
+  loop {
+    invariant room.largest(shape, slot_limit) == room.largest(self, slot_limit)
+
+    shape = shape.doubled(slot_limit) else return shape
+  }
+}
+
 pub inline fn Shape.fingerprint_bits(self) -> Int { @home_bits + @remainder_bits }
 
 pub inline fn Shape.slots(self) -> Size { 1 << @home_bits }

@@ -134,33 +134,3 @@ fn Shortened.entries(self) -> List<Entry> {
   proof pooling.listing_is_pooled(sums, longer, held, @dropped_bits, 0, counts.size)
   sums
 }
-
-// If the table's own number doesn't settle it, this counts them, and stops once there are too many.
-fn Shortened.has_more_entries_than(self, source: Source, most: Int) -> Bool {
-  spec counts = @bucketed_counts()
-  proved require @has_buckets(source.bucket_bits, source.fingerprint_bits)
-  claim if result { counts.count(count => count > 0) > most }
-
-  proof pooling.no_bits_are_dropped(@table.counts())
-  if @table.distinct <= most { return false }
-  if @dropped_bits == 0 { return true }
-
-  var found = 0
-  for number in 0..1 << source.bucket_bits {
-    spec from = listings.bucket_start(number, source.bucket_bits, source.fingerprint_bits)
-
-    invariant 0 <= from <= counts.size and found <= counts[..from].count(count => count > 0)
-
-    spec to = listings.bucket_start(number + 1, source.bucket_bits, source.fingerprint_bits)
-    entries = @entries_of(source, number)
-    proof {
-      listings.only_one_listing(entries, counts, from, to)
-      listings.each_entry_has_a_count(counts, from, to)
-    }
-
-    found += entries.size
-    if found > most { return true }
-  }
-
-  false
-}

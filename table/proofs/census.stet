@@ -26,6 +26,39 @@ spec fn Census.measures(self, counts: [Int]) -> Bool {
   }
 }
 
+// Whether a census is an earlier one, with these entries too.
+spec fn Census.has_taken_in(self, before: Census, entries: [Entry]) -> Bool {
+  every shape: Shape {
+    @entries + @digits(shape)
+      == before.entries + before.digits(shape) + listings.slots_taken(entries, shape)
+  }
+}
+
+// A census of the first few buckets measures the first few counts, which take no more than all do.
+proof fn Census.measures_the_next(
+  self,
+  before: Census,
+  entries: [Entry],
+  counts: [Int],
+  from: Int,
+  to: Int,
+  largest: Shape,
+) {
+  require lists(entries, counts, from, to), before.measures(counts[..from])
+  require @has_taken_in(before, entries)
+  claim @measures(counts[..to])
+  claim room.slots_needed(counts[..to], largest) <= room.slots_needed(counts, largest)
+
+  listings.listing_is_tallying(entries, counts, from, to)
+  prove listings.spread(entries, from, to - from) == counts[from..to]
+  prove counts[..to] == counts[..from] + counts[from..to] and counts == counts[..to] + counts[to..]
+  prove every shape: Shape {
+    @entries + @digits(shape) == room.slots_needed(counts[..to], shape)
+  } by {
+    listings.spreading_keeps_the_sizes(entries, from, to - from, shape)
+  }
+}
+
 spec fn Census.grown(self, shape: Shape, slot_limit: Int) -> Shape {
   decreases shape.remainder_bits
 
