@@ -298,6 +298,16 @@ test "a batch may take the last slot that the limit allows, and one more is refu
   pond.check_takes_just(room, pond.unlike_fragments(room + 3))
 }
 
+// With 15 of each, the batch has more fragments than even the largest table has slots.
+test "a batch that may not fit still grows only as far as its counts need" {
+  var pond = sample(0, each(0, 100, 300), Options { growth_limit: 1024 }), one_by_one = copy pond
+  fragments = List.filled_by(each(70, 200, 241, 480, 481, 900), fragment)
+  reads = fragments.map(bases => bases[..]).repeat(15)
+  pond.add_reads(reads, 12)
+  for bases in reads { _ = one_by_one.add(bases) }
+  expect pond == one_by_one
+}
+
 // These counts take 60 slots of 64, and would take 90 of 128.
 test "a batch is refused if it only fits until a doubling makes the old counts longer" {
   var pond = Filter.new(Options { fingerprint_bits: 8, growth_limit: 128 })

@@ -63,11 +63,50 @@ internal fn add_fragments(
     return table.add_few(entries, slot_limit)
   }
 
-  // Beside a batch this large, a copy costs little.
-  var trial = copy table
-  if not add_in_turn(edit trial, all, hasher, slot_limit) { return false }
-  table = trial
+  add_on_trial(edit table, all, hasher, slot_limit)
+}
+
+// Tries a batch that may not fit on a copy, which costs little beside a batch this large.
+//
+// A refusal may take just one table of the largest size, and a copy that doubled to that would hold
+// half as much again. So one that outgrows a quarter of that size is dropped, and the batch starts
+// over in the largest.
+fn add_on_trial(edit table: Table, all: Fragments, hasher: Hasher, slot_limit: Int) -> Bool {
+  spec wanted = room.with_each((old table).counts(), all.hashed(hasher))
+  proved require can_ask(table, all, hasher)
+  claim result == room.can_fit(wanted, old table.shape, slot_limit)
+  claim if result {
+    table.has_grown_for(wanted, old table.shape, slot_limit)
+  } else {
+    identical(table, old table)
+  }
+
+  largest = table.shape.largest(slot_limit)
+  proof {
+    table.sizes_are_right()
+    room.largest_holds_the_most(table.counts(), table.shape, slot_limit)
+    room.three_sizes_are_enough(wanted, table.shape, slot_limit, largest.slots() / 4)
+  }
+
+  if tried(copy table, all, hasher, largest.slots() / 4) is some(small) {
+    table = small
+    return true
+  }
+
+  if table.shape == largest { return false }
+  roomy = table.resized(largest) else impossible("a larger table has room for the old counts")
+  filled = tried(roomy, all, hasher, slot_limit) else return false
+  table = filled.resized(table.shape.largest(largest.slots() / 2)) else filled
   true
+}
+
+// Returns the table with all the fragments, or none if they don't fit.
+fn tried(take table: Table, all: Fragments, hasher: Hasher, slot_limit: Int) -> Table? {
+  spec wanted = room.with_each((old table).counts(), all.hashed(hasher))
+  proved require can_ask(table, all, hasher)
+  claim runs.is_built(result, wanted, room.grown(old table.shape, slot_limit, wanted))
+
+  if add_in_turn(edit table, all, hasher, slot_limit) { table } else { none }
 }
 
 fn add_in_rounds(edit table: Table, all: Fragments, hasher: Hasher, slot_limit: Int) {

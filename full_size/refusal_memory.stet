@@ -27,7 +27,7 @@ fn main() {
         lacks_the_lowest: rng.below(2) == 0,
       }
 
-      for call in Call.all { refuse(call, case, bases) }
+      refuse_each_call(case, bases)
     }
   }
 }
@@ -80,8 +80,6 @@ fn resize_long_counts() {
   )
 }
 
-type Call = merge | resize | add_reads
-
 data Case {
   fingerprint_bits: FingerprintBits,
 
@@ -98,30 +96,22 @@ data Case {
   lacks_the_lowest: Bool,
 }
 
-fn refuse(call: Call, case: Case, bases: [u8]) {
-  Console.print("{call}: {case}")
-  options = Options { fingerprint_bits: case.fingerprint_bits, growth_limit: largest_slots }
+fn refuse_each_call(case: Case, bases: [u8]) {
+  Console.print("{case}")
+  unlimited = Options { fingerprint_bits: case.fingerprint_bits }
   one_percent = largest_slots / 16 * 15 / 100 / if case.times == 1 { 1 } else { 2 }
   (own_end, end) = (case.percent_used * one_percent, case.percent_needed * one_percent)
-  mine = case.tally(bases, 0, own_end, options)
+  mine = case.tally(bases, 0, own_end, Options { ..unlimited, growth_limit: largest_slots })
+  var other = case.tally(bases, own_end, end, unlimited)
   largest = table_bytes(case.fingerprint_bits, largest_slots)
-  ended = match call {
-    :merge => {
-      other = case.tally(bases, own_end, end, Options { fingerprint_bits: case.fingerprint_bits })
-      outcome(mine, allowance(largest, other), pond => pond.merge(other))
-    }
-    :resize => {
-      all = case.tally(bases, 0, end, Options { fingerprint_bits: case.fingerprint_bits })
-      outcome(all, allowance(largest, all), pond => pond.resize(largest_slots))
-    }
-    :add_reads => {
-      reads =
-        bases[own_end..own_end + case.percent_needed * largest_slots / 100].chunks(10_000).list()
-      outcome(mine, allowance(largest, mine), pond => pond.add_reads(reads, 31))
-    }
-  }
+  merged = outcome(mine, allowance(largest, other), pond => pond.merge(other))
 
-  check(ended.is_refused, "it was accepted")
+  other.merge(mine)
+  resized = outcome(other, allowance(largest, other), pond => pond.resize(largest_slots))
+
+  batch = bases[own_end..own_end + case.percent_needed * largest_slots / 100]
+  added = outcome(mine, allowance(largest, mine), pond => pond.add_reads([batch], 31))
+  check(merged.is_refused and resized.is_refused and added.is_refused, "a call was accepted")
 }
 
 // Counts the fragments of 31 bases that start in a range.

@@ -202,6 +202,25 @@ pub proof fn largest_holds_the_most(counts: [Int], shape: Shape, slot_limit: Int
   }
 }
 
+// Counts grow as they would within a quarter of the largest size, or else to half of it, or to all.
+pub proof fn three_sizes_are_enough(counts: [Int], shape: Shape, slot_limit: Int, quarter: Int) {
+  require 4 * quarter == 1 << largest(shape, slot_limit).home_bits
+  decreases shape.remainder_bits
+  claim grown(shape, slot_limit, counts)
+    == if can_fit(counts, shape, quarter) {
+      grown(shape, quarter, counts)
+    } else if fits(counts, largest(shape, 2 * quarter)) {
+      largest(shape, 2 * quarter)
+    } else {
+      largest(shape, slot_limit)
+    }
+
+  largest_holds_the_most(counts, shape, 2 * quarter)
+  if can_double(shape, slot_limit) {
+    three_sizes_are_enough(counts, twice(shape), slot_limit, quarter)
+  }
+}
+
 // Counts that can't fit don't fit in any size from this one to the limit.
 pub proof fn no_size_is_missed(counts: [Int], shape: Shape, slot_limit: Int, other: Shape) {
   require other.fingerprint_bits() == shape.fingerprint_bits()
