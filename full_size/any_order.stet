@@ -1,7 +1,8 @@
 // A sample takes seconds to add in any order, even that of its fingerprints, and the order changes
 // no count and no entry.
+import random
 import ../fragment_counter { Filter, Options }
-import ./checks { Failed, check, nth_fragment }
+import ./checks { check, nth_fragment }
 
 const million = 1_000_000
 const time_for_a_million = 5s
@@ -13,6 +14,73 @@ fn main() {
   ten_bases_singly()
   twelve_bases_in_parts()
   nine_bases_at_a_limit()
+
+  var rng = random.new(1)
+  bases = List.filled_by(10 * million + 30, _ => "ACGT"[rng.below(4)])
+  fragments = List.filled_by(10 * million, at => bases[at..at + 31])
+  for order in Order.all {
+    for start in Start.all {
+      // At a power of two, the sample just fills the homes that it reaches in one size of table.
+      size = if rng.below(2) == 0 { 1 << 20 } else { rng.between(million, 2 * million - 1) }
+      part_size = 1 << rng.between(7, 17)
+      way = [Way.singly, Way.batches(part_size), Way.merges(part_size)][rng.below(3)]
+      compare(start, order.arrange(edit rng, fragments[..size]), way, "{order}")
+    }
+  }
+
+  rising = by_fingerprint(fragments)
+  compare(:empty, rising, :batches(1000), "rising")
+  compare(:empty, rising.reversed(), :singly, "falling")
+}
+
+// Each of these crowds the fingerprints so far into some of the homes.
+type Order = rising | falling | from_both_ends | rising_twice | shuffled_ranges
+
+fn Order.arrange(self, edit rng: random.Rng, fragments: [[u8]]) -> List<[u8]> {
+  rising = by_fingerprint(fragments)
+  size = rising.size
+  match self {
+    :rising => rising
+    :falling => rising.reversed()
+    :from_both_ends =>
+      List.filled_by(size, at => rising[if at % 2 == 0 { at / 2 } else { size - 1 - at / 2 }])
+    :rising_twice => by_fingerprint(fragments[..size / 2]) + by_fingerprint(fragments[size / 2..])
+    :shuffled_ranges => {
+      var ranges = rising.chunks(1 << rng.between(10, 16)).list()
+      rng.shuffle(edit ranges)
+      ranges.flat_map(range => range.list())
+    }
+  }
+}
+
+// The filter that a sample is added to.
+type Start = empty | with_another_sample | too_small
+
+fn Start.filter(self) -> Filter {
+  var pond =
+    Filter.new(if self is :too_small { Options { growth_limit: 1 << 19 } } else { Options {} })
+  if self is :with_another_sample {
+    for number in 0..200_000 { _ = pond.add(nth_fragment<12>(number)) }
+  }
+
+  pond
+}
+
+// One batch is sorted before it's added, so its order doesn't matter.
+fn compare(start: Start, fragments: [[u8]], way: Way, order: Str) {
+  Console.print("{order}, {start}:")
+  var pond = start.filter()
+  accepted = feed(edit pond, fragments, way)
+  var at_once = start.filter()
+  at_once.add_reads(accepted, 31)
+  check(pond.entries().list() == at_once.entries().list(), "the entries are wrong")
+  check(pond.slots() == at_once.slots(), "the size is wrong")
+  if start is :too_small {
+    check(16 * (pond.used_slots() + way.part_size()) > 15 * pond.slots(), "it didn't fill up")
+  } else {
+    check(accepted.size == fragments.size, "some were refused")
+    check(pond.bytes() <= 2 * at_once.bytes(), "it takes {pond.bytes()} bytes")
+  }
 }
 
 fn ten_bases_singly() {
@@ -49,43 +117,50 @@ fn nine_bases_at_a_limit() {
   check(pond.slots() == 131_072 and pond.distinct() == 122_880, "the sizes are wrong")
 }
 
+fn fed(take pond: Filter, fragments: [[u8]], way: Way) -> Filter {
+  _ = feed(edit pond, fragments, way)
+  pond
+}
+
 fn by_fingerprint(fragments: [[u8]]) -> List<[u8]> {
   pond = Filter.new()
   fragments.sorted_by(bases => pond.fingerprint(bases))
 }
 
-// Returns the filter with those of the fragments that it accepted. Fails if that takes too long.
-fn fed(take pond: Filter, fragments: [[u8]], way: Way) -> Filter {
+// Returns the fragments that were accepted. Fails if adding them takes too long.
+fn feed(edit pond: Filter, fragments: [[u8]], way: Way) -> List<[u8]> {
+  from fragments
+
   time_limit = time_for_a_million * max(fragments.size / million, 1)
   start = Clock.monotonic()
+  var accepted = List<[u8]>()
   for part in fragments.chunks(way.part_size()) {
-    way.add(edit pond, part)
-    if Clock.monotonic() - start > time_limit {
-      fail Failed { problem: "{way}: only {pond.total} fragments in {time_limit}" }
-    }
+    way.add(edit pond, part) catch :full { continue }
+    accepted.extend(part)
+    if accepted.size % 128 == 0 and Clock.monotonic() - start > time_limit { break }
   }
 
-  Console.print("  {way}: {fragments.size} fragments in {(Clock.monotonic() - start).ms()} ms")
-  pond
+  took = Clock.monotonic() - start
+  Console.print("  {way}: {accepted.size} of {fragments.size} fragments in {took.ms()} ms")
+  check(took < time_limit, "that should have taken under {time_limit}")
+  accepted
 }
 
 fn Way.part_size(self) -> Size {
   match self {
-    :singly => 1000
+    :singly => 1
     :batches(size) | :merges(size) => size
   }
 }
 
 fn Way.add(self, edit pond: Filter, part: [[u8]]) {
   match self {
-    :singly => for bases in part {
-      _ = pond.add(bases) catch :full { continue }
-    }
-    :batches(_) => pond.add_reads(part, part[0].size) catch :full {}
+    :singly => _ = pond.add(part[0])
+    :batches(_) => pond.add_reads(part, part[0].size)
     :merges(_) => {
       var small = Filter.new()
       small.add_reads(part, part[0].size)
-      pond.merge(small) catch :full {}
+      pond.merge(small)
     }
   }
 }
