@@ -15,7 +15,7 @@ import ./tallying { share_size }
 import ./table/bits
 import ./table/listings
 import ./table/room
-import ./runs { Table }
+import ./runs { Store }
 import ./table/shape { Shape }
 
 pub type Count = shape.Count
@@ -65,7 +65,7 @@ Refusal is Shown {
 }
 
 pub type Filter {
-  table: Table,
+  store: Store,
   pub readonly seed: u64,
   pub readonly reading: Reading,
   growth_limit: Int,
@@ -76,7 +76,7 @@ pub type Filter {
   // How many unclear fragments `add_reads` has left out, here or in a filter that was merged in.
   pub readonly skipped: Int where it >= 0,
 }
-  claim @table.is_sound() and @total == @table.counts().sum()
+  claim @store.is_sound() and @total == @store.counts().sum()
   claim every pub method {
     @seed == old @seed
       and @reading == old @reading
@@ -85,7 +85,7 @@ pub type Filter {
   }
 
 // The count of every fingerprint, from the lowest to the highest. Only claims can use this.
-pub spec fn Filter.counts(self) -> [Int] { @table.counts() }
+pub spec fn Filter.counts(self) -> [Int] { @store.counts() }
 
 // The same, with each fingerprint cut to another filter's length if it's longer.
 pub spec fn Filter.counts_for(self, other: Filter) -> [Int] {
@@ -96,9 +96,9 @@ pub spec fn Filter.counts_for(self, other: Filter) -> [Int] {
     result.size == other.counts().size
   }
 
-  proof @table.cutting_keeps_the_total(other.table.shape)
+  proof @store.cutting_keeps_the_total(other.store.shape())
 
-  @table.counts_for(other.table.shape)
+  @store.counts_for(other.store.shape())
 }
 
 pub spec fn Filter.fingerprint_of(self, fragment: [u8]) -> u64 {
@@ -122,20 +122,20 @@ pub spec fn Filter.counts_in(self, bases: [u8], fragment_length: FragmentLength)
   claim result.size == fragments_in(bases, fragment_length)
   claim every count in result { 0 <= count <= @total }
 
-  proof @table.sizes_are_right()
+  proof @store.sizes_are_right()
 
   fragments.of_read(bases, fragment_length).map(own => @count_of(own))
 }
 
 // Whether these counts fit in the filter, or in one that it may double to.
 pub spec fn Filter.has_room_for(self, counts: [Int]) -> Bool {
-  room.can_fit(counts, @table.shape, @growth_limit)
+  room.can_fit(counts, @store.shape(), @growth_limit)
 }
 
 // Whether the filter has these counts, and has doubled just as often as they needed.
 pub spec fn Filter.has_grown_for(self, counts: [Int], before: Filter) -> Bool {
   @counts() == counts
-    and @table.shape == room.grown(before.table.shape, before.growth_limit, counts)
+    and @store.shape() == room.grown(before.store.shape(), before.growth_limit, counts)
 }
 
 // Whether a number is a power of two from 64 to 2^48, below 2^fingerprint_bits.
@@ -160,7 +160,7 @@ pub fn Filter.new(options: Options = Options {}) -> Filter fails Refusal {
     else fail :invalid_slots(options.slots)
 
   Filter {
-    table: Table.new(shape),
+    store: Store.new(shape),
     seed: options.seed,
     reading: options.reading,
     growth_limit: options.growth_limit,
@@ -197,7 +197,7 @@ pub inline fn Filter.count(self, fragment: [u8]) -> Int {
   claim result == @count_of(fragment)
 
   if not @reading.accepts(fragment) { return 0 }
-  @table.count(@fingerprint(fragment))
+  @store.count(@fingerprint(fragment))
 }
 
 // Counts a fragment, and returns its new count. An unclear one is refused.
@@ -227,8 +227,8 @@ pub inline fn Filter.add(edit self, fragment: [u8], times: Count = 1) -> Count f
   if not @reading.accepts(fragment) { fail :unclear }
   total = @total.checked_add(times) else fail :total_too_large
   fingerprint = @fingerprint(fragment)
-  count = @table.add(fingerprint, times)
-    else @table.grow_and_add(fingerprint, times, @growth_limit)
+  count = @store.add(fingerprint, times)
+    else @store.grow_and_add(fingerprint, times, @growth_limit)
     else fail :full
   @total = total
   count
@@ -259,7 +259,7 @@ inline fn Filter.count_share(self, share: Fragments, edit counts: [Int]) {
   claim counts.size == share.size
   claim every at, fragment in share.listed() { counts[at] == @count_of(fragment) }
 
-  @table.count_all(share.fingerprints(@hasher()), edit counts)
+  @store.count_all(share.fingerprints(@hasher()), edit counts)
   if @reading is :exact { return }
   for at, is_clear in share.are_clear(@reading) {
     counts[at] = if is_clear { counts[at] } else { 0 }
@@ -353,7 +353,7 @@ pub fn Filter.add_reads(edit self, reads: [[u8]], fragment_length: FragmentLengt
   skipped = @skipped.checked_add(all.size - clear) else fail :total_too_large
   hasher = @hasher()
   proof room.each_adds_one(@counts(), all.hashed(hasher))
-  if not tallying.add_fragments(edit @table, all, hasher, @growth_limit) { fail :full }
+  if not tallying.add_fragments(edit @store, all, hasher, @growth_limit) { fail :full }
   @total = total
   @skipped = skipped
 }
@@ -376,7 +376,7 @@ pub fn Filter.resize(edit self, slots: Int) fails Refusal {
   }
 
   resized = Shape.with_slots(slots, @fingerprint_bits()) else fail :invalid_slots(slots)
-  @table = @table.resized(resized) else fail :full
+  @store = @store.resized(resized) else fail :full
 }
 
 // Whether the other filter can be merged into this one, given room. It needs the same seed and
@@ -423,12 +423,12 @@ pub fn Filter.merge(edit self, other: Filter) fails Refusal {
   total = @total.checked_add(other.total) else fail :total_too_large
   skipped = @skipped.checked_add(other.skipped) else fail :total_too_large
   proof {
-    @table.sizes_are_right()
-    other.table.cutting_keeps_the_total(@table.shape)
+    @store.sizes_are_right()
+    other.store.cutting_keeps_the_total(@store.shape())
     prove if other.total == 0 { wanted == @counts() }
   }
 
-  if other.total > 0 and not @table.merge(other.table, @growth_limit) { fail :full }
+  if other.total > 0 and not @store.merge(other.store, @growth_limit) { fail :full }
   @total = total
   @skipped = skipped
 }
@@ -438,26 +438,26 @@ pub fn Filter.entries(self) -> Entries {
   claim listings.lists(result.remaining(), @counts(), 0, @counts().size)
 
   proof listings.listed_lists_them(@counts(), 0, @counts().size)
-  @table.entries()
+  @store.entries()
 }
 
-pub fn Filter.fingerprint_bits(self) -> FingerprintBits { @table.shape.fingerprint_bits() }
+pub fn Filter.fingerprint_bits(self) -> FingerprintBits { @store.shape().fingerprint_bits() }
 
 // How many different fingerprints have been counted.
 pub fn Filter.distinct(self) -> Int {
   claim result == @counts().count(count => count > 0)
 
-  @table.distinct
+  @store.distinct
 }
 
-pub fn Filter.slots(self) -> Int { @table.shape.slots() }
+pub fn Filter.slots(self) -> Int { @store.shape().slots() }
 
 // A fingerprint takes one slot, and a count above 16 takes more. Up to 15 in 16 may be used.
 pub fn Filter.used_slots(self) -> Int {
-  claim result == room.slots_needed(@counts(), @table.shape) and 16 * result <= 15 * @slots()
+  claim result == room.slots_needed(@counts(), @store.shape()) and 16 * result <= 15 * @slots()
 
-  @table.used_slots
+  @store.used_slots
 }
 
 // The memory that the table takes.
-pub fn Filter.bytes(self) -> Int { @table.bytes() }
+pub fn Filter.bytes(self) -> Int { @store.bytes() }

@@ -20,14 +20,14 @@ internal proof fn Filter.one_more_is_added(self, before: Filter, all: [u64], don
 
   spec next = room.raised(@counts(), all[done], 1)
   claim next == room.with_each(before.counts(), all[..done + 1])
-  claim room.grown(@table.shape, @growth_limit, next)
-    == room.grown(before.table.shape, @growth_limit, next)
+  claim room.grown(@store.shape(), @growth_limit, next)
+    == room.grown(before.store.shape(), @growth_limit, next)
   claim if before.can_add_each(all) { @has_room_for(next) }
 
   prove next == room.with_each(before.counts(), all[..done + 1])
-  room.growing_in_steps(before.table.shape, @growth_limit, @counts(), next)
+  room.growing_in_steps(before.store.shape(), @growth_limit, @counts(), next)
   room.growing_in_steps(
-    before.table.shape,
+    before.store.shape(),
     @growth_limit,
     next,
     room.with_each(before.counts(), all),
@@ -51,7 +51,7 @@ internal proof fn Filter.fragment_comes_next(self, listed: [[u8]], at: Int) {
 }
 
 internal proof fn Filter.same_fingerprints_add_the_same(self, own: [u64], others: [u64]) {
-  require @table.covers(own), @table.covers(others)
+  require @store.covers(own), @store.covers(others)
   require every at in 0..@counts().size {
     own.count(one => one == at) == others.count(one => one == at)
   }
@@ -79,7 +79,7 @@ internal proof fn Filter.fingerprint_is_a_prefix(self, other: Filter, fragment: 
 internal spec fn Filter.is_mirrored_by(self, exact: Filter) -> Bool {
   exact.reading is :exact
     and @counts() == exact.counts()
-    and @table.shape == exact.table.shape
+    and @store.shape() == exact.store.shape()
     and @seed == exact.seed
     and @growth_limit == exact.growth_limit
 }
@@ -89,13 +89,13 @@ internal spec fn Filter.is_mirrored_by(self, exact: Filter) -> Bool {
 pub proof fn Filter.full_means_full(self, fragment: [u8], times: Count) {
   require @total + times <= Int.max_value(),
     not @has_room_for(room.raised(@counts(), @fingerprint_of(fragment), times))
-  claim 16 * (@table.used_slots + 13) > 15 * @slots()
+  claim 16 * (@store.used_slots + 13) > 15 * @slots()
   claim 2 * @slots() > min(@growth_limit, 1 << 48) or 2 * @slots() >= 1 << @fingerprint_bits()
 
   spec own = Int(@fingerprint_of(fragment))
-  @table.sizes_are_right()
-  room.no_entry_is_over_13_slots(@counts()[own] + times, @table.shape)
-  if room.can_double(@table.shape, @growth_limit) {
-    room.one_doubling_is_enough(@counts(), own, times, @table.shape)
+  @store.sizes_are_right()
+  room.no_entry_is_over_13_slots(@counts()[own] + times, @store.shape())
+  if room.can_double(@store.shape(), @growth_limit) {
+    room.one_doubling_is_enough(@counts(), own, times, @store.shape())
   }
 }

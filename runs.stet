@@ -13,7 +13,7 @@
 //
 // A function with a `proved require` is `internal` and not `pub`, or else each program that imports
 // the package would have to run all of its proofs. That's why this file is in the top folder.
-part table/near, table/batches, table/growing, table/few_entries, table/sweeps
+part table/near, table/store, table/batches, table/growing, table/few_entries, table/sweeps
 part table/rebuilding, table/shortening, table/soundness
 part table/proofs/entries, table/proofs/sightings, table/proofs/adding, table/proofs/near_adds
 part table/proofs/reading, table/proofs/census, table/proofs/writing, table/proofs/drafts
@@ -30,7 +30,7 @@ import ./table/shape {
 }
 import ./table/slots { Kinds, Lane, Slot, View }
 
-pub type Table {
+type Table {
   pub readonly shape: Shape,
   groups: List<u8>,
   pub readonly used_slots: Size = 0,

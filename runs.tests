@@ -4,7 +4,7 @@ import ./table/model { Counts, Spread }
 type SmallHomeBits = Int where 6 <= it <= 8
 type Width = Int where 1 <= it <= 56
 
-fn Table.pairs(self) -> List<(u64, Int)> {
+fn Store.pairs(self) -> List<(u64, Int)> {
   var pairs = List<(u64, Int)>()
   for entry in @entries() { pairs.push((entry.fingerprint, entry.count)) }
   pairs
@@ -33,7 +33,7 @@ fn filled_table(shape: Shape, spread: Spread, seed: Int) -> (Table, Counts) {
   }
 
   for fingerprint, count in counts { expect table.count(fingerprint) == count }
-  expect table.pairs() == model.in_order(counts)
+  expect Store.of(table).pairs() == model.in_order(counts)
   (table, counts)
 }
 
@@ -90,7 +90,12 @@ test "a table works with more open runs than a group can store, and pushed far p
     expect table.count(u64(fingerprint)) == (counts.get(u64(fingerprint)) else 0)
   }
 
-  check_built(table.resized(shape), shape, counts)
+  check_built(Store.of(table).resized(shape), shape, counts)
+}
+
+fn filled_store(shape: Shape, spread: Spread, seed: Int) -> (Store, Counts) {
+  (table, counts) = filled_table(shape, spread, seed)
+  (Store.of(table), counts)
 }
 
 fn fits(counts: Counts, shape: Shape) -> Bool {
@@ -99,13 +104,13 @@ fn fits(counts: Counts, shape: Shape) -> Bool {
 
 // The layout of a table depends only on its counts, so the two ways of making one can be compared
 // byte for byte. That covers the open runs, which reading the entries back wouldn't.
-fn check_built(built: Table?, shape: Shape, counts: Counts) {
+fn check_built(built: Store?, shape: Shape, counts: Counts) {
   if not fits(counts, shape) {
     expect built is none
     return
   }
 
-  var added = Table.new(shape)
+  var added = Store.new(shape)
   for fingerprint, count in counts { _ = added.add(fingerprint, count) }
   expect built == added
   expect added.pairs() == model.in_order(counts)
@@ -116,12 +121,12 @@ test "resizing gives the table that adding would, or none if the counts don't fi
   spread: Spread,
   seed: Int,
 ) {
-  (table, counts) = filled_table(Shape { home_bits: 7, remainder_bits }, spread, seed)
+  (store, counts) = filled_store(Shape { home_bits: 7, remainder_bits }, spread, seed)
   for slots in [64, 128, 256, 1024] {
     shape = Shape.with_slots(slots, 7 + remainder_bits) else continue
-    resized = table.resized(shape)
+    resized = store.resized(shape)
     check_built(resized, shape, counts)
-    if slots >= 128 { expect resized?.resized(table.shape) == table }
+    if slots >= 128 { expect resized?.resized(store.shape()) == store }
   }
 }
 
@@ -131,14 +136,14 @@ test "merging gives the table that adding both would, or none if the counts don'
   seeds: (Int, Int),
 ) {
   small_shape = Shape { home_bits: 6, remainder_bits: remainder_bits + 1 }
-  (small, small_counts) = filled_table(small_shape, spreads.0, seeds.0)
-  (large, large_counts) = filled_table(Shape { home_bits: 7, remainder_bits }, spreads.1, seeds.1)
+  (small, small_counts) = filled_store(small_shape, spreads.0, seeds.0)
+  (large, large_counts) = filled_store(Shape { home_bits: 7, remainder_bits }, spreads.1, seeds.1)
   var counts = copy small_counts
   for fingerprint, count in large_counts { counts.get_or_insert(fingerprint, 0) += count }
 
   // The merged table is the smallest that fits, and no smaller than the first of the two.
   for limit in [128, 256, 512] {
-    var shape = large.shape
+    var shape = large.shape()
     while not fits(counts, shape) { shape = shape.doubled(limit) else break }
     check_built(large.merged(small, limit), shape, counts)
     expect small.merged(large, limit)?.resized(shape) == large.merged(small, limit)
@@ -152,28 +157,28 @@ test "a table is the same however many buckets it's built from" (
   spread: Spread,
   seed: Int,
 ) {
-  (table, counts) = filled_table(Shape { home_bits: 8, remainder_bits }, spread, seed)
+  (store, counts) = filled_store(Shape { home_bits: 8, remainder_bits }, spread, seed)
   smallest = Shape { home_bits: 6, remainder_bits: remainder_bits + 2 }
   var shape = smallest
   while not fits(counts, shape) { shape = try shape.doubled() }
 
   for bucket_bits in [0, 1, 2, 5, 8] {
     source = Source { fingerprint_bits: 8 + remainder_bits, bucket_bits, most_entries: 1000 }
-    built = rebuilt(smallest, 1024, source, table)
+    built = rebuilt(smallest, 1024, source, store)
     check_built(built, shape, counts)
   }
 }
 
 test "a large table's entries come back in order, past stretches that are empty" {
   var rng = random.new(1), counts = Counts()
-  var table = Table.new(Shape { home_bits: 19, remainder_bits: 3 })
+  var store = Store.new(Shape { home_bits: 19, remainder_bits: 3 })
   for _ in 0..2000 {
     fingerprint = u64(rng.below(2) * (3 << 20) + rng.below(1 << rng.below(21)))
     times = model.any_times(edit rng)
-    counts[fingerprint] = try table.add(fingerprint, times)
+    counts[fingerprint] = try store.add(fingerprint, times)
   }
 
-  expect table.pairs() == model.in_order(counts)
+  expect store.pairs() == model.in_order(counts)
 }
 
 // The table is full, so these need a doubling unless they only raise counts that have room.
@@ -182,7 +187,7 @@ test "adding a few entries gives the table that adding each would, or changes no
   spread: Spread,
   seed: Int,
 ) {
-  (table, counts) = filled_table(Shape { home_bits: 8, remainder_bits }, spread, seed)
+  (store, counts) = filled_store(Shape { home_bits: 8, remainder_bits }, spread, seed)
   var rng = random.new(seed), more = Counts(), sums = copy counts
   for _ in 0..rng.below(9) {
     fingerprint = if rng.below(4) == 0 {
@@ -198,12 +203,12 @@ test "adding a few entries gives the table that adding each would, or changes no
 
   entries = model.in_order(more).map(((fingerprint, count)) => Entry { fingerprint, count })
   for limit in [0, 512] {
-    var shape = table.shape, added = copy table
+    var shape = store.shape(), added = copy store
     while not fits(sums, shape) { shape = shape.doubled(limit) else break }
     if added.add_few(entries, limit) {
       check_built(added, shape, sums)
     } else {
-      expect added == table and not fits(sums, shape)
+      expect added == store and not fits(sums, shape)
     }
   }
 }
@@ -222,7 +227,7 @@ test "a table can be rebuilt with shorter fingerprints, down to one for each buc
   spread: Spread,
   seed: Int,
 ) {
-  (table, counts) = filled_table(Shape { home_bits: 7, remainder_bits }, spread, seed)
+  (store, counts) = filled_store(Shape { home_bits: 7, remainder_bits }, spread, seed)
   for dropped_bits in [0, 1, remainder_bits / 2, remainder_bits] {
     fingerprint_bits = 7 + remainder_bits - dropped_bits
     sums = with_shortened(Counts(), counts, dropped_bits)
@@ -231,19 +236,19 @@ test "a table can be rebuilt with shorter fingerprints, down to one for each buc
     while not fits(sums, shape) { shape = shape.doubled() else break }
 
     for bucket_bits in [0, 2, 7] {
-      source = Source { fingerprint_bits, bucket_bits, most_entries: table.distinct }
-      check_built(rebuilt(smallest, 1024, source, Shortened { table, dropped_bits }), shape, sums)
+      source = Source { fingerprint_bits, bucket_bits, most_entries: store.distinct }
+      check_built(rebuilt(smallest, 1024, source, Shortened { store, dropped_bits }), shape, sums)
     }
   }
 }
 
-fn check_merge(table: Table, longer: Table, limit: Int, sums: Counts) {
-  var shape = table.shape, merged = copy table
+fn check_merge(store: Store, longer: Store, limit: Int, sums: Counts) {
+  var shape = store.shape(), merged = copy store
   while not fits(sums, shape) { shape = shape.doubled(limit) else break }
   if merged.merge(longer, limit) {
     check_built(merged, shape, sums)
   } else {
-    expect merged == table and not fits(sums, shape)
+    expect merged == store and not fits(sums, shape)
   }
 }
 
@@ -253,21 +258,21 @@ test "merging longer fingerprints gives the table that adding them cut short wou
   spreads: (Spread, Spread),
   seeds: (Int, Int),
 ) {
-  (table, counts) = filled_table(Shape { home_bits: 6, remainder_bits }, spreads.0, seeds.0)
+  (store, counts) = filled_store(Shape { home_bits: 6, remainder_bits }, spreads.0, seeds.0)
   for dropped_bits in [1, 58 - remainder_bits] {
     longer_shape = Shape { home_bits: 7, remainder_bits: remainder_bits + dropped_bits - 1 }
-    (longer, longer_counts) = filled_table(longer_shape, spreads.1, seeds.1)
+    (longer, longer_counts) = filled_store(longer_shape, spreads.1, seeds.1)
     sums = with_shortened(counts, longer_counts, dropped_bits)
-    for limit in [0, 128, 512] { check_merge(table, longer, limit, sums) }
+    for limit in [0, 128, 512] { check_merge(store, longer, limit, sums) }
 
     roomy = Shape.with_slots(4096, 6 + remainder_bits) else continue
-    check_merge(try table.resized(roomy), longer, 0, sums)
+    check_merge(try store.resized(roomy), longer, 0, sums)
   }
 }
 
 // A table of 2^22 slots is usually read in 512 buckets, and 7 bits make only 128 fingerprints.
 test "a large table's many entries fit in the smallest, if they land on few enough fingerprints" {
-  var longer = Table.new(Shape { home_bits: 22, remainder_bits: 2 }), sums = Counts()
+  var longer = Store.new(Shape { home_bits: 22, remainder_bits: 2 }), sums = Counts()
   for number in 0..each(60, 61, 64, 65) {
     fingerprint = u64(127 - number)
     for low_bits in [0, 1, 1 << 16, (1 << 17) - 1] {
@@ -277,18 +282,18 @@ test "a large table's many entries fit in the smallest, if they land on few enou
     sums[fingerprint] = 16
   }
 
-  check_merge(Table.new(Shape { home_bits: 6, remainder_bits: 1 }), longer, each(0, 1024), sums)
+  check_merge(Store.new(Shape { home_bits: 6, remainder_bits: 1 }), longer, each(0, 1024), sums)
 }
 
 // The first bucket is empty, so the first draft is far too small, and leaves most entries over.
 test "entries are counted once too many are left over, and are refused just if they don't fit" {
-  var table = Table.new(Shape { home_bits: 11, remainder_bits: 3 }), counts = Counts()
+  var store = Store.new(Shape { home_bits: 11, remainder_bits: 3 }), counts = Counts()
   for number in 0..each(480, 481) {
-    counts[u64(4096 + 25 * number)] = try table.add(u64(4096 + 25 * number), 17)
+    counts[u64(4096 + 25 * number)] = try store.add(u64(4096 + 25 * number), 17)
   }
 
-  source = Source { fingerprint_bits: 14, bucket_bits: 2, most_entries: table.distinct }
+  source = Source { fingerprint_bits: 14, bucket_bits: 2, most_entries: store.distinct }
   smallest = Shape { home_bits: 6, remainder_bits: 8 }
-  expect drafted(smallest, Source { ..source, bucket_bits: 0 }, table, false) is none
-  check_built(rebuilt(smallest, 1024, source, table), smallest.largest(1024), counts)
+  expect drafted(smallest, Source { ..source, bucket_bits: 0 }, store, false) is none
+  check_built(rebuilt(smallest, 1024, source, store), smallest.largest(1024), counts)
 }

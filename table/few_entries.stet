@@ -2,74 +2,77 @@
 part of runs
 
 // Whether this many entries are quicker to add one by one than to go through the whole table for.
-pub fn Table.dwarfs(self, entries: Size) -> Bool { entries <= @shape.slots() / 32 }
+pub fn Store.dwarfs(self, entries: Size) -> Bool { entries <= @shape().slots() / 32 }
 
 // Adds entries that the table dwarfs, and doubles it if they need that. Returns false, and changes
 // nothing, if they don't all fit.
 //
 // One doubling is always enough. It leaves 15 in 32 of the old number of slots free, and no entry
 // takes more than 13.
-internal fn Table.add_few(edit self, entries: [Entry], slot_limit: Int) -> Bool {
+internal fn Store.add_few(edit self, entries: [Entry], slot_limit: Int) -> Bool {
   spec before = old self
   spec wanted = listings.with_entries(before.counts(), entries)
   proved require @is_sound(), listings.are_within(entries, 0, @counts().size)
-  proved require 32 * entries.size <= @shape.slots(),
+  proved require 32 * entries.size <= @shape().slots(),
     every count in wanted { count <= Int.max_value() }
-  claim result == room.can_fit(wanted, before.shape, slot_limit)
+  claim result == room.can_fit(wanted, before.shape(), slot_limit)
   claim if result {
-    @has_grown_for(wanted, before.shape, slot_limit)
+    @has_grown_for(wanted, before.shape(), slot_limit)
   } else {
     identical(self, before)
   }
 
-  proof room.capacity_is_15_in_16(@shape)
+  proof room.capacity_is_15_in_16(@shape())
   if not @has_room(@more_slots_for(entries)) {
-    doubled = @shape.doubled(slot_limit) else return false
+    doubled = @shape().doubled(slot_limit) else return false
     proof {
-      room.doubling_adds_half(@counts(), @shape)
+      room.doubling_adds_half(@counts(), @shape())
       listings.entries_take_13_at_most(@counts(), entries, doubled)
     }
 
-    self = @resized(doubled) else impossible("a doubled table has room for the old counts")
+    self = @resized(doubled) else impossible("a doubled store has room for the old counts")
   }
 
   @add_entries(entries)
   true
 }
 
-fn Table.more_slots_for(self, entries: [Entry]) -> Int {
+fn Store.more_slots_for(self, entries: [Entry]) -> Int {
   spec counts = @counts()
   proved require @is_sound(), listings.are_within(entries, 0, counts.size)
-  claim @used_slots + result == room.slots_needed(listings.with_entries(counts, entries), @shape)
+  claim @used_slots + result == room.slots_needed(listings.with_entries(counts, entries), @shape())
 
   proof @sizes_are_right()
   var more = 0
   for number, entry in entries {
     invariant @used_slots + more
-      == room.slots_needed(listings.with_entries(counts, entries[..number]), @shape)
+      == room.slots_needed(listings.with_entries(counts, entries[..number]), @shape())
 
-    proof listings.one_more_entry(counts, entries, number, @shape)
-    if entries.get(number + lead) is some(later) { @prefetch(@shape.planes(), later.fingerprint) }
+    proof listings.one_more_entry(counts, entries, number, @shape())
+    if entries.get(number + lead) is some(later) { @prefetch(@shape().planes(), later.fingerprint) }
     count = @count(entry.fingerprint)
-    more += @shape.digits(count + entry.count) + if count == 0 { 1 } else { -@shape.digits(count) }
+    more += @shape().digits(count + entry.count)
+      + if count == 0 { 1 } else { -@shape().digits(count) }
   }
 
   more
 }
 
 // Adds entries that fit.
-fn Table.add_entries(edit self, entries: [Entry]) {
+fn Store.add_entries(edit self, entries: [Entry]) {
   spec held = (old self).counts()
   proved require @is_sound(), every entry in entries { entry.fingerprint < held.size }
-  proved require room.fits(listings.with_entries(held, entries), @shape)
-  claim @is_sound() and @shape == old @shape and @counts() == listings.with_entries(held, entries)
+  proved require room.fits(listings.with_entries(held, entries), @shape())
+  claim @is_sound()
+    and @shape() == (old self).shape()
+    and @counts() == listings.with_entries(held, entries)
 
   for number, entry in entries {
     invariant @is_sound()
-      and @shape == old @shape
+      and @shape() == (old self).shape()
       and @counts() == listings.with_entries(held, entries[..number])
 
-    proof listings.one_more_entry(held, entries, number, @shape)
+    proof listings.one_more_entry(held, entries, number, @shape())
     _ = @add(entry.fingerprint, entry.count) else impossible("there was room for all the entries")
   }
 }

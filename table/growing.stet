@@ -2,12 +2,12 @@
 part of runs
 
 // Whether the table holds these counts, and has doubled from a shape just as often as they need.
-pub spec fn Table.has_grown_for(self, counts: [Int], from: Shape, slot_limit: Int) -> Bool {
-  @is_sound() and @counts() == counts and @shape == room.grown(from, slot_limit, counts)
+pub spec fn Store.has_grown_for(self, counts: [Int], from: Shape, slot_limit: Int) -> Bool {
+  @is_sound() and @counts() == counts and @shape() == room.grown(from, slot_limit, counts)
 }
 
 // Whether these fingerprints have the table's length, and no count could overflow.
-pub spec fn Table.can_count(self, fingerprints: [u64]) -> Bool {
+pub spec fn Store.can_count(self, fingerprints: [u64]) -> Bool {
   @is_sound() and @covers(fingerprints) and @counts().sum() + fingerprints.size <= Int.max_value()
 }
 
@@ -15,7 +15,7 @@ pub spec fn Table.can_count(self, fingerprints: [u64]) -> Bool {
 //
 // One doubling is always enough. It makes an entry at most half again as long, which leaves at
 // least 30 slots free, and no entry takes more than 13.
-internal fn Table.grow_and_add(
+internal fn Store.grow_and_add(
   edit self,
   fingerprint: u64,
   times: Count,
@@ -25,31 +25,31 @@ internal fn Table.grow_and_add(
   proved require @is_sound(),
     fingerprint < @counts().size,
     @counts().sum() + times <= Int.max_value()
-  proved require not room.fits(wanted, @shape)
-  claim (result is not none) == room.can_fit(wanted, old @shape, slot_limit)
+  proved require not room.fits(wanted, @shape())
+  claim (result is not none) == room.can_fit(wanted, (old self).shape(), slot_limit)
   claim if result is some(count) {
-    @has_grown_for(wanted, old @shape, slot_limit) and count == wanted[Int(fingerprint)]
+    @has_grown_for(wanted, (old self).shape(), slot_limit) and count == wanted[Int(fingerprint)]
   } else {
     identical(self, old self)
   }
 
-  doubled = try @shape.doubled(slot_limit)
+  doubled = try @shape().doubled(slot_limit)
   proof {
-    room.one_doubling_is_enough(@counts(), fingerprint, times, @shape)
+    room.one_doubling_is_enough(@counts(), fingerprint, times, @shape())
   }
 
-  self = @resized(doubled) else impossible("a doubled table has room for the old counts")
-  count = @add(fingerprint, times) else impossible("a doubled table has room for another count")
+  self = @resized(doubled) else impossible("a doubled store has room for the old counts")
+  count = @add(fingerprint, times) else impossible("a doubled store has room for another count")
   count
 }
 
 // Adds one to the count of each fingerprint. If it returns false, only some of them fitted.
-internal fn Table.add_all_growing(edit self, fingerprints: [u64], slot_limit: Int) -> Bool {
+internal fn Store.add_all_growing(edit self, fingerprints: [u64], slot_limit: Int) -> Bool {
   spec before = old self
   spec wanted = room.with_each(before.counts(), fingerprints)
   proved require @can_count(fingerprints)
-  claim result == room.can_fit(wanted, before.shape, slot_limit)
-  claim if result { @has_grown_for(wanted, before.shape, slot_limit) }
+  claim result == room.can_fit(wanted, before.shape(), slot_limit)
+  claim if result { @has_grown_for(wanted, before.shape(), slot_limit) }
 
   var added = 0
   loop {
@@ -74,26 +74,26 @@ internal fn Table.add_all_growing(edit self, fingerprints: [u64], slot_limit: In
 
 // Adds another table's counts, with their fingerprints cut to this one's length. Returns false, and
 // changes nothing, if they don't all fit.
-internal fn Table.merge(edit self, other: Table, slot_limit: Int) -> Bool {
-  require other.shape.fingerprint_bits() >= @shape.fingerprint_bits()
+internal fn Store.merge(edit self, other: Store, slot_limit: Int) -> Bool {
+  require other.shape().fingerprint_bits() >= @shape().fingerprint_bits()
   spec before = old self
-  spec sums = listings.added(before.counts(), other.counts_for(before.shape))
+  spec sums = listings.added(before.counts(), other.counts_for(before.shape()))
   proved require @is_sound(),
     other.is_sound(),
     @counts().sum() + other.counts().sum() <= Int.max_value()
-  claim result == room.can_fit(sums, before.shape, slot_limit)
+  claim result == room.can_fit(sums, before.shape(), slot_limit)
   claim if result {
-    @has_grown_for(sums, before.shape, slot_limit)
+    @has_grown_for(sums, before.shape(), slot_limit)
   } else {
     identical(self, before)
   }
 
-  proof other.cutting_keeps_the_total(@shape)
+  proof other.cutting_keeps_the_total(@shape())
   if @dwarfs(other.distinct) {
-    entries = other.shortened_for(@shape).entries()
+    entries = other.shortened_for(@shape()).entries()
     proof {
       @sizes_are_right()
-      listings.listing_is_tallying(entries, other.counts_for(@shape), 0, @counts().size)
+      listings.listing_is_tallying(entries, other.counts_for(@shape()), 0, @counts().size)
     }
 
     prove listings.with_entries(@counts(), entries) == sums
@@ -105,9 +105,9 @@ internal fn Table.merge(edit self, other: Table, slot_limit: Int) -> Bool {
 }
 
 // Whether the table is what an earlier one grew to for the first few of these fingerprints.
-pub spec fn Table.has_counted_first(
+pub spec fn Store.has_counted_first(
   self,
-  before: Table,
+  before: Store,
   fingerprints: [u64],
   done: Int,
   slot_limit: Int,
@@ -115,15 +115,15 @@ pub spec fn Table.has_counted_first(
   0 <= done <= fingerprints.size
     and @has_grown_for(
       room.with_each(before.counts(), fingerprints[..done]),
-      before.shape,
+      before.shape(),
       slot_limit,
     )
 }
 
 // Counting fingerprints in parts comes to the same as counting them all at once.
-pub proof fn Table.counts_the_next(
+pub proof fn Store.counts_the_next(
   self,
-  before: Table,
+  before: Store,
   fingerprints: [u64],
   done: Int,
   end: Int,
@@ -136,9 +136,9 @@ pub proof fn Table.counts_the_next(
   spec next = room.with_each(@counts(), fingerprints[done..end])
   claim @can_count(fingerprints[done..end])
     and next == room.with_each(before.counts(), fingerprints[..end])
-  claim room.grown(@shape, slot_limit, next) == room.grown(before.shape, slot_limit, next)
-  claim if room.can_fit(room.with_each(before.counts(), fingerprints), before.shape, slot_limit) {
-    room.can_fit(next, @shape, slot_limit)
+  claim room.grown(@shape(), slot_limit, next) == room.grown(before.shape(), slot_limit, next)
+  claim if room.can_fit(room.with_each(before.counts(), fingerprints), before.shape(), slot_limit) {
+    room.can_fit(next, @shape(), slot_limit)
   }
 
   before.sizes_are_right()
@@ -147,9 +147,9 @@ pub proof fn Table.counts_the_next(
   room.adding_in_two_parts(before.counts(), fingerprints[..end], fingerprints[end..])
   prove fingerprints[..done] + fingerprints[done..end] == fingerprints[..end]
     and fingerprints[..end] + fingerprints[end..] == fingerprints
-  room.growing_in_steps(before.shape, slot_limit, @counts(), next)
+  room.growing_in_steps(before.shape(), slot_limit, @counts(), next)
   room.growing_in_steps(
-    before.shape,
+    before.shape(),
     slot_limit,
     next,
     room.with_each(before.counts(), fingerprints),

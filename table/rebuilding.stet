@@ -32,11 +32,11 @@ pub spec fn Source.describes<T: Bucketed>(self, counted: T, shape: Shape) -> Boo
     and counted.bucketed_counts().size == 1 << @fingerprint_bits
 }
 
-Table is Bucketed {
+Store is Bucketed {
   spec fn bucketed_counts(self) -> [Int] { @counts() }
 
   spec fn has_buckets(self, bucket_bits: Int, fingerprint_bits: Int) -> Bool {
-    @is_sound() and bucket_bits <= fingerprint_bits == @shape.home_bits + @shape.remainder_bits
+    @is_sound() and bucket_bits <= fingerprint_bits == @shape().home_bits + @shape().remainder_bits
   }
 
   fn entries_of(self, source: Source, number: Size) -> List<Entry> {
@@ -45,27 +45,27 @@ Table is Bucketed {
 }
 
 // A table's counts, together with some more.
-type Sum<T: Bucketed> { table: read Table, more: read T }
+type Sum<T: Bucketed> { store: read Store, more: read T }
 
 Sum<T: Bucketed> is Bucketed {
   spec fn bucketed_counts(self) -> [Int] {
-    listings.added(@table.counts(), @more.bucketed_counts())
+    listings.added(@store.counts(), @more.bucketed_counts())
   }
 
   spec fn has_buckets(self, bucket_bits: Int, fingerprint_bits: Int) -> Bool {
-    @table.has_buckets(bucket_bits, fingerprint_bits)
+    @store.has_buckets(bucket_bits, fingerprint_bits)
       and @more.has_buckets(bucket_bits, fingerprint_bits)
   }
 
   fn entries_of(self, source: Source, number: Size) -> List<Entry> {
-    (ours, theirs) = (@table.entries_of(source, number), @more.entries_of(source, number))
+    (ours, theirs) = (@store.entries_of(source, number), @more.entries_of(source, number))
     spec (our_entries, their_entries) = (ours, theirs)
     sums = summed(ours, theirs)
     proof listings.listings_add(
       sums,
       our_entries,
       their_entries,
-      @table.counts(),
+      @store.counts(),
       @more.bucketed_counts(),
       listings.bucket_start(number, source.bucket_bits, source.fingerprint_bits),
       listings.bucket_start(number + 1, source.bucket_bits, source.fingerprint_bits),
@@ -83,14 +83,14 @@ pub fn bucket_bits_for(slots: Size) -> BucketBits {
 }
 
 // Whether a table was built with these counts in this shape, or else they don't fit there.
-pub spec fn is_built(built: Table?, counts: [Int], shape: Shape) -> Bool {
-  table = built else return not room.fits(counts, shape)
-  table.is_sound() and table.shape == shape and table.counts() == counts
+pub spec fn is_built(built: Store?, counts: [Int], shape: Shape) -> Bool {
+  store = built else return not room.fits(counts, shape)
+  store.is_sound() and store.shape() == shape and store.counts() == counts
 }
 
 // Returns a table with the same counts in another shape, or none if they don't fit there.
-internal fn Table.resized(self, shape: Shape) -> Table? {
-  require shape.fingerprint_bits() == @shape.fingerprint_bits()
+internal fn Store.resized(self, shape: Shape) -> Store? {
+  require shape.fingerprint_bits() == @shape().fingerprint_bits()
   proved require @is_sound()
   claim is_built(result, @counts(), shape)
 
@@ -100,61 +100,64 @@ internal fn Table.resized(self, shape: Shape) -> Table? {
 
 // Describes a table's entries, for building one that has this shape or a larger one. A bucket can't
 // be narrower than one of that shape's fingerprints.
-fn Table.source_for(self, shape: Shape) -> Source {
-  proved require @is_sound(), shape.fingerprint_bits() <= @shape.fingerprint_bits()
+fn Store.source_for(self, shape: Shape) -> Source {
+  proved require @is_sound(), shape.fingerprint_bits() <= @shape().fingerprint_bits()
   claim result.describes(@shortened_for(shape), shape)
-  claim if shape.fingerprint_bits() == @shape.fingerprint_bits() { result.describes(self, shape) }
+  claim if shape.fingerprint_bits() == @shape().fingerprint_bits() { result.describes(self, shape) }
 
   Source {
     fingerprint_bits: shape.fingerprint_bits(),
-    bucket_bits: min(bucket_bits_for(max(@shape.slots(), shape.slots())), shape.fingerprint_bits()),
+    bucket_bits: min(
+      bucket_bits_for(max(@shape().slots(), shape.slots())),
+      shape.fingerprint_bits(),
+    ),
     most_entries: @distinct,
   }
 }
 
 // Returns a table with the sums of both tables' counts, each of which has to fit in an Int. It has
 // this one's shape, doubled as often as it must be, or is none if that's over the limit.
-internal fn Table.merged(self, other: Table, slot_limit: Int) -> Table? {
-  require other.shape.fingerprint_bits() >= @shape.fingerprint_bits()
-  spec sums = listings.added(@counts(), other.counts_for(@shape))
+internal fn Store.merged(self, other: Store, slot_limit: Int) -> Store? {
+  require other.shape().fingerprint_bits() >= @shape().fingerprint_bits()
+  spec sums = listings.added(@counts(), other.counts_for(@shape()))
   proved require @is_sound(), other.is_sound()
-  claim is_built(result, sums, room.grown(@shape, slot_limit, sums))
+  claim is_built(result, sums, room.grown(@shape(), slot_limit, sums))
 
   // Longer fingerprints may land on far fewer, but equal ones settle it.
-  if other.shape.fingerprint_bits() == @shape.fingerprint_bits()
-      and other.distinct > max(slot_limit, @shape.slots()) {
+  if other.shape().fingerprint_bits() == @shape().fingerprint_bits()
+      and other.distinct > max(slot_limit, @shape().slots()) {
     proof {
-      other.cutting_keeps_the_total(@shape)
-      room.each_count_takes_a_slot(other.counts(), room.grown(@shape, slot_limit, sums))
-      room.higher_lists_take_more(other.counts(), sums, room.grown(@shape, slot_limit, sums))
+      other.cutting_keeps_the_total(@shape())
+      room.each_count_takes_a_slot(other.counts(), room.grown(@shape(), slot_limit, sums))
+      room.higher_lists_take_more(other.counts(), sums, room.grown(@shape(), slot_limit, sums))
     }
 
     return none
   }
 
-  @with_added(other.source_for(@shape), slot_limit, other.shortened_for(@shape))
+  @with_added(other.source_for(@shape()), slot_limit, other.shortened_for(@shape()))
 }
 
 // Like `merged`, for any entries that come in buckets.
-internal fn Table.with_added<T: Bucketed>(
+internal fn Store.with_added<T: Bucketed>(
   self,
   source: Source,
   slot_limit: Int,
   more: T,
-) -> Table? {
+) -> Store? {
   spec sums = listings.added(@counts(), more.bucketed_counts())
-  proved require @is_sound(), source.describes(more, @shape)
-  claim is_built(result, sums, room.grown(@shape, slot_limit, sums))
+  proved require @is_sound(), source.describes(more, @shape())
+  claim is_built(result, sums, room.grown(@shape(), slot_limit, sums))
 
   both = Source { ..source, most_entries: @distinct + source.most_entries }
-  rebuilt(@shape, slot_limit, both, Sum { table: self, more })
+  rebuilt(@shape(), slot_limit, both, Sum { store: self, more })
 }
 
 // Builds the smallest table that holds the entries, by doubling `smallest` within the limit.
 //
 // Counting the entries first would take nearly as long as writing them. So this judges the size
 // from the first bucket, and starts again in the rare case that it was wrong.
-fn rebuilt<T: Bucketed>(smallest: Shape, slot_limit: Int, source: Source, counted: T) -> Table? {
+fn rebuilt<T: Bucketed>(smallest: Shape, slot_limit: Int, source: Source, counted: T) -> Store? {
   spec counts = counted.bucketed_counts()
   proved require source.describes(counted, smallest)
   claim is_built(result, counts, room.grown(smallest, slot_limit, counts))
@@ -172,7 +175,7 @@ fn built<T: Bucketed>(
   slot_limit: Int,
   source: Source,
   counted: T,
-) -> Table? {
+) -> Store? {
   spec counts = counted.bucketed_counts()
   proved require source.describes(counted, smallest), source.describes(counted, guess)
   claim is_built(result, counts, room.grown(smallest, slot_limit, counts))
@@ -444,7 +447,7 @@ fn write_stretch<T: Bucketed>(
 }
 
 // Returns none if the entries don't fit.
-fn Draft.finished(take self) -> Table? {
+fn Draft.finished(take self) -> Store? {
   spec counts = (old self).counts()
   proved require @is_sound()
   claim is_built(result, counts, old @table.shape)
@@ -453,10 +456,14 @@ fn Draft.finished(take self) -> Table? {
   spec held = @table.counts()
   proof room.capacity_is_15_in_16(shape)
   if @census.slots(@table.shape) > @table.shape.capacity() { return none }
-  var table = take @table
-  proof room.higher_lists_take_more(held, counts, shape)
-  table.add_entries(@left_over)
-  table
+  proof {
+    room.higher_lists_take_more(held, counts, shape)
+    @table.holding_makes_it_sound(held)
+  }
+
+  var store = Store.of(take @table)
+  store.add_entries(@left_over)
+  store
 }
 
 // Writes one stretch. It keeps a byte for each of the groups' bits until it's finished, since a

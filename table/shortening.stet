@@ -38,18 +38,18 @@ fn shortened(take entries: List<Entry>, dropped_bits: bits.Position) -> List<Ent
 }
 
 // A table's counts, without the low bits of their fingerprints.
-type Shortened { table: read Table, dropped_bits: bits.Position }
+type Shortened { store: read Store, dropped_bits: bits.Position }
 
 Shortened is Bucketed {
-  spec fn bucketed_counts(self) -> [Int] { pooling.pooled(@table.counts(), @dropped_bits) }
+  spec fn bucketed_counts(self) -> [Int] { pooling.pooled(@store.counts(), @dropped_bits) }
 
   spec fn has_buckets(self, bucket_bits: Int, fingerprint_bits: Int) -> Bool {
     bucket_bits <= fingerprint_bits
-      and @table.has_buckets(bucket_bits, fingerprint_bits + @dropped_bits)
+      and @store.has_buckets(bucket_bits, fingerprint_bits + @dropped_bits)
   }
 
   fn entries_of(self, source: Source, number: Size) -> List<Entry> {
-    entries = @table.bucket(source.bucket_bits, number)
+    entries = @store.bucket(source.bucket_bits, number)
     spec longer = entries
     sums = shortened(entries, @dropped_bits)
     proof {
@@ -64,7 +64,7 @@ Shortened is Bucketed {
       pooling.listing_is_pooled(
         sums,
         longer,
-        @table.counts(),
+        @store.counts(),
         @dropped_bits,
         listings.bucket_start(number, source.bucket_bits, source.fingerprint_bits),
         listings.bucket_start(number + 1, source.bucket_bits, source.fingerprint_bits),
@@ -75,56 +75,56 @@ Shortened is Bucketed {
   }
 }
 
-fn Table.shortened_for(self, shape: Shape) -> Shortened {
-  require shape.fingerprint_bits() <= @shape.fingerprint_bits()
+fn Store.shortened_for(self, shape: Shape) -> Shortened {
+  require shape.fingerprint_bits() <= @shape().fingerprint_bits()
 
-  Shortened { table: self, dropped_bits: @shape.fingerprint_bits() - shape.fingerprint_bits() }
+  Shortened { store: self, dropped_bits: @shape().fingerprint_bits() - shape.fingerprint_bits() }
 }
 
 // A table's counts, with their fingerprints cut to a shape's length if they're longer.
-pub spec fn Table.counts_for(self, shape: Shape) -> [Int] {
-  pooling.pooled(@counts(), max(@shape.fingerprint_bits() - shape.fingerprint_bits(), 0))
+pub spec fn Store.counts_for(self, shape: Shape) -> [Int] {
+  pooling.pooled(@counts(), max(@shape().fingerprint_bits() - shape.fingerprint_bits(), 0))
 }
 
 spec fn Shortened.is_sound(self) -> Bool {
-  @table.is_sound() and @dropped_bits <= @table.shape.fingerprint_bits()
+  @store.is_sound() and @dropped_bits <= @store.shape().fingerprint_bits()
 }
 
 proof fn Shortened.keeps_the_total(self) {
   require @is_sound()
 
   spec counts = @bucketed_counts()
-  claim counts.size == 1 << (@table.shape.fingerprint_bits() - @dropped_bits)
-  claim counts.size * (1 << @dropped_bits) == @table.counts().size
-  claim counts.sum() == @table.counts().sum() and every count in counts { count >= 0 }
+  claim counts.size == 1 << (@store.shape().fingerprint_bits() - @dropped_bits)
+  claim counts.size * (1 << @dropped_bits) == @store.counts().size
+  claim counts.sum() == @store.counts().sum() and every count in counts { count >= 0 }
 
-  shift_of_sum(@table.shape.fingerprint_bits() - @dropped_bits, @dropped_bits)
-  pooling.no_count_is_lost(@table.counts(), @dropped_bits, @table.counts().size)
+  shift_of_sum(@store.shape().fingerprint_bits() - @dropped_bits, @dropped_bits)
+  pooling.no_count_is_lost(@store.counts(), @dropped_bits, @store.counts().size)
 }
 
-pub proof fn Table.cutting_keeps_the_total(self, shape: Shape) {
+pub proof fn Store.cutting_keeps_the_total(self, shape: Shape) {
   require @is_sound()
   claim @counts_for(shape).sum() == @counts().sum()
   claim every count in @counts_for(shape) { count >= 0 }
-  claim if @shape.fingerprint_bits() <= shape.fingerprint_bits() {
+  claim if @shape().fingerprint_bits() <= shape.fingerprint_bits() {
     @counts_for(shape) == @counts()
   } else {
     @counts_for(shape).size == 1 << shape.fingerprint_bits()
   }
 
   pooling.no_bits_are_dropped(@counts())
-  if shape.fingerprint_bits() < @shape.fingerprint_bits() {
+  if shape.fingerprint_bits() < @shape().fingerprint_bits() {
     @shortened_for(shape).keeps_the_total()
   }
 }
 
 fn Shortened.entries(self) -> List<Entry> {
   spec counts = @bucketed_counts()
-  proved require @is_sound(), @table.counts().sum() <= Int.max_value()
-  claim lists(result, counts, 0, counts.size) and result.size <= @table.distinct
+  proved require @is_sound(), @store.counts().sum() <= Int.max_value()
+  claim lists(result, counts, 0, counts.size) and result.size <= @store.distinct
 
-  entries = @table.entries().list()
-  spec (longer, held) = (entries, @table.counts())
+  entries = @store.entries().list()
+  spec (longer, held) = (entries, @store.counts())
   proof {
     listings.listed_lists_them(held, 0, held.size)
     listings.each_entry_has_a_count(held, 0, held.size)

@@ -8,10 +8,6 @@ spec fn Table.row(self) -> Row { @view().row }
 // The count of every fingerprint, in order.
 pub spec fn Table.counts(self) -> [Int] { @row().counts(@shape) }
 
-pub spec fn Table.covers(self, fingerprints: [u64]) -> Bool {
-  every fingerprint in fingerprints { fingerprint < @counts().size }
-}
-
 spec fn Table.is_laid_out(self) -> Bool {
   slots.is_whole(@groups, @shape.planes())
     and @row().slots.size >= 1 << @shape.home_bits

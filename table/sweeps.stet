@@ -9,7 +9,7 @@ pub type BucketBits = Int where 0 <= it <= 42
 // Reads a table's entries, from the lowest fingerprint to the highest. It unpacks a few buckets at
 // a time, on all cores.
 pub type Entries {
-  table: read Table,
+  store: read Store,
   bucket_bits: BucketBits,
   next_bucket: Size = 0,
 
@@ -18,33 +18,37 @@ pub type Entries {
   current: List<Entry> = [],
   taken: Size = 0,
 }
-  claim @table.is_sound() and @bucket_bits <= @table.shape.home_bits
+  claim @store.is_sound() and @bucket_bits <= @store.shape().home_bits
   claim @waiting.size <= @next_bucket <= 1 << @bucket_bits and @taken <= @current.size
   claim every n, own in @waiting {
     lists_bucket(
       own,
-      @table.counts(),
+      @store.counts(),
       @next_bucket - 1 - n,
       @bucket_bits,
-      @table.shape.fingerprint_bits(),
+      @store.shape().fingerprint_bits(),
     )
   }
 
 // The entries that are still to come, in order.
 pub spec fn Entries.remaining(self) -> [Entry] {
-  @current[@taken..] + listings.listed(@table.counts(), @unstarted(), @table.counts().size)
+  @current[@taken..] + listings.listed(@store.counts(), @unstarted(), @store.counts().size)
 }
 
 // The first fingerprint after the current bucket.
 spec fn Entries.unstarted(self) -> Int {
-  listings.bucket_start(@next_bucket - @waiting.size, @bucket_bits, @table.shape.fingerprint_bits())
+  listings.bucket_start(
+    @next_bucket - @waiting.size,
+    @bucket_bits,
+    @store.shape().fingerprint_bits(),
+  )
 }
 
-internal fn Table.entries(self) -> Entries {
+internal fn Store.entries(self) -> Entries {
   proved require @is_sound()
   claim result.remaining() == listings.listed(@counts(), 0, @counts().size)
 
-  Entries { table: self, bucket_bits: max(@shape.home_bits - 12, 0) }
+  Entries { store: self, bucket_bits: max(@shape().home_bits - 12, 0) }
 }
 
 pub Entries is Iterator {
@@ -73,17 +77,17 @@ fn Entries.start_next_bucket(edit self) -> Bool {
 
   if @waiting.is_empty() {
     end = min(@next_bucket + 32, 1 << @bucket_bits)
-    @waiting = parallel.filled_by(end - @next_bucket, n => @table.bucket(@bucket_bits, end - 1 - n))
+    @waiting = parallel.filled_by(end - @next_bucket, n => @store.bucket(@bucket_bits, end - 1 - n))
     @next_bucket = end
   }
 
   spec from = (old self).unstarted()
-  proof shift_of_sum(@bucket_bits, @table.shape.fingerprint_bits() - @bucket_bits)
+  proof shift_of_sum(@bucket_bits, @store.shape().fingerprint_bits() - @bucket_bits)
   @current = @waiting.pop() else return false
   @taken = 0
   proof {
-    listings.only_one_listing(@current, @table.counts(), from, @unstarted())
-    listings.listed_in_two_parts(@table.counts(), from, @unstarted(), @table.counts().size)
+    listings.only_one_listing(@current, @store.counts(), from, @unstarted())
+    listings.listed_in_two_parts(@store.counts(), from, @unstarted(), @store.counts().size)
   }
 
   true

@@ -1,0 +1,108 @@
+// A filter's counts. Growing, merging and reading in order all go through this, and not the table.
+part of runs
+
+pub type Store { table: Table, pub readonly used_slots: Size, pub readonly distinct: Size }
+
+// The count of every fingerprint, in order.
+pub spec fn Store.counts(self) -> [Int] { @table.counts() }
+
+pub spec fn Store.is_sound(self) -> Bool {
+  @table.is_sound() and @used_slots == @table.used_slots and @distinct == @table.distinct
+}
+
+pub spec fn Store.covers(self, fingerprints: [u64]) -> Bool {
+  every fingerprint in fingerprints { fingerprint < @counts().size }
+}
+
+// Whether an add counted the fingerprint and returned its count, or else changed nothing because
+// that wouldn't fit.
+pub spec fn Store.is_after_add(
+  self,
+  before: Store,
+  fingerprint: Int,
+  times: Int,
+  answer: Count?,
+) -> Bool {
+  wanted = room.raised(before.counts(), fingerprint, times)
+  if not room.fits(wanted, before.shape()) { return answer is none and identical(self, before) }
+  @is_sound()
+    and @shape() == before.shape()
+    and @counts() == wanted
+    and answer is some(count)
+    and wanted.get(fingerprint) == Int(count)
+}
+
+pub proof fn Store.sizes_are_right(self) {
+  require @is_sound()
+  claim every count in @counts() { count >= 0 }
+  claim @used_slots == room.slots_needed(@counts(), @shape()) and room.fits(@counts(), @shape())
+  claim @distinct == @counts().count(count => count > 0)
+
+  @table.sizes_are_right()
+}
+
+pub fn Store.new(shape: Shape) -> Store {
+  claim result.shape() == shape
+    and result.is_sound()
+    and every count in result.counts() { count == 0 }
+
+  Store.of(Table.new(shape))
+}
+
+fn Store.of(take table: Table) -> Store {
+  claim result.shape() == old table.shape
+  claim if (old table).is_sound() {
+    result.is_sound() and result.counts() == (old table).counts()
+  }
+
+  Store { used_slots: table.used_slots, distinct: table.distinct, table }
+}
+
+pub inline fn Store.shape(self) -> Shape { @table.shape }
+
+pub fn Store.bytes(self) -> Int { @table.bytes() }
+
+inline fn Store.has_room(self, more_slots: Int) -> Bool {
+  @used_slots + more_slots <= @shape().capacity()
+}
+
+internal simd fn Store.count(self, fingerprint: u64) -> Int {
+  proved require @is_sound(), fingerprint < @counts().size
+  claim result == @counts()[Int(fingerprint)]
+
+  unrolled(@shape().planes(), planes => @count_near(planes, fingerprint))
+}
+
+inline fn Store.count_near(self, planes: Planes, fingerprint: u64) -> Int {
+  proved require @is_sound(), fingerprint < @counts().size, planes == @shape().planes()
+  claim result == @counts()[Int(fingerprint)]
+
+  @table.count_near(planes, fingerprint)
+}
+
+// Adds to a fingerprint's count and returns the sum, which has to fit in an Int. Returns none if
+// that would take more slots than are left.
+internal simd fn Store.add(edit self, fingerprint: u64, times: Count) -> Count? {
+  proved require @is_sound(), fingerprint < @counts().size
+  claim if result is none { identical(self, old self) }
+  claim @is_after_add(old self, fingerprint, times, result)
+
+  unrolled(@shape().planes(), planes => @add_near(planes, fingerprint, times))
+}
+
+inline fn Store.add_near(edit self, planes: Planes, fingerprint: u64, times: Count) -> Count? {
+  proved require @is_sound(), fingerprint < @counts().size, planes == @shape().planes()
+  claim @is_after_add(old self, fingerprint, times, result)
+
+  count = @table.add_near(planes, fingerprint, times)
+  (@used_slots, @distinct) = (@table.used_slots, @table.distinct)
+  count
+}
+
+// Returns the entries in one of 2^bucket_bits equal ranges of fingerprints.
+fn Store.bucket(self, bucket_bits: BucketBits, number: Size) -> List<Entry> {
+  proved require @is_sound(), bucket_bits <= @shape().fingerprint_bits(), number < 1 << bucket_bits
+  claim lists_bucket(result, @counts(), number, bucket_bits, @shape().fingerprint_bits())
+
+  @table.bucket(bucket_bits, number)
+}
