@@ -342,3 +342,20 @@ test "a few reads for a large filter may take its last slots, and needn't take a
   pond.add_reads(List.filled(15, fragments[0][..]), 12)
   expect pond.count(fragments[0]) == 16 and pond.used_slots() == 960
 }
+
+test "fragments in order of fingerprint take more bytes only while they're crowded" {
+  fragments = List.filled_by(6000, fragment)
+  whole = sample(0, 6000)
+  var ordered = fragments.sorted_by(bases => whole.fingerprint(bases))
+  if each(false, true) { ordered.reverse() }
+
+  var pond = Filter.new()
+  for bases in ordered[..1800] { expect pond.add(bases) == 1 }
+  expect pond.slots() == 2048 and pond.used_slots() == 1800
+  expect pond.bytes() > sample(0, 1800).bytes()
+  expect pond.count_reads(ordered.map(bases => bases[..]), 12)
+    == List.filled(1800, 1) + List.filled(4200, 0)
+
+  for bases in ordered[1800..] { _ = pond.add(bases) }
+  expect pond == whole
+}

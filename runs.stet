@@ -13,7 +13,13 @@
 //
 // A function with a `proved require` is `internal` and not `pub`, or else each program that imports
 // the package would have to run all of its proofs. That's why this file is in the top folder.
-part table/near, table/store, table/batches, table/growing, table/few_entries, table/sweeps
+part table/near
+part table/crowding
+part table/store
+part table/batches
+part table/growing
+part table/few_entries
+part table/sweeps
 part table/rebuilding, table/shortening, table/soundness
 part table/proofs/entries, table/proofs/sightings, table/proofs/adding, table/proofs/near_adds
 part table/proofs/reading, table/proofs/census, table/proofs/writing, table/proofs/drafts
@@ -22,6 +28,7 @@ import masks
 import parallel
 import ./table/bits
 import ./table/listings { are_in_order, lists, lists_bucket, tally }
+import ./table/overflow { Overflow }
 import ./table/pooling
 import ./table/room
 import ./table/rows { Row }

@@ -93,9 +93,58 @@ test "a table works with more open runs than a group can store, and pushed far p
   check_built(Store.of(table).resized(shape), shape, counts)
 }
 
+// The table that would hold all of a store's counts, if it had no overflow.
+fn Store.as_table(self) -> Table {
+  var table = copy @table
+  for entry in @overflow.entries(0, u64.max_value()) {
+    _ = table.add(entry.fingerprint, entry.count)
+  }
+
+  expect table.used_slots == @used_slots and table.distinct == @distinct
+  table
+}
+
+// Adds to a store until well after it's full, and checks each answer against a table's. A small
+// store would seldom look for crowding by itself, so half of the adds do.
 fn filled_store(shape: Shape, spread: Spread, seed: Int) -> (Store, Counts) {
-  (table, counts) = filled_table(shape, spread, seed)
-  (Store.of(table), counts)
+  var rng = random.new(seed), store = Store.new(shape), table = Table.new(shape), counts = Counts()
+  for step in 0..shape.slots() * 3 / 2 {
+    fingerprint = model.any_fingerprint(edit rng, spread, shape.home_bits, shape.remainder_bits)
+    times = model.any_times(edit rng)
+    expect store.count(fingerprint) == table.count(fingerprint)
+
+    count = if step % 2 == 0 {
+      store.add(fingerprint, times)
+    } else {
+      store.add_checked(fingerprint, times)
+    }
+
+    expect count == table.add(fingerprint, times)
+    if count is some(sum) { counts[fingerprint] = sum }
+  }
+
+  expect store.as_table() == table and store.pairs() == model.in_order(counts)
+  (store, counts)
+}
+
+test "a store with an overflow counts and refuses as a table does" {
+  shape = Shape { home_bits: 8, remainder_bits: each(8, 56) }
+  (store, counts) = filled_store(shape, each(Spread.at_a_block_edge, Spread.in_one_home), 1)
+  expect store.bytes() > store.table.bytes()
+  for fingerprint, count in counts { expect store.count(fingerprint) == count }
+}
+
+// In the last, each home's run is one slot, and starts at its home.
+test "a table is crowded by a long run, many open runs, or a long way to an empty slot" {
+  (entries, each_home) = each((64, 64), (1024, 2), (16 * unlikely_groups, 1))
+  var table = Table.new(Shape { home_bits: 15, remainder_bits: 6 })
+  for number in 0..entries {
+    if number == entries / 4 { expect not table.is_crowded_at(0, unlikely_groups) }
+    _ = table.add(table.shape.fingerprint(number / each_home, u64(number % each_home)), 1)
+  }
+
+  expect table.is_crowded_at(0, unlikely_groups)
+  expect not table.is_crowded_at(table.shape.fingerprint(entries, 0), nearby_groups)
 }
 
 fn fits(counts: Counts, shape: Shape) -> Bool {
@@ -110,10 +159,10 @@ fn check_built(built: Store?, shape: Shape, counts: Counts) {
     return
   }
 
-  var added = Store.new(shape)
+  var added = Table.new(shape)
   for fingerprint, count in counts { _ = added.add(fingerprint, count) }
-  expect built == added
-  expect added.pairs() == model.in_order(counts)
+  expect built?.as_table() == added
+  expect built?.pairs() == model.in_order(counts)
 }
 
 test "resizing gives the table that adding would, or none if the counts don't fit" (
@@ -126,7 +175,9 @@ test "resizing gives the table that adding would, or none if the counts don't fi
     shape = Shape.with_slots(slots, 7 + remainder_bits) else continue
     resized = store.resized(shape)
     check_built(resized, shape, counts)
-    if slots >= 128 { expect resized?.resized(store.shape()) == store }
+    if slots >= 128 {
+      expect resized?.resized(store.shape())?.as_table() == store.as_table()
+    }
   }
 }
 
@@ -146,7 +197,8 @@ test "merging gives the table that adding both would, or none if the counts don'
     var shape = large.shape()
     while not fits(counts, shape) { shape = shape.doubled(limit) else break }
     check_built(large.merged(small, limit), shape, counts)
-    expect small.merged(large, limit)?.resized(shape) == large.merged(small, limit)
+    expect small.merged(large, limit)?.resized(shape)?.as_table()
+      == large.merged(small, limit)?.as_table()
   }
 }
 

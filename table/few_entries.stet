@@ -50,9 +50,7 @@ fn Store.more_slots_for(self, entries: [Entry]) -> Int {
 
     proof listings.one_more_entry(counts, entries, number, @shape())
     if entries.get(number + lead) is some(later) { @prefetch(@shape().planes(), later.fingerprint) }
-    count = @count(entry.fingerprint)
-    more += @shape().digits(count + entry.count)
-      + if count == 0 { 1 } else { -@shape().digits(count) }
+    more += @shape().more_slots(@count(entry.fingerprint), entry.count)
   }
 
   more
@@ -73,6 +71,7 @@ fn Store.add_entries(edit self, entries: [Entry]) {
       and @counts() == listings.with_entries(held, entries[..number])
 
     proof listings.one_more_entry(held, entries, number, @shape())
-    _ = @add(entry.fingerprint, entry.count) else impossible("there was room for all the entries")
+    _ = @add_checked(entry.fingerprint, entry.count)
+      else impossible("there was room for all the entries")
   }
 }

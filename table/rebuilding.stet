@@ -507,7 +507,8 @@ simd fn Writer.write(edit self, edit groups: [u8], entries: [Entry]) {
   claim @is_sound(groups) and @has_the_stretch_of(old self) and @written.all() == all
 
   taken = if @written.left_over.is_empty() {
-    unrolled(@shape.planes(), planes => @write_while_they_fit(edit groups, planes, entries))
+    sparse = entries[..sparse_start(entries, @shape)]
+    unrolled(@shape.planes(), planes => @write_while_they_fit(edit groups, planes, sparse))
   } else {
     0
   }

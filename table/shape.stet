@@ -126,6 +126,13 @@ pub inline fn Shape.digits(self, count: Count) -> Size {
   digits
 }
 
+// How many more slots a count takes once it's raised. It may have been 0.
+pub inline fn Shape.more_slots(self, count: Int, times: Count) -> Int {
+  claim result == room.slots_for(count + times, self) - room.slots_for(count, self)
+
+  @digits(count + times) + if count == 0 { 1 } else { -@digits(count) }
+}
+
 // Whether a fingerprint is short enough for this shape.
 spec fn Shape.covers(self, fingerprint: u64) -> Bool { (fingerprint >> @remainder_bits) < @slots() }
 

@@ -28,7 +28,7 @@ const open_runs_at = 6
 const header_bytes = 7
 
 // A group with at least this many open runs stores this number, and the true one is worked out.
-const many_open_runs = 255
+pub const many_open_runs = 255
 
 // A slot's place in a vector.
 pub type Lane = Int where 0 <= it < 32

@@ -1,13 +1,37 @@
-// A filter's counts. Growing, merging and reading in order all go through this, and not the table.
+// A filter's counts, which are in a table, and in an overflow where that's crowded.
+//
+// The overflow is empty unless the fingerprints so far are far from evenly spread. A fingerprint's
+// count is the sum of what the two have. A store's sizes are those of a table with all its counts,
+// so it grows and refuses just as that would. Each time that it's rebuilt, the overflow's entries
+// are offered to the table again.
 part of runs
 
-pub type Store { table: Table, pub readonly used_slots: Size, pub readonly distinct: Size }
+pub type Store {
+  table: Table,
+  overflow: Overflow,
+  pub readonly used_slots: Size,
+  pub readonly distinct: Size,
+}
+
+// Once a table has been found crowded, it only takes an add that's this near an empty slot.
+const nearby_groups = 8
 
 // The count of every fingerprint, in order.
-pub spec fn Store.counts(self) -> [Int] { @table.counts() }
+pub spec fn Store.counts(self) -> [Int] {
+  opaque
+
+  claim result.size == 1 << (@table.shape.home_bits + @table.shape.remainder_bits)
+
+  listings.added(@table.counts(), @overflow.counts(@table.counts().size))
+}
 
 pub spec fn Store.is_sound(self) -> Bool {
-  @table.is_sound() and @used_slots == @table.used_slots and @distinct == @table.distinct
+  opaque
+
+  @table.is_sound()
+    and @used_slots == room.slots_needed(@counts(), @shape())
+    and @distinct == @counts().count(count => count > 0)
+    and room.fits(@counts(), @shape())
 }
 
 pub spec fn Store.covers(self, fingerprints: [u64]) -> Bool {
@@ -55,12 +79,12 @@ fn Store.of(take table: Table) -> Store {
     result.is_sound() and result.counts() == (old table).counts()
   }
 
-  Store { used_slots: table.used_slots, distinct: table.distinct, table }
+  Store { overflow: Overflow.new(), used_slots: table.used_slots, distinct: table.distinct, table }
 }
 
 pub inline fn Store.shape(self) -> Shape { @table.shape }
 
-pub fn Store.bytes(self) -> Int { @table.bytes() }
+pub fn Store.bytes(self) -> Int { @table.bytes() + @overflow.bytes() }
 
 inline fn Store.has_room(self, more_slots: Int) -> Bool {
   @used_slots + more_slots <= @shape().capacity()
@@ -77,7 +101,8 @@ inline fn Store.count_near(self, planes: Planes, fingerprint: u64) -> Int {
   proved require @is_sound(), fingerprint < @counts().size, planes == @shape().planes()
   claim result == @counts()[Int(fingerprint)]
 
-  @table.count_near(planes, fingerprint)
+  held = @table.count_near(planes, fingerprint)
+  if @overflow.is_empty() { held } else { held + @overflow.count(fingerprint) }
 }
 
 // Adds to a fingerprint's count and returns the sum, which has to fit in an Int. Returns none if
@@ -94,9 +119,35 @@ inline fn Store.add_near(edit self, planes: Planes, fingerprint: u64, times: Cou
   proved require @is_sound(), fingerprint < @counts().size, planes == @shape().planes()
   claim @is_after_add(old self, fingerprint, times, result)
 
+  // Crowding takes hundreds of adds to build up, so it's enough to look for it now and then.
+  if not @overflow.is_empty() or is_spot_check(fingerprint) {
+    return @add_checked(fingerprint, times)
+  }
+
   count = @table.add_near(planes, fingerprint, times)
   (@used_slots, @distinct) = (@table.used_slots, @table.distinct)
   count
+}
+
+// Like `add`, but it always looks for crowding.
+simd fn Store.add_checked(edit self, fingerprint: u64, times: Count) -> Count? {
+  proved require @is_sound(), fingerprint < @counts().size
+  claim @is_after_add(old self, fingerprint, times, result)
+
+  before = @count(fingerprint)
+  more_slots = @shape().more_slots(before, times)
+  if not @has_room(more_slots) { return none }
+
+  groups = if @overflow.is_empty() { unlikely_groups } else { nearby_groups }
+  if @table.is_crowded_at(fingerprint, groups) {
+    @overflow.add(fingerprint, times)
+  } else {
+    _ = @table.add(fingerprint, times) else impossible("the table has no more than the store")
+  }
+
+  @used_slots += more_slots
+  @distinct += Int(before == 0)
+  before + times
 }
 
 // Returns the entries in one of 2^bucket_bits equal ranges of fingerprints.
@@ -104,5 +155,10 @@ fn Store.bucket(self, bucket_bits: BucketBits, number: Size) -> List<Entry> {
   proved require @is_sound(), bucket_bits <= @shape().fingerprint_bits(), number < 1 << bucket_bits
   claim lists_bucket(result, @counts(), number, bucket_bits, @shape().fingerprint_bits())
 
-  @table.bucket(bucket_bits, number)
+  held = @table.bucket(bucket_bits, number)
+  if @overflow.is_empty() { return held }
+
+  low_bits = @shape().fingerprint_bits() - bucket_bits
+  (first, end) = (i128(number) << low_bits, i128(number + 1) << low_bits)
+  summed(held, @overflow.entries(u64(first), u64(end - 1)))
 }

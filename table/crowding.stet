@@ -1,0 +1,52 @@
+// Telling where a table is crowded.
+//
+// An add goes through the slots from its home to the next empty one. That's a few if the
+// fingerprints are evenly spread, but it may be most of the table if they all lie in part of their
+// range, as the first of a sample do when it comes in order of fingerprint.
+part of runs
+
+// Evenly spread fingerprints hardly ever fill this many groups in a row, even in a full table. The
+// chance is under 1 in 10^11 for each entry, if none takes more than two slots.
+const unlikely_groups = 1024
+
+// Nor do they make a run that covers this many.
+const long_run_groups = 3
+
+// Whether there's no empty slot within some groups of a fingerprint's home, or a run on the way is
+// far too long or far too late. It reads only the groups' headers.
+fn Table.is_crowded_at(self, fingerprint: u64, groups: Size) -> Bool {
+  planes = @shape.planes()
+  home = @shape.home(fingerprint)
+  end = @groups.size / slots.group_bytes(planes)
+  var groups_in_run = 0
+  for group in home >> 4..(home >> 4) + groups {
+    if group == end { return false }
+    kinds = slots.kinds(@groups, planes, group)
+    if bits.from(kinds.used() ^ 0xffff, max(home - 16 * group, 0)) != 0 { return false }
+
+    groups_in_run = if kinds.run_ends() == 0 { groups_in_run + 1 } else { 0 }
+    if groups_in_run == long_run_groups { return true }
+    if slots.stored_open_runs(@groups, planes, group) == slots.many_open_runs { return true }
+  }
+
+  true
+}
+
+// Returns how many of some entries, which are in order, come before the first 64 that lie within 16
+// homes. Evenly spread ones never do, and a lookup among them would be slow.
+fn sparse_start(entries: [Entry], shape: Shape) -> Size {
+  claim result <= entries.size
+
+  for at in 0..entries.size - 63 by 64 {
+    if shape.home(entries[at + 63].fingerprint) < shape.home(entries[at].fingerprint) + 16 {
+      return at
+    }
+  }
+
+  entries.size
+}
+
+// Picks 1 fingerprint in 32, by all of its bits, since a sample may have been chosen by some.
+inline fn is_spot_check(fingerprint: u64) -> Bool {
+  (fingerprint *% 0x9e37_79b9_7f4a_7c15) >> 59 == 0
+}
