@@ -437,7 +437,11 @@ pub fn Filter.merge(edit self, other: Filter) fails Refusal {
 pub fn Filter.entries(self) -> Entries {
   claim listings.lists(result.remaining(), @counts(), 0, @counts().size)
 
-  proof listings.listed_lists_them(@counts(), 0, @counts().size)
+  proof {
+    @store.sizes_are_right()
+    listings.listed_lists_them(@counts(), 0, @counts().size)
+  }
+
   @store.entries()
 }
 

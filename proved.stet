@@ -77,6 +77,10 @@ pub fn is_exact_unless_shared(
   spec empty = pond
   feed(edit pond, sample)
   count = pond.count(fragment)
+  prove if options.reading.is_clear(fragment) {
+    count == times_hashed_to(empty, sample, empty.fingerprint_of(fragment))
+  }
+
   proof unclear_is_never_seen(options.reading, sample, fragment)
   proof_only(
     count == times_seen(options.reading, sample, fragment) or any seen in sample {

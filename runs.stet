@@ -23,6 +23,7 @@ part table/sweeps
 part table/rebuilding, table/shortening, table/soundness
 part table/proofs/entries, table/proofs/sightings, table/proofs/adding, table/proofs/near_adds
 part table/proofs/reading, table/proofs/census, table/proofs/writing, table/proofs/drafts
+part table/proofs/overflows
 
 import masks
 import parallel

@@ -59,6 +59,11 @@ internal fn add_fragments(
       prove listings.tally(entries, entry.fingerprint) > 0
     }
 
+    proof {
+      store.sizes_are_right()
+      room.each_adds_one(store.counts(), all.hashed(hasher))
+    }
+
     prove listings.with_entries(store.counts(), entries) == wanted
     return store.add_few(entries, slot_limit)
   }

@@ -66,7 +66,8 @@ fn merge_into_short_fingerprints() {
 }
 
 fn resize_long_counts() {
-  mine = tally(0, 15 * million, Options {}, times: 40)
+  var mine = Filter.new()
+  for number in 0..15 * million { _ = mine.add(nth_fragment<13>(number), 40) }
   refused = outcome(mine, allowance(table_bytes(34, 1 << 24), mine), pond => pond.resize(1 << 24))
   check(
     refused == Outcome {
@@ -126,10 +127,14 @@ fn Case.tally(self, bases: [u8], from: Int, to: Int, options: Options) -> Filter
   pond
 }
 
-// Counts some of the thirteen-base fragments.
-fn tally(from: Int, to: Int, options: Options, times: Int = 1) -> Filter {
+// Counts some millions of the thirteen-base fragments.
+fn tally(from: Int, to: Int, options: Options) -> Filter {
   var pond = Filter.new(options)
-  for number in from..to { _ = pond.add(nth_fragment<13>(number), times) }
+  for first in from..to by million {
+    fragments = List.filled_by(million, at => nth_fragment<13>(first + at))
+    pond.add_reads(fragments.map(bases => bases[..]), 13)
+  }
+
   pond
 }
 

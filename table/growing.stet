@@ -88,14 +88,14 @@ internal fn Store.merge(edit self, other: Store, slot_limit: Int) -> Bool {
     identical(self, before)
   }
 
-  proof other.cutting_keeps_the_total(@shape())
+  proof {
+    @sizes_are_right()
+    other.cutting_keeps_the_total(@shape())
+  }
+
   if @dwarfs(other.distinct) {
     entries = other.shortened_for(@shape()).entries()
-    proof {
-      @sizes_are_right()
-      listings.listing_is_tallying(entries, other.counts_for(@shape()), 0, @counts().size)
-    }
-
+    proof listings.listing_is_tallying(entries, other.counts_for(@shape()), 0, @counts().size)
     prove listings.with_entries(@counts(), entries) == sums
     return @add_few(entries, slot_limit)
   }

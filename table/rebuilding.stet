@@ -227,7 +227,11 @@ fn shape_for<T: Bucketed>(smallest: Shape, slot_limit: Int, source: Source, coun
   }
 
   proof {
-    prove counts[..counts.size] == counts
+    spec end =
+      listings.bucket_start(1 << source.bucket_bits, source.bucket_bits, source.fingerprint_bits)
+    shift_of_sum(source.bucket_bits, source.fingerprint_bits - source.bucket_bits)
+    prove end == counts.size and counts[..end] == counts
+    prove census.measures(counts[..end])
     census.grows_as_the_counts_do(counts, smallest, slot_limit)
   }
 

@@ -126,6 +126,7 @@ fn Shortened.entries(self) -> List<Entry> {
   entries = @store.entries().list()
   spec (longer, held) = (entries, @store.counts())
   proof {
+    @store.sizes_are_right()
     listings.listed_lists_them(held, 0, held.size)
     listings.each_entry_has_a_count(held, 0, held.size)
   }

@@ -56,15 +56,6 @@ pub spec fn Store.is_after_add(
     and wanted.get(fingerprint) == Int(count)
 }
 
-pub proof fn Store.sizes_are_right(self) {
-  require @is_sound()
-  claim every count in @counts() { count >= 0 }
-  claim @used_slots == room.slots_needed(@counts(), @shape()) and room.fits(@counts(), @shape())
-  claim @distinct == @counts().count(count => count > 0)
-
-  @table.sizes_are_right()
-}
-
 pub fn Store.new(shape: Shape) -> Store {
   claim result.shape() == shape
     and result.is_sound()
@@ -79,7 +70,15 @@ fn Store.of(take table: Table) -> Store {
     result.is_sound() and result.counts() == (old table).counts()
   }
 
-  Store { overflow: Overflow.new(), used_slots: table.used_slots, distinct: table.distinct, table }
+  store = Store {
+    overflow: Overflow.new(),
+    used_slots: table.used_slots,
+    distinct: table.distinct,
+    table,
+  }
+
+  proof if store.table.is_sound() { store.is_its_table() }
+  store
 }
 
 pub inline fn Store.shape(self) -> Shape { @table.shape }
@@ -101,6 +100,7 @@ inline fn Store.count_near(self, planes: Planes, fingerprint: u64) -> Int {
   proved require @is_sound(), fingerprint < @counts().size, planes == @shape().planes()
   claim result == @counts()[Int(fingerprint)]
 
+  proof @has_two_parts()
   held = @table.count_near(planes, fingerprint)
   if @overflow.is_empty() { held } else { held + @overflow.count(fingerprint) }
 }
@@ -124,8 +124,14 @@ inline fn Store.add_near(edit self, planes: Planes, fingerprint: u64, times: Cou
     return @add_checked(fingerprint, times)
   }
 
+  proof {
+    @has_two_parts()
+    @is_its_table()
+  }
+
   count = @table.add_near(planes, fingerprint, times)
   (@used_slots, @distinct) = (@table.used_slots, @table.distinct)
+  proof @is_its_table()
   count
 }
 
@@ -134,6 +140,7 @@ simd fn Store.add_checked(edit self, fingerprint: u64, times: Count) -> Count? {
   proved require @is_sound(), fingerprint < @counts().size
   claim @is_after_add(old self, fingerprint, times, result)
 
+  proof @room_for_an_add(fingerprint, times)
   before = @count(fingerprint)
   more_slots = @shape().more_slots(before, times)
   if not @has_room(more_slots) { return none }
@@ -147,6 +154,7 @@ simd fn Store.add_checked(edit self, fingerprint: u64, times: Count) -> Count? {
 
   @used_slots += more_slots
   @distinct += Int(before == 0)
+  proof @one_part_is_raised(old self, fingerprint, times)
   before + times
 }
 
@@ -155,10 +163,22 @@ fn Store.bucket(self, bucket_bits: BucketBits, number: Size) -> List<Entry> {
   proved require @is_sound(), bucket_bits <= @shape().fingerprint_bits(), number < 1 << bucket_bits
   claim lists_bucket(result, @counts(), number, bucket_bits, @shape().fingerprint_bits())
 
+  spec size = @counts().size
+  spec from = listings.bucket_start(number, bucket_bits, @shape().fingerprint_bits())
+  spec to = listings.bucket_start(number + 1, bucket_bits, @shape().fingerprint_bits())
+  proof @has_two_parts()
   held = @table.bucket(bucket_bits, number)
-  if @overflow.is_empty() { return held }
+  if @overflow.is_empty() {
+    proof @is_its_table()
+    return held
+  }
 
   low_bits = @shape().fingerprint_bits() - bucket_bits
   (first, end) = (i128(number) << low_bits, i128(number + 1) << low_bits)
-  summed(held, @overflow.entries(u64(first), u64(end - 1)))
+  more = @overflow.entries(u64(first), u64(end - 1))
+  spec (ours, theirs) = (held, more)
+  prove first == from and end == to and lists(theirs, @overflow.counts(size), from, to)
+  sums = summed(held, more)
+  proof listings.listings_add(sums, ours, theirs, @table.counts(), @overflow.counts(size), from, to)
+  sums
 }
