@@ -59,11 +59,7 @@ internal fn add_fragments(
       prove listings.tally(entries, entry.fingerprint) > 0
     }
 
-    proof {
-      store.sizes_are_right()
-      room.each_adds_one(store.counts(), all.hashed(hasher))
-    }
-
+    proof store.sizes_are_right()
     prove listings.with_entries(store.counts(), entries) == wanted
     return store.add_few(entries, slot_limit)
   }
@@ -88,7 +84,6 @@ fn add_on_trial(edit store: Store, all: Fragments, hasher: Hasher, slot_limit: I
 
   largest = store.shape().largest(slot_limit)
   proof {
-    store.sizes_are_right()
     room.largest_holds_the_most(store.counts(), store.shape(), slot_limit)
     room.three_sizes_are_enough(wanted, store.shape(), slot_limit, largest.slots() / 4)
   }

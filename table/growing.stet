@@ -57,11 +57,7 @@ internal fn Store.add_all_growing(edit self, fingerprints: [u64], slot_limit: In
 
     spec (earlier, start) = (self, added)
     added += @add_all(fingerprints[added..])
-    proof {
-      @sizes_are_right()
-      earlier.counts_the_next(before, fingerprints, start, added, slot_limit)
-    }
-
+    proof earlier.counts_the_next(before, fingerprints, start, added, slot_limit)
     if added == fingerprints.size { return true }
     proof {
       @counts_the_next(before, fingerprints, added, added + 1, slot_limit)

@@ -182,8 +182,6 @@ fn built<T: Bucketed>(
 
   var shape = guess, is_sure_to_fit = false
   loop {
-    invariant source.describes(counted, shape)
-
     draft = drafted(shape, source, counted, is_sure_to_fit) else {
       shape = try shape_for(smallest, slot_limit, source, counted)
       is_sure_to_fit = true
@@ -227,11 +225,7 @@ fn shape_for<T: Bucketed>(smallest: Shape, slot_limit: Int, source: Source, coun
   }
 
   proof {
-    spec end =
-      listings.bucket_start(1 << source.bucket_bits, source.bucket_bits, source.fingerprint_bits)
     shift_of_sum(source.bucket_bits, source.fingerprint_bits - source.bucket_bits)
-    prove end == counts.size and counts[..end] == counts
-    prove census.measures(counts[..end])
     census.grows_as_the_counts_do(counts, smallest, slot_limit)
   }
 
@@ -278,11 +272,7 @@ inline fn Census.include_digits(edit self, count: Count) {
 fn Census.include_each(edit self, entries: [Entry]) {
   claim @has_taken_in(old self, entries)
 
-  for number, entry in entries {
-    invariant @has_taken_in(old self, entries[..number])
-
-    @include(entry.count)
-  }
+  for entry in entries { @include(entry.count) }
 }
 
 fn Census.include_all(edit self, other: Census) {
@@ -338,7 +328,6 @@ fn drafted<T: Bucketed>(shape: Shape, source: Source, counted: T, is_sure_to_fit
   var groups = blank_groups(shape), stretches = List<Written?>.filled(1 << stretch_bits, none)
   spec size = groups.size
   parallel.each_index(stretches.size, number => {
-    invariant groups.size == size and stretches.size == 1 << stretch_bits
     invariant every at in (1 << stretch_bits) * bytes_each..size { groups[at] == 0 }
     invariant every done in 0..number {
       if stretches[done] is some(written) {
@@ -460,11 +449,7 @@ fn Draft.finished(take self) -> Store? {
   spec held = @table.counts()
   proof room.capacity_is_15_in_16(shape)
   if @census.slots(@table.shape) > @table.shape.capacity() { return none }
-  proof {
-    room.higher_lists_take_more(held, counts, shape)
-    @table.holding_makes_it_sound(held)
-  }
-
+  proof room.higher_lists_take_more(held, counts, shape)
   var store = Store.of(take @table)
   store.add_entries(@left_over)
   store

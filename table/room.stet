@@ -158,8 +158,6 @@ pub proof fn higher_lists_take_more(low: [Int], high: [Int], shape: Shape) {
 pub proof fn no_entry_is_over_13_slots(count: Int, shape: Shape) {
   require 0 <= count <= Int.max_value()
   claim slots_for(count, shape) <= 13
-
-  if count > 0 { length_is_bit_width(u64((count - 1) / 16)) }
 }
 
 proof fn narrower_digits(length: Int, width: Int) {
@@ -215,7 +213,6 @@ pub proof fn three_sizes_are_enough(counts: [Int], shape: Shape, slot_limit: Int
       largest(shape, slot_limit)
     }
 
-  largest_holds_the_most(counts, shape, 2 * quarter)
   if can_double(shape, slot_limit) {
     three_sizes_are_enough(counts, twice(shape), slot_limit, quarter)
   }

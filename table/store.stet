@@ -70,15 +70,7 @@ fn Store.of(take table: Table) -> Store {
     result.is_sound() and result.counts() == (old table).counts()
   }
 
-  store = Store {
-    overflow: Overflow.new(),
-    used_slots: table.used_slots,
-    distinct: table.distinct,
-    table,
-  }
-
-  proof if store.table.is_sound() { store.is_its_table() }
-  store
+  Store { overflow: Overflow.new(), used_slots: table.used_slots, distinct: table.distinct, table }
 }
 
 pub inline fn Store.shape(self) -> Shape { @table.shape }
@@ -124,11 +116,7 @@ inline fn Store.add_near(edit self, planes: Planes, fingerprint: u64, times: Cou
     return @add_checked(fingerprint, times)
   }
 
-  proof {
-    @has_two_parts()
-    @is_its_table()
-  }
-
+  proof @is_its_table()
   count = @table.add_near(planes, fingerprint, times)
   (@used_slots, @distinct) = (@table.used_slots, @table.distinct)
   proof @is_its_table()
@@ -166,7 +154,6 @@ fn Store.bucket(self, bucket_bits: BucketBits, number: Size) -> List<Entry> {
   spec size = @counts().size
   spec from = listings.bucket_start(number, bucket_bits, @shape().fingerprint_bits())
   spec to = listings.bucket_start(number + 1, bucket_bits, @shape().fingerprint_bits())
-  proof @has_two_parts()
   held = @table.bucket(bucket_bits, number)
   if @overflow.is_empty() {
     proof @is_its_table()
@@ -177,7 +164,6 @@ fn Store.bucket(self, bucket_bits: BucketBits, number: Size) -> List<Entry> {
   (first, end) = (i128(number) << low_bits, i128(number + 1) << low_bits)
   more = @overflow.entries(u64(first), u64(end - 1))
   spec (ours, theirs) = (held, more)
-  prove first == from and end == to and lists(theirs, @overflow.counts(size), from, to)
   sums = summed(held, more)
   proof listings.listings_add(sums, ours, theirs, @table.counts(), @overflow.counts(size), from, to)
   sums

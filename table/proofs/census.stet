@@ -49,9 +49,7 @@ proof fn Census.measures_the_next(
   claim @measures(counts[..to])
   claim room.slots_needed(counts[..to], largest) <= room.slots_needed(counts, largest)
 
-  listings.listing_is_tallying(entries, counts, from, to)
   prove listings.spread(entries, from, to - from) == counts[from..to]
-  prove counts[..to] == counts[..from] + counts[from..to] and counts == counts[..to] + counts[to..]
   prove every shape: Shape {
     @entries + @digits(shape) == room.slots_needed(counts[..to], shape)
   } by {

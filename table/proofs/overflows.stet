@@ -15,20 +15,13 @@ proof fn Store.has_two_parts(self) {
   claim @table.is_sound() and room.none_higher(@table.counts(), @counts())
   claim @counts() == listings.added(@table.counts(), @overflow.counts(@counts().size))
 
-  unfold @is_sound()
   unfold @counts()
-  @table.sizes_are_right()
 }
 
 proof fn Store.is_its_table(self) {
   require @table.is_sound(), @overflow.is_empty()
   claim @counts() == @table.counts()
   claim @is_sound() == (@used_slots == @table.used_slots and @distinct == @table.distinct)
-
-  unfold @is_sound()
-  unfold @counts()
-  @table.sizes_are_right()
-  prove @counts() == @table.counts()
 }
 
 // What fits in the store fits in its table.
@@ -76,5 +69,4 @@ proof fn Store.one_part_is_raised(self, before: Store, fingerprint: Int, times: 
   before.sizes_are_right()
   unfold @counts()
   prove @counts() == wanted
-  unfold @is_sound()
 }
