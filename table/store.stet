@@ -116,6 +116,14 @@ inline fn Store.add_near(edit self, planes: Planes, fingerprint: u64, times: Cou
     return @add_checked(fingerprint, times)
   }
 
+  @add_to_table(planes, fingerprint, times)
+}
+
+inline fn Store.add_to_table(edit self, planes: Planes, fingerprint: u64, times: Count) -> Count? {
+  proved require @is_sound(), fingerprint < @counts().size, planes == @shape().planes()
+  proved require @overflow.is_empty()
+  claim @is_after_add(old self, fingerprint, times, result)
+
   proof @is_its_table()
   count = @table.add_near(planes, fingerprint, times)
   (@used_slots, @distinct) = (@table.used_slots, @table.distinct)
@@ -128,13 +136,18 @@ simd fn Store.add_checked(edit self, fingerprint: u64, times: Count) -> Count? {
   proved require @is_sound(), fingerprint < @counts().size
   claim @is_after_add(old self, fingerprint, times, result)
 
+  groups = if @overflow.is_empty() { unlikely_groups } else { nearby_groups }
+  is_crowded = @table.is_crowded_at(fingerprint, groups)
+  if @overflow.is_empty() and not is_crowded {
+    return unrolled(@shape().planes(), planes => @add_to_table(planes, fingerprint, times))
+  }
+
   proof @room_for_an_add(fingerprint, times)
   before = @count(fingerprint)
   more_slots = @shape().more_slots(before, times)
   if not @has_room(more_slots) { return none }
 
-  groups = if @overflow.is_empty() { unlikely_groups } else { nearby_groups }
-  if @table.is_crowded_at(fingerprint, groups) {
+  if is_crowded {
     @overflow.add(fingerprint, times)
   } else {
     _ = @table.add(fingerprint, times) else impossible("the table has no more than the store")
