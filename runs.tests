@@ -139,12 +139,18 @@ test "a table is crowded by a long run, many open runs, or a long way to an empt
   (entries, each_home) = each((64, 64), (1024, 2), (16 * unlikely_groups, 1))
   var table = Table.new(Shape { home_bits: 15, remainder_bits: 6 })
   for number in 0..entries {
-    if number == entries / 4 { expect not table.is_crowded_at(0, unlikely_groups) }
+    if number == entries / 4 { expect not table.is_crowded_at(0, 1, unlikely_groups) }
     _ = table.add(table.shape.fingerprint(number / each_home, u64(number % each_home)), 1)
   }
 
-  expect table.is_crowded_at(0, unlikely_groups)
-  expect not table.is_crowded_at(table.shape.fingerprint(entries, 0), nearby_groups)
+  expect table.is_crowded_at(0, 1, unlikely_groups)
+  expect not table.is_crowded_at(table.shape.fingerprint(entries, 0), 1, nearby_groups)
+}
+
+test "an add of two slots is crowded if only one is near" {
+  var table = Table.new(Shape { home_bits: 9, remainder_bits: 6 })
+  for home in 1..400 { _ = table.add(table.shape.fingerprint(home, 0), 1) }
+  expect not table.is_crowded_at(0, 1, nearby_groups) and table.is_crowded_at(0, 2, nearby_groups)
 }
 
 fn fits(counts: Counts, shape: Shape) -> Bool {

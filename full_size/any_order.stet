@@ -1,14 +1,14 @@
 // A sample takes seconds to add in any order, even that of its fingerprints, and the order changes
 // no count and no entry.
 import random
-import ../fragment_counter { Filter, Options }
+import ../fragment_counter { Count, Filter, Options }
 import ./checks { check, nth_fragment }
 
 const million = 1_000_000
 const time_for_a_million = 5s
 
-// How a sample is added. The numbers are the fragments in each part.
-type Way = singly | batches(Size) | merges(Size)
+// How a sample is added: each fragment some number of times in one call, or in parts of some size.
+type Way = singly(Count) | batches(Size) | merges(Size)
 
 fn main() {
   ten_bases_singly()
@@ -23,14 +23,17 @@ fn main() {
       // At a power of two, the sample just fills the homes that it reaches in one size of table.
       size = if rng.below(2) == 0 { 1 << 20 } else { rng.between(million, 2 * million - 1) }
       part_size = 1 << rng.between(7, 17)
-      way = [Way.singly, Way.batches(part_size), Way.merges(part_size)][rng.below(3)]
+      way = [Way.singly(1), Way.batches(part_size), Way.merges(part_size)][rng.below(3)]
       compare(start, order.arrange(edit rng, fragments[..size]), way, "{order}")
     }
+
+    // Each of these adds takes two slots.
+    compare(:empty, order.arrange(edit rng, fragments[..million]), :singly(17), "{order}")
   }
 
   rising = by_fingerprint(fragments)
   compare(:empty, rising, :batches(1000), "rising")
-  compare(:empty, rising.reversed(), :singly, "falling")
+  compare(:empty, rising.reversed(), :singly(1), "falling")
 }
 
 // Each of these crowds the fingerprints so far into some of the homes.
@@ -72,7 +75,7 @@ fn compare(start: Start, fragments: [[u8]], way: Way, order: Str) {
   var pond = start.filter()
   accepted = feed(edit pond, fragments, way)
   var at_once = start.filter()
-  at_once.add_reads(accepted, 31)
+  for _ in 0..if way is :singly(times) { times } else { 1 } { at_once.add_reads(accepted, 31) }
   check(pond.entries().list() == at_once.entries().list(), "the entries are wrong")
   check(pond.slots() == at_once.slots(), "the size is wrong")
   if start is :too_small {
@@ -86,12 +89,12 @@ fn compare(start: Start, fragments: [[u8]], way: Way, order: Str) {
 fn ten_bases_singly() {
   fragments = List.filled_by(1 << 20, number => nth_fragment<10>(number))
   reads = fragments.map(bases => bases[..])
-  alphabetical = fed(Filter.new(), reads, :singly)
+  alphabetical = fed(Filter.new(), reads, :singly(1))
   check(alphabetical.slots() == 2_097_152, "alphabetical order has another size")
 
   rising = by_fingerprint(reads)
   for ordered in [rising, rising.reversed()] {
-    pond = fed(Filter.new(), ordered, :singly)
+    pond = fed(Filter.new(), ordered, :singly(1))
     check(pond.total == 1_048_576 and pond.distinct() == 1_048_538, "the counts are wrong")
     check(pond.bytes() <= 14_418_360, "it takes {pond.bytes()} bytes")
     check(pond.entries().list() == alphabetical.entries().list(), "the entries are wrong")
@@ -111,7 +114,7 @@ fn twelve_bases_in_parts() {
 fn nine_bases_at_a_limit() {
   fragments = List.filled_by(1 << 18, number => nth_fragment<9>(number))
   rising = by_fingerprint(fragments.map(bases => bases[..]))
-  var pond = fed(Filter.new(Options { growth_limit: 131_072 }), rising[..122_882], :singly)
+  var pond = fed(Filter.new(Options { growth_limit: 131_072 }), rising[..122_882], :singly(1))
   check(pond.total == 122_882 and rising[122_882] == "ACACAACAC", "an earlier add was refused")
   check((pond.add("ACACAACAC") catch :full { 0 }) == 0, "the next add was accepted")
   check(pond.slots() == 131_072 and pond.distinct() == 122_880, "the sizes are wrong")
@@ -148,14 +151,14 @@ fn feed(edit pond: Filter, fragments: [[u8]], way: Way) -> List<[u8]> {
 
 fn Way.part_size(self) -> Size {
   match self {
-    :singly => 1
+    :singly(_) => 1
     :batches(size) | :merges(size) => size
   }
 }
 
 fn Way.add(self, edit pond: Filter, part: [[u8]]) {
   match self {
-    :singly => _ = pond.add(part[0])
+    :singly(times) => _ = pond.add(part[0], times)
     :batches(_) => pond.add_reads(part, part[0].size)
     :merges(_) => {
       var small = Filter.new()

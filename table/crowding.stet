@@ -5,26 +5,31 @@
 // range, as the first of a sample do when it comes in order of fingerprint.
 part of runs
 
-// Evenly spread fingerprints hardly ever fill this many groups in a row, even in a full table. The
-// chance is under 1 in 10^11 for each entry, if none takes more than two slots.
+// Evenly spread fingerprints hardly ever fill this many groups in a row, even in a full table.
 const unlikely_groups = 1024
 
 // Nor do they make a run that covers this many.
 const long_run_groups = 3
 
-// Whether there's no empty slot within some groups of a fingerprint's home, or a run on the way is
-// far too long or far too late. It reads only the groups' headers.
-fn Table.is_crowded_at(self, fingerprint: u64, groups: Size) -> Bool {
+// Whether some groups from a fingerprint's home lack the empty slots that an add wants, or a run on
+// the way to those is far too long or far too late. It reads only the groups' headers.
+fn Table.is_crowded_at(self, fingerprint: u64, wanted: Size, groups: Size) -> Bool {
   planes = @shape.planes()
   home = @shape.home(fingerprint)
   end = @groups.size / slots.group_bytes(planes)
-  var groups_in_run = 0
+  var empty = 0, groups_in_run = 0
   for group in home >> 4..(home >> 4) + groups {
     if group == end { return false }
     kinds = slots.kinds(@groups, planes, group)
-    if bits.from(kinds.used() ^ 0xffff, max(home - 16 * group, 0)) != 0 { return false }
+    empty += bits.from(kinds.used() ^ 0xffff, max(home - 16 * group, 0)).count_ones()
+    if empty >= wanted { return false }
 
-    groups_in_run = if kinds.run_ends() == 0 { groups_in_run + 1 } else { 0 }
+    groups_in_run = if kinds.run_ends() == 0 and kinds.used() == 0xffff {
+      groups_in_run + 1
+    } else {
+      0
+    }
+
     if groups_in_run == long_run_groups { return true }
     if slots.stored_open_runs(@groups, planes, group) == slots.many_open_runs { return true }
   }

@@ -13,7 +13,7 @@ pub type Store {
   pub readonly distinct: Size,
 }
 
-// Once a table has been found crowded, it only takes an add that's this near an empty slot.
+// Once a table has been found crowded, it only takes an add that's this near enough empty slots.
 const nearby_groups = 8
 
 // The count of every fingerprint, in order.
@@ -137,7 +137,7 @@ simd fn Store.add_checked(edit self, fingerprint: u64, times: Count) -> Count? {
   claim @is_after_add(old self, fingerprint, times, result)
 
   groups = if @overflow.is_empty() { unlikely_groups } else { nearby_groups }
-  is_crowded = @table.is_crowded_at(fingerprint, groups)
+  is_crowded = @table.is_crowded_at(fingerprint, 1 + @shape().digits(times), groups)
   if @overflow.is_empty() and not is_crowded {
     return unrolled(@shape().planes(), planes => @add_to_table(planes, fingerprint, times))
   }
