@@ -30,6 +30,8 @@ fn main() {
       refuse_each_call(case, bases)
     }
   }
+
+  for range_bits in [1, 6] { refuse_crowded_calls(range_bits, bases) }
 }
 
 fn merge_at_a_growth_limit() {
@@ -113,6 +115,30 @@ fn refuse_each_call(case: Case, bases: [u8]) {
   batch = bases[own_end..own_end + case.percent_needed * largest_slots / 100]
   added = outcome(mine, allowance(largest, mine), pond => pond.add_reads([batch], 31))
   check(merged.is_refused and resized.is_refused and added.is_refused, "a call was accepted")
+}
+
+// These fragments all lie in the lowest 1 in 2^range_bits of the fingerprints.
+fn refuse_crowded_calls(range_bits: Int, bases: [u8]) {
+  var mine = Filter.new(Options { growth_limit: 1 << 18 }), other = Filter.new()
+  var reads = List<[u8]>(), at = 0
+  while reads.size < 300_000 {
+    if mine.fingerprint(bases[at..at + 31]) >> (34 - range_bits) == 0 {
+      reads.push(bases[at..at + 31])
+    }
+
+    at += 1
+  }
+
+  mine.add_reads(reads[..100_000], 31)
+  other.add_reads(reads, 31)
+  allowed = allowance(table_bytes(34, 1 << 18), other) + 100 * reads.size
+  merged = outcome(mine, allowed, pond => pond.merge(other))
+  resized = outcome(other, allowed, pond => pond.resize(1 << 18))
+  added = outcome(mine, allowed, pond => pond.add_reads(reads, 31))
+  check(
+    merged.is_refused and resized.is_refused and added.is_refused,
+    "a crowded call was accepted",
+  )
 }
 
 // Counts the fragments of 31 bases that start in a range.
