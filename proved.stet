@@ -90,6 +90,21 @@ pub fn is_exact_unless_shared(
   )
 }
 
+// Rule 17: the order of a sample that fits changes no count, and the counts decide the entries.
+pub fn order_changes_no_count(
+  take pond: Filter,
+  sample: [Sighting],
+  reordered: [Sighting],
+) -> ProofOnly<Bool> fails Refusal {
+  proved require is_permutation(sample, reordered)
+  claim if succeeds { result }
+
+  var other = copy pond
+  feed(edit pond, sample)
+  feed(edit other, reordered)
+  proof_only(pond.counts() == other.counts())
+}
+
 // Rule 3: resizing doesn't change a count, whether or not it's refused.
 pub fn resizing_keeps_the_count(take pond: Filter, slots: Int, fragment: [u8]) -> Bool {
   claim result
@@ -130,8 +145,8 @@ proof fn sample_is_pooled(
   }
 }
 
-// Rule 4: merging gives the same counts as feeding both samples to one filter. The two filters may
-// have had any sizes, and any fingerprint lengths.
+// Rule 4: a merge that's accepted gives the same counts as feeding both samples to one filter. The
+// two filters may have had any sizes, and any fingerprint lengths.
 pub fn merging_is_feeding_both(
   take north: Filter,
   south_options: Options,

@@ -58,13 +58,16 @@ fn merge_at_a_growth_limit() {
 }
 
 fn merge_into_short_fingerprints() {
-  mine = Filter.new(Options { fingerprint_bits: 24 })
   other = tally(0, 30 * million, Options {})
-  refused = outcome(mine, allowance(table_bytes(24, 1 << 23), other), pond => pond.merge(other))
-  check(
-    refused == Outcome { is_refused: true, total: 0, distinct: 0, used_slots: 0, slots: 64 },
-    "merging into 24 bits gave {refused}",
-  )
+  for fingerprint_bits in [24, 16, 7] {
+    mine = Filter.new(Options { fingerprint_bits })
+    largest = table_bytes(fingerprint_bits, 1 << (fingerprint_bits - 1))
+    refused = outcome(mine, allowance(largest, other), pond => pond.merge(other))
+    check(
+      refused == Outcome { is_refused: true, total: 0, distinct: 0, used_slots: 0, slots: 64 },
+      "merging into {fingerprint_bits} bits gave {refused}",
+    )
+  }
 }
 
 fn resize_long_counts() {
