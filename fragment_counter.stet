@@ -463,5 +463,5 @@ pub fn Filter.used_slots(self) -> Int {
   @store.used_slots
 }
 
-// The memory that the table takes.
+// The memory that the table takes, and about what its overflow does if fingerprints are crowded.
 pub fn Filter.bytes(self) -> Int { @store.bytes() }
