@@ -149,6 +149,10 @@ simd fn Store.add_checked(edit self, fingerprint: u64, times: Count) -> Count? {
 
   if is_crowded {
     @overflow.add(fingerprint, times)
+
+    // The proof below finds this by itself, but only by a long search.
+    spec size = @table.counts().size
+    prove @overflow.counts(size) == room.raised((old @overflow).counts(size), fingerprint, times)
   } else {
     _ = @table.add(fingerprint, times) else impossible("the table has no more than the store")
   }
