@@ -90,7 +90,7 @@ pub fn is_exact_unless_shared(
   )
 }
 
-// Rule 17: the order of a sample that fits changes no count, and the counts decide the entries.
+// Rule 7: the order of a sample that fits changes no count, and the counts decide the entries.
 pub fn order_changes_no_count(
   take pond: Filter,
   sample: [Sighting],
@@ -168,9 +168,9 @@ pub fn merging_is_feeding_both(
   north.count(fragment) == both.count(fragment)
 }
 
-// Rules 8 and 11: a batch of reads skips just the fragments that `add` refuses as unclear. It's
-// refused just if another of them would be, or it would skip too many, and otherwise gives the same
-// counts and size.
+// Rule 8, for batches: a batch of reads skips just the fragments that `add` refuses as unclear.
+// It's refused just if another of them would be, or it would skip too many, and otherwise gives the
+// same counts and size.
 pub fn a_batch_is_its_fragments(
   take pond: Filter,
   reads: [[u8]],
@@ -237,8 +237,9 @@ fn add_each_fragment(edit pond: Filter, reads: [[u8]], length: FragmentLength) -
   unclear
 }
 
-// Rule 9: a filter starts as an exact one does, and adding a clear fragment keeps it like an exact
-// one that's given the standard spelling. Rules 4 and 8 carry that over to merges and batches.
+// Rule 8, for readings: a filter starts as an exact one does, and adding a clear fragment keeps it
+// like an exact one that's given the standard spelling. `merging_is_feeding_both` and
+// `a_batch_is_its_fragments` carry that over to merges and batches.
 pub fn a_new_filter_is_like_an_exact_one(options: Options) -> ProofOnly<Bool> fails Refusal {
   claim if succeeds { result }
 
@@ -261,7 +262,7 @@ pub fn adding_is_adding_the_spelling(
   count == expected and pond.count(seen.fragment) == exact.count(spelling)
 }
 
-// Rule 10: with either strand, it changes no count to reverse-complement any of the reads, or to
+// Rule 9: with either strand, it changes no count to reverse-complement any of the reads, or to
 // change the case of any letter, whether in what's added or in what's looked up.
 pub fn strand_and_case_change_no_count(
   take pond: Filter,
