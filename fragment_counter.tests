@@ -1,8 +1,8 @@
 import random
 import tasks
+import ./tests/dna { nth_fragment, random_bases }
 
-// Spells a number in base 4, so that different numbers give different fragments.
-fn fragment(number: Int) -> List<u8> { List.filled_by(12, at => "ACGT"[(number >> (2 * at)) & 3]) }
+fn fragment(number: Int) -> List<u8> { nth_fragment<12>(number).list() }
 
 test "it counts each fragment by itself" {
   var pond = Filter.new()
@@ -250,7 +250,7 @@ test "many reads at once give the filter that adding each fragment would" {
   var rng = random.new(fingerprint_bits)
   var at_once = Filter.new(Options { fingerprint_bits, seed: 5 }), one_by_one = copy at_once
   for _ in 0..2 {
-    bases = List.filled_by(21_000, _ => "ACGT"[rng.below(4)])
+    bases = random_bases(edit rng, 21_000)
     reads = bases.chunks(150).list()
     at_once.add_reads(reads, length)
     for own in reads {

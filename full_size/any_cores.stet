@@ -3,6 +3,7 @@
 import cores
 import random
 import ../fragment_counter { Entry, Filter, Options, Reading }
+import ../tests/dna { random_bases }
 
 const fragment_length = 31
 
@@ -15,7 +16,7 @@ Failed is Shown {
 fn main() {
   Console.print("{cores.count()} cores")
   var rng = random.new(1)
-  genome = List.filled_by(600_000, _ => "ACGT"[rng.below(4)])
+  genome = random_bases(edit rng, 600_000)
   reads = List.filled_by(15_000, _ => {
     start = rng.below((genome.size - 300) >> rng.below(8))
     genome[start..start + rng.below(300)]

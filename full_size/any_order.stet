@@ -2,7 +2,8 @@
 // no count and no entry.
 import random
 import ../fragment_counter { Count, Filter, Options }
-import ./checks { check, nth_fragment }
+import ../tests/dna { first_fragments, nth_fragment, random_bases }
+import ./checks { check }
 
 const million = 1_000_000
 const time_for_a_million = 5s
@@ -16,7 +17,7 @@ fn main() {
   nine_bases_at_a_limit()
 
   var rng = random.new(1)
-  bases = List.filled_by(10 * million + 30, _ => "ACGT"[rng.below(4)])
+  bases = random_bases(edit rng, 10 * million + 30)
   fragments = List.filled_by(10 * million, at => bases[at..at + 31])
   for order in Order.all {
     for start in Start.all {
@@ -87,7 +88,7 @@ fn compare(start: Start, fragments: [[u8]], way: Way, order: Str) {
 }
 
 fn ten_bases_singly() {
-  fragments = List.filled_by(1 << 20, number => nth_fragment<10>(number))
+  fragments = first_fragments<10>(1 << 20)
   reads = fragments.map(bases => bases[..])
   alphabetical = fed(Filter.new(), reads, :singly(1))
   check(alphabetical.slots() == 2_097_152, "alphabetical order has another size")
@@ -102,7 +103,7 @@ fn ten_bases_singly() {
 }
 
 fn twelve_bases_in_parts() {
-  fragments = List.filled_by(million, number => nth_fragment<12>(number))
+  fragments = first_fragments<12>(million)
   rising = by_fingerprint(fragments.map(bases => bases[..]))
   for way in [Way.batches(1000), Way.merges(1000)] {
     pond = fed(Filter.new(), rising, way)
@@ -112,7 +113,7 @@ fn twelve_bases_in_parts() {
 }
 
 fn nine_bases_at_a_limit() {
-  fragments = List.filled_by(1 << 18, number => nth_fragment<9>(number))
+  fragments = first_fragments<9>(1 << 18)
   rising = by_fingerprint(fragments.map(bases => bases[..]))
   var pond = fed(Filter.new(Options { growth_limit: 131_072 }), rising[..122_882], :singly(1))
   check(pond.total == 122_882 and rising[122_882] == "ACACAACAC", "an earlier add was refused")

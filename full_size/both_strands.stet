@@ -2,6 +2,7 @@
 // and compares that with giving an exact filter each clear fragment's standard spelling in turn.
 import random
 import ../fragment_counter { Entry, Filter, Options, Reading }
+import ../tests/dna { random_bases, reverse_complement }
 
 const read_length = 150
 
@@ -13,7 +14,7 @@ Failed is Shown {
 
 fn main() {
   var rng = random.new(1)
-  genome = List.filled_by(2_000_000, _ => "ACGT"[rng.below(4)])
+  genome = random_bases(edit rng, 2_000_000)
   owned = List.filled_by(83_334, _ => {
     start = rng.between(0, genome.size - read_length)
     bases = genome[start..start + read_length]
@@ -80,10 +81,6 @@ fn each_spelling<E>(reads: [[u8]], length: Int, reading: Reading, visit: fn([u8]
 
 fn as_read(edit rng: random.Rng, base: u8) -> u8 {
   if rng.below(200) == 0 { 'N' } else if rng.below(2) == 0 { base.lower_ascii() } else { base }
-}
-
-fn reverse_complement(bases: [u8]) -> List<u8> {
-  bases.reversed().map(base => "TGCAtgcaN"["ACGTacgt".find_or_end(base)])
 }
 
 fn described(pond: Filter) -> ([Int; 4], List<Entry>) {

@@ -2,6 +2,7 @@
 // it's accepted or refused. This times each kind of call on filters in each kind of state.
 import random
 import ../fragment_counter { Filter, Options }
+import ../tests/dna { random_bases }
 
 const fragment_length = 31
 const small_home_bits = 14
@@ -106,8 +107,4 @@ fn make_call(edit filter: Filter, call: Call, bases: [u8], sample: Filter) -> In
   }
 
   filter.total
-}
-
-fn random_bases(edit rng: random.Rng, length: Int) -> List<u8> {
-  List.filled_by(length, _ => "ACGT"[rng.below(4)])
 }

@@ -2,6 +2,7 @@
 // merge has to end as adding the pond's reads would, in under a second.
 import random
 import ../fragment_counter { Filter, Options }
+import ../tests/dna { random_bases }
 
 const fragment_length = 31
 const time_limit = 1s
@@ -14,7 +15,7 @@ Failed is Shown {
 
 fn main() {
   var rng = random.new(1)
-  bases = List.filled_by(4_500_000, _ => "ACGT"[rng.below(4)])
+  bases = random_bases(edit rng, 4_500_000)
   (own_reads, other_reads) = ([bases[1_500_000..]], [bases[..3_001_000], bases[..500_000]])
   for fingerprint_bits in [35, 40, 64] {
     other = tally(other_reads, Options { fingerprint_bits })

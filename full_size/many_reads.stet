@@ -3,6 +3,7 @@
 // threads.
 import random
 import ../fragment_counter { Entry, Filter, Options }
+import ../tests/dna { random_bases }
 
 const fragment_length = 31
 
@@ -14,7 +15,7 @@ Failed is Shown {
 
 fn main() {
   var rng = random.new(1)
-  genome = List.filled_by(5_000_000, _ => "ACGT"[rng.below(4)])
+  genome = random_bases(edit rng, 5_000_000)
 
   // The reads have all sizes, and the genome's start turns up thousands of times.
   reads = List.filled_by(165_000, _ => {

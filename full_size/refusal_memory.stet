@@ -3,7 +3,8 @@
 import random
 import tasks
 import ../fragment_counter { Filter, FingerprintBits, Options, Refusal }
-import ./checks { check, nth_fragment }
+import ../tests/dna { nth_fragment, random_bases }
+import ./checks { check }
 
 const million = 1_000_000
 
@@ -16,7 +17,7 @@ fn main() {
   resize_long_counts()
 
   var rng = random.new(1)
-  bases = List.filled_by(20 * million, _ => "ACGT"[rng.below(4)])
+  bases = random_bases(edit rng, 20 * million)
   for times in [1, 40] {
     for percent_needed in [101, 107, 150, 300] {
       case = Case {

@@ -2,6 +2,7 @@
 // come a few at a time. That has to take seconds, just as one large call does.
 import random
 import ../fragment_counter { Filter, Options }
+import ../tests/dna { random_bases }
 
 const fragment_length = 31
 const read_length = 150
@@ -15,7 +16,7 @@ Failed is Shown {
 
 fn main() {
   var rng = random.new(1)
-  bases = List.filled_by(83_334 * read_length, _ => "ACGT"[rng.below(4)])
+  bases = random_bases(edit rng, 83_334 * read_length)
   reads = bases.chunks(read_length).list()
   feed_a_full_filter(reads)
   merge_small_samples(reads)

@@ -3,6 +3,7 @@
 import random
 import splitmix
 import ../fragment_counter { Filter }
+import ../tests/dna { first_fragments }
 
 const sample_size = 10_000_000
 
@@ -76,13 +77,12 @@ fn check_counts(pond: Filter, sample: [u32], counts: [Int]) {
 // Returns 32 bases, which differ for each number.
 fn spelled(number: u32) -> [u8; 32] {
   var bases = [u8(0); 32]
-  for at, byte in splitmix.mix(number).le_bytes() { bases.store_le32(4 * at, four_bases[byte]) }
+  for at, byte in splitmix.mix(number).le_bytes() { bases.store_le32(4 * at, byte_spellings[byte]) }
   bases
 }
 
-const four_bases: List<u32> = List.filled_by(256, byte => {
-  List.filled_by(4, at => "ACGT"[(byte >> (2 * at)) & 3]).load_le32(0)
-})
+// Four bases for each byte, so that spelling takes little of the time that's measured.
+const byte_spellings: List<u32> = first_fragments<4>(256).map(bases => bases.load_le32(0))
 
 fn timed<T, E>(what: Str, work: fn() -> T fails E) -> T fails E | Failed {
   start = Clock.monotonic()

@@ -1,4 +1,5 @@
 import random
+import ../tests/dna { random_bases }
 
 type FewBucketBits = Int where 1 <= it <= 6
 type FingerprintBits = Int where 7 <= it <= 64
@@ -14,7 +15,7 @@ test "the buckets hold what a Map would count, in order" (
   seed: u64,
 ) {
   var rng = random.new(seed)
-  owned = [sizes.0, sizes.1].map(size => List.filled_by(size, _ => "ACGT"[rng.below(4)]))
+  owned = [sizes.0, sizes.1].map(size => random_bases(edit rng, size))
   fragments = Fragments.new(owned.map(bases => bases[..]), length)
   hasher = Hasher { seed, bits: fingerprint_bits }
   var counts = Map<u64, Int>()

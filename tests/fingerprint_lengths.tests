@@ -1,5 +1,6 @@
 // Merging ponds that were tallied with different fingerprint lengths.
 import ../fragment_counter { Entry, Filter, Options }
+import ./dna { first_fragments }
 
 fn with_counts(fingerprint_bits: Int, counts: [(Str, Int)]) -> Filter {
   var pond = Filter.new(Options { fingerprint_bits })
@@ -13,14 +14,9 @@ fn with_reads(fingerprint_bits: Int, texts: [Str], length: Int) -> Filter {
   pond
 }
 
-// The fragments from AAAA to TTTT, in alphabetical order.
-const four_bases: List<List<u8>> = List.filled_by(256, number => {
-  List.filled_by(4, at => "ACGT"[(number >> (6 - 2 * at)) & 3])
-})
-
 fn with_four_bases(fingerprint_bits: Int, how_many: Int) -> Filter {
   var pond = Filter.new(Options { fingerprint_bits })
-  for fragment in four_bases[..how_many] { _ = pond.add(fragment) }
+  for fragment in first_fragments<4>(how_many) { _ = pond.add(fragment) }
   pond
 }
 
@@ -54,7 +50,7 @@ test "my filter grows for them, as far as its own limit" {
   var mine = Filter.new(), limited = Filter.new(Options { growth_limit: 256 })
   mine.merge(other)
   expect mine.slots() == 512 and mine.used_slots() == 256
-  expect four_bases.all(fragment => mine.count(fragment) == 1)
+  expect first_fragments<4>(256).all(fragment => mine.count(fragment) == 1)
 
   expect limited.merge(other) fails :full
   expect limited == Filter.new(Options { growth_limit: 256 }) and limited.slots() == 64
