@@ -2,16 +2,11 @@
 // which use one. It prints the number of cores, and then what shouldn't depend on that.
 import cores
 import random
-import ../fragment_counter { Entry, Filter, Options, Reading }
+import ../fragment_counter { Filter, Options, Reading }
 import ../tests/dna { random_bases }
+import ./checks { check, described }
 
 const fragment_length = 31
-
-data Failed { problem: Text }
-
-Failed is Shown {
-  fn text(self) -> Text { @problem }
-}
 
 fn main() {
   Console.print("{cores.count()} cores")
@@ -76,12 +71,4 @@ fn compare(reads: [[u8]], options: Options) {
 
 fn fragments_of(bases: [u8]) -> List<[u8]> {
   List.filled_by(max(bases.size - fragment_length + 1, 0), at => bases[at..at + fragment_length])
-}
-
-fn described(pond: Filter) -> ([Int; 4], List<Entry>) {
-  ([pond.total, pond.slots(), pond.used_slots(), pond.distinct()], pond.entries().list())
-}
-
-fn check(holds: Bool, problem: Str) {
-  if not holds { fail Failed { problem } }
 }

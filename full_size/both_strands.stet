@@ -1,16 +1,11 @@
 // Adds ten million fragments from both strands of a made-up genome, in mixed case and with some Ns,
 // and compares that with giving an exact filter each clear fragment's standard spelling in turn.
 import random
-import ../fragment_counter { Entry, Filter, Options, Reading }
+import ../fragment_counter { Filter, Options, Reading }
 import ../tests/dna { random_bases, reverse_complement }
+import ./checks { check, described }
 
 const read_length = 150
-
-data Failed { problem: Text }
-
-Failed is Shown {
-  fn text(self) -> Text { @problem }
-}
 
 fn main() {
   var rng = random.new(1)
@@ -81,12 +76,4 @@ fn each_spelling<E>(reads: [[u8]], length: Int, reading: Reading, visit: fn([u8]
 
 fn as_read(edit rng: random.Rng, base: u8) -> u8 {
   if rng.below(200) == 0 { 'N' } else if rng.below(2) == 0 { base.lower_ascii() } else { base }
-}
-
-fn described(pond: Filter) -> ([Int; 4], List<Entry>) {
-  ([pond.total, pond.slots(), pond.used_slots(), pond.distinct()], pond.entries().list())
-}
-
-fn check(holds: Bool, problem: Str) {
-  if not holds { fail Failed { problem } }
 }

@@ -3,15 +3,10 @@
 import random
 import ../fragment_counter { Filter, Options }
 import ../tests/dna { random_bases }
+import ./checks { check }
 
 const fragment_length = 31
 const time_limit = 1s
-
-data Failed { problem: Text }
-
-Failed is Shown {
-  fn text(self) -> Text { @problem }
-}
 
 fn main() {
   var rng = random.new(1)
@@ -59,8 +54,4 @@ fn tally(reads: [[u8]], options: Options) -> Filter {
   var pond = Filter.new(options)
   pond.add_reads(reads, fragment_length)
   pond
-}
-
-fn check(holds: Bool, problem: Str) {
-  if not holds { fail Failed { problem } }
 }

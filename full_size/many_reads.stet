@@ -2,16 +2,11 @@
 // That's more than are sorted in one round, and only a built program runs the parallel loops on
 // threads.
 import random
-import ../fragment_counter { Entry, Filter, Options }
+import ../fragment_counter { Filter, Options }
 import ../tests/dna { random_bases }
+import ./checks { check, described }
 
 const fragment_length = 31
-
-data Failed { problem: Text }
-
-Failed is Shown {
-  fn text(self) -> Text { @problem }
-}
 
 fn main() {
   var rng = random.new(1)
@@ -52,12 +47,4 @@ fn compare(reads: [[u8]], options: Options) {
   summaries = at_once.summarize_reads(reads, fragment_length, counts => counts.list())
   check(summaries == expected, "a read's counts are wrong")
   check(at_once.count_reads(reads, fragment_length) == expected.flatten(), "a count is wrong")
-}
-
-fn described(pond: Filter) -> ([Int; 4], List<Entry>) {
-  ([pond.total, pond.slots(), pond.used_slots(), pond.distinct()], pond.entries().list())
-}
-
-fn check(holds: Bool, problem: Str) {
-  if not holds { fail Failed { problem } }
 }

@@ -3,16 +3,11 @@
 import random
 import ../fragment_counter { Filter, Options }
 import ../tests/dna { random_bases }
+import ./checks { Failed, check }
 
 const fragment_length = 31
 const read_length = 150
 const time_limit = 30s
-
-data Failed { problem: Text }
-
-Failed is Shown {
-  fn text(self) -> Text { @problem }
-}
 
 fn main() {
   var rng = random.new(1)
@@ -66,8 +61,4 @@ fn timed_each<T: Any, E>(what: Str, items: [T], work: fn(T) fails E) fails E | F
   }
 
   Console.print("{what}: {items.size} calls in {(Clock.monotonic() - start).ms()} ms")
-}
-
-fn check(holds: Bool, problem: Str) {
-  if not holds { fail Failed { problem } }
 }

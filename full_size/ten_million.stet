@@ -4,14 +4,9 @@ import random
 import splitmix
 import ../fragment_counter { Filter }
 import ../tests/dna { first_fragments }
+import ./checks { Failed, check }
 
 const sample_size = 10_000_000
-
-data Failed { problem: Text }
-
-Failed is Shown {
-  fn text(self) -> Text { @problem }
-}
 
 // Each sample names its fragments by number.
 fn main() {
@@ -91,8 +86,4 @@ fn timed<T, E>(what: Str, work: fn() -> T fails E) -> T fails E | Failed {
   Console.print("  {what}: {took.ms()} ms")
   check(took < 30s, "that should have taken seconds")
   result
-}
-
-fn check(holds: Bool, problem: Str) {
-  if not holds { fail Failed { problem } }
 }
