@@ -1,6 +1,1 @@
-#!/bin/sh
-# A script in Stet would get a development build, which runs vector code a lane at a time. This
-# checks the code that callers ship, and is several times quicker.
-set -e
-stet build full_size/many_reads.stet -o tmp/many_reads
-tmp/many_reads
+../full_size/run.sh

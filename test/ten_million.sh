@@ -1,6 +1,1 @@
-#!/bin/sh
-# A script in Stet would get a development build, which runs vector code a lane at a time. This
-# checks the code that callers ship, and is several times quicker.
-set -e
-stet build full_size/ten_million.stet -o tmp/ten_million
-tmp/ten_million
+../full_size/run.sh
