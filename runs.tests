@@ -157,6 +157,13 @@ fn fits(counts: Counts, shape: Shape) -> Bool {
   model.slots_needed(counts, shape.remainder_bits) <= model.capacity(shape.slots())
 }
 
+// Doubles a shape until the model says that the counts fit, or as far as the limit allows.
+fn doubled_to_fit(from: Shape, counts: Counts, limit: Int = Int.max_value()) -> Shape {
+  var shape = from
+  while not fits(counts, shape) { shape = shape.doubled(limit) else break }
+  shape
+}
+
 // The layout of a table depends only on its counts, so the two ways of making one can be compared
 // byte for byte. That covers the open runs, which reading the entries back wouldn't.
 fn check_built(built: Store?, shape: Shape, counts: Counts) {
@@ -200,8 +207,7 @@ test "merging gives the table that adding both would, or none if the counts don'
 
   // The merged table is the smallest that fits, and no smaller than the first of the two.
   for limit in [128, 256, 512] {
-    var shape = large.shape()
-    while not fits(counts, shape) { shape = shape.doubled(limit) else break }
+    shape = doubled_to_fit(large.shape(), counts, limit)
     check_built(large.merged(small, limit), shape, counts)
     expect small.merged(large, limit)?.resized(shape)?.as_table()
       == large.merged(small, limit)?.as_table()
@@ -217,8 +223,8 @@ test "a table is the same however many buckets it's built from" (
 ) {
   (store, counts) = filled_store(Shape { home_bits: 8, remainder_bits }, spread, seed)
   smallest = Shape { home_bits: 6, remainder_bits: remainder_bits + 2 }
-  var shape = smallest
-  while not fits(counts, shape) { shape = try shape.doubled() }
+  shape = doubled_to_fit(smallest, counts)
+  expect fits(counts, shape)
 
   for bucket_bits in [0, 1, 2, 5, 8] {
     source = Source { fingerprint_bits: 8 + remainder_bits, bucket_bits, most_entries: 1000 }
@@ -261,8 +267,8 @@ test "adding a few entries gives the table that adding each would, or changes no
 
   entries = model.in_order(more).map(((fingerprint, count)) => Entry { fingerprint, count })
   for limit in [0, 512] {
-    var shape = store.shape(), added = copy store
-    while not fits(sums, shape) { shape = shape.doubled(limit) else break }
+    shape = doubled_to_fit(store.shape(), sums, limit)
+    var added = copy store
     if added.add_few(entries, limit) {
       check_built(added, shape, sums)
     } else {
@@ -290,8 +296,7 @@ test "a table can be rebuilt with shorter fingerprints, down to one for each buc
     fingerprint_bits = 7 + remainder_bits - dropped_bits
     sums = with_shortened(Counts(), counts, dropped_bits)
     smallest = try Shape.with_slots(64, fingerprint_bits)
-    var shape = smallest
-    while not fits(sums, shape) { shape = shape.doubled() else break }
+    shape = doubled_to_fit(smallest, sums)
 
     for bucket_bits in [0, 2, 7] {
       source = Source { fingerprint_bits, bucket_bits, most_entries: store.distinct }
@@ -301,8 +306,8 @@ test "a table can be rebuilt with shorter fingerprints, down to one for each buc
 }
 
 fn check_merge(store: Store, longer: Store, limit: Int, sums: Counts) {
-  var shape = store.shape(), merged = copy store
-  while not fits(sums, shape) { shape = shape.doubled(limit) else break }
+  shape = doubled_to_fit(store.shape(), sums, limit)
+  var merged = copy store
   if merged.merge(longer, limit) {
     check_built(merged, shape, sums)
   } else {
