@@ -1,6 +1,6 @@
 import random
 import tasks
-import ./tests/dna { nth_fragment, random_bases }
+import ./tests/dna { first_fragments, nth_fragment, random_bases }
 
 fn fragment(number: Int) -> List<u8> { nth_fragment<12>(number).list() }
 
@@ -306,6 +306,17 @@ test "a batch that may not fit still grows only as far as its counts need" {
   pond.add_reads(reads, 12)
   for bases in reads { _ = one_by_one.add(bases) }
   expect pond == one_by_one
+}
+
+test "a filter that starts above its growth limit may fill the slots that it has" {
+  var pond = Filter.new(Options { slots: 1024, growth_limit: 128 })
+  fragments = first_fragments<5>(961)
+  reads = fragments.map(bases => bases[..])
+  expect pond.add_reads(reads, 5) fails :full
+
+  pond.add_reads(reads[..10].repeat(200), 5)
+  expect pond.total == 2000 and pond.distinct() == 10
+  expect pond.used_slots() == 20 and pond.slots() == 1024
 }
 
 // These counts take 60 slots of 64, and would take 90 of 128.

@@ -1,7 +1,7 @@
 // Counting DNA as it's read: either strand, either case, and unclear bases.
 import random
 import ../fragment_counter { Filter, Options, Reading, Refusal }
-import ./dna
+import ./dna { first_fragments }
 
 type SmallLength = Int where 1 <= it <= 40
 
@@ -129,6 +129,23 @@ test "the number skipped can't overflow" {
   before = copy most
   expect most.add_reads(as_reads(["AN"]), 1) fails :total_too_large
   expect most.skipped == Int.max_value() and most == before
+}
+
+test "a batch that would skip too many is refused for that, even if it wouldn't fit" {
+  var pond = Filter.new(Options { reading: :one_strand, growth_limit: 0 })
+  for bases in first_fragments<3>(60) { _ = pond.add(bases) }
+  var unclear = with_reads(["N"], 1, :one_strand)
+  for _ in 0..62 {
+    pond.merge(unclear)
+    unclear.merge(copy unclear)
+  }
+
+  pond.merge(unclear)
+  expect pond.skipped == Int.max_value()
+  expect pond.add_reads(as_reads(["TTTN"]), 3) fails :total_too_large
+  expect pond.add_reads(as_reads(["TTT"]), 3) fails :full
+  pond.add_reads(as_reads(["aaa"]), 3)
+  expect pond.count("AAA") == 2
 }
 
 test "an unclear fragment counts 0 even if it shares a fingerprint" {
