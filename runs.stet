@@ -20,7 +20,8 @@ part table/batches
 part table/growing
 part table/few_entries
 part table/sweeps
-part table/rebuilding, table/shortening, table/soundness
+part table/rebuilding, table/sources, table/sizing, table/drafting, table/writer
+part table/shortening, table/soundness
 part table/proofs/entries, table/proofs/sightings, table/proofs/adding, table/proofs/near_adds
 part table/proofs/reading, table/proofs/census, table/proofs/writing, table/proofs/drafts
 part table/proofs/overflows
