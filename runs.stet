@@ -144,7 +144,7 @@ simd fn Table.add_anywhere(edit self, fingerprint: u64, times: Count) -> Count? 
       if not @has_room(@shape.digits(count) - (span.last - span.first)) { return none }
       @set_value(home, span, span.last, head(remainder, count))
       spec with_head = @row()
-      @write_digits(home, span, count)
+      @replace_digits(home, span, count)
       proof {
         rows.others_stay_twice(was.row(), with_head, @row(), home, remainder)
         @entry_is_raised(was, fingerprint, home, remainder, times)
@@ -160,7 +160,7 @@ simd fn Table.add_anywhere(edit self, fingerprint: u64, times: Count) -> Count? 
       spec with_head = @row()
       proof rows.entry_is_at(with_head, at, at, home, remainder)
       prove rows.values(with_head.slots, at, at + 1)[0] == with_head.slots[at].value
-      @write_digits(home, Span { first: at, last: at }, times)
+      @replace_digits(home, Span { first: at, last: at }, times)
       proof {
         rows.others_stay_twice(was.row(), with_head, @row(), home, remainder)
         @entry_is_raised(was, fingerprint, home, remainder, times)
@@ -340,7 +340,7 @@ inline fn Table.set_value(edit self, home: Size, span: Span, at: Size, value: u6
 }
 
 // Replaces an entry's digits with those of a count that's no lower. The table must have room.
-inline fn Table.write_digits(edit self, home: Size, span: Span, count: Count) {
+inline fn Table.replace_digits(edit self, home: Size, span: Span, count: Count) {
   spec was = (old self).row()
   spec remainder = was.remainder_at(span.last)
   spec digits = rows.digits((count - 1) / 16, old @shape)

@@ -228,7 +228,7 @@ test "a table is the same however many buckets it's built from" (
 
   for bucket_bits in [0, 1, 2, 5, 8] {
     source = Source { fingerprint_bits: 8 + remainder_bits, bucket_bits, most_entries: 1000 }
-    built = rebuilt(smallest, 1024, source, store)
+    built = built_to_fit(smallest, 1024, source, store)
     check_built(built, shape, counts)
   }
 }
@@ -300,7 +300,11 @@ test "a table can be rebuilt with shorter fingerprints, down to one for each buc
 
     for bucket_bits in [0, 2, 7] {
       source = Source { fingerprint_bits, bucket_bits, most_entries: store.distinct }
-      check_built(rebuilt(smallest, 1024, source, Shortened { store, dropped_bits }), shape, sums)
+      check_built(
+        built_to_fit(smallest, 1024, source, Shortened { store, dropped_bits }),
+        shape,
+        sums,
+      )
     }
   }
 }
@@ -358,5 +362,5 @@ test "entries are counted once too many are left over, and are refused just if t
   source = Source { fingerprint_bits: 14, bucket_bits: 2, most_entries: store.distinct }
   smallest = Shape { home_bits: 6, remainder_bits: 8 }
   expect drafted(smallest, Source { ..source, bucket_bits: 0 }, store, false) is none
-  check_built(rebuilt(smallest, 1024, source, store), smallest.largest(1024), counts)
+  check_built(built_to_fit(smallest, 1024, source, store), smallest.largest(1024), counts)
 }

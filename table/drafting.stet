@@ -12,8 +12,14 @@ type Draft { table: Table, left_over: List<Entry>, census: Census }
 // leave more.
 const most_left_over = 128
 
-// Returns none if a stretch has more than that left over, unless the entries are sure to fit.
-fn drafted<T: Bucketed>(shape: Shape, source: Source, counted: T, is_sure_to_fit: Bool) -> Draft? {
+// Returns none if a stretch has more than that left over, unless it's told to keep them all. A
+// caller only asks for that once it knows that the entries fit.
+fn drafted<T: Bucketed>(
+  shape: Shape,
+  source: Source,
+  counted: T,
+  keeps_all_left_over: Bool,
+) -> Draft? {
   spec counts = counted.bucketed_counts()
   proved require source.describes(counted, shape)
   claim if result is some(draft) {
@@ -50,7 +56,7 @@ fn drafted<T: Bucketed>(shape: Shape, source: Source, counted: T, is_sure_to_fit
       buckets_each,
       source,
       counted,
-      is_sure_to_fit,
+      keeps_all_left_over,
     )
   })
 
@@ -97,7 +103,7 @@ fn write_stretch<T: Bucketed>(
   buckets: Size,
   source: Source,
   counted: T,
-  is_sure_to_fit: Bool,
+  keeps_all_left_over: Bool,
 ) -> Written? {
   spec counts = counted.bucketed_counts()
   spec bucket_size = 1 << (source.fingerprint_bits - source.bucket_bits)
@@ -134,7 +140,7 @@ fn write_stretch<T: Bucketed>(
     )
     prove (bucket + 1) * bucket_size <= writer.to()
     writer.write(edit groups, entries)
-    if writer.written.left_over.size > most_left_over and not is_sure_to_fit { return none }
+    if writer.written.left_over.size > most_left_over and not keeps_all_left_over { return none }
   }
 
   writer.finish(edit groups)

@@ -1,7 +1,7 @@
 // Building a new store from entries that are in order, for a resize, a merge or a large batch.
 //
-// The entries come from a source (sources.stet). This file has a shape chosen for them
-// (sizing.stet), and a table of that shape drafted (drafting.stet and writer.stet).
+// sources.stet gives the entries, sizing.stet chooses a shape for them, drafting.stet drafts a
+// table of that shape, and writer.stet fills its slots. This file puts those steps together.
 part of runs
 
 // Whether a table was built with these counts in this shape, or else they don't fit there.
@@ -17,7 +17,10 @@ internal fn Store.resized(self, shape: Shape) -> Store? {
   claim is_built(result, @counts(), shape)
 
   if @distinct > shape.capacity() { return none }
-  built(shape, shape, 0, @source_for(shape), self)
+
+  // Starting from this shape, with no room to double, makes it the only one that's tried.
+  source = @source_for(shape)
+  built_from_guess(guess: shape, smallest: shape, slot_limit: 0, source: source, counted: self)
 }
 
 // Returns a table with the sums of both tables' counts, each of which has to fit in an Int. It has
@@ -55,26 +58,29 @@ internal fn Store.with_added<T: Bucketed>(
   claim is_built(result, sums, room.grown(@shape(), slot_limit, sums))
 
   both = Source { ..source, most_entries: @distinct + source.most_entries }
-  rebuilt(@shape(), slot_limit, both, Sum { store: self, more })
+  built_to_fit(@shape(), slot_limit, both, Sum { store: self, more })
 }
 
-// Builds the smallest table that holds the entries, by doubling `smallest` within the limit.
+// Builds the smallest store that holds the entries, by doubling `smallest` within the limit.
 //
-// Counting the entries first would take nearly as long as writing them. So this judges the size
-// from the first bucket, and starts again in the rare case that it was wrong.
-fn rebuilt<T: Bucketed>(smallest: Shape, slot_limit: Int, source: Source, counted: T) -> Store? {
+// It guesses the shape, since counting the entries would take nearly as long as writing them.
+fn built_to_fit<T: Bucketed>(
+  smallest: Shape,
+  slot_limit: Int,
+  source: Source,
+  counted: T,
+) -> Store? {
   spec counts = counted.bucketed_counts()
   proved require source.describes(counted, smallest)
   claim is_built(result, counts, room.grown(smallest, slot_limit, counts))
 
-  var sample = Census {}
-  sample.include_each(counted.entries_of(source, 0))
-  scale = min(1 << source.bucket_bits, source.most_entries / max(sample.entries, 1))
-  built(fitting(smallest, slot_limit, sample, scale), smallest, slot_limit, source, counted)
+  guess = shape_by_sampling(smallest, slot_limit, source, counted)
+  built_from_guess(guess, smallest, slot_limit, source, counted)
 }
 
-// Like `rebuilt`, with a guess at the shape.
-fn built<T: Bucketed>(
+// Drafts a table in the shape that was guessed, and starts again in the rare case that the entries
+// need another. Only the time depends on the guess.
+fn built_from_guess<T: Bucketed>(
   guess: Shape,
   smallest: Shape,
   slot_limit: Int,
@@ -85,15 +91,16 @@ fn built<T: Bucketed>(
   proved require source.describes(counted, smallest), source.describes(counted, guess)
   claim is_built(result, counts, room.grown(smallest, slot_limit, counts))
 
-  var shape = guess, is_sure_to_fit = false
+  var shape = guess, keeps_all_left_over = false
   loop {
-    draft = drafted(shape, source, counted, is_sure_to_fit) else {
-      shape = try shape_for(smallest, slot_limit, source, counted)
-      is_sure_to_fit = true
+    draft = drafted(shape, source, counted, keeps_all_left_over) else {
+      // The entries are crowded, or far too many for this shape, so find out whether they fit.
+      shape = try shape_by_counting(smallest, slot_limit, source, counted)
+      keeps_all_left_over = true
       continue
     }
 
-    needed = fitting(smallest, slot_limit, draft.census, 1)
+    needed = shape_for_census(smallest, slot_limit, draft.census, 1)
     proof draft.census.grows_as_the_counts_do(counts, smallest, slot_limit)
     if needed == shape { return draft.finished() }
     shape = needed

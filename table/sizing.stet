@@ -2,9 +2,30 @@
 // one doubles to within a limit.
 part of runs
 
+// Guesses the shape, by taking each bucket to be like the first.
+fn shape_by_sampling<T: Bucketed>(
+  smallest: Shape,
+  slot_limit: Int,
+  source: Source,
+  counted: T,
+) -> Shape {
+  proved require source.describes(counted, smallest)
+  claim result.fingerprint_bits() == smallest.fingerprint_bits()
+
+  var sample = Census {}
+  sample.include_each(counted.entries_of(source, 0))
+  scale = min(1 << source.bucket_bits, source.most_entries / max(sample.entries, 1))
+  shape_for_census(smallest, slot_limit, sample, scale)
+}
+
 // Returns the shape that the entries need, or none if they don't fit within the limit. It holds one
 // bucket at a time, and stops once there are too many.
-fn shape_for<T: Bucketed>(smallest: Shape, slot_limit: Int, source: Source, counted: T) -> Shape? {
+fn shape_by_counting<T: Bucketed>(
+  smallest: Shape,
+  slot_limit: Int,
+  source: Source,
+  counted: T,
+) -> Shape? {
   spec counts = counted.bucketed_counts()
   proved require source.describes(counted, smallest)
   claim (result is not none) == room.can_fit(counts, smallest, slot_limit)
@@ -36,12 +57,12 @@ fn shape_for<T: Bucketed>(smallest: Shape, slot_limit: Int, source: Source, coun
     census.grows_as_the_counts_do(counts, smallest, slot_limit)
   }
 
-  fitting(smallest, slot_limit, census, 1)
+  shape_for_census(smallest, slot_limit, census, 1)
 }
 
 // Doubles a shape until it has room for `scale` times what a census found, or can't be doubled
 // within the limit.
-fn fitting(smallest: Shape, slot_limit: Int, census: Census, scale: Int) -> Shape {
+fn shape_for_census(smallest: Shape, slot_limit: Int, census: Census, scale: Int) -> Shape {
   claim result.fingerprint_bits() == smallest.fingerprint_bits()
   claim if scale == 1 { result == census.grown(smallest, slot_limit) }
 
