@@ -1,4 +1,9 @@
-// A table of fingerprints and their counts, with a fixed number of homes.
+// Fingerprints and their counts, in two layers.
+//
+// Callers get a `Store` (table/store.stet), which counts, adds, grows, merges and lists its
+// entries. It's a `Table`, and an overflow for what doesn't fit nearby where that table is crowded.
+// A table is private to this module and has a fixed number of homes. The rest of this file is about
+// tables.
 //
 // The fingerprints that share a home form a run, sorted by remainder. Runs lie in the order of
 // their homes, each as near its home as those before it allow, and never below it. So the nth home
@@ -75,13 +80,6 @@ fn blank_groups(shape: Shape) -> List<u8> {
 inline fn block_bytes(shape: Shape) -> Size { 4 * slots.group_bytes(shape.planes()) }
 
 pub fn Table.bytes(self) -> Int { @groups.size }
-
-internal simd fn Table.count(self, fingerprint: u64) -> Int {
-  proved require @is_sound(), fingerprint < @counts().size
-  claim result == @counts()[Int(fingerprint)]
-
-  unrolled(@shape.planes(), planes => @count_near(planes, fingerprint))
-}
 
 simd fn Table.count_anywhere(self, fingerprint: u64) -> Int {
   proved require @is_sound(), fingerprint < @counts().size

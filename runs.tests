@@ -4,6 +4,11 @@ import ./table/model { Counts, Spread }
 type SmallHomeBits = Int where 6 <= it <= 8
 type Width = Int where 1 <= it <= 56
 
+// Only a store looks a fingerprint up in its table, so this is just for testing one by itself.
+fn Table.count(self, fingerprint: u64) -> Int {
+  unrolled(@shape.planes(), planes => @count_near(planes, fingerprint))
+}
+
 fn Store.pairs(self) -> List<(u64, Int)> {
   var pairs = List<(u64, Int)>()
   for entry in @entries() { pairs.push((entry.fingerprint, entry.count)) }
@@ -205,7 +210,7 @@ test "merging gives the table that adding both would, or none if the counts don'
   var counts = copy small_counts
   for fingerprint, count in large_counts { counts.get_or_insert(fingerprint, 0) += count }
 
-  // The merged table is the smallest that fits, and no smaller than the first of the two.
+  // The merged store is the smallest that fits, and no smaller than the first of the two.
   for limit in [128, 256, 512] {
     shape = doubled_to_fit(large.shape(), counts, limit)
     check_built(large.merged(small, limit), shape, counts)
@@ -245,7 +250,7 @@ test "a large table's entries come back in order, past stretches that are empty"
   expect store.pairs() == model.in_order(counts)
 }
 
-// The table is full, so these need a doubling unless they only raise counts that have room.
+// The store is full, so these need a doubling unless they only raise counts that have room.
 test "adding a few entries gives the table that adding each would, or changes nothing" (
   remainder_bits: Width,
   spread: Spread,
@@ -319,7 +324,7 @@ fn check_merge(store: Store, longer: Store, limit: Int, sums: Counts) {
   }
 }
 
-// With 4,096 slots, the table dwarfs the other, and isn't rebuilt.
+// With 4,096 slots, the store dwarfs the other, and isn't rebuilt.
 test "merging longer fingerprints gives the table that adding them cut short would" (
   remainder_bits: Width,
   spreads: (Spread, Spread),

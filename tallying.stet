@@ -1,4 +1,4 @@
-// Adds a batch's clear fragments to a table, which grows as it would for one at a time.
+// Adds a batch's clear fragments to a store, which grows as it would for one at a time.
 //
 // The way to add a batch is chosen by its whole size, which is at least how many it adds.
 import ./table/listings
@@ -13,7 +13,7 @@ pub const share_size = 2048
 // The most fragments that are sorted at a time, which bounds the memory that sorting takes.
 const round_size = 1 << 24
 
-// Whether a table can be asked to count these fragments.
+// Whether a store can be asked to count these fragments.
 pub spec fn can_ask(store: Store, all: Fragments, hasher: Hasher) -> Bool {
   store.can_count(all.hashed(hasher))
     and hasher.bits == store.shape().home_bits + store.shape().remainder_bits
@@ -100,7 +100,7 @@ fn add_on_trial(edit store: Store, all: Fragments, hasher: Hasher, slot_limit: I
   true
 }
 
-// Returns the table with all the fragments, or none if they don't fit.
+// Returns the store with all the fragments, or none if they don't fit.
 fn tried(take store: Store, all: Fragments, hasher: Hasher, slot_limit: Int) -> Store? {
   spec wanted = room.with_each((old store).counts(), all.hashed(hasher))
   proved require can_ask(store, all, hasher)
@@ -144,7 +144,7 @@ fn add_round(edit store: Store, round: Fragments, hasher: Hasher, slot_limit: In
   proved require round.size < 1 << hasher.bits
   claim store.has_grown_for(wanted, (old store).shape(), slot_limit)
 
-  // Sorting them into a new table is quicker, unless they're few beside the table's size.
+  // Sorting them into a new store is quicker, unless they're few beside the store's size.
   if round.size < max(store.shape().slots() / 8, 1 << 14) {
     if not add_in_turn(edit store, round, hasher, slot_limit) {
       impossible("there was room for each fragment to take a slot")

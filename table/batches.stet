@@ -20,7 +20,7 @@ internal simd fn Store.count_all(self, fingerprints: [u64], edit counts: [Int]) 
       invariant every done in 0..at { counts[done] == @counts()[Int(fingerprints[done])] }
 
       if fingerprints.get(at + lead) is some(later) { @prefetch(planes, later) }
-      counts[at] = @count_near(planes, fingerprint)
+      counts[at] = @count_with_planes(planes, fingerprint)
     }
   })
 }
@@ -42,14 +42,14 @@ internal simd fn Store.add_all(edit self, fingerprints: [u64]) -> Size {
         and @counts() == room.with_each(before, fingerprints[..at])
 
       if fingerprints.get(at + lead) is some(later) { @prefetch(planes, later) }
-      if @add_near(planes, fingerprint, 1) is none { return at }
+      if @add_with_planes(planes, fingerprint, 1) is none { return at }
     }
 
     fingerprints.size
   })
 }
 
-// Whether this many more adds of one must fit, whatever they are, once the table has doubled within
+// Whether this many more adds of one must fit, whatever they are, once the store has doubled within
 // the limit. Each takes at most a slot, and a doubling makes an entry at most half again as long.
 internal fn Store.is_sure_to_fit(self, adds: Size, slot_limit: Int) -> Bool {
   proved require @is_sound()

@@ -1,10 +1,10 @@
-// Adding a few entries to a large table, all or none, without copying or rebuilding it.
+// Adding a few entries to a large store, all or none, without copying or rebuilding it.
 part of runs
 
-// Whether this many entries are quicker to add one by one than to go through the whole table for.
+// Whether this many entries are quicker to add one by one than to go through the whole store for.
 pub fn Store.dwarfs(self, entries: Size) -> Bool { entries <= @shape().slots() / 32 }
 
-// Adds entries that the table dwarfs, and doubles it if they need that. Returns false, and changes
+// Adds entries that the store dwarfs, and doubles it if they need that. Returns false, and changes
 // nothing, if they don't all fit.
 //
 // One doubling is always enough. It leaves 15 in 32 of the old number of slots free, and no entry

@@ -1,17 +1,17 @@
-// Adds and merges that double a full table, as far as a limit on its slots.
+// Adds and merges that double a full store, as far as a limit on its slots.
 part of runs
 
-// Whether the table holds these counts, and has doubled from a shape just as often as they need.
+// Whether the store holds these counts, and has doubled from a shape just as often as they need.
 pub spec fn Store.has_grown_for(self, counts: [Int], from: Shape, slot_limit: Int) -> Bool {
   @is_sound() and @counts() == counts and @shape() == room.grown(from, slot_limit, counts)
 }
 
-// Whether these fingerprints have the table's length, and no count could overflow.
+// Whether these fingerprints have the store's length, and no count could overflow.
 pub spec fn Store.can_count(self, fingerprints: [u64]) -> Bool {
   @is_sound() and @covers(fingerprints) and @counts().sum() + fingerprints.size <= Int.max_value()
 }
 
-// Adds what didn't fit, and returns the new count. Returns none if the table can't be doubled.
+// Adds what didn't fit, and returns the new count. Returns none if the store can't be doubled.
 //
 // One doubling is always enough. It makes an entry at most half again as long, which leaves at
 // least 30 slots free, and no entry takes more than 13.
@@ -68,7 +68,7 @@ internal fn Store.add_all_growing(edit self, fingerprints: [u64], slot_limit: In
   }
 }
 
-// Adds another table's counts, with their fingerprints cut to this one's length. Returns false, and
+// Adds another store's counts, with their fingerprints cut to this one's length. Returns false, and
 // changes nothing, if they don't all fit.
 internal fn Store.merge(edit self, other: Store, slot_limit: Int) -> Bool {
   require other.shape().fingerprint_bits() >= @shape().fingerprint_bits()
@@ -100,7 +100,7 @@ internal fn Store.merge(edit self, other: Store, slot_limit: Int) -> Bool {
   true
 }
 
-// Whether the table is what an earlier one grew to for the first few of these fingerprints.
+// Whether the store is what an earlier one grew to for the first few of these fingerprints.
 pub spec fn Store.has_counted_first(
   self,
   before: Store,

@@ -4,13 +4,13 @@
 // table of that shape, and writer.stet fills its slots. This file puts those steps together.
 part of runs
 
-// Whether a table was built with these counts in this shape, or else they don't fit there.
+// Whether a store was built with these counts in this shape, or else they don't fit there.
 pub spec fn is_built(built: Store?, counts: [Int], shape: Shape) -> Bool {
   store = built else return not room.fits(counts, shape)
   store.is_sound() and store.shape() == shape and store.counts() == counts
 }
 
-// Returns a table with the same counts in another shape, or none if they don't fit there.
+// Returns a store with the same counts in another shape, or none if they don't fit there.
 internal fn Store.resized(self, shape: Shape) -> Store? {
   require shape.fingerprint_bits() == @shape().fingerprint_bits()
   proved require @is_sound()
@@ -23,7 +23,7 @@ internal fn Store.resized(self, shape: Shape) -> Store? {
   built_from_guess(guess: shape, smallest: shape, slot_limit: 0, source: source, counted: self)
 }
 
-// Returns a table with the sums of both tables' counts, each of which has to fit in an Int. It has
+// Returns a store with the sums of both stores' counts, each of which has to fit in an Int. It has
 // this one's shape, doubled as often as it must be, or is none if that's over the limit.
 internal fn Store.merged(self, other: Store, slot_limit: Int) -> Store? {
   require other.shape().fingerprint_bits() >= @shape().fingerprint_bits()

@@ -1,4 +1,4 @@
-// Reading a table as if its fingerprints were shorter.
+// Reading a store as if its fingerprints were shorter.
 //
 // A fingerprint is a hash's leading bits, so dropping its low bits gives a shorter one. Entries
 // keep their order and their buckets, and those that come to share a fingerprint are neighbors.
@@ -37,7 +37,7 @@ fn shortened(take entries: List<Entry>, dropped_bits: bits.Position) -> List<Ent
   sums
 }
 
-// A table's counts, without the low bits of their fingerprints.
+// A store's counts, without the low bits of their fingerprints.
 type Shortened { store: read Store, dropped_bits: bits.Position }
 
 Shortened is Bucketed {
@@ -81,7 +81,7 @@ fn Store.shortened_for(self, shape: Shape) -> Shortened {
   Shortened { store: self, dropped_bits: @shape().fingerprint_bits() - shape.fingerprint_bits() }
 }
 
-// A table's counts, with their fingerprints cut to a shape's length if they're longer.
+// A store's counts, with their fingerprints cut to a shape's length if they're longer.
 pub spec fn Store.counts_for(self, shape: Shape) -> [Int] {
   pooling.pooled(@counts(), max(@shape().fingerprint_bits() - shape.fingerprint_bits(), 0))
 }

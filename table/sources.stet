@@ -24,7 +24,7 @@ internal trait Bucketed {
     )
 }
 
-// Describes the entries that a table is built from.
+// Describes the entries that a store is built from.
 pub data Source { fingerprint_bits: Int, bucket_bits: BucketBits, most_entries: Size }
 
 pub spec fn Source.describes<T: Bucketed>(self, counted: T, shape: Shape) -> Bool {
@@ -45,7 +45,7 @@ Store is Bucketed {
   }
 }
 
-// A table's counts, together with some more.
+// A store's counts, together with some more.
 type Sum<T: Bucketed> { store: read Store, more: read T }
 
 Sum<T: Bucketed> is Bucketed {
@@ -83,7 +83,7 @@ pub fn bucket_bits_for(slots: Size) -> BucketBits {
   (slots >> 14).bit_width()
 }
 
-// Describes a table's entries, for building one that has this shape or a larger one. A bucket can't
+// Describes a store's entries, for building one that has this shape or a larger one. A bucket can't
 // be narrower than one of that shape's fingerprints.
 fn Store.source_for(self, shape: Shape) -> Source {
   proved require @is_sound(), shape.fingerprint_bits() <= @shape().fingerprint_bits()

@@ -85,10 +85,11 @@ internal simd fn Store.count(self, fingerprint: u64) -> Int {
   proved require @is_sound(), fingerprint < @counts().size
   claim result == @counts()[Int(fingerprint)]
 
-  unrolled(@shape().planes(), planes => @count_near(planes, fingerprint))
+  unrolled(@shape().planes(), planes => @count_with_planes(planes, fingerprint))
 }
 
-inline fn Store.count_near(self, planes: Planes, fingerprint: u64) -> Int {
+// Like `count`, for a caller that has chosen the planes once for a whole loop.
+inline fn Store.count_with_planes(self, planes: Planes, fingerprint: u64) -> Int {
   proved require @is_sound(), fingerprint < @counts().size, planes == @shape().planes()
   claim result == @counts()[Int(fingerprint)]
 
@@ -99,15 +100,29 @@ inline fn Store.count_near(self, planes: Planes, fingerprint: u64) -> Int {
 
 // Adds to a fingerprint's count and returns the sum, which has to fit in an Int. Returns none if
 // that would take more slots than are left.
+//
+// Looking for crowding takes time, and most adds can skip it. So an add goes through these steps,
+// and other callers join at the one that suits them:
+// - `add` only chooses the code for the table's number of planes.
+// - `add_with_planes` decides whether to look. `add_all` starts here, having chosen the planes
+//   once.
+// - `add_checked` looks, and then uses the table or the overflow. `add_entries` starts here, since
+//   its entries come in order of fingerprint.
+// - `add_to_table` is the quick ending of those two, for when nothing is crowded.
 internal simd fn Store.add(edit self, fingerprint: u64, times: Count) -> Count? {
   proved require @is_sound(), fingerprint < @counts().size
   claim if result is none { identical(self, old self) }
   claim @is_after_add(old self, fingerprint, times, result)
 
-  unrolled(@shape().planes(), planes => @add_near(planes, fingerprint, times))
+  unrolled(@shape().planes(), planes => @add_with_planes(planes, fingerprint, times))
 }
 
-inline fn Store.add_near(edit self, planes: Planes, fingerprint: u64, times: Count) -> Count? {
+inline fn Store.add_with_planes(
+  edit self,
+  planes: Planes,
+  fingerprint: u64,
+  times: Count,
+) -> Count? {
   proved require @is_sound(), fingerprint < @counts().size, planes == @shape().planes()
   claim @is_after_add(old self, fingerprint, times, result)
 
@@ -119,6 +134,8 @@ inline fn Store.add_near(edit self, planes: Planes, fingerprint: u64, times: Cou
   @add_to_table(planes, fingerprint, times)
 }
 
+// With no overflow, the store's sizes are its table's, so the table alone can take or refuse an
+// add.
 inline fn Store.add_to_table(edit self, planes: Planes, fingerprint: u64, times: Count) -> Count? {
   proved require @is_sound(), fingerprint < @counts().size, planes == @shape().planes()
   proved require @overflow.is_empty()
@@ -131,7 +148,7 @@ inline fn Store.add_to_table(edit self, planes: Planes, fingerprint: u64, times:
   count
 }
 
-// Like `add`, but it always looks for crowding.
+// Always looks for crowding, and adds to the overflow if it finds any.
 simd fn Store.add_checked(edit self, fingerprint: u64, times: Count) -> Count? {
   proved require @is_sound(), fingerprint < @counts().size
   claim @is_after_add(old self, fingerprint, times, result)

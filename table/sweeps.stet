@@ -1,4 +1,4 @@
-// Going through a whole table in order of fingerprint, which needs no rank or select.
+// Going through a whole store or table in order of fingerprint, which needs no rank or select.
 part of runs
 
 pub data Entry { fingerprint: u64, count: Count }
@@ -6,7 +6,7 @@ pub data Entry { fingerprint: u64, count: Count }
 // A bucket holds the fingerprints that share this many leading bits.
 pub type BucketBits = Int where 0 <= it <= 42
 
-// Reads a table's entries, from the lowest fingerprint to the highest. It unpacks a few buckets at
+// Reads a store's entries, from the lowest fingerprint to the highest. It unpacks a few buckets at
 // a time, on all cores.
 pub type Entries {
   store: read Store,
