@@ -1,4 +1,4 @@
-// Telling where a table is crowded.
+// Telling where a table is crowded, and all the thresholds for that.
 //
 // An add goes through the slots from its home to the next empty one. That's a few if the
 // fingerprints are evenly spread, but it may be most of the table if they all lie in part of their
@@ -10,6 +10,16 @@ const unlikely_groups = 1024
 
 // Nor do they make a run that covers this many.
 const long_run_groups = 3
+
+// Nor do this many of them lie within this few homes.
+const dense_entries = 64
+const dense_homes = 16
+
+// Once a table has been found crowded, it only takes an add that's this near enough empty slots.
+const nearby_groups = 8
+
+// Until then, only the adds of 1 fingerprint in 2^spot_check_bits look for crowding.
+const spot_check_bits = 5
 
 // Whether some groups from a fingerprint's home lack the empty slots that an add wants, or a run on
 // the way to those is far too long or far too late. It reads only the groups' headers.
@@ -37,21 +47,20 @@ fn Table.is_crowded_at(self, fingerprint: u64, wanted: Size, groups: Size) -> Bo
   true
 }
 
-// Returns how many of some entries, which are in order, come before the first 64 that lie within 16
-// homes. Evenly spread ones never do, and a lookup among them would be slow.
+// Returns how many of some entries, which are in order, come before the first that are dense. A
+// lookup among those would be slow.
 fn sparse_start(entries: [Entry], shape: Shape) -> Size {
   claim result <= entries.size
 
-  for at in 0..entries.size - 63 by 64 {
-    if shape.home(entries[at + 63].fingerprint) < shape.home(entries[at].fingerprint) + 16 {
-      return at
-    }
+  for at in 0..entries.size - (dense_entries - 1) by dense_entries {
+    (first, last) = (entries[at], entries[at + dense_entries - 1])
+    if shape.home(last.fingerprint) < shape.home(first.fingerprint) + dense_homes { return at }
   }
 
   entries.size
 }
 
-// Picks 1 fingerprint in 32, by all of its bits, since a sample may have been chosen by some.
+// Picks a fingerprint by all of its bits, since a sample may have been chosen by some.
 inline fn is_spot_check(fingerprint: u64) -> Bool {
-  (fingerprint *% 0x9e37_79b9_7f4a_7c15) >> 59 == 0
+  (fingerprint *% 0x9e37_79b9_7f4a_7c15) >> (64 - spot_check_bits) == 0
 }

@@ -13,9 +13,6 @@ pub type Store {
   pub readonly distinct: Size,
 }
 
-// Once a table has been found crowded, it only takes an add that's this near enough empty slots.
-const nearby_groups = 8
-
 // The count of every fingerprint, in order.
 pub spec fn Store.counts(self) -> [Int] {
   opaque
