@@ -24,10 +24,10 @@ part table/store
 part table/batches
 part table/growing
 part table/few_entries
-part table/sweeps
+part table/entry_lists, table/sweeps
 part table/rebuilding, table/sources, table/sizing, table/drafting, table/writer
 part table/shortening, table/soundness
-part table/proofs/entries, table/proofs/sightings, table/proofs/adding, table/proofs/near_adds
+part table/proofs/entries, table/proofs/probes, table/proofs/adding, table/proofs/near_adds
 part table/proofs/reading, table/proofs/census, table/proofs/writing, table/proofs/drafts
 part table/proofs/overflows
 

@@ -195,7 +195,7 @@ fn Buckets.entries(self, number: Size, piece_size: Size = most_in_a_share) -> Li
 
     piece = @piece(number, first_share, max(piece_size, entries.size))
     proof @shares_join(number, first_share, piece.end_share)
-    entries = runs.summed(entries, @entries_in(piece))
+    entries = runs.merged_entries(entries, @entries_in(piece))
     first_share = piece.end_share
   }
 

@@ -33,9 +33,9 @@ fn check_shares(reads: [[u8]], length: Length, hasher: Hasher, sizes: (ShareSize
   var done = 0
   for share in fragments.shares(sizes.0) {
     expect done % sizes.0 == 0
-    for piece in share.shares(sizes.1) {
-      piece.check(hasher, expected[done..done + piece.size])
-      done += piece.size
+    for inner in share.shares(sizes.1) {
+      inner.check(hasher, expected[done..done + inner.size])
+      done += inner.size
     }
   }
 

@@ -6,7 +6,7 @@
 part of runs
 
 // What a pair of groups says about a fingerprint.
-data Sighting {
+data Probe {
   kinds: Kinds,
 
   // Whether the home has a run, and how many run ends come before that.
@@ -17,7 +17,7 @@ data Sighting {
   lookalikes: u64,
 }
 
-inline fn sight(pair: [u8], planes: Planes, home: Size, remainder: u64) -> Sighting {
+inline fn probe_pair(pair: [u8], planes: Planes, home: Size, remainder: u64) -> Probe {
   proved require pair.size == 2 * slots.size_of_group(planes),
     slots.fits_planes(16 * remainder, planes)
   claim result.is_of(slots.view(pair, planes), 0, home % 16, remainder)
@@ -34,7 +34,7 @@ inline fn sight(pair: [u8], planes: Planes, home: Size, remainder: u64) -> Sight
     } by bits
   }
 
-  Sighting {
+  Probe {
     kinds,
     has_run: bits.is_set(homes, home & 15),
     runs_before: Int(slots.stored_open_runs(pair, planes, 0)) + bits.rank(homes, home & 15),
@@ -42,35 +42,35 @@ inline fn sight(pair: [u8], planes: Planes, home: Size, remainder: u64) -> Sight
   }
 }
 
-inline fn Sighting.first_lookalike(self) -> Lane { (@lookalikes | bits.only(31)).trailing_zeros() }
+inline fn Probe.first_lookalike(self) -> Lane { (@lookalikes | bits.only(31)).trailing_zeros() }
 
 // Whether the first lookalike is in the home's run, which takes only rank to tell.
-inline fn Sighting.is_found(self) -> Bool {
+inline fn Probe.is_found(self) -> Bool {
   (@lookalikes != 0) & @has_run & (bits.rank(@kinds.run_ends(), @first_lookalike()) == @runs_before)
 }
 
-inline fn Sighting.has_digits(self) -> Bool { (@lookalikes & (@kinds.digits() << 1)) != 0 }
+inline fn Probe.has_digits(self) -> Bool { (@lookalikes & (@kinds.digits() << 1)) != 0 }
 
-inline fn Sighting.span(self) -> Span {
+inline fn Probe.span(self) -> Span {
   last = @first_lookalike()
   Span { first: (~@kinds.digits() & bits.below(last)).bit_width(), last }
 }
 
 // Returns how many of the home's run and those before it go on past the pair.
-inline fn Sighting.runs_left(self) -> Int {
+inline fn Probe.runs_left(self) -> Int {
   @runs_before + Int(@has_run) - @kinds.run_ends().count_ones()
 }
 
 // Bit i of this is set if a run could start in lane i.
-inline fn Sighting.after_ends(self) -> u32 { u32(((@kinds.run_ends() << 1) | 1) & 0xffff_ffff) }
+inline fn Probe.after_ends(self) -> u32 { u32(((@kinds.run_ends() << 1) | 1) & 0xffff_ffff) }
 
 // Whether the home's run, and a slot after it, are in the pair.
-inline fn Sighting.shows_whole_run(self) -> Bool {
+inline fn Probe.shows_whole_run(self) -> Bool {
   @after_ends().count_ones() > @runs_before + Int(@has_run)
 }
 
 // Returns the lanes that hold the remainders of the home's run, which starts at `first`.
-inline fn Sighting.entries(self, first: Lane) -> u64 {
+inline fn Probe.entries(self, first: Lane) -> u64 {
   run = bits.from(bits.through_lowest(bits.from(@kinds.run_ends(), first)), first)
   run & @kinds.remainders & bits.all_if(@has_run)
 }
@@ -87,8 +87,8 @@ inline fn Table.count_near(self, planes: Planes, fingerprint: u64) -> Int {
   }
 
   pair = slots.pair_at(@groups, planes, home)
-  seen = sight(pair, planes, home, remainder)
-  proof @sighting_tells_the_count(seen, pair, fingerprint, home, remainder)
+  seen = probe_pair(pair, planes, home, remainder)
+  proof @probe_tells_the_count(seen, pair, fingerprint, home, remainder)
   if seen.lookalikes.count_ones() > 1 or seen.runs_left() > 0 {
     return @count_anywhere(fingerprint)
   }
@@ -116,11 +116,11 @@ inline fn Table.add_near(edit self, planes: Planes, fingerprint: u64, times: Cou
   }
 
   edit pair = slots.pair_at(edit @groups, planes, home)
-  seen = sight(pair, planes, home, remainder)
+  seen = probe_pair(pair, planes, home, remainder)
   spec pair_was = pair
   proof {
-    was.sighting_is_exact(seen, pair, home, remainder)
-    was.sighting_tells_the_count(seen, pair, fingerprint, home, remainder)
+    was.probe_is_exact(seen, pair, home, remainder)
+    was.probe_tells_the_count(seen, pair, fingerprint, home, remainder)
   }
 
   if seen.lookalikes != 0 and seen.is_found() {

@@ -1,8 +1,8 @@
-// A row of slots, kept in bytes, in groups of 16. A group is one stretch of memory:
+// A row of slots, kept in bytes, in groups of 16. A group's bytes lie together:
 //
 //     remainders | marks | homes | open runs | 16 low bytes | 16 next bytes | …
 //
-// Each stretch of 16 bytes is a plane, which has one byte of each slot's value. So a few vector
+// Each set of 16 bytes is a plane, which has one byte of each slot's value. So a few vector
 // instructions search or shift a whole group, however wide its values are.
 //
 // `remainders` and `marks` have a bit for each slot, and together say what it holds:

@@ -5,6 +5,9 @@
 // reads/buckets.stet have the other two.
 part of runs
 
+// A bucket holds the fingerprints that share this many leading bits.
+pub type BucketBits = Int where 0 <= it <= 42
+
 // Counts that can be read as entries, a bucket at a time.
 internal trait Bucketed {
   spec bucketed_counts(self) -> [Int]
@@ -61,7 +64,7 @@ Sum<T: Bucketed> is Bucketed {
   fn entries_of(self, source: Source, number: Size) -> List<Entry> {
     (ours, theirs) = (@store.entries_of(source, number), @more.entries_of(source, number))
     spec (our_entries, their_entries) = (ours, theirs)
-    sums = summed(ours, theirs)
+    sums = merged_entries(ours, theirs)
     proof listings.listings_add(
       sums,
       our_entries,

@@ -195,7 +195,7 @@ fn Store.bucket(self, bucket_bits: BucketBits, number: Size) -> List<Entry> {
   (first, end) = (i128(number) << low_bits, i128(number + 1) << low_bits)
   more = @overflow.entries(u64(first), u64(end - 1))
   spec (ours, theirs) = (held, more)
-  sums = summed(held, more)
+  sums = merged_entries(held, more)
   proof listings.listings_add(sums, ours, theirs, @table.counts(), @overflow.counts(size), from, to)
   sums
 }

@@ -1,11 +1,6 @@
 // Going through a whole store or table in order of fingerprint, which needs no rank or select.
 part of runs
 
-pub data Entry { fingerprint: u64, count: Count }
-
-// A bucket holds the fingerprints that share this many leading bits.
-pub type BucketBits = Int where 0 <= it <= 42
-
 // Reads a store's entries, from the lowest fingerprint to the highest. It unpacks a few buckets at
 // a time, on all cores.
 pub type Entries {
@@ -281,45 +276,4 @@ inline fn Table.is_digit(self, planes: Planes, at: Size) -> Bool {
 
   kinds = slots.kinds(@groups, planes, at >> 4)
   bits.is_set(kinds.digits(), at & 15)
-}
-
-// Merges two lists that are in order of fingerprint. Each sum has to fit in an Int.
-internal fn summed(take ours: List<Entry>, take theirs: List<Entry>) -> List<Entry> {
-  proved require are_in_order(ours), are_in_order(theirs)
-  claim listings.is_sum(result, ours, theirs)
-
-  if ours.is_empty() { return theirs }
-  if theirs.is_empty() { return ours }
-
-  var sums = List<Entry>(), our_at = 0, their_at = 0
-  sums.reserve(ours.size + theirs.size)
-
-  // Which list goes next is a coin toss, so this doesn't branch on it.
-  while our_at < ours.size and their_at < theirs.size {
-    invariant listings.is_sum(sums, ours[..our_at], theirs[..their_at])
-    invariant every sum in sums {
-      (our_at == ours.size or sum.fingerprint < ours[our_at].fingerprint)
-        and (their_at == theirs.size or sum.fingerprint < theirs[their_at].fingerprint)
-    }
-
-    spec before = sums
-    (our, their) = (ours[our_at], theirs[their_at])
-    takes_ours = Int(our.fingerprint <= their.fingerprint)
-    takes_theirs = Int(their.fingerprint <= our.fingerprint)
-    sums.push(Entry {
-      fingerprint: min(our.fingerprint, their.fingerprint),
-      count: (our.count & -takes_ours) + (their.count & -takes_theirs),
-    })
-
-    prove sums[..before.size] == before
-      and ours[..our_at + 1][..our_at] == ours[..our_at]
-      and theirs[..their_at + 1][..their_at] == theirs[..their_at]
-    our_at += takes_ours
-    their_at += takes_theirs
-  }
-
-  proof listings.rest_is_appended(sums, ours, our_at, theirs, their_at)
-  sums.extend(ours[our_at..])
-  sums.extend(theirs[their_at..])
-  sums
 }

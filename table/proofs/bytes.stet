@@ -42,7 +42,7 @@ proof fn is_a_group(size: Int, planes: Planes, group: Int) {
   claim 0 <= group < groups_in(size, planes)
 }
 
-// Whether two strings of bytes differ only in a stretch of one group.
+// Whether two strings of bytes differ only in a range of one group.
 spec fn differ_within(
   ours: [u8],
   theirs: [u8],

@@ -111,7 +111,7 @@ spec fn is_whole_run(entries: u64, row: Row, home: Int, start: Int) -> Bool {
       or any at in start..start + 31 { row.is_in_run(at, home) and rows.is_end(row.slots[at]) })
 }
 
-proof fn Sighting.run_is_found(self, row: Row, home: Int, remainder: Int, lane: Int) {
+proof fn Probe.run_is_found(self, row: Row, home: Int, remainder: Int, lane: Int) {
   require @is_exact(row, home, remainder), @kinds.run_ends() >> 32 == 0, @shows_whole_run()
   require 0 <= lane < 64,
     bits.is_set(@after_ends(), lane),
@@ -166,7 +166,7 @@ proof fn gap_by_bits(entries: u64, below: u64, lookalikes: u64, at: Int) {
     or (entries.bit_width() > at and has_bit(entries, entries.bit_width() - 1)) by bits
 }
 
-proof fn Sighting.gap_is_found(
+proof fn Probe.gap_is_found(
   self,
   row: Row,
   home: Int,

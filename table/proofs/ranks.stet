@@ -23,7 +23,7 @@ pub proof fn homes_rise(homes: [Bool], low: Int, high: Int) {
   if low < high { homes_rise(homes, low, high - 1) }
 }
 
-// Stretches that have their run ends in the same places have as many.
+// Ranges of slots that have their run ends in the same places have as many.
 pub proof fn same_ends(ours: [Slot], from: Int, theirs: [Slot], their_from: Int, size: Int) {
   require size >= 0, 0 <= from <= ours.size - size, 0 <= their_from <= theirs.size - size
   require every at in from..from + size {

@@ -2,7 +2,7 @@
 part of runs
 
 // Whether this was seen in the pair that starts at a group.
-spec fn Sighting.is_of(self, view: View, group: Int, home: Int, remainder: Int) -> Bool {
+spec fn Probe.is_of(self, view: View, group: Int, home: Int, remainder: Int) -> Bool {
   spec row = view.row
   spec start = 16 * group
   0 <= group < view.open_runs.size
@@ -29,8 +29,8 @@ spec fn Table.has_pair(self, pair: [u8], home: Int) -> Bool {
     and pair == @groups[home / 16 * size..(home / 16 + 2) * size]
 }
 
-// Whether a sighting is of a sound table, and its count of runs is the true one.
-spec fn Sighting.is_exact(self, row: Row, home: Int, remainder: Int) -> Bool {
+// Whether a probe is of a sound table, and its count of runs is the true one.
+spec fn Probe.is_exact(self, row: Row, home: Int, remainder: Int) -> Bool {
   spec start = home / 16 * 16
   row.is_laid_out()
     and 0 <= home < row.homes.size
@@ -45,7 +45,7 @@ spec fn Sighting.is_exact(self, row: Row, home: Int, remainder: Int) -> Bool {
     }
 }
 
-proof fn Table.sighting_is_exact(self, seen: Sighting, pair: [u8], home: Int, remainder: Int) {
+proof fn Table.probe_is_exact(self, seen: Probe, pair: [u8], home: Int, remainder: Int) {
   require @is_laid_out(),
     @has_pair(pair, home),
     seen.is_of(slots.view(pair, @shape.planes()), 0, home % 16, remainder)
@@ -60,7 +60,7 @@ proof fn Table.sighting_is_exact(self, seen: Sighting, pair: [u8], home: Int, re
   rows.same_homes(@row().homes, start, slots.view(pair, @shape.planes()).row.homes, 0, home % 16)
 }
 
-proof fn Sighting.lookalikes_by_bits(self) {
+proof fn Probe.lookalikes_by_bits(self) {
   require every k in 0..64 { k < 32 or not has_bit(@lookalikes, k) }
 
   spec first = @first_lookalike()
@@ -74,7 +74,7 @@ proof fn Sighting.lookalikes_by_bits(self) {
   } by bits
 }
 
-proof fn Sighting.span_by_bits(self) {
+proof fn Probe.span_by_bits(self) {
   require @kinds.marks >> 32 == 0
 
   spec span = @span()
@@ -94,7 +94,7 @@ proof fn highest_bit(word: u64) {
   claim every k in 0..64 { k < word.bit_width() or not has_bit(word, k) } by bits
 }
 
-proof fn Sighting.found_is_the_entry(self, row: Row, home: Int, remainder: Int) {
+proof fn Probe.found_is_the_entry(self, row: Row, home: Int, remainder: Int) {
   require @is_exact(row, home, remainder), @is_found()
 
   spec start = home / 16 * 16
@@ -119,7 +119,7 @@ proof fn Sighting.found_is_the_entry(self, row: Row, home: Int, remainder: Int) 
   }
 }
 
-proof fn Sighting.not_found_is_missing(self, row: Row, home: Int, remainder: Int, at: Int) {
+proof fn Probe.not_found_is_missing(self, row: Row, home: Int, remainder: Int, at: Int) {
   require @is_exact(row, home, remainder), @lookalikes.count_ones() <= 1
   require @runs_before + Int(@has_run) <= @kinds.run_ends().count_ones()
   claim @is_found() or not row.is_entry(at, home, remainder)
@@ -133,9 +133,9 @@ proof fn Sighting.not_found_is_missing(self, row: Row, home: Int, remainder: Int
   }
 }
 
-proof fn Table.sighting_tells_the_count(
+proof fn Table.probe_tells_the_count(
   self,
-  seen: Sighting,
+  seen: Probe,
   pair: [u8],
   fingerprint: Int,
   home: Int,
@@ -170,7 +170,7 @@ proof fn Table.sighting_tells_the_count(
 
   spec start = home / 16 * 16
   @entry_is_encoded(fingerprint, home, remainder)
-  @sighting_is_exact(seen, pair, home, remainder)
+  @probe_is_exact(seen, pair, home, remainder)
   if seen.is_found() {
     seen.found_is_the_entry(@row(), home, remainder)
     @found_means_spelled(fingerprint, home, remainder, start + span.first, start + span.last)
