@@ -28,12 +28,7 @@ internal fn add_fragments(
 ) -> Bool {
   spec wanted = room.with_each((old store).counts(), all.hashed(hasher))
   proved require can_ask(store, all, hasher)
-  claim result == room.can_fit(wanted, (old store).shape(), slot_limit)
-  claim if result {
-    store.has_grown_for(wanted, (old store).shape(), slot_limit)
-  } else {
-    identical(store, old store)
-  }
+  claim store.has_all_or_none(wanted, old store, slot_limit, result)
 
   if store.is_sure_to_fit(all.size, slot_limit) {
     proof {
@@ -75,12 +70,7 @@ internal fn add_fragments(
 fn add_on_trial(edit store: Store, all: Fragments, hasher: Hasher, slot_limit: Int) -> Bool {
   spec wanted = room.with_each((old store).counts(), all.hashed(hasher))
   proved require can_ask(store, all, hasher)
-  claim result == room.can_fit(wanted, (old store).shape(), slot_limit)
-  claim if result {
-    store.has_grown_for(wanted, (old store).shape(), slot_limit)
-  } else {
-    identical(store, old store)
-  }
+  claim store.has_all_or_none(wanted, old store, slot_limit, result)
 
   largest = store.shape().largest(slot_limit)
   proof {

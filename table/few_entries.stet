@@ -15,12 +15,7 @@ internal fn Store.add_few(edit self, entries: [Entry], slot_limit: Int) -> Bool 
   proved require @is_sound(), listings.are_within(entries, 0, @counts().size)
   proved require 32 * entries.size <= @shape().slots(),
     every count in wanted { count <= Int.max_value() }
-  claim result == room.can_fit(wanted, before.shape(), slot_limit)
-  claim if result {
-    @has_grown_for(wanted, before.shape(), slot_limit)
-  } else {
-    identical(self, before)
-  }
+  claim @has_all_or_none(wanted, before, slot_limit, result)
 
   proof room.capacity_is_15_in_16(@shape())
   if not @has_room(@more_slots_for(entries)) {

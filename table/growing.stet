@@ -6,6 +6,23 @@ pub spec fn Store.has_grown_for(self, counts: [Int], from: Shape, slot_limit: In
   @is_sound() and @counts() == counts and @shape() == room.grown(from, slot_limit, counts)
 }
 
+// Whether a call was accepted just if the counts that it wanted can fit, and then grew the store to
+// hold them, or else changed nothing.
+pub spec fn Store.has_all_or_none(
+  self,
+  wanted: [Int],
+  before: Store,
+  slot_limit: Int,
+  is_accepted: Bool,
+) -> Bool {
+  is_accepted == room.can_fit(wanted, before.shape(), slot_limit)
+    and if is_accepted {
+      @has_grown_for(wanted, before.shape(), slot_limit)
+    } else {
+      identical(self, before)
+    }
+}
+
 // Whether these fingerprints have the store's length, and no count could overflow.
 pub spec fn Store.can_count(self, fingerprints: [u64]) -> Bool {
   @is_sound() and @covers(fingerprints) and @counts().sum() + fingerprints.size <= Int.max_value()
@@ -26,12 +43,8 @@ internal fn Store.grow_and_add(
     fingerprint < @counts().size,
     @counts().sum() + times <= Int.max_value()
   proved require not room.fits(wanted, @shape())
-  claim (result is not none) == room.can_fit(wanted, (old self).shape(), slot_limit)
-  claim if result is some(count) {
-    @has_grown_for(wanted, (old self).shape(), slot_limit) and count == wanted[Int(fingerprint)]
-  } else {
-    identical(self, old self)
-  }
+  claim @has_all_or_none(wanted, old self, slot_limit, result is not none)
+  claim if result is some(count) { count == wanted[Int(fingerprint)] }
 
   doubled = try @shape().doubled(slot_limit)
   proof {
@@ -77,12 +90,7 @@ internal fn Store.merge(edit self, other: Store, slot_limit: Int) -> Bool {
   proved require @is_sound(),
     other.is_sound(),
     @counts().sum() + other.counts().sum() <= Int.max_value()
-  claim result == room.can_fit(sums, before.shape(), slot_limit)
-  claim if result {
-    @has_grown_for(sums, before.shape(), slot_limit)
-  } else {
-    identical(self, before)
-  }
+  claim @has_all_or_none(sums, before, slot_limit, result)
 
   proof {
     @sizes_are_right()
