@@ -1,6 +1,14 @@
 // Adds a batch's clear fragments to a store, which grows as it would for one at a time.
 //
-// The way to add a batch is chosen by its whole size, which is at least how many it adds.
+// A batch takes the first of these routes that applies. They go by its whole size, with any unclear
+// fragments, which is at least how many it adds.
+// 1. If it's sure to fit, it's added in rounds, with no way back. A round that's worth sorting is
+//    sorted on all cores, and the store is rebuilt with it. Any other is added in turn, which means
+//    one fragment after another, on one core.
+// 2. If the store dwarfs it, the slots that it needs are worked out first. If they're to be had,
+//    it's then added in place.
+// 3. Otherwise it's added in turn to a copy, on trial. If the copy outgrows a quarter of the
+//    largest size allowed, the trial starts over at the largest.
 import ./table/listings
 import ./table/room
 import ./runs { Source, Store, impossible }
@@ -13,10 +21,22 @@ pub const share_size = 2048
 // The most fragments that are sorted at a time, which bounds the memory that sorting takes.
 const round_size = 1 << 24
 
+// Only fragments that are sure to fit can go in rounds.
+table Way   | part_size: Size {
+  in_rounds | round_size
+  in_turn   | share_size
+}
+
 // Whether a store can be asked to count these fragments.
 pub spec fn can_ask(store: Store, all: Fragments, hasher: Hasher) -> Bool {
   store.can_count(all.hashed(hasher))
     and hasher.bits == store.shape().home_bits + store.shape().remainder_bits
+}
+
+// Sorting a round into a new store is quicker than adding it in turn, unless it's small beside the
+// store. It also has to make at least two buckets.
+fn is_worth_sorting(round: Fragments, store: Store) -> Bool {
+  round.size >= max(store.shape().slots() / 8, runs.slots_for_two_buckets)
 }
 
 // Returns false, and changes nothing, if they don't all fit.
@@ -44,8 +64,7 @@ internal fn add_fragments(
       room.spare_slots_are_enough(store.counts(), wanted, store.shape(), slot_limit)
     }
 
-    add_in_rounds(edit store, all, hasher, slot_limit)
-    return true
+    return add_in_parts(edit store, all, hasher, slot_limit, :in_rounds)
   }
 
   if store.dwarfs(all.size) {
@@ -86,6 +105,9 @@ fn add_on_trial(edit store: Store, all: Fragments, hasher: Hasher, slot_limit: I
   if store.shape() == largest { return false }
   roomy = store.resized(largest) else impossible("a larger store has room for the old counts")
   filled = tried(roomy, all, hasher, slot_limit) else return false
+
+  // A store may double only as often as its counts need. The trial went from a quarter of the
+  // largest size straight to all of it, so half may still be enough.
   store = filled.resized(store.shape().largest(largest.slots() / 2)) else filled
   true
 }
@@ -96,52 +118,59 @@ fn tried(take store: Store, all: Fragments, hasher: Hasher, slot_limit: Int) -> 
   proved require can_ask(store, all, hasher)
   claim runs.is_built(result, wanted, room.grown((old store).shape(), slot_limit, wanted))
 
-  if add_in_turn(edit store, all, hasher, slot_limit) { store } else { none }
+  if add_in_parts(edit store, all, hasher, slot_limit, :in_turn) { store } else { none }
 }
 
-fn add_in_rounds(edit store: Store, all: Fragments, hasher: Hasher, slot_limit: Int) {
+// Adds the fragments a round or a share at a time. If it returns false, some of them may have been
+// counted.
+fn add_in_parts(
+  edit store: Store,
+  all: Fragments,
+  hasher: Hasher,
+  slot_limit: Int,
+  way: Way,
+) -> Bool {
   spec before = old store
   spec hashed = all.hashed(hasher)
   spec wanted = room.with_each(before.counts(), hashed)
-  proved require can_ask(store, all, hasher), room.can_fit(wanted, store.shape(), slot_limit)
-  proved require all.size < 1 << hasher.bits
-  claim store.has_grown_for(wanted, before.shape(), slot_limit)
+  proved require can_ask(store, all, hasher)
+  proved require if way is :in_rounds {
+    room.can_fit(wanted, store.shape(), slot_limit) and all.size < 1 << hasher.bits
+  }
+
+  decreases way.part_size
+  claim result == room.can_fit(wanted, before.shape(), slot_limit)
+  claim if result { store.has_grown_for(wanted, before.shape(), slot_limit) }
 
   proof store.sizes_are_right()
-  for number, round in all.shares(round_size) {
-    invariant store.has_counted_first(
-      before,
-      hashed,
-      all.clear_before(hasher.reading, number, round_size),
-      slot_limit,
-    )
+  for number, part in all.shares(way.part_size) {
+    spec done = all.clear_before(hasher.reading, number, way.part_size)
 
-    proof all.share_is_within(round, hasher, number, round_size)
-    proof store.counts_the_next(
-      before,
-      hashed,
-      all.clear_before(hasher.reading, number, round_size),
-      all.clear_before(hasher.reading, number + 1, round_size),
-      slot_limit,
-    )
-    add_round(edit store, round, hasher, slot_limit)
+    invariant store.has_counted_first(before, hashed, done, slot_limit)
+
+    spec end = all.clear_before(hasher.reading, number + 1, way.part_size)
+    proof all.share_is_within(part, hasher, number, way.part_size)
+    proof store.counts_the_next(before, hashed, done, end, slot_limit)
+    match way {
+      :in_rounds if is_worth_sorting(part, store) =>
+        add_sorted(edit store, part, hasher, slot_limit)
+      :in_rounds => if not add_in_parts(edit store, part, hasher, slot_limit, :in_turn) {
+        impossible("there was room for each fragment to take a slot")
+      }
+      :in_turn => if not store.add_all_growing(part.clear_fingerprints(hasher), slot_limit) {
+        return false
+      }
+    }
   }
+
+  true
 }
 
-fn add_round(edit store: Store, round: Fragments, hasher: Hasher, slot_limit: Int) {
+fn add_sorted(edit store: Store, round: Fragments, hasher: Hasher, slot_limit: Int) {
   spec wanted = room.with_each((old store).counts(), round.hashed(hasher))
   proved require can_ask(store, round, hasher), room.can_fit(wanted, store.shape(), slot_limit)
-  proved require round.size < 1 << hasher.bits
+  proved require is_worth_sorting(round, store), round.size < 1 << hasher.bits
   claim store.has_grown_for(wanted, (old store).shape(), slot_limit)
-
-  // Sorting them into a new store is quicker, unless they're few beside the store's size.
-  if round.size < max(store.shape().slots() / 8, 1 << 14) {
-    if not add_in_turn(edit store, round, hasher, slot_limit) {
-      impossible("there was room for each fragment to take a slot")
-    }
-
-    return
-  }
 
   bucket_bits = runs.bucket_bits_for(max(round.size, store.shape().slots()))
 
@@ -152,35 +181,4 @@ fn add_round(edit store: Store, round: Fragments, hasher: Hasher, slot_limit: In
   prove listings.added(store.counts(), sorted.counts()) == wanted
   store = store.with_added(source, slot_limit, sorted)
     else impossible("there was room for each fragment to take a slot")
-}
-
-// If it returns false, some of the fragments may have been counted.
-fn add_in_turn(edit store: Store, all: Fragments, hasher: Hasher, slot_limit: Int) -> Bool {
-  spec before = old store
-  spec hashed = all.hashed(hasher)
-  spec wanted = room.with_each(before.counts(), hashed)
-  proved require can_ask(store, all, hasher)
-  claim result == room.can_fit(wanted, before.shape(), slot_limit)
-  claim if result { store.has_grown_for(wanted, before.shape(), slot_limit) }
-
-  for number, share in all.shares(share_size) {
-    invariant store.has_counted_first(
-      before,
-      hashed,
-      all.clear_before(hasher.reading, number, share_size),
-      slot_limit,
-    )
-
-    proof all.share_is_within(share, hasher, number, share_size)
-    proof store.counts_the_next(
-      before,
-      hashed,
-      all.clear_before(hasher.reading, number, share_size),
-      all.clear_before(hasher.reading, number + 1, share_size),
-      slot_limit,
-    )
-    if not store.add_all_growing(share.clear_fingerprints(hasher), slot_limit) { return false }
-  }
-
-  true
 }

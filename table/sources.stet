@@ -79,11 +79,19 @@ Sum<T: Bucketed> is Bucketed {
   }
 }
 
+// Anything smaller is one bucket, and each doubling from here doubles the buckets.
+const two_bucket_bits = 14
+pub const slots_for_two_buckets = 1 << two_bucket_bits
+
 // Chooses buckets that are small enough to stay in a core's cache.
 pub fn bucket_bits_for(slots: Size) -> BucketBits {
-  claim if slots < 1 << 14 { result == 0 } else { result > 0 and 1 << (result + 13) <= slots }
+  claim if slots < slots_for_two_buckets {
+    result == 0
+  } else {
+    result > 0 and slots_for_two_buckets << (result - 1) <= slots
+  }
 
-  (slots >> 14).bit_width()
+  (slots >> two_bucket_bits).bit_width()
 }
 
 // Describes a store's entries, for building one that has this shape or a larger one. A bucket can't
