@@ -1,7 +1,7 @@
 # Notes
 
 ## Rules that must always hold
-Comments in proved.stet and growth.stet cite these by number.
+Comments in proved.stet cite these by number.
 
 1. A clear fragment's count is never lower than the number of times that I added it, in any
    spelling. To an exact filter, every fragment is clear and has one spelling.

@@ -5,7 +5,7 @@
 
 pub module
 
-part growth
+part proofs/several_adds, proofs/fingerprints
 
 import parallel
 import xxh

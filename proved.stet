@@ -1,5 +1,6 @@
 // The rules that are about several calls, or about a caller's function. Each function here makes
 // the calls as a user would, and its claims are proved for all arguments. Nothing calls them.
+// The rules' numbers are those of NOTES.md, and lemmas that need a filter's fields are in proofs/.
 import ./fragment_counter { Count, Filter, FragmentLength, Options, Reading, Refusal }
 import ./reads/fragments { Hasher }
 import ./reads/proofs/turning { is_same_dna }
@@ -166,6 +167,27 @@ pub fn merging_is_feeding_both(
   }
 
   north.count(fragment) == both.count(fragment)
+}
+
+// Rule 6, without the definition of fitting: an add is refused as full only if the filter is within
+// one entry of 15 in 16 slots, and has no larger size that it may take.
+pub fn full_means_full(edit pond: Filter, fragment: [u8], times: Count) fails Refusal {
+  claim if fails Refusal.full {
+    16 * (pond.used_slots() + 13) > 15 * pond.slots()
+      and (2 * pond.slots() > min(pond.slot_limit(), 1 << 48)
+        or 2 * pond.slots() >= 1 << pond.fingerprint_bits())
+  }
+
+  spec own = Int(pond.fingerprint_of(fragment))
+  proof if pond.total + times <= Int.max_value() {
+    prove pond.counts_for(pond) == pond.counts()
+    room.no_entry_is_over_13_slots(pond.counts()[own] + times, pond.shape())
+    if room.can_double(pond.shape(), pond.slot_limit()) {
+      room.one_doubling_is_enough(pond.counts(), own, times, pond.shape())
+    }
+  }
+
+  _ = pond.add(fragment, times)
 }
 
 // Rule 8, for batches: a batch of reads skips just the fragments that `add` refuses as unclear.
