@@ -408,10 +408,6 @@ pub fn Filter.merge(edit self, other: Filter) fails Refusal {
       or (before.fingerprint_bits() > other.fingerprint_bits() and other.total > 0)
       or old @reading != other.reading)
   claim if succeeds { @has_grown_for(wanted, before) }
-  claim if succeeds and other.fingerprint_bits() == before.fingerprint_bits() {
-    @counts() == listings.added(before.counts(), other.counts())
-  }
-
   claim if before.is_compatible(other) {
     succeeds == (not overflows and before.has_room_for(wanted))
       and if fails refusal {

@@ -219,6 +219,9 @@ pub proof fn three_sizes_are_enough(counts: [Int], shape: Shape, slot_limit: Int
 }
 
 // Counts that can't fit don't fit in any size from this one to the limit.
+//
+// No proof uses this. The calls claim `can_fit`, and this turns that into README.md's promise that
+// one is refused as full only if the counts are too many at every size that it may use.
 pub proof fn no_size_is_missed(counts: [Int], shape: Shape, slot_limit: Int, other: Shape) {
   require other.fingerprint_bits() == shape.fingerprint_bits()
   require other == shape

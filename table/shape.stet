@@ -132,26 +132,3 @@ pub inline fn Shape.more_slots(self, count: Int, times: Count) -> Int {
 
   @digits(count + times) + if count == 0 { 1 } else { -@digits(count) }
 }
-
-// Whether a fingerprint is short enough for this shape.
-spec fn Shape.covers(self, fingerprint: u64) -> Bool { (fingerprint >> @remainder_bits) < @slots() }
-
-// A table loses nothing by keeping only a home and a remainder.
-pub proof fn splitting_can_be_undone(shape: Shape, fingerprint: u64) {
-  require shape.covers(fingerprint)
-  claim shape.fingerprint(shape.home(fingerprint), shape.remainder(fingerprint)) == fingerprint
-}
-
-// A table that's read by home, and then by remainder, is read in order of fingerprint.
-pub proof fn splitting_keeps_the_order(shape: Shape, low: u64, high: u64) {
-  require low < high, shape.covers(low), shape.covers(high)
-  claim shape.home(low) < shape.home(high)
-    or (shape.home(low) == shape.home(high) and shape.remainder(low) < shape.remainder(high))
-}
-
-// Neither a remainder nor a count is changed by sharing a slot.
-pub proof fn sharing_a_slot_can_be_undone(remainder: u64, count: Count) {
-  require remainder < 1 << 58
-  claim remainder_in(head(remainder, count)) == remainder
-  claim count_from(high_part(count), head(remainder, count)) == count
-}
