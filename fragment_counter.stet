@@ -419,7 +419,6 @@ pub fn Filter.merge(edit self, other: Filter) fails Refusal {
   total = @total.checked_add(other.total) else fail :total_too_large
   skipped = @skipped.checked_add(other.skipped) else fail :total_too_large
   proof {
-    @store.sizes_are_right()
     other.store.cutting_keeps_the_total(@store.shape())
     prove if other.total == 0 { wanted == @counts() }
   }

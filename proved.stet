@@ -43,6 +43,8 @@ fn feed(edit pond: Filter, sample: [Sighting]) fails Refusal {
 
   for done, seen in sample {
     invariant every earlier in sample[..done] { before.reading.is_clear(earlier.fragment) }
+
+    // Each count has risen by the sightings so far that have its fingerprint.
     invariant every at in 0..pond.counts().size {
       pond.counts()[at] == before.counts()[at] + times_hashed_to(before, sample[..done], at)
     }
@@ -238,8 +240,6 @@ fn add_each_fragment(edit pond: Filter, reads: [[u8]], length: FragmentLength) -
         and done == before.fingerprints_of(listed[..start + at]).size
         and done <= all.size
         and pond.has_added_each(all[..done], before)
-
-      prove listed[start + at] == bases[at..at + length]
 
       proof before.fragment_comes_next(listed, start + at)
       proof if before.reading.is_clear(listed[start + at]) {

@@ -74,7 +74,6 @@ internal fn add_fragments(
     }
 
     proof store.sizes_are_right()
-    prove listings.with_entries(store.counts(), entries) == wanted
     return store.add_few(entries, slot_limit)
   }
 

@@ -15,6 +15,7 @@ fn shortened(take entries: List<Entry>, dropped_bits: bits.Position) -> List<Ent
   var sums = List<Entry>()
   sums.reserve(entries.size)
   for number, entry in entries {
+    // The sums are those of the entries so far, and only the last of them can still rise.
     invariant pooling.is_pooled(sums, entries[..number], dropped_bits) and sums.size <= number
     invariant every sum in sums {
       number > 0 and sum.fingerprint <= entries[number - 1].fingerprint >> dropped_bits

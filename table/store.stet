@@ -138,7 +138,6 @@ inline fn Store.add_to_table(edit self, planes: Planes, fingerprint: u64, times:
   proved require @overflow.is_empty()
   claim @is_after_add(old self, fingerprint, times, result)
 
-  proof @is_its_table()
   count = @table.add_near(planes, fingerprint, times)
   (@used_slots, @distinct) = (@table.used_slots, @table.distinct)
   proof @is_its_table()

@@ -55,8 +55,6 @@ pub Entries is Iterator {
     }
 
     while @taken >= @current.size {
-      invariant @remaining() == (old self).remaining()
-
       if not @start_next_bucket() { return none }
     }
 
@@ -240,7 +238,6 @@ inline fn Table.entries_of_blocks(
       spec counted = 64 * block + lane + 1
     }
 
-    proof @all_are_counted(sweep, block, next, counted, entries)
     proof if run < runs.size {
       @slots_are_skipped(sweep, left, block, next, 64 * block + 64, next, run, entries)
     }

@@ -93,6 +93,4 @@ proof fn earlier_groups_stay(now: View, was: View, home: Int, at: Int, slot: Slo
   }
 
   claim now.knows_open_runs(home / 16 + 1)
-
-  prove every k in 0..home + 1 { now.row.open_runs(k) == was.row.open_runs(k) }
 }

@@ -236,7 +236,6 @@ proof fn value_is_written(
 
   is_a_group(before.size, planes, at / 16)
   planes_change(after, before, planes, at / 16)
-  view_reads_the_bytes(before, planes)
   prove every other in at / 16 * 16..at / 16 * 16 + 16 {
     other == at or value_at(after, planes, other) == value_at(before, planes, other)
   } by {

@@ -53,8 +53,6 @@ pub proof fn value_changes(
     ends_below(after.slots, k) == ends_below(before.slots, k)
   }
 
-  entry_is_at(before, first, last, home, remainder)
-  entry_is_at(after, first, last, home, remainder)
   prove every other_home in 0..after.slots.size {
     every other in 0..1 << 60 {
       (other_home == home and other == remainder)

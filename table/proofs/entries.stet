@@ -47,8 +47,6 @@ proof fn Table.entry_is_encoded(self, fingerprint: Int, home: Int, remainder: In
   require @is_sound(), @splits(fingerprint, home, remainder)
   claim @is_laid_out() and @counts()[fingerprint] >= 0
   claim @row().entry(home, remainder) == rows.encoded(remainder, @counts()[fingerprint], @shape)
-
-  values_fit(@shape)
 }
 
 proof fn Table.missing_means_zero(self, fingerprint: Int, home: Int, remainder: Int) {

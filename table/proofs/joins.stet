@@ -30,20 +30,6 @@ pub spec fn is_joined(both: Row, low: Row, high: Row) -> Bool {
     }
 }
 
-// Every run has ended by the end of a row.
-proof fn runs_end_in_their_row(row: Row, at: Int) {
-  require row.is_packed(), 0 <= at < row.slots.size
-  claim if is_used(row.slots[at]) {
-    ends_below(row.slots, at) < ends_below(row.slots, row.slots.size)
-  }
-
-  claim if row.homes[at] {
-    homes_below(row.homes, at) < ends_below(row.slots, row.slots.size)
-  }
-
-  claim at + 1 < row.slots.size or not is_digit(row.slots[at])
-}
-
 pub proof fn joined_rows_are_laid_out(low: Row, high: Row) {
   require low.is_laid_out(), high.is_laid_out()
 
@@ -77,8 +63,6 @@ pub proof fn joined_rows_are_laid_out(low: Row, high: Row) {
         remainder_of(both.slots[lower]) < remainder_of(both.slots[upper])
       }
     }
-  } by {
-    if lower < size { runs_end_in_their_row(low, lower) }
   }
 }
 
@@ -168,12 +152,5 @@ pub proof fn joined_rows_store_both(
     }
   } by {
     joined_rows_keep_their_entries(low, high, home, remainder)
-
-    prove count_at(low_counts + high_counts, home, remainder, shape)
-      == if home < low.slots.size {
-        count_at(low_counts, home, remainder, shape)
-      } else {
-        count_at(high_counts, home - low.slots.size, remainder, shape)
-      }
   }
 }

@@ -60,7 +60,6 @@ proof fn remainders_are_compared(value: u64, remainder: u64, planes: Planes) {
 
   bytes_are_compared(value, 16 * remainder, planes)
   prove low_bytes(value, planes) == value
-  prove low_bytes(value & ~u64(15), planes) == (value & ~u64(15))
   prove low_bytes(16 * remainder, planes) == 16 * remainder
 }
 

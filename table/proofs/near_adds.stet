@@ -209,7 +209,6 @@ proof fn Probe.gap_is_found(
     }
   }
 
-  prove row.is_gap_for(start + at, home, remainder)
   prove every k in 0..64 {
     has_bit(kinds.marks, k)
       == (has_bit(@kinds.marks, k) and not (has_bit(entries, k) and slot.is_marked))
@@ -271,5 +270,4 @@ proof fn pair_is_shifted(now: View, was: View, kinds: Kinds, home: Int, at: Lane
   rows.slot_is_added(was.row, start + at, home, slot)
   rows.same_ends(now.row.slots, start, pair.row.slots, 0, 16)
   rows.same_homes(now.row.homes, start, pair.row.homes, 0, 16)
-  prove now.open_runs[group] == pair.open_runs[0] and now.open_runs[group + 1] == pair.open_runs[1]
 }

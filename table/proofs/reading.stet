@@ -16,7 +16,6 @@ proof fn bucket_is_blocks(shape: Shape, bucket_bits: Int, number: Int) {
   claim block_start((number + 1) << block_bits, shape)
     == listings.bucket_start(number + 1, bucket_bits, shape.fingerprint_bits())
 
-  shift_of_sum(bucket_bits, block_bits + 6)
   shift_of_sum(block_bits + 6, shape.remainder_bits)
 }
 
@@ -158,13 +157,10 @@ proof fn Table.remainders_have_fingerprints(self, at: Int) {
   spec row = @row()
   spec home = @home_at(at)
   spec remainder = row.remainder_at(at)
-  unfold @fingerprint_at(at)
   rows.homes_rise(row.homes, at + 1, row.homes.size)
   prove row.is_entry(at, home, remainder)
-  rows.entry_is_at(row, rows.first_digit(row.slots, at), at, home, remainder)
   prove row.entry(home, remainder)
     == rows.encoded(remainder, rows.count_at(@counts(), home, remainder, @shape), @shape)
-  prove rows.count_at(@counts(), home, remainder, @shape) > 0
   rows.fingerprints_by_home(@shape)
 }
 
@@ -338,19 +334,6 @@ proof fn Table.entry_is_counted(
   claim @has_swept(sweep, next, run, after) and @has_counted(sweep, next, at + 1, after)
 
   place_is_listed(held, sweep.start, at, next)
-}
-
-proof fn Table.all_are_counted(
-  self,
-  sweep: Sweep,
-  block: Int,
-  next: Int,
-  counted: Int,
-  entries: [Entry],
-) {
-  require @has_counted(sweep, next, counted, entries),
-    are_long(0, @row().slots, block, counted, next)
-  claim @has_counted(sweep, next, next, entries)
 }
 
 proof fn Table.fingerprints_are_in_order(self, low: Int, high: Int) {

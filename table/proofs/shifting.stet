@@ -198,5 +198,4 @@ proof fn group_is_shifted(
   prove now.has_open_runs_of(goal, home / 16, group + 1, was)
   rows.same_ends(goal.slots, 16 * group, own.row.slots, 0, 16)
   rows.same_homes(goal.homes, 16 * group, own.row.homes, 0, 16)
-  if own_last < 16 { prove now.row.slots == goal.slots }
 }
