@@ -9,9 +9,13 @@ cd "$program"
 stet new . tool empty
 stet add "$package" pond/fragment_counter
 rm -f src/main.tests
-sed -n '/^```stet$/,/^```$/p' "$package/README.md" | grep -v '^```' > src/main.stet
+
+# Prints the lines of README.md's code block in a language.
+block() { sed -n "/^\`\`\`$1\$/,/^\`\`\`\$/p" "$package/README.md" | grep -v '^```'; }
+block stet > src/main.stet
+block text > shown
 stet run src/main.stet > printed
-printf '[5, 5]\n7 and 0\n2, and 2 skipped\n' | diff - printed
+diff shown printed
 
 # The program has no claims, so it shouldn't have to wait minutes for the package's proofs.
 stet prove --time-limit 60 > proved 2>&1 || { cat proved; exit 1; }
